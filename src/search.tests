@@ -1,0 +1,66 @@
+import random
+import ./model { Limits, Percent, Rate, Reading }
+
+const limits = Limits { load: 80, delay_micros: 1_000_000_000, memory: 90, memory_growth: 100 }
+
+fn server(capacity: Rate, rate: Rate, memory_used: u32 = 0) -> Reading {
+  Reading { capacity, rate, memory: 100, memory_used }
+}
+
+test "the server with the least room for its size limits the shift" {
+  pool = Pool([server(1000, 100), server(2000, 1400), server(1000, 0, memory_used: 70)], limits)
+  expect limiters(pool, 2) == [
+    Limiter { at: 1, safe_shift: 400, verdict: Verdict { load: true } },
+    Limiter { at: 2, safe_shift: 803, verdict: Verdict { memory: true } },
+  ]
+}
+
+test "twins cross in order" {
+  pool = Pool(List.filled(1000, server(100, 50)), limits)
+  expect limiters(pool, 3).map(each => (each.at, each.safe_shift))
+    == [(0, 30_000), (1, 30_001), (2, 30_002)]
+}
+
+test "a server that's already past a limit allows no shift" {
+  pool = Pool([server(100, 0), server(100, 81)], limits)
+  expect limiters(pool, 1) == [Limiter { at: 1, safe_shift: 0, verdict: Verdict { load: true } }]
+}
+
+expect limiters(Pool([], limits), 5).is_empty()
+
+// Tries every shift in turn, with the plain model, and notes each server when it's first unsafe.
+fn plain_limiters(readings: [Reading], chosen: Limits) -> List<Limiter> {
+  capacities = readings.map(reading => reading.capacity)
+  var found = List<Limiter>(), shift = 0
+  while found.size < readings.size {
+    for at, added in shares.deal(shift, capacities) {
+      verdict = model.predict(readings[at], added, chosen).verdict
+      if not verdict.is_safe() and not found.any(each => each.at == at) {
+        found.push(Limiter { at, safe_shift: max(shift - 1, 0), verdict })
+      }
+    }
+
+    shift += 1
+  }
+
+  found
+}
+
+test "bisection finds what trying every shift does" (seed: u32) {
+  var rng = random.new(seed)
+  readings = List.filled_by(rng.below(7), _ => {
+    capacity = 1 + rng.below(30)
+    server(Rate(capacity), Rate(rng.below(capacity)), u32(rng.below(100)))
+  })
+
+  chosen = Limits {
+    load: Percent(50 + rng.below(51)),
+    delay_micros: model.delay_scale / (1 + rng.below(5)),
+    memory: Percent(50 + rng.below(51)),
+    memory_growth: Percent(rng.below(101)),
+  }
+
+  count = rng.below(8)
+  expect limiters(Pool(readings, chosen), count)
+    == plain_limiters(readings, chosen).first_items(count)
+}
