@@ -1,0 +1,83 @@
+import random
+import ./model { Percent, Reading, Verdict }
+
+const policy = Policy {
+  zones: ["east"],
+  max_age: 60s,
+  limits: Limits { load: 80, delay_micros: 1_000_000_000, memory: 90, memory_growth: 100 },
+}
+
+fn server(zone: Str, capacity: Rate, rate: Rate, age: Duration = 0s) -> Server {
+  Server { name: "s", zone, reading: Reading { capacity, rate, memory: 100, memory_used: 0 }, age }
+}
+
+test "all of the traffic moves when there's room" {
+  servers = [server("east", 100, 60), server("west", 100, 10), server("south", 200, 10)]
+  expect recommend(servers, policy)
+    == Plan { traffic: 60, safe_shift: 60, changes: [-60, 20, 40], limiters: [] }
+}
+
+test "a shift that exactly fills a server is safe, and nothing limits it" {
+  expect recommend([server("east", 100, 30), server("west", 100, 50)], policy)
+    == Plan { traffic: 30, safe_shift: 30, changes: [-30, 30], limiters: [] }
+}
+
+test "a partial shift is taken from the sources in proportion" {
+  servers = [server("east", 100, 80), server("east", 100, 40), server("west", 100, 50)]
+  limiter = Limiter { at: 2, safe_shift: 30, verdict: Verdict { load: true } }
+  expect recommend(servers, policy)
+    == Plan { traffic: 120, safe_shift: 30, changes: [-20, -10, 30], limiters: [limiter] }
+}
+
+test "a stale server can give, but can't receive or limit the shift" {
+  servers = [
+    server("east", 100, 20, 1h),
+    server("west", 100, 99, 60001ms),
+    server("west", 100, 0, 60s),
+  ]
+  expect recommend(servers, policy)
+    == Plan { traffic: 20, safe_shift: 20, changes: [-20, 0, 20], limiters: [] }
+}
+
+test "nothing moves when no server can receive" {
+  servers = [server("east", 100, 20), server("west", 100, 0, 1h), server("west", 0, 0)]
+  expect recommend(servers, policy)
+    == Plan { traffic: 20, safe_shift: 0, changes: [0, 0, 0], limiters: [] }
+}
+
+test "a server that reports no memory receives nothing" {
+  var blank = server("west", 100, 0)
+  blank.reading.memory = 0
+  expect recommend([server("east", 100, 20), blank], policy).changes == [0, 0]
+}
+
+test "any fleet's shift is safe, and one more isn't" (seed: u32) {
+  var rng = random.new(seed)
+  scale = 10.pow(1 + rng.below(9))
+  servers = List.filled_by(rng.below(40), _ => {
+    capacity = rng.below(scale)
+    zone = ["east", "west", "south"][rng.below(3)]
+    rate = rng.below(1 + capacity * 3 / 4)
+    server(zone, Rate(capacity), Rate(rate), Duration.from_seconds(rng.below(70)))
+  })
+
+  chosen = Policy {
+    ..policy,
+    limits: Limits { ..policy.limits, load: Percent(70 + rng.below(31)) },
+  }
+
+  plan = recommend(servers, chosen)
+  expect plan.traffic
+    == servers.sum(each => if each.zone == "east" { Int(each.reading.rate) } else { 0 })
+  expect plan.changes.sum() == 0
+
+  limiter = plan.limiters.first() else {
+    has_receiver =
+      servers.any(each => each.zone != "east" and each.age <= 60s and each.reading.capacity > 0)
+    expect plan.safe_shift == if has_receiver { plan.traffic } else { 0 }
+    return
+  }
+
+  added = changes_for(plan.safe_shift + 1, servers, chosen)[limiter.at]
+  expect not model.predict(servers[limiter.at].reading, added, chosen.limits).verdict.is_safe()
+}
