@@ -2,9 +2,9 @@
 // SIMD search proposes the amount, and the plain model checks it before it's recommended.
 import ./model { Limits, Rate, is_within }
 import ./search { Limiter }
+import ./shares
 import ./snapshot { Server }
 import ./trial { Pool }
-import ./shares
 
 pub data Policy { zones: List<Text>, max_age: Duration, limits: Limits }
 

@@ -1,0 +1,43 @@
+// Writes the model's integers as people read them.
+import ./model { Verdict }
+
+type Thousandths = Decimal(3)
+type Tenths = Decimal(1)
+
+// A rate as requests per second, or microseconds as milliseconds. Nothing is rounded.
+pub fn thousandths(count: Int) -> Text { Thousandths.units(count).text().without_trailing_zeros() }
+
+// Rounds down, so that a shift of less than everything never shows as 100%.
+pub fn percent_down(part: Int, whole: Int) -> Text {
+  require part >= 0, whole > 0
+
+  "{Tenths.units(Int(i128(part) * 1000 / whole))}%"
+}
+
+// Tenths of a percent, rounded up so that a server never looks less busy than it is.
+pub fn permille_up(part: i128, whole: Int) -> Int {
+  require part >= 0, whole > 0
+
+  Int((part * 1000 + whole - 1) / whole)
+}
+
+pub fn percent(permille: Int) -> Text { "{Tenths.units(permille)}%" }
+
+pub fn limits_passed(verdict: Verdict) -> Text {
+  var names = List<Str>()
+  if verdict.load { names.push("load") }
+  if verdict.delay { names.push("delay") }
+  if verdict.memory { names.push("memory") }
+  names.join("+")
+}
+
+test thousandths {
+  0       => "0"
+  100_000 => "100"
+  -1      => "-0.001"
+  12_500  => "12.5"
+}
+
+expect percent_down(99_999, 100_000) == "99.9%"
+expect percent(permille_up(80_001, 100_000)) == "80.1%"
+expect limits_passed(Verdict { load: true, memory: true }) == "load+memory"
