@@ -2,6 +2,7 @@ import cli
 import io
 import parallel
 import system
+import ./forecast
 import ./model { Limits, Percent }
 import ./plan { Policy }
 import ./report
@@ -15,16 +16,18 @@ type Span = Duration where it >= 0s, "can't be negative"
 data Options {
   snapshot: cli.FileOrDash,
   zones: Zones,
-  max_load: Percent = 80,        // the limit on a server's rate, as a percentage of its capacity
-  max_delay: Span = 100ms,       // the limit on a request's mean time, waiting and being served
-  max_memory: Percent = 90,      // the limit on a server's memory in use
+  forecast: cli.File?,  // write each server's predicted load, delay and memory here, as CSV
+  max_load: Percent = 80,  // the limit on a server's rate, as a percentage of its capacity
+  max_delay: Span = 100ms,  // the limit on a request's mean time, waiting and being served
+  max_memory: Percent = 90,  // the limit on a server's memory in use
   memory_growth: Percent = 100,  // how much of its memory a server takes from idle to full load
-  max_age: Span = 60s,           // a reading that's older than this is stale
+  max_age: Span = 60s,  // a reading that's older than this is stale
 }
 
 Options is cli.Cli {
   snapshot as "SNAPSHOT",
   zones as "ZONE",
+  forecast as "--forecast FILE",
   max_load as "--max-load PERCENT",
   max_memory as "--max-memory PERCENT",
   memory_growth as "--memory-growth PERCENT"
@@ -62,10 +65,20 @@ fn check_names(services: [Service], policy: Policy) {
 
 // Returns whether the answer is yes.
 fn run(options: Options) -> Bool {
+  if options.forecast is some(out) and options.snapshot.file() is some(input) {
+    if io.is_same_file(out.path(), input.path()) {
+      fail Refusal { message: "the forecast would overwrite the snapshot" }
+    }
+  }
+
   policy = options.policy()
   services = read_snapshot(options.snapshot)
   check_names(services, policy)
   plans = parallel.map(services, service => plan.recommend(service.servers, policy))
+  if options.forecast is some(out) {
+    io.save_or_print(out.path(), add => forecast.write(services, plans, policy, add))
+  }
+
   io.write_stdout(report.text(services, plans, policy))
   report.is_all_safe(plans)
 }

@@ -11,7 +11,7 @@ pub fn thousandths(count: Int) -> Text { Thousandths.units(count).text().without
 pub fn percent_down(part: Int, whole: Int) -> Text {
   require part >= 0, whole > 0
 
-  "{Tenths.units(Int(i128(part) * 1000 / whole))}%"
+  percent(Int(i128(part) * 1000 / whole))
 }
 
 // Tenths of a percent, rounded up so that a server never looks less busy than it is.
@@ -21,7 +21,9 @@ pub fn permille_up(part: i128, whole: Int) -> Int {
   Int((part * 1000 + whole - 1) / whole)
 }
 
-pub fn percent(permille: Int) -> Text { "{Tenths.units(permille)}%" }
+pub fn tenths(count: Int) -> Text { Tenths.units(count).text() }
+
+pub fn percent(permille: Int) -> Text { "{tenths(permille)}%" }
 
 pub fn limits_passed(verdict: Verdict) -> Text {
   var names = List<Str>()
