@@ -17,6 +17,7 @@ data Options {
   snapshot: cli.FileOrDash,
   zones: Zones,
   forecast: cli.File?,  // write each server's predicted load, delay and memory here, as CSV
+  tried: Percent?,  // predict moving this much of the traffic, even if it isn't safe
   max_load: Percent = 80,  // the limit on a server's rate, as a percentage of its capacity
   max_delay: Span = 100ms,  // the limit on a request's mean time, waiting and being served
   max_memory: Percent = 90,  // the limit on a server's memory in use
@@ -28,6 +29,7 @@ Options is cli.Cli {
   snapshot as "SNAPSHOT",
   zones as "ZONE",
   forecast as "--forecast FILE",
+  tried as "--try PERCENT",
   max_load as "--max-load PERCENT",
   max_memory as "--max-memory PERCENT",
   memory_growth as "--memory-growth PERCENT"
@@ -74,13 +76,17 @@ fn run(options: Options) -> Bool {
   policy = options.policy()
   services = read_snapshot(options.snapshot)
   check_names(services, policy)
-  plans = parallel.map(services, service => plan.recommend(service.servers, policy))
+  plans = parallel.map(services, service => match options.tried {
+    some(percent) => plan.what_if(percent, service.servers, policy)
+    none => plan.recommend(service.servers, policy)
+  })
+
   if options.forecast is some(out) {
     io.save_or_print(out.path(), add => forecast.write(services, plans, policy, add))
   }
 
-  io.write_stdout(report.text(services, plans, policy))
-  report.is_all_safe(plans)
+  io.write_stdout(report.text(services, plans, policy, options.tried))
+  report.blocked_count(plans, options.tried) == 0
 }
 
 fn main() -> u8 {

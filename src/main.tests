@@ -92,6 +92,31 @@ test "the forecast can't replace the snapshot, or be lost unnoticed" with scenar
   })
 }
 
+test "--try predicts a chosen shift, and answers for it" with scenarios {
+  with_fleet(() => {
+    half = run_command("fleet.csv east --try 50")
+    expect half.exit_code == 0
+    expect half.stdout.starts_with("Yes: every service can move 50% out of east.")
+
+    more = run_command("fleet.csv east --try 51")
+    expect more.exit_code == 1
+    expect more.stdout.starts_with("No: 1 of 2 services can't move 51% out of east.")
+
+    _ = run_command("fleet.csv east --try 100 --forecast out.csv")
+    rows = read_file("out.csv") else panic("it was written")
+    expect rows.contains("cart-2,cart,west,receiver,200,150,350,70.0,6.667,105.0,memory\n")
+    expect rows.contains("cart-3,cart,south,receiver,280,150,430,86.0,14.286,67.5,load\n")
+  })
+}
+
+test "--try shows a queue that never empties" with scenarios {
+  input = "{header}a,web,east,2000000,2000000,1,1,1\nb,web,west,0.001,0,4294967295,1,1"
+  with_fleet(() => {
+    outcome = run_command("- east --try 100", input: input)
+    expect outcome.exit_code == 1 and outcome.stdout.contains("200000000000.0%    unbounded")
+  })
+}
+
 test "each limit has an option" with scenarios {
   with_fleet(() => {
     expect run_command("fleet.csv west --max-load 79").exit_code == 1

@@ -1,6 +1,6 @@
 // Decides how much of one service's traffic can leave the drained zones, and where it goes. The
 // SIMD search proposes the amount, and the plain model checks it before it's recommended.
-import ./model { Limits, Rate, is_within }
+import ./model { Limits, Percent, Rate, is_within }
 import ./search { Limiter }
 import ./shares
 import ./snapshot { Server }
@@ -62,10 +62,11 @@ fn changes_for(shift: Int, servers: [Server], policy: Policy) -> List<Int> {
 
 pub const max_limiters = 5
 
-// `traffic` is the service's whole rate in the drained zones, and `changes` moves `safe_shift` of
-// it. `limiters` are the first few servers that moving more would take past a limit.
+// `traffic` is the service's whole rate in the drained zones, and `limiters` are the first few
+// servers that moving all of it would take past a limit. `changes` has an item for each server.
 pub data Plan { traffic: Int, safe_shift: Int, changes: List<Int>, limiters: List<Limiter> }
 
+// The plan's changes are those of the largest safe shift.
 pub fn recommend(servers: [Server], policy: Policy) -> Plan {
   claim is_lawful(result.changes, result.safe_shift, servers, policy)
   claim every i in 0..servers.size {
@@ -86,6 +87,20 @@ pub fn recommend(servers: [Server], policy: Policy) -> Plan {
   }
 
   Plan { traffic, safe_shift, changes, limiters: first.filter(each => each.safe_shift < traffic) }
+}
+
+pub fn Plan.can_move(self, percent: Percent) -> Bool { part_of(@traffic, percent) <= @safe_shift }
+
+fn part_of(traffic: Int, percent: Percent) -> Int { Int((i128(traffic) * percent + 99) / 100) }
+
+// Like `recommend`, but its changes move this much of the traffic, whether that's safe or not. If
+// no server can receive it, they move nothing.
+pub fn what_if(percent: Percent, servers: [Server], policy: Policy) -> Plan {
+  claim is_lawful(result.changes, result.changes.sum(change => max(change, 0)), servers, policy)
+
+  safe = recommend(servers, policy)
+  if not servers.any(server => role_of(server, policy) is :receiver) { return safe }
+  Plan { ..safe, changes: changes_for(part_of(safe.traffic, percent), servers, policy) }
 }
 
 // The first receivers to pass a limit, each by its position in `servers`.

@@ -51,6 +51,15 @@ test "a server that reports no memory receives nothing" {
   expect recommend([server("east", 100, 20), blank], policy).changes == [0, 0]
 }
 
+test "a what-if overloads a receiver, but still leaves a stale server alone" {
+  servers = [server("east", 1000, 901), server("west", 100, 50), server("west", 100, 0, 1h)]
+  plan = what_if(50, servers, policy)
+  expect plan.changes == [-451, 451, 0] and plan.safe_shift == 30
+  expect plan.can_move(3) and not plan.can_move(4)
+}
+
+expect what_if(100, [server("east", 100, 20)], policy).changes == [0]
+
 test "any fleet's shift is safe, and one more isn't" (seed: u32) {
   var rng = random.new(seed)
   scale = 10.pow(1 + rng.below(9))

@@ -1,7 +1,7 @@
 // Words the answer for a responder: yes or no, a row for each service, and what limits it.
 import printf
 import unicode
-import ./model
+import ./model { Percent }
 import ./plan { Plan, Policy, role_of }
 import ./search
 import ./snapshot { Service }
@@ -93,10 +93,23 @@ fn table_text(header: Str, text_columns: Int, rows: [List<Text>]) -> Text {
   unicode.format_table([names] + rows, alignments)
 }
 
-pub fn is_all_safe(plans: [Plan]) -> Bool { plans.all(plan => plan.safe_shift == plan.traffic) }
+pub fn blocked_count(plans: [Plan], tried: Percent?) -> Int {
+  plans.count(plan => not plan.can_move(tried else 100))
+}
+
+fn headline(blocked: Int, service_count: Int, zones: Str, tried: Percent?) -> Text {
+  services = service_count.with_noun("service", "services")
+  percent_tried = tried else {
+    if blocked == 0 { return "Yes: all traffic can leave {zones}.\n" }
+    return "No: {blocked} of {services} can't fully leave {zones}.\n"
+  }
+
+  answer = if blocked == 0 { "Yes: every service can" } else { "No: {blocked} of {services} can't" }
+  "{answer} move {percent_tried}% out of {zones}. The peaks below are for that shift.\n"
+}
 
 // Leaves out the services that have no server in a drained zone.
-pub fn text(services: [Service], plans: [Plan], policy: Policy) -> Text {
+pub fn text(services: [Service], plans: [Plan], policy: Policy, tried: Percent?) -> Text {
   require plans.size == services.size
 
   var service_rows = List<List<Text>>(), limiter_rows = List<List<Text>>()
@@ -116,13 +129,7 @@ pub fn text(services: [Service], plans: [Plan], policy: Policy) -> Text {
   }
 
   zones = printf.replace_control_chars(policy.zones.join(", "))
-  var out = if is_all_safe(plans) {
-    "Yes: all traffic can leave {zones}.\n\n"
-  } else {
-    blocked = plans.count(plan => plan.safe_shift < plan.traffic)
-    "No: {blocked} of {service_rows.size.with_noun("service", "services")} can't fully leave {zones}.\n\n"
-  }
-
+  var out = headline(blocked_count(plans, tried), service_rows.size, zones, tried) + "\n"
   out.add(
     table_text(
       "service,rps,safe rps,safe,receivers,stale,peak load,worst delay,peak memory",
