@@ -18,6 +18,7 @@ data Options {
   zones: Zones,
   forecast: cli.File?,  // write each server's predicted load, delay and memory here, as CSV
   tried: Percent?,  // predict moving this much of the traffic, even if it isn't safe
+  exclude: List<Text>,  // send nothing to this server or zone (may be repeated)
   max_load: Percent = 80,  // the limit on a server's rate, as a percentage of its capacity
   max_delay: Span = 100ms,  // the limit on a request's mean time, waiting and being served
   max_memory: Percent = 90,  // the limit on a server's memory in use
@@ -30,6 +31,7 @@ Options is cli.Cli {
   zones as "ZONE",
   forecast as "--forecast FILE",
   tried as "--try PERCENT",
+  exclude as "--exclude NAME",
   max_load as "--max-load PERCENT",
   max_memory as "--max-memory PERCENT",
   memory_growth as "--memory-growth PERCENT"
@@ -41,6 +43,7 @@ fn Options.policy(self) -> Policy {
   Policy {
     zones: @zones,
     max_age: @max_age,
+    excluded: Set.of(@exclude),
     limits: Limits {
       load: @max_load,
       delay_micros: @max_delay.micros(),
@@ -56,12 +59,26 @@ fn read_snapshot(file: cli.FileOrDash) -> List<Service> {
   snapshot.parse(text) catch e { fail Refusal { message: "line {e.line}: {e.reason}" } }
 }
 
-// A misspelled zone has no traffic, so it would look safe to drain.
+// A misspelled zone has no traffic, so it would look safe to drain, and a misspelled exclusion
+// would let its server receive traffic.
 fn check_names(services: [Service], policy: Policy) {
   for zone in policy.zones {
     if not services.any(service => service.servers.any(server => server.zone == zone)) {
       fail Refusal { message: "the snapshot has no zone called {zone}" }
     }
+  }
+
+  var unseen = copy policy.excluded
+  for service in services {
+    if unseen.is_empty() { break }
+    for server in service.servers {
+      _ = unseen.swap_remove(server.name)
+      _ = unseen.swap_remove(server.zone)
+    }
+  }
+
+  if unseen.keys().first() is some(name) {
+    fail Refusal { message: "the snapshot has no server or zone called {name}" }
   }
 }
 

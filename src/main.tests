@@ -117,6 +117,20 @@ test "--try shows a queue that never empties" with scenarios {
   })
 }
 
+test "an excluded server or zone receives nothing" with scenarios {
+  with_fleet(() => {
+    _ = run_command("fleet.csv east --exclude cart-2 --exclude web-1 --forecast out.csv")
+    rows = read_file("out.csv") else panic("it was written")
+    expect rows.contains("cart-2,cart,west,excluded,200,0,200,")
+    expect rows.contains("cart-3,cart,south,receiver,280,120,400,")
+    expect rows.contains("web-1,web,east,source,450,-450,0,")
+
+    expect run_command("fleet.csv west --exclude south").stdout.contains("mail has no server")
+    expect run_command("fleet.csv west --exclude cart-9")
+      == refusal("the snapshot has no server or zone called cart-9")
+  })
+}
+
 test "each limit has an option" with scenarios {
   with_fleet(() => {
     expect run_command("fleet.csv west --max-load 79").exit_code == 1

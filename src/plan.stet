@@ -6,14 +6,20 @@ import ./shares
 import ./snapshot { Server }
 import ./trial { Pool }
 
-pub data Policy { zones: List<Text>, max_age: Duration, limits: Limits }
+pub data Policy {
+  zones: List<Text>,
+  max_age: Duration,
+  limits: Limits,
+  excluded: Set<Text> = Set(),  // the names of servers and zones that mustn't receive traffic
+}
 
-pub type Role = source | receiver | stale | no_capacity
+pub type Role = source | receiver | stale | excluded | no_capacity
 
 // A failing zone is where readings are likeliest to be stale, and its traffic still has to move.
 pub fn role_of(server: Server, policy: Policy) -> Role {
   if policy.zones.has(server.zone) { return :source }
   if server.age > policy.max_age { return :stale }
+  if policy.excluded.has(server.name) or policy.excluded.has(server.zone) { return :excluded }
 
   // A server that reports no memory at all would otherwise never reach its memory limit.
   if server.reading.capacity == 0 or server.reading.memory == 0 { :no_capacity } else { :receiver }
@@ -43,7 +49,9 @@ pub spec fn is_lawful(changes: [Int], shift: Int, servers: [Server], policy: Pol
 
 spec fn is_allowed(change: Int, server: Server, policy: Policy) -> Bool {
   if policy.zones.has(server.zone) { return -server.reading.rate <= change <= 0 }
-  change == 0 or (change > 0 and server.age <= policy.max_age and server.reading.capacity > 0)
+  if server.age > policy.max_age { return change == 0 }
+  if policy.excluded.has(server.name) or policy.excluded.has(server.zone) { return change == 0 }
+  change == 0 or (change > 0 and server.reading.capacity > 0)
 }
 
 // The change in each server's rate when `shift` moves out of the drained zones.

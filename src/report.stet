@@ -29,7 +29,7 @@ fn summarize(service: Service, changes: [Int], policy: Policy) -> Summary {
       }
       :receiver => summary.add_receiver(server.reading, changes[at], policy.limits)
       :stale => summary.stale += 1
-      :no_capacity => {}
+      :excluded | :no_capacity => {}
     }
   }
 
