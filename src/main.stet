@@ -63,7 +63,7 @@ fn read_snapshot(file: cli.FileOrDash) -> List<Service> {
 // would let its server receive traffic.
 fn check_names(services: [Service], policy: Policy) {
   for zone in policy.zones {
-    if not services.any(service => service.servers.any(server => server.zone == zone)) {
+    if not services.any(service => service.servers.any(server => server.zone.value == zone)) {
       fail Refusal { message: "the snapshot has no zone called {zone}" }
     }
   }

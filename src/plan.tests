@@ -8,7 +8,12 @@ const policy = Policy {
 }
 
 fn server(zone: Str, capacity: Rate, rate: Rate, age: Duration = 0s) -> Server {
-  Server { name: "s", zone, reading: Reading { capacity, rate, memory: 100, memory_used: 0 }, age }
+  Server {
+    name: "s",
+    zone: Frozen.of(Text(zone)),
+    reading: Reading { capacity, rate, memory: 100, memory_used: 0 },
+    age,
+  }
 }
 
 test "all of the traffic moves when there's room" {
@@ -77,12 +82,13 @@ test "any fleet's shift is safe, and one more isn't" (seed: u32) {
 
   plan = recommend(servers, chosen)
   expect plan.traffic
-    == servers.sum(each => if each.zone == "east" { Int(each.reading.rate) } else { 0 })
+    == servers.sum(each => if each.zone.value == "east" { Int(each.reading.rate) } else { 0 })
   expect plan.changes.sum() == 0
 
   limiter = plan.limiters.first() else {
-    has_receiver =
-      servers.any(each => each.zone != "east" and each.age <= 60s and each.reading.capacity > 0)
+    has_receiver = servers.any(
+      each => each.zone.value != "east" and each.age <= 60s and each.reading.capacity > 0
+    )
     expect plan.safe_shift == if has_receiver { plan.traffic } else { 0 }
     return
   }

@@ -1,9 +1,11 @@
 // Reads a snapshot: CSV with a header, and a row for each server. Every number's range is checked
 // here.
 import csv
+import fnv
 import ./model { Megabytes, Rate, Reading, rate_scale }
 
-pub data Server { name: Text, zone: Text, reading: Reading, age: Duration }
+// A zone's servers share one copy of its name, so that comparing it doesn't miss the cache.
+pub data Server { name: Text, zone: Frozen<Text>, reading: Reading, age: Duration }
 pub data Service { name: Text, servers: List<Server> }
 
 pub data Invalid { line: Int, reason: Text }
@@ -71,10 +73,11 @@ fn Row.megabytes(self, column: Column) -> Megabytes {
 }
 
 // Digits past the third decimal place are rounded in the direction that makes a shift less safe.
-fn Row.server(self) -> Server {
+fn Row.server(self, edit zones: Map<Text, Frozen<Text>>) -> Server {
+  zone = @name(:zone)
   Server {
     name: @name(:server),
-    zone: @name(:zone),
+    zone: zones.get_or_insert_by(zone, () => Frozen.of(Text(zone))),
     reading: Reading {
       capacity: @rate(:capacity_rps, :down),
       rate: @rate(:rps, :up),
@@ -85,6 +88,17 @@ fn Row.server(self) -> Server {
   }
 }
 
+// A server that's listed twice would have its capacity counted twice.
+fn check_unique(text: Str, positions: [Size]) {
+  var reader = csv.named_reader(text, ','), names = Set<Text>()
+  while reader.next() {
+    name = reader.row[positions[Int(Column.server)]]
+    if not names.add(name) {
+      fail Invalid { line: reader.line, reason: "the server {name} is listed twice" }
+    }
+  }
+}
+
 fn read_services(text: Str) -> List<Service> {
   var reader = csv.named_reader(text, ',')
   positions = Column.all.map(column => {
@@ -92,21 +106,23 @@ fn read_services(text: Str) -> List<Service> {
       else fail Invalid { line: 1, reason: "the header has no column called {column.name}" })
   })
 
-  var services = List<Service>(), service_at = Map<Text, Size>(), names = Set<Text>()
+  var services = List<Service>(), service_at = Map<Text, Size>()
+  var zones = Map<Text, Frozen<Text>>(), name_hashes = List<Int>()
   while reader.next() {
     row = Row { cells: reader.row, positions, line: reader.line }
-    server = row.server()
-
-    // A server that's listed twice would have its capacity counted twice.
-    if names.has(server.name) {
-      fail Invalid { line: row.line, reason: "the server {server.name} is listed twice" }
-    }
-
-    names.add(server.name)
+    server = row.server(edit zones)
+    name_hashes.push(Int.wrap(fnv.hash_64(server.name)))
     service = row.name(:service)
     at = service_at.get_or_insert(service, services.size)
     if at == services.size { services.push(Service { name: service, servers: [] }) }
     services[at].servers.push(server)
+  }
+
+  // Sorting hashes is much faster than filling a Set, and if none repeats, no name does.
+  name_hashes.sort()
+  name_hashes.dedup()
+  if name_hashes.size < services.sum(service => service.servers.size) {
+    check_unique(text, positions)
   }
 
   services.sort_by(service => service.name[..])

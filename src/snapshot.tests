@@ -29,7 +29,7 @@ test "columns are found by name, in a spreadsheet's CSV" {
     + "1.5,r9,20.0001,99.9999,4,8,\"east, hall 2\",web,w1\r\n\r\n"
   reading = Reading { capacity: 99_999, rate: 20_001, memory: 8, memory_used: 4 }
   expect parse(text)[0].servers
-    == [Server { name: "w1", zone: "east, hall 2", reading, age: 1500ms }]
+    == [Server { name: "w1", zone: Frozen.of("east, hall 2"), reading, age: 1500ms }]
 }
 
 fn complaint(text: Str) -> Text {
