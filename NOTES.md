@@ -1,7 +1,7 @@
 # Notes
 
 ## Open questions
-SPEC.md is a brief, so these were decided here. Each takes the answer that recommends less.
+SPEC.md is a brief, so these were decided here.
 
 - **How does the balancer spread moved traffic?** Assumed: over the service's servers in all other
   zones, in proportion to capacity. So one busy server can limit its whole service, and one that's
@@ -9,7 +9,9 @@ SPEC.md is a brief, so these were decided here. Each takes the answer that recom
 - **How does memory grow with requests?** A snapshot doesn't say. Assumed: the worst that a server
   could do and still reach its capacity, which is a point of memory for each point of load.
 - **Does a stale server in the failing zone still have traffic to move?** Assumed: yes, at its last
-  reported rate.
+  reported rate. The report warns that there may be more.
+- **Stale as of when?** Assumed: when the snapshot was taken, so that a file always gives the same
+  answer. The program can't tell that a whole snapshot is old, or is missing servers.
 
 ## Rules that must always hold
 1. No request is lost or invented: what a service's servers give up equals what its other servers
@@ -20,3 +22,21 @@ SPEC.md is a brief, so these were decided here. Each takes the answer that recom
 5. The recommended shift is the largest safe one: any more would take a server past a limit, or is
    more than the zone has.
 6. The SIMD code gives every server the same verdict as the plain code.
+
+## Other rules
+- A server that's exactly at a limit is within it, and a reading exactly `--max-age` old is fresh. A
+  server whose rate reaches its capacity is past any delay limit.
+- A server that reports no capacity or no memory receives nothing.
+- A snapshot with any bad row is refused whole, since skipping a row could hide traffic. A name can't
+  be empty, or begin or end with a space.
+- A zone or an `--exclude` name that isn't in the snapshot is refused. Excluding a server in a
+  drained zone changes nothing.
+- Digits past the third decimal place round a capacity down, and a rate or an age up.
+- A shown load, delay or memory is rounded up, and a shown safe percentage down. `--try` rounds the
+  amount to move up.
+- When servers tie for a thousandth of a request, the one that's first in the snapshot gets it.
+- The report leaves out services with no server in a drained zone, and names up to five limiting
+  servers for each of the rest. Only the first one's `beyond rps` is a safe shift.
+- The forecast has every server. Its delay is empty if the queue would never empty, and a server that
+  gives up requests keeps its memory. It can't be written over the snapshot.
+- Under `--try`, a service with no receivers moves nothing, and the answer is no if it had any to move.
