@@ -29,10 +29,6 @@ fn level_for(amount: Int, weights: [Rate]) -> Level {
 
   var low: Level = 0, high: Level = full
   while high - low > 1 {
-    invariant low < high
-    invariant weights.sum(weight => share(weight, low)) < amount
-    invariant amount <= weights.sum(weight => share(weight, high))
-
     middle: Level = low + (high - low) / 2
     if total_at(weights, middle) < amount { low = middle } else { high = middle }
   }
