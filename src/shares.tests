@@ -17,11 +17,20 @@ test "a larger amount never gives a server less" (amount: u32, weights: List<Rat
   for i, part in before { expect after[i] >= part }
 }
 
-// Rounding down leaves less than a unit for each server, and that is shared out by weight again.
-test "each part is close to its exact proportion" (amount: u32, weights: List<Rate>) {
+// A part falls short by up to a unit from rounding down, and by one step of the level if it loses a
+// tie. It can be over because what all of them lost to rounding is shared out by weight again.
+fn expect_proportional(amount: Int, weights: [Rate]) {
   whole = i128(weights.sum(weight => Int(weight)))
   for i, part in deal(amount, weights) {
-    expect (i128(part) + 1) * whole >= i128(amount) * weights[i]
+    expect ((i128(part) + 1) * full + weights[i]) * whole >= i128(amount) * weights[i] * full
     expect (i128(part) - 1) * whole <= (i128(amount) + weights.size) * weights[i]
   }
+}
+
+test "each part is close to its exact proportion" (amount: u32, weights: List<Rate>) {
+  expect_proportional(amount, weights)
+}
+
+test "a large server that loses a tie" {
+  expect_proportional(1_584_852_375, [1_585_045_862, 1_585_045_862, 1_143_713_590])
 }
