@@ -101,10 +101,15 @@ fn headline(blocked: Int, service_count: Int, zones: Str, tried: Percent?) -> Te
   services = service_count.with_noun("service", "services")
   percent_tried = tried else {
     if blocked == 0 { return "Yes: all traffic can leave {zones}.\n" }
-    return "No: {blocked} of {services} can't fully leave {zones}.\n"
+    return "No: {blocked.with_commas()} of {services} can't fully leave {zones}.\n"
   }
 
-  answer = if blocked == 0 { "Yes: every service can" } else { "No: {blocked} of {services} can't" }
+  answer = if blocked == 0 {
+    "Yes: every service can"
+  } else {
+    "No: {blocked.with_commas()} of {services} can't"
+  }
+
   "{answer} move {percent_tried}% out of {zones}. The peaks below are for that shift.\n"
 }
 
