@@ -1,5 +1,7 @@
 // These tests run the real main on a simulated machine.
-import server/scenarios { CommandResult, read_file, run_command, start_command }
+import server/scenarios { CommandResult, read_file, run_command, start_command, write_file }
+import ./plain/answer as plain
+import ./samples { Sample }
 
 const fleet: [u8] = embed "../examples/fleet.csv"
 const header = "server,service,zone,capacity_rps,rps,memory_mb,memory_used_mb,age_s\n"
@@ -167,5 +169,32 @@ test "an answer that's lost isn't a yes" with scenarios {
     process = start_command("fleet.csv west")
     process.close_output()
     expect process.wait_for_exit(1m) == 2
+  })
+}
+
+fn arguments(sample: Sample) -> Text {
+  policy = sample.policy
+  var words = policy.zones.join(" ")
+  for name in policy.excluded { words.add(" --exclude {name}") }
+  if sample.tried is some(percent) { words.add(" --try {percent}") }
+  words
+    + " --max-age {policy.max_age.ms()}ms --max-load {policy.limits.load}"
+    + " --max-delay {policy.limits.delay_micros}us --max-memory {policy.limits.memory}"
+    + " --memory-growth {policy.limits.memory_growth}"
+}
+
+test "any question gets the plain version's answer" (seed: u32) with scenarios {
+  sample = samples.any_sample(seed, 40)
+  with_fleet(() => {
+    write_file("any.csv", sample.snapshot)
+    outcome = run_command("any.csv {arguments(sample)}")
+    expect run_command("any.csv {arguments(sample)} --forecast out.csv") == outcome
+    match plain.answer(sample.snapshot, sample.policy, sample.tried) {
+      :refused(message) => expect outcome == refusal("{system.unquoted_line(message)}")
+      :given(is_safe, stdout, rows) => {
+        expect outcome == CommandResult { exit_code: if is_safe { 0 } else { 1 }, stdout }
+        expect read_file("out.csv") == rows
+      }
+    }
   })
 }

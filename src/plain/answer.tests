@@ -1,0 +1,76 @@
+// The plain version of the whole program, which the tests hold the fast one to. It shares nothing
+// with that but the model.
+import csv
+import ../model { Percent }
+import ./plan { Policy, role_of }
+import ./report
+import ./snapshot { Server, Service }
+import ./units { thousandths }
+
+pub type Answer = refused(Text) | given(is_safe: Bool, report: Text, forecast: Text)
+
+const header = "server,service,zone,role,rps,change_rps,new_rps,"
+  + "load_percent,delay_ms,memory_percent,past_limit\n"
+
+// It's empty for a server that has none of the resource.
+fn percent_cell(part: i128, whole: Int) -> Text {
+  if whole == 0 { "" } else { units.tenths(units.permille_up(part, whole)) }
+}
+
+fn add_row(edit out: Text, service: Str, server: Server, change: Int, policy: Policy) {
+  reading = server.reading
+  forecast = model.predict(reading, change, policy.limits)
+  cells: List<Text> = [
+    server.name,
+    service,
+    server.zone,
+    role_of(server, policy).name,
+    thousandths(reading.rate),
+    thousandths(change),
+    thousandths(forecast.rate),
+    percent_cell(forecast.rate, reading.capacity),
+    if forecast.delay_micros is some(micros) { thousandths(micros) } else { "" },
+    percent_cell(forecast.memory_hundredths, Int(reading.memory) * 100),
+    units.limits_passed(forecast.verdict),
+  ]
+
+  csv.add_exact_row(edit out, cells, ',', :lf)
+}
+
+fn unknown_name(services: [Service], policy: Policy) -> Text? {
+  for zone in policy.zones {
+    if not services.any(service => service.servers.any(server => server.zone == zone)) {
+      return "the snapshot has no zone called {zone}"
+    }
+  }
+
+  var unseen = copy policy.excluded
+  for service in services {
+    for server in service.servers {
+      _ = unseen.swap_remove(server.name)
+      _ = unseen.swap_remove(server.zone)
+    }
+  }
+
+  unseen.keys().first().map(name => "the snapshot has no server or zone called {name}")
+}
+
+pub fn answer(bytes: [u8], policy: Policy, tried: Percent?) -> Answer {
+  text = bytes.utf8() else return :refused("the snapshot isn't UTF-8")
+  services = snapshot.parse(text) catch e { return :refused("line {e.line}: {e.reason}") }
+  if unknown_name(services, policy) is some(message) { return :refused(message) }
+
+  plans = services.map(service => plan.make(service.servers, policy, tried))
+  var forecast = Text(header)
+  for i, service in services {
+    for at, server in service.servers {
+      add_row(edit forecast, service.name, server, plans[i].changes[at], policy)
+    }
+  }
+
+  :given(
+    report.blocked_count(plans, tried) == 0,
+    report.text(services, plans, policy, tried),
+    forecast,
+  )
+}
