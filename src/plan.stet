@@ -56,7 +56,7 @@ spec fn is_allowed(change: Int, server: Server, policy: Policy) -> Bool {
 
 // The change in each server's rate when `shift` moves out of the drained zones.
 fn changes_for(shift: Int, servers: [Server], policy: Policy) -> List<Int> {
-  claim is_lawful(result, shift, servers, policy)
+  tested claim is_lawful(result, shift, servers, policy)
 
   offered = offers(servers, policy)
   weighted = weights(servers, policy)
@@ -76,8 +76,8 @@ pub data Plan { traffic: Int, safe_shift: Int, changes: List<Int>, limiters: Lis
 
 // The plan's changes are those of the largest safe shift.
 pub fn recommend(servers: [Server], policy: Policy) -> Plan {
-  claim is_lawful(result.changes, result.safe_shift, servers, policy)
-  claim every i in 0..servers.size {
+  tested claim is_lawful(result.changes, result.safe_shift, servers, policy)
+  tested claim every i in 0..servers.size {
     if result.changes[i] > 0 {
       is_within(servers[i].reading, result.changes[i], policy.limits)
     }
@@ -104,7 +104,12 @@ fn part_of(traffic: Int, percent: Percent) -> Int { Int((i128(traffic) * percent
 // Like `recommend`, but its changes move this much of the traffic, whether that's safe or not. If
 // no server can receive it, they move nothing.
 pub fn what_if(percent: Percent, servers: [Server], policy: Policy) -> Plan {
-  claim is_lawful(result.changes, result.changes.sum(change => max(change, 0)), servers, policy)
+  tested claim is_lawful(
+    result.changes,
+    result.changes.sum(change => max(change, 0)),
+    servers,
+    policy,
+  )
 
   safe = recommend(servers, policy)
   if not servers.any(server => role_of(server, policy) is :receiver) { return safe }

@@ -13,21 +13,42 @@ pub type Level = u32 where it <= full
 pub inline fn share(weight: Rate, level: Level) -> u32 { u32((u64(weight) * u64(level)) >> 31) }
 
 pub simd fn total_at(weights: [Rate], level: Level) -> Int {
-  claim result == weights.sum(weight => share(weight, level))
+  tested claim result == weights.sum(weight => share(weight, level))
 
   var total = 0
   for weight in weights { total += share(weight, level) }
   total
 }
 
-// The last level at which the shares add up to less than `amount`.
-fn level_for(amount: Int, weights: [Rate]) -> Level {
-  proved require 0 < amount <= weights.sum()
-  claim result < full
-  claim weights.sum(weight => share(weight, result)) < amount
-  claim amount <= weights.sum(weight => share(weight, result + 1))
+// How an amount was dealt. Each server gets its whole weight in each full round, and its share at
+// `level` in the last round. Those before `cut` have had their turn at the next level.
+pub data Split { rounds: Int = 0, level: Level = 0, cut: Size = 0 }
+  where rounds >= 0 and level < full
 
-  var low: Level = 0, high: Level = full
+pub inline fn Split.part(self, at: Size, weight: Rate) -> Int {
+  @rounds * weight + share(weight, @level + u32(at < @cut))
+}
+
+// A level at which the shares of `count` weights add up to `amount` or more, unless that's more
+// than the `whole` of them. It's seldom far above the first such level, since each share loses less
+// than a unit to rounding.
+pub fn level_above(amount: Int, whole: Int, count: Size) -> Level {
+  require amount >= 0, whole > 0
+
+  if amount >= whole - count { full } else { Level(i128(amount + count) * full / whole + 1) }
+}
+
+// The last level at which the shares add up to less than `amount`.
+fn level_for(amount: Int, weights: [Rate], whole: Int) -> Level {
+  require 0 < amount <= whole
+  tested claim if whole == weights.sum() {
+    result < full
+      and weights.sum(weight => share(weight, result)) < amount
+      and amount <= weights.sum(weight => share(weight, result + 1))
+  }
+
+  var low = Level(i128(amount - 1) * full / whole)
+  var high = level_above(amount, whole, weights.size)
   while high - low > 1 {
     middle: Level = low + (high - low) / 2
     if total_at(weights, middle) < amount { low = middle } else { high = middle }
@@ -36,42 +57,54 @@ fn level_for(amount: Int, weights: [Rate]) -> Level {
   low
 }
 
-// Returns each server's part of `amount`, which may be more than all of the weights together.
+// How many servers have to rise from `level` to the next, in order, to gain `ties` units.
+fn cut_for(ties: Int, weights: [Rate], level: Level) -> Size {
+  require level < full
+
+  next: Level = level + 1
+  var left = ties, at: Size = 0
+  while at + 256 <= weights.size {
+    gain = total_at(weights[at..at + 256], next) - total_at(weights[at..at + 256], level)
+    if gain >= left { break }
+    left -= gain
+    at += 256
+  }
+
+  while left > 0 {
+    left -= share(weights[at], next) - share(weights[at], level)
+    at += 1
+  }
+
+  at
+}
+
+// Deals out `amount`, which may be more than all of the weights together.
+pub fn split(amount: Int, weights: [Rate]) -> Split {
+  require amount >= 0
+
+  if amount == 0 { return Split {} }
+  whole = total_at(weights, full)
+  if whole == 0 { return Split {} }
+
+  rounds = (amount - 1) / whole
+  rest = amount - rounds * whole
+  level = level_for(rest, weights, whole)
+  Split { rounds, level, cut: cut_for(rest - total_at(weights, level), weights, level) }
+}
+
+// Returns each server's part of `amount`.
 pub fn deal(amount: Int, weights: [Rate]) -> List<Int> {
   require amount >= 0
-  claim result.size == weights.size
-  claim if amount == 0 or weights.sum() > 0 { result.sum() == amount }
-  claim every i in 0..weights.size {
+  tested claim result.size == weights.size
+  tested claim if amount == 0 or weights.sum() > 0 { result.sum() == amount }
+  tested claim every i in 0..weights.size {
     result[i] >= 0 and if weights[i] == 0 { result[i] == 0 }
   }
 
-  claim if amount <= weights.sum() {
+  tested claim if amount <= weights.sum() {
     every i in 0..weights.size { result[i] <= weights[i] }
   }
 
-  whole = total_at(weights, full)
-  if amount == 0 or whole == 0 { return List.filled(weights.size, 0) }
-
-  // Each server gets its whole weight in each full round, and a share of it in the last round.
-  rounds = (amount - 1) / whole
-  rest = amount - rounds * whole
-  level = level_for(rest, weights)
-  next: Level = level + 1
-  ties = rest - total_at(weights, level)
-
-  var parts = List<Int>(), left = ties
-  for at, weight in weights {
-    invariant parts.size == at and left >= 0
-    invariant left
-      <= weights[at..].sum(w => share(w, next)) - weights[at..].sum(w => share(w, level))
-    invariant parts.sum() + left
-      == rounds * weights[..at].sum() + weights[..at].sum(w => share(w, level)) + ties
-    invariant every i in 0..at { rounds * weights[i] <= parts[i] <= (rounds + 1) * weights[i] }
-
-    extra = min(left, share(weight, next) - share(weight, level))
-    parts.push(rounds * weight + share(weight, level) + extra)
-    left -= extra
-  }
-
-  parts
+  dealt = split(amount, weights)
+  List.filled_by(weights.size, at => dealt.part(at, weights[at]))
 }

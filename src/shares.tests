@@ -1,4 +1,6 @@
+import random
 import ./model { max_rate }
+import ./plain/plan as plain
 
 test deal {
   60, [10, 20, 30]        => [10, 20, 30]
@@ -33,4 +35,14 @@ test "each part is close to its exact proportion" (amount: u32, weights: List<Ra
 
 test "a large server that loses a tie" {
   expect_proportional(1_584_852_375, [1_585_045_862, 1_585_045_862, 1_143_713_590])
+}
+
+test "many servers get the plain version's parts" (seed: u32) {
+  var rng = random.new(seed)
+  sizes = List.filled_by(1 + rng.below(9), _ => Rate(rng.below(2 * 10.pow(rng.below(10)))))
+  weights = List.filled_by(rng.below(900), _ => sizes[rng.below(sizes.size)])
+  whole = weights.sum(weight => Int(weight))
+  for amount in [1, whole, max(whole - rng.below(900), 0), rng.below(1 + whole * 2)] {
+    expect deal(amount, weights) == plain.deal(amount, weights.map(weight => Int(weight)))
+  }
 }
