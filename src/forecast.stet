@@ -2,7 +2,8 @@
 import csv
 import io
 import ./model
-import ./plan { Plan, Policy, role_of }
+import ./plan { Plan }
+import ./policy { Policy }
 import ./snapshot { Server, Service }
 import ./units { thousandths }
 
@@ -21,7 +22,7 @@ fn add_row(edit out: Text, service: Str, server: Server, change: Int, policy: Po
     server.name,
     service,
     server.zone,
-    role_of(server, policy).name,
+    if server.role(policy).is_source() { "source" } else { server.role(policy).name },
     thousandths(reading.rate),
     thousandths(change),
     thousandths(forecast.rate),
@@ -41,7 +42,8 @@ pub fn write(services: [Service], plans: [Plan], policy: Policy, add: fn([u8]) f
   var out = ""
   for i, service in services {
     for at, server in service.servers {
-      add_row(edit out, service.name, server, plans[i].changes[at], policy)
+      change = plans[i].shift.change(at, server.role(policy), server.reading)
+      add_row(edit out, service.name, server, change, policy)
     }
 
     add(out)

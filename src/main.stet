@@ -4,7 +4,8 @@ import parallel
 import system
 import ./forecast
 import ./model { Limits, Percent }
-import ./plan { Policy }
+import ./plan
+import ./policy { Policy }
 import ./report
 import ./snapshot { Service }
 
@@ -93,10 +94,8 @@ fn run(options: Options) -> Bool {
   policy = options.policy()
   services = read_snapshot(options.snapshot)
   check_names(services, policy)
-  plans = parallel.map(services, service => match options.tried {
-    some(percent) => plan.what_if(percent, service.servers, policy)
-    none => plan.recommend(service.servers, policy)
-  })
+  plans =
+    parallel.map(services, service => plan.make(service.pool(policy), policy.limits, options.tried))
 
   if options.forecast is some(out) {
     io.save_or_print(out.path(), add => forecast.write(services, plans, policy, add))

@@ -38,7 +38,7 @@ fn delay_at(capacity: Rate, rate: Int) -> Int? {
 }
 
 // A server that loses requests isn't assumed to give any memory back.
-fn memory_after(reading: Reading, change: Int, growth: Percent) -> i128 {
+pub fn memory_after(reading: Reading, change: Int, growth: Percent) -> i128 {
   used = i128(reading.memory_used) * 100
   if change <= 0 { return used }
   used + (i128(change) * reading.memory * growth + reading.capacity - 1) / reading.capacity

@@ -2,64 +2,37 @@
 import printf
 import unicode
 import ./model { Percent }
-import ./plan { Plan, Policy, role_of }
+import ./plan { Plan }
+import ./policy { Policy }
 import ./search
 import ./snapshot { Service }
 import ./units { percent, permille_up, thousandths }
 
-// One service's servers after its shift. The peaks are over its receivers, in tenths of a percent.
-data Summary {
-  sources: Int = 0,
-  stale_sources: Int = 0,
-  receivers: Int = 0,
-  stale: Int = 0,
-  peak_load: Int = 0,
-  peak_memory: Int = 0,
-  worst_delay_micros: Int = 0,
-  is_saturated: Bool = false,
-}
+data Summary { sources: Int, stale_sources: Int, receivers: Int, stale: Int }
 
-fn summarize(service: Service, changes: [Int], policy: Policy) -> Summary {
-  var summary = Summary {}
-  for at, server in service.servers {
-    match role_of(server, policy) {
-      :source => {
-        summary.sources += 1
-        summary.stale_sources += Int(server.age > policy.max_age)
-      }
-      :receiver => summary.add_receiver(server.reading, changes[at], policy.limits)
-      :stale => summary.stale += 1
-      :excluded | :no_capacity => {}
-    }
-  }
-
-  summary
-}
-
-fn Summary.add_receiver(edit self, reading: model.Reading, change: Int, limits: model.Limits) {
-  forecast = model.predict(reading, change, limits)
-  @receivers += 1
-  @peak_load = max(@peak_load, permille_up(forecast.rate, reading.capacity))
-  @peak_memory =
-    max(@peak_memory, permille_up(forecast.memory_hundredths, Int(reading.memory) * 100))
-  match forecast.delay_micros {
-    some(micros) => @worst_delay_micros = max(@worst_delay_micros, micros)
-    none => @is_saturated = true
+fn summarize(service: Service, policy: Policy) -> Summary {
+  pool = service.pool(policy)
+  stale_sources = pool.count(:stale_source)
+  Summary {
+    sources: pool.count(:source) + stale_sources,
+    stale_sources,
+    receivers: pool.count(:receiver),
+    stale: pool.count(:stale),
   }
 }
 
 fn service_row(service: Service, plan: Plan, summary: Summary) -> List<Text> {
   share = if plan.traffic == 0 { "-" } else { units.percent_down(plan.safe_shift, plan.traffic) }
-  delay = if summary.is_saturated {
-    "unbounded"
+  delay = if plan.peaks.delay_micros() is some(micros) {
+    "{thousandths(micros)}ms"
   } else {
-    "{thousandths(summary.worst_delay_micros)}ms"
+    "unbounded"
   }
 
   peaks: List<Text> = if summary.receivers == 0 {
     ["-", "-", "-"]
   } else {
-    [percent(summary.peak_load), delay, percent(summary.peak_memory)]
+    [percent(plan.peaks.load), delay, percent(plan.peaks.memory)]
   }
 
   amounts: List<Text> = [
@@ -121,7 +94,7 @@ pub fn text(services: [Service], plans: [Plan], policy: Policy, tried: Percent?)
   var notes = "", stale_sources = 0
   for at, service in services {
     plan = plans[at]
-    summary = summarize(service, plan.changes, policy)
+    summary = summarize(service, policy)
     if summary.sources == 0 { continue }
     service_rows.push(service_row(service, plan, summary))
     for limiter in plan.limiters { limiter_rows.push(limiter_row(service, limiter)) }

@@ -1,5 +1,6 @@
 import random
-import ./model { Limits, Percent, Rate, Reading }
+import ./model { Percent }
+import ./policy { Role }
 
 const limits = Limits { load: 80, delay_micros: 1_000_000_000, memory: 90, memory_growth: 100 }
 
@@ -7,26 +8,37 @@ fn server(capacity: Rate, rate: Rate, memory_used: u32 = 0) -> Reading {
   Reading { capacity, rate, memory: 100, memory_used }
 }
 
+fn first_limiters(
+  readings: [Reading],
+  chosen: Limits,
+  count: Size,
+  amount: Int = Int.max_value(),
+) -> List<Limiter> {
+  pool = Pool.of(readings.map(reading => (Role.receiver, reading)))
+  limiters(pool, pool.weights(), amount, chosen, count)
+}
+
 test "the server with the least room for its size limits the shift" {
-  pool = Pool([server(1000, 100), server(2000, 1400), server(1000, 0, memory_used: 70)], limits)
-  expect limiters(pool, 2) == [
+  readings = [server(1000, 100), server(2000, 1400), server(1000, 0, memory_used: 70)]
+  expect first_limiters(readings, limits, 2) == [
     Limiter { at: 1, safe_shift: 400, verdict: Verdict { load: true } },
     Limiter { at: 2, safe_shift: 803, verdict: Verdict { memory: true } },
   ]
 }
 
 test "twins cross in order" {
-  pool = Pool(List.filled(1000, server(100, 50)), limits)
-  expect limiters(pool, 3).map(each => (each.at, each.safe_shift))
+  readings = List.filled(1000, server(100, 50))
+  expect first_limiters(readings, limits, 3).map(each => (each.at, each.safe_shift))
     == [(0, 30_000), (1, 30_001), (2, 30_002)]
 }
 
 test "a server that's already past a limit allows no shift" {
-  pool = Pool([server(100, 0), server(100, 81)], limits)
-  expect limiters(pool, 1) == [Limiter { at: 1, safe_shift: 0, verdict: Verdict { load: true } }]
+  readings = [server(100, 0), server(100, 81)]
+  expect first_limiters(readings, limits, 1)
+    == [Limiter { at: 1, safe_shift: 0, verdict: Verdict { load: true } }]
 }
 
-expect limiters(Pool([], limits), 5).is_empty()
+expect first_limiters([], limits, 5).is_empty()
 
 // Tries every shift in turn, with the plain model, and notes each server when it's first unsafe.
 fn plain_limiters(readings: [Reading], chosen: Limits) -> List<Limiter> {
@@ -46,7 +58,7 @@ fn plain_limiters(readings: [Reading], chosen: Limits) -> List<Limiter> {
   found
 }
 
-test "bisection finds what trying every shift does" (seed: u32) {
+test "the search finds what trying every shift does" (seed: u32) {
   var rng = random.new(seed)
   readings = List.filled_by(rng.below(7), _ => {
     capacity = 1 + rng.below(30)
@@ -61,6 +73,10 @@ test "bisection finds what trying every shift does" (seed: u32) {
   }
 
   count = rng.below(8)
-  expect limiters(Pool(readings, chosen), count)
+  expect first_limiters(readings, chosen, count)
     == plain_limiters(readings, chosen).first_items(count)
+
+  amount = rng.below(60)
+  expect first_limiters(readings, chosen, count, amount)
+    == first_limiters(readings, chosen, count).filter(each => each.safe_shift < amount)
 }

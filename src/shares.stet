@@ -25,8 +25,12 @@ pub simd fn total_at(weights: [Rate], level: Level) -> Int {
 pub data Split { rounds: Int = 0, level: Level = 0, cut: Size = 0 }
   where rounds >= 0 and level < full
 
+pub inline fn Split.last_round(self, at: Size, weight: Rate) -> u32 {
+  share(weight, @level + u32(at < @cut))
+}
+
 pub inline fn Split.part(self, at: Size, weight: Rate) -> Int {
-  @rounds * weight + share(weight, @level + u32(at < @cut))
+  @rounds * weight + @last_round(at, weight)
 }
 
 // A level at which the shares of `count` weights add up to `amount` or more, unless that's more
@@ -86,8 +90,8 @@ pub fn split(amount: Int, weights: [Rate]) -> Split {
   whole = total_at(weights, full)
   if whole == 0 { return Split {} }
 
-  rounds = (amount - 1) / whole
-  rest = amount - rounds * whole
+  (rounds, rest) = (amount / whole, amount % whole)
+  if rest == 0 { return Split { rounds } }
   level = level_for(rest, weights, whole)
   Split { rounds, level, cut: cut_for(rest - total_at(weights, level), weights, level) }
 }

@@ -3,10 +3,18 @@
 import csv
 import fnv
 import ./model { Megabytes, Rate, Reading, rate_scale }
+import ./policy { Policy, Role }
+import ./pool { Pool }
 
 // A zone's servers share one copy of its name, so that comparing it doesn't miss the cache.
 pub data Server { name: Text, zone: Frozen<Text>, reading: Reading, age: Duration }
 pub data Service { name: Text, servers: List<Server> }
+
+pub fn Server.role(self, policy: Policy) -> Role { policy.role(@name, @zone, @age, @reading) }
+
+pub fn Service.pool(self, policy: Policy) -> Pool {
+  Pool.of(@servers.map(server => (server.role(policy), server.reading)))
+}
 
 pub data Invalid { line: Int, reason: Text }
 

@@ -1,5 +1,6 @@
 import random
-import ./model { Percent }
+import ./model { Percent, Rate }
+import ./policy { Role }
 
 fn plain_verdicts(readings: [Reading], limits: Limits, level: Level) -> List<Verdict> {
   readings.map(reading => {
@@ -11,10 +12,7 @@ fn plain_verdicts(readings: [Reading], limits: Limits, level: Level) -> List<Ver
 fn simd_verdicts(readings: [Reading], limits: Limits, level: Level) -> List<Verdict> {
   tested claim same as plain_verdicts
 
-  var flags = List.filled(readings.size, Flags(0))
-  unsafe = Pool(readings, limits).run(level, edit flags)
-  expect unsafe == flags.count(each => each != 0)
-  flags.map(verdict_of)
+  run(Pool.of(readings.map(reading => (Role.receiver, reading))), level, limits).map(verdict_of)
 }
 
 fn expect_same(readings: [Reading], limits: Limits, level: Level) {
@@ -88,3 +86,13 @@ test "the verdicts agree on both sides of each limit" (seed: u32) {
     for level in [low, high] { expect_same(List.filled(67, reading), limits, Level(level)) }
   }
 }
+
+test "only a receiver gets a verdict" {
+  swamped = Reading { capacity: 1, rate: 9, memory: 1, memory_used: 9 }
+  limits = Limits { load: 80, delay_micros: 1, memory: 90, memory_growth: 100 }
+  expect run(Pool.of(Role.all.map(role => (role, swamped))), 0, limits) == [7, 0, 0, 0, 0, 0]
+}
+
+// Both products round to 2^62.
+expect product_exceeds(2_147_483_648.0, 2_147_483_648.0, 2_147_483_647.0, 2_147_483_649.0)
+expect not product_exceeds(2_147_483_647.0, 2_147_483_649.0, 2_147_483_648.0, 2_147_483_648.0)

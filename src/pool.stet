@@ -1,0 +1,58 @@
+// One service's servers, as columns that SIMD code can read.
+import ./model { Megabytes, Rate, Reading }
+import ./policy { Role }
+
+pub data Pool {
+  roles: List<Role> = [],
+  capacities: List<Rate> = [],
+  rates: List<Rate> = [],
+  memories: List<Megabytes> = [],
+  memories_used: List<Megabytes> = [],
+}
+  where capacities.size == roles.size
+    and rates.size == roles.size
+    and memories.size == roles.size
+    and memories_used.size == roles.size
+
+pub fn Pool.of(servers: [(Role, Reading)]) -> Pool {
+  Pool {
+    roles: servers.map(((role, _)) => role),
+    capacities: servers.map(((_, reading)) => reading.capacity),
+    rates: servers.map(((_, reading)) => reading.rate),
+    memories: servers.map(((_, reading)) => reading.memory),
+    memories_used: servers.map(((_, reading)) => reading.memory_used),
+  }
+}
+
+pub inline fn Pool.size(self) -> Size { @roles.size }
+
+pub inline fn Pool.reading(self, at: Size) -> Reading {
+  require at < @size()
+
+  Reading {
+    capacity: @capacities[at],
+    rate: @rates[at],
+    memory: @memories[at],
+    memory_used: @memories_used[at],
+  }
+}
+
+// What a shift takes from a server is in proportion to its offer, and what it gives is in
+// proportion to its weight.
+pub inline fn offer(role: Role, rate: Rate) -> Rate {
+  if role.is_source() { rate } else { 0 }
+}
+
+pub inline fn weight(role: Role, capacity: Rate) -> Rate {
+  if role is :receiver { capacity } else { 0 }
+}
+
+pub simd fn Pool.offers(self) -> List<Rate> {
+  List.filled_by(@size(), at => offer(@roles[at], @rates[at]))
+}
+
+pub simd fn Pool.weights(self) -> List<Rate> {
+  List.filled_by(@size(), at => weight(@roles[at], @capacities[at]))
+}
+
+pub simd fn Pool.count(self, role: Role) -> Int { @roles.count(each => each == role) }
