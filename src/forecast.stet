@@ -1,10 +1,10 @@
 // Writes each server's predicted state as CSV, for a program to read or apply.
 import csv
 import io
-import ./model
-import ./plan { Plan }
-import ./policy { Policy }
-import ./snapshot { Server, Service }
+import ./fleet { Fleet, Label }
+import ./model { Limits, Reading }
+import ./policy { Role }
+import ./report { Finding }
 import ./units { thousandths }
 
 const header = "server,service,zone,role,rps,change_rps,new_rps,"
@@ -15,14 +15,21 @@ fn percent_cell(part: i128, whole: Int) -> Text {
   if whole == 0 { "" } else { units.tenths(units.permille_up(part, whole)) }
 }
 
-fn add_row(edit out: Text, service: Str, server: Server, change: Int, policy: Policy) {
-  reading = server.reading
-  forecast = model.predict(reading, change, policy.limits)
+fn add_row(
+  edit out: Text,
+  service: Str,
+  server: Label,
+  role: Role,
+  reading: Reading,
+  change: Int,
+  limits: Limits,
+) {
+  forecast = model.predict(reading, change, limits)
   cells: List<Text> = [
     server.name,
     service,
     server.zone,
-    if server.role(policy).is_source() { "source" } else { server.role(policy).name },
+    if role.is_source() { "source" } else { role.name },
     thousandths(reading.rate),
     thousandths(change),
     thousandths(forecast.rate),
@@ -35,15 +42,23 @@ fn add_row(edit out: Text, service: Str, server: Server, change: Int, policy: Po
   csv.add_exact_row(edit out, cells, ',', :lf)
 }
 
-pub fn write(services: [Service], plans: [Plan], policy: Policy, add: fn([u8]) fails io.Error) {
-  require plans.size == services.size
+pub fn write(servers: Fleet, findings: [Finding], limits: Limits, add: fn([u8]) fails io.Error) {
+  require findings.size == servers.services.size
 
   add(header)
   var out = ""
-  for i, service in services {
-    for at, server in service.servers {
-      change = plans[i].shift.change(at, server.role(policy), server.reading)
-      add_row(edit out, service.name, server, change, policy)
+  for i, service in servers.services {
+    pool = servers.pool(service)
+    for at, change in findings[i].plan.shift.changes(pool) {
+      add_row(
+        edit out,
+        service.name,
+        servers.label(service, at),
+        pool.roles[at],
+        pool.reading(at),
+        change,
+        limits,
+      )
     }
 
     add(out)

@@ -2,12 +2,12 @@ import cli
 import io
 import parallel
 import system
+import ./fleet { Fleet }
 import ./forecast
 import ./model { Limits, Percent }
-import ./plan
 import ./policy { Policy }
 import ./report
-import ./snapshot { Service }
+import ./snapshot
 
 type Zones = List<Text> where it.size > 0
 type Span = Duration where it >= 0s, "can't be negative"
@@ -54,33 +54,35 @@ fn Options.policy(self) -> Policy {
   }
 }
 
-fn read_snapshot(file: cli.FileOrDash) -> List<Service> {
+fn read_snapshot(file: cli.FileOrDash, policy: Policy) -> Fleet {
   text = io.reader_or_stdin(file.path()).read_all().into_text()
     else fail Refusal { message: "the snapshot isn't UTF-8" }
-  snapshot.parse(text) catch e { fail Refusal { message: "line {e.line}: {e.reason}" } }
+  snapshot.parse(text, policy, u64(Random.below(1 << 62))) catch e {
+    fail Refusal { message: "line {e.line}: {e.reason}" }
+  }
 }
 
 // A misspelled zone has no traffic, so it would look safe to drain, and a misspelled exclusion
 // would let its server receive traffic.
-fn check_names(services: [Service], policy: Policy) {
+fn check_names(servers: Fleet, policy: Policy) {
   for zone in policy.zones {
-    if not services.any(service => service.servers.any(server => server.zone.value == zone)) {
+    if not servers.has_zone(zone) {
       fail Refusal { message: "the snapshot has no zone called {zone}" }
     }
   }
 
+  if policy.excluded.all(name => servers.has_zone(name) or servers.has_excluded(name)) { return }
   var unseen = copy policy.excluded
-  for service in services {
-    if unseen.is_empty() { break }
-    for server in service.servers {
-      _ = unseen.swap_remove(server.name)
-      _ = unseen.swap_remove(server.zone)
+  for service in servers.services {
+    for at in 0..service.size {
+      label = servers.label(service, at)
+      _ = unseen.swap_remove(label.name)
+      _ = unseen.swap_remove(label.zone)
     }
   }
 
-  if unseen.keys().first() is some(name) {
-    fail Refusal { message: "the snapshot has no server or zone called {name}" }
-  }
+  name = unseen.keys().first() else panic("one of them wasn't found")
+  fail Refusal { message: "the snapshot has no server or zone called {name}" }
 }
 
 // Returns whether the answer is yes.
@@ -92,17 +94,18 @@ fn run(options: Options) -> Bool {
   }
 
   policy = options.policy()
-  services = read_snapshot(options.snapshot)
-  check_names(services, policy)
-  plans =
-    parallel.map(services, service => plan.make(service.pool(policy), policy.limits, options.tried))
+  servers = read_snapshot(options.snapshot, policy)
+  check_names(servers, policy)
+  findings = parallel.map(servers.services, service => {
+    report.examine(servers.pool(service), policy.limits, options.tried)
+  })
 
   if options.forecast is some(out) {
-    io.save_or_print(out.path(), add => forecast.write(services, plans, policy, add))
+    io.save_or_print(out.path(), add => forecast.write(servers, findings, policy.limits, add))
   }
 
-  io.write_stdout(report.text(services, plans, policy, options.tried))
-  report.blocked_count(plans, options.tried) == 0
+  io.write_stdout(report.text(servers, findings, policy, options.tried))
+  report.blocked_count(findings, options.tried) == 0
 }
 
 fn main() -> u8 {

@@ -3,11 +3,11 @@ import server/scenarios { CommandResult, read_file, run_command, start_command, 
 import ./plain/answer as plain
 import ./samples { Sample }
 
-const fleet: [u8] = embed "../examples/fleet.csv"
+const example: [u8] = embed "../examples/fleet.csv"
 const header = "server,service,zone,capacity_rps,rps,memory_mb,memory_used_mb,age_s\n"
 
 fn with_fleet(scene: fn()) {
-  scenarios.run(main, autostart: false, files: [("fleet.csv", fleet.utf8_lossy())], scene)
+  scenarios.run(main, autostart: false, files: [("fleet.csv", example.utf8_lossy())], scene)
 }
 
 fn refusal(message: Str) -> CommandResult {
@@ -30,7 +30,7 @@ test "a zone that can't be drained" with scenarios {
     """
   with_fleet(() => {
     expect run_command("fleet.csv east") == CommandResult { exit_code: 1, stdout: expected }
-    expect run_command("- east", input: fleet.utf8_lossy()).stdout == expected
+    expect run_command("- east", input: example.utf8_lossy()).stdout == expected
   })
 }
 

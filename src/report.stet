@@ -1,27 +1,38 @@
 // Words the answer for a responder: yes or no, a row for each service, and what limits it.
 import printf
 import unicode
-import ./model { Percent }
+import ./fleet { Fleet, Label, Service }
+import ./model { Limits, Percent, Reading }
 import ./plan { Plan }
 import ./policy { Policy }
+import ./pool { Pool }
 import ./search
-import ./snapshot { Service }
 import ./units { percent, permille_up, thousandths }
 
-data Summary { sources: Int, stale_sources: Int, receivers: Int, stale: Int }
+// What the report needs to know of a service. `readings` are those of the plan's limiters.
+pub data Finding {
+  plan: Plan,
+  readings: List<Reading>,
+  sources: Int,
+  stale_sources: Int,
+  receivers: Int,
+  stale: Int,
+}
 
-fn summarize(service: Service, policy: Policy) -> Summary {
-  pool = service.pool(policy)
-  stale_sources = pool.count(:stale_source)
-  Summary {
-    sources: pool.count(:source) + stale_sources,
+pub fn examine(servers: Pool, limits: Limits, tried: Percent?) -> Finding {
+  made = plan.make(servers, limits, tried)
+  stale_sources = servers.count(:stale_source)
+  Finding {
+    readings: made.limiters.map(limiter => servers.reading(limiter.at)),
+    plan: made,
+    sources: servers.count(:source) + stale_sources,
     stale_sources,
-    receivers: pool.count(:receiver),
-    stale: pool.count(:stale),
+    receivers: servers.count(:receiver),
+    stale: servers.count(:stale),
   }
 }
 
-fn service_row(service: Service, plan: Plan, summary: Summary) -> List<Text> {
+fn service_row(service: Service, plan: Plan, summary: Finding) -> List<Text> {
   share = if plan.traffic == 0 { "-" } else { units.percent_down(plan.safe_shift, plan.traffic) }
   delay = if plan.peaks.delay_micros() is some(micros) {
     "{thousandths(micros)}ms"
@@ -44,9 +55,12 @@ fn service_row(service: Service, plan: Plan, summary: Summary) -> List<Text> {
   amounts + ["{summary.receivers}", "{summary.stale}"] + peaks
 }
 
-fn limiter_row(service: Service, limiter: search.Limiter) -> List<Text> {
-  server = service.servers[limiter.at]
-  reading = server.reading
+fn limiter_row(
+  service: Service,
+  limiter: search.Limiter,
+  server: Label,
+  reading: Reading,
+) -> List<Text> {
   [
     service.name,
     server.name,
@@ -66,8 +80,8 @@ fn table_text(header: Str, text_columns: Int, rows: [List<Text>]) -> Text {
   unicode.format_table([names] + rows, alignments)
 }
 
-pub fn blocked_count(plans: [Plan], tried: Percent?) -> Int {
-  plans.count(plan => not plan.can_move(tried else 100))
+pub fn blocked_count(findings: [Finding], tried: Percent?) -> Int {
+  findings.count(finding => not finding.plan.can_move(tried else 100))
 }
 
 fn headline(blocked: Int, service_count: Int, zones: Str, tried: Percent?) -> Text {
@@ -87,17 +101,22 @@ fn headline(blocked: Int, service_count: Int, zones: Str, tried: Percent?) -> Te
 }
 
 // Leaves out the services that have no server in a drained zone.
-pub fn text(services: [Service], plans: [Plan], policy: Policy, tried: Percent?) -> Text {
-  require plans.size == services.size
+pub fn text(servers: Fleet, findings: [Finding], policy: Policy, tried: Percent?) -> Text {
+  require findings.size == servers.services.size
 
   var service_rows = List<List<Text>>(), limiter_rows = List<List<Text>>()
   var notes = "", stale_sources = 0
-  for at, service in services {
-    plan = plans[at]
-    summary = summarize(service, policy)
+  for at, service in servers.services {
+    summary = findings[at]
+    plan = summary.plan
     if summary.sources == 0 { continue }
     service_rows.push(service_row(service, plan, summary))
-    for limiter in plan.limiters { limiter_rows.push(limiter_row(service, limiter)) }
+    for i, limiter in plan.limiters {
+      limiter_rows.push(
+        limiter_row(service, limiter, servers.label(service, limiter.at), summary.readings[i])
+      )
+    }
+
     stale_sources += summary.stale_sources
     if plan.traffic > 0 and summary.receivers == 0 {
       notes.add(
@@ -107,7 +126,7 @@ pub fn text(services: [Service], plans: [Plan], policy: Policy, tried: Percent?)
   }
 
   zones = printf.replace_control_chars(policy.zones.join(", "))
-  var out = headline(blocked_count(plans, tried), service_rows.size, zones, tried) + "\n"
+  var out = headline(blocked_count(findings, tried), service_rows.size, zones, tried) + "\n"
   out.add(
     table_text(
       "service,rps,safe rps,safe,receivers,stale,peak load,worst delay,peak memory",

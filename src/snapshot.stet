@@ -1,20 +1,11 @@
 // Reads a snapshot: CSV with a header, and a row for each server. Every number's range is checked
 // here.
 import csv
-import fnv
-import ./model { Megabytes, Rate, Reading, rate_scale }
-import ./policy { Policy, Role }
-import ./pool { Pool }
-
-// A zone's servers share one copy of its name, so that comparing it doesn't miss the cache.
-pub data Server { name: Text, zone: Frozen<Text>, reading: Reading, age: Duration }
-pub data Service { name: Text, servers: List<Server> }
-
-pub fn Server.role(self, policy: Policy) -> Role { policy.role(@name, @zone, @age, @reading) }
-
-pub fn Service.pool(self, policy: Policy) -> Pool {
-  Pool.of(@servers.map(server => (server.role(policy), server.reading)))
-}
+import ./fleet { Fleet }
+import ./model { Megabytes, Rate, Reading }
+import ./names { Seed }
+import ./part { Part, Server }
+import ./policy { Policy }
 
 pub data Invalid { line: Int, reason: Text }
 
@@ -81,11 +72,11 @@ fn Row.megabytes(self, column: Column) -> Megabytes {
 }
 
 // Digits past the third decimal place are rounded in the direction that makes a shift less safe.
-fn Row.server(self, edit zones: Map<Text, Frozen<Text>>) -> Server {
+fn Row.server(self) -> Server {
   zone = @name(:zone)
   Server {
     name: @name(:server),
-    zone: zones.get_or_insert_by(zone, () => Frozen.of(Text(zone))),
+    zone,
     reading: Reading {
       capacity: @rate(:capacity_rps, :down),
       rate: @rate(:rps, :up),
@@ -93,53 +84,53 @@ fn Row.server(self, edit zones: Map<Text, Frozen<Text>>) -> Server {
       memory_used: @megabytes(:memory_used_mb),
     },
     age: Duration.from_ms(parse_thousandths(@cell(:age_s), :up) else fail @invalid(:age_s)),
+    service: @name(:service),
+  }
+}
+
+// Where each Column is among a header's names.
+fn positions_in(header: [Text]) -> List<Size> {
+  Column.all.map(column => {
+    Size(header.find_where(name => name == column.name)
+      else fail Invalid { line: 1, reason: "the header has no column called {column.name}" })
+  })
+}
+
+fn each_row(text: Str, visit: fn(Row) fails Invalid) {
+  {
+    var reader = csv.named_reader(text, ',')
+    positions = positions_in(reader.names)
+    while reader.next() {
+      visit(Row { cells: reader.row, positions, line: reader.line })
+    }
+  } catch csv.ParseError(e) {
+    fail Invalid { line: e.line, reason: "{e.kind.message()}" }
   }
 }
 
 // A server that's listed twice would have its capacity counted twice.
-fn check_unique(text: Str, positions: [Size]) {
-  var reader = csv.named_reader(text, ','), names = Set<Text>()
-  while reader.next() {
-    name = reader.row[positions[Int(Column.server)]]
-    if not names.add(name) {
-      fail Invalid { line: reader.line, reason: "the server {name} is listed twice" }
-    }
-  }
+fn check_unique(text: Str) {
+  var seen = Set<Text>()
+  each_row(text, row => if not seen.add(row.cell(:server)) {
+    fail Invalid { line: row.line, reason: "the server {row.cell(:server)} is listed twice" }
+  })
 }
 
-fn read_services(text: Str) -> List<Service> {
-  var reader = csv.named_reader(text, ',')
-  positions = Column.all.map(column => {
-    Size(reader.names.find_where(name => name == column.name)
-      else fail Invalid { line: 1, reason: "the header has no column called {column.name}" })
+// A new part is started whenever one has `label_bytes` of labels.
+pub fn parse(
+  text: Str,
+  policy: Policy,
+  seed: Seed,
+  label_bytes: Size = part.max_label_bytes,
+) -> Fleet {
+  var parts: List<Part> = [Part(seed)]
+  each_row(text, row => {
+    if parts[parts.size - 1].labels.size >= label_bytes { parts.push(Part(seed)) }
+    parts[parts.size - 1].add(row.server(), policy)
   })
 
-  var services = List<Service>(), service_at = Map<Text, Size>()
-  var zones = Map<Text, Frozen<Text>>(), name_hashes = List<Int>()
-  while reader.next() {
-    row = Row { cells: reader.row, positions, line: reader.line }
-    server = row.server(edit zones)
-    name_hashes.push(Int.wrap(fnv.hash_64(server.name)))
-    service = row.name(:service)
-    at = service_at.get_or_insert(service, services.size)
-    if at == services.size { services.push(Service { name: service, servers: [] }) }
-    services[at].servers.push(server)
-  }
-
-  // Sorting hashes is much faster than filling a Set, and if none repeats, no name does.
-  name_hashes.sort()
-  name_hashes.dedup()
-  if name_hashes.size < services.sum(service => service.servers.size) {
-    check_unique(text, positions)
-  }
-
-  services.sort_by(service => service.name[..])
-  services
-}
-
-// Returns the services in order of name, each with its servers in the snapshot's order.
-pub fn parse(text: Str) -> List<Service> {
-  read_services(text) catch csv.ParseError(e) {
-    fail Invalid { line: e.line, reason: "{e.kind.message()}" }
-  }
+  for edit each in parts { each.finish() }
+  (joined, may_repeat) = fleet.join(parts)
+  if may_repeat { check_unique(text) }
+  joined
 }

@@ -1,3 +1,6 @@
+import ./fleet { Label }
+import ./model { Limits }
+
 const header = "server,service,zone,capacity_rps,rps,memory_mb,memory_used_mb,age_s\n"
 
 test parse_thousandths {
@@ -18,22 +21,48 @@ test parse_thousandths {
   "9223372036854775.808", :down => none
 }
 
+const limits = Limits { load: 80, delay_micros: 100_000, memory: 90, memory_growth: 100 }
+
+fn read(text: Str, max_age: Duration = 60s, label_bytes: Size = 1000) -> Fleet {
+  parse(text, Policy { zones: [], max_age, limits }, 1, label_bytes)
+}
+
+fn server_names(servers: Fleet) -> List<(Text, List<Text>)> {
+  servers.services.map(
+    each => (each.name, List.filled_by(each.size, at => servers.label(each, at).name))
+  )
+}
+
 test "servers are grouped by service" {
-  services = parse("{header}w1,web,east,100,1,8,4,0\nd1,db,east,1,1,1,1,1\nw2,web,west,1,1,1,1,1")
-  expect services.map(service => (service.name, service.servers.map(server => server.name)))
+  text = "{header}w1,web,east,100,1,8,4,0\nd1,db,east,1,1,1,1,1\nw2,web,west,1,1,1,1,1"
+  expect server_names(read(text, label_bytes: each(1, 1000)))
     == [("db", ["d1"]), ("web", ["w1", "w2"])]
+}
+
+test "a service's servers stay in order across blocks and parts" (count: u8, label_bytes: u8) {
+  rows = List.filled_by(count, at => "s{at},{at % 3},east,{at},1,1,1,1\n")
+  servers = read(header + rows.join(""), label_bytes: label_bytes)
+  for first, service in servers.services {
+    numbers = List.filled_by(count, at => at).filter(at => at % 3 == first)
+    expect server_names(servers)[first].1 == numbers.map(at => "s{at}")
+    expect servers.pool(service).capacities == numbers.map(at => Rate(at * 1000))
+  }
 }
 
 test "columns are found by name, in a spreadsheet's CSV" {
   text = "\u{feff}age_s,rack,rps,capacity_rps,memory_used_mb,memory_mb,zone,service,server\r\n"
     + "1.5,r9,20.0001,99.9999,4,8,\"east, hall 2\",web,w1\r\n\r\n"
   reading = Reading { capacity: 99_999, rate: 20_001, memory: 8, memory_used: 4 }
-  expect parse(text)[0].servers
-    == [Server { name: "w1", zone: Frozen.of("east, hall 2"), reading, age: 1500ms }]
+  servers = read(text, 1500ms)
+  service = servers.services[0]
+  expect servers.label(service, 0) == Label { name: "w1", zone: "east, hall 2" }
+  expect servers.pool(service).reading(0) == reading
+  expect servers.pool(service).roles == [:receiver]
+  expect read(text, 1499ms).pool(service).roles == [:stale]
 }
 
 fn complaint(text: Str) -> Text {
-  _ = parse(text) catch e { return "{e.line}: {e.reason}" }
+  _ = read(text) catch e { return "{e.line}: {e.reason}" }
   "accepted"
 }
 

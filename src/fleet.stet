@@ -1,0 +1,128 @@
+// A whole snapshot: its parts, and where each service's servers are among them.
+import parallel
+import ./model { Megabytes, Rate }
+import ./names { Names }
+import ./part { Block, Part, block_size }
+import ./policy { Role }
+import ./pool { Pool }
+
+// `count` servers in a row of one service, in the blocks that a part's `order` lists from `first`.
+pub data Run { part: Size, first: Size, count: Size }
+
+// Its servers are in the snapshot's order.
+pub data Service { name: Text, size: Size = 0, runs: List<Run> = [] }
+
+// The services are in order of name.
+pub data Fleet { parts: List<Part>, services: List<Service> }
+
+fn services_of(parts: [Part]) -> List<Service> {
+  var ids = Names(parts[0].seed), services = List<Service>()
+  for at, each in parts {
+    for local_id, name in each.services.list {
+      id = ids.add(name)
+      if id == services.size { services.push(Service { name }) }
+      count = each.server_count(local_id)
+      services[id].runs.push(Run { part: at, first: each.starts[local_id], count })
+      services[id].size += count
+    }
+  }
+
+  services.sort_by(service => service.name[..])
+  services
+}
+
+fn has_repeated_hash(parts: [Part], bucket: Size) -> Bool {
+  var hashes = List<u64>()
+  hashes.reserve(parts.sum(each => each.hashes[bucket].size))
+  for each in parts { hashes.extend(each.hashes[bucket]) }
+
+  // A slot holds one more than a position in `hashes`, or zero if it's free.
+  var slots = List.filled(4 << hashes.size.bit_width(), u32(0))
+  mask = slots.size - 1
+  for position, hash in hashes {
+    var at = Int(hash >> 16) & mask
+    while slots[at] != 0 {
+      if hashes[slots[at] - 1] == hash { return true }
+      at = (at + 1) & mask
+    }
+
+    slots[at] = u32(position + 1)
+  }
+
+  false
+}
+
+// Joins finished parts, and also says whether a server may be listed twice.
+pub fn join(take parts: List<Part>) -> (Fleet, Bool) {
+  require parts.size > 0
+
+  (services, repeats) = parallel.both_complete(
+    () => services_of(parts),
+    () => parallel.filled_by(part.bucket_count, bucket => has_repeated_hash(parts, bucket)),
+  )
+
+  for edit each in parts { each.hashes = [] }
+  (Fleet { parts, services }, repeats.has(true))
+}
+
+pub fn Fleet.has_zone(self, name: Str) -> Bool {
+  @parts.any(each => each.zones.find(name) is not none)
+}
+
+pub fn Fleet.has_excluded(self, name: Str) -> Bool { @parts.any(each => each.excluded.has(name)) }
+
+// Calls `visit` with each of a run's blocks, and how many servers it has in that block.
+pub inline fn Fleet.each_block(self, run: Run, visit: fn(Block, Size)) {
+  home = @parts[run.part]
+  order = home.order[run.first..run.first + run.count.ceil_div(block_size)]
+  for at, block in order {
+    if order.get(at + 4) is some(later) { home.blocks.prefetch(later) }
+    visit(home.blocks[block], min(run.count - at * block_size, block_size))
+  }
+}
+
+pub simd fn Fleet.pool(self, service: Service) -> Pool {
+  // Whole blocks are copied, and the next run overwrites the lanes that weren't in use.
+  room = service.size + block_size
+  var roles = List.filled(room, Role.receiver)
+  var capacities = List.filled(room, Rate(0)), rates = List.filled(room, Rate(0))
+  var memories = List.filled(room, Megabytes(0)), memories_used = List.filled(room, Megabytes(0))
+  var at: Size = 0
+  for run in service.runs {
+    @each_block(run, (block, count) => {
+      roles[at..at + block_size].copy_from(block.roles)
+      capacities[at..at + block_size].copy_from(block.capacities)
+      rates[at..at + block_size].copy_from(block.rates)
+      memories[at..at + block_size].copy_from(block.memories)
+      memories_used[at..at + block_size].copy_from(block.memories_used)
+      at += count
+    })
+  }
+
+  roles.truncate(at)
+  capacities.truncate(at)
+  rates.truncate(at)
+  memories.truncate(at)
+  memories_used.truncate(at)
+  Pool { roles, capacities, rates, memories, memories_used }
+}
+
+pub data Label { name: Text, zone: Text }
+
+// The name and zone of the service's server at `at`.
+pub fn Fleet.label(self, service: Service, at: Size) -> Label {
+  var left = at
+  for run in service.runs {
+    if left >= run.count {
+      left -= run.count
+      continue
+    }
+
+    home = @parts[run.part]
+    block = home.blocks[home.order[run.first + left / block_size]]
+    (name, zone) = home.label(block.places[left % block_size])
+    return Label { name: name.utf8_lossy(), zone: home.zones.list[zone] }
+  }
+
+  panic("the service has that many servers")
+}

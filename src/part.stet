@@ -1,0 +1,135 @@
+// The servers in one stretch of a snapshot, grouped by service as they're read.
+import leb128
+import ./model { Megabytes, Rate, Reading }
+import ./names { Names, Seed }
+import ./policy { Policy, Role }
+
+// Where a server's name and zone start in its part's `labels`.
+pub type Place = u32
+
+// A part takes no more rows once its labels reach this size, so that a Place can hold any of them.
+pub const max_label_bytes = 1 << 30
+
+// A few servers of one service. Blocks waste little on small services, and are never moved.
+pub const block_size = 8
+
+pub data Block {
+  capacities: [Rate; block_size] = [0; block_size],
+  rates: [Rate; block_size] = [0; block_size],
+  memories: [Megabytes; block_size] = [0; block_size],
+  memories_used: [Megabytes; block_size] = [0; block_size],
+  places: [Place; block_size] = [0; block_size],
+  roles: [Role; block_size] = [:receiver; block_size],
+}
+
+pub inline fn Block.reading(self, lane: Size) -> Reading {
+  require lane < block_size
+
+  Reading {
+    capacity: @capacities[lane],
+    rate: @rates[lane],
+    memory: @memories[lane],
+    memory_used: @memories_used[lane],
+  }
+}
+
+// Hashes of server names are kept in buckets, each small enough to search for repeats in the cache.
+pub const bucket_count = 64
+
+pub data Part {
+  seed: Seed,
+  services: Names,
+  zones: Names,
+  blocks: List<Block> = [],
+  owners: List<u32> = [],   // each block's service
+  cursors: List<u32> = [],  // for each service, the lane after its last server, counting all blocks
+  labels: List<u8> = [],
+  hashes: List<List<u64>> = List.filled(bucket_count, List<u64>()),
+  excluded: Set<Text> = Set(),  // the excluded servers that are here
+
+  // `finish` sets these. Service `id` has the blocks `order[starts[id]..starts[id + 1]]`.
+  order: List<u32> = [],
+  starts: List<u32> = [],
+}
+
+pub fn Part.new(seed: Seed) -> Part { Part { seed, services: Names(seed), zones: Names(seed) } }
+
+pub fn Part.service_id(edit self, name: Str) -> u32 {
+  id = @services.add(name)
+  if id == @cursors.size { @cursors.push(0) }
+  id
+}
+
+pub inline fn Part.note_hash(edit self, hash: u64) { @hashes[Int(hash % bucket_count)].push(hash) }
+
+pub inline fn Part.keep_label(edit self, name: [u8], zone: u32) -> Place {
+  place = Place(@labels.size)
+  leb128.put(edit @labels, u64(name.size))
+  leb128.put(edit @labels, zone)
+  @labels.extend(name)
+  place
+}
+
+// The server's name, and its zone's id.
+pub inline fn Part.label(self, place: Place) -> ([u8], Size) {
+  var at = Int(place)
+  size = leb128.read(@labels, edit at) else panic("a label starts with its size")
+  zone = leb128.read(@labels, edit at) else panic("a label has a zone")
+  (@labels[at..at + Int(size)], Size(zone))
+}
+
+pub inline fn Part.store(edit self, service: u32, role: Role, reading: Reading, place: Place) {
+  var cursor = @cursors[service]
+  if cursor % block_size == 0 {
+    cursor = u32(@blocks.size * block_size)
+    @blocks.push(Block {})
+    @owners.push(service)
+  }
+
+  @cursors[service] = cursor + 1
+  edit block = @blocks[cursor / block_size]
+  lane = cursor % block_size
+  block.capacities[lane] = reading.capacity
+  block.rates[lane] = reading.rate
+  block.memories[lane] = reading.memory
+  block.memories_used[lane] = reading.memory_used
+  block.places[lane] = place
+  block.roles[lane] = role
+}
+
+// One row of a snapshot.
+pub data Server { name: Str, service: Str, zone: Str, reading: Reading, age: Duration }
+
+pub fn Part.add(edit self, server: Server, policy: Policy) {
+  @note_hash(names.hash(server.name, @seed))
+  if policy.excluded.has(server.name) { @excluded.add(server.name) }
+  zone = @zones.add(server.zone)
+  place = @keep_label(server.name, zone)
+  service = @service_id(server.service)
+  @store(
+    service,
+    policy.role(server.name, server.zone, server.age, server.reading),
+    server.reading,
+    place,
+  )
+}
+
+// Lists each service's blocks, with a counting sort.
+pub fn Part.finish(edit self) {
+  var ends = List.filled(@cursors.size + 1, u32(0))
+  for owner in @owners { ends[owner] += 1 }
+  for id in 1..ends.size { ends[id] += ends[id - 1] }
+
+  @order = List.filled(@owners.size, 0)
+  for block, owner in reverse @owners {
+    ends[owner] -= 1
+    @order[ends[owner]] = u32(block)
+  }
+
+  @starts = ends
+}
+
+pub fn Part.server_count(self, service: Size) -> Size {
+  full_blocks = @starts[service + 1] - @starts[service] - 1
+  Int(full_blocks) * block_size + (@cursors[service] - 1) % block_size + 1
+}
