@@ -1,9 +1,11 @@
 import cli
+import cores
 import io
 import parallel
 import system
 import ./fleet { Fleet }
 import ./forecast
+import ./load { Source }
 import ./model { Limits, Percent }
 import ./policy { Policy }
 import ./report
@@ -54,11 +56,26 @@ fn Options.policy(self) -> Policy {
   }
 }
 
-fn read_snapshot(file: cli.FileOrDash, policy: Policy) -> Fleet {
-  text = io.reader_or_stdin(file.path()).read_all().into_text()
-    else fail Refusal { message: "the snapshot isn't UTF-8" }
-  snapshot.parse(text, policy, u64(Random.below(1 << 62))) catch e {
-    fail Refusal { message: "line {e.line}: {e.reason}" }
+// Only a plain file can be read in several places at once. One in /proc has no size.
+fn open_snapshot(operand: cli.FileOrDash) -> Source {
+  path = operand.path() else return :bytes(io.stdin().read_all())
+  file = io.open(path)
+  stat = file.stat()
+  if stat.kind is :file and stat.size > 0 {
+    :file(file, stat.size)
+  } else {
+    :bytes(file.into_reader().read_all())
+  }
+}
+
+fn read_snapshot(source: Source, policy: Policy) -> Fleet {
+  seed = u64(Random.below(1 << 62))
+  load.read(source, policy, seed, load.Sizes { max_parts: cores.count() }) catch failure {
+    match failure {
+      load.NotUtf8(_) => fail Refusal { message: "the snapshot isn't UTF-8" }
+      snapshot.Invalid(e) => fail Refusal { message: "line {e.line}: {e.reason}" }
+      io.Error(e) => fail e
+    }
   }
 }
 
@@ -94,7 +111,7 @@ fn run(options: Options) -> Bool {
   }
 
   policy = options.policy()
-  servers = read_snapshot(options.snapshot, policy)
+  servers = read_snapshot(open_snapshot(options.snapshot), policy)
   check_names(servers, policy)
   findings = parallel.map(servers.services, service => {
     report.examine(servers.pool(service), policy.limits, options.tried)

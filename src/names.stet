@@ -73,6 +73,15 @@ pub fn Names.find(self, name: [u8]) -> u32? {
   @find_where(key_of(name, @seed), id => name.size <= max_short_size or @list[id].bytes == name)
 }
 
+const paddings: List<Key> =
+  List.filled_by(max_short_size + 1, size => key_of(List.filled(size, u8(0)), 0))
+
+// Finds a short name from the two words at its start. It's none for a longer one.
+pub inline fn Names.find_short(self, low: u64, high: u64, size: Size) -> u32? {
+  padding = try paddings.get(size)
+  @find_where(Key { low: low | padding.low, high: high | padding.high }, _ => true)
+}
+
 fn Names.place(edit self, id: Size) {
   var at = @first_slot(@keys[id])
   while @slots[at] != 0 { at = (at + 1) & (@slots.size - 1) }

@@ -12,18 +12,14 @@ pub type Role = receiver | source | stale_source | stale | excluded | no_capacit
 
 pub inline fn Role.is_source(self) -> Bool { self is :source | :stale_source }
 
+// A server that reports no memory at all would otherwise never reach its memory limit.
+pub inline fn is_blank(reading: Reading) -> Bool { (reading.capacity == 0) | (reading.memory == 0) }
+
 // A failing zone is where readings are likeliest to be stale, and its traffic still has to move.
-pub inline fn role_of(
-  is_drained: Bool,
-  is_stale: Bool,
-  is_excluded: Bool,
-  reading: Reading,
-) -> Role {
+pub fn role_of(is_drained: Bool, is_stale: Bool, is_excluded: Bool, is_blank: Bool) -> Role {
   tested claim result.is_source() == is_drained
   tested claim if is_drained or is_stale or is_excluded { result is not :receiver }
 
-  // A server that reports no memory at all would otherwise never reach its memory limit.
-  is_blank = (reading.capacity == 0) | (reading.memory == 0)
   if is_drained {
     if is_stale { :stale_source } else { :source }
   } else if is_stale {
@@ -39,5 +35,5 @@ pub inline fn role_of(
 
 pub fn Policy.role(self, name: Str, zone: Str, age: Duration, reading: Reading) -> Role {
   is_excluded = @excluded.has(name) or @excluded.has(zone)
-  role_of(@zones.any(each => each == zone), age > @max_age, is_excluded, reading)
+  role_of(@zones.any(each => each == zone), age > @max_age, is_excluded, is_blank(reading))
 }

@@ -1,7 +1,7 @@
 // Generates snapshots and questions about them, favoring what real files seldom have.
 import random { Rng }
 import ./model { Limits, Percent }
-import ./plain/plan { Policy }
+import ./policy { Policy }
 
 pub data Sample { snapshot: List<u8>, policy: Policy, tried: Percent? }
 

@@ -13,37 +13,53 @@ const a_name = "a name"
 const a_rate = "a number from 0 to 2000000"
 const a_size = "a whole number from 0 to 4294967295"
 
-table Column     | holds: Str {
-  server         | a_name
-  service        | a_name
-  zone           | a_name
-  capacity_rps   | a_rate
-  rps            | a_rate
-  memory_mb      | a_size
-  memory_used_mb | a_size
-  age_s          | "a number of seconds, 0 or more"
+// What's done with decimal places. Those past the third are rounded in the direction that makes a
+// shift less safe.
+pub type Places = whole | down | up
+
+const max_megabytes = Int(u32.max_value())
+
+pub table Column | holds: Str                       | places: Places | largest: Int {
+  server         | a_name                           | :whole         | 0
+  service        | a_name                           | :whole         | 0
+  zone           | a_name                           | :whole         | 0
+  capacity_rps   | a_rate                           | :down          | model.max_rate
+  rps            | a_rate                           | :up            | model.max_rate
+  memory_mb      | a_size                           | :whole         | max_megabytes
+  memory_used_mb | a_size                           | :whole         | max_megabytes
+  age_s          | "a number of seconds, 0 or more" | :up            | Int.max_value()
 }
 
-type Rounding = down | up
-
 // Reads a number such as 12.5 as a count of thousandths.
-fn parse_thousandths(text: Str, rounding: Rounding) -> Int? {
+fn parse_thousandths(text: [u8], rounding: Places) -> Int? {
   (whole, fraction) = text.cut('.')
   var thousandths = try (try whole.parse_digits(10)).checked_mul(1000)
   digits = fraction else return thousandths
-  if digits.is_empty() or not digits.bytes.all(byte => byte.is_digit()) { return none }
+  if digits.is_empty() or not digits.all(byte => byte.is_digit()) { return none }
 
   var part = 0
   for at in 0..3 {
     part = part * 10 + if digits.get(at) is some(digit) { digit - '0' } else { 0 }
   }
 
-  if rounding is :up and digits.size > 3 and digits.bytes[3..].any(digit => digit != '0') {
-    part += 1
-  }
+  if rounding is :up and digits.size > 3 and digits[3..].any(digit => digit != '0') { part += 1 }
 
   thousandths.checked_add(part)
 }
+
+// Reads a cell of a column of numbers.
+pub fn Column.parse(self, cell: [u8]) -> Int? {
+  number = try if @places is :whole {
+    cell.parse_digits(10)
+  } else {
+    parse_thousandths(cell, @places)
+  }
+
+  if number <= @largest { number } else { none }
+}
+
+// A space after a comma would otherwise make a second zone with the same name to the eye.
+pub fn is_name(cell: [u8]) -> Bool { not cell.is_empty() and cell.trim().size == cell.size }
 
 // One row's cells. `positions` says where each Column is among them.
 type Row { cells: [Text], positions: [Size], line: Int }
@@ -54,36 +70,27 @@ fn Row.invalid(self, column: Column) -> Invalid {
   Invalid { line: @line, reason: "{column.name} has to be {column.holds}, not \"{@cell(column)}\"" }
 }
 
-// A space after a comma would otherwise make a second zone with the same name to the eye.
 fn Row.name(self, column: Column) -> Str {
-  name = @cell(column)
-  if name.is_empty() or name.trim().size != name.size { fail @invalid(column) }
-  name
+  if not is_name(@cell(column)) { fail @invalid(column) }
+  @cell(column)
 }
 
-fn Row.rate(self, column: Column, rounding: Rounding) -> Rate {
-  thousandths = parse_thousandths(@cell(column), rounding) else fail @invalid(column)
-  Rate.of(thousandths) else fail @invalid(column)
+fn Row.number(self, column: Column) -> Int {
+  column.parse(@cell(column)) else fail @invalid(column)
 }
 
-fn Row.megabytes(self, column: Column) -> Megabytes {
-  number = @cell(column).parse_digits(10) else fail @invalid(column)
-  Megabytes.of(number) else fail @invalid(column)
-}
-
-// Digits past the third decimal place are rounded in the direction that makes a shift less safe.
 fn Row.server(self) -> Server {
   zone = @name(:zone)
   Server {
     name: @name(:server),
     zone,
     reading: Reading {
-      capacity: @rate(:capacity_rps, :down),
-      rate: @rate(:rps, :up),
-      memory: @megabytes(:memory_mb),
-      memory_used: @megabytes(:memory_used_mb),
+      capacity: Rate(@number(:capacity_rps)),
+      rate: Rate(@number(:rps)),
+      memory: Megabytes(@number(:memory_mb)),
+      memory_used: Megabytes(@number(:memory_used_mb)),
     },
-    age: Duration.from_ms(parse_thousandths(@cell(:age_s), :up) else fail @invalid(:age_s)),
+    age: Duration.from_ms(@number(:age_s)),
     service: @name(:service),
   }
 }
@@ -96,6 +103,20 @@ fn positions_in(header: [Text]) -> List<Size> {
   })
 }
 
+// A snapshot's first line, with its ending, and how many cells that has.
+pub data Header { line: Text, width: Size, positions: List<Size> }
+
+pub fn Header.position(self, column: Column) -> Size { @positions[Int(column)] }
+
+pub fn parse_header(line: Str) -> Header? {
+  reader = csv.named_reader(line, ',') catch _ { return none }
+  Header {
+    line,
+    width: reader.names.size,
+    positions: positions_in(reader.names) catch _ { return none },
+  }
+}
+
 fn each_row(text: Str, visit: fn(Row) fails Invalid) {
   {
     var reader = csv.named_reader(text, ',')
@@ -106,6 +127,11 @@ fn each_row(text: Str, visit: fn(Row) fails Invalid) {
   } catch csv.ParseError(e) {
     fail Invalid { line: e.line, reason: "{e.kind.message()}" }
   }
+}
+
+// `text` starts with a header.
+pub fn add_rows(text: Str, policy: Policy, edit into: Part) {
+  each_row(text, row => into.add(row.server(), policy))
 }
 
 // A server that's listed twice would have its capacity counted twice.

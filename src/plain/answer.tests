@@ -1,8 +1,9 @@
 // The plain version of the whole program, which the tests hold the fast one to. It shares nothing
-// with that but the model.
+// with that but the model and the Policy record.
 import csv
 import ../model { Percent }
-import ./plan { Policy, role_of }
+import ../policy { Policy }
+import ./plan { role_of }
 import ./report
 import ./snapshot { Server, Service }
 import ./units { thousandths }

@@ -1,8 +1,8 @@
 // The plain version of a plan. It bisects for everything, and judges servers by `model.predict`.
 import ../model { Limits, Percent, Reading, Verdict }
+import ../policy { Policy }
 import ./snapshot { Server }
 
-pub data Policy { zones: List<Text>, max_age: Duration, limits: Limits, excluded: Set<Text> }
 pub type Role = source | receiver | stale | excluded | no_capacity
 
 pub fn role_of(server: Server, policy: Policy) -> Role {

@@ -2,7 +2,8 @@
 import printf
 import unicode
 import ../model { Percent }
-import ./plan { Limiter, Plan, Policy, role_of }
+import ../policy { Policy }
+import ./plan { Limiter, Plan, role_of }
 import ./snapshot { Service }
 import ./units { percent, permille_up, thousandths }
 

@@ -1,0 +1,31 @@
+import ./snapshot { Column }
+
+// The quick code may leave a cell unread only if it's invalid, long or has to be rounded.
+fn expect_plain_numbers(cell: [u8]) {
+  word = concat([cell, ",1.5,99\n"]).load_le64(0)
+  size = u16(cell.size)
+  is_quick = cell.size <= 8 and (cell.cut('.').1?.size else 0) <= 3
+  for (column, quick) in [
+    (Column.memory_mb, whole_number(word, size)),
+    (Column.age_s, thousandths(word, size)),
+  ] {
+    expect quick == if is_quick and column.parse(cell) is some(plain) { u64(plain) } else { unread }
+  }
+}
+
+test "any digits and points are read as the plain code reads them" (picks: List<u8>) {
+  for size in 0..=min(picks.size, 12) {
+    expect_plain_numbers(picks[..size].map(pick => "0123456789.9"[pick % 12]))
+  }
+}
+
+test "no other byte passes for a digit or a point" {
+  text = each("7", "1.5", "99999999", "1234.567", "12345.67")
+  for at in 0..text.size {
+    var cell = copy text.bytes
+    for byte in 0..256 {
+      cell[at] = u8(byte)
+      expect_plain_numbers(cell)
+    }
+  }
+}
