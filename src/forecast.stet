@@ -4,15 +4,20 @@ import io
 import ./fleet { Fleet, Label }
 import ./model { Limits, Reading }
 import ./policy { Role }
-import ./report { Finding }
-import ./units { thousandths }
+import ./plan { Shift }
+import ./units
 
 const header = "server,service,zone,role,rps,change_rps,new_rps,"
   + "load_percent,delay_ms,memory_percent,past_limit\n"
 
+type Thousandths = Decimal(3)
+type Tenths = Decimal(1)
+
+fn thousandths(count: Int) -> Text { Thousandths.units(count).text().without_trailing_zeros() }
+
 // It's empty for a server that has none of the resource.
 fn percent_cell(part: i128, whole: Int) -> Text {
-  if whole == 0 { "" } else { units.tenths(units.permille_up(part, whole)) }
+  if whole == 0 { "" } else { Tenths.units(units.permille_up(part, whole)).text() }
 }
 
 fn add_row(
@@ -42,14 +47,14 @@ fn add_row(
   csv.add_exact_row(edit out, cells, ',', :lf)
 }
 
-pub fn write(servers: Fleet, findings: [Finding], limits: Limits, add: fn([u8]) fails io.Error) {
-  require findings.size == servers.services.size
+pub fn write(servers: Fleet, shifts: [Shift], limits: Limits, add: fn([u8]) fails io.Error) {
+  require shifts.size == servers.services.size
 
   add(header)
   var out = ""
   for i, service in servers.services {
     pool = servers.pool(service)
-    for at, change in findings[i].plan.shift.changes(pool) {
+    for at, change in shifts[i].changes(pool) {
       add_row(
         edit out,
         service.name,

@@ -1,7 +1,6 @@
 import cli
 import cores
 import io
-import parallel
 import system
 import ./fleet { Fleet }
 import ./forecast
@@ -113,16 +112,13 @@ fn run(options: Options) -> Bool {
   policy = options.policy()
   servers = read_snapshot(open_snapshot(options.snapshot), policy)
   check_names(servers, policy)
-  findings = parallel.map(servers.services, service => {
-    report.examine(servers.pool(service), policy.limits, options.tried)
-  })
-
+  answer = report.make(servers, policy, options.tried)
   if options.forecast is some(out) {
-    io.save_or_print(out.path(), add => forecast.write(servers, findings, policy.limits, add))
+    io.save_or_print(out.path(), add => forecast.write(servers, answer.shifts, policy.limits, add))
   }
 
-  io.write_stdout(report.text(servers, findings, policy, options.tried))
-  report.blocked_count(findings, options.tried) == 0
+  for piece in answer.pieces { io.write_stdout(piece) }
+  answer.is_safe
 }
 
 fn main() -> u8 {

@@ -8,7 +8,7 @@ import ./search { Limiter }
 import ./shares { Split, full, total_at }
 
 // An amount of traffic, with how it's taken from the sources and given to the receivers.
-pub data Shift { amount: Int, taken: Split, given: Split }
+pub data Shift { amount: Int = 0, taken: Split = Split {}, given: Split = Split {} }
 
 // The change in the rate of the service's server at `at`.
 pub inline fn Shift.change(self, at: Size, role: Role, reading: Reading) -> Int {

@@ -1,149 +1,180 @@
 // Words the answer for a responder: yes or no, a row for each service, and what limits it.
+import cores
 import printf
-import unicode
-import ./fleet { Fleet, Label, Service }
-import ./model { Limits, Percent, Reading }
-import ./plan { Plan }
+import ./fleet { Fleet, Service }
+import ./grid { Rows }
+import ./model { Limits, Percent }
+import ./plan { Plan, Shift }
 import ./policy { Policy }
 import ./pool { Pool }
-import ./search
-import ./units { percent, permille_up, thousandths }
+import ./units { permille_up }
 
-// What the report needs to know of a service. `readings` are those of the plan's limiters.
-pub data Finding {
-  plan: Plan,
-  readings: List<Reading>,
-  sources: Int,
-  stale_sources: Int,
-  receivers: Int,
-  stale: Int,
+const service_header: List<Str> = [
+  "service", "rps", "safe rps", "safe", "receivers", "stale", "peak load", "worst delay",
+  "peak memory",
+]
+
+const limiter_header: List<Str> = [
+  "service", "server", "zone", "limit", "beyond rps", "load now", "memory now",
+]
+
+data Tally { shown: Int = 0, blocked: Int = 0, stale_sources: Int = 0 }
+
+// What's been found of some services in a row.
+data Section {
+  shifts: List<Shift> = [],
+  tally: Tally = Tally {},
+  service_rows: Rows = Rows(),
+  limiter_rows: Rows = Rows(),
+  notes: Text = "",
 }
 
-pub fn examine(servers: Pool, limits: Limits, tried: Percent?) -> Finding {
-  made = plan.make(servers, limits, tried)
-  stale_sources = servers.count(:stale_source)
-  Finding {
-    readings: made.limiters.map(limiter => servers.reading(limiter.at)),
-    plan: made,
-    sources: servers.count(:source) + stale_sources,
-    stale_sources,
-    receivers: servers.count(:receiver),
-    stale: servers.count(:stale),
-  }
-}
-
-fn service_row(service: Service, plan: Plan, summary: Finding) -> List<Text> {
-  share = if plan.traffic == 0 { "-" } else { units.percent_down(plan.safe_shift, plan.traffic) }
-  delay = if plan.peaks.delay_micros() is some(micros) {
-    "{thousandths(micros)}ms"
+fn add_service_row(edit rows: Rows, name: Str, made: Plan, receivers: Int, stale: Int) {
+  rows.add_text(name)
+  rows.add_rate(made.traffic)
+  rows.add_rate(made.safe_shift)
+  if made.traffic == 0 {
+    rows.add_text("-")
   } else {
-    "unbounded"
+    rows.add_percent(units.permille_down(made.safe_shift, made.traffic))
   }
 
-  peaks: List<Text> = if summary.receivers == 0 {
-    ["-", "-", "-"]
+  rows.add_count(receivers)
+  rows.add_count(stale)
+  if receivers == 0 {
+    for _ in 0..3 { rows.add_text("-") }
+    return
+  }
+
+  rows.add_percent(made.peaks.load)
+  if made.peaks.delay_micros() is some(micros) {
+    rows.add_delay(micros)
   } else {
-    [percent(plan.peaks.load), delay, percent(plan.peaks.memory)]
+    rows.add_text("unbounded")
   }
 
-  amounts: List<Text> = [
-    service.name,
-    thousandths(plan.traffic),
-    thousandths(plan.safe_shift),
-    share,
-  ]
-  amounts + ["{summary.receivers}", "{summary.stale}"] + peaks
+  rows.add_percent(made.peaks.memory)
 }
 
-fn limiter_row(
-  service: Service,
-  limiter: search.Limiter,
-  server: Label,
-  reading: Reading,
-) -> List<Text> {
-  [
-    service.name,
-    server.name,
-    server.zone,
-    units.limits_passed(limiter.verdict),
-    thousandths(limiter.safe_shift),
-    percent(permille_up(reading.rate, reading.capacity)),
-    percent(permille_up(reading.memory_used, reading.memory)),
-  ]
+fn add_limiter_rows(edit rows: Rows, servers: Fleet, service: Service, columns: Pool, made: Plan) {
+  for limiter in made.limiters {
+    label = servers.label(service, limiter.at)
+    reading = columns.reading(limiter.at)
+    rows.add_text(service.name)
+    rows.add_text(label.name)
+    rows.add_text(label.zone)
+    rows.add_text(units.limits_passed(limiter.verdict))
+    rows.add_rate(limiter.safe_shift)
+    rows.add_percent(permille_up(reading.rate, reading.capacity))
+    rows.add_percent(permille_up(reading.memory_used, reading.memory))
+  }
 }
 
-// The first `text_columns` are aligned left, and the numbers after them right.
-fn table_text(header: Str, text_columns: Int, rows: [List<Text>]) -> Text {
-  names: List<Text> = header.split(',').map(name => Text(name))
-  alignments =
-    List.filled_by(names.size, at => if at < text_columns { unicode.Align.left } else { :right })
-  unicode.format_table([names] + rows, alignments)
+// The report leaves out a service that has no server in a drained zone.
+fn Section.add(edit self, servers: Fleet, service: Service, limits: Limits, tried: Percent?) {
+  columns = servers.pool(service)
+  stale_sources = columns.count(:stale_source)
+  if stale_sources + columns.count(:source) == 0 {
+    @shifts.push(Shift {})
+    return
+  }
+
+  made = plan.make(columns, limits, tried)
+  receivers = columns.count(:receiver)
+  @shifts.push(made.shift)
+  @tally.shown += 1
+  @tally.blocked += Int(not made.can_move(tried else 100))
+  @tally.stale_sources += stale_sources
+  add_service_row(edit @service_rows, service.name, made, receivers, columns.count(:stale))
+  add_limiter_rows(edit @limiter_rows, servers, service, columns, made)
+  if made.traffic > 0 and receivers == 0 {
+    @notes.add(
+      "{printf.replace_control_chars(service.name)} has no server that can receive traffic.\n"
+    )
+  }
 }
 
-pub fn blocked_count(findings: [Finding], tried: Percent?) -> Int {
-  findings.count(finding => not finding.plan.can_move(tried else 100))
+// The services from `from` up to `to`, and about how long they take to plan, in servers.
+data Batch { from: Size, to: Size, work: Int }
+
+fn batches_of(services: [Service], batch_work: Int) -> List<Batch> {
+  var batches = List<Batch>(), from: Size = 0, work = 0
+  for at, service in services {
+    work += service.size + 200
+    if work >= batch_work or at == services.size - 1 {
+      batches.push(Batch { from, to: at + 1, work })
+      (from, work) = (at + 1, 0)
+    }
+  }
+
+  batches
 }
 
-fn headline(blocked: Int, service_count: Int, zones: Str, tried: Percent?) -> Text {
-  services = service_count.with_noun("service", "services")
+fn sections_of(servers: Fleet, limits: Limits, tried: Percent?, batch_work: Int) -> List<Section> {
+  // The largest go first, so that no core is left with one at the end.
+  batches = batches_of(servers.services, batch_work).sorted_by(batch => -batch.work)
+  var found = cores.map(batches, batch => {
+    var section = Section {}
+    for service in servers.services[batch.from..batch.to] {
+      section.add(servers, service, limits, tried)
+    }
+
+    (batch.from, section)
+  })
+
+  found.sort_by(each => each.0)
+  var sections = List<Section>()
+  for (_, section) in take found { sections.push(section) }
+  sections
+}
+
+fn headline(tally: Tally, zones: Str, tried: Percent?) -> Text {
+  services = tally.shown.with_noun("service", "services")
   percent_tried = tried else {
-    if blocked == 0 { return "Yes: all traffic can leave {zones}.\n" }
-    return "No: {blocked.with_commas()} of {services} can't fully leave {zones}.\n"
+    if tally.blocked == 0 { return "Yes: all traffic can leave {zones}.\n" }
+    return "No: {tally.blocked.with_commas()} of {services} can't fully leave {zones}.\n"
   }
 
-  answer = if blocked == 0 {
+  answer = if tally.blocked == 0 {
     "Yes: every service can"
   } else {
-    "No: {blocked.with_commas()} of {services} can't"
+    "No: {tally.blocked.with_commas()} of {services} can't"
   }
 
   "{answer} move {percent_tried}% out of {zones}. The peaks below are for that shift.\n"
 }
 
-// Leaves out the services that have no server in a drained zone.
-pub fn text(servers: Fleet, findings: [Finding], policy: Policy, tried: Percent?) -> Text {
-  require findings.size == servers.services.size
+// `pieces` are the text to print, and `shifts` has an item for each service.
+pub data Report { is_safe: Bool, pieces: List<List<u8>>, shifts: List<Shift> }
 
-  var service_rows = List<List<Text>>(), limiter_rows = List<List<Text>>()
-  var notes = "", stale_sources = 0
-  for at, service in servers.services {
-    summary = findings[at]
-    plan = summary.plan
-    if summary.sources == 0 { continue }
-    service_rows.push(service_row(service, plan, summary))
-    for i, limiter in plan.limiters {
-      limiter_rows.push(
-        limiter_row(service, limiter, servers.label(service, limiter.at), summary.readings[i])
-      )
-    }
-
-    stale_sources += summary.stale_sources
-    if plan.traffic > 0 and summary.receivers == 0 {
-      notes.add(
-        "{printf.replace_control_chars(service.name)} has no server that can receive traffic.\n"
-      )
-    }
+// Plans every service. Only tests change `batch_work`.
+pub fn make(servers: Fleet, chosen: Policy, tried: Percent?, batch_work: Int = 16_000) -> Report {
+  var shifts = List<Shift>(), tally = Tally {}, notes = ""
+  var service_rows = List<Rows>(), limiter_rows = List<Rows>()
+  for section in take sections_of(servers, chosen.limits, tried, batch_work) {
+    shifts.extend(section.shifts)
+    tally.shown += section.tally.shown
+    tally.blocked += section.tally.blocked
+    tally.stale_sources += section.tally.stale_sources
+    notes.add(section.notes)
+    service_rows.push(section.service_rows)
+    if not section.limiter_rows.is_empty() { limiter_rows.push(section.limiter_rows) }
   }
 
-  zones = printf.replace_control_chars(policy.zones.join(", "))
-  var out = headline(blocked_count(findings, tried), service_rows.size, zones, tried) + "\n"
-  out.add(
-    table_text(
-      "service,rps,safe rps,safe,receivers,stale,peak load,worst delay,peak memory",
-      1,
-      service_rows,
-    )
-  )
+  zones = printf.replace_control_chars(chosen.zones.join(", "))
+  var pieces: List<List<u8>> = [concat([headline(tally, zones, tried), "\n"])]
+  pieces.append(grid.format(service_header, 1, service_rows))
   if not limiter_rows.is_empty() {
-    out.add("\nThe first servers to pass a limit:\n")
-    out.add(table_text("service,server,zone,limit,beyond rps,load now,memory now", 4, limiter_rows))
+    pieces.push(concat(["\nThe first servers to pass a limit:\n"]))
+    pieces.append(grid.format(limiter_header, 4, limiter_rows))
   }
 
-  if stale_sources > 0 {
+  if tally.stale_sources > 0 {
     notes.add(
-      "Stale readings in {zones}: {stale_sources}. There may be more traffic to move than is shown.\n"
+      "Stale readings in {zones}: {tally.stale_sources}. There may be more traffic to move than is shown.\n"
     )
   }
 
-  if notes.is_empty() { out } else { "{out}\n{notes}" }
+  if not notes.is_empty() { pieces.push(concat(["\n", notes])) }
+  Report { is_safe: tally.blocked == 0, pieces, shifts }
 }

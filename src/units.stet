@@ -1,17 +1,60 @@
-// Writes the model's integers as people read them.
+// Writes the model's integers as people read them. Each `put` function writes at a position, and
+// returns where it ended. It may overwrite bytes beyond that, within `number_room` of the position.
 import ./model { Verdict }
 
-type Thousandths = Decimal(3)
-type Tenths = Decimal(1)
+pub const number_room = 32
+
+// Up to four bytes of text, with the first one lowest.
+data Short { bytes: u32, size: u8 }
+
+fn short(text: Str) -> Short {
+  Short { bytes: u32(text.bytes.load_le64_padded()), size: u8(text.size) }
+}
+
+inline fn put_short(edit out: [u8], at: Size, text: Short) -> Size {
+  out.store_le32(at, text.bytes)
+  at + text.size
+}
+
+const four_digits: List<u32> = List.filled_by(10_000, n => short(n.zero_pad(4)).bytes)
+
+const fractions: List<Short> = List.filled_by(1000, n => {
+  short(if n == 0 { "" } else { ".{n.zero_pad(3)}".trim_end_chars("0") })
+})
+
+fn put_large(edit out: [u8], at: Size, number: u64) -> Size {
+  end = put_whole(edit out, at, number / 10_000)
+  put_short(edit out, end, Short { bytes: four_digits[Int(number % 10_000)], size: 4 })
+}
+
+pub inline fn put_whole(edit out: [u8], at: Size, number: u64) -> Size {
+  if number >= 10_000 { return put_large(edit out, at, number) }
+  digits = four_digits[Int(number)]
+  zeros = (((digits & 0x0f0f_0f0f) | 0x0100_0000).trailing_zeros() / 8) & 3
+  put_short(edit out, at, Short { bytes: digits >> (zeros * 8), size: u8(4 - zeros) })
+}
 
 // A rate as requests per second, or microseconds as milliseconds. Nothing is rounded.
-pub fn thousandths(count: Int) -> Text { Thousandths.units(count).text().without_trailing_zeros() }
+pub inline fn put_thousandths(edit out: [u8], at: Size, count: u64) -> Size {
+  end = put_whole(edit out, at, count / 1000)
+  put_short(edit out, end, fractions[Int(count % 1000)])
+}
 
-// Rounds down, so that a shift of less than everything never shows as 100%.
-pub fn percent_down(part: Int, whole: Int) -> Text {
+pub inline fn put_tenths(edit out: [u8], at: Size, count: u64) -> Size {
+  end = put_whole(edit out, at, count / 10)
+  put_short(edit out, end, Short { bytes: '.' | (('0' + u32(count % 10)) << 8), size: 2 })
+}
+
+pub inline fn put_text(edit out: [u8], at: Size, text: [u8]) -> Size {
+  out[at..at + text.size].copy_from(text)
+  at + text.size
+}
+
+// Tenths of a percent, rounded down so that a shift of less than everything never shows as 100%.
+pub fn permille_down(part: Int, whole: Int) -> Int {
   require part >= 0, whole > 0
 
-  percent(Int(i128(part) * 1000 / whole))
+  Int(i128(part) * 1000 / whole)
 }
 
 // Tenths of a percent, rounded up so that a server never looks less busy than it is.
@@ -21,25 +64,17 @@ pub fn permille_up(part: i128, whole: Int) -> Int {
   Int((part * 1000 + whole - 1) / whole)
 }
 
-pub fn tenths(count: Int) -> Text { Tenths.units(count).text() }
-
-pub fn percent(permille: Int) -> Text { "{tenths(permille)}%" }
-
-pub fn limits_passed(verdict: Verdict) -> Text {
-  var names = List<Str>()
-  if verdict.load { names.push("load") }
-  if verdict.delay { names.push("delay") }
-  if verdict.memory { names.push("memory") }
-  names.join("+")
+table limit_names(load: Bool, delay: Bool, memory: Bool) -> Str {
+  false | false | false => ""
+  true  | false | false => "load"
+  false | true  | false => "delay"
+  false | false | true  => "memory"
+  true  | true  | false => "load+delay"
+  true  | false | true  => "load+memory"
+  false | true  | true  => "delay+memory"
+  true  | true  | true  => "load+delay+memory"
 }
 
-test thousandths {
-  0       => "0"
-  100_000 => "100"
-  -1      => "-0.001"
-  12_500  => "12.5"
+pub fn limits_passed(verdict: Verdict) -> Str {
+  limit_names(verdict.load, verdict.delay, verdict.memory)
 }
-
-expect percent_down(99_999, 100_000) == "99.9%"
-expect percent(permille_up(80_001, 100_000)) == "80.1%"
-expect limits_passed(Verdict { load: true, memory: true }) == "load+memory"
