@@ -120,8 +120,8 @@ pub fn Fleet.label(self, service: Service, at: Size) -> Label {
 
     home = @parts[run.part]
     block = home.blocks[home.order[run.first + left / block_size]]
-    (name, zone) = home.label(block.places[left % block_size])
-    return Label { name: name.utf8_lossy(), zone: home.zones.list[zone] }
+    kept = home.label(block.places[left % block_size])
+    return Label { name: home.name(kept), zone: home.zones.list[kept.zone] }
   }
 
   panic("the service has that many servers")

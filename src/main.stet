@@ -114,7 +114,7 @@ fn run(options: Options) -> Bool {
   check_names(servers, policy)
   answer = report.make(servers, policy, options.tried)
   if options.forecast is some(out) {
-    io.save_or_print(out.path(), add => forecast.write(servers, answer.shifts, policy.limits, add))
+    forecast.save(out.path(), servers, answer.shifts, policy.limits)
   }
 
   for piece in answer.pieces { io.write_stdout(piece) }

@@ -44,6 +44,7 @@ pub data Part {
   owners: List<u32> = [],   // each block's service
   cursors: List<u32> = [],  // for each service, the lane after its last server, counting all blocks
   labels: List<u8> = [],
+  may_need_quotes: Bool = false,  // whether a server's name might, as a cell of CSV
   hashes: List<List<u64>> = List.filled(bucket_count, List<u64>()),
   excluded: Set<Text> = Set(),  // the excluded servers that are here
 
@@ -80,12 +81,23 @@ pub inline fn Part.keep_label(edit self, name: [u8], zone: u32) -> Place {
   place
 }
 
-// The server's name, and its zone's id.
-pub inline fn Part.label(self, place: Place) -> ([u8], Size) {
+// Where a server's name is in `labels`, and its zone's id.
+pub data Kept { start: Size, size: Size, zone: Size }
+
+pub inline fn Part.label(self, place: Place) -> Kept {
+  (first, second) = (@labels[place], @labels[Int(place) + 1])
+  if (first | second) < 0x80 {
+    return Kept { start: Int(place) + 2, size: first, zone: second }
+  }
+
   var at = Int(place)
   size = leb128.read(@labels, edit at) else panic("a label starts with its size")
   zone = leb128.read(@labels, edit at) else panic("a label has a zone")
-  (@labels[at..at + Int(size)], Size(zone))
+  Kept { start: at, size: Size(size), zone: Size(zone) }
+}
+
+pub fn Part.name(self, label: Kept) -> Str {
+  @labels[label.start..label.start + label.size].utf8() else panic("only UTF-8 is read")
 }
 
 pub inline fn Part.store(edit self, service: u32, role: Role, reading: Reading, place: Place) {
@@ -111,6 +123,7 @@ pub inline fn Part.store(edit self, service: u32, role: Role, reading: Reading, 
 pub data Server { name: Str, service: Str, zone: Str, reading: Reading, age: Duration }
 
 pub fn Part.add(edit self, server: Server, policy: Policy) {
+  @may_need_quotes = true
   @note_hash(names.hash(server.name, @seed))
   if policy.excluded.has(server.name) { @excluded.add(server.name) }
   zone = @zones.add(server.zone)

@@ -96,6 +96,7 @@ simd fn read_ids(batch: Cells, position: Size, edit known: Names, edit ids: Ids)
 
 simd fn Scanner.read_server_names(edit self, position: Size, chosen: Policy, edit into: Part) {
   seed = into.seed
+  if @cells.has_odd_bytes { into.may_need_quotes = true }
   @cells.each_cell(position, (row, start, size) => {
     name = @cells.text[start..Int(start) + size]
     if size == 0 or (@cells.has_odd_bytes and not snapshot.is_name(name)) {
