@@ -5,6 +5,8 @@ import ./names { Names }
 import ./part { Block, Part, block_size }
 import ./policy { Role }
 import ./pool { Pool }
+import ./snapshot { Header }
+import ./source { Source }
 
 // `count` servers in a row of one service, in the blocks that a part's `order` lists from `first`.
 pub data Run { part: Size, first: Size, count: Size }
@@ -12,8 +14,8 @@ pub data Run { part: Size, first: Size, count: Size }
 // Its servers are in the snapshot's order.
 pub data Service { name: Text, size: Size = 0, runs: List<Run> = [] }
 
-// The services are in order of name.
-pub data Fleet { parts: List<Part>, services: List<Service> }
+// The services are in order of name. There's a `header` if any label was left in the file.
+pub data Fleet { parts: List<Part>, services: List<Service>, header: Header? = none }
 
 fn services_of(parts: [Part]) -> List<Service> {
   var ids = Names(parts[0].seed), services = List<Service>()
@@ -109,8 +111,22 @@ pub simd fn Fleet.pool(self, service: Service) -> Pool {
 
 pub data Label { name: Text, zone: Text }
 
+// Only a row with no quotes is left in the file.
+fn label_in_file(from: Source, header: Header, at: Size) -> Label {
+  line = from.line_at(at)
+  var label = Label { name: "", zone: "" }, column = 0
+  for cell in (line.strip_suffix("\r") else line).split(',') {
+    if column == header.position(:server) { label.name = cell.utf8_lossy() }
+    if column == header.position(:zone) { label.zone = cell.utf8_lossy() }
+    column += 1
+  }
+
+  if column != header.width { fail from.changed() }
+  label
+}
+
 // The name and zone of the service's server at `at`.
-pub fn Fleet.label(self, service: Service, at: Size) -> Label {
+pub fn Fleet.label(self, from: Source, service: Service, at: Size) -> Label {
   var left = at
   for run in service.runs {
     if left >= run.count {
@@ -120,7 +136,12 @@ pub fn Fleet.label(self, service: Service, at: Size) -> Label {
 
     home = @parts[run.part]
     block = home.blocks[home.order[run.first + left / block_size]]
-    kept = home.label(block.places[left % block_size])
+    place = block.places[left % block_size]
+    if place >= part.in_file and home.origin is some(origin) and @header is some(header) {
+      return label_in_file(from, header, origin + (place - part.in_file))
+    }
+
+    kept = home.label(place)
     return Label { name: home.name(kept), zone: home.zones.list[kept.zone] }
   }
 

@@ -7,7 +7,7 @@ test "the forecast is the plain one, however it's cut up" (seed: u32, rows: u8, 
   sample = samples.any_sample(seed, 200)
   :given(_, _, text) = plain.answer(sample.snapshot, sample.policy, sample.tried) else return
   servers = snapshot.parse(sample.snapshot.utf8_lossy(), sample.policy, seed, label_bytes)
-  shifts = report.make(servers, sample.policy, sample.tried).shifts
+  shifts = report.make(servers, :bytes([]), sample.policy, sample.tried).shifts
   job = job_for(servers, shifts, sample.policy.limits)
   pieces = pieces_of(servers, 1 + rows % 40).map(piece => job.text_of(piece))
   expect concat([header, pieces.flatten()]).utf8() == text

@@ -13,38 +13,62 @@ const east = Policy {
 
 type Contents = List<(Text, Pool, List<Label>)>
 
-fn contents(servers: Fleet) -> Contents {
+fn contents(servers: Fleet, bytes: [u8]) -> Contents {
   servers.services.map(each => {
-    (each.name, servers.pool(each), List.filled_by(each.size, at => servers.label(each, at)))
+    (
+      each.name,
+      servers.pool(each),
+      List.filled_by(each.size, at => servers.label(:bytes(bytes), each, at)),
+    )
   })
 }
 
-fn quick_contents(bytes: [u8], chosen: Policy, sizes: Sizes) -> Contents? {
-  contents(read_quickly(:bytes(bytes), chosen, 1, sizes) catch _ { return none })
+fn quick_contents(bytes: [u8], chosen: Policy, settings: Settings) -> Contents? {
+  contents(read_quickly(:bytes(bytes), chosen, settings) catch _ { return none }, bytes)
 }
 
 fn plain_contents(bytes: [u8], chosen: Policy) -> Contents? {
-  contents(read_plainly(bytes, chosen, 1) catch _ { return none })
+  contents(read_plainly(bytes, chosen, 1) catch _ { return none }, bytes)
 }
 
 test "whatever is read quickly is what the plain reader gives" (seed: u32, batch: u8, parts: u8) {
   sample = samples.any_sample(seed, 60)
-  sizes = Sizes { batch_bytes: 200 + Int(batch) * 4, part_bytes: 1, max_parts: 1 + parts % 9 }
-  quick = quick_contents(sample.snapshot, sample.policy, sizes)
+  settings = Settings {
+    seed: 1,
+    keeps_labels: each(false, true),
+    batch_bytes: 200 + Int(batch) * 4,
+    part_bytes: 1,
+    max_parts: 1 + parts % 9,
+  }
+
+  quick = quick_contents(sample.snapshot, sample.policy, settings)
   expect quick is none or quick == plain_contents(sample.snapshot, sample.policy)
 }
 
 test "ordinary files are read quickly, wherever they're cut" {
   rows = "a,web,east,100,1.25,8,4,0\nbé b,db,west,1,0.00001,1,1,61\n\nc,\"web\",west,1,1,1,1,1"
   text = (header + rows + each("", "\n")).replace("\n", each("\n", "\r\n"))
-  sizes = Sizes { batch_bytes: each(70, 1000), part_bytes: 1, max_parts: each(1, 2, 3, 7, 100) }
-  expect quick_contents(text, east, sizes) is some(quick) and quick == plain_contents(text, east)
+  settings = Settings {
+    seed: 1,
+    keeps_labels: each(false, true),
+    batch_bytes: each(70, 1000),
+    part_bytes: 1,
+    max_parts: each(1, 2, 3, 7, 100),
+  }
+
+  expect quick_contents(text, east, settings) is some(quick) and quick == plain_contents(text, east)
 }
 
 test "a line inside quotes isn't taken for a row" {
   text = header + "\"a\nb,web,east,1,1,1,1,1\nc\",web,east,1,1,1,1,1\n"
-  sizes = Sizes { part_bytes: 1, max_parts: each(1..9) }
-  expect contents(read(:bytes(text.bytes), east, 1, sizes)) == plain_contents(text, east)
+  settings = Settings {
+    seed: 1,
+    keeps_labels: each(false, true),
+    part_bytes: 1,
+    max_parts: each(1..9),
+  }
+
+  expect contents(read(:bytes(text.bytes), east, settings), text) == plain_contents(text, east)
 }
 
 test "what's invalid is left to the plain reader" {
@@ -56,5 +80,10 @@ test "what's invalid is left to the plain reader" {
     "a,web,east,1,1,1,1,1\na,db,west,1,1,1,1,1\n",
     ",,,,,,,\n".repeat(4000),
   )
-  expect quick_contents(header + rows, east, Sizes { part_bytes: 1, max_parts: each(1, 2) }) is none
+  expect quick_contents(header + rows, east, Settings {
+    seed: 1,
+    keeps_labels: each(false, true),
+    part_bytes: 1,
+    max_parts: each(1, 2),
+  }) is none
 }

@@ -4,11 +4,12 @@ import io
 import system
 import ./fleet { Fleet }
 import ./forecast
-import ./load { Source }
+import ./load
 import ./model { Limits, Percent }
 import ./policy { Policy }
 import ./report
 import ./snapshot
+import ./source { Source }
 
 type Zones = List<Text> where it.size > 0
 type Span = Duration where it >= 0s, "can't be negative"
@@ -55,21 +56,13 @@ fn Options.policy(self) -> Policy {
   }
 }
 
-// Only a plain file can be read in several places at once. One in /proc has no size.
-fn open_snapshot(operand: cli.FileOrDash) -> Source {
-  path = operand.path() else return :bytes(io.stdin().read_all())
-  file = io.open(path)
-  stat = file.stat()
-  if stat.kind is :file and stat.size > 0 {
-    :file(file, stat.size)
-  } else {
-    :bytes(file.into_reader().read_all())
-  }
-}
-
-fn read_snapshot(source: Source, policy: Policy) -> Fleet {
+fn read_snapshot(from: Source, policy: Policy, keeps_labels: Bool) -> Fleet {
   seed = u64(Random.below(1 << 62))
-  load.read(source, policy, seed, load.Sizes { max_parts: cores.count() }) catch failure {
+  load.read(from, policy, load.Settings {
+    seed,
+    max_parts: cores.count(),
+    keeps_labels,
+  }) catch failure {
     match failure {
       load.NotUtf8(_) => fail Refusal { message: "the snapshot isn't UTF-8" }
       snapshot.Invalid(e) => fail Refusal { message: "line {e.line}: {e.reason}" }
@@ -78,26 +71,34 @@ fn read_snapshot(source: Source, policy: Policy) -> Fleet {
   }
 }
 
+// Of several exclusions that aren't in the snapshot, this is the one that's complained of.
+fn first_unseen(from: Source, policy: Policy) -> Text {
+  servers = read_snapshot(from, policy, keeps_labels: true)
+  var unseen = copy policy.excluded
+  for service in servers.services {
+    for at in 0..service.size {
+      label = servers.label(from, service, at)
+      _ = unseen.swap_remove(label.name)
+      _ = unseen.swap_remove(label.zone)
+    }
+  }
+
+  unseen.keys().first() else fail from.changed()
+}
+
 // A misspelled zone has no traffic, so it would look safe to drain, and a misspelled exclusion
 // would let its server receive traffic.
-fn check_names(servers: Fleet, policy: Policy) {
+fn check_names(servers: Fleet, from: Source, policy: Policy) {
   for zone in policy.zones {
     if not servers.has_zone(zone) {
       fail Refusal { message: "the snapshot has no zone called {zone}" }
     }
   }
 
-  if policy.excluded.all(name => servers.has_zone(name) or servers.has_excluded(name)) { return }
-  var unseen = copy policy.excluded
-  for service in servers.services {
-    for at in 0..service.size {
-      label = servers.label(service, at)
-      _ = unseen.swap_remove(label.name)
-      _ = unseen.swap_remove(label.zone)
-    }
-  }
-
-  name = unseen.keys().first() else panic("one of them wasn't found")
+  unseen = policy.excluded.keys()
+    .filter(name => not servers.has_zone(name) and not servers.has_excluded(name))
+  if unseen.is_empty() { return }
+  name = if unseen.size == 1 { unseen[0] } else { first_unseen(from, policy) }
   fail Refusal { message: "the snapshot has no server or zone called {name}" }
 }
 
@@ -110,9 +111,13 @@ fn run(options: Options) -> Bool {
   }
 
   policy = options.policy()
-  servers = read_snapshot(open_snapshot(options.snapshot), policy)
-  check_names(servers, policy)
-  answer = report.make(servers, policy, options.tried)
+  (servers, answer) = source.with_source(options.snapshot.path(), from => {
+    found = read_snapshot(from, policy, keeps_labels: options.forecast is not none)
+    check_names(found, from, policy)
+    made = report.make(found, from, policy, options.tried)
+    (found, made)
+  })
+
   if options.forecast is some(out) {
     forecast.save(out.path(), servers, answer.shifts, policy.limits)
   }

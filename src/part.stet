@@ -4,10 +4,13 @@ import ./model { Megabytes, Rate, Reading }
 import ./names { Names, Seed }
 import ./policy { Policy, Role }
 
-// Where a server's name and zone start in its part's `labels`.
+// Where to find a server's name and zone. It's `in_file` plus how far its row is from the part's
+// `origin`, or else a position in the part's `labels`.
 pub type Place = u32
+pub const in_file: Place = 1 << 31
 
-// A part takes no more rows once its labels reach this size, so that a Place can hold any of them.
+// A part covers no more of a file than this, and takes no more rows once its labels reach this
+// size, so that a Place can hold any of them.
 pub const max_label_bytes = 1 << 30
 
 // A few servers of one service. Blocks waste little on small services, and are never moved.
@@ -43,6 +46,7 @@ pub data Part {
   blocks: List<Block> = [],
   owners: List<u32> = [],   // each block's service
   cursors: List<u32> = [],  // for each service, the lane after its last server, counting all blocks
+  origin: Size? = none,     // an offset in the file, if labels are to be left there where they can
   labels: List<u8> = [],
   may_need_quotes: Bool = false,  // whether a server's name might, as a cell of CSV
   hashes: List<List<u64>> = List.filled(bucket_count, List<u64>()),

@@ -7,6 +7,7 @@ import ./model { Limits, Percent }
 import ./plan { Plan, Shift }
 import ./policy { Policy }
 import ./pool { Pool }
+import ./source { Source }
 import ./units { permille_up }
 
 const service_header: List<Str> = [
@@ -56,9 +57,16 @@ fn add_service_row(edit rows: Rows, name: Str, made: Plan, receivers: Int, stale
   rows.add_percent(made.peaks.memory)
 }
 
-fn add_limiter_rows(edit rows: Rows, servers: Fleet, service: Service, columns: Pool, made: Plan) {
+fn add_limiter_rows(
+  edit rows: Rows,
+  servers: Fleet,
+  from: Source,
+  service: Service,
+  columns: Pool,
+  made: Plan,
+) {
   for limiter in made.limiters {
-    label = servers.label(service, limiter.at)
+    label = servers.label(from, service, limiter.at)
     reading = columns.reading(limiter.at)
     rows.add_text(service.name)
     rows.add_text(label.name)
@@ -71,7 +79,14 @@ fn add_limiter_rows(edit rows: Rows, servers: Fleet, service: Service, columns: 
 }
 
 // The report leaves out a service that has no server in a drained zone.
-fn Section.add(edit self, servers: Fleet, service: Service, limits: Limits, tried: Percent?) {
+fn Section.add(
+  edit self,
+  servers: Fleet,
+  from: Source,
+  service: Service,
+  limits: Limits,
+  tried: Percent?,
+) {
   columns = servers.pool(service)
   stale_sources = columns.count(:stale_source)
   if stale_sources + columns.count(:source) == 0 {
@@ -86,7 +101,7 @@ fn Section.add(edit self, servers: Fleet, service: Service, limits: Limits, trie
   @tally.blocked += Int(not made.can_move(tried else 100))
   @tally.stale_sources += stale_sources
   add_service_row(edit @service_rows, service.name, made, receivers, columns.count(:stale))
-  add_limiter_rows(edit @limiter_rows, servers, service, columns, made)
+  add_limiter_rows(edit @limiter_rows, servers, from, service, columns, made)
   if made.traffic > 0 and receivers == 0 {
     @notes.add(
       "{printf.replace_control_chars(service.name)} has no server that can receive traffic.\n"
@@ -94,32 +109,38 @@ fn Section.add(edit self, servers: Fleet, service: Service, limits: Limits, trie
   }
 }
 
-// The services from `from` up to `to`, and about how long they take to plan, in servers.
-data Batch { from: Size, to: Size, work: Int }
+// The services from `start` up to `end`, and about how long they take to plan, in servers.
+data Batch { start: Size, end: Size, work: Int }
 
 fn batches_of(services: [Service], batch_work: Int) -> List<Batch> {
-  var batches = List<Batch>(), from: Size = 0, work = 0
+  var batches = List<Batch>(), start: Size = 0, work = 0
   for at, service in services {
     work += service.size + 200
     if work >= batch_work or at == services.size - 1 {
-      batches.push(Batch { from, to: at + 1, work })
-      (from, work) = (at + 1, 0)
+      batches.push(Batch { start, end: at + 1, work })
+      (start, work) = (at + 1, 0)
     }
   }
 
   batches
 }
 
-fn sections_of(servers: Fleet, limits: Limits, tried: Percent?, batch_work: Int) -> List<Section> {
+fn sections_of(
+  servers: Fleet,
+  from: Source,
+  limits: Limits,
+  tried: Percent?,
+  batch_work: Int,
+) -> List<Section> {
   // The largest go first, so that no core is left with one at the end.
   batches = batches_of(servers.services, batch_work).sorted_by(batch => -batch.work)
   var found = cores.map(batches, batch => {
     var section = Section {}
-    for service in servers.services[batch.from..batch.to] {
-      section.add(servers, service, limits, tried)
+    for service in servers.services[batch.start..batch.end] {
+      section.add(servers, from, service, limits, tried)
     }
 
-    (batch.from, section)
+    (batch.start, section)
   })
 
   found.sort_by(each => each.0)
@@ -148,10 +169,16 @@ fn headline(tally: Tally, zones: Str, tried: Percent?) -> Text {
 pub data Report { is_safe: Bool, pieces: List<List<u8>>, shifts: List<Shift> }
 
 // Plans every service. Only tests change `batch_work`.
-pub fn make(servers: Fleet, chosen: Policy, tried: Percent?, batch_work: Int = 16_000) -> Report {
+pub fn make(
+  servers: Fleet,
+  from: Source,
+  chosen: Policy,
+  tried: Percent?,
+  batch_work: Int = 16_000,
+) -> Report {
   var shifts = List<Shift>(), tally = Tally {}, notes = ""
   var service_rows = List<Rows>(), limiter_rows = List<Rows>()
-  for section in take sections_of(servers, chosen.limits, tried, batch_work) {
+  for section in take sections_of(servers, from, chosen.limits, tried, batch_work) {
     shifts.extend(section.shifts)
     tally.shown += section.tally.shown
     tally.blocked += section.tally.blocked

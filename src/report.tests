@@ -6,6 +6,6 @@ test "the report is the plain one, however its services are batched" (seed: u32,
   sample = samples.any_sample(seed, 200)
   :given(is_safe, text, _) = plain.answer(sample.snapshot, sample.policy, sample.tried) else return
   servers = snapshot.parse(sample.snapshot.utf8_lossy(), sample.policy, seed)
-  made = make(servers, sample.policy, sample.tried, Int(batch_work) * 4)
+  made = make(servers, :bytes([]), sample.policy, sample.tried, Int(batch_work) * 4)
   expect made.is_safe == is_safe and made.pieces.flatten().utf8() == text
 }

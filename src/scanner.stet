@@ -96,7 +96,6 @@ simd fn read_ids(batch: Cells, position: Size, edit known: Names, edit ids: Ids)
 
 simd fn Scanner.read_server_names(edit self, position: Size, chosen: Policy, edit into: Part) {
   seed = into.seed
-  if @cells.has_odd_bytes { into.may_need_quotes = true }
   @cells.each_cell(position, (row, start, size) => {
     name = @cells.text[start..Int(start) + size]
     if size == 0 or (@cells.has_odd_bytes and not snapshot.is_name(name)) {
@@ -105,12 +104,18 @@ simd fn Scanner.read_server_names(edit self, position: Size, chosen: Policy, edi
 
     hash = names.hash(name, seed)
     into.note_hash(hash)
-    @places[row] = into.keep_label(name, @zones[row])
     @facts[row] = 0
     if @may_be_excluded[Int(hash >> 52)] and chosen.excluded.has(name_in(name)) {
       into.excluded.add(name_in(name))
       @facts[row] = excluded
     }
+  })
+}
+
+simd fn Scanner.keep_labels(edit self, position: Size, edit into: Part) {
+  if @cells.has_odd_bytes { into.may_need_quotes = true }
+  @cells.each_cell(position, (row, start, size) => {
+    @places[row] = into.keep_label(@cells.text[start..Int(start) + size], @zones[row])
   })
 }
 
@@ -131,10 +136,11 @@ simd fn Scanner.store(self, zone_facts: [Facts], max_age_ms: Int, edit into: Par
   }
 }
 
-// Adds the lines that are the first `size` bytes of `cells.text`. `zone_facts` has an item for each
-// of the part's zones that has been looked up.
+// Adds the lines that are the first `size` bytes of `cells.text`, and start at `at` in the file.
+// `zone_facts` has an item for each of the part's zones that has been looked up.
 pub fn Scanner.add_lines(
   edit self,
+  at: Size,
   size: Size,
   header: Header,
   chosen: Policy,
@@ -163,5 +169,12 @@ pub fn Scanner.add_lines(
   }
 
   @read_server_names(header.position(:server), chosen, edit into)
+  if into.origin is some(origin) {
+    first = part.in_file + u32(at - origin)
+    @cells.each_cell(0, (row, start, _) => { @places[row] = first + start })
+  } else {
+    @keep_labels(header.position(:server), edit into)
+  }
+
   @store(zone_facts, chosen.max_age.ms(), edit into)
 }

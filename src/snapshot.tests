@@ -29,7 +29,7 @@ fn read(text: Str, max_age: Duration = 60s, label_bytes: Size = 1000) -> Fleet {
 
 fn server_names(servers: Fleet) -> List<(Text, List<Text>)> {
   servers.services.map(
-    each => (each.name, List.filled_by(each.size, at => servers.label(each, at).name))
+    each => (each.name, List.filled_by(each.size, at => servers.label(:bytes([]), each, at).name))
   )
 }
 
@@ -55,7 +55,7 @@ test "columns are found by name, in a spreadsheet's CSV" {
   reading = Reading { capacity: 99_999, rate: 20_001, memory: 8, memory_used: 4 }
   servers = read(text, 1500ms)
   service = servers.services[0]
-  expect servers.label(service, 0) == Label { name: "w1", zone: "east, hall 2" }
+  expect servers.label(:bytes([]), service, 0) == Label { name: "w1", zone: "east, hall 2" }
   expect servers.pool(service).reading(0) == reading
   expect servers.pool(service).roles == [:receiver]
   expect read(text, 1499ms).pool(service).roles == [:stale]

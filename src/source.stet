@@ -1,0 +1,59 @@
+// A snapshot's bytes, which any core can read at any offset.
+import io
+
+pub type Source = file(read io.File, size: Size) | bytes([u8])
+
+pub fn Source.size(self) -> Size {
+  match self {
+    :file(_, size) => size
+    :bytes(bytes) => bytes.size
+  }
+}
+
+// The failure for a file that no longer has what it had.
+pub fn Source.changed(self) -> io.Error {
+  :file(file, _) = self else panic("bytes in memory don't change")
+  file.error(:changed)
+}
+
+// Reads as much as there is from `at`, and returns how much that was.
+pub fn Source.read(self, at: Size, edit into: [u8]) -> Size {
+  size = min(into.size, @size() - at)
+  match self {
+    :file(file, _) => if file.read_at(at, edit into[..size]) < size { fail @changed() }
+    :bytes(bytes) => into[..size].copy_from(bytes[at..at + size])
+  }
+
+  size
+}
+
+// The bytes from `at` up to the next line feed.
+pub fn Source.line_at(self, at: Size) -> List<u8> {
+  var room: Size = 128
+  loop {
+    var line = List.filled(room, u8(0))
+    size = @read(at, edit line)
+    line.truncate(line[..size].find_or_end('\n'))
+    if line.size < room { return line }
+    room *= 4
+  }
+}
+
+// Calls `study` with the file's bytes, or with standard input's. A plain file is read in place, and
+// some of its rows twice, so if it changes meanwhile, `study` starts again on a copy in memory.
+pub fn with_source<T: Owned, E>(path: Path?, study: fn(Source) -> T fails E | io.Error) -> T {
+  if path is some(name) and io.stat(name) is some(stat) and stat.kind is :file {
+    file = io.open(name)
+    found: T? = file.fail_if_changed(() => {
+      // A file in /proc has no size.
+      size = file.size()
+      if size > 0 { some(study(:file(file, size))) } else { none }
+    }) catch io.Error { reason: :changed, .. } {
+      none
+    }
+
+    if take found is some(result) { return result }
+  }
+
+  study(:bytes(io.reader_or_stdin(path).read_all()))
+}

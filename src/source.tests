@@ -1,0 +1,21 @@
+import system { FakeDisk }
+
+with Fs, Disk, FileInfo, FileControl = FakeDisk.new()
+
+test "a line is read whole, however long it is" {
+  line = "x".repeat(each(0, 1, 127, 128, 129, 600))
+  text = "a\n" + line + each("", "\n", "\nb")
+  expect Source.bytes(text.bytes).line_at(2) == line.bytes
+}
+
+test "a file that changes while it's studied is studied again" {
+  io.save("fleet.csv", "first\n")
+  var calls = 0
+  line = with_source("fleet.csv", from => {
+    calls += 1
+    if calls == 1 { io.open_to_write("fleet.csv").write_at(0, "the second\n") }
+    from.line_at(0)
+  })
+
+  expect calls == 2 and line == "the second".bytes
+}
