@@ -1,54 +1,59 @@
 // Finds the cells in a batch of unquoted CSV lines, and reads a column's numbers, with SIMD.
 import masks
+import cpu/filters
+import cpu/simd
+import cpu/simd512
 
-pub const max_batch_bytes = 1 << 15
+pub const max_batch_bytes = 1 << 14
 pub type Offset = u16
+pub type Start = Int where 0 <= it < 65_536
 
 // A valid row has at least eight cells of one byte, and their separators.
 pub const max_rows = max_batch_bytes / 16
 pub type RowCount = Int where 0 <= it <= max_rows
+pub type Row = Int where 0 <= it < max_rows
 
 // `text` has room for any Offset and a vector after it, so that loads need no bounds checks.
 // `starts` has where each cell starts, row after row, and then where the batch ends.
 pub data Cells {
   text: [u8; 65_536 + 64] = [0; 65_536 + 64],
   starts: [Offset; max_batch_bytes + 128] = [0; max_batch_bytes + 128],
-  width: Size = 8,  // how many cells a row has
+  bounds: [u32; max_batch_bytes] = [0; max_batch_bytes],  // each start with the next, for gathers
+  width: Size = 8,                                        // how many cells a row has
   rows: RowCount = 0,
   has_crlf: Bool = false,
   has_odd_bytes: Bool = false,  // any space, control character or character beyond ASCII
-}
+} where 8 <= width <= max_batch_bytes and rows * width <= max_batch_bytes
 
 data Counts { cells: Size, lines: Size, odd_bytes: Size }
 
 simd fn Cells.find_starts(edit self, size: Size) -> Counts {
   require size <= max_batch_bytes
 
-  var cells: Size = 0, lines: Size = 0, low_bytes: Size = 0, at: Size = 0
-  while at < size {
+  simd512.enable()
+  var written = 1, lines: Size = 0, low_bytes: Size = 0
+  for at in 0..size by 64 {
     line_ends = masks.bitmask_x64(k => @text[at + k] == '\n')
-    var ends = masks.bitmask_x64(k => @text[at + k] == ',') | line_ends
+    ends = masks.bitmask_x64(k => @text[at + k] == ',') | line_ends
     low_bytes += masks.bitmask_x64(k => i8.wrap(@text[at + k]) <= '"').count_ones()
     lines += line_ends.count_ones()
-
-    // Starts are written in groups, to save branches. The next pass overwrites any extra ones.
-    var next = cells + 1
-    cells += ends.count_ones()
-    loop {
-      edit group = @starts[next..next + 8]
-      for k in 0..8 {
-        group[k] = Offset(at + 1 + masks.first_set_bit(ends))
-        ends = masks.clear_first_set_bit(ends)
-      }
-
-      if ends == 0 { break }
-      next += 8
+    for half in 0..2 {
+      var after = [Offset(0); 32]
+      for k in 0..32 { after[k] = Offset(at + 1 + half * 32) + Offset(k) }
+      written = filters.append_selected_u16(
+        after,
+        (ends >> (half * 32)) & 0xffff_ffff,
+        edit @starts,
+        written,
+      )
     }
-
-    at += 64
   }
 
-  Counts { cells, lines, odd_bytes: low_bytes - lines }
+  for at in 0..written - 1 {
+    @bounds[at] = u32(@starts[at]) | (u32(@starts[at + 1]) << 16)
+  }
+
+  Counts { cells: written - 1, lines, odd_bytes: low_bytes - lines }
 }
 
 simd fn count_of(byte: u8, text: [u8]) -> Int { text.count(each => each == byte) }
@@ -56,7 +61,7 @@ simd fn count_of(byte: u8, text: [u8]) -> Int { text.count(each => each == byte)
 // Splits the first `size` bytes of `text`, which end in a line feed. Returns false unless they're
 // UTF-8 with no quotes, and each line has `width` cells and the same kind of ending.
 pub fn Cells.split(edit self, size: Size) -> Bool {
-  require size <= max_batch_bytes, @width >= 8
+  require size <= max_batch_bytes
 
   @text[size..size + 64].fill('x')
   counts = @find_starts(size)
@@ -86,15 +91,45 @@ pub inline fn Cells.cell(self, row: Size, column: Size) -> [u8] {
 }
 
 // Calls `visit` with each row, and the start and size of its cell in this column.
-pub inline fn Cells.each_cell<E>(self, column: Size, visit: fn(RowCount, Offset, u16) fails E) {
-  gap = u16(@gap_after(column))
-  width = @width
-  var at = column
-  for row in 0..@rows {
+pub inline fn Cells.each_cell<E>(self, column: Size, visit: fn(Row, Start, Int) fails E) {
+  require column < @width
+
+  (gap, width, rows) = (@gap_after(column), @width, @rows)
+  for row in 0..rows {
+    at = row * width + column
     start = @starts[at]
-    visit(row, start, @starts[at + 1] - start - gap)
-    at += width
+    visit(row, start, Int(@starts[at + 1]) - start - gap)
   }
+}
+
+// Vector code takes this many rows at a time.
+pub const lanes = 16
+pub type Words = [u64; lanes]
+
+// Where the cells of a column start, and their sizes, in the rows from `first`. Lanes that would be
+// past the last row repeat it.
+pub inline fn Cells.spans(self, first: Row, column: Size) -> (Words, Words) {
+  require first < @rows, column < @width
+
+  gap = u64(@gap_after(column))
+  (width, start, last) =
+    (u32(@width), u32(first * @width + column), u32((@rows - 1) * @width + column))
+  var at = [u32(0); lanes], starts = [u64(0); lanes], sizes = [u64(0); lanes]
+  for k in 0..lanes { at[k] = min(start +% u32(k) *% width, last) }
+  for k in 0..lanes { sizes[k] = @bounds[at[k]] }
+  for k in 0..lanes { starts[k] = sizes[k] & 0xffff }
+  for k in 0..lanes { sizes[k] = (sizes[k] >> 16) -% starts[k] -% gap }
+  (starts, sizes)
+}
+
+// The word that's `skip` bytes into each cell, which runs on past the cell's end.
+pub inline fn Cells.words(self, starts: Words, skip: u64 = 0) -> Words {
+  var words = [u64(0); lanes]
+  for k in 0..lanes {
+    words[k] = @text.load_le64(Int((starts[k] +% skip) & 0xffff))
+  }
+
+  words
 }
 
 const each_byte: u64 = 0x0101_0101_0101_0101
@@ -103,70 +138,85 @@ const each_byte: u64 = 0x0101_0101_0101_0101
 pub const unread: u64 = 1 << 62
 
 // The first `size` bytes of a word, less '0', moved to the word's top so that zeros lead them.
-inline fn digits_of(word: u64, size: u16) -> u64 {
-  (word ^ (each_byte * '0')) <<% Int((64 -% u64(size) *% 8) & 63)
+inline fn digits_of(word: u64, size: u64) -> u64 {
+  (word ^ (each_byte * '0')) <<% Int((64 -% size *% 8) & 63)
 }
 
-// The number whose digits are a word's bytes, with the most significant one lowest.
-inline fn number_of(digits: u64) -> u32 {
-  pairs = ((digits <<% 3) +% (digits <<% 1) +% (digits >> 8)) & 0x00ff_00ff_00ff_00ff
-  firsts = pairs & 0x0000_00ff_0000_00ff
-  fours = (firsts << 6) + (firsts << 5) + (firsts << 2) + ((pairs >> 16) & 0x0000_00ff_0000_00ff)
-  u32.wrap((fours & 0xffff) * 10_000 + (fours >> 32))
+// The numbers whose digits are each word's bytes, with the most significant one lowest. Neighbors
+// are joined in ever wider lanes, where one multiplication scales the first and adds the second.
+inline fn numbers_of(digits: Words) -> Words {
+  var pairs = [u16(0); lanes * 4], fours = [u32(0); lanes * 2], numbers = [u64(0); lanes]
+  for k in 0..lanes * 4 { pairs[k] = u16.wrap(digits[k / 4] >> (k % 4 * 16)) }
+  for k in 0..lanes * 4 { pairs[k] = (pairs[k] *% (10 * 256 + 1)) >> 8 }
+  for k in 0..lanes * 2 { fours[k] = u32(pairs[2 * k]) | (u32(pairs[2 * k + 1]) << 16) }
+  for k in 0..lanes * 2 { fours[k] = (fours[k] *% (100 * 65_536 + 1)) >> 16 }
+  for k in 0..lanes { numbers[k] = u64(fours[2 * k]) * 10_000 + fours[2 * k + 1] }
+  numbers
 }
 
 inline fn are_digits(digits: u64) -> Bool {
   ((digits | (digits +% each_byte * 0x76)) & (each_byte * 0x80)) == 0
 }
 
-inline fn whole_number(word: u64, size: u16) -> u64 {
-  digits = digits_of(word, size)
-  if are_digits(digits) & (u64(size) -% 1 < 8) { number_of(digits) } else { unread }
+inline fn whole_numbers(words: Words, sizes: Words) -> Words {
+  var digits = words
+  for k in 0..lanes { digits[k] = digits_of(words[k], sizes[k]) }
+  var numbers = numbers_of(digits)
+  for k in 0..lanes {
+    numbers[k] = if are_digits(digits[k]) & (sizes[k] -% 1 < 8) { numbers[k] } else { unread }
+  }
+
+  numbers
 }
 
 // Reads up to three decimal places, so nothing is rounded.
-inline fn thousandths(word: u64, size: u16) -> u64 {
-  bytes = digits_of(word, size)
-  point = u64('.' ^ '0')
-  (fraction, scale, shortest) = if ((bytes >> 48) & 0xff) == point {
-    (u64(0xff00_0000_0000_0000), u64(100), u64(3))
-  } else if ((bytes >> 40) & 0xff) == point {
-    (u64(0xffff_0000_0000_0000), u64(10), u64(4))
-  } else if ((bytes >> 32) & 0xff) == point {
-    (u64(0xffff_ff00_0000_0000), u64(1), u64(5))
-  } else {
-    (u64.max_value(), u64(1000), u64(1))
+inline fn thousandths(words: Words, sizes: Words) -> Words {
+  var digits = words, scales = words
+  for k in 0..lanes {
+    bytes = digits_of(words[k], sizes[k])
+
+    // This is the top bit of the byte that's a point, among the three where one may be.
+    others = bytes ^ (each_byte * ('.' ^ '0'))
+    point = ~((others +% each_byte * 0x7f) | others) & 0x0080_8080_0000_0000
+
+    // The whole part moves up a byte, over the point.
+    fraction = if point == 0 { u64.max_value() } else { 0 -% (point << 1) }
+    digits[k] = (bytes & fraction) | ((bytes <<% 8) & ~fraction)
+    scales[k] = if point == 0 { 1000 } else { 100 }
+    scales[k] = if point == 1 << 47 { 10 } else { scales[k] }
+    scales[k] = if point == 1 << 39 { 1 } else { scales[k] }
   }
 
-  // The whole part moves up a byte, over the point.
-  digits = (bytes & fraction) | ((bytes <<% 8) & ~fraction)
-  is_read = are_digits(digits) & (shortest <= size) & (size <= 8)
-  if is_read { u64(number_of(digits)) * u32.wrap(scale) } else { unread }
+  var numbers = numbers_of(digits)
+  for k in 0..lanes {
+    is_read = are_digits(digits[k]) & (sizes[k] -% 1 < 8) & ((words[k] & 0xff) != '.')
+    numbers[k] = if is_read {
+      (numbers[k] & 0xffff_ffff) * (scales[k] & 0xffff_ffff)
+    } else {
+      unread
+    }
+  }
+
+  numbers
 }
 
-pub type Numbers = [u64; max_rows]
+pub type Numbers = [u64; max_rows + lanes]
 
 // Reads a column of whole numbers, or of decimals as thousandths. A cell is left `unread` if it has
-// more than eight bytes or three decimal places, or is invalid. Returns the largest of the numbers.
-pub simd fn Cells.read_numbers(
-  self,
-  column: Size,
-  is_decimal: Bool,
-  edit numbers: Numbers,
-  edit sizes: [u16; max_rows],
-) -> u64 {
-  @each_cell(column, (row, start, size) => {
-    numbers[row] = @text.load_le64(start)
-    sizes[row] = size
-  })
+// more than eight bytes or three decimal places, or is invalid. Returns the largest number.
+pub simd fn Cells.read_numbers(self, column: Size, is_decimal: Bool, edit numbers: Numbers) -> u64 {
+  require column < @width
 
-  if is_decimal {
-    for row in 0..@rows { numbers[row] = thousandths(numbers[row], sizes[row]) }
-  } else {
-    for row in 0..@rows { numbers[row] = whole_number(numbers[row], sizes[row]) }
+  simd512.enable()
+  simd.enable_gathers()
+  var highest = [u64(0); lanes]
+  for first in 0..@rows by lanes {
+    (starts, sizes) = @spans(first, column)
+    words = @words(starts)
+    values = if is_decimal { thousandths(words, sizes) } else { whole_numbers(words, sizes) }
+    for k in 0..lanes { highest[k] = max(highest[k], values[k]) }
+    for k in 0..lanes { numbers[first + k] = values[k] }
   }
 
-  var largest = 0
-  for row in 0..@rows { largest = max(largest, Int.wrap(numbers[row])) }
-  u64(largest)
+  highest.max() else 0
 }

@@ -3,11 +3,11 @@ import ./snapshot { Column }
 // The quick code may leave a cell unread only if it's invalid, long or has to be rounded.
 fn expect_plain_numbers(cell: [u8]) {
   word = concat([cell, ",1.5,99\n"]).load_le64(0)
-  size = u16(cell.size)
+  size = u64(cell.size)
   is_quick = cell.size <= 8 and (cell.cut('.').1?.size else 0) <= 3
   for (column, quick) in [
-    (Column.memory_mb, whole_number(word, size)),
-    (Column.age_s, thousandths(word, size)),
+    (Column.memory_mb, whole_numbers([word; lanes], [size; lanes])[0]),
+    (Column.age_s, thousandths([word; lanes], [size; lanes])[0]),
   ] {
     expect quick == if is_quick and column.parse(cell) is some(plain) { u64(plain) } else { unread }
   }

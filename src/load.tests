@@ -5,6 +5,8 @@ import ./samples
 
 const header = "server,service,zone,capacity_rps,rps,memory_mb,memory_used_mb,age_s\n"
 
+const seed: Seed = 0x9e37_79b9_7f4a_7c15
+
 const east = Policy {
   zones: ["east"],
   max_age: 60s,
@@ -28,13 +30,13 @@ fn quick_contents(bytes: [u8], chosen: Policy, settings: Settings) -> Contents? 
 }
 
 fn plain_contents(bytes: [u8], chosen: Policy) -> Contents? {
-  contents(read_plainly(bytes, chosen, 1) catch _ { return none }, bytes)
+  contents(read_plainly(bytes, chosen, seed) catch _ { return none }, bytes)
 }
 
-test "whatever is read quickly is what the plain reader gives" (seed: u32, batch: u8, parts: u8) {
-  sample = samples.any_sample(seed, 60)
+test "whatever is read quickly is what the plain reader gives" (choice: u32, batch: u8, parts: u8) {
+  sample = samples.any_sample(choice, 60)
   settings = Settings {
-    seed: 1,
+    seed,
     keeps_labels: each(false, true),
     batch_bytes: 200 + Int(batch) * 4,
     part_bytes: 1,
@@ -49,7 +51,7 @@ test "ordinary files are read quickly, wherever they're cut" {
   rows = "a,web,east,100,1.25,8,4,0\nbé b,db,west,1,0.00001,1,1,61\n\nc,\"web\",west,1,1,1,1,1"
   text = (header + rows + each("", "\n")).replace("\n", each("\n", "\r\n"))
   settings = Settings {
-    seed: 1,
+    seed,
     keeps_labels: each(false, true),
     batch_bytes: each(70, 1000),
     part_bytes: 1,
@@ -62,7 +64,7 @@ test "ordinary files are read quickly, wherever they're cut" {
 test "a line inside quotes isn't taken for a row" {
   text = header + "\"a\nb,web,east,1,1,1,1,1\nc\",web,east,1,1,1,1,1\n"
   settings = Settings {
-    seed: 1,
+    seed,
     keeps_labels: each(false, true),
     part_bytes: 1,
     max_parts: each(1..9),
@@ -81,7 +83,7 @@ test "what's invalid is left to the plain reader" {
     ",,,,,,,\n".repeat(4000),
   )
   expect quick_contents(header + rows, east, Settings {
-    seed: 1,
+    seed,
     keeps_labels: each(false, true),
     part_bytes: 1,
     max_parts: each(1, 2),

@@ -57,7 +57,7 @@ fn Options.policy(self) -> Policy {
 }
 
 fn read_snapshot(from: Source, policy: Policy, keeps_labels: Bool) -> Fleet {
-  seed = u64(Random.below(1 << 62))
+  seed = Random.bytes(8).load_le64(0)
   load.read(from, policy, load.Settings {
     seed,
     max_parts: cores.count(),

@@ -1,68 +1,94 @@
 // Numbers the names of services or zones, in a table that's quick to search once for every row.
+import ./cells { Words, lanes }
 
-// Hashes start from a random seed, so that no file can be built to make a table slow.
+// Hashes start from 64 random bits, so that no file can be built to make a table slow.
 pub type Seed = u64
 
-inline fn mix(a: u64, b: u64) -> u64 { (a *% b) ^ a.mul_high(b) }
+// Adds a word to a hash. For any one word, different states stay different.
+pub inline fn mix(state: u64, word: u64) -> u64 {
+  product = (state ^ word) *% 0x9e37_79b9_7f4a_7c15
+  product ^ (product >> 32)
+}
 
-inline fn mix_in(state: u64, low: u64, high: u64, seed: Seed) -> u64 {
-  mix(low ^ seed ^ 0x9e37_79b9_7f4a_7c15, high ^ state)
+// One round isn't enough for a long name, since a change in one word could undo one in the last.
+pub inline fn mix_twice(state: u64, word: u64) -> u64 { mix(mix(state, word), 0) }
+
+// Keeps a word's first `size` bytes, and fills the rest with 0xff, which UTF-8 never has.
+pub inline fn padded(word: u64, size: u64) -> u64 {
+  if size < 8 { word | (u64.max_value() <<% Int((size *% 8) & 63)) } else { word }
+}
+
+inline fn word_at(name: [u8], at: Size) -> u64 {
+  rest = name[min(at, name.size)..]
+  padded(rest.load_le64_padded(), u64(rest.size))
 }
 
 // Equal names have equal hashes, and other names almost never do.
-pub inline fn hash(name: [u8], seed: Seed) -> u64 {
-  var state = (seed ^ 0xc2b2_ae3d_27d4_eb4f) +% u64(name.size) *% 0xff51_afd7_ed55_8ccd
-  size = name.size
-  if size < 8 {
-    return mix(mix_in(state, name.load_le64_padded(), 0, seed), 0xd6e8_feb8_6659_fd93)
-  }
-
-  var at: Size = 0
-  while at + 16 < size {
-    state = mix_in(state, name.load_le64(at), name.load_le64(at + 8), seed)
-    at += 16
-  }
-
-  state = mix_in(state, name.load_le64(max(size - 16, 0)), name.load_le64(size - 8), seed)
-  mix(state, 0xd6e8_feb8_6659_fd93)
+pub fn hash(name: [u8], seed: Seed) -> u64 {
+  var state = seed
+  for at in 0..name.size by 8 { state = mix_twice(state, word_at(name, at)) }
+  state
 }
 
-// A short name's bytes, padded with 0xff, which UTF-8 never has. A longer name has its hash in
-// `low` and `long_mark` in `high`.
-pub data Key { low: u64, high: u64 }
+// A short name's bytes, padded. A longer name has its hash in `low` and `long_mark` in `high`.
+data Key { low: u64, high: u64 }
 
-pub const max_short_size = 16
+const max_short_size = 16
 const long_mark: u64 = 0xfe
 
-fn key_of(name: [u8], seed: Seed) -> Key {
+inline fn key_of(name: [u8], seed: Seed) -> Key {
   if name.size > max_short_size { return Key { low: hash(name, seed), high: long_mark } }
-  var padded = [u8(0xff); 16]
-  padded[..name.size].copy_from(name)
-  Key { low: padded.load_le64(0), high: padded.load_le64(8) }
+  Key { low: word_at(name, 0), high: word_at(name, 8) }
 }
 
-// A name's id is its position in `list`. A slot holds one more than an id, or zero if it's free.
+// A name's id is its position in `list`. Its key is one further on in `keys`, and its slot holds
+// that position. A free slot holds zero, where `keys` has one that no name has.
 pub type Names {
   pub readonly list: List<Text> = [],
-  keys: List<Key> = [],
-  slots: List<u32> = List.filled(256, u32(0)),
+  keys: List<Key> = [Key { low: 0, high: 0xfd }],
+  slots: List<u32> = List.filled(1024, u32(0)),
   seed: Seed,
-}
+} where slots.size.is_power_of_two() and 0 < keys.size <= u32.max_value()
 
 pub fn Names.new(seed: Seed) -> Names { Names { seed } }
 
 inline fn Names.first_slot(self, key: Key) -> Int {
-  Int.wrap(mix_in(0xc2b2_ae3d_27d4_eb4f, key.low, key.high, @seed) >> 20) & (@slots.size - 1)
+  Int(mix(mix(@seed, key.low), key.high) >> 33) & (@slots.size - 1)
 }
 
-inline fn Names.find_where(self, key: Key, is_wanted: fn(u32) -> Bool) -> u32? {
+pub const no_guess = u32.max_value()
+
+// The ids of names that start with these words, where they're short and in the first slot that they
+// could be in. That takes no branch, and finds nearly all names.
+pub inline fn Names.guess(self, firsts: Words, seconds: Words, sizes: Words) -> [u32; lanes] {
+  var low = firsts, high = seconds, slots = [u32(0); lanes], differences = [u64(0); lanes]
+  for k in 0..lanes { low[k] = padded(low[k], sizes[k]) }
+  for k in 0..lanes { high[k] = padded(high[k], max(sizes[k], 8) - 8) }
+  for k in 0..lanes {
+    slots[k] = @slots[@first_slot(Key { low: low[k], high: high[k] })]
+  }
+
+  // This changes no slot, but lets one instruction gather the keys, which are then compared.
+  last = u32(@keys.size - 1)
+  for k in 0..lanes { slots[k] = min(slots[k], last) }
+  for k in 0..lanes { differences[k] = @keys[slots[k]].low ^ low[k] }
+  for k in 0..lanes { differences[k] |= @keys[slots[k]].high ^ high[k] }
+  for k in 0..lanes { differences[k] |= u64(sizes[k] > max_short_size) }
+  for k in 0..lanes {
+    slots[k] = if differences[k] == 0 { slots[k] -% 1 } else { no_guess }
+  }
+
+  slots
+}
+
+// The slot that has this name, or else the free one where it belongs.
+inline fn Names.slot_for(self, name: [u8], key: Key) -> Int {
   var at = @first_slot(key)
   loop {
     slot = @slots[at]
-    if slot == 0 { return none }
-    other = @keys[slot - 1]
-    if ((other.low ^ key.low) | (other.high ^ key.high)) == 0 and is_wanted(slot - 1) {
-      return slot - 1
+    if slot == 0 { return at }
+    if @keys[slot] == key and (name.size <= max_short_size or @list[slot - 1].bytes == name) {
+      return at
     }
 
     at = (at + 1) & (@slots.size - 1)
@@ -70,36 +96,26 @@ inline fn Names.find_where(self, key: Key, is_wanted: fn(u32) -> Bool) -> u32? {
 }
 
 pub fn Names.find(self, name: [u8]) -> u32? {
-  @find_where(key_of(name, @seed), id => name.size <= max_short_size or @list[id].bytes == name)
-}
-
-const paddings: List<Key> =
-  List.filled_by(max_short_size + 1, size => key_of(List.filled(size, u8(0)), 0))
-
-// Finds a short name from the two words at its start. It's none for a longer one.
-pub inline fn Names.find_short(self, low: u64, high: u64, size: Size) -> u32? {
-  padding = try paddings.get(size)
-  @find_where(Key { low: low | padding.low, high: high | padding.high }, _ => true)
-}
-
-fn Names.place(edit self, id: Size) {
-  var at = @first_slot(@keys[id])
-  while @slots[at] != 0 { at = (at + 1) & (@slots.size - 1) }
-  @slots[at] = u32(id + 1)
+  @slots[@slot_for(name, key_of(name, @seed))].checked_sub(1)
 }
 
 // Returns the name's id, which is the next one if the name is new.
 pub fn Names.add(edit self, name: Str) -> u32 {
-  if @find(name) is some(id) { return id }
-  @keys.push(key_of(name, @seed))
+  key = key_of(name, @seed)
+  at = @slot_for(name, key)
+  if @slots[at] > 0 { return @slots[at] - 1 }
+  @slots[at] = u32(@keys.size)
+  @keys.push(key)
   @list.push(name)
-  @place(@keys.size - 1)
 
-  // The table is kept sparse, since each second probe is a mispredicted branch.
-  if @keys.size * 4 > @slots.size {
+  // The table is kept sparse, so that most guesses are right.
+  if @list.size * 6 > @slots.size {
     @slots = List.filled(@slots.size * 4, 0)
-    for id in 0..@keys.size { @place(id) }
+    for id, each in @list {
+      free = @slot_for(each, @keys[id + 1])
+      @slots[free] = u32(id + 1)
+    }
   }
 
-  u32(@keys.size - 1)
+  u32(@list.size - 1)
 }

@@ -75,7 +75,10 @@ fn Part.service_id(edit self, name: Str) -> u32 {
   id
 }
 
-pub inline fn Part.note_hash(edit self, hash: u64) { @hashes[Int(hash % bucket_count)].push(hash) }
+pub fn Part.note_hashes(edit self, hashes: [u64]) {
+  edit buckets = @hashes[..bucket_count]
+  for hash in hashes { buckets[Int(hash % bucket_count)].push(hash) }
+}
 
 pub inline fn Part.keep_label(edit self, name: [u8], zone: u32) -> Place {
   place = Place(@labels.size)
@@ -128,7 +131,7 @@ pub data Server { name: Str, service: Str, zone: Str, reading: Reading, age: Dur
 
 pub fn Part.add(edit self, server: Server, policy: Policy) {
   @may_need_quotes = true
-  @note_hash(names.hash(server.name, @seed))
+  @note_hashes([names.hash(server.name, @seed)])
   if policy.excluded.has(server.name) { @excluded.add(server.name) }
   zone = @zones.add(server.zone)
   place = @keep_label(server.name, zone)

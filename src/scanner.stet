@@ -1,7 +1,9 @@
 // Adds batches of a snapshot's lines to a Part, a column at a time. It has to give the same servers
 // as `snapshot.add_rows`, and leaves that to read what it can't and to word every complaint.
-import hint
-import ./cells { Cells, Numbers, max_rows }
+import masks
+import cpu/simd
+import cpu/simd512
+import ./cells { Cells, Numbers, lanes, max_rows }
 import ./model { Rate, Reading }
 import ./names { Names }
 import ./part { Part }
@@ -28,19 +30,19 @@ const roles: List<Role> = List.filled_by(
   ),
 )
 
-type Ids = [u32; max_rows]
+type Ids = [u32; max_rows + 32]
 
 pub type Scanner {
   pub cells: Cells = Cells {},
-  capacities: Numbers = [0; max_rows],
-  rates: Numbers = [0; max_rows],
-  memories: Numbers = [0; max_rows],
-  memories_used: Numbers = [0; max_rows],
-  ages: Numbers = [0; max_rows],
-  sizes: [u16; max_rows] = [0; max_rows],
-  services: Ids = [0; max_rows],
-  zones: Ids = [0; max_rows],
-  places: Ids = [0; max_rows],
+  capacities: Numbers = [0; max_rows + lanes],
+  rates: Numbers = [0; max_rows + lanes],
+  memories: Numbers = [0; max_rows + lanes],
+  memories_used: Numbers = [0; max_rows + lanes],
+  ages: Numbers = [0; max_rows + lanes],
+  hashes: Numbers = [0; max_rows + lanes],
+  services: Ids = [0; max_rows + 32],
+  zones: Ids = [0; max_rows + 32],
+  places: Ids = [0; max_rows + 32],
   facts: [Facts; max_rows] = [0; max_rows],
   may_be_excluded: [Bool; 4096] = [false; 4096],  // by the top bits of a name's hash
 }
@@ -55,20 +57,10 @@ pub fn for_header(header: Header, chosen: Policy, seed: names.Seed) -> Box<Scann
   made
 }
 
-fn read_numbers(
-  batch: Cells,
-  header: Header,
-  column: Column,
-  edit numbers: Numbers,
-  edit sizes: [u16; max_rows],
-) {
+fn read_numbers(batch: Cells, header: Header, column: Column, edit numbers: Numbers) {
   position = header.position(column)
   largest = u64(min(column.largest, Int(cells.unread - 1)))
-  if batch.read_numbers(position, column.places is not :whole, edit numbers, edit sizes)
-      <= largest {
-    return
-  }
-
+  if batch.read_numbers(position, column.places is not :whole, edit numbers) <= largest { return }
   for row in 0..batch.rows {
     if numbers[row] <= largest { continue }
     numbers[row] = u64(column.parse(batch.cell(row, position)) else fail NeedsPlainReader {})
@@ -80,42 +72,91 @@ fn name_in(cell: [u8]) -> Str {
   cell.utf8() else panic("the batch is UTF-8")
 }
 
-fn add_name(cell: [u8], edit known: Names) -> u32 {
-  hint.no_inline()
-  known.find(cell) else known.add(name_in(cell))
+simd fn guess_ids(batch: Cells, position: Size, known: Names, edit ids: Ids) {
+  require position < batch.width
+
+  simd512.enable()
+  simd.enable_gathers()
+  for first in 0..batch.rows by lanes {
+    (starts, sizes) = batch.spans(first, position)
+    guesses = known.guess(batch.words(starts), batch.words(starts, 8), sizes)
+    for k in 0..lanes { ids[first + k] = guesses[k] }
+  }
 }
 
 simd fn read_ids(batch: Cells, position: Size, edit known: Names, edit ids: Ids) {
-  batch.each_cell(position, (row, start, size) => {
-    low = batch.text.load_le64(start)
-    high = batch.text.load_le64(Int(start) + 8)
-    ids[row] = known.find_short(low, high, size)
-      else add_name(batch.text[start..Int(start) + size], edit known)
-  })
+  guess_ids(batch, position, known, edit ids)
+  for first in 0..batch.rows by 32 {
+    var misses = masks.bitmask_x32(k => ids[first + k] == names.no_guess)
+    while misses != 0 {
+      row = first + masks.first_set_bit(misses)
+      if row >= batch.rows { break }
+      cell = batch.cell(row, position)
+      ids[row] = known.find(cell) else known.add(name_in(cell))
+      misses &= misses - 1
+    }
+  }
 }
 
-simd fn Scanner.read_server_names(edit self, position: Size, chosen: Policy, edit into: Part) {
-  seed = into.seed
-  @cells.each_cell(position, (row, start, size) => {
-    name = @cells.text[start..Int(start) + size]
-    if size == 0 or (@cells.has_odd_bytes and not snapshot.is_name(name)) {
-      fail NeedsPlainReader {}
+// Gives what `names.hash` does, and returns the size of the shortest name.
+simd fn hash_names(batch: Cells, position: Size, seed: names.Seed, edit hashes: Numbers) -> u64 {
+  require position < batch.width
+
+  simd512.enable()
+  simd.enable_gathers()
+  var shortest = [u64.max_value(); lanes]
+  for first in 0..batch.rows by lanes {
+    (starts, sizes) = batch.spans(first, position)
+    var states = [seed; lanes], done: u64 = 0
+    loop {
+      words = batch.words(starts, done)
+      for k in 0..lanes {
+        next = names.mix_twice(states[k], names.padded(words[k], sizes[k] -% done))
+        states[k] = if sizes[k] > done { next } else { states[k] }
+      }
+
+      done += 8
+      var unfinished: u32 = 0
+      for k in 0..lanes {
+        unfinished |= if sizes[k] > done { u32(1) << k } else { 0 }
+      }
+
+      if unfinished == 0 { break }
     }
 
-    hash = names.hash(name, seed)
-    into.note_hash(hash)
-    @facts[row] = 0
-    if @may_be_excluded[Int(hash >> 52)] and chosen.excluded.has(name_in(name)) {
-      into.excluded.add(name_in(name))
+    for k in 0..lanes { hashes[first + k] = states[k] }
+    for k in 0..lanes { shortest[k] = min(shortest[k], sizes[k]) }
+  }
+
+  shortest.min() else 0
+}
+
+fn Scanner.read_server_names(edit self, position: Size, chosen: Policy, edit into: Part) {
+  if hash_names(@cells, position, into.seed, edit @hashes) == 0 { fail NeedsPlainReader {} }
+  if @cells.has_odd_bytes {
+    for row in 0..@cells.rows {
+      if not snapshot.is_name(@cells.cell(row, position)) { fail NeedsPlainReader {} }
+    }
+  }
+
+  hashes = @hashes[..@cells.rows]
+  into.note_hashes(hashes)
+  @facts[..hashes.size].fill(0)
+  if chosen.excluded.is_empty() { return }
+  for row, hash in hashes {
+    if not @may_be_excluded[Int(hash >> 52)] { continue }
+    name = name_in(@cells.cell(row, position))
+    if chosen.excluded.has(name) {
+      into.excluded.add(name)
       @facts[row] = excluded
     }
-  })
+  }
 }
 
 simd fn Scanner.keep_labels(edit self, position: Size, edit into: Part) {
   if @cells.has_odd_bytes { into.may_need_quotes = true }
   @cells.each_cell(position, (row, start, size) => {
-    @places[row] = into.keep_label(@cells.text[start..Int(start) + size], @zones[row])
+    @places[row] = into.keep_label(@cells.text[start..start + size], @zones[row])
   })
 }
 
@@ -153,11 +194,11 @@ pub fn Scanner.add_lines(
     return
   }
 
-  read_numbers(@cells, header, :capacity_rps, edit @capacities, edit @sizes)
-  read_numbers(@cells, header, :rps, edit @rates, edit @sizes)
-  read_numbers(@cells, header, :memory_mb, edit @memories, edit @sizes)
-  read_numbers(@cells, header, :memory_used_mb, edit @memories_used, edit @sizes)
-  read_numbers(@cells, header, :age_s, edit @ages, edit @sizes)
+  read_numbers(@cells, header, :capacity_rps, edit @capacities)
+  read_numbers(@cells, header, :rps, edit @rates)
+  read_numbers(@cells, header, :memory_mb, edit @memories)
+  read_numbers(@cells, header, :memory_used_mb, edit @memories_used)
+  read_numbers(@cells, header, :age_s, edit @ages)
 
   read_ids(@cells, header.position(:service), edit into.services, edit @services)
   into.cursors.grow_to(into.services.list.size, 0)
@@ -171,7 +212,7 @@ pub fn Scanner.add_lines(
   @read_server_names(header.position(:server), chosen, edit into)
   if into.origin is some(origin) {
     first = part.in_file + u32(at - origin)
-    @cells.each_cell(0, (row, start, _) => { @places[row] = first + start })
+    @cells.each_cell(0, (row, start, _) => { @places[row] = u32(first + start) })
   } else {
     @keep_labels(header.position(:server), edit into)
   }
