@@ -2,7 +2,7 @@
 import parallel
 import ./model { Megabytes, Rate }
 import ./names { Names }
-import ./part { Block, Part, block_size }
+import ./part { Block, Part, Place, block_size }
 import ./policy { Role }
 import ./pool { Pool }
 import ./snapshot { Header }
@@ -83,14 +83,14 @@ pub inline fn Fleet.each_block(self, run: Run, visit: fn(Block, Size)) {
   }
 }
 
-pub simd fn Fleet.pool(self, service: Service) -> Pool {
+pub simd fn Fleet.pool(self, runs: [Run]) -> Pool {
   // Whole blocks are copied, and the next run overwrites the lanes that weren't in use.
-  room = service.size + block_size
+  room = runs.sum(run => run.count) + block_size
   var roles = List.filled(room, Role.receiver)
   var capacities = List.filled(room, Rate(0)), rates = List.filled(room, Rate(0))
   var memories = List.filled(room, Megabytes(0)), memories_used = List.filled(room, Megabytes(0))
   var at: Size = 0
-  for run in service.runs {
+  for run in runs {
     @each_block(run, (block, count) => {
       roles[at..at + block_size].copy_from(block.roles)
       capacities[at..at + block_size].copy_from(block.capacities)
@@ -107,6 +107,19 @@ pub simd fn Fleet.pool(self, service: Service) -> Pool {
   memories.truncate(at)
   memories_used.truncate(at)
   Pool { roles, capacities, rates, memories, memories_used }
+}
+
+pub simd fn Fleet.places(self, runs: [Run]) -> List<Place> {
+  var places = List.filled(runs.sum(run => run.count) + block_size, Place(0)), at: Size = 0
+  for run in runs {
+    @each_block(run, (block, count) => {
+      places[at..at + block_size].copy_from(block.places)
+      at += count
+    })
+  }
+
+  places.truncate(at)
+  places
 }
 
 pub data Label { name: Text, zone: Text }

@@ -19,7 +19,7 @@ fn contents(servers: Fleet, bytes: [u8]) -> Contents {
   servers.services.map(each => {
     (
       each.name,
-      servers.pool(each),
+      servers.pool(each.runs),
       List.filled_by(each.size, at => servers.label(:bytes(bytes), each, at)),
     )
   })

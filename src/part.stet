@@ -48,7 +48,6 @@ pub data Part {
   cursors: List<u32> = [],  // for each service, the lane after its last server, counting all blocks
   origin: Size? = none,     // an offset in the file, if labels are to be left there where they can
   labels: List<u8> = [],
-  may_need_quotes: Bool = false,  // whether a server's name might, as a cell of CSV
   hashes: List<List<u64>> = List.filled(bucket_count, List<u64>()),
   excluded: Set<Text> = Set(),  // the excluded servers that are here
 
@@ -80,24 +79,55 @@ pub fn Part.note_hashes(edit self, hashes: [u64]) {
   for hash in hashes { buckets[Int(hash % bucket_count)].push(hash) }
 }
 
-pub inline fn Part.keep_label(edit self, name: [u8], zone: u32) -> Place {
+// Names are copied by moves of this many bytes, whatever their size.
+pub const move_size = 32
+
+const special = ascii_set(",\"\r\n")
+
+// Whether a name has to be quoted as a cell of CSV.
+pub fn needs_quotes(name: [u8]) -> Bool {
+  name.find_in(special) is not none or name.starts_with("\u{feff}")
+}
+
+// A usual label is a byte for its name's size, a byte for its zone's id, and the name, which takes
+// at most two moves and needs no quotes. Any other starts with this, and has LEB128 for the
+// numbers.
+const unusual_mark: u8 = 0xff
+
+pub fn Part.keep_label(edit self, name: [u8], zone: u32) -> Place {
   place = Place(@labels.size)
-  leb128.put(edit @labels, u64(name.size))
-  leb128.put(edit @labels, zone)
+  if name.size <= 2 * move_size and zone <= 0xff and not needs_quotes(name) {
+    @labels.extend([u8(name.size), u8(zone)])
+  } else {
+    @labels.push(unusual_mark)
+    leb128.put(edit @labels, u64(name.size))
+    leb128.put(edit @labels, zone)
+  }
+
   @labels.extend(name)
   place
+}
+
+// Writes the usual label for a name that's at the start of `text`.
+pub inline fn put_usual_label(edit out: [u8], text: [u8], size: u8, zone: u8) {
+  require out.size >= 2 + 2 * move_size, text.size >= 2 * move_size
+
+  (out[0], out[1]) = (size, zone)
+  out[2..2 + move_size].copy_from(text[..move_size])
+  if size > move_size {
+    out[2 + move_size..2 + 2 * move_size].copy_from(text[move_size..2 * move_size])
+  }
 }
 
 // Where a server's name is in `labels`, and its zone's id.
 pub data Kept { start: Size, size: Size, zone: Size }
 
 pub inline fn Part.label(self, place: Place) -> Kept {
-  (first, second) = (@labels[place], @labels[Int(place) + 1])
-  if (first | second) < 0x80 {
-    return Kept { start: Int(place) + 2, size: first, zone: second }
+  var at = Int(place) + 1
+  if @labels[place] != unusual_mark {
+    return Kept { start: at + 1, size: @labels[place], zone: @labels[at] }
   }
 
-  var at = Int(place)
   size = leb128.read(@labels, edit at) else panic("a label starts with its size")
   zone = leb128.read(@labels, edit at) else panic("a label has a zone")
   Kept { start: at, size: Size(size), zone: Size(zone) }
@@ -130,7 +160,6 @@ pub inline fn Part.store(edit self, service: u32, role: Role, reading: Reading, 
 pub data Server { name: Str, service: Str, zone: Str, reading: Reading, age: Duration }
 
 pub fn Part.add(edit self, server: Server, policy: Policy) {
-  @may_need_quotes = true
   @note_hashes([names.hash(server.name, @seed)])
   if policy.excluded.has(server.name) { @excluded.add(server.name) }
   zone = @zones.add(server.zone)

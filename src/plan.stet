@@ -16,6 +16,16 @@ pub inline fn Shift.change(self, at: Size, role: Role, reading: Reading) -> Int 
     - @taken.part(at, pool.offer(role, reading.rate))
 }
 
+// Writes the changes for the servers from `first` in a pool, where that one is at `at` in the
+// service.
+pub inline fn Shift.write_changes(self, servers: Pool, first: Size, at: Size, edit changes: [Int]) {
+  require first + changes.size <= servers.size()
+
+  for i in 0..changes.size {
+    changes[i] = @change(at + i, servers.roles[first + i], servers.reading(first + i))
+  }
+}
+
 pub fn Shift.changes(self, servers: Pool) -> List<Int> {
   List.filled_by(servers.size(), at => @change(at, servers.roles[at], servers.reading(at)))
 }

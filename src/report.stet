@@ -87,7 +87,7 @@ fn Section.add(
   limits: Limits,
   tried: Percent?,
 ) {
-  columns = servers.pool(service)
+  columns = servers.pool(service.runs)
   stale_sources = columns.count(:stale_source)
   if stale_sources + columns.count(:source) == 0 {
     @shifts.push(Shift {})

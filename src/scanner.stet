@@ -153,11 +153,40 @@ fn Scanner.read_server_names(edit self, position: Size, chosen: Policy, edit int
   }
 }
 
-simd fn Scanner.keep_labels(edit self, position: Size, edit into: Part) {
-  if @cells.has_odd_bytes { into.may_need_quotes = true }
-  @cells.each_cell(position, (row, start, size) => {
-    @places[row] = into.keep_label(@cells.text[start..start + size], @zones[row])
+// Keeps the labels if all of them are usual ones, and returns whether they were.
+simd fn keep_usual_labels(
+  batch: Cells,
+  position: Size,
+  zones: Ids,
+  edit labels: List<u8>,
+  edit places: Ids,
+) -> Bool {
+  require position < batch.width
+
+  room = 2 + 2 * part.move_size
+  before = labels.size
+  labels.grow_by(batch.rows * room, 0)
+  edit out = labels[..]
+  var at = before, is_usual = not batch.has_odd_bytes
+  batch.each_cell(position, (row, start, size) => {
+    if 0 <= size <= 2 * part.move_size and zones[row] <= 0xff {
+      places[row] = u32(at)
+      part.put_usual_label(edit out[at..at + room], batch.text[start..], u8(size), u8(zones[row]))
+      at += 2 + size
+    } else {
+      is_usual = false
+    }
   })
+
+  labels.truncate(if is_usual { at } else { before })
+  is_usual
+}
+
+fn Scanner.keep_labels(edit self, position: Size, edit into: Part) {
+  if keep_usual_labels(@cells, position, @zones, edit into.labels, edit @places) { return }
+  for row in 0..@cells.rows {
+    @places[row] = into.keep_label(@cells.cell(row, position), @zones[row])
+  }
 }
 
 simd fn Scanner.store(self, zone_facts: [Facts], max_age_ms: Int, edit into: Part) {

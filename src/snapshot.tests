@@ -45,7 +45,7 @@ test "a service's servers stay in order across blocks and parts" (count: u8, lab
   for first, service in servers.services {
     numbers = List.filled_by(count, at => at).filter(at => at % 3 == first)
     expect server_names(servers)[first].1 == numbers.map(at => "s{at}")
-    expect servers.pool(service).capacities == numbers.map(at => Rate(at * 1000))
+    expect servers.pool(service.runs).capacities == numbers.map(at => Rate(at * 1000))
   }
 }
 
@@ -56,9 +56,9 @@ test "columns are found by name, in a spreadsheet's CSV" {
   servers = read(text, 1500ms)
   service = servers.services[0]
   expect servers.label(:bytes([]), service, 0) == Label { name: "w1", zone: "east, hall 2" }
-  expect servers.pool(service).reading(0) == reading
-  expect servers.pool(service).roles == [:receiver]
-  expect read(text, 1499ms).pool(service).roles == [:stale]
+  expect servers.pool(service.runs).reading(0) == reading
+  expect servers.pool(service.runs).roles == [:receiver]
+  expect read(text, 1499ms).pool(service.runs).roles == [:stale]
 }
 
 fn complaint(text: Str) -> Text {

@@ -16,11 +16,13 @@ inline fn put_short(edit out: [u8], at: Size, text: Short) -> Size {
   at + text.size
 }
 
-const four_digits: List<u32> = List.filled_by(10_000, n => short(n.zero_pad(4)).bytes)
+// The decimal places of fewer than a thousand thousandths, with their point.
+pub fn fraction(count: Int) -> Text {
+  if count == 0 { "" } else { ".{count.zero_pad(3)}".trim_end_chars("0") }
+}
 
-const fractions: List<Short> = List.filled_by(1000, n => {
-  short(if n == 0 { "" } else { ".{n.zero_pad(3)}".trim_end_chars("0") })
-})
+pub const four_digits: List<u32> = List.filled_by(10_000, n => short(n.zero_pad(4)).bytes)
+const fractions: List<Short> = List.filled_by(1000, n => short(fraction(n)))
 
 fn put_large(edit out: [u8], at: Size, number: u64) -> Size {
   end = put_whole(edit out, at, number / 10_000)

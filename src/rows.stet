@@ -1,0 +1,269 @@
+// Writes a piece of the forecast as CSV.
+import csv
+import cpu/simd512
+import ./fleet { Fleet, Run }
+import ./model { Limits, Reading }
+import ./outlook { Outlooks }
+import ./part { Part, Place, move_size }
+import ./plan { Shift }
+import ./policy { Role }
+import ./pool { Pool }
+import ./units { number_room, put_tenths, put_text, put_thousandths }
+
+pub const header = "server,service,zone,role,rps,change_rps,new_rps,"
+  + "load_percent,delay_ms,memory_percent,past_limit\n"
+
+// Names as cells, each quoted if it has to be and followed by a comma.
+fn cells_of(names: [Text]) -> Text {
+  var out = ""
+  csv.add_exact_row(edit out, names + [""], ',', :lf)
+  _ = out.pop()
+  out
+}
+
+fn role_name(role: Role) -> Text {
+  if role.is_source() { "source" } else { role.name }
+}
+
+// Cells that one move can copy. Longer ones are cut short, but keep their `size`.
+data Short { bytes: [u8; move_size], size: Size }
+
+fn short(text: Str) -> Short {
+  var bytes = [u8(0); move_size]
+  _ = put_text(edit bytes, 0, text.bytes.first_items(move_size))
+  Short { bytes, size: text.size }
+}
+
+// A run of a service's servers, and the position in the service of its first.
+pub data Stretch { service: Size, at: Size, run: Run }
+
+const role_count = Role.all.size
+
+// For each part, `middles` has the cells for each of its zones with each role.
+pub type Writer { servers: read Fleet, shifts: [Shift], limits: Limits, middles: List<List<Short>> }
+
+pub fn Writer.new(servers: Fleet, shifts: [Shift], limits: Limits) -> Writer {
+  middles = servers.parts.map(each => each.zones.list.flat_map(zone => {
+    Role.all.map(role => short(cells_of([zone, role_name(role)])))
+  }))
+
+  Writer { servers, shifts, limits, middles }
+}
+
+inline fn put_comma(edit out: [u8], at: Size) -> Size {
+  out[at] = ','
+  at + 1
+}
+
+// The cell is empty for a server that has none of the resource.
+fn put_percent(edit out: [u8], at: Size, part: i128, whole: Int) -> Size {
+  put_comma(
+    edit out,
+    if whole == 0 {
+      at
+    } else {
+      put_tenths(edit out, at, u64(units.permille_up(part, whole)))
+    },
+  )
+}
+
+// Writes a row's cells from `rps` on, for any server.
+fn put_any_numbers(
+  edit out: [u8],
+  start: Size,
+  reading: Reading,
+  change: Int,
+  limits: Limits,
+) -> Size {
+  forecast = model.predict(reading, change, limits)
+  var at = put_comma(edit out, put_thousandths(edit out, start, reading.rate))
+  if change < 0 { at = put_text(edit out, at, "-") }
+  at = put_comma(edit out, put_thousandths(edit out, at, u64(change.abs())))
+  at = put_comma(edit out, put_thousandths(edit out, at, u64(forecast.rate)))
+  at = put_percent(edit out, at, forecast.rate, reading.capacity)
+  if forecast.delay_micros is some(micros) { at = put_thousandths(edit out, at, u64(micros)) }
+  at = put_percent(
+    edit out,
+    put_comma(edit out, at),
+    forecast.memory_hundredths,
+    Int(reading.memory) * 100,
+  )
+  put_text(edit out, put_text(edit out, at, units.limits_passed(forecast.verdict)), "\n")
+}
+
+// A piece's servers, in the forecast's order.
+data Sheet { servers: Pool, places: List<Place>, changes: List<Int>, outlooks: Outlooks }
+
+simd fn Writer.sheet_of(self, piece: [Stretch]) -> Sheet {
+  simd512.enable()
+  runs = piece.map(stretch => stretch.run)
+  servers = @servers.pool(runs)
+  var changes = List.filled(servers.size(), 0), first: Size = 0
+  for stretch in piece {
+    end = first + stretch.run.count
+    @shifts[stretch.service].write_changes(servers, first, stretch.at, edit changes[first..end])
+    first = end
+  }
+
+  outlooks = outlook.of(servers, changes, @limits)
+  Sheet { places: @servers.places(runs), servers, changes, outlooks }
+}
+
+// Writes any row, and makes room for more. `service` is its cell.
+fn Writer.put_any_row(
+  self,
+  edit out: List<u8>,
+  start: Size,
+  sheet: Sheet,
+  row: Size,
+  part_at: Size,
+  service: Str,
+) -> Size {
+  home = @servers.parts[part_at]
+  label = home.label(sheet.places[row])
+  (name, zone, role) = (home.name(label), home.zones.list[label.zone], sheet.servers.roles[row])
+  out.grow_to(start + 2 * (name.size + zone.size) + service.size + 32 * number_room, 0)
+
+  var at = if part.needs_quotes(name) {
+    put_text(edit out, start, cells_of([name]))
+  } else {
+    put_comma(edit out, put_text(edit out, start, name))
+  }
+
+  at = put_text(edit out, at, service)
+  middle = @middles[part_at][label.zone * role_count + Int(role)]
+  at = if middle.size <= move_size {
+    put_text(edit out, at, middle.bytes[..middle.size])
+  } else {
+    put_text(edit out, at, cells_of([zone, role_name(role)]))
+  }
+
+  put_any_numbers(edit out, at, sheet.servers.reading(row), sheet.changes[row], @limits)
+}
+
+// Up to seven bytes of text, with the first one lowest, and how many in the top byte.
+fn packed(text: Str) -> u64 { text.bytes.load_le64_padded() | (u64(text.size) << 56) }
+
+const wholes: List<u64> = List.filled_by(10_000, n => packed("{n}"))
+const fraction_cells: List<u64> = List.filled_by(1000, n => packed("{units.fraction(n)},"))
+const percent_cells: List<u64> = List.filled_by(1001, n => packed("{n / 10}.{n % 10},"))
+
+// The most that writing a usual row can touch.
+const row_room = 256
+
+inline fn put_packed(edit line: [u8], at: Size, text: u64) -> Size {
+  line.store_le64(at, text)
+  at + Int((text >> 56) & 7)
+}
+
+inline fn put_number_cell(edit line: [u8], start: Size, thousandths: u32) -> Size {
+  whole = thousandths / 1000
+  var at = start
+  if whole < 10_000 {
+    at = put_packed(edit line, at, wholes[whole])
+  } else {
+    at = put_packed(edit line, at, wholes[whole / 10_000])
+    line.store_le32(at, units.four_digits[whole % 10_000])
+    at += 4
+  }
+
+  put_packed(edit line, at, fraction_cells[thousandths - whole * 1000])
+}
+
+// Labels are in the snapshot's order, so each is a cache miss, unless it's asked for this many rows
+// ahead.
+const lead = 12
+
+inline fn prefetch_label(labels: [u8], place: Place) {
+  labels.prefetch(place)
+  labels.prefetch(Int(place) + move_size + 1)
+}
+
+// Writes rows from `first` for as long as they're usual and there's room. Returns where it stopped,
+// in `out` and among the rows.
+simd fn Writer.put_usual_rows(
+  self,
+  edit out: [u8],
+  start: Size,
+  sheet: Sheet,
+  first: Size,
+  end: Size,
+  part_at: Size,
+  service: Short,
+) -> (Size, Size) {
+  home = @servers.parts[part_at]
+  (labels, middles) = (home.labels[..], @middles[part_at][..])
+  (places, changes) = (sheet.places[..end], sheet.changes[..end])
+  (roles, rates) = (sheet.servers.roles[..end], sheet.servers.rates[..end])
+  (loads, memories) = (sheet.outlooks.loads[..end], sheet.outlooks.memories[..end])
+  delays = sheet.outlooks.delays_micros[..end]
+  if service.size > move_size { return (start, first) }
+
+  var written = start
+  for row in first..end {
+    if row + lead < end { prefetch_label(labels, places[row + lead]) }
+    place = Int(places[row])
+    if written > out.size - row_room or place > labels.size - 2 - 2 * move_size {
+      return (written, row)
+    }
+
+    (size, zone) = (labels[place], labels[place + 1])
+    if size > 2 * move_size or loads[row] >= outlook.unusual { return (written, row) }
+    middle = middles[Int(zone) * role_count + Int(roles[row])]
+    if middle.size > move_size { return (written, row) }
+
+    edit line = out[written..written + row_room]
+    line[..move_size].copy_from(labels[place + 2..place + 2 + move_size])
+    if size > move_size {
+      line[move_size..2 * move_size].copy_from(
+        labels[place + 2 + move_size..place + 2 + 2 * move_size]
+      )
+    }
+
+    var at = put_comma(edit line, size)
+    line[at..at + move_size].copy_from(service.bytes)
+    at += service.size
+    line[at..at + move_size].copy_from(middle.bytes)
+    at = put_number_cell(edit line, at + middle.size, rates[row])
+
+    change = i32.wrap(changes[row])
+    line[at] = '-'
+    at = put_number_cell(edit line, at + Int(change < 0), u32(Int(change).abs()))
+    at = put_number_cell(edit line, at, u32(Int(rates[row]) + change))
+    at = put_packed(edit line, at, percent_cells[loads[row]])
+    at = put_number_cell(edit line, at, delays[row])
+    at = put_packed(edit line, at, percent_cells[memories[row]])
+    line[at] = '\n'
+    written += at + 1
+  }
+
+  (written, end)
+}
+
+pub fn Writer.text_of(self, piece: [Stretch]) -> List<u8> {
+  sheet = @sheet_of(piece)
+  var out = List.filled(sheet.places.size * 100 + row_room, u8(0)), at: Size = 0, row: Size = 0
+  var service = ""
+  for i, stretch in piece {
+    end = row + stretch.run.count
+    if piece.get(i + 1) is some(next) {
+      for place in sheet.places[end..end + min(next.run.count, lead)] {
+        prefetch_label(@servers.parts[next.run.part].labels, place)
+      }
+    }
+
+    if i == 0 or stretch.service != piece[i - 1].service {
+      service = cells_of([@servers.services[stretch.service].name])
+    }
+
+    loop {
+      (at, row) = @put_usual_rows(edit out, at, sheet, row, end, stretch.run.part, short(service))
+      if row == end { break }
+      at = @put_any_row(edit out, at, sheet, row, stretch.run.part, service)
+      row += 1
+    }
+  }
+
+  out.truncate(at)
+  out
+}
