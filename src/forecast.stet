@@ -1,12 +1,12 @@
 // Writes each server's predicted state as CSV, for a program to read or apply.
-import cores
 import file_changes
 import io
+import parallel
 import ./fleet { Fleet, Run }
 import ./model { Limits }
 import ./part { block_size }
 import ./plan { Shift }
-import ./rows { Stretch, header }
+import ./rows { Buffer, Stretch }
 
 // Cuts the fleet into pieces of about `size` servers, in the forecast's order.
 fn pieces_of(servers: Fleet, size: Size) -> List<List<Stretch>> {
@@ -36,7 +36,30 @@ fn pieces_of(servers: Fleet, size: Size) -> List<List<Stretch>> {
   pieces
 }
 
-const piece_rows = 2048
+const piece_rows = 3072
+const batch_pieces = 6
+
+fn fill(edit buffers: List<Buffer>, job: rows.Writer, batch: [List<Stretch>]) {
+  buffers.grow_to(batch.size, Buffer {})
+  buffers.truncate(batch.size)
+  buffers.parallel_each((at, edit buffer) => job.write(batch[at], edit buffer))
+}
+
+// One core writes a batch while the others make the next. The runtime starts the disk on the first
+// bytes early only in a lone task, so `cores.fold` would leave far more for the final sync.
+fn write_while_filling(edit out: file_changes.Writer, job: rows.Writer, pieces: [List<Stretch>]) {
+  out.add(rows.header)
+  var ready = List<Buffer>(), next = List<Buffer>()
+  for batch in pieces.chunks(batch_pieces) {
+    _ = parallel.both_complete(
+      () => for buffer in ready { out.add(buffer.text()) },
+      () => fill(edit next, job, batch),
+    )
+    swap(edit ready, edit next)
+  }
+
+  for buffer in ready { out.add(buffer.text()) }
+}
 
 // Saves the forecast, given each service's shift.
 pub fn save(path: Path, servers: Fleet, shifts: [Shift], limits: Limits) {
@@ -44,25 +67,18 @@ pub fn save(path: Path, servers: Fleet, shifts: [Shift], limits: Limits) {
 
   job = rows.Writer(servers, shifts, limits)
   pieces = pieces_of(servers, piece_rows)
-
-  // A plain file can be written from any core, while the others go on with later pieces.
   if (io.stat_no_follow(path) catch _ { none })?.kind is some(:file) | none {
-    file_changes.save_by_writer(path, out => {
-      out.add(header)
-      out = cores.fold(
-        pieces,
-        :in_order,
-        out.take(),
-        piece => job.text_of(piece),
-        (edit writer, take text) => writer.add(text),
-      )
-    })
-  } else {
-    io.save_or_print(path, add => {
-      add(header)
-      for batch in pieces.chunks(16) {
-        for text in cores.map(batch, piece => job.text_of(piece)) { add(text) }
-      }
-    })
+    file_changes.save_by_writer(path, out => write_while_filling(edit out, job, pieces))
+    return
   }
+
+  // It may be a pipe or a terminal, which can keep a write waiting.
+  io.save_or_print(path, add => {
+    add(rows.header)
+    var buffers = List<Buffer>()
+    for batch in pieces.chunks(batch_pieces) {
+      fill(edit buffers, job, batch)
+      for buffer in buffers { add(buffer.text()) }
+    }
+  })
 }

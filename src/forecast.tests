@@ -9,6 +9,11 @@ test "the forecast is the plain one, however it's cut up" (seed: u32, size: u8, 
   servers = snapshot.parse(sample.snapshot.utf8_lossy(), sample.policy, seed, label_bytes)
   shifts = report.make(servers, :bytes([]), sample.policy, sample.tried).shifts
   job = rows.Writer(servers, shifts, sample.policy.limits)
-  pieces = pieces_of(servers, 1 + size % 40).map(piece => job.text_of(piece))
-  expect concat([header, pieces.flatten()]).utf8() == text
+  var buffer = Buffer {}, written = copy rows.header.bytes
+  for piece in pieces_of(servers, 1 + size % 40) {
+    job.write(piece, edit buffer)
+    written.extend(buffer.text())
+  }
+
+  expect written.utf8() == text
 }

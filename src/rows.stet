@@ -240,9 +240,16 @@ simd fn Writer.put_usual_rows(
   (written, end)
 }
 
-pub fn Writer.text_of(self, piece: [Stretch]) -> List<u8> {
+// It holds a piece's text, and is used again for later ones.
+pub data Buffer { bytes: List<u8> = [], size: Size = 0 }
+
+pub fn Buffer.text(self) -> [u8] { @bytes[..@size] }
+
+pub fn Writer.write(self, piece: [Stretch], edit buffer: Buffer) {
   sheet = @sheet_of(piece)
-  var out = List.filled(sheet.places.size * 100 + row_room, u8(0)), at: Size = 0, row: Size = 0
+  edit out = buffer.bytes
+  out.grow_to(sheet.places.size * 100 + row_room, 0)
+  var at: Size = 0, row: Size = 0
   var service = ""
   for i, stretch in piece {
     end = row + stretch.run.count
@@ -264,6 +271,5 @@ pub fn Writer.text_of(self, piece: [Stretch]) -> List<u8> {
     }
   }
 
-  out.truncate(at)
-  out
+  buffer.size = at
 }
