@@ -73,24 +73,37 @@ pub fn Fleet.has_zone(self, name: Str) -> Bool {
 
 pub fn Fleet.has_excluded(self, name: Str) -> Bool { @parts.any(each => each.excluded.has(name)) }
 
+// Blocks are in the order that they were filled, so each is a cache miss, unless it's asked for
+// this many blocks ahead.
+const lead = 6
+
+pub fn Fleet.prefetch(self, run: Run) {
+  home = @parts[run.part]
+  for block in home.order[run.first..run.first + min(run.count.ceil_div(block_size), lead)] {
+    home.blocks.prefetch(block)
+  }
+}
+
 // Calls `visit` with each of a run's blocks, and how many servers it has in that block.
 pub inline fn Fleet.each_block(self, run: Run, visit: fn(Block, Size)) {
   home = @parts[run.part]
   order = home.order[run.first..run.first + run.count.ceil_div(block_size)]
   for at, block in order {
-    if order.get(at + 4) is some(later) { home.blocks.prefetch(later) }
+    if order.get(at + lead) is some(later) { home.blocks.prefetch(later) }
     visit(home.blocks[block], min(run.count - at * block_size, block_size))
   }
 }
 
 pub simd fn Fleet.pool(self, runs: [Run]) -> Pool {
   // Whole blocks are copied, and the next run overwrites the lanes that weren't in use.
+  if runs.first() is some(first) { @prefetch(first) }
   room = runs.sum(run => run.count) + block_size
   var roles = List.filled(room, Role.receiver)
   var capacities = List.filled(room, Rate(0)), rates = List.filled(room, Rate(0))
   var memories = List.filled(room, Megabytes(0)), memories_used = List.filled(room, Megabytes(0))
   var at: Size = 0
-  for run in runs {
+  for i, run in runs {
+    if runs.get(i + 1) is some(next) { @prefetch(next) }
     @each_block(run, (block, count) => {
       roles[at..at + block_size].copy_from(block.roles)
       capacities[at..at + block_size].copy_from(block.capacities)

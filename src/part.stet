@@ -137,17 +137,31 @@ pub fn Part.name(self, label: Kept) -> Str {
   @labels[label.start..label.start + label.size].utf8() else panic("only UTF-8 is read")
 }
 
-pub inline fn Part.store(edit self, service: u32, role: Role, reading: Reading, place: Place) {
-  var cursor = @cursors[service]
-  if cursor % block_size == 0 {
-    cursor = u32(@blocks.size * block_size)
-    @blocks.push(Block {})
-    @owners.push(service)
+// Finds a lane for a server of each of these services, counting the lanes of all blocks.
+pub fn Part.take_lanes(edit self, services: [u32], edit lanes: [u32]) {
+  require lanes.size == services.size
+
+  // Whether a block is full is hard to predict, so there's no branch on it.
+  var blocks = u32(@blocks.size)
+  @owners.grow_by(services.size, 0)
+  edit cursors = @cursors[..]
+  edit owners = @owners[..]
+  for row, service in services {
+    cursor = cursors[service]
+    is_full = u32(cursor % block_size == 0)
+    lanes[row] = (cursor & (is_full -% 1)) | (blocks * block_size * is_full)
+    cursors[service] = lanes[row] + 1
+    owners[blocks] = service
+    blocks += is_full
   }
 
-  @cursors[service] = cursor + 1
-  edit block = @blocks[cursor / block_size]
-  lane = cursor % block_size
+  @owners.truncate(blocks)
+  @blocks.grow_to(blocks, Block {})
+}
+
+pub inline fn store(edit blocks: [Block], at: u32, role: Role, reading: Reading, place: Place) {
+  edit block = blocks[at / block_size]
+  lane = at % block_size
   block.capacities[lane] = reading.capacity
   block.rates[lane] = reading.rate
   block.memories[lane] = reading.memory
@@ -164,13 +178,10 @@ pub fn Part.add(edit self, server: Server, policy: Policy) {
   if policy.excluded.has(server.name) { @excluded.add(server.name) }
   zone = @zones.add(server.zone)
   place = @keep_label(server.name, zone)
-  service = @service_id(server.service)
-  @store(
-    service,
-    policy.role(server.name, server.zone, server.age, server.reading),
-    server.reading,
-    place,
-  )
+  var lanes = [u32(0)]
+  @take_lanes([@service_id(server.service)], edit lanes)
+  role = policy.role(server.name, server.zone, server.age, server.reading)
+  store(edit @blocks, lanes[0], role, server.reading, place)
 }
 
 // Lists each service's blocks, with a counting sort.

@@ -1,5 +1,7 @@
 // The worst load, delay and memory among a service's receivers after a shift. This is exact integer
 // code with no SIMD, so it also serves to check a shift that the trials have found.
+import masks
+import cpu/simd512
 import ./model { Limits, Percent, Rate, Reading }
 import ./pool { Pool }
 import ./shares { Split }
@@ -21,13 +23,6 @@ pub fn Peaks.are_within(self, limits: Limits) -> Bool {
     and micros <= limits.delay_micros
 }
 
-// Whether a server would show more than `peak` of its memory in use. It takes no division by a
-// variable, and nearly every server is below the peak.
-inline fn is_above(peak: u32, reading: Reading, added: u32, growth: Percent) -> Bool {
-  free = Int(u64(peak) * reading.memory / 10) - Int(reading.memory_used) * 100
-  i128(Int(reading.memory) * growth) * added > i128(free) * reading.capacity
-}
-
 fn memory_permille(reading: Reading, added: Int, growth: Percent) -> Int {
   permille_up(model.memory_after(reading, added, growth), Int(reading.memory) * 100)
 }
@@ -38,13 +33,29 @@ fn Peaks.add(edit self, reading: Reading, added: Int, growth: Percent) {
   @spare = min(@spare, reading.capacity - (reading.rate + added))
 }
 
-// A peak as a u32, for quick tests. One that's lowered to fit only lets more servers through.
-inline fn bar(peak: Int) -> u32 { u32(peak.clamp(0, 1 << 20)) }
+// Quick tests of whether a server would raise a peak, which nearly all don't. They take no
+// division, and 64 bits are enough. Where they can't be sure, they say that it may.
+inline fn may_raise_load(peak: Int, capacity: Rate, rate: u32) -> Bool {
+  u64(rate) * 1000 > u64(u32(peak.clamp(0, 1000))) * capacity
+}
+
+// In thousandths of a megabyte, a server's memory is rounded up by less than ten.
+inline fn may_raise_memory(peak: Int, reading: Reading, added: u32, growth: Percent) -> Bool {
+  is_small = (reading.memory | reading.memory_used) < 1 << 22
+  memory = reading.memory & ((1 << 22) - 1)
+  allowed = memory * u32(peak.clamp(0, 1000))
+  used = (reading.memory_used & ((1 << 22) - 1)) * 1000 + 9 * u32(added > 0)
+  grown = u64(memory * u32(growth) * 10) * added
+  (not is_small) | (used > allowed) | (grown > u64(allowed -% used) * reading.capacity)
+}
+
+const group = 16
 
 // `weights` are the pool's, and `given` is how the shift was dealt among them.
-pub fn after(pool: Pool, weights: [Rate], given: Split, growth: Percent) -> Peaks {
+pub simd fn after(pool: Pool, weights: [Rate], given: Split, growth: Percent) -> Peaks {
   require weights.size == pool.size()
 
+  simd512.enable()
   var peaks = Peaks {}
   if given.rounds > 0 {
     for at, weight in weights {
@@ -54,24 +65,40 @@ pub fn after(pool: Pool, weights: [Rate], given: Split, growth: Percent) -> Peak
     return peaks
   }
 
-  var load_bar: u32 = 0, memory_bar: u32 = 0
+  var spare = model.max_rate
   for at, weight in weights {
-    // Roles come in no order, so a branch on one would often be mispredicted. A server that isn't a
-    // receiver has no weight, and is treated as having no requests.
-    reading = Reading { ..pool.reading(at), capacity: weight }
-    added = given.last_round(at, weight)
-    rate = (Int(reading.rate) + added) * Int(weight > 0)
-    peaks.spare = min(peaks.spare, weight - rate + model.max_rate * Int(weight == 0))
-    if rate * 1000 > Int(load_bar) * weight {
-      peaks.load = max(peaks.load, (rate * 1000).ceil_div(weight))
-      load_bar = bar(peaks.load)
+    left = Int(weight) - pool.rates[at] - given.last_round(at, weight)
+    spare = min(spare, if weight > 0 { left } else { model.max_rate })
+  }
+
+  var load = 0, memory = 0
+  for first in 0..weights.size by group {
+    var suspects: u16 = 0xffff
+    if first + group <= weights.size {
+      suspects = masks.bitmask_x16(k => {
+        reading = pool.reading(first + k)
+        added = given.last_round(first + k, weights[first + k])
+        (weights[first + k] > 0)
+          & (may_raise_load(load, reading.capacity, reading.rate + added)
+            | may_raise_memory(memory, reading, added, growth))
+      })
     }
 
-    if is_above(memory_bar, reading, added, growth) {
-      peaks.memory = max(peaks.memory, memory_permille(reading, added, growth))
-      memory_bar = bar(peaks.memory)
+    while suspects != 0 {
+      at = first + suspects.trailing_zeros()
+      suspects &= suspects - 1
+      if at >= weights.size { break }
+      if weights[at] == 0 { continue }
+      (reading, added) = (pool.reading(at), given.last_round(at, weights[at]))
+      if may_raise_load(load, reading.capacity, reading.rate + added) {
+        load = max(load, ((Int(reading.rate) + added) * 1000).ceil_div(reading.capacity))
+      }
+
+      if may_raise_memory(memory, reading, added, growth) {
+        memory = max(memory, memory_permille(reading, added, growth))
+      }
     }
   }
 
-  peaks
+  Peaks { load, memory, spare }
 }

@@ -13,7 +13,7 @@ pub type Role = receiver | source | stale_source | stale | excluded | no_capacit
 pub inline fn Role.is_source(self) -> Bool { self is :source | :stale_source }
 
 // A server that reports no memory at all would otherwise never reach its memory limit.
-pub inline fn is_blank(reading: Reading) -> Bool { (reading.capacity == 0) | (reading.memory == 0) }
+pub inline fn is_blank(capacity: u32, memory: u32) -> Bool { (capacity == 0) | (memory == 0) }
 
 // A failing zone is where readings are likeliest to be stale, and its traffic still has to move.
 pub fn role_of(is_drained: Bool, is_stale: Bool, is_excluded: Bool, is_blank: Bool) -> Role {
@@ -35,5 +35,10 @@ pub fn role_of(is_drained: Bool, is_stale: Bool, is_excluded: Bool, is_blank: Bo
 
 pub fn Policy.role(self, name: Str, zone: Str, age: Duration, reading: Reading) -> Role {
   is_excluded = @excluded.has(name) or @excluded.has(zone)
-  role_of(@zones.any(each => each == zone), age > @max_age, is_excluded, is_blank(reading))
+  role_of(
+    @zones.any(each => each == zone),
+    age > @max_age,
+    is_excluded,
+    is_blank(reading.capacity, reading.memory),
+  )
 }

@@ -42,6 +42,7 @@ pub type Scanner {
   hashes: Numbers = [0; max_rows + lanes],
   services: Ids = [0; max_rows + 32],
   zones: Ids = [0; max_rows + 32],
+  lanes: Ids = [0; max_rows + 32],
   places: Ids = [0; max_rows + 32],
   facts: [Facts; max_rows] = [0; max_rows],
   may_be_excluded: [Bool; 4096] = [false; 4096],  // by the top bits of a name's hash
@@ -189,8 +190,18 @@ fn Scanner.keep_labels(edit self, position: Size, edit into: Part) {
   }
 }
 
-simd fn Scanner.store(self, zone_facts: [Facts], max_age_ms: Int, edit into: Part) {
+simd fn Scanner.note_readings(edit self, max_age_ms: Int) {
+  simd512.enable()
   for row in 0..@cells.rows {
+    is_blank = policy.is_blank(u32.wrap(@capacities[row]), u32.wrap(@memories[row]))
+    @facts[row] |= (if Int.wrap(@ages[row]) > max_age_ms { stale } else { 0 })
+      | (if is_blank { blank } else { 0 })
+  }
+}
+
+fn Scanner.store(self, zone_facts: [Facts], edit blocks: [part.Block]) {
+  for row in 0..@cells.rows {
+    blocks.prefetch(@lanes[row + 8] / part.block_size)
     reading = Reading {
       capacity: Rate(@capacities[row]),
       rate: Rate(@rates[row]),
@@ -198,11 +209,13 @@ simd fn Scanner.store(self, zone_facts: [Facts], max_age_ms: Int, edit into: Par
       memory_used: u32(@memories_used[row]),
     }
 
-    facts = @facts[row]
-      | zone_facts[@zones[row]]
-      | (stale * u8(@ages[row] > max_age_ms))
-      | (blank * u8(policy.is_blank(reading)))
-    into.store(@services[row], roles[facts], reading, @places[row])
+    part.store(
+      edit blocks,
+      @lanes[row],
+      roles[@facts[row] | zone_facts[@zones[row]]],
+      reading,
+      @places[row],
+    )
   }
 }
 
@@ -246,5 +259,7 @@ pub fn Scanner.add_lines(
     @keep_labels(header.position(:server), edit into)
   }
 
-  @store(zone_facts, chosen.max_age.ms(), edit into)
+  @note_readings(chosen.max_age.ms())
+  into.take_lanes(@services[..@cells.rows], edit @lanes[..@cells.rows])
+  @store(zone_facts, edit into.blocks)
 }

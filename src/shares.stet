@@ -4,6 +4,7 @@
 // weight, rounded down, and servers that gain a unit at the same level take turns in order. So
 // units are dealt one at a time, and a larger amount never gives any server less. The search for
 // the largest safe shift relies on that, and largest-remainder rounding wouldn't provide it.
+import cpu/simd512
 import ./model { Rate }
 
 // This is above any weight, so one step of the level adds at most one unit to a share.
@@ -15,8 +16,9 @@ pub inline fn share(weight: Rate, level: Level) -> u32 { u32((u64(weight) * u64(
 pub simd fn total_at(weights: [Rate], level: Level) -> Int {
   tested claim result == weights.sum(weight => share(weight, level))
 
+  simd512.enable()
   var total = 0
-  for weight in weights { total += share(weight, level) }
+  for weight in weights { total += Int((u64(weight) * u64(level)) >> 31) }
   total
 }
 

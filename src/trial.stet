@@ -1,5 +1,6 @@
 // Tries a shift on all of a service's receiving servers at once, with SIMD. It has to give the same
 // verdicts as `model.predict`, which is the plain version.
+import cpu/simd512
 import ./model { Limits, Reading, Verdict }
 import ./pool { Pool }
 import ./shares { Level, share }
@@ -48,6 +49,7 @@ pub inline fn flags_at(reading: Reading, level: Level, limits: Limits) -> Flags 
 
 // Every receiver's verdict at this level, and zero for the other servers.
 pub simd fn run(pool: Pool, level: Level, limits: Limits) -> List<Flags> {
+  simd512.enable()
   List.filled_by(pool.size(), at => {
     flags = flags_at(pool.reading(at), level, limits)
     if pool.roles[at] is :receiver { flags } else { 0 }
