@@ -61,8 +61,8 @@ pub fn Part.new(seed: Seed) -> Part { Part { seed, services: Names(seed), zones:
 // Makes room for a stretch of `whole` bytes, given what's come of its first `read` bytes.
 pub fn Part.reserve_like_so_far(edit self, read: Size, whole: Size) {
   rows = @hashes.sum(bucket => bucket.size) * whole / read
-  blocks = rows / block_size * 3 / 2
-  @blocks.reserve(blocks)
+  blocks = rows / block_size * 5 / 4
+  @blocks.reserve_exact(blocks)
   @owners.reserve(blocks)
   @labels.reserve(@labels.size * whole / read * 9 / 8)
   for edit bucket in @hashes { bucket.reserve_exact(rows / bucket_count * 9 / 8) }
