@@ -36,7 +36,7 @@ fn pieces_of(servers: Fleet, size: Size) -> List<List<Stretch>> {
   pieces
 }
 
-const piece_rows = 3072
+const piece_rows = 1024
 const batch_pieces = 6
 
 fn fill(edit buffers: List<Buffer>, job: rows.Writer, batch: [List<Stretch>]) {
