@@ -4,7 +4,7 @@ import cpu/filters
 import cpu/simd
 import cpu/simd512
 
-pub const max_batch_bytes = 1 << 14
+pub const max_batch_bytes = 1 << 15
 pub type Offset = u16
 pub type Start = Int where 0 <= it < 65_536
 

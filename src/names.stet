@@ -1,5 +1,7 @@
 // Numbers the names of services or zones, in a table that's quick to search once for every row.
-import ./cells { Words, lanes }
+import cpu/simd
+import cpu/simd512
+import ./cells { Numbers, Row, RowCount, Words, lanes, max_rows }
 
 // Hashes start from 64 random bits, so that no file can be built to make a table slow.
 pub type Seed = u64
@@ -58,27 +60,62 @@ inline fn Names.first_slot(self, key: Key) -> Int {
 
 pub const no_guess = u32.max_value()
 
-// The ids of names that start with these words, where they're short and in the first slot that they
-// could be in. That takes no branch, and finds nearly all names.
-pub inline fn Names.guess(self, firsts: Words, seconds: Words, sizes: Words) -> [u32; lanes] {
-  var low = firsts, high = seconds, slots = [u32(0); lanes], differences = [u64(0); lanes]
-  for k in 0..lanes { low[k] = padded(low[k], sizes[k]) }
-  for k in 0..lanes { high[k] = padded(high[k], max(sizes[k], 8) - 8) }
+// The keys of a batch's names, and their first slots. A long name is given a key that no name has.
+pub data Probes {
+  lows: Numbers = [0; max_rows + lanes],
+  highs: Numbers = [0; max_rows + lanes],
+  slots: [u32; max_rows + lanes] = [0; max_rows + lanes],
+}
+
+pub inline fn Probes.set(edit self, first: Row, firsts: Words, seconds: Words, sizes: Words) {
+  for k in 0..lanes { @lows[first + k] = padded(firsts[k], sizes[k]) }
   for k in 0..lanes {
-    slots[k] = @slots[@first_slot(Key { low: low[k], high: high[k] })]
+    @highs[first + k] = if sizes[k] > max_short_size {
+      0xfc
+    } else {
+      padded(seconds[k], max(sizes[k], 8) - 8)
+    }
+  }
+}
+
+// Finds the ids of names that are short and in the first slot that they could be in. That takes no
+// branch, and finds nearly all names. It's in separate loops, so that more rows wait side by side.
+pub simd fn Names.guess(
+  self,
+  edit probes: Probes,
+  count: RowCount,
+  edit ids: [u32; max_rows + 32],
+) {
+  simd512.enable()
+  simd.enable_gathers()
+  for first in 0..count by lanes {
+    for k in 0..lanes {
+      probes.slots[first + k] =
+        u32(@first_slot(Key { low: probes.lows[first + k], high: probes.highs[first + k] }))
+    }
   }
 
-  // This changes no slot, but lets one instruction gather the keys, which are then compared.
+  // `min` changes no slot, but lets one instruction gather the keys, which are then compared.
   last = u32(@keys.size - 1)
-  for k in 0..lanes { slots[k] = min(slots[k], last) }
-  for k in 0..lanes { differences[k] = @keys[slots[k]].low ^ low[k] }
-  for k in 0..lanes { differences[k] |= @keys[slots[k]].high ^ high[k] }
-  for k in 0..lanes { differences[k] |= u64(sizes[k] > max_short_size) }
-  for k in 0..lanes {
-    slots[k] = if differences[k] == 0 { slots[k] -% 1 } else { no_guess }
-  }
+  for first in 0..count by lanes {
+    var slots = [u32(0); lanes], differences = [u64(0); lanes]
+    for k in 0..lanes {
+      slots[k] = @slots[Int(probes.slots[first + k]) & (@slots.size - 1)]
+    }
 
-  slots
+    for k in 0..lanes { slots[k] = min(slots[k], last) }
+    for k in 0..lanes {
+      differences[k] = @keys[slots[k]].low ^ probes.lows[first + k]
+    }
+
+    for k in 0..lanes {
+      differences[k] |= @keys[slots[k]].high ^ probes.highs[first + k]
+    }
+
+    for k in 0..lanes {
+      ids[first + k] = if differences[k] == 0 { slots[k] -% 1 } else { no_guess }
+    }
+  }
 }
 
 // The slot that has this name, or else the free one where it belongs.

@@ -34,11 +34,10 @@ test "a guess is right or none, whatever follows the name" (seed: Seed, after: u
   for text in texts[..10] + texts[14..] { _ = names.add(text) }
   for text in texts {
     bytes = concat([text, after.le_bytes(), after.le_bytes()])
-    guessed = names.guess(
-      [bytes.load_le64(0); lanes],
-      [bytes.load_le64(8); lanes],
-      [u64(text.size); lanes],
-    )[0]
+    var probes = Probes {}, ids = [u32(0); max_rows + 32]
+    probes.set(0, [bytes.load_le64(0); lanes], [bytes.load_le64(8); lanes], [u64(text.size); lanes])
+    names.guess(edit probes, 1, edit ids)
+    guessed = ids[0]
     expect guessed == no_guess or guessed == names.find(text)
   }
 }

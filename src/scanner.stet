@@ -40,6 +40,7 @@ pub type Scanner {
   memories_used: Numbers = [0; max_rows + lanes],
   ages: Numbers = [0; max_rows + lanes],
   hashes: Numbers = [0; max_rows + lanes],
+  probes: names.Probes = names.Probes {},
   services: Ids = [0; max_rows + 32],
   zones: Ids = [0; max_rows + 32],
   lanes: Ids = [0; max_rows + 32],
@@ -73,20 +74,26 @@ fn name_in(cell: [u8]) -> Str {
   cell.utf8() else panic("the batch is UTF-8")
 }
 
-simd fn guess_ids(batch: Cells, position: Size, known: Names, edit ids: Ids) {
+simd fn read_keys(batch: Cells, position: Size, edit probes: names.Probes) {
   require position < batch.width
 
   simd512.enable()
   simd.enable_gathers()
   for first in 0..batch.rows by lanes {
     (starts, sizes) = batch.spans(first, position)
-    guesses = known.guess(batch.words(starts), batch.words(starts, 8), sizes)
-    for k in 0..lanes { ids[first + k] = guesses[k] }
+    probes.set(first, batch.words(starts), batch.words(starts, 8), sizes)
   }
 }
 
-simd fn read_ids(batch: Cells, position: Size, edit known: Names, edit ids: Ids) {
-  guess_ids(batch, position, known, edit ids)
+simd fn read_ids(
+  batch: Cells,
+  position: Size,
+  edit known: Names,
+  edit probes: names.Probes,
+  edit ids: Ids,
+) {
+  read_keys(batch, position, edit probes)
+  known.guess(edit probes, batch.rows, edit ids)
   for first in 0..batch.rows by 32 {
     var misses = masks.bitmask_x32(k => ids[first + k] == names.no_guess)
     while misses != 0 {
@@ -242,9 +249,9 @@ pub fn Scanner.add_lines(
   read_numbers(@cells, header, :memory_used_mb, edit @memories_used)
   read_numbers(@cells, header, :age_s, edit @ages)
 
-  read_ids(@cells, header.position(:service), edit into.services, edit @services)
+  read_ids(@cells, header.position(:service), edit into.services, edit @probes, edit @services)
   into.cursors.grow_to(into.services.list.size, 0)
-  read_ids(@cells, header.position(:zone), edit into.zones, edit @zones)
+  read_ids(@cells, header.position(:zone), edit into.zones, edit @probes, edit @zones)
   for zone in into.zones.list[zone_facts.size..] {
     zone_facts.push(
       (drained * u8(chosen.zones.has(zone))) | (excluded * u8(chosen.excluded.has(zone)))
