@@ -39,11 +39,11 @@ pub data Stretch { service: Size, at: Size, run: Run }
 
 const role_count = Role.all.size
 
-// For each part, `middles` has the cells for each of its zones with each role.
+// For each part, `middles` has the cells for each role with each zone that a usual label can name.
 pub type Writer { servers: read Fleet, shifts: [Shift], limits: Limits, middles: List<List<Short>> }
 
 pub fn Writer.new(servers: Fleet, shifts: [Shift], limits: Limits) -> Writer {
-  middles = servers.parts.map(each => each.zones.list.flat_map(zone => {
+  middles = servers.parts.map(each => each.zones.list.first_items(256).flat_map(zone => {
     Role.all.map(role => short(cells_of([zone, role_name(role)])))
   }))
 
@@ -131,8 +131,8 @@ fn Writer.put_any_row(
   }
 
   at = put_text(edit out, at, service)
-  middle = @middles[part_at][label.zone * role_count + Int(role)]
-  at = if middle.size <= move_size {
+  at = if @middles[part_at].get(label.zone * role_count + Int(role)) is some(middle)
+      and middle.size <= move_size {
     put_text(edit out, at, middle.bytes[..middle.size])
   } else {
     put_text(edit out, at, cells_of([zone, role_name(role)]))
