@@ -1,8 +1,8 @@
-// The worst load, delay and memory among a service's receivers after a shift. This is exact integer
-// code with no SIMD, so it also serves to check a shift that the trials have found.
+// The worst load, delay and memory among a service's receivers after a shift. They're proved to be
+// no lower than any receiver's, so they also serve to check a shift that the trials have found.
 import masks
 import cpu/simd512
-import ./model { Limits, Percent, Rate, Reading }
+import ./model { Limits, Percent, Rate, Reading, is_within }
 import ./pool { Pool }
 import ./shares { Split }
 import ./units { permille_up }
@@ -16,6 +16,30 @@ pub fn Peaks.delay_micros(self) -> Int? {
   if @spare > 0 { model.delay_scale.ceil_div(@spare) } else { none }
 }
 
+spec fn covers_load(peak: Int, reading: Reading, added: Int) -> Bool {
+  (reading.rate + added) * 1000 <= peak * reading.capacity
+}
+
+spec fn covers_memory(peak: Int, reading: Reading, added: Int, growth: Percent) -> Bool {
+  reading.memory_used * 1000 * reading.capacity + added * reading.memory * growth * 10
+    <= peak * reading.memory * reading.capacity
+}
+
+// A server that receives `added` is no worse off than these peaks.
+pub spec fn Peaks.cover(self, reading: Reading, added: Int, growth: Percent) -> Bool {
+  covers_load(@load, reading, added)
+    and covers_memory(@memory, reading, added, growth)
+    and reading.capacity - reading.rate - added >= @spare
+}
+
+pub proof fn covered_is_within(peaks: Peaks, reading: Reading, added: Int, limits: Limits) {
+  claim if added >= 0
+      and peaks.are_within(limits)
+      and peaks.cover(reading, added, limits.memory_growth) {
+    is_within(reading, added, limits)
+  }
+}
+
 pub fn Peaks.are_within(self, limits: Limits) -> Bool {
   @load <= limits.load * 10
     and @memory <= limits.memory * 10
@@ -24,10 +48,15 @@ pub fn Peaks.are_within(self, limits: Limits) -> Bool {
 }
 
 fn memory_permille(reading: Reading, added: Int, growth: Percent) -> Int {
+  claim if added >= 0 { covers_memory(result, reading, added, growth) }
+
   permille_up(model.memory_after(reading, added, growth), Int(reading.memory) * 100)
 }
 
 fn Peaks.add(edit self, reading: Reading, added: Int, growth: Percent) {
+  claim if added >= 0 { @cover(reading, added, growth) }
+  claim @load >= old @load and @memory >= old @memory and @spare <= old @spare
+
   @load = max(@load, permille_up(reading.rate + added, reading.capacity))
   @memory = max(@memory, memory_permille(reading, added, growth))
   @spare = min(@spare, reading.capacity - (reading.rate + added))
@@ -36,11 +65,15 @@ fn Peaks.add(edit self, reading: Reading, added: Int, growth: Percent) {
 // Quick tests of whether a server would raise a peak, which nearly all don't. They take no
 // division, and 64 bits are enough. Where they can't be sure, they say that it may.
 inline fn may_raise_load(peak: Int, capacity: Rate, rate: u32) -> Bool {
+  claim result or peak < 0 or rate * 1000 <= peak * capacity
+
   u64(rate) * 1000 > u64(u32(peak.clamp(0, 1000))) * capacity
 }
 
 // In thousandths of a megabyte, a server's memory is rounded up by less than ten.
 inline fn may_raise_memory(peak: Int, reading: Reading, added: u32, growth: Percent) -> Bool {
+  claim result or peak < 0 or covers_memory(peak, reading, added, growth)
+
   is_small = (reading.memory | reading.memory_used) < 1 << 22
   memory = reading.memory & ((1 << 22) - 1)
   allowed = memory * u32(peak.clamp(0, 1000))
@@ -49,46 +82,78 @@ inline fn may_raise_memory(peak: Int, reading: Reading, added: u32, growth: Perc
   (not is_small) | (used > allowed) | (grown > u64(allowed -% used) * reading.capacity)
 }
 
+// Whether the server at `at` has a weight, which is then its capacity.
+pub spec fn receives(pool: Pool, weights: [Rate], at: Int) -> Bool {
+  0 <= at < min(weights.size, pool.size()) and 0 < weights[at] == pool.capacities[at]
+}
+
+spec fn is_done(
+  load: Int,
+  memory: Int,
+  pool: Pool,
+  weights: [Rate],
+  given: Split,
+  growth: Percent,
+  at: Int,
+) -> Bool {
+  if receives(pool, weights, at) {
+    added = given.last_round(at, weights[at])
+    covers_load(load, pool.reading(at), added)
+      and covers_memory(memory, pool.reading(at), added, growth)
+  }
+}
+
 const group = 16
 
-// `weights` are the pool's, and `given` is how the shift was dealt among them.
-pub simd fn after(pool: Pool, weights: [Rate], given: Split, growth: Percent) -> Peaks {
+// A bit for each server in the group from `first` that may raise a peak.
+inline fn suspects_from(
+  first: Size,
+  load: Int,
+  memory: Int,
+  pool: Pool,
+  weights: [Rate],
+  given: Split,
+  growth: Percent,
+) -> u64 {
   require weights.size == pool.size()
+  claim if load >= 0 and memory >= 0 {
+    every k in 0..group {
+      has_bit(result, k) or is_done(load, memory, pool, weights, given, growth, first + k)
+    }
+  }
+
+  if first + group > weights.size { return 0xffff }
+  masks.bitmask_x16(k => {
+    reading = pool.reading(first + k)
+    added = given.last_round(first + k, weights[first + k])
+    (weights[first + k] > 0)
+      & (may_raise_load(load, reading.capacity, reading.rate + added)
+        | may_raise_memory(memory, reading, added, growth))
+  })
+}
+
+// The peaks of load and memory, for a shift that has no full rounds.
+simd fn highest(pool: Pool, weights: [Rate], given: Split, growth: Percent) -> (Int, Int) {
+  require weights.size == pool.size()
+  claim every i in 0..weights.size { is_done(result.0, result.1, pool, weights, given, growth, i) }
 
   simd512.enable()
-  var peaks = Peaks {}
-  if given.rounds > 0 {
-    for at, weight in weights {
-      if weight > 0 { peaks.add(pool.reading(at), given.part(at, weight), growth) }
-    }
-
-    return peaks
-  }
-
-  var spare = model.max_rate
-  for at, weight in weights {
-    left = Int(weight) - pool.rates[at] - given.last_round(at, weight)
-    spare = min(spare, if weight > 0 { left } else { model.max_rate })
-  }
-
   var load = 0, memory = 0
   for first in 0..weights.size by group {
-    var suspects: u16 = 0xffff
-    if first + group <= weights.size {
-      suspects = masks.bitmask_x16(k => {
-        reading = pool.reading(first + k)
-        added = given.last_round(first + k, weights[first + k])
-        (weights[first + k] > 0)
-          & (may_raise_load(load, reading.capacity, reading.rate + added)
-            | may_raise_memory(memory, reading, added, growth))
-      })
-    }
+    invariant load >= 0 and memory >= 0
+    invariant every i in 0..first { is_done(load, memory, pool, weights, given, growth, i) }
 
+    var suspects = suspects_from(first, load, memory, pool, weights, given, growth)
     while suspects != 0 {
-      at = first + suspects.trailing_zeros()
-      suspects &= suspects - 1
-      if at >= weights.size { break }
-      if weights[at] == 0 { continue }
+      invariant load >= 0 and memory >= 0
+      invariant every i in 0..first + group {
+        (i >= first and has_bit(suspects, i - first))
+          or is_done(load, memory, pool, weights, given, growth, i)
+      }
+
+      at = first + masks.first_set_bit(suspects)
+      suspects = masks.clear_first_set_bit(suspects)
+      if at >= weights.size or weights[at] == 0 { continue }
       (reading, added) = (pool.reading(at), given.last_round(at, weights[at]))
       if may_raise_load(load, reading.capacity, reading.rate + added) {
         load = max(load, ((Int(reading.rate) + added) * 1000).ceil_div(reading.capacity))
@@ -100,5 +165,46 @@ pub simd fn after(pool: Pool, weights: [Rate], given: Split, growth: Percent) ->
     }
   }
 
-  Peaks { load, memory, spare }
+  (load, memory)
+}
+
+simd fn least_spare(rates: [Rate], weights: [Rate], given: Split) -> Int {
+  require weights.size == rates.size
+  claim every i in 0..weights.size {
+    if weights[i] > 0 {
+      weights[i] - rates[i] - given.last_round(i, weights[i]) >= result
+    }
+  }
+
+  simd512.enable()
+  var spare = model.max_rate
+  for at, weight in weights {
+    left = Int(weight) - rates[at] - given.last_round(at, weight)
+    spare = min(spare, if weight > 0 { left } else { model.max_rate })
+  }
+
+  spare
+}
+
+// `weights` are the pool's, and `given` is how the shift was dealt among them.
+pub fn after(pool: Pool, weights: [Rate], given: Split, growth: Percent) -> Peaks {
+  require weights.size == pool.size()
+  claim every i in 0..weights.size {
+    if receives(pool, weights, i) {
+      result.cover(pool.reading(i), given.exact_part(i, weights[i]), growth)
+    }
+  }
+
+  if given.rounds == 0 {
+    (load, memory) = highest(pool, weights, given, growth)
+    return Peaks { load, memory, spare: least_spare(pool.rates, weights, given) }
+  }
+
+  // Only --try gives servers more than their capacities.
+  var peaks = Peaks {}
+  for at, weight in weights {
+    if weight > 0 { peaks.add(pool.reading(at), given.part(at, weight), growth) }
+  }
+
+  peaks
 }

@@ -19,6 +19,12 @@ fn pool_of(servers: [Server], chosen: Policy) -> Pool {
   )
 }
 
+fn Shift.changes(self, servers: Pool) -> List<Int> {
+  var changes = List.filled(servers.size(), 0)
+  @write_changes(servers, 0, 0, edit changes)
+  changes
+}
+
 data Outcome { traffic: Int, safe_shift: Int, changes: List<Int>, limiters: List<Limiter> }
 
 fn recommend(servers: [Server], chosen: Policy) -> Outcome {
@@ -103,6 +109,7 @@ test "any fleet's shift is safe, and one more isn't" (seed: u32) {
     return
   }
 
-  added = shares.deal(plan.safe_shift + 1, pool_of(servers, chosen).weights())[limiter.at]
+  weights = pool_of(servers, chosen).weights()
+  added = shares.split(plan.safe_shift + 1, weights).part(limiter.at, weights[limiter.at])
   expect not model.predict(servers[limiter.at].reading, added, chosen.limits).verdict.is_safe()
 }

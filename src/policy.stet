@@ -17,8 +17,8 @@ pub inline fn is_blank(capacity: u32, memory: u32) -> Bool { (capacity == 0) | (
 
 // A failing zone is where readings are likeliest to be stale, and its traffic still has to move.
 pub fn role_of(is_drained: Bool, is_stale: Bool, is_excluded: Bool, is_blank: Bool) -> Role {
-  tested claim result.is_source() == is_drained
-  tested claim if is_drained or is_stale or is_excluded { result is not :receiver }
+  claim result.is_source() == is_drained
+  claim if is_drained or is_stale or is_excluded { result is not :receiver }
 
   if is_drained {
     if is_stale { :stale_source } else { :source }

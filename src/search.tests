@@ -1,5 +1,6 @@
 import random
 import ./model { Percent }
+import ./plain/plan as plain
 import ./policy { Role }
 
 const limits = Limits { load: 80, delay_micros: 1_000_000_000, memory: 90, memory_growth: 100 }
@@ -42,10 +43,10 @@ expect first_limiters([], limits, 5).is_empty()
 
 // Tries every shift in turn, with the plain model, and notes each server when it's first unsafe.
 fn plain_limiters(readings: [Reading], chosen: Limits) -> List<Limiter> {
-  capacities = readings.map(reading => reading.capacity)
+  capacities = readings.map(reading => Int(reading.capacity))
   var found = List<Limiter>(), shift = 0
   while found.size < readings.size {
-    for at, added in shares.deal(shift, capacities) {
+    for at, added in plain.deal(shift, capacities) {
       verdict = model.predict(readings[at], added, chosen).verdict
       if not verdict.is_safe() and not found.any(each => each.at == at) {
         found.push(Limiter { at, safe_shift: max(shift - 1, 0), verdict })

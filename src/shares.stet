@@ -14,7 +14,7 @@ pub type Level = u32 where it <= full
 pub inline fn share(weight: Rate, level: Level) -> u32 { u32((u64(weight) * u64(level)) >> 31) }
 
 pub simd fn total_at(weights: [Rate], level: Level) -> Int {
-  tested claim result == weights.sum(weight => share(weight, level))
+  claim result == weights.sum(weight => share(weight, level))
 
   simd512.enable()
   var total = 0
@@ -31,6 +31,11 @@ pub inline fn Split.last_round(self, at: Size, weight: Rate) -> u32 {
   share(weight, @level + u32(at < @cut))
 }
 
+// The same as `part`, for proofs, in arithmetic that can't overflow.
+pub spec fn Split.exact_part(self, at: Size, weight: Rate) -> Int {
+  @rounds * weight + @last_round(at, weight)
+}
+
 pub inline fn Split.part(self, at: Size, weight: Rate) -> Int {
   @rounds * weight + @last_round(at, weight)
 }
@@ -40,21 +45,30 @@ pub inline fn Split.part(self, at: Size, weight: Rate) -> Int {
 // than a unit to rounding.
 pub fn level_above(amount: Int, whole: Int, count: Size) -> Level {
   require amount >= 0, whole > 0
+  claim result == full or result * whole > (amount + count) * full
 
   if amount >= whole - count { full } else { Level(i128(amount + count) * full / whole + 1) }
 }
 
+// Rounding down loses less than a unit of each share.
+proof fn total_is_near_exact(weights: [Rate], level: Level) {
+  claim weights.sum(weight => share(weight, level)) * full <= weights.sum() * level
+  claim (weights.sum(weight => share(weight, level)) + weights.size) * full >= weights.sum() * level
+
+  if weights.size > 0 { total_is_near_exact(weights[..weights.size - 1], level) }
+}
+
 // The last level at which the shares add up to less than `amount`.
 fn level_for(amount: Int, weights: [Rate], whole: Int) -> Level {
-  require 0 < amount <= whole
-  tested claim if whole == weights.sum() {
-    result < full
-      and weights.sum(weight => share(weight, result)) < amount
-      and amount <= weights.sum(weight => share(weight, result + 1))
-  }
+  proved require 0 < amount <= whole, whole == weights.sum()
+  claim result < full
+  claim weights.sum(weight => share(weight, result)) < amount
+  claim amount <= weights.sum(weight => share(weight, result + 1))
 
   var low = Level(i128(amount - 1) * full / whole)
   var high = level_above(amount, whole, weights.size)
+  proof total_is_near_exact(weights, low)
+  proof total_is_near_exact(weights, high)
   while high - low > 1 {
     middle: Level = low + (high - low) / 2
     if total_at(weights, middle) < amount { low = middle } else { high = middle }
@@ -66,10 +80,21 @@ fn level_for(amount: Int, weights: [Rate], whole: Int) -> Level {
 // How many servers have to rise from `level` to the next, in order, to gain `ties` units.
 fn cut_for(ties: Int, weights: [Rate], level: Level) -> Size {
   require level < full
+  proved require ties >= 0
+  claim result <= weights.size
+  claim weights[..result].sum(w => share(w, level + 1))
+      - weights[..result].sum(w => share(w, level))
+    == ties
 
   next: Level = level + 1
   var left = ties, at: Size = 0
   while at + 256 <= weights.size {
+    invariant left >= 0 and at <= weights.size
+    invariant weights[..at].sum(w => share(w, next))
+        - weights[..at].sum(w => share(w, level))
+        + left
+      == ties
+
     gain = total_at(weights[at..at + 256], next) - total_at(weights[at..at + 256], level)
     if gain >= left { break }
     left -= gain
@@ -77,6 +102,12 @@ fn cut_for(ties: Int, weights: [Rate], level: Level) -> Size {
   }
 
   while left > 0 {
+    invariant left >= 0 and at <= weights.size
+    invariant weights[..at].sum(w => share(w, next))
+        - weights[..at].sum(w => share(w, level))
+        + left
+      == ties
+
     left -= share(weights[at], next) - share(weights[at], level)
     at += 1
   }
@@ -84,9 +115,39 @@ fn cut_for(ties: Int, weights: [Rate], level: Level) -> Size {
   at
 }
 
+// What the first `count` servers get together.
+pub spec fn Split.total(self, weights: [Rate], count: Size) -> Int {
+  require count <= weights.size
+
+  if count == 0 {
+    0
+  } else {
+    @total(weights, count - 1) + @exact_part(count - 1, weights[count - 1])
+  }
+}
+
+proof fn total_by_levels(dealt: Split, weights: [Rate], count: Size) {
+  require count <= weights.size
+  claim dealt.total(weights, count)
+    == dealt.rounds * weights[..count].sum()
+      + weights[..count].sum(w => share(w, dealt.level))
+      + weights[..min(count, dealt.cut)].sum(w => share(w, dealt.level + 1))
+      - weights[..min(count, dealt.cut)].sum(w => share(w, dealt.level))
+
+  if count > 0 { total_by_levels(dealt, weights, count - 1) }
+}
+
 // Deals out `amount`, which may be more than all of the weights together.
 pub fn split(amount: Int, weights: [Rate]) -> Split {
   require amount >= 0
+  claim if amount == 0 or weights.sum() > 0 { result.total(weights, weights.size) == amount } by {
+    total_by_levels(result, weights, weights.size)
+  }
+
+  claim if amount == 0 { result == Split {} }
+  claim if amount <= weights.sum() {
+    every i in 0..weights.size { result.exact_part(i, weights[i]) <= weights[i] }
+  }
 
   if amount == 0 { return Split {} }
   whole = total_at(weights, full)
@@ -96,21 +157,4 @@ pub fn split(amount: Int, weights: [Rate]) -> Split {
   if rest == 0 { return Split { rounds } }
   level = level_for(rest, weights, whole)
   Split { rounds, level, cut: cut_for(rest - total_at(weights, level), weights, level) }
-}
-
-// Returns each server's part of `amount`.
-pub fn deal(amount: Int, weights: [Rate]) -> List<Int> {
-  require amount >= 0
-  tested claim result.size == weights.size
-  tested claim if amount == 0 or weights.sum() > 0 { result.sum() == amount }
-  tested claim every i in 0..weights.size {
-    result[i] >= 0 and if weights[i] == 0 { result[i] == 0 }
-  }
-
-  tested claim if amount <= weights.sum() {
-    every i in 0..weights.size { result[i] <= weights[i] }
-  }
-
-  dealt = split(amount, weights)
-  List.filled_by(weights.size, at => dealt.part(at, weights[at]))
 }

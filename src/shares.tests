@@ -2,6 +2,12 @@ import random
 import ./model { max_rate }
 import ./plain/plan as plain
 
+// Each server's part of `amount`.
+fn deal(amount: Int, weights: [Rate]) -> List<Int> {
+  dealt = split(amount, weights)
+  List.filled_by(weights.size, at => dealt.part(at, weights[at]))
+}
+
 test deal {
   60, [10, 20, 30]        => [10, 20, 30]
   30, [10, 20, 30]        => [5, 10, 15]
