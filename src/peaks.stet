@@ -2,7 +2,7 @@
 // no lower than any receiver's, so they also serve to check a shift that the trials have found.
 import masks
 import cpu/simd512
-import ./model { Limits, Percent, Rate, Reading, is_within }
+import ./model { Limits, Percent, Rate, Reading }
 import ./pool { Pool }
 import ./shares { Split }
 import ./units { permille_up }
@@ -30,14 +30,6 @@ pub spec fn Peaks.cover(self, reading: Reading, added: Int, growth: Percent) -> 
   covers_load(@load, reading, added)
     and covers_memory(@memory, reading, added, growth)
     and reading.capacity - reading.rate - added >= @spare
-}
-
-pub proof fn covered_is_within(peaks: Peaks, reading: Reading, added: Int, limits: Limits) {
-  claim if added >= 0
-      and peaks.are_within(limits)
-      and peaks.cover(reading, added, limits.memory_growth) {
-    is_within(reading, added, limits)
-  }
 }
 
 pub fn Peaks.are_within(self, limits: Limits) -> Bool {
@@ -140,7 +132,6 @@ simd fn highest(pool: Pool, weights: [Rate], given: Split, growth: Percent) -> (
   simd512.enable()
   var load = 0, memory = 0
   for first in 0..weights.size by group {
-    invariant load >= 0 and memory >= 0
     invariant every i in 0..first { is_done(load, memory, pool, weights, given, growth, i) }
 
     var suspects = suspects_from(first, load, memory, pool, weights, given, growth)

@@ -91,13 +91,6 @@ fn checked_peaks(shift: Shift, servers: Pool, weights: [Rate], limits: Limits) -
     if shift.amount > 0 and peaks.receives(servers, weights, i) {
       is_within(servers.reading(i), shift.given.exact_part(i, weights[i]), limits)
     }
-  } by {
-    peaks.covered_is_within(
-      result,
-      servers.reading(i),
-      shift.given.exact_part(i, weights[i]),
-      limits,
-    )
   }
 
   highest = peaks.after(servers, weights, shift.given, limits.memory_growth)

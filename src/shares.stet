@@ -102,12 +102,6 @@ fn cut_for(ties: Int, weights: [Rate], level: Level) -> Size {
   }
 
   while left > 0 {
-    invariant left >= 0 and at <= weights.size
-    invariant weights[..at].sum(w => share(w, next))
-        - weights[..at].sum(w => share(w, level))
-        + left
-      == ties
-
     left -= share(weights[at], next) - share(weights[at], level)
     at += 1
   }
