@@ -10,14 +10,14 @@ import ./snapshot { Header }
 import ./source { Source }
 
 // Unless labels are kept, a server's name and zone are read from the file again when they're
-// wanted. Only tests change the settings. A part that's smaller than `part_bytes` isn't worth a
+// wanted. Only tests change the sizes. A part that's smaller than `part_bytes` isn't worth a
 // core.
 pub data Settings {
   seed: Seed,
   max_parts: Size,
   keeps_labels: Bool = false,
   batch_bytes: Size = max_batch_bytes - 1,
-  part_bytes: Size = 1 << 18,
+  part_bytes: Size = 1 << 20,
 }
 
 data Job { source: Source, header: Header, policy: read Policy, settings: Settings }

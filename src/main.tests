@@ -183,8 +183,7 @@ fn arguments(sample: Sample) -> Text {
     + " --memory-growth {policy.limits.memory_growth}"
 }
 
-test "any question gets the plain version's answer" (seed: u32) with scenarios {
-  sample = samples.any_sample(seed, 40)
+fn expect_plain_answer(sample: Sample) {
   with_fleet(() => {
     write_file("any.csv", sample.snapshot)
     outcome = run_command("any.csv {arguments(sample)}")
@@ -197,4 +196,19 @@ test "any question gets the plain version's answer" (seed: u32) with scenarios {
       }
     }
   })
+}
+
+test "any question gets the plain version's answer" (seed: u32) with scenarios {
+  expect_plain_answer(samples.any_sample(seed, 40))
+}
+
+test "hundreds of zones and services get the plain version's answer" with scenarios {
+  rows = List.filled_by(1200, at => {
+    "host-{at},service-{at % 200},{if at < 200 { "east" } else { "zone-{at % 301}" }},"
+      + "1000,{300 + at % 490}.25,16384,{4000 + at * 7},{at % 64}\n"
+  })
+
+  limits = Limits { load: 80, delay_micros: 100_000, memory: 90, memory_growth: 100 }
+  policy = Policy { zones: ["east"], max_age: 60s, limits, excluded: Set.of(["host-999"]) }
+  expect_plain_answer(Sample { snapshot: concat([header, rows.join("")]), policy, tried: none })
 }

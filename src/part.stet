@@ -13,7 +13,7 @@ pub const in_file: Place = 1 << 31
 // size, so that a Place can hold any of them.
 pub const max_label_bytes = 1 << 30
 
-// A few servers of one service. Blocks waste little on small services, and are never moved.
+// A few servers of one service. Blocks let a part group its rows in one pass, and waste little.
 pub const block_size = 8
 
 pub data Block {
@@ -23,17 +23,6 @@ pub data Block {
   memories_used: [Megabytes; block_size] = [0; block_size],
   places: [Place; block_size] = [0; block_size],
   roles: [Role; block_size] = [:receiver; block_size],
-}
-
-pub inline fn Block.reading(self, lane: Size) -> Reading {
-  require lane < block_size
-
-  Reading {
-    capacity: @capacities[lane],
-    rate: @rates[lane],
-    memory: @memories[lane],
-    memory_used: @memories_used[lane],
-  }
 }
 
 // Hashes of server names are kept in buckets, each small enough to search for repeats in the cache.

@@ -76,6 +76,14 @@ def check(service_count):
     print(f"{service_count} services: {time.monotonic() - start:.2f} s")
     assert (run.returncode, run.stderr) == (1, ""), run.stderr
 
+    # With no forecast, the limiting servers' names are read from the file again.
+    for cores in "1", "3":
+        environment = {**os.environ, "STET_CORES": cores}
+        alone = subprocess.run(
+            command[:3], capture_output=True, text=True, timeout=30, env=environment
+        )
+        assert (alone.returncode, alone.stdout, alone.stderr) == (1, run.stdout, ""), cores
+
     _, service_table, limiter_table, _ = run.stdout.split("\n\n")
     shifts = {row[0]: thousandths(row[2]) for row in map(str.split, service_table.split("\n")[1:])}
     limiters = {row[0]: row[1] for row in map(str.split, reversed(limiter_table.split("\n")[2:]))}

@@ -26,6 +26,11 @@ expect_text out 'Yes: all traffic can leave west.'
 expect_exit 1 "$PROGRAM" - east < "$fleet"
 expect_text out 'cart-2  west   memory'
 
+# A forecast that isn't a plain file is written another way, and has the same bytes.
+expect_exit 1 "$PROGRAM" "$fleet" east --forecast plain.csv
+cat plain.csv out > expected
+"$PROGRAM" "$fleet" east --forecast /dev/stdout | cmp - expected
+
 expect_exit 2 "$PROGRAM" missing east
 expect_text err 'no such file or folder'
 
