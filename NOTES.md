@@ -29,6 +29,7 @@ SPEC.md is a brief, so these were decided here.
 - A server that reports no capacity or no memory receives nothing.
 - A snapshot with any bad row is refused whole, since skipping a row could hide traffic. A name can't
   be empty, or begin or end with a space.
+- If the snapshot's file changes while it's being read, it's read again, once, as it is then.
 - A zone or an `--exclude` name that isn't in the snapshot is refused. Excluding a server in a
   drained zone changes nothing.
 - Digits past the third decimal place round a capacity down, and a rate or an age up.

@@ -2,7 +2,8 @@
 
 Given a snapshot of a fleet, this predicts each server's load, delay and memory if traffic leaves a
 failing zone. It reports the largest safe shift for each service, and the servers that limit it.
-Half a million servers take about 0.3 s and 90 MB.
+On four cores, half a million servers take about 25 ms and 25 MB. With a forecast file, they take
+about 65 ms and 43 MB.
 
 Build it with `stet build`, which writes tmp/main. Then:
 
@@ -53,18 +54,32 @@ as a percentage of that. A reading older than `--max-age` (60s) is stale.
 A server that's already past a limit makes its service's safe shift zero, since a balancer would
 still send it traffic. Take it out of rotation, and `--exclude` it.
 
+## Speed
+Each core reads a stretch of the file, 32 KB at a time, and SIMD finds the cells and reads them a
+column at a time. For each service, a SIMD trial of the whole shift gives every server's load, delay
+and verdict, and algebra then says where the servers that it flags would cross. About half of a
+forecast's time is spent by the system, in saving and syncing the file.
+
+Quoted cells and blank lines take two or three times as long to read. A snapshot with a line break
+inside a cell, a line of over 32 KB or an error is read on one core, in about 0.2 s. Standard input
+is held in memory whole. `python3 bench/round.py tmp tmp/main` times five typical questions.
+
 ## What's proved
 These hold for each service's plan, given the servers and options as they were read.
 - The requests removed and the requests added are exactly equal. In a recommendation, both equal the
   safe shift.
-- Only servers in the drained zones give up requests, and none gives up more than it has.
-- A server that's stale, excluded or in a drained zone receives nothing, even under `--try`.
+- Only servers marked as in a drained zone give up requests, and none gives up more than it has.
+- A server that's marked as stale, excluded or in a drained zone receives nothing, even under
+  `--try`. Marking each server, from its age and names, is only tested.
 - The plain model calls a server safe exactly when it keeps up and is within all three limits.
 
-**Checked on every run:** before a shift is recommended, that plain model judges each server that
-would receive traffic. If one were past a limit, the program would stop without an answer.
+**Checked on every run:** before a shift is recommended, the receivers' peak load, delay and memory
+are compared with the limits. If one were past, the program would stop without an answer. It's proved
+that no receiver is worse off than those peaks.
 
 **Only tested:** that SIMD verdicts match the plain ones, that the shift is the largest safe one, that
-it's spread in proportion, and which servers limit it. So are reading the snapshot, and writing the
-report and the forecast. test/large.py checks the built program's shifts, first limiting servers and
-forecast changes on half a million servers, against a separate calculation.
+it's spread in proportion, which servers limit it, and that the peaks aren't overstated. So are
+reading the snapshot, and writing the report and the forecast. src/plain has a plain version of the
+whole program, and generated snapshots have to get its answers byte for byte. test/large.py checks
+the built program's shifts, first limiting servers and forecast changes on half a million servers,
+against a separate calculation.
