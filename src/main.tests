@@ -133,6 +133,15 @@ test "an excluded server or zone receives nothing" with scenarios {
   })
 }
 
+test "a reading can be older than the longest --max-age, whichever reader gets it" with scenarios {
+  name = each("b", `"b"`)
+  input = "{header}a,web,east,100,10,8,1,0\n{name},web,west,100,10,8,1,9000000000000000\n"
+  with_fleet(() => {
+    outcome = run_command("- east --max-age {1 << 60}us", input: input)
+    expect outcome.exit_code == 1 and outcome.stdout.contains("web has no server that can receive")
+  })
+}
+
 test "each limit has an option" with scenarios {
   with_fleet(() => {
     expect run_command("fleet.csv west --max-load 79").exit_code == 1

@@ -160,7 +160,7 @@ pub inline fn store(edit blocks: [Block], at: u32, role: Role, reading: Reading,
 }
 
 // One row of a snapshot.
-pub data Server { name: Str, service: Str, zone: Str, reading: Reading, age: Duration }
+pub data Server { name: Str, service: Str, zone: Str, reading: Reading, age_ms: Int }
 
 pub fn Part.add(edit self, server: Server, policy: Policy) {
   @note_hashes([names.hash(server.name, @seed)])
@@ -169,7 +169,7 @@ pub fn Part.add(edit self, server: Server, policy: Policy) {
   place = @keep_label(server.name, zone)
   var lanes = [u32(0)]
   @take_lanes([@service_id(server.service)], edit lanes)
-  role = policy.role(server.name, server.zone, server.age, server.reading)
+  role = policy.role(server.name, server.zone, server.age_ms, server.reading)
   store(edit @blocks, lanes[0], role, server.reading, place)
 }
 

@@ -2,7 +2,7 @@
 // SIMD search proposes the amount, and the exact peaks check it before it's recommended.
 import ./model { Limits, Percent, Rate, Reading, is_within }
 import ./peaks { Peaks }
-import ./policy { Role }
+import ./policy { Listing, Policy, Role }
 import ./pool { Pool }
 import ./search { Limiter }
 import ./shares { Split, full, total_at }
@@ -50,6 +50,22 @@ spec fn is_lawful(shift: Shift, servers: Pool) -> Bool {
 spec fn is_allowed(change: Int, role: Role, reading: Reading) -> Bool {
   if role is :source | :stale_source { return -reading.rate <= change <= 0 }
   change == 0 or (change > 0 and role is :receiver and reading.capacity > 0)
+}
+
+// What a lawful shift does to a server, from its age and names.
+pub proof fn only_the_right_servers_change(
+  shift: Shift,
+  servers: Pool,
+  at: Size,
+  server: Listing,
+  chosen: Policy,
+) {
+  require is_lawful(shift, servers), at < servers.size(), chosen.assigns(servers.roles[at], server)
+
+  spec change = shift.change_in(servers, at)
+  claim if chosen.is_stale(server.age_ms) or chosen.drains(server.zone) { change <= 0 }
+  claim if chosen.excludes(server.name) or chosen.excludes(server.zone) { change <= 0 }
+  claim if change < 0 { chosen.drains(server.zone) }
 }
 
 spec fn are_columns_of(servers: Pool, offers: [Rate], weights: [Rate]) -> Bool {

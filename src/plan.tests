@@ -15,7 +15,9 @@ fn server(zone: Str, capacity: Rate, rate: Rate, age: Duration = 0s) -> Server {
 
 fn pool_of(servers: [Server], chosen: Policy) -> Pool {
   Pool.of(
-    servers.map(each => (chosen.role(each.name, each.zone, each.age, each.reading), each.reading))
+    servers.map(
+      each => (chosen.role(each.name, each.zone, each.age.ms(), each.reading), each.reading)
+    )
   )
 }
 

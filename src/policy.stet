@@ -33,11 +33,43 @@ pub fn role_of(is_drained: Bool, is_stale: Bool, is_excluded: Bool, is_blank: Bo
   }
 }
 
-pub fn Policy.role(self, name: Str, zone: Str, age: Duration, reading: Reading) -> Role {
+// What a snapshot's row says of a server.
+pub spec data Listing { name: [u8], zone: [u8], age_ms: Int, reading: Reading }
+
+pub spec fn Policy.drains(self, zone: [u8]) -> Bool {
+  any each in @zones { each.bytes == zone }
+}
+
+pub spec fn Policy.excludes(self, name: [u8]) -> Bool {
+  any each in @excluded { each.bytes == name }
+}
+
+pub spec fn Policy.is_stale(self, age_ms: Int) -> Bool { age_ms * 1000 > @max_age.micros() }
+
+pub spec fn Policy.may_receive(self, server: Listing) -> Bool {
+  not @is_stale(server.age_ms)
+    and not @drains(server.zone)
+    and not @excludes(server.name)
+    and not @excludes(server.zone)
+    and server.reading.capacity > 0
+    and server.reading.memory > 0
+}
+
+// Whether this is the role that a server's age and names call for.
+pub spec fn Policy.assigns(self, role: Role, server: Listing) -> Bool {
+  (role is :source | :stale_source) == @drains(server.zone)
+    and (role is :receiver) == @may_receive(server)
+    and (role is :stale | :stale_source) == @is_stale(server.age_ms)
+}
+
+// The age isn't a Duration, which would cut it down to the largest `max_age`.
+pub fn Policy.role(self, name: Str, zone: Str, age_ms: Int, reading: Reading) -> Role {
+  claim @assigns(result, Listing { name: name.bytes, zone: zone.bytes, age_ms, reading })
+
   is_excluded = @excluded.has(name) or @excluded.has(zone)
   role_of(
     @zones.any(each => each == zone),
-    age > @max_age,
+    age_ms > @max_age.ms(),
     is_excluded,
     is_blank(reading.capacity, reading.memory),
   )

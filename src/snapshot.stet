@@ -90,7 +90,7 @@ fn Row.server(self) -> Server {
       memory: Megabytes(@number(:memory_mb)),
       memory_used: Megabytes(@number(:memory_used_mb)),
     },
-    age: Duration.from_ms(@number(:age_s)),
+    age_ms: @number(:age_s),
     service: @name(:service),
   }
 }
