@@ -1,7 +1,7 @@
-// Tries a shift on all of a service's receiving servers at once, with SIMD. It has to give the same
-// verdicts as `model.predict`, which is the plain version.
+// Tries a shift on all of a service's receiving servers at once, with SIMD. It's proved to give the
+// same verdicts as `model.predict`, which is the plain version.
 import cpu/simd512
-import ./model { Limits, Reading, Verdict }
+import ./model { Limits, Rate, Reading, Verdict, delay_scale }
 import ./pool { Pool }
 import ./shares { Level, share }
 
@@ -19,36 +19,66 @@ pub fn verdict_of(flags: Flags) -> Verdict {
   }
 }
 
-// Whether a * b > c * d, exactly. If the products round to the same float, a fused multiply-add
-// gives what each of them lost.
-inline fn product_exceeds(a: F64, b: F64, c: F64, d: F64) -> Bool {
-  (left, right) = (a * b, c * d)
-  (left > right) | ((left == right) & (a.mul_add(b, -left) > c.mul_add(d, -right)))
+// Any percentage of a server's memory, in hundredths of a megabyte.
+type Hundredths = u64 where it < 1 << 40
+
+// A product of up to 71 bits, as its low byte and the rest. Vectors multiply 32 bits by 32.
+inline fn wide_product(rate: Rate, memory: Hundredths) -> (u64, u64) {
+  claim result.0 < 256 and result.1 * 256 + result.0 == rate * memory
+
+  low = u64(rate) * (memory % 256)
+  (low % 256, u64(rate) * u32(memory / 256) + low / 256)
 }
 
-// One server's verdict when it receives its share at this level. The floats here hold whole numbers
-// below 2^40, so their sums and products aren't rounded.
+// Whether a * b > c * d.
+inline fn product_exceeds(a: Rate, b: Hundredths, c: Rate, d: Hundredths) -> Bool {
+  claim result == (a * b > c * d)
+
+  ((left_byte, left), (right_byte, right)) = (wide_product(a, b), wide_product(c, d))
+  left + u64(left_byte > right_byte) > right
+}
+
+// One server's verdict when it receives its share at this level. There's no vector instruction for
+// integer division, so each of the model's quotients is multiplied out.
 pub inline fn flags_at(reading: Reading, level: Level, limits: Limits) -> Flags {
-  capacity = F64(i32(reading.capacity))
-  added = F64(i32.wrap(share(reading.capacity, level)))
-  rate = F64(i32(reading.rate)) + added
+  spec change = share(reading.capacity, level)
+  claim verdict_of(result) == model.predict(reading, change, limits).verdict
+  claim (result == 0) == model.is_within(reading, change, limits)
 
-  // There's no vector instruction for integer division, but this float gives the exact verdict. A
-  // quotient that's above a whole limit is above it by at least a billionth of itself, which is far
-  // more than rounding can lose. With nothing spare, it's infinite.
-  delay_micros = F64(model.delay_scale) / if rate < capacity { capacity - rate } else { 0.0 }
+  capacity = reading.capacity
+  added = Rate(share(capacity, level))
+  rate = reading.rate + added
+  is_busy = u64(rate) * 100 > u64(capacity) * u32(limits.load)
 
-  free = F64(reading.memory) * F64(limits.memory) - F64(reading.memory_used) * 100.0
-  growth_at_capacity = F64(reading.memory) * F64(limits.memory_growth)
-  is_full = (free < 0.0) | product_exceeds(added, growth_at_capacity, capacity, free)
+  // No delay is longer than `delay_scale`, except that of a server with nothing spare.
+  spare = capacity - min(rate, capacity)
+  is_slow = u64(spare) * u32(limits.delay_micros.clamp(0, delay_scale)) < delay_scale
 
-  (if rate * 100.0 > capacity * F64(limits.load) { past_load } else { 0 })
-    | (if delay_micros > F64(limits.delay_micros) { past_delay } else { 0 })
+  allowed = u64(reading.memory) * u32(limits.memory)
+  used = u64(reading.memory_used) * 100
+  growth_at_capacity = u64(reading.memory) * u32(limits.memory_growth)
+  is_full = (used > allowed)
+    | product_exceeds(added, growth_at_capacity, capacity, allowed - min(used, allowed))
+
+  (if is_busy { past_load } else { 0 })
+    | (if is_slow { past_delay } else { 0 })
     | (if is_full { past_memory } else { 0 })
 }
 
 // Every receiver's verdict at this level, and zero for the other servers.
 pub simd fn run(pool: Pool, level: Level, limits: Limits) -> List<Flags> {
+  claim result.size == pool.size()
+  claim every at in 0..pool.size() {
+    reading = pool.reading(at)
+    change = share(reading.capacity, level)
+    if pool.roles[at] is :receiver {
+      verdict_of(result[at]) == model.predict(reading, change, limits).verdict
+        and (result[at] == 0) == model.is_within(reading, change, limits)
+    } else {
+      result[at] == 0
+    }
+  }
+
   simd512.enable()
   List.filled_by(pool.size(), at => {
     flags = flags_at(pool.reading(at), level, limits)

@@ -93,6 +93,6 @@ test "only a receiver gets a verdict" {
   expect run(Pool.of(Role.all.map(role => (role, swamped))), 0, limits) == [7, 0, 0, 0, 0, 0]
 }
 
-// Both products round to 2^62.
-expect product_exceeds(2_147_483_648.0, 2_147_483_648.0, 2_147_483_647.0, 2_147_483_649.0)
-expect not product_exceeds(2_147_483_647.0, 2_147_483_649.0, 2_147_483_648.0, 2_147_483_648.0)
+// These products differ only in their low bytes.
+expect product_exceeds(1_999_999_999, 1_999_999_999, 1_999_999_998, 2_000_000_000)
+expect not product_exceeds(1_999_999_998, 2_000_000_000, 1_999_999_999, 1_999_999_999)
