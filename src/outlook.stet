@@ -1,8 +1,11 @@
 // Works out what the forecast shows for many servers at once, with SIMD. It covers the usual
-// server, which is within its limits, and has to agree with `model.predict`, which does the rest.
+// server, which is within its limits, and leaves the rest to `model.predict`.
+part proofs/outlook
+
 import cpu/simd512
 import ./model { Limits, Reading }
 import ./pool { Pool }
+import ./units { permille_up }
 
 // Tenths of a percent, up to 100%.
 pub type Permille = u16
@@ -12,39 +15,102 @@ pub const unusual: Permille = 1001
 
 pub data Outlooks { loads: List<Permille>, delays_micros: List<u32>, memories: List<Permille> }
 
+// The plain model calls the server safe after this change, and gives it these numbers.
+pub spec fn is_plain(
+  reading: Reading,
+  change: Int,
+  limits: Limits,
+  load: Int,
+  delay_micros: Int,
+  memory: Int,
+) -> Bool {
+  if not (0 <= reading.rate + change < reading.capacity and reading.memory > 0) { return false }
+  plain = model.predict(reading, change, limits)
+  plain.verdict.is_safe()
+    and load == permille_up(plain.rate, reading.capacity)
+    and plain.delay_micros is some(micros)
+    and delay_micros == micros
+    and memory == permille_up(plain.memory_hundredths, reading.memory * 100)
+}
+
 // Adding this puts a whole number that's below it in a float's low bits.
 const two_to_52 = 4_503_599_627_370_496.0
 
-inline fn low_bits(whole: F64) -> u32 { u32.wrap((whole + two_to_52).bits()) }
+// Vectors can't divide integers, so floats guess each quotient. No proof relies on a guess.
+inline fn guess_ceiling(part: F64, whole: u32) -> u32 {
+  u32.wrap(((part / F64(whole)).ceil() + two_to_52).bits())
+}
 
-// Whole numbers below 2^52 are exact as floats, and so is the ceiling of their quotient, since a
-// quotient that isn't whole is further from that than rounding can move it.
+// Whether `guess` is `part / whole`, rounded up. It's false if `whole` is zero.
+inline fn is_ceiling(guess: u32, part: u64, whole: u32) -> Bool {
+  claim result == ((guess - 1) * whole < part <= guess * whole)
+
+  product = u64(guess) * whole
+  (product >= part) & (product -% part < whole)
+}
+
+// A usual server has less memory than this, so that it fits in 32 bits as hundredths of a megabyte.
+const usual_memory = 1 << 24
+
 inline fn outlook_of(reading: Reading, change: Int, limits: Limits) -> (Permille, u32, Permille) {
-  (capacity, memory) = (F64(i32(reading.capacity)), F64(reading.memory))
-  added = F64(i32.wrap(change))
-  rate = F64(i32(reading.rate)) + added
-  load = (rate * 1000.0 / capacity).ceil()
-  delay_micros = (F64(model.delay_scale) / (capacity - rate)).ceil()
-  growth = (if added > 0.0 { added } else { 0.0 }) * memory * F64(limits.memory_growth)
-  hundredths = F64(reading.memory_used) * 100.0 + (growth / capacity).ceil()
-  used = (hundredths * 10.0 / memory).ceil()
+  claim result.0 == unusual or is_plain(reading, change, limits, result.0, result.1, result.2)
 
-  // With no memory at all, `used` is infinite or not a number, and fails its test.
-  is_usual = (change == i32.wrap(change))
+  (capacity, memory) = (reading.capacity, reading.memory)
+  rate = reading.rate +% u32.wrap(change)
+  added = if change > 0 { u32.wrap(change) } else { 0 }
+  spare = capacity -% rate
+  growth_at_capacity = memory *% u32(limits.memory_growth)
+
+  load = guess_ceiling(F64(rate) * 1000.0, capacity)
+  delay_micros = guess_ceiling(F64(model.delay_scale), spare)
+  growth = guess_ceiling(F64(added) * F64(growth_at_capacity), capacity)
+  hundredths = reading.memory_used *% 100 +% growth
+  used = guess_ceiling(F64(hundredths) * 10.0, memory)
+
+  // Nothing above wraps for a server that passes these tests.
+  is_usual = (Int(rate) - reading.rate == change)
     & (rate < capacity)
-    & (growth < two_to_52)
-    & (load <= F64(limits.load * 10))
-    & (delay_micros <= F64(limits.delay_micros))
-    & (used <= F64(limits.memory * 10))
-  (
-    if is_usual { u16.wrap(low_bits(load)) } else { unusual },
-    low_bits(delay_micros),
-    u16.wrap(low_bits(used)),
-  )
+    & (max(memory, reading.memory_used) < usual_memory)
+    & is_ceiling(load, u64(rate) * 1000, capacity)
+    & is_ceiling(delay_micros, model.delay_scale, spare)
+    & is_ceiling(growth, u64(added) * growth_at_capacity, capacity)
+    & is_ceiling(used, u64(hundredths) * 10, memory)
+    & (load <= u32(limits.load * 10))
+    & (delay_micros <= limits.delay_micros)
+    & (used <= u32(limits.memory * 10))
+  proof if is_usual {
+    prove growth_at_capacity == memory * limits.memory_growth
+    prove added == max(change, 0) and added < capacity
+    prove growth <= growth_at_capacity
+    prove hundredths == reading.memory_used * 100 + growth
+    checked_guesses_are_plain(reading, change, limits, load, delay_micros, growth, used)
+  }
+
+  (if is_usual { u16.wrap(load) } else { unusual }, delay_micros, u16.wrap(used))
+}
+
+// Each server is either left to the plain model, or has that model's verdict and numbers.
+pub spec fn Outlooks.are_for(self, servers: Pool, changes: [Int], limits: Limits) -> Bool {
+  @loads.size == servers.size()
+    and @delays_micros.size == servers.size()
+    and @memories.size == servers.size()
+    and changes.size == servers.size()
+    and every at in 0..servers.size() {
+      @loads[at] == unusual
+        or is_plain(
+          servers.reading(at),
+          changes[at],
+          limits,
+          @loads[at],
+          @delays_micros[at],
+          @memories[at],
+        )
+    }
 }
 
 pub simd fn of(servers: Pool, changes: [Int], limits: Limits) -> Outlooks {
   require changes.size == servers.size()
+  claim result.are_for(servers, changes, limits)
 
   simd512.enable()
   var loads = List.filled(changes.size, Permille(0))

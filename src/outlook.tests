@@ -24,7 +24,7 @@ test "a usual server is covered, right up to its limits" {
   expect not expect_plain(Reading { ..server, capacity: 0, rate: 0 }, 0, limits)
 }
 
-test "floats give the model's forecast" (seed: u32) {
+test "every safe server of a usual size is covered, and gets the model's forecast" (seed: u32) {
   var rng = random.new(seed)
   for _ in 0..50 {
     capacity = rng.below(2 * 10.pow(rng.below(10)))
@@ -44,6 +44,9 @@ test "floats give the model's forecast" (seed: u32) {
       memory_growth: Percent(rng.below(101)),
     }
 
-    _ = expect_plain(reading, rng.below(capacity + 1) - rate, limits)
+    // A wrong guess would only be slow, so no proof would notice it.
+    change = rng.below(capacity + 1) - rate
+    is_safe = model.predict(reading, change, limits).verdict.is_safe()
+    expect expect_plain(reading, change, limits) == (is_safe and 0 < memory < usual_memory)
   }
 }
