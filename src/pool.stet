@@ -47,6 +47,11 @@ pub inline fn weight(role: Role, capacity: Rate) -> Rate {
   if role is :receiver { capacity } else { 0 }
 }
 
+pub spec fn Pool.has_weights(self, weights: [Rate]) -> Bool {
+  weights.size == @size()
+    and every i in 0..@size() { weights[i] == weight(@roles[i], @capacities[i]) }
+}
+
 pub simd fn Pool.offers(self) -> List<Rate> {
   List.filled_by(@size(), at => offer(@roles[at], @rates[at]))
 }

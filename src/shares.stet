@@ -51,7 +51,7 @@ pub fn level_above(amount: Int, whole: Int, count: Size) -> Level {
 }
 
 // Rounding down loses less than a unit of each share.
-proof fn total_is_near_exact(weights: [Rate], level: Level) {
+pub proof fn total_is_near_exact(weights: [Rate], level: Level) {
   claim weights.sum(weight => share(weight, level)) * full <= weights.sum() * level
   claim (weights.sum(weight => share(weight, level)) + weights.size) * full >= weights.sum() * level
 
@@ -112,6 +112,7 @@ fn cut_for(ties: Int, weights: [Rate], level: Level) -> Size {
 // What the first `count` servers get together.
 pub spec fn Split.total(self, weights: [Rate], count: Size) -> Int {
   require count <= weights.size
+  claim result >= 0
 
   if count == 0 {
     0
@@ -120,7 +121,7 @@ pub spec fn Split.total(self, weights: [Rate], count: Size) -> Int {
   }
 }
 
-proof fn total_by_levels(dealt: Split, weights: [Rate], count: Size) {
+pub proof fn total_by_levels(dealt: Split, weights: [Rate], count: Size) {
   require count <= weights.size
   claim dealt.total(weights, count)
     == dealt.rounds * weights[..count].sum()

@@ -1,0 +1,185 @@
+part of search
+
+proof fn within_quotient(count: Int, part: Int, whole: Int) {
+  require part >= 0, whole > 0
+  claim (count <= part / whole) == (count * whole <= part)
+}
+
+proof fn room_is_exact(reading: Reading, added: Int, limits: Limits) {
+  require added >= 0
+  claim is_within(reading, added, limits) == (added <= room(reading, limits))
+
+  free = reading.memory * limits.memory - reading.memory_used * 100
+  growth = reading.memory * limits.memory_growth
+  spare = reading.capacity - reading.rate - added
+  if free >= 0 and limits.delay_micros > 0 {
+    prove (spare >= model.delay_scale.ceil_div(limits.delay_micros))
+      == (spare * limits.delay_micros >= model.delay_scale)
+    if free < growth { within_quotient(added, free * reading.capacity, growth) }
+    prove if free >= growth and spare > 0 { added * growth <= free * reading.capacity }
+  }
+}
+
+proof fn crossing_is_exact(reading: Reading, level: Level, limits: Limits) {
+  claim is_within(reading, share(reading.capacity, level), limits)
+    == (level < crossing_level(reading, limits))
+
+  room_is_exact(reading, share(reading.capacity, level), limits)
+}
+
+// If no server gets less from `more`, its total is ahead by at least what the one at `at` gains.
+proof fn totals_follow_parts(less: Split, more: Split, weights: [Rate], at: Size, count: Size) {
+  require count <= weights.size
+  require every i in 0..count {
+    less.exact_part(i, weights[i]) <= more.exact_part(i, weights[i])
+  }
+
+  claim less.total(weights, count) <= more.total(weights, count)
+  claim if at < count and less.exact_part(at, weights[at]) < more.exact_part(at, weights[at]) {
+    less.total(weights, count) < more.total(weights, count)
+  }
+
+  if count > 0 { totals_follow_parts(less, more, weights, at, count - 1) }
+}
+
+// Dealing passes through `early`, which is in the first round, on its way to `late`.
+spec fn precedes(early: Split, late: Split) -> Bool {
+  early.rounds == 0
+    and (late.rounds > 0
+      or early.level < late.level
+      or (early.level == late.level and early.cut <= late.cut))
+}
+
+proof fn parts_grow(early: Split, late: Split, at: Size, weight: Rate) {
+  require precedes(early, late)
+  claim early.exact_part(at, weight) <= late.exact_part(at, weight)
+}
+
+proof fn totals_grow(early: Split, late: Split, weights: [Rate], at: Size) {
+  require precedes(early, late), at < weights.size
+  claim early.total(weights, weights.size) <= late.total(weights, weights.size)
+  claim if early.exact_part(at, weights[at]) < late.exact_part(at, weights[at]) {
+    early.total(weights, weights.size) < late.total(weights, weights.size)
+  }
+
+  prove every i in 0..weights.size {
+    early.exact_part(i, weights[i]) <= late.exact_part(i, weights[i])
+  } by {
+    parts_grow(early, late, i, weights[i])
+  }
+
+  totals_follow_parts(early, late, weights, at, weights.size)
+}
+
+// A server is within its limits until its turn at its crossing level, and past them from then on.
+proof fn turn_is_limit(reading: Reading, at: Size, given: Split, weights: [Rate], limits: Limits) {
+  spec level = crossing_level(reading, limits)
+  spec amount = given.total(weights, weights.size)
+
+  require at < weights.size, weights[at] == reading.capacity, amount > 0
+
+  claim is_within(reading, given.exact_part(at, reading.capacity), limits)
+    == (amount <= total_before(weights, at, level))
+
+  room_is_exact(reading, given.exact_part(at, reading.capacity), limits)
+  if level > 0 {
+    turn = turn_of(at, level)
+    prove turn.exact_part(at, reading.capacity) <= room(reading, limits) by {
+      crossing_is_exact(reading, level - 1, limits)
+      room_is_exact(reading, share(reading.capacity, level - 1), limits)
+    }
+
+    if precedes(given, turn) {
+      parts_grow(given, turn, at, reading.capacity)
+      totals_grow(given, turn, weights, at)
+    } else {
+      crossing_is_exact(reading, level, limits)
+      room_is_exact(reading, share(reading.capacity, level), limits)
+      parts_grow(turn_of(at + 1, level), given, at, reading.capacity)
+      totals_grow(turn, given, weights, at)
+    }
+  }
+}
+
+proof fn turns_are_in_order(weights: [Rate], early: Crossing, late: Crossing) {
+  require early.1 < weights.size, not is_before(late, early)
+  claim 0 <= total_before(weights, early.1, early.0) <= total_before(weights, late.1, late.0)
+
+  if early.0 > 0 {
+    totals_grow(turn_of(early.1, early.0), turn_of(late.1, late.0), weights, early.1)
+  }
+}
+
+// A server that's safe at `top` doesn't cross until more than `amount` has been dealt.
+proof fn late_turn(weights: [Rate], at: Size, level: Level, top: Level, amount: Int) {
+  require at < weights.size, top < level, top * weights.sum() > (amount + weights.size) * full
+  claim total_before(weights, at, level) >= amount
+
+  shares.total_is_near_exact(weights, top)
+  shares.total_by_levels(Split { level: top }, weights, weights.size)
+  totals_grow(Split { level: top }, turn_of(at, level), weights, at)
+}
+
+proof fn nothing_is_dealt(weights: [Rate]) {
+  claim every given: Split {
+    if weights.sum() == 0 { given.total(weights, weights.size) == 0 }
+  } by {
+    shares.total_by_levels(given, weights, weights.size)
+  }
+}
+
+proof fn crossings_are_limiters(
+  first: [Crossing],
+  found: [Limiter],
+  pool: Pool,
+  weights: [Rate],
+  amount: Int,
+  top: Level,
+  limits: Limits,
+  count: Size,
+) {
+  require pool.has_weights(weights), are_first(first, pool, top, limits, count, pool.size())
+  require top == full or top * weights.sum() > (amount + weights.size) * full
+  require found.size == first.size
+  require every i in 0..found.size {
+    found[i].at == first[i].1
+      and found[i].safe_shift == total_before(weights, first[i].1, first[i].0)
+  }
+
+  claim are_in_order(found)
+  claim every given: Split {
+    if 0 < given.total(weights, weights.size) <= amount {
+      explain(found, pool, weights, given, limits, count)
+    }
+  } by {
+    total = given.total(weights, weights.size)
+    prove every i in 0..found.size {
+      is_past(pool, found[i].at, given, limits) == (total > found[i].safe_shift)
+    } by {
+      turn_is_limit(pool.reading(found[i].at), found[i].at, given, weights, limits)
+    }
+
+    prove every at in 0..pool.size() {
+      if is_past(pool, at, given, limits) {
+        (any each in found { each.at == at })
+          or (found.size == count and every each in found { total > each.safe_shift })
+      }
+    } by {
+      level = crossing_level(pool.reading(at), limits)
+      turn_is_limit(pool.reading(at), at, given, weights, limits)
+      if level > top { late_turn(weights, at, level, top, amount) }
+      prove is_ranked(first, (level, at), count)
+      prove every i in 0..first.size {
+        if is_before(first[i], (level, at)) { total > found[i].safe_shift }
+      } by {
+        turns_are_in_order(weights, first[i], (level, at))
+      }
+    }
+  }
+
+  prove every j in 0..found.size {
+    every i in 0..j { found[i].safe_shift <= found[j].safe_shift }
+  } by {
+    turns_are_in_order(weights, first[i], first[j])
+  }
+}
