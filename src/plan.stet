@@ -1,5 +1,6 @@
-// Decides how much of one service's traffic can leave the drained zones, and where it goes. The
-// SIMD search proposes the amount, and the exact peaks check it before it's recommended.
+// Decides how much of one service's traffic can leave the drained zones, and where it goes.
+part proofs/plan
+
 import ./model { Limits, Percent, Rate, Reading, is_within }
 import ./peaks { Peaks }
 import ./policy { Listing, Policy, Role }
@@ -39,11 +40,11 @@ pub proof fn change_is_exact(shift: Shift, servers: Pool, at: Size) {
 }
 
 // The rules that hold for any shift, safe or not.
-spec fn is_lawful(shift: Shift, servers: Pool) -> Bool {
-  range_list(0, servers.size()).sum(i => max(shift.change_in(servers, i), 0)) == shift.amount
-    and range_list(0, servers.size()).sum(i => max(-shift.change_in(servers, i), 0)) == shift.amount
+pub spec fn Shift.is_lawful(self, servers: Pool) -> Bool {
+  range_list(0, servers.size()).sum(i => max(@change_in(servers, i), 0)) == @amount
+    and range_list(0, servers.size()).sum(i => max(-@change_in(servers, i), 0)) == @amount
     and every i in 0..servers.size() {
-      is_allowed(shift.change_in(servers, i), servers.roles[i], servers.reading(i))
+      is_allowed(@change_in(servers, i), servers.roles[i], servers.reading(i))
     }
 }
 
@@ -60,7 +61,7 @@ pub proof fn only_the_right_servers_change(
   server: Listing,
   chosen: Policy,
 ) {
-  require is_lawful(shift, servers), at < servers.size(), chosen.assigns(servers.roles[at], server)
+  require shift.is_lawful(servers), at < servers.size(), chosen.assigns(servers.roles[at], server)
 
   spec change = shift.change_in(servers, at)
   claim if chosen.is_stale(server.age_ms) or chosen.drains(server.zone) { change <= 0 }
@@ -68,30 +69,37 @@ pub proof fn only_the_right_servers_change(
   claim if change < 0 { chosen.drains(server.zone) }
 }
 
-spec fn are_columns_of(servers: Pool, offers: [Rate], weights: [Rate]) -> Bool {
-  offers.size == servers.size()
-    and weights.size == servers.size()
-    and every i in 0..servers.size() {
-      offers[i] == pool.offer(servers.roles[i], servers.rates[i])
-        and weights[i] == pool.weight(servers.roles[i], servers.capacities[i])
-    }
+spec fn drained_rate(servers: Pool, at: Int) -> Int {
+  if servers.roles.get(at) is some(:source | :stale_source) { servers.rates[at] } else { 0 }
 }
 
-// No server both gives and receives, so the gains and the losses are each one split's parts.
-proof fn sides_add_up(shift: Shift, servers: Pool, offers: [Rate], weights: [Rate], count: Size) {
-  require are_columns_of(servers, offers, weights), count <= servers.size()
-  claim range_list(0, count).sum(i => max(shift.change_in(servers, i), 0))
-    == shift.given.total(weights, count)
-  claim range_list(0, count).sum(i => max(-shift.change_in(servers, i), 0))
-    == shift.taken.total(offers, count)
+// All of a service's requests in the drained zones.
+pub spec fn traffic_of(servers: Pool) -> Int {
+  range_list(0, servers.size()).sum(i => drained_rate(servers, i))
+}
 
-  if count > 0 { sides_add_up(shift, servers, offers, weights, count - 1) }
+// Whether the server at `at` is a receiver that's past a limit after this shift.
+spec fn Shift.overloads(self, servers: Pool, at: Size, limits: Limits) -> Bool {
+  servers.roles.get(at) is some(:receiver)
+    and not is_within(servers.reading(at), @change_in(servers, at), limits)
+}
+
+// It's always safe to move nothing.
+pub spec fn Shift.is_safe(self, servers: Pool, limits: Limits) -> Bool {
+  @amount == 0 or every i in 0..servers.size() { not @overloads(servers, i, limits) }
+}
+
+// Whether this is a safe way to move at least `percent` of the drained zones' traffic.
+pub spec fn Shift.safely_moves(self, percent: Percent, servers: Pool, limits: Limits) -> Bool {
+  @is_lawful(servers)
+    and @is_safe(servers, limits)
+    and @amount * 100 >= traffic_of(servers) * percent
 }
 
 fn shift_of(amount: Int, servers: Pool, offers: [Rate], weights: [Rate]) -> Shift {
-  proved require are_columns_of(servers, offers, weights)
+  proved require servers.has_offers(offers), servers.has_weights(weights)
   proved require 0 <= amount <= offers.sum(), amount == 0 or weights.sum() > 0
-  claim result.amount == amount and is_lawful(result, servers) by {
+  claim result.amount == amount and result.is_lawful(servers) by {
     sides_add_up(result, servers, offers, weights, servers.size())
   }
 
@@ -101,6 +109,7 @@ fn shift_of(amount: Int, servers: Pool, offers: [Rate], weights: [Rate]) -> Shif
 }
 
 // Returns the peaks after a shift that the search called safe, and stops the program if it isn't.
+// The search is proved, so this guards against a fault in the compiler or the processor.
 fn checked_peaks(shift: Shift, servers: Pool, weights: [Rate], limits: Limits) -> Peaks {
   require weights.size == servers.size()
   claim every i in 0..weights.size {
@@ -130,7 +139,17 @@ pub fn Plan.can_move(self, percent: Percent) -> Bool { part_of(@traffic, percent
 // The plan's shift is the largest safe one, unless a percentage is `tried`. Then it moves that much
 // of the traffic, whether that's safe or not, or nothing if no server can receive it.
 pub fn make(servers: Pool, limits: Limits, tried: Percent? = none) -> Plan {
-  claim is_lawful(result.shift, servers)
+  claim result.shift.is_lawful(servers)
+  claim result.traffic == traffic_of(servers) and 0 <= result.safe_shift <= result.traffic
+
+  // Every shift up to the safe one is safe, and no larger one is.
+  claim every other: Shift {
+    if other.is_lawful(servers) {
+      other.is_safe(servers, limits) == (other.amount <= result.safe_shift)
+    }
+  }
+
+  // A recommendation moves just that much, and takes no server past a limit.
   claim if tried is none {
     result.shift.amount == result.safe_shift and every i in 0..servers.size() {
       change = result.shift.change_in(servers, i)
@@ -138,12 +157,35 @@ pub fn make(servers: Pool, limits: Limits, tried: Percent? = none) -> Plan {
     }
   }
 
+  // A percentage that's tried is moved, rounded up.
+  claim if tried is some(percent) {
+    if any i in 0..servers.size() { servers.roles[i] is :receiver and servers.capacities[i] > 0 } {
+      0 <= result.shift.amount * 100 - traffic_of(servers) * percent < 100
+    } else {
+      result.shift.amount == 0
+    }
+  }
+
+  // After a yes, the plan's shift does what was asked. After a no, none could.
+  claim if result.can_move(tried else 100) {
+    result.shift.safely_moves(tried else 100, servers, limits)
+  } else {
+    every other: Shift { not other.safely_moves(tried else 100, servers, limits) }
+  }
+
   (offers, weights) = (servers.offers(), servers.weights())
   traffic = total_at(offers, full)
+  proof offers_add_up(servers, offers, servers.size())
   has_receiver = weights.any(weight => weight > 0)
   limiters = search.limiters(servers, weights, traffic, limits, max_limiters)
   safe_shift = if has_receiver { limiters.first()?.safe_shift else traffic } else { 0 }
-  if safe_shift < 0 or safe_shift > traffic { panic("a shift is part of the traffic") }
+  prove every other: Shift {
+    if other.is_lawful(servers) {
+      other.is_safe(servers, limits) == (other.amount <= safe_shift)
+    }
+  } by {
+    first_limiter_decides(other, limiters, servers, offers, weights, limits)
+  }
 
   safe = shift_of(safe_shift, servers, offers, weights)
   safe_peaks = checked_peaks(safe, servers, weights, limits)

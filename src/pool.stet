@@ -47,6 +47,10 @@ pub inline fn weight(role: Role, capacity: Rate) -> Rate {
   if role is :receiver { capacity } else { 0 }
 }
 
+pub spec fn Pool.has_offers(self, offers: [Rate]) -> Bool {
+  offers.size == @size() and every i in 0..@size() { offers[i] == offer(@roles[i], @rates[i]) }
+}
+
 pub spec fn Pool.has_weights(self, weights: [Rate]) -> Bool {
   weights.size == @size()
     and every i in 0..@size() { weights[i] == weight(@roles[i], @capacities[i]) }

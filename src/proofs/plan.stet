@@ -1,0 +1,50 @@
+part of plan
+
+// No server both gives and receives, so the gains and the losses are each one split's parts.
+proof fn sides_add_up(shift: Shift, servers: Pool, offers: [Rate], weights: [Rate], count: Size) {
+  require servers.has_offers(offers), servers.has_weights(weights), count <= servers.size()
+  claim range_list(0, count).sum(i => max(shift.change_in(servers, i), 0))
+    == shift.given.total(weights, count)
+  claim range_list(0, count).sum(i => max(-shift.change_in(servers, i), 0))
+    == shift.taken.total(offers, count)
+
+  if count > 0 { sides_add_up(shift, servers, offers, weights, count - 1) }
+}
+
+proof fn offers_add_up(servers: Pool, offers: [Rate], count: Size) {
+  require servers.has_offers(offers), count <= servers.size()
+  claim offers[..count].sum() == range_list(0, count).sum(i => drained_rate(servers, i))
+
+  if count > 0 { offers_add_up(servers, offers, count - 1) }
+}
+
+proof fn first_limiter_decides(
+  shift: Shift,
+  limiters: [Limiter],
+  servers: Pool,
+  offers: [Rate],
+  weights: [Rate],
+  limits: Limits,
+) {
+  require servers.has_offers(offers), servers.has_weights(weights), shift.is_lawful(servers)
+  require search.are_limiters(limiters, servers, weights, traffic_of(servers), limits, max_limiters)
+  claim 0 <= shift.amount <= traffic_of(servers)
+  claim if weights.sum() == 0 { shift.amount == 0 }
+  claim shift.is_safe(servers, limits)
+    == (limiters.size == 0 or shift.amount <= limiters[0].safe_shift)
+
+  sides_add_up(shift, servers, offers, weights, servers.size())
+  shares.total_by_levels(shift.given, weights, weights.size)
+  sum_le(
+    range_list(0, servers.size()),
+    i => max(-shift.change_in(servers, i), 0),
+    i => drained_rate(servers, i),
+  )
+  prove every i in 0..servers.size() {
+    search.is_past(servers, i, shift.given, limits) == shift.overloads(servers, i, limits)
+  }
+
+  if shift.amount > 0 {
+    prove search.explain(limiters, servers, weights, shift.given, limits, max_limiters)
+  }
+}
