@@ -173,6 +173,26 @@ pub fn make(servers: Pool, limits: Limits, tried: Percent? = none) -> Plan {
     every other: Shift { not other.safely_moves(tried else 100, servers, limits) }
   }
 
+  claim search.are_limiters(
+    result.limiters,
+    servers,
+    servers.weights(),
+    result.traffic,
+    limits,
+    max_limiters,
+  )
+
+  // No receiver is worse off than the peaks, whether the shift is recommended or tried.
+  claim every i in 0..servers.size() {
+    if servers.roles[i] is :receiver and servers.capacities[i] > 0 {
+      result.peaks.cover(
+        servers.reading(i),
+        result.shift.change_in(servers, i),
+        limits.memory_growth,
+      )
+    }
+  }
+
   (offers, weights) = (servers.offers(), servers.weights())
   traffic = total_at(offers, full)
   proof offers_add_up(servers, offers, servers.size())

@@ -40,6 +40,23 @@ pub inline fn Split.part(self, at: Size, weight: Rate) -> Int {
   @rounds * weight + @last_round(at, weight)
 }
 
+// Of any two servers, neither is more than two units short of being in proportion to the other.
+pub proof fn parts_are_in_proportion(
+  dealt: Split,
+  a: Size,
+  a_weight: Rate,
+  b: Size,
+  b_weight: Rate,
+) {
+  claim dealt.exact_part(a, a_weight) * b_weight <= (dealt.exact_part(b, b_weight) + 2) * a_weight
+
+  next = dealt.level + 1
+  prove dealt.last_round(a, a_weight) * full <= a_weight * next
+  prove (dealt.last_round(b, b_weight) + 2) * full >= b_weight * next
+  prove dealt.last_round(a, a_weight) * full * b_weight <= a_weight * next * b_weight
+  prove (dealt.last_round(b, b_weight) + 2) * full * a_weight >= b_weight * next * a_weight
+}
+
 // A level at which the shares of `count` weights add up to `amount` or more, unless that's more
 // than the `whole` of them. It's seldom far above the first such level, since each share loses less
 // than a unit to rounding.
