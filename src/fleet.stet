@@ -122,6 +122,9 @@ pub simd fn Fleet.pool(self, runs: [Run]) -> Pool {
   Pool { roles, capacities, rates, memories, memories_used }
 }
 
+// The same, for claims. To a proof, it's none if `pool` wouldn't return.
+pub fn Fleet.known_pool(self, runs: [Run]) -> Pool? { @pool(runs) }
+
 pub simd fn Fleet.places(self, runs: [Run]) -> List<Place> {
   var places = List.filled(runs.sum(run => run.count) + block_size, Place(0)), at: Size = 0
   for run in runs {

@@ -104,6 +104,20 @@ fn check_names(servers: Fleet, from: Source, policy: Policy) {
 
 // Returns whether the answer is yes.
 fn run(options: Options) -> Bool {
+  claim if succeeds {
+    any report.make returned made { made.is_safe == result }
+  }
+
+  claim before report.make(_, _, chosen, tried, _) {
+    chosen == options.policy() and tried == options.tried
+  }
+
+  claim before forecast.save(_, saved, shifts, limits) {
+    any report.make(planned, _, chosen, _, _) returned made {
+      identical(planned, saved) and made.shifts == shifts and chosen.limits == limits
+    }
+  }
+
   if options.forecast is some(out) and options.snapshot.file() is some(input) {
     if io.is_same_file(out.path(), input.path()) {
       fail Refusal { message: "the forecast would overwrite the snapshot" }
@@ -127,6 +141,10 @@ fn run(options: Options) -> Bool {
 }
 
 fn main() -> u8 {
+  claim if run called {
+    (result == 0) == (run returned true) and (result == 1) == (run returned false)
+  }
+
   options = cli.read<Options>("drain") catch e { return cli.report(e) }
   is_safe = run(options) catch failure {
     return match failure {

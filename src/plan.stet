@@ -96,6 +96,46 @@ pub spec fn Shift.safely_moves(self, percent: Percent, servers: Pool, limits: Li
     and @amount * 100 >= traffic_of(servers) * percent
 }
 
+spec fn has_receiver(servers: Pool) -> Bool {
+  any i in 0..servers.size() { servers.roles[i] is :receiver and servers.capacities[i] > 0 }
+}
+
+// Whether this is the shift to report: the percentage that was tried, or else the largest safe one.
+// If it falls short of what was asked, so does every other.
+pub spec fn Shift.answers(self, tried: Percent?, servers: Pool, limits: Limits) -> Bool {
+  opaque
+
+  has_right_amount = match tried {
+    some(percent) if has_receiver(servers) =>
+      0 <= @amount * 100 - traffic_of(servers) * percent < 100
+    some(_) => @amount == 0
+    none => every other: Shift {
+      if other.is_lawful(servers) { other.is_safe(servers, limits) == (other.amount <= @amount) }
+    }
+  }
+
+  asked = tried else 100
+  @is_lawful(servers)
+    and has_right_amount
+    and (@safely_moves(asked, servers, limits)
+      or every other: Shift { not other.safely_moves(asked, servers, limits) })
+}
+
+// A service with no server in a drained zone needs no plan.
+pub proof fn nothing_to_move(servers: Pool, limits: Limits, tried: Percent?) {
+  require every role in servers.roles { not role.is_source() }
+  claim Shift {}.answers(tried, servers, limits)
+  claim Shift {}.safely_moves(tried else 100, servers, limits)
+
+  prove traffic_of(servers) == 0
+  prove every i in 0..servers.size() { Shift {}.change_in(servers, i) == 0 }
+  prove every other: Shift {
+    if other.is_lawful(servers) { other.amount == 0 }
+  } by {
+    amount_is_within_traffic(other, servers)
+  }
+}
+
 fn shift_of(amount: Int, servers: Pool, offers: [Rate], weights: [Rate]) -> Shift {
   proved require servers.has_offers(offers), servers.has_weights(weights)
   proved require 0 <= amount <= offers.sum(), amount == 0 or weights.sum() > 0
@@ -159,7 +199,7 @@ pub fn make(servers: Pool, limits: Limits, tried: Percent? = none) -> Plan {
 
   // A percentage that's tried is moved, rounded up.
   claim if tried is some(percent) {
-    if any i in 0..servers.size() { servers.roles[i] is :receiver and servers.capacities[i] > 0 } {
+    if has_receiver(servers) {
       0 <= result.shift.amount * 100 - traffic_of(servers) * percent < 100
     } else {
       result.shift.amount == 0
@@ -193,12 +233,14 @@ pub fn make(servers: Pool, limits: Limits, tried: Percent? = none) -> Plan {
     }
   }
 
+  claim result.shift.answers(tried, servers, limits)
+
   (offers, weights) = (servers.offers(), servers.weights())
   traffic = total_at(offers, full)
   proof offers_add_up(servers, offers, servers.size())
-  has_receiver = weights.any(weight => weight > 0)
+  can_receive = weights.any(weight => weight > 0)
   limiters = search.limiters(servers, weights, traffic, limits, max_limiters)
-  safe_shift = if has_receiver { limiters.first()?.safe_shift else traffic } else { 0 }
+  safe_shift = if can_receive { limiters.first()?.safe_shift else traffic } else { 0 }
   prove every other: Shift {
     if other.is_lawful(servers) {
       other.is_safe(servers, limits) == (other.amount <= safe_shift)
@@ -209,7 +251,7 @@ pub fn make(servers: Pool, limits: Limits, tried: Percent? = none) -> Plan {
 
   safe = shift_of(safe_shift, servers, offers, weights)
   safe_peaks = checked_peaks(safe, servers, weights, limits)
-  if tried is some(percent) and has_receiver {
+  if tried is some(percent) and can_receive {
     shift = shift_of(part_of(traffic, percent), servers, offers, weights)
     highest = peaks.after(servers, weights, shift.given, limits.memory_growth)
     return Plan { traffic, safe_shift, limiters, shift, peaks: highest }

@@ -78,6 +78,48 @@ fn add_limiter_rows(
   }
 }
 
+// Whether there's a shift for each of these services, which answers the question for its servers.
+pub spec fn are_answers(
+  shifts: [Shift],
+  servers: Fleet,
+  services: [Service],
+  limits: Limits,
+  tried: Percent?,
+) -> Bool {
+  shifts.size == services.size and every i in 0..shifts.size {
+    servers.known_pool(services[i].runs) is some(columns)
+      and shifts[i].answers(tried, columns, limits)
+  }
+}
+
+// Whether each service's shift safely moves all of its drained traffic, or the part that was tried.
+pub spec fn all_move(
+  shifts: [Shift],
+  servers: Fleet,
+  services: [Service],
+  limits: Limits,
+  tried: Percent?,
+) -> Bool {
+  shifts.size == services.size and every i in 0..shifts.size {
+    servers.known_pool(services[i].runs) is some(columns)
+      and shifts[i].safely_moves(tried else 100, columns, limits)
+  }
+}
+
+// The shifts are these services' answers, and none is `blocked` exactly if all of them move.
+spec fn are_tallied(
+  shifts: [Shift],
+  blocked: Int,
+  servers: Fleet,
+  services: [Service],
+  limits: Limits,
+  tried: Percent?,
+) -> Bool {
+  are_answers(shifts, servers, services, limits, tried)
+    and blocked >= 0
+    and (blocked == 0) == all_move(shifts, servers, services, limits, tried)
+}
+
 // The report leaves out a service that has no server in a drained zone.
 fn Section.add(
   edit self,
@@ -87,9 +129,17 @@ fn Section.add(
   limits: Limits,
   tried: Percent?,
 ) {
+  claim @shifts.size == old @shifts.size + 1 and (old @shifts).is_prefix_of(@shifts)
+  claim servers.known_pool(service.runs) is some(pool)
+    and @shifts[old @shifts.size].answers(tried, pool, limits)
+    and @tally.blocked
+      == old @tally.blocked
+        + Int(not @shifts[old @shifts.size].safely_moves(tried else 100, pool, limits))
+
   columns = servers.pool(service.runs)
   stale_sources = columns.count(:stale_source)
   if stale_sources + columns.count(:source) == 0 {
+    proof plan.nothing_to_move(columns, limits, tried)
     @shifts.push(Shift {})
     return
   }
@@ -112,9 +162,20 @@ fn Section.add(
 // The services from `start` up to `end`, and about how long they take to plan, in servers.
 data Batch { start: Size, end: Size, work: Int }
 
+// Each batch starts where the one before it ends, and they have `count` services in all.
+spec fn are_end_to_end(batches: [Batch], count: Size) -> Bool {
+  (batches.last()?.end else 0) == count and every i in 0..batches.size {
+    (if i == 0 { 0 } else { batches[i - 1].end }) == batches[i].start <= batches[i].end <= count
+  }
+}
+
 fn batches_of(services: [Service], batch_work: Int) -> List<Batch> {
+  claim are_end_to_end(result, services.size)
+
   var batches = List<Batch>(), start: Size = 0, work = 0
   for at, service in services {
+    invariant are_end_to_end(batches, start) and start <= at and (at < services.size or start == at)
+
     work += service.size + 200
     if work >= batch_work or at == services.size - 1 {
       batches.push(Batch { start, end: at + 1, work })
@@ -125,28 +186,88 @@ fn batches_of(services: [Service], batch_work: Int) -> List<Batch> {
   batches
 }
 
+spec fn Section.is_for(
+  self,
+  batch: Batch,
+  servers: Fleet,
+  limits: Limits,
+  tried: Percent?,
+) -> Bool {
+  opaque
+
+  batch.start <= batch.end <= servers.services.size
+    and are_tallied(
+      @shifts,
+      @tally.blocked,
+      servers,
+      servers.services[batch.start..batch.end],
+      limits,
+      tried,
+    )
+}
+
+fn section_of(
+  servers: Fleet,
+  from: Source,
+  batch: Batch,
+  limits: Limits,
+  tried: Percent?,
+) -> Section {
+  claim if succeeds { result.is_for(batch, servers, limits, tried) }
+
+  services = servers.services[batch.start..batch.end]
+  var section = Section {}
+  for at, service in services {
+    invariant are_tallied(
+      section.shifts,
+      section.tally.blocked,
+      servers,
+      services[..at],
+      limits,
+      tried,
+    )
+
+    section.add(servers, from, service, limits, tried)
+  }
+
+  section
+}
+
 fn sections_of(
   servers: Fleet,
   from: Source,
+  batches: [Batch],
   limits: Limits,
   tried: Percent?,
-  batch_work: Int,
 ) -> List<Section> {
+  claim if succeeds {
+    result.size == batches.size
+      and every i in 0..batches.size { result[i].is_for(batches[i], servers, limits, tried) }
+  }
+
   // The largest go first, so that no core is left with one at the end.
-  batches = batches_of(servers.services, batch_work).sorted_by(batch => -batch.work)
-  var found = cores.map(batches, batch => {
-    var section = Section {}
-    for service in servers.services[batch.start..batch.end] {
-      section.add(servers, from, service, limits, tried)
-    }
+  order = largest_first(batches)
+  found = cores.map(order, at => section_of(servers, from, batches[at], limits, tried))
+  prove every i in 0..order.size { found[i].is_for(batches[order[i]], servers, limits, tried) }
 
-    (batch.start, section)
-  })
+  var sections = List.filled(batches.size, Section {})
+  for i, section in take found {
+    invariant sections.size == batches.size
+    invariant every at in order[..i] { sections[at].is_for(batches[at], servers, limits, tried) }
 
-  found.sort_by(each => each.0)
-  var sections = List<Section>()
-  for (_, section) in take found { sections.push(section) }
+    sections[order[i]] = section
+  }
+
   sections
+}
+
+fn largest_first(batches: [Batch]) -> List<Size> {
+  claim every at in result { at < batches.size }
+  claim every at in 0..batches.size { result.has(at) }
+
+  positions = List.filled_by(batches.size, at => Size(at))
+  prove every at in 0..batches.size { positions[at] == at and positions.has(at) }
+  positions.sorted_by(at => -batches[at].work)
 }
 
 fn headline(tally: Tally, zones: Str, tried: Percent?) -> Text {
@@ -176,9 +297,26 @@ pub fn make(
   tried: Percent?,
   batch_work: Int = 16_000,
 ) -> Report {
+  claim if succeeds {
+    are_answers(result.shifts, servers, servers.services, chosen.limits, tried)
+      and result.is_safe == all_move(result.shifts, servers, servers.services, chosen.limits, tried)
+  }
+
+  batches = batches_of(servers.services, batch_work)
+  sections = sections_of(servers, from, batches, chosen.limits, tried)
   var shifts = List<Shift>(), tally = Tally {}, notes = ""
   var service_rows = List<Rows>(), limiter_rows = List<Rows>()
-  for section in take sections_of(servers, from, chosen.limits, tried, batch_work) {
+  for at, section in take sections {
+    invariant shifts.size == if at == 0 { 0 } else { batches[at - 1].end }
+    invariant are_tallied(
+      shifts,
+      tally.blocked,
+      servers,
+      servers.services[..shifts.size],
+      chosen.limits,
+      tried,
+    )
+
     shifts.extend(section.shifts)
     tally.shown += section.tally.shown
     tally.blocked += section.tally.blocked

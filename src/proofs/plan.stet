@@ -18,6 +18,17 @@ proof fn offers_add_up(servers: Pool, offers: [Rate], count: Size) {
   if count > 0 { offers_add_up(servers, offers, count - 1) }
 }
 
+proof fn amount_is_within_traffic(shift: Shift, servers: Pool) {
+  require shift.is_lawful(servers)
+  claim 0 <= shift.amount <= traffic_of(servers)
+
+  sum_le(
+    range_list(0, servers.size()),
+    i => max(-shift.change_in(servers, i), 0),
+    i => drained_rate(servers, i),
+  )
+}
+
 proof fn first_limiter_decides(
   shift: Shift,
   limiters: [Limiter],
@@ -35,11 +46,7 @@ proof fn first_limiter_decides(
 
   sides_add_up(shift, servers, offers, weights, servers.size())
   shares.total_by_levels(shift.given, weights, weights.size)
-  sum_le(
-    range_list(0, servers.size()),
-    i => max(-shift.change_in(servers, i), 0),
-    i => drained_rate(servers, i),
-  )
+  amount_is_within_traffic(shift, servers)
   prove every i in 0..servers.size() {
     search.is_past(servers, i, shift.given, limits) == shift.overloads(servers, i, limits)
   }
