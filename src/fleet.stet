@@ -2,7 +2,7 @@
 import parallel
 import ./model { Megabytes, Rate }
 import ./names { Names }
-import ./part { Block, Part, Place, block_size }
+import ./part { Block, Part, Place, Stored, block_size }
 import ./policy { Role }
 import ./pool { Pool }
 import ./snapshot { Header }
@@ -84,17 +84,51 @@ pub fn Fleet.prefetch(self, run: Run) {
   }
 }
 
-// Calls `visit` with each of a run's blocks, and how many servers it has in that block.
-pub inline fn Fleet.each_block(self, run: Run, visit: fn(Block, Size)) {
+// Calls `visit` with each of a run's blocks, after its number and before how many servers it has.
+pub inline fn Fleet.each_block(self, run: Run, visit: fn(Int, Block, Size)) {
   home = @parts[run.part]
   order = home.order[run.first..run.first + run.count.ceil_div(block_size)]
   for at, block in order {
     if order.get(at + lead) is some(later) { home.blocks.prefetch(later) }
-    visit(home.blocks[block], min(run.count - at * block_size, block_size))
+    visit(at, home.blocks[block], min(run.count - at * block_size, block_size))
   }
 }
 
+pub spec fn size_of(runs: [Run]) -> Int { runs.sum(run => run.count) }
+
+pub spec fn Fleet.server_in(self, run: Run, at: Int) -> Stored? {
+  home = try @parts.get(run.part)
+  block = try home.blocks.get(try home.order.get(run.first + at / block_size))
+  if at < 0 { none } else { block.server(at % block_size) }
+}
+
+// The server at `at`, counting through all of these runs.
+pub spec fn Fleet.server(self, runs: [Run], at: Int) -> Stored? {
+  last = try runs.last()
+  earlier = runs[..runs.size - 1]
+  if at < size_of(earlier) { @server(earlier, at) } else { @server_in(last, at - size_of(earlier)) }
+}
+
+pub proof fn run_is_in_place(servers: Fleet, runs: [Run], i: Size) {
+  require i < runs.size
+
+  spec start = size_of(runs[..i])
+  claim start + runs[i].count <= size_of(runs)
+  claim every at in start..start + runs[i].count {
+    servers.server(runs, at) == servers.server_in(runs[i], at - start)
+  }
+
+  if i < runs.size - 1 { run_is_in_place(servers, runs[..runs.size - 1], i) }
+}
+
 pub simd fn Fleet.pool(self, runs: [Run]) -> Pool {
+  claim result.size() == size_of(runs)
+  claim every k in 0..result.size() {
+    @server(runs, k) is some(server)
+      and result.roles[k] == server.role
+      and result.reading(k) == server.reading
+  }
+
   // Whole blocks are copied, and the next run overwrites the lanes that weren't in use.
   if runs.first() is some(first) { @prefetch(first) }
   room = runs.sum(run => run.count) + block_size
@@ -103,8 +137,16 @@ pub simd fn Fleet.pool(self, runs: [Run]) -> Pool {
   var memories = List.filled(room, Megabytes(0)), memories_used = List.filled(room, Megabytes(0))
   var at: Size = 0
   for i, run in runs {
+    invariant at == size_of(runs[..i])
+    invariant @are_copied(runs, at, roles, capacities, rates, memories, memories_used)
+
     if runs.get(i + 1) is some(next) { @prefetch(next) }
-    @each_block(run, (block, count) => {
+    proof run_is_in_place(self, runs, i)
+    @each_block(run, (number, block, count) => {
+      invariant at == size_of(runs[..i]) + min(number * block_size, run.count)
+      invariant @are_copied(runs, at, roles, capacities, rates, memories, memories_used)
+
+      prove every k in at..at + count { @server(runs, k) == block.server(k - at) }
       roles[at..at + block_size].copy_from(block.roles)
       capacities[at..at + block_size].copy_from(block.capacities)
       rates[at..at + block_size].copy_from(block.rates)
@@ -122,13 +164,48 @@ pub simd fn Fleet.pool(self, runs: [Run]) -> Pool {
   Pool { roles, capacities, rates, memories, memories_used }
 }
 
-// The same, for claims. To a proof, it's none if `pool` wouldn't return.
+spec fn Fleet.are_copied(
+  self,
+  runs: [Run],
+  count: Int,
+  roles: [Role],
+  capacities: [Rate],
+  rates: [Rate],
+  memories: [Megabytes],
+  memories_used: [Megabytes],
+) -> Bool {
+  every k in 0..count {
+    @server(runs, k) is some(server)
+      and roles.get(k) == server.role
+      and capacities.get(k) == server.reading.capacity
+      and rates.get(k) == server.reading.rate
+      and memories.get(k) == server.reading.memory
+      and memories_used.get(k) == server.reading.memory_used
+  }
+}
+
+// The same as `pool`, for claims. To a proof, it's none if `pool` wouldn't return.
 pub fn Fleet.known_pool(self, runs: [Run]) -> Pool? { @pool(runs) }
 
 pub simd fn Fleet.places(self, runs: [Run]) -> List<Place> {
+  claim result.size == size_of(runs)
+  claim every k in 0..result.size { @server(runs, k)?.place == result[k] }
+
   var places = List.filled(runs.sum(run => run.count) + block_size, Place(0)), at: Size = 0
-  for run in runs {
-    @each_block(run, (block, count) => {
+  for i, run in runs {
+    invariant at == size_of(runs[..i])
+    invariant every k in 0..at {
+      @server(runs, k) is some(server) and places.get(k) == server.place
+    }
+
+    proof run_is_in_place(self, runs, i)
+    @each_block(run, (number, block, count) => {
+      invariant at == size_of(runs[..i]) + min(number * block_size, run.count)
+      invariant every k in 0..at {
+        @server(runs, k) is some(server) and places.get(k) == server.place
+      }
+
+      prove every k in at..at + count { @server(runs, k) == block.server(k - at) }
       places[at..at + block_size].copy_from(block.places)
       at += count
     })

@@ -25,6 +25,22 @@ pub data Block {
   roles: [Role; block_size] = [:receiver; block_size],
 }
 
+// What a block has for one server.
+pub spec data Stored { role: Role, reading: Reading, place: Place }
+
+pub spec fn Block.server(self, lane: Size) -> Stored {
+  require lane < block_size
+
+  reading = Reading {
+    capacity: @capacities[lane],
+    rate: @rates[lane],
+    memory: @memories[lane],
+    memory_used: @memories_used[lane],
+  }
+
+  Stored { role: @roles[lane], reading, place: @places[lane] }
+}
+
 // Hashes of server names are kept in buckets, each small enough to search for repeats in the cache.
 pub const bucket_count = 64
 

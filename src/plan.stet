@@ -13,6 +13,8 @@ pub data Shift { amount: Int = 0, taken: Split = Split {}, given: Split = Split 
 
 // The change in the rate of the service's server at `at`.
 pub inline fn Shift.change(self, at: Size, role: Role, reading: Reading) -> Int {
+  claim result == @exact_change(at, role, reading)
+
   @given.part(at, pool.weight(role, reading.capacity))
     - @taken.part(at, pool.offer(role, reading.rate))
 }
@@ -21,22 +23,27 @@ pub inline fn Shift.change(self, at: Size, role: Role, reading: Reading) -> Int 
 // service.
 pub inline fn Shift.write_changes(self, servers: Pool, first: Size, at: Size, edit changes: [Int]) {
   require first + changes.size <= servers.size()
+  claim every i in 0..changes.size {
+    changes[i] == @exact_change(at + i, servers.roles[first + i], servers.reading(first + i))
+  }
 
   for i in 0..changes.size {
     changes[i] = @change(at + i, servers.roles[first + i], servers.reading(first + i))
   }
 }
 
-// The same as `change`, for proofs.
-spec fn Shift.change_in(self, servers: Pool, at: Int) -> Int {
-  if not (0 <= at < servers.size()) { return 0 }
-  @given.exact_part(at, pool.weight(servers.roles[at], servers.capacities[at]))
-    - @taken.exact_part(at, pool.offer(servers.roles[at], servers.rates[at]))
+// The same as `change`, for proofs, in arithmetic that can't overflow.
+pub spec fn Shift.exact_change(self, at: Size, role: Role, reading: Reading) -> Int {
+  @given.exact_part(at, pool.weight(role, reading.capacity))
+    - @taken.exact_part(at, pool.offer(role, reading.rate))
 }
 
-pub proof fn change_is_exact(shift: Shift, servers: Pool, at: Size) {
-  require at < servers.size()
-  claim shift.change(at, servers.roles[at], servers.reading(at)) == shift.change_in(servers, at)
+pub spec fn Shift.change_in(self, servers: Pool, at: Int) -> Int {
+  if 0 <= at < servers.size() {
+    @exact_change(at, servers.roles[at], servers.reading(at))
+  } else {
+    0
+  }
 }
 
 // The rules that hold for any shift, safe or not.

@@ -4,7 +4,7 @@ import cpu/simd512
 import ./fleet { Fleet, Run }
 import ./model { Limits, Reading }
 import ./outlook { Outlooks }
-import ./part { Part, Place, move_size }
+import ./part { Part, Place, Stored, move_size }
 import ./plan { Shift }
 import ./policy { Role }
 import ./pool { Pool }
@@ -36,6 +36,26 @@ fn short(text: Str) -> Short {
 
 // A run of a service's servers, and the position in the service of its first.
 pub data Stretch { service: Size, at: Size, run: Run }
+
+// Its run has the very servers that its service has from `at` on.
+pub spec fn Stretch.is_in(self, servers: Fleet) -> Bool {
+  servers.services.get(@service) is some(service)
+    and @at + @run.count <= fleet.size_of(service.runs)
+    and every k in 0..@run.count {
+      servers.server_in(@run, k) == servers.server(service.runs, @at + k)
+    }
+}
+
+// A server's service, and its position there.
+pub spec data Position { service: Int, at: Int }
+
+pub spec fn positions(service: Int, start: Int, end: Int) -> [Position] {
+  range_list(start, end).map(at => Position { service, at })
+}
+
+pub spec fn positions_in(piece: [Stretch]) -> [Position] {
+  piece.flat_map(stretch => positions(stretch.service, stretch.at, stretch.at + stretch.run.count))
+}
 
 const role_count = Role.all.size
 
@@ -94,19 +114,88 @@ fn put_any_numbers(
 // A piece's servers, in the forecast's order.
 data Sheet { servers: Pool, places: List<Place>, changes: List<Int>, outlooks: Outlooks }
 
+// Whether a row has the server at `position`, and the change that its service's shift gives it.
+spec fn Writer.is_row_for(self, position: Position, row: Stored, change: Int) -> Bool {
+  opaque
+
+  @servers.services.get(position.service) is some(service)
+    and @shifts.get(position.service) is some(shift)
+    and @servers.server(service.runs, position.at) == row
+    and if @servers.pool(service.runs) returns planned {
+      change == shift.change_in(planned, position.at)
+    }
+}
+
+spec fn Writer.are_rows_for(
+  self,
+  wanted: [Position],
+  servers: Pool,
+  places: [Place],
+  changes: [Int],
+) -> Bool {
+  wanted.size <= places.size
+    and servers.size() == places.size == changes.size
+    and every i in 0..wanted.size {
+      row = Stored { role: servers.roles[i], reading: servers.reading(i), place: places[i] }
+      @is_row_for(wanted[i], row, changes[i])
+    }
+}
+
+pub spec fn Writer.can_write(self, piece: [Stretch]) -> Bool {
+  every stretch in piece { stretch.is_in(@servers) }
+}
+
+proof fn stretch_has_its_changes(job: Writer, stretch: Stretch, k: Size, row: Stored) {
+  require stretch.is_in(job.servers), stretch.service < job.shifts.size
+  require k < stretch.run.count,
+    stretch.at + k <= 1 << 56,
+    job.servers.server_in(stretch.run, k) == row
+
+  spec position = Position { service: stretch.service, at: stretch.at + k }
+  claim job.is_row_for(
+    position,
+    row,
+    job.shifts[stretch.service].exact_change(position.at, row.role, row.reading),
+  )
+}
+
 simd fn Writer.sheet_of(self, piece: [Stretch]) -> Sheet {
+  proved require @can_write(piece)
+  claim result.changes.size == positions_in(piece).size
+  claim @are_rows_for(positions_in(piece), result.servers, result.places, result.changes)
+  claim result.outlooks.are_for(result.servers, result.changes, @limits)
+
   simd512.enable()
   runs = piece.map(stretch => stretch.run)
-  servers = @servers.pool(runs)
+  (servers, places) = (@servers.pool(runs), @servers.places(runs))
   var changes = List.filled(servers.size(), 0), first: Size = 0
-  for stretch in piece {
+  for i, stretch in piece {
+    invariant first == fleet.size_of(runs[..i]) == positions_in(piece[..i]).size
+    invariant @are_rows_for(positions_in(piece[..i]), servers, places, changes)
+
     end = first + stretch.run.count
     @shifts[stretch.service].write_changes(servers, first, stretch.at, edit changes[first..end])
+    prove every k in first..end {
+      row = Stored { role: servers.roles[k], reading: servers.reading(k), place: places[k] }
+      @is_row_for(
+        Position { service: stretch.service, at: stretch.at + k - first },
+        row,
+        changes[k],
+      )
+    } by {
+      fleet.run_is_in_place(@servers, runs, i)
+      stretch_has_its_changes(self, stretch, k - first, Stored {
+        role: servers.roles[k],
+        reading: servers.reading(k),
+        place: places[k],
+      })
+    }
+
     first = end
   }
 
   outlooks = outlook.of(servers, changes, @limits)
-  Sheet { places: @servers.places(runs), servers, changes, outlooks }
+  Sheet { places, servers, changes, outlooks }
 }
 
 // Writes any row, and makes room for more. `service` is its cell.
@@ -246,6 +335,8 @@ pub data Buffer { bytes: List<u8> = [], size: Size = 0 }
 pub fn Buffer.text(self) -> [u8] { @bytes[..@size] }
 
 pub fn Writer.write(self, piece: [Stretch], edit buffer: Buffer) {
+  proved require @can_write(piece)
+
   sheet = @sheet_of(piece)
   edit out = buffer.bytes
   out.grow_to(sheet.places.size * 100 + row_room, 0)
