@@ -102,6 +102,20 @@ pub inline fn Cells.each_cell<E>(self, column: Size, visit: fn(Row, Start, Int) 
   }
 }
 
+// A word's bytes are numbered from the lowest.
+pub spec fn byte_of(word: u64, k: Int) -> u8 {
+  require 0 <= k < 8
+
+  u8.wrap(word >> (8 * k))
+}
+
+// Whether a word has the bytes of `cell` from `at`, for as far as that goes.
+pub spec fn begins_with(word: u64, cell: [u8], at: Int) -> Bool {
+  every k in 0..8 {
+    if cell.get(at + k) is some(byte) { byte_of(word, k) == byte }
+  }
+}
+
 // Vector code takes this many rows at a time.
 pub const lanes = 16
 pub type Words = [u64; lanes]

@@ -1,0 +1,54 @@
+part of names
+
+// A word that's read from a batch runs on past its name's end, but padding hides that.
+pub proof fn padding_spells(word: u64, name: [u8], at: Size) {
+  require at <= name.size, cells.begins_with(word, name, at)
+  claim padded(word, u64(name.size - at)) == word_at(name, at)
+
+  one_word_spells(padded(word, u64(name.size - at)), word_at(name, at), name, at)
+}
+
+pub proof fn probe_is_right(first: u64, second: u64, name: [u8]) {
+  require cells.begins_with(first, name, 0), cells.begins_with(second, name, 8)
+  claim is_probe_for(padded(first, u64(name.size)), high_probe(second, u64(name.size)), name)
+}
+
+proof fn one_word_spells(a: u64, b: u64, name: [u8], at: Size) {
+  require spells(a, name, at), spells(b, name, at)
+  claim a == b
+
+  prove every k in 0..8 { byte_of(a, k) == byte_of(b, k) }
+
+  same_bytes(a, b)
+}
+
+proof fn same_bytes(a: u64, b: u64) {
+  require every k in 0..8 { byte_of(a, k) == byte_of(b, k) }
+  claim a == b by bits
+}
+
+proof fn text_has_no_marks(name: [u8]) {
+  require is_utf8(name)
+  claim every byte in name { byte < 0xf8 }
+}
+
+// UTF-8 has neither the padding nor the mark of a long name, so no other name has a short one's
+// key.
+proof fn short_key_is_unique(key: Key, short: [u8], other: [u8]) {
+  require is_utf8(short), is_utf8(other), short.size <= max_short_size
+  require key.is_for(short), key.is_for(other)
+  claim short == other
+
+  text_has_no_marks(short)
+  text_has_no_marks(other)
+  prove byte_of(key.high, 0) == (short.get(8) else 0xff)
+  prove other.size <= max_short_size
+  prove every k in 0..16 { (short.get(k) else 0xff) == (other.get(k) else 0xff) } by {
+    word = if k < 8 { key.low } else { key.high }
+    prove byte_of(word, k % 8) == (short.get(k) else 0xff)
+    prove byte_of(word, k % 8) == (other.get(k) else 0xff)
+  }
+
+  end = min(short.size, other.size)
+  prove (short.get(end) else 0xff) == (other.get(end) else 0xff)
+}
