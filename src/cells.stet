@@ -25,10 +25,19 @@ pub data Cells {
   has_odd_bytes: Bool = false,  // any space, control character or character beyond ASCII
 } where 8 <= width <= max_batch_bytes and rows * width <= max_batch_bytes
 
+// `bounds` agrees with `starts` for the first `count` cells.
+pub spec fn Cells.has_bounds(self, count: Int) -> Bool {
+  count <= max_batch_bytes
+    and every at in 0..count { @bounds[at] == @starts[at] + @starts[at + 1] * 65_536 }
+}
+
+pub spec fn Cells.is_split(self) -> Bool { @has_bounds(@rows * @width) }
+
 data Counts { cells: Size, lines: Size, odd_bytes: Size }
 
 simd fn Cells.find_starts(edit self, size: Size) -> Counts {
   require size <= max_batch_bytes
+  claim @has_bounds(result.cells)
 
   simd512.enable()
   var written = 1, lines: Size = 0, low_bytes: Size = 0
@@ -62,6 +71,7 @@ simd fn count_of(byte: u8, text: [u8]) -> Int { text.count(each => each == byte)
 // UTF-8 with no quotes, and each line has `width` cells and the same kind of ending.
 pub fn Cells.split(edit self, size: Size) -> Bool {
   require size <= max_batch_bytes
+  claim if result { @is_split() }
 
   @text[size..size + 64].fill('x')
   counts = @find_starts(size)
@@ -85,7 +95,22 @@ pub fn Cells.split(edit self, size: Size) -> Bool {
 // How many bytes come between a cell in this column and the next cell.
 inline fn Cells.gap_after(self, column: Size) -> Int { 1 + Int(@has_crlf and column == @width - 1) }
 
+// The same as `cell`, for proofs.
+pub spec fn Cells.bytes_in(self, row: Int, column: Size) -> [u8]? {
+  if not (0 <= row < @rows and column < @width) { return none }
+  at = row * @width + column
+  (start, end) = (@starts[at], @starts[at + 1] - @gap_after(column))
+  if start <= end { @text[start..end] } else { none }
+}
+
+pub spec fn Cells.text_in(self, row: Int, column: Size) -> [u8]? {
+  bytes = try @bytes_in(row, column)
+  if is_utf8(bytes) { bytes } else { none }
+}
+
 pub inline fn Cells.cell(self, row: Size, column: Size) -> [u8] {
+  claim if @bytes_in(row, column) is some(bytes) { result == bytes }
+
   at = row * @width + column
   @text[@starts[at]..@starts[at + 1] - @gap_after(column)]
 }
@@ -120,10 +145,20 @@ pub spec fn begins_with(word: u64, cell: [u8], at: Int) -> Bool {
 pub const lanes = 16
 pub type Words = [u64; lanes]
 
+// Whether this is where a row's cell in this column starts, and its size.
+pub spec fn Cells.is_span(self, row: Int, column: Size, start: u64, size: u64) -> Bool {
+  if @bytes_in(row, column) is some(cell) {
+    start + size < 65_536 and cell == @text[start..start + size]
+  }
+}
+
 // Where the cells of a column start, and their sizes, in the rows from `first`. Lanes that would be
 // past the last row repeat it.
 pub inline fn Cells.spans(self, first: Row, column: Size) -> (Words, Words) {
   require first < @rows, column < @width
+  claim every k in 0..lanes {
+    if @is_split() { @is_span(first + k, column, result.0[k], result.1[k]) }
+  }
 
   gap = u64(@gap_after(column))
   (width, start, last) =
@@ -133,11 +168,46 @@ pub inline fn Cells.spans(self, first: Row, column: Size) -> (Words, Words) {
   for k in 0..lanes { sizes[k] = @bounds[at[k]] }
   for k in 0..lanes { starts[k] = sizes[k] & 0xffff }
   for k in 0..lanes { sizes[k] = (sizes[k] >> 16) -% starts[k] -% gap }
+  prove every k in 0..lanes {
+    if first + k < @rows {
+      at[k] == (first + k) * @width + column and at[k] < @rows * @width
+    }
+  }
+
+  prove every k in 0..lanes {
+    if first + k < @rows and @is_split() {
+      starts[k] == @starts[at[k]] and sizes[k] == u64(@starts[at[k] + 1]) -% starts[k] -% gap
+    }
+  }
+
   (starts, sizes)
+}
+
+pub spec fn Cells.has_word(self, word: u64, at: Int) -> Bool {
+  if 0 <= at < 65_536 {
+    every k in 0..8 { byte_of(word, k) == @text[at + k] }
+  }
+}
+
+pub proof fn word_is_in_cell(
+  batch: Cells,
+  row: Int,
+  column: Size,
+  start: u64,
+  size: u64,
+  skip: u64,
+  word: u64,
+) {
+  require batch.is_span(row, column, start, size), batch.has_word(word, start + skip)
+  claim if batch.bytes_in(row, column) is some(cell) {
+    size == cell.size < 65_536 and begins_with(word, cell, skip)
+  }
 }
 
 // The word that's `skip` bytes into each cell, which runs on past the cell's end.
 pub inline fn Cells.words(self, starts: Words, skip: u64 = 0) -> Words {
+  claim every k in 0..lanes { @has_word(result[k], starts[k] + skip) }
+
   var words = [u64(0); lanes]
   for k in 0..lanes {
     words[k] = @text.load_le64(Int((starts[k] +% skip) & 0xffff))

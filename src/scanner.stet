@@ -74,15 +74,44 @@ fn name_in(cell: [u8]) -> Str {
   cell.utf8() else panic("the batch is UTF-8")
 }
 
+spec fn is_probed(batch: Cells, row: Int, position: Size, low: u64, high: u64) -> Bool {
+  opaque
+
+  if batch.bytes_in(row, position) is some(name) { names.is_probe_for(low, high, name) }
+}
+
 simd fn read_keys(batch: Cells, position: Size, edit probes: names.Probes) {
   require position < batch.width
+  proved require batch.is_split()
+  claim every row in 0..batch.rows {
+    is_probed(batch, row, position, probes.lows[row], probes.highs[row])
+  }
 
   simd512.enable()
   simd.enable_gathers()
   for first in 0..batch.rows by lanes {
+    invariant every row in 0..first {
+      is_probed(batch, row, position, probes.lows[row], probes.highs[row])
+    }
+
     (starts, sizes) = batch.spans(first, position)
-    probes.set(first, batch.words(starts), batch.words(starts, 8), sizes)
+    (firsts, seconds) = (batch.words(starts), batch.words(starts, 8))
+    probes.set(first, firsts, seconds, sizes)
+    prove every row in first..first + lanes {
+      is_probed(batch, row, position, probes.lows[row], probes.highs[row])
+    } by {
+      k = row - first
+      cells.word_is_in_cell(batch, row, position, starts[k], sizes[k], 0, firsts[k])
+      cells.word_is_in_cell(batch, row, position, starts[k], sizes[k], 8, seconds[k])
+      if batch.bytes_in(row, position) is some(name) {
+        names.probe_is_right(firsts[k], seconds[k], name)
+      }
+    }
   }
+}
+
+spec fn is_id(batch: Cells, row: Int, position: Size, known: [Text], id: u32) -> Bool {
+  if batch.text_in(row, position) is some(name) { id < known.size and known[id].bytes == name }
 }
 
 simd fn read_ids(
@@ -92,44 +121,142 @@ simd fn read_ids(
   edit probes: names.Probes,
   edit ids: Ids,
 ) {
+  proved require batch.is_split()
+  claim (old known.list).is_prefix_of(known.list)
+  claim if succeeds {
+    every row in 0..batch.rows { is_id(batch, row, position, known.list, ids[row]) }
+  }
+
   read_keys(batch, position, edit probes)
   known.guess(edit probes, batch.rows, edit ids)
+  prove every i in 0..batch.rows {
+    ids[i] == names.no_guess or is_id(batch, i, position, known.list, ids[i])
+  } by {
+    if batch.text_in(i, position) is some(name) {
+      names.guess_is_right(known, ids[i], probes.lows[i], probes.highs[i], name)
+    }
+  }
+
   for first in 0..batch.rows by 32 {
-    var misses = masks.bitmask_x32(k => ids[first + k] == names.no_guess)
+    invariant (old known.list).is_prefix_of(known.list)
+    invariant every i in 0..batch.rows {
+      (i >= first and ids[i] == names.no_guess) or is_id(batch, i, position, known.list, ids[i])
+    }
+
+    var misses: u64 = masks.bitmask_x32(k => ids[first + k] == names.no_guess)
     while misses != 0 {
+      invariant (old known.list).is_prefix_of(known.list)
+      invariant every i in 0..batch.rows {
+        (first <= i < first + 32 and has_bit(misses, i - first))
+          or (i >= first + 32 and ids[i] == names.no_guess)
+          or is_id(batch, i, position, known.list, ids[i])
+      }
+
       row = first + masks.first_set_bit(misses)
       if row >= batch.rows { break }
       cell = batch.cell(row, position)
       ids[row] = known.find(cell) else known.add(name_in(cell))
-      misses &= misses - 1
+      misses = masks.clear_first_set_bit(misses)
     }
   }
+}
+
+// Whether `state` is the hash of the first `done` bytes of a row's name.
+spec fn is_hashed(
+  batch: Cells,
+  row: Int,
+  position: Size,
+  seed: names.Seed,
+  done: Int,
+  state: u64,
+) -> Bool {
+  opaque
+
+  if batch.bytes_in(row, position) is some(name) {
+    state == names.hash_of(name, seed, min(done, name.size).ceil_div(8))
+  }
+}
+
+proof fn one_more_word(
+  batch: Cells,
+  row: Int,
+  position: Size,
+  seed: names.Seed,
+  start: u64,
+  size: u64,
+  done: u64,
+  word: u64,
+  state: u64,
+) {
+  require batch.is_span(row, position, start, size),
+    batch.has_word(word, start + done),
+    done % 8 == 0
+  require is_hashed(batch, row, position, seed, done, state)
+  claim is_hashed(batch, row, position, seed, done + 8, with_word(state, word, size, done))
+
+  cells.word_is_in_cell(batch, row, position, start, size, done, word)
+  if batch.bytes_in(row, position) is some(name) and size > done {
+    names.padding_spells(word, name, Size(done))
+  }
+}
+
+// Adds the word that's `done` bytes into a name, unless the name has ended.
+inline fn with_word(state: u64, word: u64, size: u64, done: u64) -> u64 {
+  next = names.mix_twice(state, names.padded(word, size -% done))
+  if size > done { next } else { state }
 }
 
 // Gives what `names.hash` does, and returns the size of the shortest name.
 simd fn hash_names(batch: Cells, position: Size, seed: names.Seed, edit hashes: Numbers) -> u64 {
   require position < batch.width
+  proved require batch.is_split()
+  claim every row in 0..batch.rows { is_hashed(batch, row, position, seed, 65_536, hashes[row]) }
 
   simd512.enable()
   simd.enable_gathers()
   var shortest = [u64.max_value(); lanes]
   for first in 0..batch.rows by lanes {
+    invariant every row in 0..first { is_hashed(batch, row, position, seed, 65_536, hashes[row]) }
+
     (starts, sizes) = batch.spans(first, position)
     var states = [seed; lanes], done: u64 = 0
     loop {
+      invariant done % 8 == 0
+      invariant every k in 0..lanes { is_hashed(batch, first + k, position, seed, done, states[k]) }
+
       words = batch.words(starts, done)
-      for k in 0..lanes {
-        next = names.mix_twice(states[k], names.padded(words[k], sizes[k] -% done))
-        states[k] = if sizes[k] > done { next } else { states[k] }
+      prove every k in 0..lanes {
+        is_hashed(
+          batch,
+          first + k,
+          position,
+          seed,
+          done + 8,
+          with_word(states[k], words[k], sizes[k], done),
+        )
+      } by {
+        one_more_word(
+          batch,
+          first + k,
+          position,
+          seed,
+          starts[k],
+          sizes[k],
+          done,
+          words[k],
+          states[k],
+        )
       }
+
+      for k in 0..lanes { states[k] = with_word(states[k], words[k], sizes[k], done) }
 
       done += 8
-      var unfinished: u32 = 0
-      for k in 0..lanes {
-        unfinished |= if sizes[k] > done { u32(1) << k } else { 0 }
-      }
+      if masks.bitmask_x16(k => sizes[k] > done) == 0 { break }
+    }
 
-      if unfinished == 0 { break }
+    prove every k in 0..lanes { sizes[k] <= done }
+    prove every k in 0..lanes {
+      is_hashed(batch, first + k, position, seed, 65_536, states[k])
     }
 
     for k in 0..lanes { hashes[first + k] = states[k] }
@@ -140,6 +267,8 @@ simd fn hash_names(batch: Cells, position: Size, seed: names.Seed, edit hashes: 
 }
 
 fn Scanner.read_server_names(edit self, position: Size, chosen: Policy, edit into: Part) {
+  proved require @cells.is_split()
+
   if hash_names(@cells, position, into.seed, edit @hashes) == 0 { fail NeedsPlainReader {} }
   if @cells.has_odd_bytes {
     for row in 0..@cells.rows {
