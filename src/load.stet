@@ -35,6 +35,8 @@ fn Job.read_part(self, from: Size, to: Size) -> Part {
 
   var at = first
   while at < to {
+    invariant servers.is_valid()
+
     edit batch = reader.cells.text[..]
     var size = @source.read(at, edit batch[..@settings.batch_bytes])
     if at + size == @source.size() and batch[size - 1] is not '\n' | '\r' {

@@ -2,7 +2,7 @@
 import leb128
 import ./model { Megabytes, Rate, Reading }
 import ./names { Names, Seed }
-import ./policy { Policy, Role }
+import ./policy { Listing, Policy, Role }
 
 // Where to find a server's name and zone. It's `in_file` plus how far its row is from the part's
 // `origin`, or else a position in the part's `labels`.
@@ -62,6 +62,48 @@ pub data Part {
 }
 
 pub fn Part.new(seed: Seed) -> Part { Part { seed, services: Names(seed), zones: Names(seed) } }
+
+// What's in a lane, counting the lanes of all blocks.
+pub spec fn in_lane(blocks: [Block], lane: u32) -> Stored? {
+  (try blocks.get(lane / block_size)).server(lane % block_size)
+}
+
+// The service that a lane has been given to, if it has.
+pub spec fn owner_of(owners: [u32], cursors: [u32], lane: u32) -> u32? {
+  service = try owners.get(lane / block_size)
+  if lane < try cursors.get(service) { service } else { none }
+}
+
+pub spec fn Part.owner(self, lane: u32) -> u32? { owner_of(@owners, @cursors, lane) }
+
+// A cursor that's partway through a block is in one of its own service's.
+spec fn are_cursors_for(cursors: [u32], owners: [u32]) -> Bool {
+  every service in 0..cursors.size {
+    cursors[service] <= owners.size * block_size
+      and (cursors[service] % block_size == 0 or owners[cursors[service] / block_size] == service)
+  }
+}
+
+pub spec fn Part.is_valid(self) -> Bool {
+  @owners.size == @blocks.size and are_cursors_for(@cursors, @owners)
+}
+
+// It has every server and zone that `earlier` had, unchanged.
+pub spec fn Part.keeps(self, earlier: Part) -> Bool {
+  @seed == earlier.seed and earlier.zones.list.is_prefix_of(@zones.list) and every lane: u32 {
+    if earlier.owner(lane) is not none {
+      @owner(lane) == earlier.owner(lane)
+        and in_lane(@blocks, lane) == in_lane(earlier.blocks, lane)
+    }
+  }
+}
+
+// A lane has this server's reading, and the role that its age and names call for.
+pub spec fn has_listing(blocks: [Block], lane: u32, server: Listing, chosen: Policy) -> Bool {
+  in_lane(blocks, lane) is some(stored)
+    and stored.reading == server.reading
+    and chosen.assigns(stored.role, server)
+}
 
 // Makes room for a stretch of `whole` bytes, given what's come of its first `read` bytes.
 pub fn Part.reserve_like_so_far(edit self, read: Size, whole: Size) {
@@ -142,9 +184,24 @@ pub fn Part.name(self, label: Kept) -> Str {
   @labels[label.start..label.start + label.size].utf8() else panic("only UTF-8 is read")
 }
 
+pub spec fn are_distinct(lanes: [u32]) -> Bool {
+  every j in 0..lanes.size {
+    every i in 0..j { lanes[i] != lanes[j] }
+  }
+}
+
 // Finds a lane for a server of each of these services, counting the lanes of all blocks.
 pub fn Part.take_lanes(edit self, services: [u32], edit lanes: [u32]) {
   require lanes.size == services.size
+  proved require @is_valid()
+  claim @is_valid() and @keeps(old self)
+
+  // Each lane was free, and no two servers get the same one.
+  claim every i in 0..lanes.size {
+    (old self).owner(lanes[i]) is none and @owner(lanes[i]) == services[i]
+  }
+
+  claim are_distinct(lanes)
 
   // Whether a block is full is hard to predict, so there's no branch on it.
   var blocks = u32(@blocks.size)
@@ -152,6 +209,21 @@ pub fn Part.take_lanes(edit self, services: [u32], edit lanes: [u32]) {
   edit cursors = @cursors[..]
   edit owners = @owners[..]
   for row, service in services {
+    invariant old @blocks.size <= blocks <= old @blocks.size + row
+      and are_cursors_for(cursors, owners[..blocks])
+    invariant every lane: u32 {
+      if (old self).owner(lane) is some(owner) {
+        owner_of(owners[..blocks], cursors, lane) == owner
+      }
+    }
+
+    invariant every i in 0..row {
+      (old self).owner(lanes[i]) is none
+        and owner_of(owners[..blocks], cursors, lanes[i]) == services[i]
+    }
+
+    invariant are_distinct(lanes[..row])
+
     cursor = cursors[service]
     is_full = u32(cursor % block_size == 0)
     lanes[row] = (cursor & (is_full -% 1)) | (blocks * block_size * is_full)
@@ -165,6 +237,11 @@ pub fn Part.take_lanes(edit self, services: [u32], edit lanes: [u32]) {
 }
 
 pub inline fn store(edit blocks: [Block], at: u32, role: Role, reading: Reading, place: Place) {
+  claim in_lane(blocks, at) == Stored { role, reading, place }
+  claim every other: u32 {
+    other == at or in_lane(blocks, other) == in_lane(old blocks, other)
+  }
+
   edit block = blocks[at / block_size]
   lane = at % block_size
   block.capacities[lane] = reading.capacity
@@ -179,6 +256,21 @@ pub inline fn store(edit blocks: [Block], at: u32, role: Role, reading: Reading,
 pub data Server { name: Str, service: Str, zone: Str, reading: Reading, age_ms: Int }
 
 pub fn Part.add(edit self, server: Server, policy: Policy) {
+  spec listing = Listing {
+    name: server.name.bytes,
+    zone: server.zone.bytes,
+    age_ms: server.age_ms,
+    reading: server.reading,
+  }
+
+  proved require @is_valid()
+  claim @is_valid() and @keeps(old self)
+  claim any lane: u32 {
+    (old self).owner(lane) is none
+      and @owner(lane) is not none
+      and has_listing(@blocks, lane, listing, policy)
+  }
+
   @note_hashes([names.hash(server.name, @seed)])
   if policy.excluded.has(server.name) { @excluded.add(server.name) }
   zone = @zones.add(server.zone)

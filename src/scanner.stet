@@ -366,6 +366,9 @@ pub fn Scanner.add_lines(
   edit zone_facts: List<u8>,
   edit into: Part,
 ) {
+  proved require into.is_valid()
+  claim if succeeds { into.is_valid() }
+
   if not @cells.split(size) {
     lines = @cells.text[..size].utf8() else fail NeedsPlainReader {}
     snapshot.add_rows(header.line + lines, chosen, edit into) catch _ { fail NeedsPlainReader {} }

@@ -131,7 +131,15 @@ fn each_row(text: Str, visit: fn(Row) fails Invalid) {
 
 // `text` starts with a header.
 pub fn add_rows(text: Str, policy: Policy, edit into: Part) {
-  each_row(text, row => into.add(row.server(), policy))
+  proved require into.is_valid()
+  claim into.is_valid() and into.keeps(old into)
+
+  spec before = into
+  each_row(text, row => {
+    invariant into.is_valid() and into.keeps(before)
+
+    into.add(row.server(), policy)
+  })
 }
 
 // A server that's listed twice would have its capacity counted twice.
@@ -151,6 +159,8 @@ pub fn parse(
 ) -> Fleet {
   var parts: List<Part> = [Part(seed)]
   each_row(text, row => {
+    invariant every each in parts { each.is_valid() }
+
     if parts[parts.size - 1].labels.size >= label_bytes { parts.push(Part(seed)) }
     parts[parts.size - 1].add(row.server(), policy)
   })
