@@ -286,20 +286,37 @@ inline fn thousandths(words: Words, sizes: Words) -> Words {
 
 pub type Numbers = [u64; max_rows + lanes]
 
+inline fn raise(edit highest: Words, values: Words) {
+  claim every k in 0..lanes { highest[k] == max((old highest)[k], values[k]) }
+
+  for k in 0..lanes { highest[k] = max(highest[k], values[k]) }
+}
+
+inline fn put(edit numbers: Numbers, first: Row, values: Words) {
+  claim every row in 0..first + lanes {
+    numbers[row] == if row < first { (old numbers)[row] } else { values[row - first] }
+  }
+
+  for k in 0..lanes { numbers[first + k] = values[k] }
+}
+
 // Reads a column of whole numbers, or of decimals as thousandths. A cell is left `unread` if it has
 // more than eight bytes or three decimal places, or is invalid. Returns the largest number.
 pub simd fn Cells.read_numbers(self, column: Size, is_decimal: Bool, edit numbers: Numbers) -> u64 {
   require column < @width
+  claim every row in 0..@rows { numbers[row] <= result }
 
   simd512.enable()
   simd.enable_gathers()
   var highest = [u64(0); lanes]
   for first in 0..@rows by lanes {
+    invariant every row in 0..first { numbers[row] <= highest[row % lanes] }
+
     (starts, sizes) = @spans(first, column)
     words = @words(starts)
     values = if is_decimal { thousandths(words, sizes) } else { whole_numbers(words, sizes) }
-    for k in 0..lanes { highest[k] = max(highest[k], values[k]) }
-    for k in 0..lanes { numbers[first + k] = values[k] }
+    raise(edit highest, values)
+    put(edit numbers, first, values)
   }
 
   highest.max() else 0

@@ -35,7 +35,7 @@ fn Job.read_part(self, from: Size, to: Size) -> Part {
 
   var at = first
   while at < to {
-    invariant servers.is_valid()
+    invariant reader.is_ready(@policy, zone_facts, servers)
 
     edit batch = reader.cells.text[..]
     var size = @source.read(at, edit batch[..@settings.batch_bytes])

@@ -7,7 +7,7 @@ import ./cells { Cells, Numbers, lanes, max_rows }
 import ./model { Rate, Reading }
 import ./names { Names }
 import ./part { Part }
-import ./policy { Policy, Role }
+import ./policy { Listing, Policy, Role }
 import ./snapshot { Column, Header }
 
 // The whole snapshot has to be read in order, because it's invalid or can't be cut at any line.
@@ -20,15 +20,30 @@ const stale: Facts = 2
 const excluded: Facts = 4
 const blank: Facts = 8
 
-const roles: List<Role> = List.filled_by(
-  16,
-  facts => policy.role_of(
+fn role_for(facts: Int) -> Role {
+  policy.role_of(
     is_drained: (facts & drained) != 0,
     is_stale: (facts & stale) != 0,
     is_excluded: (facts & excluded) != 0,
     is_blank: (facts & blank) != 0,
-  ),
-)
+  )
+}
+
+const roles: List<Role> = List.filled_by(16, role_for)
+
+spec fn facts_of_name(name: [u8], chosen: Policy) -> Facts {
+  if chosen.excludes(name) { excluded } else { 0 }
+}
+
+spec fn facts_of_zone(zone: [u8], chosen: Policy) -> Facts {
+  facts_of_name(zone, chosen) | (if chosen.drains(zone) { drained } else { 0 })
+}
+
+// There's an item of `facts` for each of the first few `zones`.
+spec fn are_facts_of(facts: [Facts], zones: [Text], chosen: Policy) -> Bool {
+  facts.size <= zones.size
+    and every id in 0..facts.size { facts[id] == facts_of_zone(zones[id].bytes, chosen) }
+}
 
 type Ids = [u32; max_rows + 32]
 
@@ -49,7 +64,24 @@ pub type Scanner {
   may_be_excluded: [Bool; 4096] = [false; 4096],  // by the top bits of a name's hash
 }
 
+spec fn is_suspect(name: [u8], may_be_excluded: [Bool; 4096], seed: names.Seed) -> Bool {
+  may_be_excluded[names.hash_of(name, seed, name.size.ceil_div(8)) >> 52]
+}
+
+// The scanner's shortcuts are right for this policy and this part.
+pub spec fn Scanner.is_ready(self, chosen: Policy, zone_facts: [u8], into: Part) -> Bool {
+  into.is_valid()
+    and are_facts_of(zone_facts, into.zones.list, chosen)
+    and @suspects_all(chosen, into.seed)
+}
+
+pub spec fn Scanner.suspects_all(self, chosen: Policy, seed: names.Seed) -> Bool {
+  every name in chosen.excluded { is_suspect(name.bytes, @may_be_excluded, seed) }
+}
+
 pub fn for_header(header: Header, chosen: Policy, seed: names.Seed) -> Box<Scanner> {
+  claim result.suspects_all(chosen, seed)
+
   var made = Box.of(Scanner {})
   made.cells.width = header.width
   for name in chosen.excluded {
@@ -60,6 +92,10 @@ pub fn for_header(header: Header, chosen: Policy, seed: names.Seed) -> Box<Scann
 }
 
 fn read_numbers(batch: Cells, header: Header, column: Column, edit numbers: Numbers) {
+  claim if succeeds {
+    every row in 0..batch.rows { numbers[row] <= column.largest }
+  }
+
   position = header.position(column)
   largest = u64(min(column.largest, Int(cells.unread - 1)))
   if batch.read_numbers(position, column.places is not :whole, edit numbers) <= largest { return }
@@ -267,7 +303,12 @@ simd fn hash_names(batch: Cells, position: Size, seed: names.Seed, edit hashes: 
 }
 
 fn Scanner.read_server_names(edit self, position: Size, chosen: Policy, edit into: Part) {
-  proved require @cells.is_split()
+  proved require @cells.is_split(), @suspects_all(chosen, into.seed)
+  claim if succeeds {
+    every row in 0..@cells.rows {
+      if @cells.text_in(row, position) is some(name) { @facts[row] == facts_of_name(name, chosen) }
+    }
+  }
 
   if hash_names(@cells, position, into.seed, edit @hashes) == 0 { fail NeedsPlainReader {} }
   if @cells.has_odd_bytes {
@@ -281,6 +322,15 @@ fn Scanner.read_server_names(edit self, position: Size, chosen: Policy, edit int
   @facts[..hashes.size].fill(0)
   if chosen.excluded.is_empty() { return }
   for row, hash in hashes {
+    invariant every i in row..@cells.rows { @facts[i] == 0 }
+    invariant every i in 0..row {
+      if @cells.text_in(i, position) is some(name) { @facts[i] == facts_of_name(name, chosen) }
+    }
+
+    prove if @cells.text_in(row, position) is some(name) {
+      hash == names.hash_of(name, into.seed, name.size.ceil_div(8))
+    }
+
     if not @may_be_excluded[Int(hash >> 52)] { continue }
     name = name_in(@cells.cell(row, position))
     if chosen.excluded.has(name) {
@@ -326,17 +376,56 @@ fn Scanner.keep_labels(edit self, position: Size, edit into: Part) {
   }
 }
 
+inline fn facts_of_reading(age_ms: u64, capacity: u64, memory: u64, max_age_ms: Int) -> Facts {
+  (if Int.wrap(age_ms) > max_age_ms { stale } else { 0 })
+    | (if policy.is_blank(u32.wrap(capacity), u32.wrap(memory)) { blank } else { 0 })
+}
+
 simd fn Scanner.note_readings(edit self, max_age_ms: Int) {
+  claim every row in 0..@cells.rows {
+    @facts[row]
+      == ((old @facts)[row]
+        | facts_of_reading(@ages[row], @capacities[row], @memories[row], max_age_ms))
+  }
+
   simd512.enable()
   for row in 0..@cells.rows {
-    is_blank = policy.is_blank(u32.wrap(@capacities[row]), u32.wrap(@memories[row]))
-    @facts[row] |= (if Int.wrap(@ages[row]) > max_age_ms { stale } else { 0 })
-      | (if is_blank { blank } else { 0 })
+    @facts[row] |= facts_of_reading(@ages[row], @capacities[row], @memories[row], max_age_ms)
   }
 }
 
+// A row's lane has its numbers, and the role for its facts and its zone's.
+spec fn Scanner.is_stored(self, row: Int, zone_facts: [Facts], blocks: [part.Block]) -> Bool {
+  0 <= row < @cells.rows
+    and part.in_lane(blocks, @lanes[row]) is some(stored)
+    and @has_reading(row, stored.reading)
+    and zone_facts.get(@zones[row]) is some(facts)
+    and stored.role == role_for(@facts[row] | facts)
+}
+
+spec fn Scanner.has_reading(self, row: Int, reading: Reading) -> Bool {
+  0 <= row < @cells.rows
+    and reading.capacity == @capacities[row]
+    and reading.rate == @rates[row]
+    and reading.memory == @memories[row]
+    and reading.memory_used == @memories_used[row]
+}
+
 fn Scanner.store(self, zone_facts: [Facts], edit blocks: [part.Block]) {
+  spec taken = @lanes[..@cells.rows]
+  proved require part.are_distinct(taken)
+  claim every row in 0..@cells.rows { @is_stored(row, zone_facts, blocks) }
+  claim every lane: u32 {
+    taken.has(lane) or part.in_lane(blocks, lane) == part.in_lane(old blocks, lane)
+  }
+
   for row in 0..@cells.rows {
+    invariant every i in 0..row { @is_stored(i, zone_facts, blocks) }
+    invariant every lane: u32 {
+      @lanes[..@cells.rows].has(lane)
+        or part.in_lane(blocks, lane) == part.in_lane(old blocks, lane)
+    }
+
     blocks.prefetch(@lanes[row + 8] / part.block_size)
     reading = Reading {
       capacity: Rate(@capacities[row]),
@@ -355,24 +444,60 @@ fn Scanner.store(self, zone_facts: [Facts], edit blocks: [part.Block]) {
   }
 }
 
-// Adds the lines that are the first `size` bytes of `cells.text`, and start at `at` in the file.
-// `zone_facts` has an item for each of the part's zones that has been looked up.
-pub fn Scanner.add_lines(
+fn look_up_zones(edit facts: List<Facts>, zones: [Text], chosen: Policy) {
+  proved require are_facts_of(facts, zones, chosen)
+  claim are_facts_of(facts, zones, chosen)
+
+  for zone in zones[facts.size..] {
+    facts.push((drained * u8(chosen.zones.has(zone))) | (excluded * u8(chosen.excluded.has(zone))))
+  }
+}
+
+// The row is in a lane of its service, with the role that its age and names call for.
+spec fn Scanner.is_added(self, row: Int, header: Header, chosen: Policy, into: Part) -> Bool {
+  opaque
+
+  if @cells.text_in(row, header.position(:server)) is some(name)
+      and @cells.text_in(row, header.position(:zone)) is some(zone)
+      and @cells.text_in(row, header.position(:service)) is some(service) {
+    into.owner(@lanes[row]) is some(owner)
+      and into.services.has_id(service, owner)
+      and part.in_lane(into.blocks, @lanes[row]) is some(stored)
+      and @has_reading(row, stored.reading)
+      and chosen.assigns(stored.role, Listing {
+        name,
+        zone,
+        age_ms: @ages[row],
+        reading: stored.reading,
+      })
+  }
+}
+
+proof fn facts_give_role(server: Listing, chosen: Policy, age_ms: u64) {
+  spec of_reading =
+    facts_of_reading(age_ms, server.reading.capacity, server.reading.memory, chosen.max_age.ms())
+
+  require server.age_ms == age_ms <= Int.max_value()
+
+  claim chosen.assigns(
+    role_for(facts_of_name(server.name, chosen) | of_reading | facts_of_zone(server.zone, chosen)),
+    server,
+  )
+}
+
+// Adds the rows that `cells` has split, which start at `at` in the file.
+fn Scanner.add_cells(
   edit self,
   at: Size,
-  size: Size,
   header: Header,
   chosen: Policy,
   edit zone_facts: List<u8>,
   edit into: Part,
 ) {
-  proved require into.is_valid()
-  claim if succeeds { into.is_valid() }
-
-  if not @cells.split(size) {
-    lines = @cells.text[..size].utf8() else fail NeedsPlainReader {}
-    snapshot.add_rows(header.line + lines, chosen, edit into) catch _ { fail NeedsPlainReader {} }
-    return
+  proved require @cells.is_split(), @is_ready(chosen, zone_facts, into)
+  claim if succeeds { @is_ready(chosen, zone_facts, into) and into.keeps(old into) }
+  claim if succeeds {
+    every row in 0..@cells.rows { @is_added(row, header, chosen, into) }
   }
 
   read_numbers(@cells, header, :capacity_rps, edit @capacities)
@@ -384,11 +509,7 @@ pub fn Scanner.add_lines(
   read_ids(@cells, header.position(:service), edit into.services, edit @probes, edit @services)
   into.cursors.grow_to(into.services.list.size, 0)
   read_ids(@cells, header.position(:zone), edit into.zones, edit @probes, edit @zones)
-  for zone in into.zones.list[zone_facts.size..] {
-    zone_facts.push(
-      (drained * u8(chosen.zones.has(zone))) | (excluded * u8(chosen.excluded.has(zone)))
-    )
-  }
+  look_up_zones(edit zone_facts, into.zones.list, chosen)
 
   @read_server_names(header.position(:server), chosen, edit into)
   if into.origin is some(origin) {
@@ -401,4 +522,38 @@ pub fn Scanner.add_lines(
   @note_readings(chosen.max_age.ms())
   into.take_lanes(@services[..@cells.rows], edit @lanes[..@cells.rows])
   @store(zone_facts, edit into.blocks)
+  prove every row in 0..@cells.rows { @is_added(row, header, chosen, into) } by {
+    prove @is_stored(row, zone_facts, into.blocks)
+    if @cells.text_in(row, header.position(:server)) is some(name)
+        and @cells.text_in(row, header.position(:zone)) is some(zone)
+        and part.in_lane(into.blocks, @lanes[row]) is some(stored) {
+      facts_give_role(
+        Listing { name, zone, age_ms: @ages[row], reading: stored.reading },
+        chosen,
+        @ages[row],
+      )
+    }
+  }
+}
+
+// Adds the lines that are the first `size` bytes of `cells.text`, and start at `at` in the file.
+// `zone_facts` has an item for each of the part's zones that has been looked up.
+pub fn Scanner.add_lines(
+  edit self,
+  at: Size,
+  size: Size,
+  header: Header,
+  chosen: Policy,
+  edit zone_facts: List<u8>,
+  edit into: Part,
+) {
+  proved require @is_ready(chosen, zone_facts, into)
+  claim if succeeds { @is_ready(chosen, zone_facts, into) and into.keeps(old into) }
+
+  if @cells.split(size) {
+    @add_cells(at, header, chosen, edit zone_facts, edit into)
+  } else {
+    lines = @cells.text[..size].utf8() else fail NeedsPlainReader {}
+    snapshot.add_rows(header.line + lines, chosen, edit into) catch _ { fail NeedsPlainReader {} }
+  }
 }

@@ -105,6 +105,7 @@ fn positions_in(header: [Text]) -> List<Size> {
 
 // A snapshot's first line, with its ending, and how many cells that has.
 pub data Header { line: Text, width: Size, positions: List<Size> }
+  where positions.size == Column.all.size
 
 pub fn Header.position(self, column: Column) -> Size { @positions[Int(column)] }
 
