@@ -89,3 +89,32 @@ test "what's invalid is left to the plain reader" {
     max_parts: each(1, 2),
   }) is none
 }
+
+test "no row is lost around a line that's longer than a batch" {
+  long = "x".repeat(each(40..50) * each(1, 2, 8))
+  text = header + "a,web,east,1,1,1,1,1\n{long},web,east,1,2,1,1,1\nc,web,east,1,3,1,1,1\n"
+  for max_parts in 1..12 {
+    settings = Settings { seed, batch_bytes: 70, part_bytes: 1, max_parts }
+    expect contents(read(:bytes(text.bytes), east, settings), text) == plain_contents(text, east)
+  }
+}
+
+// The scanner's claims leave out such a name. With 0xff, it would pass for the one in the first
+// row.
+test "a name that isn't UTF-8 is refused" {
+  ending = each("\n", "\r\n")
+  (before, after) = each(("b", ",web,west"), ("b,web", ",west"), ("b,web,west", ""))
+  for byte in 0x80..=0xff {
+    text = concat([
+      header,
+      "a,web,west,1,1,1,1,1",
+      ending,
+      before,
+      [u8(byte)],
+      after,
+      ",1,1,1,1,1",
+      ending,
+    ])
+    expect read(:bytes(text), east, Settings { seed, max_parts: 1 }) fails NotUtf8 { .. }
+  }
+}

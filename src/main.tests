@@ -1,4 +1,5 @@
 // These tests run the real main on a simulated machine.
+import sim
 import server/scenarios { CommandResult, read_file, run_command, start_command, write_file }
 import ./plain/answer as plain
 import ./samples { Sample }
@@ -181,6 +182,28 @@ test "an answer that's lost isn't a yes" with scenarios {
   })
 }
 
+test "a crash or a failing disk leaves the old forecast or the new one" with scenarios {
+  with_fleet(() => {
+    _ = run_command("fleet.csv east --forecast out.csv")
+    scenarios.check_all_or_nothing("fleet.csv west --forecast out.csv")
+  })
+}
+
+test "a failed read or write never gives a wrong answer" with scenarios {
+  with_fleet(() => {
+    right = run_command("fleet.csv east")
+    simulate(only: [:error], () => {
+      outcome = run_command("fleet.csv east")
+      if outcome.stderr.contains("standard output") {
+        // What was printed before the failure can't be taken back.
+        expect outcome.exit_code == 2 and right.stdout.starts_with(outcome.stdout)
+      } else {
+        expect outcome == right or (outcome.exit_code == 2 and outcome.stdout == "")
+      }
+    })
+  })
+}
+
 fn arguments(sample: Sample) -> Text {
   policy = sample.policy
   var words = policy.zones.join(" ")
@@ -219,5 +242,16 @@ test "hundreds of zones and services get the plain version's answer" with scenar
 
   limits = Limits { load: 80, delay_micros: 100_000, memory: 90, memory_growth: 100 }
   policy = Policy { zones: ["east"], max_age: 60s, limits, excluded: Set.of(["host-999"]) }
+  expect_plain_answer(Sample { snapshot: concat([header, rows.join("")]), policy, tried: none })
+}
+
+test "names too long for the forecast's tables get the plain version's answer" with scenarios {
+  rows = List.filled_by(90, at => {
+    zone = if at < 30 { "east" } else { "z".repeat(15 + at % 13) }
+    "host-{at},{"s".repeat(20 + at % 15)},{zone},1000,{100 + at},16384,4000,{at % 64}\n"
+  })
+
+  limits = Limits { load: 80, delay_micros: 100_000, memory: 90, memory_growth: 100 }
+  policy = Policy { zones: ["east"], max_age: 60s, limits }
   expect_plain_answer(Sample { snapshot: concat([header, rows.join("")]), policy, tried: none })
 }

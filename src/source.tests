@@ -8,6 +8,17 @@ test "a line is read whole, however long it is" {
   expect Source.bytes(text.bytes).line_at(2) == line.bytes
 }
 
+test "a file that's cut short isn't read as if it still had its end" {
+  io.save("fleet.csv", "first\n")
+  var lines = List<List<u8>>()
+  with_source("fleet.csv", from => {
+    if from is :file(_, _) { io.open_to_write("fleet.csv").resize(3) }
+    lines.push(from.line_at(0))
+  })
+
+  expect lines == [copy "fir".bytes]
+}
+
 test "a file that changes while it's studied is studied again" {
   io.save("fleet.csv", "first\n")
   var calls = 0
