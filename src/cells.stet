@@ -1,4 +1,6 @@
 // Finds the cells in a batch of unquoted CSV lines, and reads a column's numbers, with SIMD.
+part proofs/cells
+
 import masks
 import cpu/filters
 import cpu/simd
@@ -221,28 +223,82 @@ const each_byte: u64 = 0x0101_0101_0101_0101
 // Stands for a cell that the quick code can't read, though it may be valid.
 pub const unread: u64 = 1 << 62
 
+// A cell's whole number, or its thousandths if it has no more than three decimal places.
+pub spec fn number_in(cell: [u8], is_decimal: Bool) -> Int? {
+  if not is_decimal { return cell.parse_digits(10) }
+  (whole, some(places)) = cell.cut('.') else return (try cell.parse_digits(10)) * 1000
+  if whole.size == 0 or not (1 <= places.size <= 3) { return none }
+  (try (whole + places).parse_digits(10)) * [100, 10, 1][places.size - 1]
+}
+
+// Unless it's `unread`, this is the number in any cell that has this first word and this size.
+spec fn is_number_for(number: u64, word: u64, size: u64, is_decimal: Bool) -> Bool {
+  opaque
+
+  number == unread or every cell: List<u8> {
+    if cell.size == size and begins_with(word, cell, 0) { number_in(cell, is_decimal) == number }
+  }
+}
+
 // The first `size` bytes of a word, less '0', moved to the word's top so that zeros lead them.
 inline fn digits_of(word: u64, size: u64) -> u64 {
+  claim if 1 <= size <= 8 {
+    every k in 0..8 {
+      byte_of(result, k) == if k + size < 8 { 0 } else { byte_of(word, k + size - 8) ^ '0' }
+    }
+  }
+
   (word ^ (each_byte * '0')) <<% Int((64 -% size *% 8) & 63)
 }
+
+inline fn join_digits(two: u16) -> u16 { (two *% (10 * 256 + 1)) >> 8 }
+inline fn join_pairs(two: u32) -> u32 { (two *% (100 * 65_536 + 1)) >> 16 }
 
 // The numbers whose digits are each word's bytes, with the most significant one lowest. Neighbors
 // are joined in ever wider lanes, where one multiplication scales the first and adds the second.
 inline fn numbers_of(digits: Words) -> Words {
+  claim every k in 0..lanes {
+    if has_only_digits(digits[k]) { result[k] == value_in(digits[k], 8) < 100_000_000 }
+  }
+
   var pairs = [u16(0); lanes * 4], fours = [u32(0); lanes * 2], numbers = [u64(0); lanes]
   for k in 0..lanes * 4 { pairs[k] = u16.wrap(digits[k / 4] >> (k % 4 * 16)) }
-  for k in 0..lanes * 4 { pairs[k] = (pairs[k] *% (10 * 256 + 1)) >> 8 }
+  for k in 0..lanes * 4 { pairs[k] = join_digits(pairs[k]) }
+  prove every k in 0..lanes * 4 { pairs[k] == pair_in(digits[k / 4], k % 4) }
   for k in 0..lanes * 2 { fours[k] = u32(pairs[2 * k]) | (u32(pairs[2 * k + 1]) << 16) }
-  for k in 0..lanes * 2 { fours[k] = (fours[k] *% (100 * 65_536 + 1)) >> 16 }
+  for k in 0..lanes * 2 { fours[k] = join_pairs(fours[k]) }
+  prove every k in 0..lanes * 2 { fours[k] == four_in(digits[k / 2], k % 2) }
   for k in 0..lanes { numbers[k] = u64(fours[2 * k]) * 10_000 + fours[2 * k + 1] }
+  prove every k in 0..lanes {
+    numbers[k] == four_in(digits[k], 0) * 10_000 + four_in(digits[k], 1)
+  }
+
+  prove every k in 0..lanes {
+    if has_only_digits(digits[k]) { numbers[k] == value_in(digits[k], 8) < 100_000_000 }
+  } by {
+    joins_add_up(digits[k])
+  }
+
   numbers
 }
 
 inline fn are_digits(digits: u64) -> Bool {
+  claim result == has_only_digits(digits)
+
   ((digits | (digits +% each_byte * 0x76)) & (each_byte * 0x80)) == 0
 }
 
 inline fn whole_numbers(words: Words, sizes: Words) -> Words {
+  claim every k in 0..lanes { is_number_for(result[k], words[k], sizes[k], false) } by {
+    prove every cell: List<u8> {
+      if result[k] != unread and cell.size == sizes[k] and begins_with(words[k], cell, 0) {
+        number_in(cell, false) == result[k]
+      }
+    } by {
+      whole_is_read(words[k], cell)
+    }
+  }
+
   var digits = words
   for k in 0..lanes { digits[k] = digits_of(words[k], sizes[k]) }
   var numbers = numbers_of(digits)
@@ -253,25 +309,47 @@ inline fn whole_numbers(words: Words, sizes: Words) -> Words {
   numbers
 }
 
+// Returns the digits, and what to multiply their number by to get thousandths.
+inline fn without_point(bytes: u64) -> (u64, u64) {
+  claim if has_only_digits(result.0) {
+    (result.1 == 1000 and result.0 == bytes)
+      or (result.1 == 100 and lacks_point(result.0, bytes, 6))
+      or (result.1 == 10 and lacks_point(result.0, bytes, 5))
+      or (result.1 == 1 and lacks_point(result.0, bytes, 4))
+  }
+
+  // This is the top bit of the byte that's a point, among the three where one may be.
+  others = bytes ^ (each_byte * ('.' ^ '0'))
+  point = ~((others +% each_byte * 0x7f) | others) & 0x0080_8080_0000_0000
+
+  var scale: u64 = if point == 0 { 1000 } else { 100 }
+  scale = if point == 1 << 47 { 10 } else { scale }
+  scale = if point == 1 << 39 { 1 } else { scale }
+
+  // The whole part moves up a byte, over the point.
+  fraction = if point == 0 { u64.max_value() } else { 0 -% (point << 1) }
+  ((bytes & fraction) | ((bytes <<% 8) & ~fraction), scale)
+}
+
 // Reads up to three decimal places, so nothing is rounded.
 inline fn thousandths(words: Words, sizes: Words) -> Words {
+  claim every k in 0..lanes { is_number_for(result[k], words[k], sizes[k], true) } by {
+    prove every cell: List<u8> {
+      if result[k] != unread and cell.size == sizes[k] and begins_with(words[k], cell, 0) {
+        number_in(cell, true) == result[k]
+      }
+    } by {
+      decimal_is_read(words[k], cell)
+    }
+  }
+
   var digits = words, scales = words
   for k in 0..lanes {
-    bytes = digits_of(words[k], sizes[k])
-
-    // This is the top bit of the byte that's a point, among the three where one may be.
-    others = bytes ^ (each_byte * ('.' ^ '0'))
-    point = ~((others +% each_byte * 0x7f) | others) & 0x0080_8080_0000_0000
-
-    // The whole part moves up a byte, over the point.
-    fraction = if point == 0 { u64.max_value() } else { 0 -% (point << 1) }
-    digits[k] = (bytes & fraction) | ((bytes <<% 8) & ~fraction)
-    scales[k] = if point == 0 { 1000 } else { 100 }
-    scales[k] = if point == 1 << 47 { 10 } else { scales[k] }
-    scales[k] = if point == 1 << 39 { 1 } else { scales[k] }
+    (digits[k], scales[k]) = without_point(digits_of(words[k], sizes[k]))
   }
 
   var numbers = numbers_of(digits)
+  spec unscaled = numbers
   for k in 0..lanes {
     is_read = are_digits(digits[k]) & (sizes[k] -% 1 < 8) & ((words[k] & 0xff) != '.')
     numbers[k] = if is_read {
@@ -279,6 +357,19 @@ inline fn thousandths(words: Words, sizes: Words) -> Words {
     } else {
       unread
     }
+  }
+
+  prove every k in 0..lanes {
+    numbers[k] == unread
+      or (has_only_digits(digits[k]) and 1 <= sizes[k] <= 8 and (words[k] & 0xff) != '.')
+  }
+
+  prove every k in 0..lanes {
+    numbers[k] == unread or numbers[k] == (unscaled[k] & 0xffff_ffff) * (scales[k] & 0xffff_ffff)
+  }
+
+  prove every k in 0..lanes {
+    numbers[k] == unread or numbers[k] == value_in(digits[k], 8) * scales[k]
   }
 
   numbers
@@ -300,21 +391,37 @@ inline fn put(edit numbers: Numbers, first: Row, values: Words) {
   for k in 0..lanes { numbers[first + k] = values[k] }
 }
 
+pub spec fn Cells.is_read(self, row: Int, column: Size, is_decimal: Bool, number: u64) -> Bool {
+  opaque
+
+  number == unread
+    or if @bytes_in(row, column) is some(cell) { number_in(cell, is_decimal) == number }
+}
+
 // Reads a column of whole numbers, or of decimals as thousandths. A cell is left `unread` if it has
 // more than eight bytes or three decimal places, or is invalid. Returns the largest number.
 pub simd fn Cells.read_numbers(self, column: Size, is_decimal: Bool, edit numbers: Numbers) -> u64 {
   require column < @width
-  claim every row in 0..@rows { numbers[row] <= result }
+  proved require @is_split()
+  claim every row in 0..@rows {
+    numbers[row] <= result and @is_read(row, column, is_decimal, numbers[row])
+  }
 
   simd512.enable()
   simd.enable_gathers()
   var highest = [u64(0); lanes]
   for first in 0..@rows by lanes {
     invariant every row in 0..first { numbers[row] <= highest[row % lanes] }
+    invariant every row in 0..first { @is_read(row, column, is_decimal, numbers[row]) }
 
     (starts, sizes) = @spans(first, column)
     words = @words(starts)
     values = if is_decimal { thousandths(words, sizes) } else { whole_numbers(words, sizes) }
+    prove every k in 0..lanes { @is_read(first + k, column, is_decimal, values[k]) } by {
+      word_is_in_cell(self, first + k, column, starts[k], sizes[k], 0, words[k])
+      prove is_number_for(values[k], words[k], sizes[k], is_decimal)
+    }
+
     raise(edit highest, values)
     put(edit numbers, first, values)
   }

@@ -91,15 +91,37 @@ pub fn for_header(header: Header, chosen: Policy, seed: names.Seed) -> Box<Scann
   made
 }
 
+// Whether this is the number that the plain reader finds in a row's cell.
+spec fn is_parsed(batch: Cells, row: Int, header: Header, column: Column, number: Int) -> Bool {
+  opaque
+
+  number <= column.largest
+    and if batch.bytes_in(row, header.position(column)) is some(cell) {
+      column.parse(cell) is some(plain) and plain == number
+    }
+}
+
 fn read_numbers(batch: Cells, header: Header, column: Column, edit numbers: Numbers) {
+  proved require batch.is_split()
   claim if succeeds {
-    every row in 0..batch.rows { numbers[row] <= column.largest }
+    every row in 0..batch.rows { is_parsed(batch, row, header, column, numbers[row]) }
   }
 
   position = header.position(column)
   largest = u64(min(column.largest, Int(cells.unread - 1)))
-  if batch.read_numbers(position, column.places is not :whole, edit numbers) <= largest { return }
+  highest = batch.read_numbers(position, column.places is not :whole, edit numbers)
+  prove every i in 0..batch.rows {
+    numbers[i] > largest or is_parsed(batch, i, header, column, numbers[i])
+  } by {
+    if batch.bytes_in(i, position) is some(cell) { snapshot.quick_number_is_plain(column, cell) }
+  }
+
+  if highest <= largest { return }
   for row in 0..batch.rows {
+    invariant every i in 0..batch.rows {
+      (i >= row and numbers[i] > largest) or is_parsed(batch, i, header, column, numbers[i])
+    }
+
     if numbers[row] <= largest { continue }
     numbers[row] = u64(column.parse(batch.cell(row, position)) else fail NeedsPlainReader {})
   }
@@ -463,7 +485,11 @@ spec fn Scanner.is_added(self, row: Int, header: Header, chosen: Policy, into: P
     into.owner(@lanes[row]) is some(owner)
       and into.services.has_id(service, owner)
       and part.in_lane(into.blocks, @lanes[row]) is some(stored)
-      and @has_reading(row, stored.reading)
+      and is_parsed(@cells, row, header, :capacity_rps, stored.reading.capacity)
+      and is_parsed(@cells, row, header, :rps, stored.reading.rate)
+      and is_parsed(@cells, row, header, :memory_mb, stored.reading.memory)
+      and is_parsed(@cells, row, header, :memory_used_mb, stored.reading.memory_used)
+      and is_parsed(@cells, row, header, :age_s, @ages[row])
       and chosen.assigns(stored.role, Listing {
         name,
         zone,

@@ -1,6 +1,7 @@
 // Reads a snapshot: CSV with a header, and a row for each server. Every number's range is checked
 // here.
 import csv
+import ./cells { number_in }
 import ./fleet { Fleet }
 import ./model { Megabytes, Rate, Reading }
 import ./names { Seed }
@@ -56,6 +57,21 @@ pub fn Column.parse(self, cell: [u8]) -> Int? {
   }
 
   if number <= @largest { number } else { none }
+}
+
+pub proof fn quick_number_is_plain(column: Column, cell: [u8]) {
+  claim if number_in(cell, column.places is not :whole) is some(number)
+      and number <= column.largest {
+    column.parse(cell) is some(plain) and plain == number
+  }
+
+  if cell.cut('.') is (whole, some(places)) and 1 <= places.size <= 3 {
+    prove value_of_digits(whole + places, 10)
+        == value_of_digits(whole, 10) * [10, 100, 1000][places.size - 1]
+          + value_of_digits(places, 10) by {
+      cases places.size
+    }
+  }
 }
 
 // A space after a comma would otherwise make a second zone with the same name to the eye.
