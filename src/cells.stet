@@ -191,21 +191,6 @@ pub spec fn Cells.has_word(self, word: u64, at: Int) -> Bool {
   }
 }
 
-pub proof fn word_is_in_cell(
-  batch: Cells,
-  row: Int,
-  column: Size,
-  start: u64,
-  size: u64,
-  skip: u64,
-  word: u64,
-) {
-  require batch.is_span(row, column, start, size), batch.has_word(word, start + skip)
-  claim if batch.bytes_in(row, column) is some(cell) {
-    size == cell.size < 65_536 and begins_with(word, cell, skip)
-  }
-}
-
 // The word that's `skip` bytes into each cell, which runs on past the cell's end.
 pub inline fn Cells.words(self, starts: Words, skip: u64 = 0) -> Words {
   claim every k in 0..lanes { @has_word(result[k], starts[k] + skip) }
@@ -229,15 +214,6 @@ pub spec fn number_in(cell: [u8], is_decimal: Bool) -> Int? {
   (whole, some(places)) = cell.cut('.') else return (try cell.parse_digits(10)) * 1000
   if whole.size == 0 or not (1 <= places.size <= 3) { return none }
   (try (whole + places).parse_digits(10)) * [100, 10, 1][places.size - 1]
-}
-
-// Unless it's `unread`, this is the number in any cell that has this first word and this size.
-spec fn is_number_for(number: u64, word: u64, size: u64, is_decimal: Bool) -> Bool {
-  opaque
-
-  number == unread or every cell: List<u8> {
-    if cell.size == size and begins_with(word, cell, 0) { number_in(cell, is_decimal) == number }
-  }
 }
 
 // The first `size` bytes of a word, less '0', moved to the word's top so that zeros lead them.

@@ -1,4 +1,6 @@
 // A whole snapshot: its parts, and where each service's servers are among them.
+part proofs/fleet
+
 import parallel
 import ./model { Megabytes, Rate }
 import ./names { Names }
@@ -109,18 +111,6 @@ pub spec fn Fleet.server(self, runs: [Run], at: Int) -> Stored? {
   if at < size_of(earlier) { @server(earlier, at) } else { @server_in(last, at - size_of(earlier)) }
 }
 
-pub proof fn run_is_in_place(servers: Fleet, runs: [Run], i: Size) {
-  require i < runs.size
-
-  spec start = size_of(runs[..i])
-  claim start + runs[i].count <= size_of(runs)
-  claim every at in start..start + runs[i].count {
-    servers.server(runs, at) == servers.server_in(runs[i], at - start)
-  }
-
-  if i < runs.size - 1 { run_is_in_place(servers, runs[..runs.size - 1], i) }
-}
-
 pub simd fn Fleet.pool(self, runs: [Run]) -> Pool {
   claim result.size() == size_of(runs)
   claim every k in 0..result.size() {
@@ -162,26 +152,6 @@ pub simd fn Fleet.pool(self, runs: [Run]) -> Pool {
   memories.truncate(at)
   memories_used.truncate(at)
   Pool { roles, capacities, rates, memories, memories_used }
-}
-
-spec fn Fleet.are_copied(
-  self,
-  runs: [Run],
-  count: Int,
-  roles: [Role],
-  capacities: [Rate],
-  rates: [Rate],
-  memories: [Megabytes],
-  memories_used: [Megabytes],
-) -> Bool {
-  every k in 0..count {
-    @server(runs, k) is some(server)
-      and roles.get(k) == server.role
-      and capacities.get(k) == server.reading.capacity
-      and rates.get(k) == server.reading.rate
-      and memories.get(k) == server.reading.memory
-      and memories_used.get(k) == server.reading.memory_used
-  }
 }
 
 // The same as `pool`, for claims. To a proof, it's none if `pool` wouldn't return.

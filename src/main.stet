@@ -104,6 +104,7 @@ fn check_names(servers: Fleet, from: Source, policy: Policy) {
 
 // Returns whether the answer is yes.
 fn run(options: Options) -> Bool {
+  // The report is for the question that was asked, and gives both the answer and the forecast.
   claim if succeeds {
     any report.make returned made { made.is_safe == result }
   }

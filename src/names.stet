@@ -133,21 +133,6 @@ pub spec fn Names.is_guess_for(self, id: u32, low: u64, high: u64) -> Bool {
   id == no_guess or @keys.get(id + 1) == Key { low, high }
 }
 
-pub proof fn guess_is_right(known: Names, id: u32, low: u64, high: u64, name: [u8]) {
-  require is_utf8(name), is_probe_for(low, high, name), known.is_guess_for(id, low, high)
-  claim id == no_guess or known.has_id(name, id)
-
-  if id != no_guess {
-    other = known.list[id].bytes
-    if name.size <= max_short_size {
-      short_key_is_unique(Key { low, high }, name, other)
-    } else {
-      text_has_no_marks(other)
-      prove byte_of(high, 0) == (other.get(8) else 0xff)
-    }
-  }
-}
-
 // Finds the ids of names that are short and in the first slot that they could be in. That takes no
 // branch, and finds nearly all names. It's in separate loops, so that more rows wait side by side.
 pub simd fn Names.guess(

@@ -128,21 +128,6 @@ pub spec fn Shift.answers(self, tried: Percent?, servers: Pool, limits: Limits) 
       or every other: Shift { not other.safely_moves(asked, servers, limits) })
 }
 
-// A service with no server in a drained zone needs no plan.
-pub proof fn nothing_to_move(servers: Pool, limits: Limits, tried: Percent?) {
-  require every role in servers.roles { not role.is_source() }
-  claim Shift {}.answers(tried, servers, limits)
-  claim Shift {}.safely_moves(tried else 100, servers, limits)
-
-  prove traffic_of(servers) == 0
-  prove every i in 0..servers.size() { Shift {}.change_in(servers, i) == 0 }
-  prove every other: Shift {
-    if other.is_lawful(servers) { other.amount == 0 }
-  } by {
-    amount_is_within_traffic(other, servers)
-  }
-}
-
 fn shift_of(amount: Int, servers: Pool, offers: [Rate], weights: [Rate]) -> Shift {
   proved require servers.has_offers(offers), servers.has_weights(weights)
   proved require 0 <= amount <= offers.sum(), amount == 0 or weights.sum() > 0
@@ -220,6 +205,7 @@ pub fn make(servers: Pool, limits: Limits, tried: Percent? = none) -> Plan {
     every other: Shift { not other.safely_moves(tried else 100, servers, limits) }
   }
 
+  // The limiters are the first servers to pass a limit, and each crosses just where it says.
   claim search.are_limiters(
     result.limiters,
     servers,
@@ -240,6 +226,7 @@ pub fn make(servers: Pool, limits: Limits, tried: Percent? = none) -> Plan {
     }
   }
 
+  // This gathers the claims above that the report passes on.
   claim result.shift.answers(tried, servers, limits)
 
   (offers, weights) = (servers.offers(), servers.weights())

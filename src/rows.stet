@@ -1,4 +1,6 @@
 // Writes a piece of the forecast as CSV.
+part proofs/rows
+
 import csv
 import cpu/simd512
 import ./fleet { Fleet, Run }
@@ -143,20 +145,6 @@ spec fn Writer.are_rows_for(
 
 pub spec fn Writer.can_write(self, piece: [Stretch]) -> Bool {
   every stretch in piece { stretch.is_in(@servers) }
-}
-
-proof fn stretch_has_its_changes(job: Writer, stretch: Stretch, k: Size, row: Stored) {
-  require stretch.is_in(job.servers), stretch.service < job.shifts.size
-  require k < stretch.run.count,
-    stretch.at + k <= 1 << 56,
-    job.servers.server_in(stretch.run, k) == row
-
-  spec position = Position { service: stretch.service, at: stretch.at + k }
-  claim job.is_row_for(
-    position,
-    row,
-    job.shifts[stretch.service].exact_change(position.at, row.role, row.reading),
-  )
 }
 
 simd fn Writer.sheet_of(self, piece: [Stretch]) -> Sheet {

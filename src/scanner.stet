@@ -1,5 +1,7 @@
 // Adds batches of a snapshot's lines to a Part, a column at a time. It has to give the same servers
 // as `snapshot.add_rows`, and leaves that to read what it can't and to word every complaint.
+part proofs/scanner
+
 import masks
 import cpu/simd
 import cpu/simd512
@@ -31,20 +33,6 @@ fn role_for(facts: Int) -> Role {
 
 const roles: List<Role> = List.filled_by(16, role_for)
 
-spec fn facts_of_name(name: [u8], chosen: Policy) -> Facts {
-  if chosen.excludes(name) { excluded } else { 0 }
-}
-
-spec fn facts_of_zone(zone: [u8], chosen: Policy) -> Facts {
-  facts_of_name(zone, chosen) | (if chosen.drains(zone) { drained } else { 0 })
-}
-
-// There's an item of `facts` for each of the first few `zones`.
-spec fn are_facts_of(facts: [Facts], zones: [Text], chosen: Policy) -> Bool {
-  facts.size <= zones.size
-    and every id in 0..facts.size { facts[id] == facts_of_zone(zones[id].bytes, chosen) }
-}
-
 type Ids = [u32; max_rows + 32]
 
 pub type Scanner {
@@ -62,10 +50,6 @@ pub type Scanner {
   places: Ids = [0; max_rows + 32],
   facts: [Facts; max_rows] = [0; max_rows],
   may_be_excluded: [Bool; 4096] = [false; 4096],  // by the top bits of a name's hash
-}
-
-spec fn is_suspect(name: [u8], may_be_excluded: [Bool; 4096], seed: names.Seed) -> Bool {
-  may_be_excluded[names.hash_of(name, seed, name.size.ceil_div(8)) >> 52]
 }
 
 // The scanner's shortcuts are right for this policy and this part.
@@ -132,12 +116,6 @@ fn name_in(cell: [u8]) -> Str {
   cell.utf8() else panic("the batch is UTF-8")
 }
 
-spec fn is_probed(batch: Cells, row: Int, position: Size, low: u64, high: u64) -> Bool {
-  opaque
-
-  if batch.bytes_in(row, position) is some(name) { names.is_probe_for(low, high, name) }
-}
-
 simd fn read_keys(batch: Cells, position: Size, edit probes: names.Probes) {
   require position < batch.width
   proved require batch.is_split()
@@ -166,10 +144,6 @@ simd fn read_keys(batch: Cells, position: Size, edit probes: names.Probes) {
       }
     }
   }
-}
-
-spec fn is_id(batch: Cells, row: Int, position: Size, known: [Text], id: u32) -> Bool {
-  if batch.text_in(row, position) is some(name) { id < known.size and known[id].bytes == name }
 }
 
 simd fn read_ids(
@@ -216,45 +190,6 @@ simd fn read_ids(
       ids[row] = known.find(cell) else known.add(name_in(cell))
       misses = masks.clear_first_set_bit(misses)
     }
-  }
-}
-
-// Whether `state` is the hash of the first `done` bytes of a row's name.
-spec fn is_hashed(
-  batch: Cells,
-  row: Int,
-  position: Size,
-  seed: names.Seed,
-  done: Int,
-  state: u64,
-) -> Bool {
-  opaque
-
-  if batch.bytes_in(row, position) is some(name) {
-    state == names.hash_of(name, seed, min(done, name.size).ceil_div(8))
-  }
-}
-
-proof fn one_more_word(
-  batch: Cells,
-  row: Int,
-  position: Size,
-  seed: names.Seed,
-  start: u64,
-  size: u64,
-  done: u64,
-  word: u64,
-  state: u64,
-) {
-  require batch.is_span(row, position, start, size),
-    batch.has_word(word, start + done),
-    done % 8 == 0
-  require is_hashed(batch, row, position, seed, done, state)
-  claim is_hashed(batch, row, position, seed, done + 8, with_word(state, word, size, done))
-
-  cells.word_is_in_cell(batch, row, position, start, size, done, word)
-  if batch.bytes_in(row, position) is some(name) and size > done {
-    names.padding_spells(word, name, Size(done))
   }
 }
 
@@ -416,23 +351,6 @@ simd fn Scanner.note_readings(edit self, max_age_ms: Int) {
   }
 }
 
-// A row's lane has its numbers, and the role for its facts and its zone's.
-spec fn Scanner.is_stored(self, row: Int, zone_facts: [Facts], blocks: [part.Block]) -> Bool {
-  0 <= row < @cells.rows
-    and part.in_lane(blocks, @lanes[row]) is some(stored)
-    and @has_reading(row, stored.reading)
-    and zone_facts.get(@zones[row]) is some(facts)
-    and stored.role == role_for(@facts[row] | facts)
-}
-
-spec fn Scanner.has_reading(self, row: Int, reading: Reading) -> Bool {
-  0 <= row < @cells.rows
-    and reading.capacity == @capacities[row]
-    and reading.rate == @rates[row]
-    and reading.memory == @memories[row]
-    and reading.memory_used == @memories_used[row]
-}
-
 fn Scanner.store(self, zone_facts: [Facts], edit blocks: [part.Block]) {
   spec taken = @lanes[..@cells.rows]
   proved require part.are_distinct(taken)
@@ -475,7 +393,8 @@ fn look_up_zones(edit facts: List<Facts>, zones: [Text], chosen: Policy) {
   }
 }
 
-// The row is in a lane of its service, with the role that its age and names call for.
+// The row is in a lane of its service, with its numbers and the role that its age and names call
+// for. This says nothing of a name that isn't UTF-8, which `Cells.split` is tested to refuse.
 spec fn Scanner.is_added(self, row: Int, header: Header, chosen: Policy, into: Part) -> Bool {
   opaque
 
@@ -497,18 +416,6 @@ spec fn Scanner.is_added(self, row: Int, header: Header, chosen: Policy, into: P
         reading: stored.reading,
       })
   }
-}
-
-proof fn facts_give_role(server: Listing, chosen: Policy, age_ms: u64) {
-  spec of_reading =
-    facts_of_reading(age_ms, server.reading.capacity, server.reading.memory, chosen.max_age.ms())
-
-  require server.age_ms == age_ms <= Int.max_value()
-
-  claim chosen.assigns(
-    role_for(facts_of_name(server.name, chosen) | of_reading | facts_of_zone(server.zone, chosen)),
-    server,
-  )
 }
 
 // Adds the rows that `cells` has split, which start at `at` in the file.

@@ -125,3 +125,27 @@ proof fn decimal_is_read(word: u64, cell: [u8]) {
     prove cell.find('.') == point
   }
 }
+
+pub proof fn word_is_in_cell(
+  batch: Cells,
+  row: Int,
+  column: Size,
+  start: u64,
+  size: u64,
+  skip: u64,
+  word: u64,
+) {
+  require batch.is_span(row, column, start, size), batch.has_word(word, start + skip)
+  claim if batch.bytes_in(row, column) is some(cell) {
+    size == cell.size < 65_536 and begins_with(word, cell, skip)
+  }
+}
+
+// Unless it's `unread`, this is the number in any cell that has this first word and this size.
+spec fn is_number_for(number: u64, word: u64, size: u64, is_decimal: Bool) -> Bool {
+  opaque
+
+  number == unread or every cell: List<u8> {
+    if cell.size == size and begins_with(word, cell, 0) { number_in(cell, is_decimal) == number }
+  }
+}

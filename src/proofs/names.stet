@@ -52,3 +52,18 @@ proof fn short_key_is_unique(key: Key, short: [u8], other: [u8]) {
   end = min(short.size, other.size)
   prove (short.get(end) else 0xff) == (other.get(end) else 0xff)
 }
+
+pub proof fn guess_is_right(known: Names, id: u32, low: u64, high: u64, name: [u8]) {
+  require is_utf8(name), is_probe_for(low, high, name), known.is_guess_for(id, low, high)
+  claim id == no_guess or known.has_id(name, id)
+
+  if id != no_guess {
+    other = known.list[id].bytes
+    if name.size <= max_short_size {
+      short_key_is_unique(Key { low, high }, name, other)
+    } else {
+      text_has_no_marks(other)
+      prove byte_of(high, 0) == (other.get(8) else 0xff)
+    }
+  }
+}

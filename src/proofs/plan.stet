@@ -55,3 +55,18 @@ proof fn first_limiter_decides(
     prove search.explain(limiters, servers, weights, shift.given, limits, max_limiters)
   }
 }
+
+// A service with no server in a drained zone needs no plan.
+pub proof fn nothing_to_move(servers: Pool, limits: Limits, tried: Percent?) {
+  require every role in servers.roles { not role.is_source() }
+  claim Shift {}.answers(tried, servers, limits)
+  claim Shift {}.safely_moves(tried else 100, servers, limits)
+
+  prove traffic_of(servers) == 0
+  prove every i in 0..servers.size() { Shift {}.change_in(servers, i) == 0 }
+  prove every other: Shift {
+    if other.is_lawful(servers) { other.amount == 0 }
+  } by {
+    amount_is_within_traffic(other, servers)
+  }
+}

@@ -183,3 +183,53 @@ proof fn crossings_are_limiters(
     turns_are_in_order(weights, first[i], first[j])
   }
 }
+
+// The split just before it's this server's turn to rise to `level`.
+spec fn turn_of(at: Size, level: Level) -> Split {
+  require level > 0
+
+  Split { level: level - 1, cut: at }
+}
+
+spec fn total_before(weights: [Rate], at: Size, level: Level) -> Int {
+  if level == 0 { 0 } else { turn_of(at, level).total(weights, weights.size) }
+}
+
+spec fn is_before(a: Crossing, b: Crossing) -> Bool { a.0 < b.0 or (a.0 == b.0 and a.1 < b.1) }
+
+// Whether the server at `at` is a receiver that's past a limit at `top`.
+spec fn crosses_by(pool: Pool, at: Size, top: Level, limits: Limits) -> Bool {
+  at < pool.size()
+    and pool.roles[at] is :receiver
+    and crossing_level(pool.reading(at), limits) <= top
+}
+
+// `found` has the first `count` crossings among the servers before `end`, in order.
+spec fn are_first(
+  found: [Crossing],
+  pool: Pool,
+  top: Level,
+  limits: Limits,
+  count: Size,
+  end: Int,
+) -> Bool {
+  found.size <= count
+    and (every each in found {
+      each.1 < end
+        and crosses_by(pool, each.1, top, limits)
+        and each.0 == crossing_level(pool.reading(each.1), limits)
+    })
+    and (every j in 0..found.size {
+      every i in 0..j { is_before(found[i], found[j]) }
+    })
+    and every at in 0..min(end, pool.size()) {
+      if crosses_by(pool, at, top, limits) {
+        is_ranked(found, (crossing_level(pool.reading(at), limits), at), count)
+      }
+    }
+}
+
+// A crossing is in the list, or else the list is full of earlier ones.
+spec fn is_ranked(found: [Crossing], crossing: Crossing, count: Size) -> Bool {
+  found.has(crossing) or (found.size == count and every each in found { is_before(each, crossing) })
+}
