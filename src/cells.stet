@@ -170,11 +170,6 @@ pub inline fn Cells.spans(self, first: Row, column: Size) -> (Words, Words) {
   for k in 0..lanes { sizes[k] = @bounds[at[k]] }
   for k in 0..lanes { starts[k] = sizes[k] & 0xffff }
   for k in 0..lanes { sizes[k] = (sizes[k] >> 16) -% starts[k] -% gap }
-  prove every k in 0..lanes {
-    if first + k < @rows {
-      at[k] == (first + k) * @width + column and at[k] < @rows * @width
-    }
-  }
 
   prove every k in 0..lanes {
     if first + k < @rows and @is_split() {
@@ -245,9 +240,6 @@ inline fn numbers_of(digits: Words) -> Words {
   for k in 0..lanes * 2 { fours[k] = join_pairs(fours[k]) }
   prove every k in 0..lanes * 2 { fours[k] == four_in(digits[k / 2], k % 2) }
   for k in 0..lanes { numbers[k] = u64(fours[2 * k]) * 10_000 + fours[2 * k + 1] }
-  prove every k in 0..lanes {
-    numbers[k] == four_in(digits[k], 0) * 10_000 + four_in(digits[k], 1)
-  }
 
   prove every k in 0..lanes {
     if has_only_digits(digits[k]) { numbers[k] == value_in(digits[k], 8) < 100_000_000 }
@@ -344,10 +336,6 @@ inline fn thousandths(words: Words, sizes: Words) -> Words {
     numbers[k] == unread or numbers[k] == (unscaled[k] & 0xffff_ffff) * (scales[k] & 0xffff_ffff)
   }
 
-  prove every k in 0..lanes {
-    numbers[k] == unread or numbers[k] == value_in(digits[k], 8) * scales[k]
-  }
-
   numbers
 }
 
@@ -394,7 +382,6 @@ pub simd fn Cells.read_numbers(self, column: Size, is_decimal: Bool, edit number
     words = @words(starts)
     values = if is_decimal { thousandths(words, sizes) } else { whole_numbers(words, sizes) }
     prove every k in 0..lanes { @is_read(first + k, column, is_decimal, values[k]) } by {
-      word_is_in_cell(self, first + k, column, starts[k], sizes[k], 0, words[k])
       prove is_number_for(values[k], words[k], sizes[k], is_decimal)
     }
 

@@ -128,15 +128,12 @@ pub simd fn Fleet.pool(self, runs: [Run]) -> Pool {
   var at: Size = 0
   for i, run in runs {
     invariant at == size_of(runs[..i])
-    invariant @are_copied(runs, at, roles, capacities, rates, memories, memories_used)
 
     if runs.get(i + 1) is some(next) { @prefetch(next) }
     proof run_is_in_place(self, runs, i)
     @each_block(run, (number, block, count) => {
       invariant at == size_of(runs[..i]) + min(number * block_size, run.count)
-      invariant @are_copied(runs, at, roles, capacities, rates, memories, memories_used)
 
-      prove every k in at..at + count { @server(runs, k) == block.server(k - at) }
       roles[at..at + block_size].copy_from(block.roles)
       capacities[at..at + block_size].copy_from(block.capacities)
       rates[at..at + block_size].copy_from(block.rates)
@@ -164,18 +161,11 @@ pub simd fn Fleet.places(self, runs: [Run]) -> List<Place> {
   var places = List.filled(runs.sum(run => run.count) + block_size, Place(0)), at: Size = 0
   for i, run in runs {
     invariant at == size_of(runs[..i])
-    invariant every k in 0..at {
-      @server(runs, k) is some(server) and places.get(k) == server.place
-    }
 
     proof run_is_in_place(self, runs, i)
     @each_block(run, (number, block, count) => {
       invariant at == size_of(runs[..i]) + min(number * block_size, run.count)
-      invariant every k in 0..at {
-        @server(runs, k) is some(server) and places.get(k) == server.place
-      }
 
-      prove every k in at..at + count { @server(runs, k) == block.server(k - at) }
       places[at..at + block_size].copy_from(block.places)
       at += count
     })

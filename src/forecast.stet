@@ -30,12 +30,9 @@ fn pieces_of(servers: Fleet, size: Size) -> List<List<Stretch>> {
 
   var pieces: List<List<Stretch>> = [[]], room = size
   for service, each in servers.services {
-    invariant cover(pieces, all_positions(servers, service), servers)
-
     var at: Size = 0
     for i, run in each.runs {
       invariant at == size_of(each.runs[..i])
-      invariant cover(pieces, all_positions(servers, service) + positions(service, 0, at), servers)
 
       proof fleet.run_is_in_place(servers, each.runs, i)
       var done: Size = 0

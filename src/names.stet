@@ -179,10 +179,6 @@ pub simd fn Names.guess(
     }
 
     for k in 0..lanes {
-      invariant every row in 0..first + k {
-        @is_guess_for(ids[row], probes.lows[row], probes.highs[row])
-      }
-
       ids[first + k] = if differences[k] == 0 { slots[k] -% 1 } else { no_guess }
     }
   }

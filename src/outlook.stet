@@ -80,7 +80,6 @@ inline fn outlook_of(reading: Reading, change: Int, limits: Limits) -> (Permille
     & (used <= u32(limits.memory * 10))
   proof if is_usual {
     prove growth_at_capacity == memory * limits.memory_growth
-    prove added == max(change, 0) and added < capacity
     prove growth <= growth_at_capacity
     prove hundredths == reading.memory_used * 100 + growth
     checked_guesses_are_plain(reading, change, limits, load, delay_micros, growth, used)

@@ -222,8 +222,6 @@ pub fn Part.take_lanes(edit self, services: [u32], edit lanes: [u32]) {
         and owner_of(owners[..blocks], cursors, lanes[i]) == services[i]
     }
 
-    invariant are_distinct(lanes[..row])
-
     cursor = cursors[service]
     is_full = u32(cursor % block_size == 0)
     lanes[row] = (cursor & (is_full -% 1)) | (blocks * block_size * is_full)

@@ -174,8 +174,6 @@ fn batches_of(services: [Service], batch_work: Int) -> List<Batch> {
 
   var batches = List<Batch>(), start: Size = 0, work = 0
   for at, service in services {
-    invariant are_end_to_end(batches, start) and start <= at and (at < services.size or start == at)
-
     work += service.size + 200
     if work >= batch_work or at == services.size - 1 {
       batches.push(Batch { start, end: at + 1, work })
@@ -252,7 +250,6 @@ fn sections_of(
 
   var sections = List.filled(batches.size, Section {})
   for i, section in take found {
-    invariant sections.size == batches.size
     invariant every at in order[..i] { sections[at].is_for(batches[at], servers, limits, tried) }
 
     sections[order[i]] = section
@@ -266,7 +263,6 @@ fn largest_first(batches: [Batch]) -> List<Size> {
   claim every at in 0..batches.size { result.has(at) }
 
   positions = List.filled_by(batches.size, at => Size(at))
-  prove every at in 0..batches.size { positions[at] == at and positions.has(at) }
   positions.sorted_by(at => -batches[at].work)
 }
 

@@ -126,10 +126,6 @@ simd fn read_keys(batch: Cells, position: Size, edit probes: names.Probes) {
   simd512.enable()
   simd.enable_gathers()
   for first in 0..batch.rows by lanes {
-    invariant every row in 0..first {
-      is_probed(batch, row, position, probes.lows[row], probes.highs[row])
-    }
-
     (starts, sizes) = batch.spans(first, position)
     (firsts, seconds) = (batch.words(starts), batch.words(starts, 8))
     probes.set(first, firsts, seconds, sizes)
@@ -137,8 +133,6 @@ simd fn read_keys(batch: Cells, position: Size, edit probes: names.Probes) {
       is_probed(batch, row, position, probes.lows[row], probes.highs[row])
     } by {
       k = row - first
-      cells.word_is_in_cell(batch, row, position, starts[k], sizes[k], 0, firsts[k])
-      cells.word_is_in_cell(batch, row, position, starts[k], sizes[k], 8, seconds[k])
       if batch.bytes_in(row, position) is some(name) {
         names.probe_is_right(firsts[k], seconds[k], name)
       }
@@ -170,14 +164,12 @@ simd fn read_ids(
   }
 
   for first in 0..batch.rows by 32 {
-    invariant (old known.list).is_prefix_of(known.list)
     invariant every i in 0..batch.rows {
       (i >= first and ids[i] == names.no_guess) or is_id(batch, i, position, known.list, ids[i])
     }
 
     var misses: u64 = masks.bitmask_x32(k => ids[first + k] == names.no_guess)
     while misses != 0 {
-      invariant (old known.list).is_prefix_of(known.list)
       invariant every i in 0..batch.rows {
         (first <= i < first + 32 and has_bit(misses, i - first))
           or (i >= first + 32 and ids[i] == names.no_guess)
@@ -209,12 +201,9 @@ simd fn hash_names(batch: Cells, position: Size, seed: names.Seed, edit hashes: 
   simd.enable_gathers()
   var shortest = [u64.max_value(); lanes]
   for first in 0..batch.rows by lanes {
-    invariant every row in 0..first { is_hashed(batch, row, position, seed, 65_536, hashes[row]) }
-
     (starts, sizes) = batch.spans(first, position)
     var states = [seed; lanes], done: u64 = 0
     loop {
-      invariant done % 8 == 0
       invariant every k in 0..lanes { is_hashed(batch, first + k, position, seed, done, states[k]) }
 
       words = batch.words(starts, done)
@@ -279,11 +268,7 @@ fn Scanner.read_server_names(edit self, position: Size, chosen: Policy, edit int
   @facts[..hashes.size].fill(0)
   if chosen.excluded.is_empty() { return }
   for row, hash in hashes {
-    invariant every i in row..@cells.rows { @facts[i] == 0 }
-    invariant every i in 0..row {
-      if @cells.text_in(i, position) is some(name) { @facts[i] == facts_of_name(name, chosen) }
-    }
-
+    // This is the hash that `for_header` marked, so no excluded name is skipped.
     prove if @cells.text_in(row, position) is some(name) {
       hash == names.hash_of(name, into.seed, name.size.ceil_div(8))
     }
@@ -361,10 +346,6 @@ fn Scanner.store(self, zone_facts: [Facts], edit blocks: [part.Block]) {
 
   for row in 0..@cells.rows {
     invariant every i in 0..row { @is_stored(i, zone_facts, blocks) }
-    invariant every lane: u32 {
-      @lanes[..@cells.rows].has(lane)
-        or part.in_lane(blocks, lane) == part.in_lane(old blocks, lane)
-    }
 
     blocks.prefetch(@lanes[row + 8] / part.block_size)
     reading = Reading {

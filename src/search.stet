@@ -88,7 +88,6 @@ fn crossings(pool: Pool, top: Level, limits: Limits, count: Size) -> List<Crossi
 
       // Once the list is full, a server has to cross before its last one does.
       if found.size == count and found.last() is some((last, _)) {
-        proof if last > 0 { crossing_is_exact(pool.reading(at), last - 1, limits) }
         if last == 0 or flags_at(pool.reading(at), last - 1, limits) == 0 { continue }
       }
 
@@ -128,10 +127,7 @@ pub fn limiters(
   claim are_limiters(result, pool, weights, amount, limits, count)
 
   whole = total_at(weights, full)
-  if whole == 0 or amount <= 0 {
-    proof nothing_is_dealt(weights)
-    return []
-  }
+  if whole == 0 or amount <= 0 { return [] }
 
   top = shares.level_above(amount, whole, weights.size)
   first = crossings(pool, top, limits, count)

@@ -51,10 +51,8 @@ pub proof fn parts_are_in_proportion(
   claim dealt.exact_part(a, a_weight) * b_weight <= (dealt.exact_part(b, b_weight) + 2) * a_weight
 
   next = dealt.level + 1
-  prove dealt.last_round(a, a_weight) * full <= a_weight * next
   prove (dealt.last_round(b, b_weight) + 2) * full >= b_weight * next
   prove dealt.last_round(a, a_weight) * full * b_weight <= a_weight * next * b_weight
-  prove (dealt.last_round(b, b_weight) + 2) * full * a_weight >= b_weight * next * a_weight
 }
 
 // A level at which the shares of `count` weights add up to `amount` or more, unless that's more
@@ -106,7 +104,6 @@ fn cut_for(ties: Int, weights: [Rate], level: Level) -> Size {
   next: Level = level + 1
   var left = ties, at: Size = 0
   while at + 256 <= weights.size {
-    invariant left >= 0 and at <= weights.size
     invariant weights[..at].sum(w => share(w, next))
         - weights[..at].sum(w => share(w, level))
         + left

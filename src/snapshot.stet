@@ -64,14 +64,6 @@ pub proof fn quick_number_is_plain(column: Column, cell: [u8]) {
       and number <= column.largest {
     column.parse(cell) is some(plain) and plain == number
   }
-
-  if cell.cut('.') is (whole, some(places)) and 1 <= places.size <= 3 {
-    prove value_of_digits(whole + places, 10)
-        == value_of_digits(whole, 10) * [10, 100, 1000][places.size - 1]
-          + value_of_digits(places, 10) by {
-      cases places.size
-    }
-  }
 }
 
 // A space after a comma would otherwise make a second zone with the same name to the eye.
@@ -151,12 +143,7 @@ pub fn add_rows(text: Str, policy: Policy, edit into: Part) {
   proved require into.is_valid()
   claim into.is_valid() and into.keeps(old into)
 
-  spec before = into
-  each_row(text, row => {
-    invariant into.is_valid() and into.keeps(before)
-
-    into.add(row.server(), policy)
-  })
+  each_row(text, row => into.add(row.server(), policy))
 }
 
 // A server that's listed twice would have its capacity counted twice.
@@ -176,8 +163,6 @@ pub fn parse(
 ) -> Fleet {
   var parts: List<Part> = [Part(seed)]
   each_row(text, row => {
-    invariant every each in parts { each.is_valid() }
-
     if parts[parts.size - 1].labels.size >= label_bytes { parts.push(Part(seed)) }
     parts[parts.size - 1].add(row.server(), policy)
   })

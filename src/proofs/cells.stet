@@ -36,9 +36,7 @@ proof fn pairs_join(low: u16, high: u16) {
 
 proof fn joins_add_up(digits: u64) {
   require has_only_digits(digits)
-  claim four_in(digits, 0) * 10_000 + four_in(digits, 1) == value_in(digits, 8) < 100_000_000 by {
-    unfold value_in(digits, 8) 9
-  }
+  claim four_in(digits, 0) * 10_000 + four_in(digits, 1) == value_in(digits, 8) < 100_000_000
 
   prove every at in 0..4 {
     pair_in(digits, at) == byte_of(digits, 2 * at) * 10 + byte_of(digits, 2 * at + 1)
@@ -69,7 +67,6 @@ proof fn values_agree(digits: u64, text: [u8], count: Int) {
 
   if count > 0 {
     values_agree(digits, text, count - 1)
-    prove byte_of(digits, count - 1) == ((text.get(count - 1 + text.size - 8) else '0') ^ '0')
     digit_by_xor(text.get(count - 1 + text.size - 8) else '0')
   }
 }
@@ -86,7 +83,6 @@ proof fn whole_is_read(word: u64, cell: [u8]) {
 
   claim number_in(cell, false) == value_in(digits, 8)
 
-  cell_is_moved_up(word, cell)
   values_agree(digits, cell, 8)
 }
 

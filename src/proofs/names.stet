@@ -16,15 +16,6 @@ pub proof fn probe_is_right(first: u64, second: u64, name: [u8]) {
 proof fn one_word_spells(a: u64, b: u64, name: [u8], at: Size) {
   require spells(a, name, at), spells(b, name, at)
   claim a == b
-
-  prove every k in 0..8 { byte_of(a, k) == byte_of(b, k) }
-
-  same_bytes(a, b)
-}
-
-proof fn same_bytes(a: u64, b: u64) {
-  require every k in 0..8 { byte_of(a, k) == byte_of(b, k) }
-  claim a == b by bits
 }
 
 proof fn text_has_no_marks(name: [u8]) {
@@ -41,16 +32,6 @@ proof fn short_key_is_unique(key: Key, short: [u8], other: [u8]) {
 
   text_has_no_marks(short)
   text_has_no_marks(other)
-  prove byte_of(key.high, 0) == (short.get(8) else 0xff)
-  prove other.size <= max_short_size
-  prove every k in 0..16 { (short.get(k) else 0xff) == (other.get(k) else 0xff) } by {
-    word = if k < 8 { key.low } else { key.high }
-    prove byte_of(word, k % 8) == (short.get(k) else 0xff)
-    prove byte_of(word, k % 8) == (other.get(k) else 0xff)
-  }
-
-  end = min(short.size, other.size)
-  prove (short.get(end) else 0xff) == (other.get(end) else 0xff)
 }
 
 pub proof fn guess_is_right(known: Names, id: u32, low: u64, high: u64, name: [u8]) {

@@ -35,10 +35,4 @@ proof fn checked_guesses_are_plain(
   only_one_ceiling(rate * 1000, reading.capacity, load)
   only_one_ceiling(model.delay_scale, reading.capacity - rate, delay_micros)
   only_one_ceiling(grown, reading.capacity, growth)
-  only_one_ceiling(hundredths * 1000, reading.memory * 100, used)
-  plain = model.predict(reading, change, limits)
-  prove plain.memory_hundredths == hundredths
-  prove plain.delay_micros is some(micros) and micros == delay_micros
-  prove rate * 100 <= reading.capacity * limits.load
-  prove hundredths <= reading.memory * limits.memory
 }

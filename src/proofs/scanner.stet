@@ -61,7 +61,6 @@ proof fn one_more_word(
   require is_hashed(batch, row, position, seed, done, state)
   claim is_hashed(batch, row, position, seed, done + 8, with_word(state, word, size, done))
 
-  cells.word_is_in_cell(batch, row, position, start, size, done, word)
   if batch.bytes_in(row, position) is some(name) and size > done {
     names.padding_spells(word, name, Size(done))
   }

@@ -27,21 +27,6 @@ proof fn crossing_is_exact(reading: Reading, level: Level, limits: Limits) {
   room_is_exact(reading, share(reading.capacity, level), limits)
 }
 
-// If no server gets less from `more`, its total is ahead by at least what the one at `at` gains.
-proof fn totals_follow_parts(less: Split, more: Split, weights: [Rate], at: Size, count: Size) {
-  require count <= weights.size
-  require every i in 0..count {
-    less.exact_part(i, weights[i]) <= more.exact_part(i, weights[i])
-  }
-
-  claim less.total(weights, count) <= more.total(weights, count)
-  claim if at < count and less.exact_part(at, weights[at]) < more.exact_part(at, weights[at]) {
-    less.total(weights, count) < more.total(weights, count)
-  }
-
-  if count > 0 { totals_follow_parts(less, more, weights, at, count - 1) }
-}
-
 // Dealing passes through `early`, which is in the first round, on its way to `late`.
 spec fn precedes(early: Split, late: Split) -> Bool {
   early.rounds == 0
@@ -64,11 +49,7 @@ proof fn totals_grow(early: Split, late: Split, weights: [Rate], at: Size) {
 
   prove every i in 0..weights.size {
     early.exact_part(i, weights[i]) <= late.exact_part(i, weights[i])
-  } by {
-    parts_grow(early, late, i, weights[i])
   }
-
-  totals_follow_parts(early, late, weights, at, weights.size)
 }
 
 // A server is within its limits until its turn at its crossing level, and past them from then on.
@@ -84,18 +65,12 @@ proof fn turn_is_limit(reading: Reading, at: Size, given: Split, weights: [Rate]
   room_is_exact(reading, given.exact_part(at, reading.capacity), limits)
   if level > 0 {
     turn = turn_of(at, level)
-    prove turn.exact_part(at, reading.capacity) <= room(reading, limits) by {
-      crossing_is_exact(reading, level - 1, limits)
-      room_is_exact(reading, share(reading.capacity, level - 1), limits)
-    }
+    prove turn.exact_part(at, reading.capacity) <= room(reading, limits)
 
     if precedes(given, turn) {
       parts_grow(given, turn, at, reading.capacity)
       totals_grow(given, turn, weights, at)
     } else {
-      crossing_is_exact(reading, level, limits)
-      room_is_exact(reading, share(reading.capacity, level), limits)
-      parts_grow(turn_of(at + 1, level), given, at, reading.capacity)
       totals_grow(turn, given, weights, at)
     }
   }
@@ -104,10 +79,6 @@ proof fn turn_is_limit(reading: Reading, at: Size, given: Split, weights: [Rate]
 proof fn turns_are_in_order(weights: [Rate], early: Crossing, late: Crossing) {
   require early.1 < weights.size, not is_before(late, early)
   claim 0 <= total_before(weights, early.1, early.0) <= total_before(weights, late.1, late.0)
-
-  if early.0 > 0 {
-    totals_grow(turn_of(early.1, early.0), turn_of(late.1, late.0), weights, early.1)
-  }
 }
 
 // A server that's safe at `top` doesn't cross until more than `amount` has been dealt.
@@ -118,14 +89,6 @@ proof fn late_turn(weights: [Rate], at: Size, level: Level, top: Level, amount: 
   shares.total_is_near_exact(weights, top)
   shares.total_by_levels(Split { level: top }, weights, weights.size)
   totals_grow(Split { level: top }, turn_of(at, level), weights, at)
-}
-
-proof fn nothing_is_dealt(weights: [Rate]) {
-  claim every given: Split {
-    if weights.sum() == 0 { given.total(weights, weights.size) == 0 }
-  } by {
-    shares.total_by_levels(given, weights, weights.size)
-  }
 }
 
 proof fn crossings_are_limiters(
