@@ -17,11 +17,15 @@ SPEC.md is a brief, so these were decided here.
 1. No request is lost or invented: what a service's servers give up equals what its other servers
    receive, exactly.
 2. A recommended shift pushes no receiving server past its limit on load, delay or memory.
-3. A server with a stale reading receives nothing, and nor does one in a zone that's being drained.
-4. No server gives up more requests than it has.
+3. A server with a stale reading receives nothing, and nor does one that's excluded or in a zone
+   that's being drained.
+4. Only a server in a drained zone gives up requests, and no more than it has.
 5. The recommended shift is the largest safe one: any more would take a server past a limit, or is
    more than the zone has.
 6. The SIMD code gives every server the same verdict as the plain code.
+7. The answer is yes exactly if every service can safely move all of its traffic out of the drained
+   zones, or the part that `--try` asks for.
+8. The forecast's changes are those of the shift that's reported.
 
 ## Other rules
 - A server that's exactly at a limit is within it, and a reading exactly `--max-age` old is fresh. A

@@ -56,8 +56,8 @@ still send it traffic. Take it out of rotation, and `--exclude` it.
 
 ## Speed
 Each core reads a stretch of the file, 32 KB at a time, and SIMD finds the cells and reads them a
-column at a time. For each service, a SIMD trial of the whole shift gives every server's load, delay
-and verdict, and algebra then says where the servers that it flags would cross. About half of a
+column at a time. For each service, a SIMD trial of the whole shift tests every server's load, delay
+and memory, and algebra then says where the servers that it flags would cross. About half of a
 forecast's time is spent by the system, in saving and syncing the file.
 
 Quoted cells and blank lines take two or three times as long to read. A snapshot with a line break
@@ -65,21 +65,64 @@ inside a cell, a line of over 32 KB or an error is read on one core, in about 0.
 is held in memory whole. `python3 bench/round.py tmp tmp/main` times five typical questions.
 
 ## What's proved
-These hold for each service's plan, given the servers and options as they were read.
-- The requests removed and the requests added are exactly equal. In a recommendation, both equal the
-  safe shift.
-- Only servers marked as in a drained zone give up requests, and none gives up more than it has.
-- A server that's marked as stale, excluded or in a drained zone receives nothing, even under
-  `--try`. Marking each server, from its age and names, is only tested.
+The proofs are about runs that give an answer. They don't rule out a refusal or a crash.
+
+**Each server's role** (`Policy.role`, `Part.add`, `Scanner.add_cells`)
+- Both readers mark a server as a receiver exactly if its reading is no older than `--max-age`, its
+  zone isn't drained, neither it nor its zone is excluded, and it has capacity and memory. They mark
+  it as a source exactly if its zone is drained. No later row overwrites it.
+- In the SIMD scanner, that starts from the bytes in the row's cells, if its names are UTF-8. The
+  scanner gets the plain reader's numbers, and never takes one zone or service for another.
+
+**Each service's plan** (`plan.make`, `only_the_right_servers_change`, `parts_are_in_proportion`)
+- The requests removed and the requests added are exactly equal.
+- A server whose reading is older than `--max-age`, or that's excluded or in a drained zone, receives
+  nothing, even under `--try`. Only a server in a drained zone gives, and no more than it has.
+- The traffic to move is all that the service has in the drained zones.
+- Moving any amount up to the safe shift takes no receiver past a limit, and any more leaves one past
+  a limit. That's for traffic spread by capacity, as above. Another spread might move more.
+- A recommendation moves just the safe shift. `--try` moves the percentage that was asked for,
+  rounded up, or nothing if no server can receive.
+- Of any two receivers, or any two sources, neither is more than 0.002 requests a second short of
+  being in proportion to the other.
+- The limiting servers are the first to pass a limit, in order. Each is past one exactly when more
+  than its `beyond rps` moves, unless it was past one already.
+- No receiver is worse off than the peaks.
+
+**The answer** (`report.make`, `main`)
+- It's yes, with exit code 0, only if every service's shift safely moves all of its traffic, or the
+  part that was tried. It's no, with 1, only if for some service no shift does.
+
+**SIMD verdicts** (`model.predict`, `trial.run`, `outlook.of`)
 - The plain model calls a server safe exactly when it keeps up and is within all three limits.
+- The trial gives each receiver the plain model's verdict on each limit.
+- Any server that the forecast's SIMD code calls safe is safe in the plain model, with the same load,
+  delay and memory. Floats guess those numbers, and integers check each guess as the program runs.
+  The plain model does the other servers, so a wrong guess could only cost time.
 
-**Checked on every run:** before a shift is recommended, the receivers' peak load, delay and memory
-are compared with the limits. If one were past, the program would stop without an answer. It's proved
-that no receiver is worse off than those peaks.
+**The forecast's rows** (`forecast.pieces_of`, `Writer.sheet_of`, `Shift.write_changes`)
+- The pieces that it's cut into have each service's servers once, in order. Each row's change is the
+  one that its service's shift gives that server.
 
-**Only tested:** that SIMD verdicts match the plain ones, that the shift is the largest safe one, that
-it's spread in proportion, which servers limit it, and that the peaks aren't overstated. So are
-reading the snapshot, and writing the report and the forecast. src/plain has a plain version of the
-whole program, and generated snapshots have to get its answers byte for byte. test/large.py checks
-the built program's shifts, first limiting servers and forecast changes on half a million servers,
-against a separate calculation.
+### Checked on every run
+Before a shift is recommended, the receivers' peak load, delay and memory are compared with the
+limits. If one were past, the program would stop without an answer.
+
+### Only tested
+- Reading the options, cutting the file into rows and cells, the plain reader's numbers, and
+  refusing a bad snapshot, such as one that isn't UTF-8 or lists a server twice.
+- Listing each service's stored servers (`Part.finish`, `fleet.join`). The proof of roles stops
+  before this, and the other proofs start from its lists.
+- Turning the proved numbers into the text of the report and the forecast, putting names beside them,
+  and writing all of it out. A crash or a failing disk leaves the old forecast or the new one.
+- That the peaks aren't overstated, and which limit is named for a limiting server.
+- That a valid snapshot gets an answer, and that ordinary rows take the fast paths.
+
+src/plain has a plain version of the whole program, and generated snapshots have to get its answers
+byte for byte. Only the scripts run the real vector instructions. They compare every cell of the
+built program's report and forecast with a separate calculation, test/oracle.py. test/large.py does
+that on half a million servers, and test/varied.py for 120 mixes of layout, zones, limits, `--try`
+and `--exclude`. They run the widest vectors that the machine has, so to try AVX2 on one that has
+AVX-512:
+
+    stet build --no-avx512 -o tmp/avx2 && (cd tmp && PROGRAM=$PWD/avx2 ../test/varied.py)
