@@ -76,11 +76,12 @@ The proofs are about runs that give an answer. They don't rule out a refusal or 
 
 **Each service's plan** (`plan.make`, `only_the_right_servers_change`, `parts_are_in_proportion`)
 - The requests removed and the requests added are exactly equal.
-- A server whose reading is older than `--max-age`, or that's excluded or in a drained zone, receives
-  nothing, even under `--try`. Only a server in a drained zone gives, and no more than it has.
+- A server whose reading is older than `--max-age`, or that's excluded or in a drained zone,
+  receives nothing, even under `--try`. Only a server in a drained zone gives, and no more than it
+  has.
 - The traffic to move is all that the service has in the drained zones.
-- Moving any amount up to the safe shift takes no receiver past a limit, and any more leaves one past
-  a limit. That's for traffic spread by capacity, as above. Another spread might move more.
+- Moving any amount up to the safe shift takes no receiver past a limit, and any more leaves one
+  past a limit. That's for traffic spread by capacity, as above. Another spread might move more.
 - A recommendation moves just the safe shift. `--try` moves the percentage that was asked for,
   rounded up, or nothing if no server can receive.
 - Of any two receivers, or any two sources, neither is more than 0.002 requests a second short of
@@ -96,9 +97,9 @@ The proofs are about runs that give an answer. They don't rule out a refusal or 
 **SIMD verdicts** (`model.predict`, `trial.run`, `outlook.of`)
 - The plain model calls a server safe exactly when it keeps up and is within all three limits.
 - The trial gives each receiver the plain model's verdict on each limit.
-- Any server that the forecast's SIMD code calls safe is safe in the plain model, with the same load,
-  delay and memory. Floats guess those numbers, and integers check each guess as the program runs.
-  The plain model does the other servers, so a wrong guess could only cost time.
+- Any server that the forecast's SIMD code calls safe is safe in the plain model, with the same
+  load, delay and memory. Floats guess those numbers, and integers check each guess as the program
+  runs. The plain model does the other servers, so a wrong guess could only cost time.
 
 **The forecast's rows** (`forecast.pieces_of`, `Writer.sheet_of`, `Shift.write_changes`)
 - The pieces that it's cut into have each service's servers once, in order. Each row's change is the
@@ -113,10 +114,10 @@ limits. If one were past, the program would stop without an answer.
   refusing a bad snapshot, such as one that isn't UTF-8 or lists a server twice.
 - Listing each service's stored servers (`Part.finish`, `fleet.join`). The proof of roles stops
   before this, and the other proofs start from its lists.
-- Turning the proved numbers into the text of the report and the forecast, putting names beside them,
-  and writing all of it out. A crash or a failing disk leaves the old forecast or the new one.
+- Turning the proved numbers into the text of the report and the forecast, putting names beside
+  them, and writing all of it out. A crash or a failing disk leaves the old forecast or the new one.
 - That the peaks aren't overstated, and which limit is named for a limiting server.
-- That a valid snapshot gets an answer, and that ordinary rows take the fast paths.
+- That a valid snapshot gets an answer, and that SIMD code reads and judges ordinary rows itself.
 
 src/plain has a plain version of the whole program, and generated snapshots have to get its answers
 byte for byte. Only the scripts run the real vector instructions. They compare every cell of the

@@ -29,3 +29,18 @@ test "no other byte passes for a digit or a point" {
     }
   }
 }
+
+// A scanner that left every batch to the plain reader would still meet its claims.
+test "ordinary lines are split into their cells" {
+  rows: List<Text> = ["a,web,east,100,1.25,8,4,0", "{each("b", "bé b")},db,west,1,0,1,1,61"]
+  ending = each("\n", "\r\n")
+  text = (rows.join(ending) + ending).repeat(20)
+  var batch = Box.of(Cells {})
+  batch.text[..text.size].copy_from(text.bytes)
+  is_split = batch.split(text.size)
+  expect is_split and batch.rows == 40
+  for row in 0..40 {
+    expect List.filled_by(8, column => batch.cell(row, column).utf8_lossy()).join(",")
+      == rows[row % 2]
+  }
+}
