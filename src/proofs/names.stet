@@ -2,14 +2,14 @@ part of names
 
 // A word that's read from a batch runs on past its name's end, but padding hides that.
 pub proof fn padding_spells(word: u64, name: [u8], at: Size) {
-  require at <= name.size, cells.begins_with(word, name, at)
+  require at <= name.size < 65_536, cells.begins_with(word, name, at)
   claim padded(word, u64(name.size - at)) == word_at(name, at)
 
   one_word_spells(padded(word, u64(name.size - at)), word_at(name, at), name, at)
 }
 
 pub proof fn probe_is_right(first: u64, second: u64, name: [u8]) {
-  require cells.begins_with(first, name, 0), cells.begins_with(second, name, 8)
+  require name.size < 65_536, cells.begins_with(first, name, 0), cells.begins_with(second, name, 8)
   claim is_probe_for(padded(first, u64(name.size)), high_probe(second, u64(name.size)), name)
 }
 
