@@ -31,6 +31,11 @@ expect_exit 1 "$PROGRAM" "$fleet" east --forecast plain.csv
 cat plain.csv out > expected
 "$PROGRAM" "$fleet" east --forecast /dev/stdout | cmp - expected
 
+# The forecast can't replace a snapshot that's on standard input.
+cp "$fleet" own.csv
+expect_exit 2 "$PROGRAM" - east --forecast own.csv < own.csv
+cmp "$fleet" own.csv
+
 expect_exit 2 "$PROGRAM" missing east
 expect_text err 'no such file or folder'
 
