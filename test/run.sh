@@ -31,10 +31,24 @@ expect_exit 1 "$PROGRAM" "$fleet" east --forecast plain.csv
 cat plain.csv out > expected
 "$PROGRAM" "$fleet" east --forecast /dev/stdout | cmp - expected
 
-# The forecast can't replace a snapshot that's on standard input.
+# The forecast can replace any file but the snapshot, however each of them is named.
 cp "$fleet" own.csv
-expect_exit 2 "$PROGRAM" - east --forecast own.csv < own.csv
-cmp "$fleet" own.csv
+ln -s own.csv soft.csv
+ln own.csv hard.csv
+for snapshot in own.csv soft.csv hard.csv /dev/stdin -; do
+  for forecast in own.csv "$PWD/own.csv" soft.csv hard.csv; do
+    expect_exit 2 "$PROGRAM" "$snapshot" east --forecast "$forecast" < own.csv
+    expect_text err 'the forecast would overwrite the snapshot'
+    cmp "$fleet" own.csv
+  done
+
+  cp "$fleet" other.csv
+  rm -f new.csv
+  for forecast in other.csv new.csv; do
+    expect_exit 1 "$PROGRAM" "$snapshot" east --forecast "$forecast" < own.csv
+    cmp plain.csv "$forecast"
+  done
+done
 
 expect_exit 2 "$PROGRAM" missing east
 expect_text err 'no such file or folder'
