@@ -119,10 +119,8 @@ fn run(options: Options) -> Bool {
     }
   }
 
-  if options.forecast is some(out) and options.snapshot.file() is some(input) {
-    if io.is_same_file(out.path(), input.path()) {
-      fail Refusal { message: "the forecast would overwrite the snapshot" }
-    }
+  if options.forecast is some(out) and source.is_same_file(options.snapshot.path(), out.path()) {
+    fail Refusal { message: "the forecast would overwrite the snapshot" }
   }
 
   policy = options.policy()

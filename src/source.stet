@@ -39,6 +39,12 @@ pub fn Source.line_at(self, at: Size) -> List<u8> {
   }
 }
 
+// Whether `other` is the file at `path`, or with no path, the one that's on standard input.
+pub fn is_same_file(path: Path?, other: Path) -> Bool {
+  if path is some(name) { return io.is_same_file(other, name) }
+  Stdin.stat_file() is :ok(input) and io.stat(other) is some(stat) and stat.is_same_file(input)
+}
+
 // Calls `study` with the file's bytes, or with standard input's. A plain file is read in place, and
 // some of its rows twice, so if it changes meanwhile, `study` starts again on a copy in memory.
 pub fn with_source<T: Owned, E>(path: Path?, study: fn(Source) -> T fails E | io.Error) -> T {
