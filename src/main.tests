@@ -167,6 +167,19 @@ test "a question that can't be answered is refused" with scenarios {
   })
 }
 
+test "a name can't begin or end with any kind of space, whichever reader gets it" with scenarios {
+  space = each(" ", "\u{b}", "\u{a0}", "\u{3000}")
+  (at, column) = each((0, "server"), (1, "service"), (2, "zone"))
+  quote = each("", "\"")
+  var cells: List<Text> = ["b", "web", "east", "100,10,8,1,0"]
+  cells[at] = quote + each(space + cells[at], cells[at] + space) + quote
+  with_fleet(() => {
+    outcome = run_command("- east", input: "{header}a,web,east,100,10,8,1,0\n{cells.join(",")}\n")
+    expect outcome.exit_code == 2
+    expect outcome.stderr.starts_with("drain: line 3: {column} has to be a name")
+  })
+}
+
 test "names can't send control codes to the terminal" with scenarios {
   with_fleet(() => {
     outcome = run_command("- east", input: "{header}a,we\u{1b}[2Jb,east,1,1,1,1,1")
