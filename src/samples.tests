@@ -27,9 +27,36 @@ const services: List<Text> = [
 const quoted_names: List<Text> = [`"a,b"`, `"say ""hi"""`, "\"two\nlines\"", `"web"`]
 
 const bad_cells: List<Text> = [
-  "", " x", "x ", "\tx", "1.", ".5", ".", "1.2.3", "1..2", "-1", "+1", "1e3", "1/2", "1:2", "1 2",
-  "0x1", "é", "2000000.001", "2000001", "4294967296", "99999999999999999999", "1,2", "a\"b", "\"a",
-  "\"a\"b", "1\r", "1\n", "1.5", "host-0",
+  "",
+  " x",
+  "x ",
+  "\tx",
+  "1.",
+  ".5",
+  ".",
+  "1.2.3",
+  "1..2",
+  "-1",
+  "+1",
+  "1e3",
+  "1/2",
+  "1:2",
+  "1 2",
+  "0x1",
+  "é",
+  "2000000.001",
+  "2000001",
+  "4294967296",
+  "99999999999999999999",
+  "1,2",
+  "a\"b",
+  "\"a",
+  "\"a\"b",
+  "1\r",
+  "1\n",
+  "1.5",
+  "host-0",
+  "x\u{a0}",
 ]
 
 fn pick(edit rng: Rng, choices: [Text]) -> Text { choices[rng.below(choices.size)] }

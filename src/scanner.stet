@@ -112,8 +112,9 @@ fn read_numbers(batch: Cells, header: Header, column: Column, edit numbers: Numb
 }
 
 fn name_in(cell: [u8]) -> Str {
-  if not snapshot.is_name(cell) { fail NeedsPlainReader {} }
-  cell.utf8() else panic("the batch is UTF-8")
+  name = cell.utf8() else panic("the batch is UTF-8")
+  if not snapshot.is_name(name) { fail NeedsPlainReader {} }
+  name
 }
 
 simd fn read_keys(batch: Cells, position: Size, edit probes: names.Probes) {
@@ -258,9 +259,7 @@ fn Scanner.read_server_names(edit self, position: Size, chosen: Policy, edit int
 
   if hash_names(@cells, position, into.seed, edit @hashes) == 0 { fail NeedsPlainReader {} }
   if @cells.has_odd_bytes {
-    for row in 0..@cells.rows {
-      if not snapshot.is_name(@cells.cell(row, position)) { fail NeedsPlainReader {} }
-    }
+    for row in 0..@cells.rows { _ = name_in(@cells.cell(row, position)) }
   }
 
   hashes = @hashes[..@cells.rows]

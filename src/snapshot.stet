@@ -1,6 +1,7 @@
 // Reads a snapshot: CSV with a header, and a row for each server. Every number's range is checked
 // here.
 import csv
+import unicode
 import ./cells { number_in }
 import ./fleet { Fleet }
 import ./model { Megabytes, Rate, Reading }
@@ -67,7 +68,7 @@ pub proof fn quick_number_is_plain(column: Column, cell: [u8]) {
 }
 
 // A space after a comma would otherwise make a second zone with the same name to the eye.
-pub fn is_name(cell: [u8]) -> Bool { not cell.is_empty() and cell.trim().size == cell.size }
+pub fn is_name(cell: Str) -> Bool { not cell.is_empty() and unicode.trim(cell).size == cell.size }
 
 // One row's cells. `positions` says where each Column is among them.
 type Row { cells: [Text], positions: [Size], line: Int }

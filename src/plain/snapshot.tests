@@ -1,5 +1,6 @@
 // The plain version of reading a snapshot, which keeps a record for each server.
 import csv
+import unicode
 import ../model { Megabytes, Rate, Reading }
 
 pub data Server { name: Text, zone: Text, reading: Reading, age: Duration }
@@ -55,7 +56,7 @@ fn Row.invalid(self, column: Column) -> Invalid {
 // A space after a comma would otherwise make a second zone with the same name to the eye.
 fn Row.name(self, column: Column) -> Str {
   name = @cell(column)
-  if name.is_empty() or name.trim().size != name.size { fail @invalid(column) }
+  if name.is_empty() or unicode.trim(name).size != name.size { fail @invalid(column) }
   name
 }
 
