@@ -30,3 +30,16 @@ test "a file that changes while it's studied is studied again" {
 
   expect calls == 2 and line == "the second".bytes
 }
+
+data Unfinished {}
+
+test "a file that's finished while it's studied isn't refused for being unfinished" {
+  io.save("fleet.csv", "fir")
+  line = with_source("fleet.csv", from => {
+    if from is :file(_, _) { io.open_to_write("fleet.csv").write_at(3, "st\n") }
+    if from.size() == 3 { fail Unfinished {} }
+    from.line_at(0)
+  })
+
+  expect line == "first".bytes
+}
