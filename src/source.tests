@@ -43,3 +43,28 @@ test "a file that's finished while it's studied isn't refused for being unfinish
 
   expect line == "first".bytes
 }
+
+data Refused { line: Text }
+
+test "an answer or a refusal is for the file as it ends up" {
+  (last, refused) = (each("first", "fir", "the second"), each("first", "fir", "the second"))
+  io.save("fleet.csv", "first")
+  var calls = 0
+  outcome = with_source("fleet.csv", from => {
+    line = from.line_at(0).utf8_lossy()
+    calls += 1
+    if line != last {
+      file = io.open_to_write("fleet.csv")
+      file.write_at(0, last)
+      file.resize(last.size)
+    }
+
+    if line == refused { fail Refused { line } }
+    "answered {line}"
+  }) catch Refused(e) {
+    "refused {e.line}"
+  }
+
+  expect outcome == if last == refused { "refused {last}" } else { "answered {last}" }
+  expect calls == if last == "first" { 1 } else { 2 }
+}
