@@ -45,19 +45,26 @@ pub fn is_same_file(path: Path?, other: Path) -> Bool {
   Stdin.stat_file() is :ok(input) and io.stat(other) is some(stat) and stat.is_same_file(input)
 }
 
+// If the file changes, this fails with `changed`, whether `study` gave an answer or failed. It's
+// none for a file with no size, such as one in /proc.
+fn study_in_place<T: Owned, E>(file: io.File, study: fn(Source) -> T fails E | io.Error) -> T? {
+  before = file.stat()
+  if before.size == 0 { return none }
+  found = study(:file(file, before.size)) catch failure {
+    if file.stat() != before { fail file.error(:changed) }
+    fail failure
+  }
+
+  if file.stat() != before { fail file.error(:changed) }
+  found
+}
+
 // Calls `study` with the file's bytes, or with standard input's. A plain file is read in place, and
 // some of its rows twice, so if it changes meanwhile, `study` starts again on a copy in memory.
 pub fn with_source<T: Owned, E>(path: Path?, study: fn(Source) -> T fails E | io.Error) -> T {
   if path is some(name) and io.stat(name) is some(stat) and stat.kind is :file {
     file = io.open(name)
-    found: T? = file.fail_if_changed(() => {
-      // A file in /proc has no size.
-      size = file.size()
-      if size > 0 { some(study(:file(file, size))) } else { none }
-    }) catch io.Error { reason: :changed, .. } {
-      none
-    }
-
+    found = study_in_place(file, study) catch io.Error { reason: :changed, .. } { none }
     if take found is some(result) { return result }
   }
 

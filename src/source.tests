@@ -31,20 +31,18 @@ test "a file that changes while it's studied is studied again" {
   expect calls == 2 and line == "the second".bytes
 }
 
-data Unfinished {}
+data Refused { line: Text }
 
 test "a file that's finished while it's studied isn't refused for being unfinished" {
   io.save("fleet.csv", "fir")
   line = with_source("fleet.csv", from => {
     if from is :file(_, _) { io.open_to_write("fleet.csv").write_at(3, "st\n") }
-    if from.size() == 3 { fail Unfinished {} }
+    if from.size() == 3 { fail Refused { line: "fir" } }
     from.line_at(0)
   })
 
   expect line == "first".bytes
 }
-
-data Refused { line: Text }
 
 test "an answer or a refusal is for the file as it ends up" {
   (last, refused) = (each("first", "fir", "the second"), each("first", "fir", "the second"))
