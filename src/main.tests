@@ -268,3 +268,18 @@ test "names too long for the forecast's tables get the plain version's answer" w
   policy = Policy { zones: ["east"], max_age: 60s, limits }
   expect_plain_answer(Sample { snapshot: concat([header, rows.join("")]), policy, tried: none })
 }
+
+// Each of a hundred services has a limiting server, and the first of those has these names.
+fn limited_fleet(server: Str, service: Str, zone: Str) -> Text {
+  rows = List.filled_by(99, at => "a{at},s{at},east,100,60,8,1,0\nb{at},s{at},west,100,60,8,1,0\n")
+  "{header}a,{service},east,100,60,8,1,0\n{server},{service},{zone},100,60,8,1,0\n" + rows.join("")
+}
+
+test "one huge name doesn't make every row of the report huge" with scenarios {
+  input = limited_fleet("b".repeat(100_000), "s", "west")
+  with_fleet(() => {
+    outcome = run_command("- east", input: input)
+    expect outcome.exit_code == 1
+    expect outcome.stdout.size < input.size
+  })
+}
