@@ -283,3 +283,18 @@ test "one huge name doesn't make every row of the report huge" with scenarios {
     expect outcome.stdout.size < input.size
   })
 }
+
+test "the report has the start of any name, and the forecast has all of it" with scenarios {
+  name = each("x", "é").repeat(each(127, 128, 255, 256, 5000))
+  var names: List<Text> = ["b", "s", "west"]
+  names[each(0..3)] = name
+  with_fleet(() => {
+    input = limited_fleet(names[0], names[1], names[2])
+    printed = run_command("- east --forecast out.csv", input: input).stdout
+    expect printed.lines().all(line => line.size < 400)
+    expect printed.contains(
+      if name.size <= 255 { "{name} " } else { "{name.first_bytes(255)}... " }
+    )
+    expect read_file("out.csv") is some(rows) and rows.contains("\n{names.join(",")},receiver,")
+  })
+}
