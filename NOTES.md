@@ -42,6 +42,8 @@ SPEC.md is a brief, so these were decided here.
 - When servers tie for a thousandth of a request, the one that's first in the snapshot gets it.
 - The report leaves out services with no server in a drained zone, and names up to five limiting
   servers for each of the rest. Only the first one's `beyond rps` is a safe shift.
+- The report's tables show a name's first 255 bytes, and `...` if it has more. The forecast has all
+  of it.
 - The forecast has every server. Its delay is empty if the queue would never empty, and a server that
   gives up requests keeps its memory. It can't be written over the snapshot.
 - Under `--try`, a service with no receivers moves nothing, and the answer is no if it had any to move.

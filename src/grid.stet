@@ -17,8 +17,16 @@ inline fn Rows.add(edit self, room: Size, put: fn(edit [u8], Size) -> Size) {
   @ends.push(@size)
 }
 
+// Every row is padded to its column's widest cell, so longer text is cut. Any host's name fits.
+const max_text_bytes = 255
+
 pub fn Rows.add_text(edit self, text: Str) {
-  @add(text.size, (edit out, at) => put_text(edit out, at, text))
+  shown = text.first_bytes(max_text_bytes)
+  mark = if shown.size < text.size { "..." } else { "" }
+  @add(
+    shown.size + mark.size,
+    (edit out, at) => put_text(edit out, put_text(edit out, at, shown), mark),
+  )
 }
 
 pub fn Rows.add_count(edit self, count: Int) {

@@ -85,12 +85,16 @@ fn limiter_row(service: Service, limiter: Limiter) -> List<Text> {
   ]
 }
 
+fn shortened(cell: Str) -> Text {
+  if cell.size > 255 { "{cell.first_bytes(255)}..." } else { cell }
+}
+
 // The first `text_columns` are aligned left, and the numbers after them right.
 fn table_text(header: Str, text_columns: Int, rows: [List<Text>]) -> Text {
   names: List<Text> = header.split(',').map(name => Text(name))
   alignments =
     List.filled_by(names.size, at => if at < text_columns { unicode.Align.left } else { :right })
-  unicode.format_table([names] + rows, alignments)
+  unicode.format_table([names] + rows.map(row => row.map(cell => shortened(cell))), alignments)
 }
 
 pub fn blocked_count(plans: [Plan], tried: Percent?) -> Int {
