@@ -50,6 +50,14 @@ for snapshot in own.csv soft.csv hard.csv /dev/stdin -; do
   done
 done
 
+# A tried shift can give a load that's too large for 64 bits.
+{
+  head -n 1 "$fleet"
+  echo tiny,s,w,0.001,0,1,0,0
+  seq 4700000 | sed 's/$/,s,e,0,2000000,0,0,0/'
+} | expect_exit 1 "$PROGRAM" - e --try 100 --forecast /dev/null
+expect_text out ' 940000000000000000.0%    unbounded  940000000000000000.0%'
+
 expect_exit 2 "$PROGRAM" missing east
 expect_text err 'no such file or folder'
 
