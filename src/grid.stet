@@ -44,10 +44,10 @@ pub fn Rows.add_delay(edit self, micros: Int) {
   )
 }
 
-pub fn Rows.add_percent(edit self, permille: Int) {
+pub fn Rows.add_percent(edit self, permille: i128) {
   @add(
     number_room,
-    (edit out, at) => put_text(edit out, units.put_tenths(edit out, at, u64(permille)), "%"),
+    (edit out, at) => put_text(edit out, units.put_tenths(edit out, at, permille), "%"),
   )
 }
 

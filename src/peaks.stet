@@ -9,7 +9,7 @@ import ./units { permille_up }
 
 // Load and memory are in tenths of a percent, rounded up. `spare` is the least capacity that's
 // left.
-pub data Peaks { load: Int = 0, memory: Int = 0, spare: Int = model.max_rate }
+pub data Peaks { load: i128 = 0, memory: i128 = 0, spare: Int = model.max_rate }
 
 // It's none if a queue would never empty.
 pub fn Peaks.delay_micros(self) -> Int? {
@@ -39,7 +39,7 @@ pub fn Peaks.are_within(self, limits: Limits) -> Bool {
     and micros <= limits.delay_micros
 }
 
-fn memory_permille(reading: Reading, added: Int, growth: Percent) -> Int {
+fn memory_permille(reading: Reading, added: Int, growth: Percent) -> i128 {
   claim if added >= 0 { covers_memory(result, reading, added, growth) }
 
   permille_up(model.memory_after(reading, added, growth), Int(reading.memory) * 100)
@@ -151,7 +151,7 @@ simd fn highest(pool: Pool, weights: [Rate], given: Split, growth: Percent) -> (
       }
 
       if may_raise_memory(memory, reading, added, growth) {
-        memory = max(memory, memory_permille(reading, added, growth))
+        memory = max(memory, Int(memory_permille(reading, added, growth)))
       }
     }
   }

@@ -81,11 +81,7 @@ inline fn put_comma(edit out: [u8], at: Size) -> Size {
 fn put_percent(edit out: [u8], at: Size, part: i128, whole: Int) -> Size {
   put_comma(
     edit out,
-    if whole == 0 {
-      at
-    } else {
-      put_tenths(edit out, at, u64(units.permille_up(part, whole)))
-    },
+    if whole == 0 { at } else { put_tenths(edit out, at, units.permille_up(part, whole)) },
   )
 }
 

@@ -42,9 +42,12 @@ pub inline fn put_thousandths(edit out: [u8], at: Size, count: u64) -> Size {
   put_short(edit out, end, fractions[Int(count % 1000)])
 }
 
-pub inline fn put_tenths(edit out: [u8], at: Size, count: u64) -> Size {
-  end = put_whole(edit out, at, count / 10)
-  put_short(edit out, end, Short { bytes: '.' | (('0' + u32(count % 10)) << 8), size: 2 })
+pub inline fn put_tenths(edit out: [u8], at: Size, count: i128) -> Size {
+  require count >= 0
+
+  small = u64.of(count) else return put_text(edit out, at, "{count / 10}.{count % 10}")
+  end = put_whole(edit out, at, small / 10)
+  put_short(edit out, end, Short { bytes: '.' | (('0' + u32(small % 10)) << 8), size: 2 })
 }
 
 pub inline fn put_text(edit out: [u8], at: Size, text: [u8]) -> Size {
@@ -59,11 +62,12 @@ pub fn permille_down(part: Int, whole: Int) -> Int {
   Int(i128(part) * 1000 / whole)
 }
 
-// Tenths of a percent, rounded up so that a server never looks less busy than it is.
-pub fn permille_up(part: i128, whole: Int) -> Int {
+// Tenths of a percent, rounded up so that a server never looks less busy than it is. Under --try,
+// that can be too large for an Int.
+pub fn permille_up(part: i128, whole: Int) -> i128 {
   require part >= 0, whole > 0
 
-  Int((part * 1000 + whole - 1) / whole)
+  (part * 1000 + whole - 1) / whole
 }
 
 table limit_names(load: Bool, delay: Bool, memory: Bool) -> Str {

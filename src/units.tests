@@ -10,7 +10,7 @@ fn thousandths(count: Int) -> Text {
   written((edit out) => put_thousandths(edit out, 0, u64(count)))
 }
 
-fn tenths(count: Int) -> Text { written((edit out) => put_tenths(edit out, 0, u64(count))) }
+fn tenths(count: i128) -> Text { written((edit out) => put_tenths(edit out, 0, count)) }
 
 test thousandths {
   0       => "0"
