@@ -84,3 +84,9 @@ test row_complaint {
 
 expect complaint("") == "1: the header has no column called server"
 expect complaint(header.replace("age_s", "age")) == "1: the header has no column called age_s"
+
+test "a complaint about the header has the header's line" {
+  blanks = each(0..3)
+  expect complaint(each("\n", "\r\n").repeat(blanks) + "server" + each("", "\n", "\n\na\n"))
+    == "{blanks + 1}: the header has no column called service"
+}
