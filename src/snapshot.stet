@@ -104,11 +104,13 @@ fn Row.server(self) -> Server {
   }
 }
 
-// Where each Column is among a header's names.
-fn positions_in(header: [Text]) -> List<Size> {
+// Where each Column is in the header that has just been read.
+fn positions_in(reader: csv.Reader) -> List<Size> {
   Column.all.map(column => {
-    Size(header.find_where(name => name == column.name)
-      else fail Invalid { line: 1, reason: "the header has no column called {column.name}" })
+    Size(reader.names.find_where(name => name == column.name) else fail Invalid {
+      line: reader.line,
+      reason: "the header has no column called {column.name}",
+    })
   })
 }
 
@@ -120,17 +122,13 @@ pub fn Header.position(self, column: Column) -> Size { @positions[Int(column)] }
 
 pub fn parse_header(line: Str) -> Header? {
   reader = csv.named_reader(line, ',') catch _ { return none }
-  Header {
-    line,
-    width: reader.names.size,
-    positions: positions_in(reader.names) catch _ { return none },
-  }
+  Header { line, width: reader.names.size, positions: positions_in(reader) catch _ { return none } }
 }
 
 fn each_row(text: Str, visit: fn(Row) fails Invalid) {
   {
     var reader = csv.named_reader(text, ',')
-    positions = positions_in(reader.names)
+    positions = positions_in(reader)
     while reader.next() {
       visit(Row { cells: reader.row, positions, line: reader.line })
     }

@@ -100,8 +100,10 @@ fn check_unique(text: Str, positions: [Size]) {
 fn read_services(text: Str) -> List<Service> {
   var reader = csv.named_reader(text, ',')
   positions = Column.all.map(column => {
-    Size(reader.names.find_where(name => name == column.name)
-      else fail Invalid { line: 1, reason: "the header has no column called {column.name}" })
+    Size(reader.names.find_where(name => name == column.name) else fail Invalid {
+      line: reader.line,
+      reason: "the header has no column called {column.name}",
+    })
   })
 
   var services = List<Service>(), service_at = Map<Text, Size>()
