@@ -21,7 +21,7 @@ data Options {
   zones: Zones,
   forecast: cli.File?,  // write each server's predicted load, delay and memory here, as CSV
   tried: Percent?,  // predict moving this much of the traffic, even if it isn't safe
-  exclude: List<Text>,  // send nothing to this server or zone (may be repeated)
+  exclude: List<Text>,  // send nothing to this server or zone
   max_load: Percent = 80,  // the limit on a server's rate, as a percentage of its capacity
   max_delay: Span = 100ms,  // the limit on a request's mean time, waiting and being served
   max_memory: Percent = 90,  // the limit on a server's memory in use
