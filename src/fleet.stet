@@ -69,7 +69,15 @@ pub fn join(take parts: List<Part>) -> (Fleet, Bool) {
   (Fleet { parts, services }, repeats.has(true))
 }
 
+pub spec fn Fleet.lists_zone(self, name: [u8]) -> Bool {
+  any each in @parts {
+    any zone in each.zones.list { zone.bytes == name }
+  }
+}
+
 pub fn Fleet.has_zone(self, name: Str) -> Bool {
+  claim if result { @lists_zone(name.bytes) }
+
   @parts.any(each => each.zones.find(name) is not none)
 }
 

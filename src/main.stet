@@ -89,6 +89,10 @@ fn first_unseen(from: Source, policy: Policy) -> Text {
 // A misspelled zone has no traffic, so it would look safe to drain, and a misspelled exclusion
 // would let its server receive traffic.
 fn check_names(servers: Fleet, from: Source, policy: Policy) {
+  claim if succeeds {
+    every zone in policy.zones { servers.lists_zone(zone.bytes) }
+  }
+
   for zone in policy.zones {
     if not servers.has_zone(zone) {
       fail Refusal { message: "the snapshot has no zone called {zone}" }
@@ -111,6 +115,12 @@ fn run(options: Options) -> Bool {
 
   claim before report.make(_, _, chosen, tried, _) {
     chosen == options.policy() and tried == options.tried
+  }
+
+  // The servers got their roles from that same question, and a misspelled zone gets no answer.
+  claim before report.make(planned, _, chosen, _, _) {
+    (any load.read(_, asked, _) returned loaded { identical(loaded, planned) and asked == chosen })
+      and every zone in chosen.zones { planned.lists_zone(zone.bytes) }
   }
 
   claim before forecast.save(_, saved, shifts, limits) {
