@@ -88,14 +88,17 @@ pub spec fn Part.is_valid(self) -> Bool {
   @owners.size == @blocks.size and are_cursors_for(@cursors, @owners)
 }
 
-// It has every server and zone that `earlier` had, unchanged.
+// It has every server, service and zone that `earlier` had, unchanged.
 pub spec fn Part.keeps(self, earlier: Part) -> Bool {
-  @seed == earlier.seed and earlier.zones.list.is_prefix_of(@zones.list) and every lane: u32 {
-    if earlier.owner(lane) is not none {
-      @owner(lane) == earlier.owner(lane)
-        and in_lane(@blocks, lane) == in_lane(earlier.blocks, lane)
+  @seed == earlier.seed
+    and earlier.services.list.is_prefix_of(@services.list)
+    and earlier.zones.list.is_prefix_of(@zones.list)
+    and every lane: u32 {
+      if earlier.owner(lane) is not none {
+        @owner(lane) == earlier.owner(lane)
+          and in_lane(@blocks, lane) == in_lane(earlier.blocks, lane)
+      }
     }
-  }
 }
 
 // A lane has this server's reading, and the role that its age and names call for.
@@ -265,7 +268,8 @@ pub fn Part.add(edit self, server: Server, policy: Policy) {
   claim @is_valid() and @keeps(old self)
   claim any lane: u32 {
     (old self).owner(lane) is none
-      and @owner(lane) is not none
+      and @owner(lane) is some(owner)
+      and @services.has_id(server.service.bytes, owner)
       and has_listing(@blocks, lane, listing, policy)
   }
 
