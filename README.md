@@ -74,7 +74,7 @@ The proofs are about runs that give an answer. They don't rule out a refusal or 
 - In the SIMD scanner, that starts from the bytes in the row's cells, if its names are UTF-8. The
   scanner gets the plain reader's numbers, and never takes one zone or service for another.
 
-**Each service's plan** (`plan.make`, `only_the_right_servers_change`, `parts_are_in_proportion`)
+**Each service's plan** (`plan.make`, `only_the_right_servers_change`, `changes_are_in_proportion`)
 - The requests removed and the requests added are exactly equal.
 - A server whose reading is older than `--max-age`, or that's excluded or in a drained zone,
   receives nothing, even under `--try`. Only a server in a drained zone gives, and no more than it

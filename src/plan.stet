@@ -76,6 +76,25 @@ pub proof fn only_the_right_servers_change(
   claim if change < 0 { chosen.drains(server.zone) }
 }
 
+// Receivers gain by their capacities and sources lose by their rates, to within two units.
+pub proof fn changes_are_in_proportion(shift: Shift, servers: Pool, a: Size, b: Size) {
+  require a < servers.size(), b < servers.size()
+
+  spec a_change = shift.change_in(servers, a)
+  spec b_change = shift.change_in(servers, b)
+  claim if servers.roles[a] is :receiver and servers.roles[b] is :receiver {
+    a_change * servers.capacities[b] <= (b_change + 2) * servers.capacities[a]
+  }
+
+  claim if servers.roles[a] is :source | :stale_source
+      and servers.roles[b] is :source | :stale_source {
+    -a_change * servers.rates[b] <= (2 - b_change) * servers.rates[a]
+  }
+
+  shares.parts_are_in_proportion(shift.given, a, servers.capacities[a], b, servers.capacities[b])
+  shares.parts_are_in_proportion(shift.taken, a, servers.rates[a], b, servers.rates[b])
+}
+
 spec fn drained_rate(servers: Pool, at: Int) -> Int {
   if servers.roles.get(at) is some(:source | :stale_source) { servers.rates[at] } else { 0 }
 }
