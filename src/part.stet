@@ -1,4 +1,6 @@
 // The servers in one stretch of a snapshot, grouped by service as they're read.
+part proofs/part
+
 import leb128
 import ./model { Megabytes, Rate, Reading }
 import ./names { Names, Seed }
@@ -285,13 +287,43 @@ pub fn Part.add(edit self, server: Server, policy: Policy) {
 
 // Lists each service's blocks, with a counting sort.
 pub fn Part.finish(edit self) {
+  // Each service's stretch of `order` has just its own blocks, in the order that they were filled.
+  claim @starts.size == @cursors.size + 1 and @order.size == @owners.size
+  claim every id in 0..@starts.size { @starts[id] == blocks_below(@owners, id) }
+  claim every block in 0..@owners.size { is_listed(@order, @owners, block) }
+  claim identical(self, Part { ..old self, order: @order, starts: @starts })
+
   var ends = List.filled(@cursors.size + 1, u32(0))
-  for owner in @owners { ends[owner] += 1 }
-  for id in 1..ends.size { ends[id] += ends[id - 1] }
+  for block, owner in @owners {
+    invariant every id in 0..ends.size { ends[id] == blocks_of(@owners[..block], id) }
+
+    ends[owner] += 1
+  }
+
+  proof below_next(@owners, 0)
+  for id in 1..ends.size {
+    invariant every i in 0..ends.size {
+      ends[i] == blocks_of(@owners, i) + if i < id { blocks_below(@owners, i) } else { 0 }
+    }
+
+    proof below_next(@owners, id - 1)
+    ends[id] += ends[id - 1]
+  }
 
   @order = List.filled(@owners.size, 0)
   for block, owner in reverse @owners {
+    invariant every id in 0..ends.size {
+      ends[id] == blocks_below(@owners, id) + blocks_of(@owners[..block], id)
+    }
+
+    invariant every done in block..@owners.size { is_listed(@order, @owners, done) }
+
+    prove every done in block + 1..@owners.size { rank(@owners, done) != rank(@owners, block) } by {
+      ranks_differ(@owners, block, done)
+    }
+
     ends[owner] -= 1
+    prove ends[owner] == rank(@owners, block)
     @order[ends[owner]] = u32(block)
   }
 
