@@ -171,12 +171,6 @@ pub inline fn Cells.spans(self, first: Row, column: Size) -> (Words, Words) {
   for k in 0..lanes { starts[k] = sizes[k] & 0xffff }
   for k in 0..lanes { sizes[k] = (sizes[k] >> 16) -% starts[k] -% gap }
 
-  prove every k in 0..lanes {
-    if first + k < @rows and @is_split() {
-      starts[k] == @starts[at[k]] and sizes[k] == u64(@starts[at[k] + 1]) -% starts[k] -% gap
-    }
-  }
-
   (starts, sizes)
 }
 

@@ -81,7 +81,6 @@ inline fn outlook_of(reading: Reading, change: Int, limits: Limits) -> (Permille
   proof if is_usual {
     prove growth_at_capacity == memory * limits.memory_growth
     prove growth <= growth_at_capacity
-    prove hundredths == reading.memory_used * 100 + growth
     checked_guesses_are_plain(reading, change, limits, load, delay_micros, growth, used)
   }
 

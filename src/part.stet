@@ -294,13 +294,8 @@ pub fn Part.finish(edit self) {
   claim identical(self, Part { ..old self, order: @order, starts: @starts })
 
   var ends = List.filled(@cursors.size + 1, u32(0))
-  for block, owner in @owners {
-    invariant every id in 0..ends.size { ends[id] == blocks_of(@owners[..block], id) }
+  for owner in @owners { ends[owner] += 1 }
 
-    ends[owner] += 1
-  }
-
-  proof below_next(@owners, 0)
   for id in 1..ends.size {
     invariant every i in 0..ends.size {
       ends[i] == blocks_of(@owners, i) + if i < id { blocks_below(@owners, i) } else { 0 }

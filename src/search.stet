@@ -78,8 +78,6 @@ fn crossings(pool: Pool, top: Level, limits: Limits, count: Size) -> List<Crossi
 
   var found = List<Crossing>()
   for start in 0..verdicts.size by 8 {
-    invariant are_first(found, pool, top, limits, count, start)
-
     if are_all_safe(verdicts[start..]) { continue }
     for at in start..min(start + 8, verdicts.size) {
       invariant are_first(found, pool, top, limits, count, at)

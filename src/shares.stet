@@ -50,6 +50,7 @@ pub proof fn parts_are_in_proportion(
 ) {
   claim dealt.exact_part(a, a_weight) * b_weight <= (dealt.exact_part(b, b_weight) + 2) * a_weight
 
+  // Both parts are compared with their exact shares at the next level.
   next = dealt.level + 1
   prove (dealt.last_round(b, b_weight) + 2) * full >= b_weight * next
   prove dealt.last_round(a, a_weight) * full * b_weight <= a_weight * next * b_weight

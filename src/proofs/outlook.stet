@@ -32,6 +32,7 @@ proof fn checked_guesses_are_plain(
 
   claim is_plain(reading, change, limits, load, delay_micros, used)
 
+  // Each checked guess is its quotient's only ceiling, so it's the plain model's.
   only_one_ceiling(rate * 1000, reading.capacity, load)
   only_one_ceiling(model.delay_scale, reading.capacity - rate, delay_micros)
   only_one_ceiling(grown, reading.capacity, growth)

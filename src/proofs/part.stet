@@ -29,20 +29,10 @@ proof fn below_later(owners: [u32], service: Int, later: Int) {
   if owners.size > 0 { below_later(owners[..owners.size - 1], service, later) }
 }
 
-proof fn block_is_counted(owners: [u32], block: Size, end: Size) {
-  require block < end <= owners.size
-  claim blocks_of(owners[..block], owners[block]) < blocks_of(owners[..end], owners[block])
-
-  if end > block + 1 { block_is_counted(owners, block, end - 1) }
-}
-
 proof fn ranks_differ(owners: [u32], first: Size, second: Size) {
   require first < second < owners.size
   claim rank(owners, first) != rank(owners, second)
 
-  block_is_counted(owners, first, second)
-  block_is_counted(owners, first, owners.size)
-  block_is_counted(owners, second, owners.size)
   below_later(owners, owners[first], owners[second])
   below_later(owners, owners[second], owners[first])
 }

@@ -67,6 +67,7 @@ proof fn turn_is_limit(reading: Reading, at: Size, given: Split, weights: [Rate]
     turn = turn_of(at, level)
     prove turn.exact_part(at, reading.capacity) <= room(reading, limits)
 
+    // Of two splits, the earlier gives no more to this server, or in all.
     if precedes(given, turn) {
       parts_grow(given, turn, at, reading.capacity)
       totals_grow(given, turn, weights, at)
