@@ -12,6 +12,14 @@ SPEC.md is a brief, so these were decided here.
   reported rate. The report warns that there may be more.
 - **Stale as of when?** Assumed: when the snapshot was taken, so that a file always gives the same
   answer. The program can't tell that a whole snapshot is old, or is missing servers.
+- **Must a snapshot end in a line break?** Assumed: no, as CSV allows. So one that's cut off in its
+  last number gets an answer, and an age of 900 that's cut to 9 looks fresh. Requiring the line
+  break would catch that, but refuse some whole files.
+- **Are names that look alike the same?** Assumed: only if their bytes are. So when `east` is
+  drained, a server in `East`, or in `east` with a zero-width character, receives traffic. Such a
+  snapshot could be refused instead.
+- **Can a name have a line break?** Assumed: yes, in quotes. So two stray quotes in one column turn
+  the rows between them into one name, which hides their traffic. Such a name could be refused.
 
 ## Rules that must always hold
 1. No request is lost or invented: what a service's servers give up equals what its other servers
@@ -32,7 +40,8 @@ SPEC.md is a brief, so these were decided here.
   server whose rate reaches its capacity is past any delay limit.
 - A server that reports no capacity or no memory receives nothing.
 - A snapshot with any bad row is refused whole, since skipping a row could hide traffic. A name can't
-  be empty, or begin or end with a space.
+  be empty, or begin or end with a space, such as a no-break one. No two columns can have the same
+  name, even if they're ignored.
 - If the snapshot's file changes while it's being read, it's read again, once, as it is then.
 - A zone or an `--exclude` name that isn't in the snapshot is refused. Excluding a server in a
   drained zone changes nothing.
@@ -45,5 +54,6 @@ SPEC.md is a brief, so these were decided here.
 - The report's tables show a name's first 255 bytes, and `...` if it has more. The forecast has all
   of it.
 - The forecast has every server. Its delay is empty if the queue would never empty, and a server that
-  gives up requests keeps its memory. It can't be written over the snapshot.
+  gives up requests keeps its memory. It can't be written over the snapshot, unless that came
+  through a pipe, which hides its file.
 - Under `--try`, a service with no receivers moves nothing, and the answer is no if it had any to move.

@@ -70,7 +70,8 @@ The proofs are about runs that give an answer. They don't rule out a refusal or 
 **Each server's role** (`Policy.role`, `Part.add`, `Scanner.add_cells`)
 - Both readers mark a server as a receiver exactly if its reading is no older than `--max-age`, its
   zone isn't drained, neither it nor its zone is excluded, and it has capacity and memory. They mark
-  it as a source exactly if its zone is drained. No later row overwrites it.
+  it as a source exactly if its zone is drained. It's stored under its own service, and no later row
+  overwrites it.
 - In the SIMD scanner, that starts from the bytes in the row's cells, if its names are UTF-8. The
   scanner gets the plain reader's numbers, and never takes one zone or service for another.
 
@@ -93,6 +94,7 @@ The proofs are about runs that give an answer. They don't rule out a refusal or 
 **The answer** (`report.make`, `main`)
 - It's yes, with exit code 0, only if every service's shift safely moves all of its traffic, or the
   part that was tried. It's no, with 1, only if for some service no shift does.
+- The servers were read for the same question, and each drained zone is one that was read.
 
 **SIMD verdicts** (`model.predict`, `trial.run`, `outlook.of`)
 - The plain model calls a server safe exactly when it keeps up and is within all three limits.
@@ -110,10 +112,12 @@ Before a shift is recommended, the receivers' peak load, delay and memory are co
 limits. If one were past, the program would stop without an answer.
 
 ### Only tested
-- Reading the options, cutting the file into rows and cells, the plain reader's numbers, and
-  refusing a bad snapshot, such as one that isn't UTF-8 or lists a server twice.
-- Listing each service's stored servers (`Part.finish`, `fleet.join`). The proof of roles stops
-  before this, and the other proofs start from its lists.
+- Reading the options, cutting the file into rows and cells with none left out, the plain reader's
+  numbers, and refusing a bad snapshot, such as one that isn't UTF-8 or lists a server twice.
+- Gathering all of a service's stored servers under one name (`fleet.join`). Sorting them by service
+  within each stretch of the file is proved (`Part.finish`). The proof of roles stops before the
+  gathering, and the other proofs start from its lists.
+- That the forecast doesn't replace the snapshot, and that a snapshot that changes is read again.
 - Turning the proved numbers into the text of the report and the forecast, putting names beside
   them, and writing all of it out. A crash or a failing disk leaves the old forecast or the new one.
 - That the peaks aren't overstated, and which limit is named for a limiting server.
