@@ -180,6 +180,35 @@ test "a name can't begin or end with any kind of space, whichever reader gets it
   })
 }
 
+// It's refused from a file and from standard input, and an earlier forecast is left as it was.
+fn expect_refusal(input: Str, question: Str, message: Str) {
+  write_file("any.csv", input)
+  write_file("out.csv", "earlier")
+  expect run_command("any.csv {question}") == refusal(message)
+  expect run_command("- {question} --try 0 --forecast out.csv", input: input) == refusal(message)
+  expect read_file("out.csv") == "earlier"
+}
+
+const cut_off = "the snapshot may be cut off: its last line needs a line break"
+
+test "an age that's cut short doesn't pass for a fresh one" with scenarios {
+  start = "{header}a,web,east,1000,300,16000,4000,5\nb,web,west,1000,200,16000,4000,9"
+  expected = """
+    No: 1 of 1 service can't fully leave east.
+
+    service  rps  safe rps  safe  receivers  stale  peak load  worst delay  peak memory
+    web      300         0  0.0%          0      1          -            -            -
+
+    web has no server that can receive traffic.
+
+    """
+  with_fleet(() => {
+    expect_refusal(start, "east", cut_off)
+    expect run_command("- east", input: "{start}00\n".replace("\n", "\r\n"))
+      == CommandResult { exit_code: 1, stdout: expected }
+  })
+}
+
 test "names can't send control codes to the terminal" with scenarios {
   with_fleet(() => {
     outcome = run_command("- east", input: "{header}a,we\u{1b}[2Jb,east,1,1,1,1,1")
