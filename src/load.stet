@@ -1,5 +1,6 @@
 // Reads a snapshot on all cores, each of which takes a stretch of its lines in small batches.
 import cores
+import io
 import ./cells { max_batch_bytes }
 import ./fleet { Fleet }
 import ./names { Seed }
@@ -89,6 +90,17 @@ fn read_plainly(bytes: [u8], policy: Policy, seed: Seed) -> Fleet {
 }
 
 pub fn read(source: Source, policy: Policy, settings: Settings) -> Fleet {
+  // Only a snapshot that ends in a line break is read, whether it's in memory or in a file.
+  claim if succeeds and source is :bytes(bytes) { bytes.last() == '\n' }
+  claim every whole: List<u8> {
+    if succeeds
+        and source is :file(file, size)
+        and io.holds(file.name, whole)
+        and whole.size == size {
+      whole.last() == '\n'
+    }
+  }
+
   read_quickly(source, policy, settings) catch NeedsPlainReader(_) {
     match source {
       :file(file, _) => read_plainly(file.read_all(), policy, settings.seed)

@@ -61,6 +61,19 @@ test "ordinary files are read quickly, wherever they're cut" {
   expect quick_contents(text, east, settings) is some(quick) and quick == plain_contents(text, east)
 }
 
+test "wherever a snapshot is cut, it's refused or has just its whole rows" {
+  ending = each("\n", "\r\n")
+  rows = "a,web,east,100,1.25,8,4,15\nb,web,zürich,1,1,1,1,900\n\n\"c\",web,west,1,1,1,1,\"61\"\n"
+  text = (header + rows).replace("\n", ending)
+  settings = Settings { seed, batch_bytes: each(70, 1000), part_bytes: 1, max_parts: each(1, 3) }
+  for size in 0..=text.size {
+    start = text.bytes[..size]
+    found: Contents? = contents(read(:bytes(start), east, settings), start) catch _ { none }
+    expect (found is not none) == start.ends_with(ending)
+    expect found is none or found == plain_contents(start, east)
+  }
+}
+
 test "a line inside quotes isn't taken for a row" {
   text = header + "\"a\nb,web,east,1,1,1,1,1\nc\",web,east,1,1,1,1,1\n"
   settings = Settings {
