@@ -12,9 +12,6 @@ SPEC.md is a brief, so these were decided here.
   reported rate. The report warns that there may be more.
 - **Stale as of when?** Assumed: when the snapshot was taken, so that a file always gives the same
   answer. The program can't tell that a whole snapshot is old, or is missing servers.
-- **Must a snapshot end in a line break?** Assumed: no, as CSV allows. So one that's cut off in its
-  last number gets an answer, and an age of 900 that's cut to 9 looks fresh. Requiring the line
-  break would catch that, but refuse some whole files.
 - **Are names that look alike the same?** Assumed: only if their bytes are. So when `east` is
   drained, a server in `East`, or in `east` with a zero-width character, receives traffic. Such a
   snapshot could be refused instead.
@@ -34,6 +31,7 @@ SPEC.md is a brief, so these were decided here.
 7. The answer is yes exactly if every service can safely move all of its traffic out of the drained
    zones, or the part that `--try` asks for.
 8. The forecast's changes are those of the shift that's reported.
+9. A snapshot that gets an answer ends in a line break.
 
 ## Other rules
 - A server that's exactly at a limit is within it, and a reading exactly `--max-age` old is fresh. A

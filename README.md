@@ -38,6 +38,9 @@ It's a CSV file, or `-` for standard input, with these columns in any order. Oth
 | `memory_mb`, `memory_used_mb` | Its memory, and how much is in use, in whole megabytes |
 | `age_s` | How old the reading was when the snapshot was taken, in seconds |
 
+A snapshot has to end in a line break, LF or CRLF, or it's refused, since it may be cut off. A cut
+just after a line break can't be seen: the answer is then for the servers that are left.
+
 ## The model
 Traffic stays in its service. It leaves the zone's servers in proportion to their rates, and goes to
 the others in proportion to their capacities, in thousandths of a request a second.
@@ -66,6 +69,9 @@ is held in memory whole. `python3 bench/round.py tmp tmp/main` times five typica
 
 ## What's proved
 The proofs are about runs that give an answer. They don't rule out a refusal or a crash.
+
+**The snapshot** (`load.read`)
+- It ends in a line break. For a file, that's if nothing changes it during the read.
 
 **Each server's role** (`Policy.role`, `Part.add`, `Scanner.add_cells`)
 - Both readers mark a server as a receiver exactly if its reading is no older than `--max-age`, its

@@ -40,11 +40,6 @@ fn Job.read_part(self, from: Size, to: Size) -> Part {
 
     edit batch = reader.cells.text[..]
     var size = @source.read(at, edit batch[..@settings.batch_bytes])
-    if at + size == @source.size() and batch[size - 1] is not '\n' | '\r' {
-      batch[size] = '\n'
-      size += 1
-    }
-
     last = min(to - at, size) - 1
     size = 1 + match batch[last..size].find('\n') {
       some(past) => last + past
@@ -84,6 +79,7 @@ fn read_quickly(source: Source, policy: Policy, settings: Settings) -> Fleet {
 }
 
 pub data NotUtf8 {}
+pub data CutOff {}
 
 fn read_plainly(bytes: [u8], policy: Policy, seed: Seed) -> Fleet {
   snapshot.parse(bytes.utf8() else fail NotUtf8 {}, policy, seed)
@@ -101,6 +97,7 @@ pub fn read(source: Source, policy: Policy, settings: Settings) -> Fleet {
     }
   }
 
+  if not source.ends_in_line_break() { fail CutOff {} }
   read_quickly(source, policy, settings) catch NeedsPlainReader(_) {
     match source {
       :file(file, _) => read_plainly(file.read_all(), policy, settings.seed)

@@ -48,8 +48,8 @@ test "whatever is read quickly is what the plain reader gives" (choice: u32, bat
 }
 
 test "ordinary files are read quickly, wherever they're cut" {
-  rows = "a,web,east,100,1.25,8,4,0\nbé b,db,west,1,0.00001,1,1,61\n\nc,\"web\",west,1,1,1,1,1"
-  text = (header + rows + each("", "\n")).replace("\n", each("\n", "\r\n"))
+  rows = "a,web,east,100,1.25,8,4,0\nbé b,db,west,1,0.00001,1,1,61\n\nc,\"web\",west,1,1,1,1,1\n"
+  text = (header + rows).replace("\n", each("\n", "\r\n"))
   settings = Settings {
     seed,
     keeps_labels: each(false, true),

@@ -64,6 +64,9 @@ fn read_snapshot(from: Source, policy: Policy, keeps_labels: Bool) -> Fleet {
     keeps_labels,
   }) catch failure {
     match failure {
+      load.CutOff(_) => fail Refusal {
+        message: "the snapshot may be cut off: its last line needs a line break",
+      }
       load.NotUtf8(_) => fail Refusal { message: "the snapshot isn't UTF-8" }
       snapshot.Invalid(e) => fail Refusal { message: "line {e.line}: {e.reason}" }
       io.Error(e) => fail e

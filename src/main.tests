@@ -81,7 +81,7 @@ test "the forecast has every server" with scenarios {
 
 test "a server that's down has no load, delay or memory to forecast" with scenarios {
   with_fleet(() => {
-    _ = run_command("- east --forecast out.csv", input: "{header}\"a,1\",web,east,0,5,0,0,1")
+    _ = run_command("- east --forecast out.csv", input: "{header}\"a,1\",web,east,0,5,0,0,1\n")
     expect read_file("out.csv")?.lines().last() == `"a,1",web,east,source,5,0,5,,,,load+delay`
   })
 }
@@ -113,7 +113,7 @@ test "--try predicts a chosen shift, and answers for it" with scenarios {
 }
 
 test "--try shows a queue that never empties" with scenarios {
-  input = "{header}a,web,east,2000000,2000000,1,1,1\nb,web,west,0.001,0,4294967295,1,1"
+  input = "{header}a,web,east,2000000,2000000,1,1,1\nb,web,west,0.001,0,4294967295,1,1\n"
   with_fleet(() => {
     outcome = run_command("- east --try 100", input: input)
     expect outcome.exit_code == 1 and outcome.stdout.contains("200000000000.0%    unbounded")
@@ -159,7 +159,7 @@ test "a question that can't be answered is refused" with scenarios {
     expect run_command("fleet.csv est") == refusal("the snapshot has no zone called est")
     expect run_command("- east", input: header) == refusal("the snapshot has no zone called east")
     expect run_command("x east") == refusal(`"x": no such file or folder`)
-    expect run_command("- east", input: "{header}a,web,east,1,many,1,1,1")
+    expect run_command("- east", input: "{header}a,web,east,1,many,1,1,1\n")
       == refusal(`line 2: rps has to be a number from 0 to 2000000, not "many"`)
     expect run_command("fleet.csv").exit_code == 2
     expect run_command("fleet.csv east --max-load 101").exit_code == 2
@@ -209,9 +209,18 @@ test "an age that's cut short doesn't pass for a fresh one" with scenarios {
   })
 }
 
+test "a snapshot is called cut off even if what's left has another fault" with scenarios {
+  input = each("", "server", header.trim(), "{header}a,web,east,1,1,1,1,1\r", "{header}\"a\nb")
+  with_fleet(() => {
+    expect_refusal(input, "east", cut_off)
+    write_file("half.csv", concat([input, "ü".bytes[..1]]))
+    expect run_command("half.csv east") == refusal(cut_off)
+  })
+}
+
 test "names can't send control codes to the terminal" with scenarios {
   with_fleet(() => {
-    outcome = run_command("- east", input: "{header}a,we\u{1b}[2Jb,east,1,1,1,1,1")
+    outcome = run_command("- east", input: "{header}a,we\u{1b}[2Jb,east,1,1,1,1,1\n")
     expect outcome.exit_code == 1 and not outcome.stdout.has('\u{1b}')
   })
 }

@@ -115,7 +115,7 @@ fn any_snapshot(edit rng: Rng, row_count: Int) -> List<u8> {
   }
 
   var bytes = text.into_bytes()
-  if one_in(edit rng, 4) { bytes.pop() }
+  if one_in(edit rng, 20) { bytes.pop() }
   if one_in(edit rng, 20) { bytes[rng.below(bytes.size)] = u8(rng.below(256)) }
   bytes
 }

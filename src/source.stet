@@ -27,6 +27,13 @@ pub fn Source.read(self, at: Size, edit into: [u8]) -> Size {
   size
 }
 
+pub fn Source.ends_in_line_break(self) -> Bool {
+  if @size() == 0 { return false }
+  var last = [u8(0)]
+  _ = @read(@size() - 1, edit last)
+  last[0] == '\n'
+}
+
 // The bytes from `at` up to the next line feed.
 pub fn Source.line_at(self, at: Size) -> List<u8> {
   var room: Size = 128

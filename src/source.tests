@@ -8,6 +8,23 @@ test "a line is read whole, however long it is" {
   expect Source.bytes(text.bytes).line_at(2) == line.bytes
 }
 
+test "a file's ending is judged as the file ends up" {
+  (first, last) = (each("a", "a\n"), each("", "ab", "ab\r", "ab\n", "ab\r\n"))
+  io.save("fleet.csv", first)
+  ends_well = with_source("fleet.csv", from => {
+    found = from.ends_in_line_break()
+    if from is :file(_, _) {
+      file = io.open_to_write("fleet.csv")
+      file.write_at(0, last)
+      file.resize(last.size)
+    }
+
+    found
+  })
+
+  expect ends_well == last.ends_with("\n")
+}
+
 test "a file that's cut short isn't read as if it still had its end" {
   io.save("fleet.csv", "first\n")
   var lines = List<List<u8>>()

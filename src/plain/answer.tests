@@ -57,6 +57,10 @@ fn unknown_name(services: [Service], policy: Policy) -> Text? {
 }
 
 pub fn answer(bytes: [u8], policy: Policy, tried: Percent?) -> Answer {
+  if not bytes.ends_with("\n") {
+    return :refused("the snapshot may be cut off: its last line needs a line break")
+  }
+
   text = bytes.utf8() else return :refused("the snapshot isn't UTF-8")
   services = snapshot.parse(text) catch e { return :refused("line {e.line}: {e.reason}") }
   if unknown_name(services, policy) is some(message) { return :refused(message) }
