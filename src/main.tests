@@ -218,6 +218,25 @@ test "a snapshot is called cut off even if what's left has another fault" with s
   })
 }
 
+const line_break = "a cell can't have a line break (CR or LF) in it"
+
+test "stray quotes don't hide a row, in a name or in a column that's ignored" with scenarios {
+  in_name = """
+    {header}"a,web,east,1000,700,16000,4000,5
+    b",web,east,1000,100,16000,4000,5
+    c,web,west,1000,200,16000,4000,5
+
+    """
+  in_note = """
+    {header.trim()},note
+    a,web,east,1000,100,16000,4000,5,"old
+    b,web,east,1000,700,16000,4000,5,disk 3.5"
+    c,web,west,1000,200,16000,4000,5,
+
+    """
+  with_fleet(() => expect_refusal(each(in_name, in_note), "east", "line 2: {line_break}"))
+}
+
 test "names can't send control codes to the terminal" with scenarios {
   with_fleet(() => {
     outcome = run_command("- east", input: "{header}a,we\u{1b}[2Jb,east,1,1,1,1,1\n")
