@@ -74,6 +74,38 @@ test "wherever a snapshot is cut, it's refused or has just its whole rows" {
   }
 }
 
+// This counts lines without reading any CSV.
+test "each line after the header that isn't blank is one server" (choice: u32, parts: u8) {
+  sample = samples.any_sample(choice, 12)
+  settings = Settings { seed, part_bytes: 1, max_parts: 1 + parts % 4 }
+  servers = read(:bytes(sample.snapshot), sample.policy, settings) catch _ { return }
+  lines = sample.snapshot.utf8_lossy().trim_prefix("\u{feff}").lines().filter(line => line != "")
+  expect servers.services.sum(service => service.size) == lines.size - 1
+  expect not lines.any(line => line.has('\r'))
+}
+
+test "a line break in any cell is refused at the line where its row begins" {
+  var rows: List<Text> = [
+    header.trim() + ",note",
+    "a,web,east,1,1,1,1,1,x",
+    "b,web,east,1,1,1,1,1,y",
+  ]
+  (row, column) = (each(0..3), each(0..9))
+  var cells = rows[row].split(',').map(cell => Text(cell))
+  cells[column] = each("\"?\n\"", "\"\r\n?\"", "\"?\r?\"", "?\r?", "\r?", "\"?\n\n?\"\r?")
+    .replace("?", cells[column])
+  rows[row] = cells.join(",")
+  (ending, step) = each(("\n", 1), ("\r\n", 1), ("\n\n", 2))
+  text = ending.repeat(step - 1) + rows.join(ending) + ending
+  settings = Settings { seed, part_bytes: 1, max_parts: each(1, 4) }
+  _ = read(:bytes(text.bytes), east, settings) catch snapshot.Invalid(e) {
+    expect e.line == 1 + (row + step - 1) * step and e.reason.contains("line break")
+    return
+  }
+
+  panic("it was accepted")
+}
+
 test "a line inside quotes isn't taken for a row" {
   text = header + "\"a\nb,web,east,1,1,1,1,1\nc\",web,east,1,1,1,1,1\n"
   settings = Settings {

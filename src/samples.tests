@@ -99,6 +99,12 @@ fn any_snapshot(edit rng: Rng, row_count: Int) -> List<u8> {
     rows[rng.below(rows.size)][rng.below(8)] = pick(edit rng, bad_cells)
   }
 
+  if one_in(edit rng, 12) {
+    (first, column) = (1 + rng.below(row_count), rng.below(3))
+    rows[first][column].insert(0, "\"")
+    rows[min(first + rng.below(3), row_count)][column].add(pick(edit rng, ["\"", "\rx\""]))
+  }
+
   if one_in(edit rng, 9) { rows[1 + rng.below(row_count)][0] = "\u{feff}é" }
   if one_in(edit rng, 20) { rows[row_count][0] = rows[1][0] }
 
