@@ -15,8 +15,6 @@ SPEC.md is a brief, so these were decided here.
 - **Are names that look alike the same?** Assumed: only if their bytes are. So when `east` is
   drained, a server in `East`, or in `east` with a zero-width character, receives traffic. Such a
   snapshot could be refused instead.
-- **Can a name have a line break?** Assumed: yes, in quotes. So two stray quotes in one column turn
-  the rows between them into one name, which hides their traffic. Such a name could be refused.
 
 ## Rules that must always hold
 1. No request is lost or invented: what a service's servers give up equals what its other servers
@@ -31,7 +29,8 @@ SPEC.md is a brief, so these were decided here.
 7. The answer is yes exactly if every service can safely move all of its traffic out of the drained
    zones, or the part that `--try` asks for.
 8. The forecast's changes are those of the shift that's reported.
-9. A snapshot that gets an answer ends in a line break.
+9. A snapshot that gets an answer ends in a line break, and each line after its header that isn't
+   blank counts as exactly one server.
 
 ## Other rules
 - A server that's exactly at a limit is within it, and a reading exactly `--max-age` old is fresh. A

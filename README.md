@@ -38,6 +38,10 @@ It's a CSV file, or `-` for standard input, with these columns in any order. Oth
 | `memory_mb`, `memory_used_mb` | Its memory, and how much is in use, in whole megabytes |
 | `age_s` | How old the reading was when the snapshot was taken, in seconds |
 
+One line is one server, so a snapshot with a CR or LF inside any cell is refused, even if that's in
+quotes, in the header or in a column that's ignored. Quoted commas, doubled quotes and blank lines
+are allowed.
+
 A snapshot has to end in a line break, LF or CRLF, or it's refused, since it may be cut off. A cut
 just after a line break can't be seen: the answer is then for the servers that are left.
 
@@ -63,9 +67,9 @@ column at a time. For each service, a SIMD trial of the whole shift tests every 
 and memory, and algebra then says where the servers that it flags would cross. About half of a
 forecast's time is spent by the system, in saving and syncing the file.
 
-Quoted cells and blank lines take two or three times as long to read. A snapshot with a line break
-inside a cell, a line of over 32 KB or an error is read on one core, in about 0.2 s. Standard input
-is held in memory whole. `python3 bench/round.py tmp tmp/main` times five typical questions.
+Quoted cells and blank lines take two or three times as long to read. A snapshot with a line of
+over 32 KB or an error is read on one core, in about 0.2 s. Standard input is held in memory whole.
+`python3 bench/round.py tmp tmp/main` times five typical questions.
 
 ## What's proved
 The proofs are about runs that give an answer. They don't rule out a refusal or a crash.
@@ -119,7 +123,8 @@ limits. If one were past, the program would stop without an answer.
 
 ### Only tested
 - Reading the options, cutting the file into rows and cells with none left out, the plain reader's
-  numbers, and refusing a bad snapshot, such as one that isn't UTF-8 or lists a server twice.
+  numbers, and refusing a bad snapshot, such as one that isn't UTF-8, lists a server twice or has a
+  line break in a cell. That each line that isn't blank is one server is tested by counting them.
 - Gathering all of a service's stored servers under one name (`fleet.join`). Sorting them by service
   within each stretch of the file is proved (`Part.finish`). The proof of roles stops before the
   gathering, and the other proofs start from its lists.

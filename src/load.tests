@@ -115,7 +115,7 @@ test "a line inside quotes isn't taken for a row" {
     max_parts: each(1..9),
   }
 
-  expect contents(read(:bytes(text.bytes), east, settings), text) == plain_contents(text, east)
+  expect read(:bytes(text.bytes), east, settings) fails snapshot.Invalid { line: 2, .. }
 }
 
 test "what's invalid is left to the plain reader" {

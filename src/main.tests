@@ -237,6 +237,33 @@ test "stray quotes don't hide a row, in a name or in a column that's ignored" wi
   with_fleet(() => expect_refusal(each(in_name, in_note), "east", "line 2: {line_break}"))
 }
 
+test "quoted commas, doubled quotes and blank lines hide nothing" with scenarios {
+  input = """
+    {header.trim()},note
+    a,web,east,1000,700,16000,4000,5,"old, 3.5"" disk"
+
+    b,web,East,1000,200,16000,4000,5,
+    "c,1",web,west,1000,200,16000,4000,5,
+
+    """
+  expected = """
+    No: 1 of 1 service can't fully leave east.
+
+    service  rps  safe rps   safe  receivers  stale  peak load  worst delay  peak memory
+    web      700       600  85.7%          1      0      80.0%          5ms        85.0%
+
+    The first servers to pass a limit:
+    service  server  zone  limit  beyond rps  load now  memory now
+    web      c,1     west  load          600     20.0%       25.0%
+
+    """
+  with_fleet(() => {
+    write_file("any.csv", input)
+    expect run_command("any.csv east --exclude East")
+      == CommandResult { exit_code: 1, stdout: expected }
+  })
+}
+
 test "names can't send control codes to the terminal" with scenarios {
   with_fleet(() => {
     outcome = run_command("- east", input: "{header}a,we\u{1b}[2Jb,east,1,1,1,1,1\n")

@@ -1,6 +1,7 @@
 // Reads a snapshot: CSV with a header, and a row for each server. Every number's range is checked
 // here.
 import csv
+import masks
 import unicode
 import ./cells { number_in }
 import ./fleet { Fleet }
@@ -104,6 +105,48 @@ fn Row.server(self) -> Server {
   }
 }
 
+// Whether a CR or LF comes after an odd number of quotes, as any that's in a quoted cell does. It's
+// much quicker than searching each cell.
+simd fn has_quoted_line_break(text: [u8]) -> Bool {
+  var block = [u8(0); 64], quoted: u64 = 0
+  for chunk in text.chunks(64) {
+    if chunk.size < 64 { block.fill(0) }
+    block[..chunk.size].copy_from(chunk)
+
+    // Each quote flips its own bit and all later ones, starting from how the last block ended.
+    quoted = masks.bitmask_x64(k => block[k] == '"') ^ (quoted >> 63)
+    for step in 0..6 { quoted ^= quoted <<% (1 << step) }
+    breaks = masks.bitmask_x64(k => block[k] == '\n') | masks.bitmask_x64(k => block[k] == '\r')
+    if (quoted & breaks) != 0 { return true }
+  }
+
+  false
+}
+
+fn line_break_in_cell(line: Int) -> Invalid {
+  Invalid { line, reason: "a cell can't have a line break (CR or LF) in it" }
+}
+
+// A row has to be one line, or two stray quotes could hide the rows between them.
+fn next_row(edit reader: csv.Reader, searches_cells: Bool) -> Bool {
+  has_row = reader.next() catch csv.ParseError { kind: :bare_cr, .. } {
+    fail line_break_in_cell(reader.line)
+  }
+
+  if has_row and searches_cells and reader.row.any(cell => cell.has('\n') or cell.has('\r')) {
+    fail line_break_in_cell(reader.line)
+  }
+
+  has_row
+}
+
+// Reads the header, which has to be one line too.
+fn named_reader(text: Str) -> csv.Reader {
+  var header = csv.reader(text, ',')
+  _ = next_row(edit header, searches_cells: true)
+  csv.named_reader(text, ',')
+}
+
 // Where each Column is in the header that has just been read.
 fn positions_in(reader: csv.Reader) -> List<Size> {
   Column.all.map(column => {
@@ -121,15 +164,16 @@ pub data Header { line: Text, width: Size, positions: List<Size> }
 pub fn Header.position(self, column: Column) -> Size { @positions[Int(column)] }
 
 pub fn parse_header(line: Str) -> Header? {
-  reader = csv.named_reader(line, ',') catch _ { return none }
+  reader = named_reader(line) catch _ { return none }
   Header { line, width: reader.names.size, positions: positions_in(reader) catch _ { return none } }
 }
 
 fn each_row(text: Str, visit: fn(Row) fails Invalid) {
   {
-    var reader = csv.named_reader(text, ',')
+    var reader = named_reader(text)
     positions = positions_in(reader)
-    while reader.next() {
+    searches_cells = has_quoted_line_break(text)
+    while next_row(edit reader, searches_cells) {
       visit(Row { cells: reader.row, positions, line: reader.line })
     }
   } catch csv.ParseError(e) {

@@ -90,3 +90,10 @@ test "a complaint about the header has the header's line" {
   expect complaint(each("\n", "\r\n").repeat(blanks) + "server" + each("", "\n", "\n\na\n"))
     == "{blanks + 1}: the header has no column called service"
 }
+
+test "a line break is found in quotes, and only there, however far they reach" {
+  (before, inside) = ("x".repeat(each(0, 1, 61, 62, 63, 64)), "x".repeat(each(0, 1, 62, 63, 200)))
+  (ending, quote) = (each("\n", "\r"), each("", "\"\""))
+  expect has_quoted_line_break("{before}\"{inside}{quote}{ending}\"\n")
+  expect not has_quoted_line_break("{before}\"{inside}{quote}\"{ending}".repeat(each(1, 5)))
+}

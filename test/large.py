@@ -3,10 +3,13 @@
 
 Only the scripts run the real vector instructions.
 """
+import csv
 import gc
 import multiprocessing
 import os
+import pathlib
 import random
+import subprocess
 
 from oracle import COLUMNS, Layout, Question, Server, check, write_snapshot
 
@@ -45,6 +48,27 @@ def every_option(service_count):
     assert 0 < answer.blocked < len(answer.services)
 
 
+def refusals(service_count):
+    """Each fault is far into the file, in whichever stretch a core gets."""
+    write_snapshot(make_fleet(service_count), Layout(COLUMNS + ["note"], quoting=csv.QUOTE_ALL))
+    whole = pathlib.Path("fleet.csv").read_bytes()
+    expect_refusal(whole[:-1], "cut off")
+    for row in 1, SERVERS // 3, SERVERS - 1:
+        lines = whole.splitlines(keepends=True)
+        lines[row] = lines[row].replace(b'"7"', b'"7')
+        lines[row + 1] = lines[row + 1].replace(b'"', b"").replace(b"\n", b'"\n')
+        expect_refusal(b"".join(lines), f"line {row + 1}: a cell can't have a line break")
+
+
+def expect_refusal(snapshot, words):
+    pathlib.Path("bad.csv").write_bytes(snapshot)
+    for name in "bad.csv", "-":
+        command = [os.environ["PROGRAM"], name, "zone-0", "--forecast", "forecast.csv"]
+        done = subprocess.run(command, input=snapshot, capture_output=True, timeout=30)
+        assert (done.returncode, done.stdout) == (2, b"") and words in done.stderr.decode(), done
+        assert not os.path.exists("forecast.csv")
+
+
 def run_in_own_folder(case, service_count):
     gc.disable()  # Nothing here has a cycle, and there are millions of objects to search.
     folder = f"{case.__name__}-{service_count}"
@@ -54,7 +78,7 @@ def run_in_own_folder(case, service_count):
 
 
 if __name__ == "__main__":
-    cases = (usual_question, 1), (usual_question, 420), (every_option, 420)
+    cases = (usual_question, 1), (usual_question, 420), (every_option, 420), (refusals, 420)
     processes = [multiprocessing.Process(target=run_in_own_folder, args=case) for case in cases]
     for process in processes:
         process.start()

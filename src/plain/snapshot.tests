@@ -97,7 +97,24 @@ fn check_unique(text: Str, positions: [Size]) {
   }
 }
 
+// Reads the next row, which can't have a CR or LF in any cell.
+fn next_line(edit reader: csv.Reader) -> Bool {
+  var has_row = true, has_break = true
+  {
+    has_row = reader.next()
+    has_break = has_row and reader.row.join("").bytes.any(byte => byte is '\r' | '\n')
+  } catch csv.ParseError { kind: :bare_cr, .. } {}
+
+  if has_break {
+    fail Invalid { line: reader.line, reason: "a cell can't have a line break (CR or LF) in it" }
+  }
+
+  has_row
+}
+
 fn read_services(text: Str) -> List<Service> {
+  var header = csv.reader(text, ',')
+  _ = next_line(edit header)
   var reader = csv.named_reader(text, ',')
   positions = Column.all.map(column => {
     Size(reader.names.find_where(name => name == column.name) else fail Invalid {
@@ -107,7 +124,7 @@ fn read_services(text: Str) -> List<Service> {
   })
 
   var services = List<Service>(), service_at = Map<Text, Size>()
-  while reader.next() {
+  while next_line(edit reader) {
     row = Row { cells: reader.row, positions, line: reader.line }
     server = row.server()
     service = row.name(:service)
