@@ -264,6 +264,44 @@ test "quoted commas, doubled quotes and blank lines hide nothing" with scenarios
   })
 }
 
+fn look_alike(zone: Str, named: Str) -> Text {
+  "the zones \"{zone}\" and \"{named}\" look alike: "
+    + "drain or exclude \"{zone}\" too, or correct the snapshot"
+}
+
+test "traffic isn't sent to another spelling of a drained or excluded zone" with scenarios {
+  east = "{header}a,web,east,1000,300,16000,4000,5\n"
+  with_fleet(() => {
+    expect_refusal(east + "b,web,East,1000,200,16000,4000,5\n", "east", look_alike("East", "east"))
+    expect_refusal(
+      east + "b,web,west,1000,200,16000,4000,5\nc,web,west\u{200b},1000,200,16000,4000,5\n",
+      "east --exclude west",
+      look_alike("westU+200B", "west"),
+    )
+  })
+}
+
+test "zones that look alike are answered for if all of them are named, or none" with scenarios {
+  input = """
+    {header}a,web,east,1000,300,16000,4000,5
+    b,web,East,1000,200,16000,4000,5
+    c,web,west,1000,200,16000,4000,5
+    d,web,West,1000,400,16000,4000,5
+
+    """
+  expected = """
+    Yes: all traffic can leave east, East.
+
+    service  rps  safe rps    safe  receivers  stale  peak load  worst delay  peak memory
+    web      500       500  100.0%          2      0      65.0%      2.858ms        50.0%
+
+    """
+  with_fleet(() => {
+    write_file("any.csv", input)
+    expect run_command("any.csv east East") == CommandResult { stdout: expected }
+  })
+}
+
 test "names can't send control codes to the terminal" with scenarios {
   with_fleet(() => {
     outcome = run_command("- east", input: "{header}a,we\u{1b}[2Jb,east,1,1,1,1,1\n")
