@@ -4,6 +4,7 @@ import io
 import system
 import ./fleet { Fleet }
 import ./forecast
+import ./likeness
 import ./load
 import ./model { Limits, Percent }
 import ./policy { Policy }
@@ -125,6 +126,9 @@ fn run(options: Options) -> Bool {
     (any load.read(_, asked, _) returned loaded { identical(loaded, planned) and asked == chosen })
       and every zone in chosen.zones { planned.lists_zone(zone.bytes) }
   }
+
+  // No zone that's left to receive traffic looks like one that's drained or excluded.
+  claim before report.make(planned, _, chosen, _, _) { likeness.are_zones_clear(planned, chosen) }
 
   claim before forecast.save(_, saved, shifts, limits) {
     any report.make(planned, _, chosen, _, _) returned made {

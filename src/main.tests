@@ -1,4 +1,5 @@
 // These tests run the real main on a simulated machine.
+import random
 import sim
 import server/scenarios { CommandResult, read_file, run_command, start_command, write_file }
 import ./plain/answer as plain
@@ -299,6 +300,51 @@ test "zones that look alike are answered for if all of them are named, or none" 
   with_fleet(() => {
     write_file("any.csv", input)
     expect run_command("any.csv east East") == CommandResult { stdout: expected }
+  })
+}
+
+// Each spelling's data center, and how a message writes it.
+const spellings: List<(Int, Text, Text)> = [
+  (0, "east", "east"),
+  (0, "EAST", "EAST"),
+  (0, "\u{feff}e\u{ad}ast", "U+FEFFeU+00ADast"),
+  (0, "\u{2060} East\u{a0}\u{e0001}", "U+2060 East\u{a0}U+E0001"),
+  (1, "zürich", "zürich"),
+  (1, "ZU\u{308}RICH", "ZU\u{308}RICH"),
+  (1, "zu\u{200d}\u{308}rich", "zuU+200D\u{308}rich"),
+  (2, "zurich", "zurich"),
+  (3, "us-east", "us-east"),
+  (4, "us_east", "us_east"),
+]
+
+test "a data center that's drained or excluded gets no traffic under any spelling" (seed: u32)
+    with scenarios {
+  var rng = random.new(seed), zones = copy spellings
+  rng.shuffle(edit zones)
+  zones.truncate(2 + rng.below(6))
+  var named = zones.filter(_ => rng.below(3) > 0)
+  rng.shuffle(edit named)
+  if named.is_empty() { named.push(zones[0]) }
+
+  var input = Text(header), question = ""
+  for at, zone in zones { input.add("s{at},web,{zone.1},100,1,8,1,0\n") }
+  for at, zone in named {
+    question.add(if at == 0 or rng.below(2) == 0 { " '{zone.1}'" } else { " --exclude '{zone.1}'" })
+  }
+
+  at_risk = zones.filter(zone => not named.has(zone) and named.any(each => each.0 == zone.0))
+  with_fleet(() => {
+    if at_risk.first() is some(first) {
+      twin = zones.filter(zone => named.has(zone) and zone.0 == first.0)[0]
+      expect_refusal(input, question, look_alike(first.2, twin.2))
+    } else {
+      expect run_command("- {question} --forecast out.csv", input: input).exit_code < 2
+      rows = (read_file("out.csv") else panic("it was written")).lines().map(row => Text(row))
+      for at, zone in zones {
+        expect rows[at + 1].starts_with("s{at},web,")
+        expect rows[at + 1].contains(",receiver,") == not named.any(each => each.0 == zone.0)
+      }
+    }
   })
 }
 
