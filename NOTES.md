@@ -12,9 +12,6 @@ SPEC.md is a brief, so these were decided here.
   reported rate. The report warns that there may be more.
 - **Stale as of when?** Assumed: when the snapshot was taken, so that a file always gives the same
   answer. The program can't tell that a whole snapshot is old, or is missing servers.
-- **Are names that look alike the same?** Assumed: only if their bytes are. So when `east` is
-  drained, a server in `East`, or in `east` with a zero-width character, receives traffic. Such a
-  snapshot could be refused instead.
 
 ## Rules that must always hold
 1. No request is lost or invented: what a service's servers give up equals what its other servers
@@ -31,6 +28,7 @@ SPEC.md is a brief, so these were decided here.
 8. The forecast's changes are those of the shift that's reported.
 9. A snapshot that gets an answer ends in a line break, and each line after its header that isn't
    blank counts as exactly one server.
+10. No traffic goes to a zone that looks like a drained or excluded one.
 
 ## Other rules
 - A server that's exactly at a limit is within it, and a reading exactly `--max-age` old is fresh. A
@@ -42,6 +40,8 @@ SPEC.md is a brief, so these were decided here.
 - If the snapshot's file changes while it's being read, it's read again, once, as it is then.
 - A zone or an `--exclude` name that isn't in the snapshot is refused. Excluding a server in a
   drained zone changes nothing.
+- A complaint that zones look alike names the first such zone in the snapshot, and the first drained
+  or excluded one there that it looks like. Case is Unicode's full folding, so `ß` looks like `SS`.
 - Digits past the third decimal place round a capacity down, and a rate or an age up.
 - A shown load, delay or memory is rounded up, and a shown safe percentage down. `--try` rounds the
   amount to move up.

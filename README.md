@@ -45,6 +45,12 @@ are allowed.
 A snapshot has to end in a line break, LF or CRLF, or it's refused, since it may be cut off. A cut
 just after a line break can't be seen: the answer is then for the servers that are left.
 
+Two zones look alike if their names differ only in case, in how an accent is encoded, in invisible
+characters (Unicode's default ignorable ones), or in spaces that those leave at either end. If a
+zone that's neither drained nor excluded looks like one that is, there's no answer: drain or exclude
+it too, or correct the snapshot. Names are never merged, and servers' and services' names aren't
+compared this way. Other likenesses, such as `us-east` and `us_east`, go unnoticed.
+
 ## The model
 Traffic stays in its service. It leaves the zone's servers in proportion to their rates, and goes to
 the others in proportion to their capacities, in thousandths of a request a second.
@@ -74,8 +80,10 @@ over 32 KB or an error is read on one core, in about 0.2 s. Standard input is he
 ## What's proved
 The proofs are about runs that give an answer. They don't rule out a refusal or a crash.
 
-**The snapshot** (`load.read`)
+**The snapshot** (`load.read`, `likeness.find`, `main`)
 - It ends in a line break. For a file, that's if nothing changes it during the read.
+- Of the zones that were read, any that looks like a drained or excluded one is drained or excluded
+  itself. No other zone is complained of for that. Which names look alike is only tested.
 
 **Each server's role** (`Policy.role`, `Part.add`, `Scanner.add_cells`)
 - Both readers mark a server as a receiver exactly if its reading is no older than `--max-age`, its
@@ -125,6 +133,7 @@ limits. If one were past, the program would stop without an answer.
 - Reading the options, cutting the file into rows and cells with none left out, the plain reader's
   numbers, and refusing a bad snapshot, such as one that isn't UTF-8, lists a server twice or has a
   line break in a cell. That each line that isn't blank is one server is tested by counting them.
+- Which names look alike (`likeness.key`), and which two zones a complaint names.
 - Gathering all of a service's stored servers under one name (`fleet.join`). Sorting them by service
   within each stretch of the file is proved (`Part.finish`). The proof of roles stops before the
   gathering, and the other proofs start from its lists.

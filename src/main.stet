@@ -110,6 +110,16 @@ fn check_names(servers: Fleet, from: Source, policy: Policy) {
   fail Refusal { message: "the snapshot has no server or zone called {name}" }
 }
 
+// Traffic that left a failing data center could go back to it under another spelling.
+fn check_spellings(servers: Fleet, policy: Policy) {
+  pair = likeness.find(servers, policy) else return
+  (open, closed) = (likeness.shown(pair.open), likeness.shown(pair.closed))
+  fail Refusal {
+    message: "the zones \"{open}\" and \"{closed}\" look alike: "
+      + "drain or exclude \"{open}\" too, or correct the snapshot",
+  }
+}
+
 // Returns whether the answer is yes.
 fn run(options: Options) -> Bool {
   // The report is for the question that was asked, and gives both the answer and the forecast.
@@ -144,6 +154,7 @@ fn run(options: Options) -> Bool {
   (servers, answer) = source.with_source(options.snapshot.path(), from => {
     found = read_snapshot(from, policy, keeps_labels: options.forecast is not none)
     check_names(found, from, policy)
+    check_spellings(found, policy)
     made = report.make(found, from, policy, options.tried)
     (found, made)
   })

@@ -74,3 +74,9 @@ pub fn Policy.role(self, name: Str, zone: Str, age_ms: Int, reading: Reading) ->
     is_blank(reading.capacity, reading.memory),
   )
 }
+
+pub fn Policy.closes(self, zone: Str) -> Bool {
+  claim result == (@drains(zone.bytes) or @excludes(zone.bytes))
+
+  @zones.any(each => each == zone) or @excluded.has(zone)
+}

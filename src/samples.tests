@@ -11,6 +11,8 @@ const columns: List<Text> = [
 
 const zones: List<Text> = ["east", "west", "s", "the-sixteenth-16", "the-sixteenth-16b", "zürich"]
 
+const respelled_zones: List<Text> = ["East", "EAST", "west \u{200b}", "S", "ZU\u{308}RICH"]
+
 const services: List<Text> = [
   "web",
   "db",
@@ -97,6 +99,10 @@ fn any_snapshot(edit rng: Rng, row_count: Int) -> List<u8> {
 
   if one_in(edit rng, 4) {
     rows[rng.below(rows.size)][rng.below(8)] = pick(edit rng, bad_cells)
+  }
+
+  while one_in(edit rng, 6) {
+    rows[1 + rng.below(row_count)][2] = pick(edit rng, respelled_zones)
   }
 
   if one_in(edit rng, 12) {

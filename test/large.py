@@ -49,7 +49,7 @@ def every_option(service_count):
 
 
 def refusals(service_count):
-    """Each fault is far into the file, in whichever stretch a core gets."""
+    """A fault is found in whichever core's stretch of the file has it."""
     write_snapshot(make_fleet(service_count), Layout(COLUMNS + ["note"], quoting=csv.QUOTE_ALL))
     whole = pathlib.Path("fleet.csv").read_bytes()
     expect_refusal(whole[:-1], "cut off")
@@ -58,6 +58,12 @@ def refusals(service_count):
         lines[row] = lines[row].replace(b'"7"', b'"7')
         lines[row + 1] = lines[row + 1].replace(b'"', b"").replace(b"\n", b'"\n')
         expect_refusal(b"".join(lines), f"line {row + 1}: a cell can't have a line break")
+
+    middle = len(whole) // 2
+    early = whole[:middle].replace(b"zone-4", "zone-0\u200b".encode(), 1)
+    late = b"ZONE-0".join(whole[middle:].rsplit(b"zone-4", 1))
+    expect_refusal(whole[:middle] + late, '"ZONE-0" and "zone-0" look alike')
+    expect_refusal(early + late, '"zone-0U+200B" and "zone-0" look alike')
 
 
 def expect_refusal(snapshot, words):

@@ -1,6 +1,7 @@
 // The plain version of the whole program, which the tests hold the fast one to. It shares nothing
 // with that but the model and the Policy record.
 import csv
+import unicode
 import ../model { Percent }
 import ../policy { Policy }
 import ./plan { role_of }
@@ -56,6 +57,36 @@ fn unknown_name(services: [Service], policy: Policy) -> Text? {
   unseen.keys().first().map(name => "the snapshot has no server or zone called {name}")
 }
 
+fn bare(zone: Str) -> Text {
+  visible = zone.char_list().filter(char => not unicode.is_default_ignorable(char))
+  trimmed = Text(unicode.trim(visible.map(char => "{char}").join("")))
+  unicode.nfd(unicode.fold_full(unicode.nfd(trimmed)))
+}
+
+fn written(zone: Str) -> Text {
+  zone.char_list()
+    .map(char => if unicode.is_default_ignorable(char) {
+      "U+" + Int(char).hex(4).upper_ascii()
+    } else {
+      "{char}"
+    })
+    .join("")
+}
+
+fn look_alike(services: [Service], policy: Policy) -> Text? {
+  servers = services.flat_map(service => service.servers).sorted_by(server => server.line)
+  zones = Set.of(servers.map(server => server.zone)).keys()
+  named = zones.filter(zone => policy.zones.has(zone) or policy.excluded.has(zone))
+  for zone in zones {
+    if not named.has(zone) and named.first_where(other => bare(other) == bare(zone)) is some(twin) {
+      return "the zones \"{written(zone)}\" and \"{written(twin)}\" look alike: "
+        + "drain or exclude \"{written(zone)}\" too, or correct the snapshot"
+    }
+  }
+
+  none
+}
+
 pub fn answer(bytes: [u8], policy: Policy, tried: Percent?) -> Answer {
   if not bytes.ends_with("\n") {
     return :refused("the snapshot may be cut off: its last line needs a line break")
@@ -64,6 +95,7 @@ pub fn answer(bytes: [u8], policy: Policy, tried: Percent?) -> Answer {
   text = bytes.utf8() else return :refused("the snapshot isn't UTF-8")
   services = snapshot.parse(text) catch e { return :refused("line {e.line}: {e.reason}") }
   if unknown_name(services, policy) is some(message) { return :refused(message) }
+  if look_alike(services, policy) is some(message) { return :refused(message) }
 
   plans = services.map(service => plan.make(service.servers, policy, tried))
   var forecast = Text(header)

@@ -3,7 +3,7 @@ import csv
 import unicode
 import ../model { Megabytes, Rate, Reading }
 
-pub data Server { name: Text, zone: Text, reading: Reading, age: Duration }
+pub data Server { name: Text, zone: Text, reading: Reading, age: Duration, line: Int = 0 }
 pub data Service { name: Text, servers: List<Server> }
 
 pub data Invalid { line: Int, reason: Text }
@@ -83,6 +83,7 @@ fn Row.server(self) -> Server {
       memory_used: @megabytes(:memory_used_mb),
     },
     age: Duration.from_ms(parse_thousandths(@cell(:age_s), :up) else fail @invalid(:age_s)),
+    line: @line,
   }
 }
 
