@@ -88,8 +88,8 @@ The proofs are about runs that give an answer. They don't rule out a refusal or 
 **Each server's role** (`Policy.role`, `Part.add`, `Scanner.add_cells`)
 - Both readers mark a server as a receiver exactly if its reading is no older than `--max-age`, its
   zone isn't drained, neither it nor its zone is excluded, and it has capacity and memory. They mark
-  it as a source exactly if its zone is drained. It's stored under its own service, and no later row
-  overwrites it.
+  it as a source exactly if its zone is drained. It's stored under its own service, its zone is
+  among those that were read, and no later row overwrites either.
 - In the SIMD scanner, that starts from the bytes in the row's cells, if its names are UTF-8. The
   scanner gets the plain reader's numbers, and never takes one zone or service for another.
 

@@ -268,6 +268,7 @@ pub fn Part.add(edit self, server: Server, policy: Policy) {
 
   proved require @is_valid()
   claim @is_valid() and @keeps(old self)
+  claim any id in 0..@zones.list.size { @zones.has_id(server.zone.bytes, id) }
   claim any lane: u32 {
     (old self).owner(lane) is none
       and @owner(lane) is some(owner)

@@ -383,6 +383,7 @@ spec fn Scanner.is_added(self, row: Int, header: Header, chosen: Policy, into: P
       and @cells.text_in(row, header.position(:service)) is some(service) {
     into.owner(@lanes[row]) is some(owner)
       and into.services.has_id(service, owner)
+      and into.zones.has_id(zone, @zones[row])
       and part.in_lane(into.blocks, @lanes[row]) is some(stored)
       and is_parsed(@cells, row, header, :capacity_rps, stored.reading.capacity)
       and is_parsed(@cells, row, header, :rps, stored.reading.rate)
