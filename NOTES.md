@@ -1,17 +1,7 @@
 # Notes
 
 ## Open questions
-SPEC.md is a brief, so these were decided here.
-
-- **How does the balancer spread moved traffic?** Assumed: over the service's servers in all other
-  zones, in proportion to capacity. So one busy server can limit its whole service, and one that's
-  already past a limit makes the safe shift zero.
-- **How does memory grow with requests?** A snapshot doesn't say. Assumed: the worst that a server
-  could do and still reach its capacity, which is a point of memory for each point of load.
-- **Does a stale server in the failing zone still have traffic to move?** Assumed: yes, at its last
-  reported rate. The report warns that there may be more.
-- **Stale as of when?** Assumed: when the snapshot was taken, so that a file always gives the same
-  answer. The program can't tell that a whole snapshot is old, or is missing servers.
+None.
 
 ## Rules that must always hold
 1. No request is lost or invented: what a service's servers give up equals what its other servers
@@ -31,12 +21,26 @@ SPEC.md is a brief, so these were decided here.
 10. No traffic goes to a zone that looks like a drained or excluded one.
 
 ## Other rules
+The owner has decided these:
+- Moved traffic is spread over the service's servers in all other zones, in proportion to capacity,
+  so one busy server can limit its whole service.
+- A server that's already past a limit makes its service's safe shift zero, because a balancer that
+  spreads by capacity would still send it traffic.
+- Memory grows by the worst that a server could do and still reach its capacity, which is a point of
+  memory for each point of load.
+- A stale server in a drained zone still has traffic to move, at its last reported rate. The report
+  warns that there may be more.
+- A reading is stale as of when the snapshot was taken, so a file always gives the same answer. The
+  program can't tell that a whole snapshot is old, or is missing servers.
+
+And these were decided here:
 - A server that's exactly at a limit is within it, and a reading exactly `--max-age` old is fresh. A
   server whose rate reaches its capacity is past any delay limit.
 - A server that reports no capacity or no memory receives nothing.
 - A snapshot with any bad row is refused whole, since skipping a row could hide traffic. A name can't
   be empty, or begin or end with a space, such as a no-break one. No two columns can have the same
   name, even if they're ignored.
+- A snapshot with no last line break is called cut off, whatever else is wrong, even if it's empty.
 - If the snapshot's file changes while it's being read, it's read again, once, as it is then.
 - A zone or an `--exclude` name that isn't in the snapshot is refused. Excluding a server in a
   drained zone changes nothing.
