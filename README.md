@@ -77,13 +77,16 @@ Quoted cells and blank lines take two or three times as long to read. A snapshot
 over 32 KB or an error is read on one core, in about 0.2 s. Standard input is held in memory whole.
 `python3 bench/round.py tmp tmp/main` times five typical questions.
 
+Zones are checked for look-alikes once each, and not once a row. That only shows with very many:
+half a million different zones add about 5 ms, or 30 ms if their names aren't ASCII.
+
 ## What's proved
 The proofs are about runs that give an answer. They don't rule out a refusal or a crash.
 
 **The snapshot** (`load.read`, `likeness.find`, `main`)
 - It ends in a line break. For a file, that's if nothing changes it during the read.
 - Of the zones that were read, any that looks like a drained or excluded one is drained or excluded
-  itself. No other zone is complained of for that. Which names look alike is only tested.
+  itself. Which names look alike is only tested.
 
 **Each server's role** (`Policy.role`, `Part.add`, `Scanner.add_cells`)
 - Both readers mark a server as a receiver exactly if its reading is no older than `--max-age`, its

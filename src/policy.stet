@@ -75,6 +75,7 @@ pub fn Policy.role(self, name: Str, zone: Str, age_ms: Int, reading: Reading) ->
   )
 }
 
+// Whether a zone is closed to traffic, by being drained or excluded.
 pub fn Policy.closes(self, zone: Str) -> Bool {
   claim result == (@drains(zone.bytes) or @excludes(zone.bytes))
 

@@ -12,7 +12,8 @@ import ./part { Part }
 import ./policy { Listing, Policy, Role }
 import ./snapshot { Column, Header }
 
-// The whole snapshot has to be read in order, because it's invalid or can't be cut at any line.
+// The whole snapshot has to be read in order, because it may be invalid, has a line that's longer
+// than a batch, or doesn't begin with its header.
 pub data NeedsPlainReader {}
 
 // The facts that decide a server's role, as bits, so that it takes a lookup and no branch.
