@@ -6,12 +6,14 @@ None.
 ## Rules that must always hold
 1. No request is lost or invented: what a service's servers give up equals what its other servers
    receive, exactly.
-2. A recommended shift pushes no receiving server past its limit on load, delay or memory.
+2. A recommended shift pushes no receiving server past its limit on load, delay or memory, under
+   either spread.
 3. A server with a stale reading receives nothing, and nor does one that's excluded or in a zone
-   that's being drained.
+   that's being drained, or one that's `full`.
 4. Only a server in a drained zone gives up requests, and no more than it has.
 5. The recommended shift is the largest safe one: any more would take a server past a limit, or is
-   more than the zone has.
+   more than the zone has. Under `--spread room`, no way of sharing among the receivers could safely
+   move more.
 6. The SIMD code gives every server the same verdict as the plain code.
 7. The answer is yes exactly if every service can safely move all of its traffic out of the drained
    zones, or the part that `--try` asks for.
@@ -19,13 +21,25 @@ None.
 9. A snapshot that gets an answer ends in a line break, and each line after its header that isn't
    blank counts as exactly one server.
 10. No traffic goes to a zone that looks like a drained or excluded one.
+11. Each service's changes in the routes add up to exactly zero, and each equals its servers' changes
+    in the forecast.
 
 ## Other rules
 The owner has decided these:
-- Moved traffic is spread over the service's servers in all other zones, in proportion to capacity,
-  so one busy server can limit its whole service.
-- A server that's already past a limit makes its service's safe shift zero, because a balancer that
-  spreads by capacity would still send it traffic.
+- Moved traffic is spread over the service's servers in all other zones. By default that's in
+  proportion to capacity, so one busy server can limit its whole service. One that's already past a
+  limit makes the safe shift zero, because such a balancer would still send it traffic.
+- Under `--spread room`, it's in proportion to room, even under `--try`. A server that would be a
+  receiver but has no room is `full`, in any service, and isn't among the receivers or in the peaks.
+- Under `--spread room`, a service whose safe shift is less than its traffic lists up to five
+  receivers or full servers, by least room as an exact fraction of capacity, and then in the
+  snapshot's order. `limit` names those that a server is past now, or else those that a thousandth
+  more than its room would pass.
+- The routes have a row for each service and zone whose change isn't zero, in order of their bytes.
+  `rps` counts all of the service's servers in that zone, whatever their roles.
+- The routes can't be written over the snapshot or the forecast, under any name, even one that
+  doesn't exist yet. A refusal leaves both files as they were. If either can't be saved, nothing is
+  printed on standard output.
 - Memory grows by the worst that a server could do and still reach its capacity, which is a point of
   memory for each point of load.
 - A stale server in a drained zone still has traffic to move, at its last reported rate. The report
@@ -51,7 +65,8 @@ And these were decided here:
   amount to move up.
 - When servers tie for a thousandth of a request, the one that's first in the snapshot gets it.
 - The report leaves out services with no server in a drained zone, and names up to five limiting
-  servers for each of the rest. Only the first one's `beyond rps` is a safe shift.
+  servers for each of the rest. Only the first one's `beyond rps` is a safe shift, and `room rps`
+  is what that one server can take.
 - The report's tables show a name's first 255 bytes, and `...` if it has more. The forecast has all
   of it.
 - The forecast has every server. Its delay is empty if the queue would never empty, and a server that
