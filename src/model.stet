@@ -1,5 +1,6 @@
 // What happens to one server when its request rate changes. This is the plain version: it's
 // written to be read, and uses only exact integers.
+part proofs/model
 
 // Rates are in thousandths of a request per second. The largest is two million requests per second,
 // so that a rate plus a whole capacity still fits in a 32-bit lane.
@@ -77,4 +78,30 @@ pub spec fn is_within(reading: Reading, change: Int, limits: Limits) -> Bool {
     and (reading.capacity - rate) * limits.delay_micros >= 1_000_000_000
     and reading.memory_used * 100 * reading.capacity + growth
       <= reading.memory * limits.memory * reading.capacity
+}
+
+// The most that can be added to a server's rate. It's negative if the server is past a limit.
+pub fn margin(reading: Reading, limits: Limits) -> Int {
+  claim result < reading.capacity
+
+  free = Int(reading.memory) * limits.memory - Int(reading.memory_used) * 100
+  if free < 0 or limits.delay_micros <= 0 { return -1 }
+
+  capacity = Int(reading.capacity)
+  least_spare = delay_scale.ceil_div(limits.delay_micros)
+  most = min(capacity * limits.load / 100, capacity - least_spare) - reading.rate
+  growth_at_capacity = Int(reading.memory) * limits.memory_growth
+  if free >= growth_at_capacity { return most }
+  min(most, Int(i128(free) * capacity / growth_at_capacity))
+}
+
+// A server that's past a limit has no room, just like one that can't take another thousandth.
+pub fn room(reading: Reading, limits: Limits) -> Rate {
+  claim every added: Int {
+    if added > 0 { is_within(reading, added, limits) == (added <= result) }
+  } by {
+    margin_is_exact(reading, added, limits)
+  }
+
+  Rate(max(margin(reading, limits), 0))
 }

@@ -62,3 +62,21 @@ test "more requests never make an unsafe server safe" (
   if reading.capacity == 0 or predict(reading, added, chosen).verdict.is_safe() { return }
   expect not predict(reading, Int(added) + more, chosen).verdict.is_safe()
 }
+
+test "a server's room ends at the nearest limit" {
+  expect room(server, limits) == 300_000
+  expect room(server, Limits { ..limits, delay_micros: 4000 }) == 250_000
+  expect room(Reading { ..server, memory_used: 6400 }, limits) == 100_000
+}
+
+test "a server at a limit or past one has no room" {
+  expect room(Reading { ..server, rate: each(800_000, 800_001, max_rate) }, limits) == 0
+  expect room(Reading { ..server, memory_used: each(7200, 7201) }, limits) == 0
+  expect room(server, Limits { ..limits, delay_micros: each(0, 1999, 2000) }) == 0
+}
+
+test "memory that doesn't grow only takes a server's room once it's past the limit" {
+  flat = Limits { ..limits, memory_growth: 0 }
+  expect room(Reading { ..server, memory_used: 7200 }, flat) == 300_000
+  expect room(Reading { ..server, memory_used: 7201 }, flat) == 0
+}

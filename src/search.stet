@@ -12,24 +12,9 @@ import ./trial { flags_at }
 // `verdict` for a shift of one more. If it's past them already, `safe_shift` is zero.
 pub data Limiter { at: Size, safe_shift: Int, verdict: Verdict }
 
-// The most that can be added to a server's rate. It's negative if the server is past a limit.
-fn room(reading: Reading, limits: Limits) -> Int {
-  claim result < reading.capacity
-
-  free = Int(reading.memory) * limits.memory - Int(reading.memory_used) * 100
-  if free < 0 or limits.delay_micros <= 0 { return -1 }
-
-  capacity = Int(reading.capacity)
-  least_spare = model.delay_scale.ceil_div(limits.delay_micros)
-  most = min(capacity * limits.load / 100, capacity - least_spare) - reading.rate
-  growth_at_capacity = Int(reading.memory) * limits.memory_growth
-  if free >= growth_at_capacity { return most }
-  min(most, Int(i128(free) * capacity / growth_at_capacity))
-}
-
 // The lowest level at which a server is past a limit.
 fn crossing_level(reading: Reading, limits: Limits) -> Level {
-  most = room(reading, limits)
+  most = model.margin(reading, limits)
   if most < 0 { 0 } else { Level(((most + 1) * full).ceil_div(reading.capacity)) }
 }
 

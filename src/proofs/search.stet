@@ -1,30 +1,10 @@
 part of search
 
-proof fn within_quotient(count: Int, part: Int, whole: Int) {
-  require part >= 0, whole > 0
-  claim (count <= part / whole) == (count * whole <= part)
-}
-
-proof fn room_is_exact(reading: Reading, added: Int, limits: Limits) {
-  require added >= 0
-  claim is_within(reading, added, limits) == (added <= room(reading, limits))
-
-  free = reading.memory * limits.memory - reading.memory_used * 100
-  growth = reading.memory * limits.memory_growth
-  spare = reading.capacity - reading.rate - added
-  if free >= 0 and limits.delay_micros > 0 {
-    prove (spare >= model.delay_scale.ceil_div(limits.delay_micros))
-      == (spare * limits.delay_micros >= model.delay_scale)
-    if free < growth { within_quotient(added, free * reading.capacity, growth) }
-    prove if free >= growth and spare > 0 { added * growth <= free * reading.capacity }
-  }
-}
-
 proof fn crossing_is_exact(reading: Reading, level: Level, limits: Limits) {
   claim is_within(reading, share(reading.capacity, level), limits)
     == (level < crossing_level(reading, limits))
 
-  room_is_exact(reading, share(reading.capacity, level), limits)
+  model.margin_is_exact(reading, share(reading.capacity, level), limits)
 }
 
 // Dealing passes through `early`, which is in the first round, on its way to `late`.
@@ -62,10 +42,10 @@ proof fn turn_is_limit(reading: Reading, at: Size, given: Split, weights: [Rate]
   claim is_within(reading, given.exact_part(at, reading.capacity), limits)
     == (amount <= total_before(weights, at, level))
 
-  room_is_exact(reading, given.exact_part(at, reading.capacity), limits)
+  model.margin_is_exact(reading, given.exact_part(at, reading.capacity), limits)
   if level > 0 {
     turn = turn_of(at, level)
-    prove turn.exact_part(at, reading.capacity) <= room(reading, limits)
+    prove turn.exact_part(at, reading.capacity) <= model.margin(reading, limits)
 
     // Of two splits, the earlier gives no more to this server, or in all.
     if precedes(given, turn) {
