@@ -4,7 +4,7 @@ import masks
 import cpu/simd512
 import ./model { Limits, Percent, Rate, Reading }
 import ./pool { Pool }
-import ./shares { Split }
+import ./shares { Split, full }
 import ./units { permille_up }
 
 // Load and memory are in tenths of a percent, rounded up. `spare` is the least capacity that's
@@ -74,9 +74,9 @@ inline fn may_raise_memory(peak: Int, reading: Reading, added: u32, growth: Perc
   (not is_small) | (used > allowed) | (grown > u64(allowed -% used) * reading.capacity)
 }
 
-// Whether the server at `at` has a weight, which is then its capacity.
+// Whether the server at `at` has a weight.
 pub spec fn receives(pool: Pool, weights: [Rate], at: Int) -> Bool {
-  0 <= at < min(weights.size, pool.size()) and 0 < weights[at] == pool.capacities[at]
+  0 <= at < min(weights.size, pool.size()) and weights[at] > 0
 }
 
 spec fn is_done(
@@ -159,22 +159,34 @@ simd fn highest(pool: Pool, weights: [Rate], given: Split, growth: Percent) -> (
   (load, memory)
 }
 
-simd fn least_spare(rates: [Rate], weights: [Rate], given: Split) -> Int {
-  require weights.size == rates.size
+simd fn least_spare(pool: Pool, weights: [Rate], given: Split) -> Int {
+  require weights.size == pool.size()
   claim every i in 0..weights.size {
     if weights[i] > 0 {
-      weights[i] - rates[i] - given.last_round(i, weights[i]) >= result
+      pool.capacities[i] - pool.rates[i] - given.last_round(i, weights[i]) >= result
     }
   }
 
   simd512.enable()
   var spare = model.max_rate
   for at, weight in weights {
-    left = Int(weight) - rates[at] - given.last_round(at, weight)
+    left = Int(pool.capacities[at]) - pool.rates[at] - given.last_round(at, weight)
     spare = min(spare, if weight > 0 { left } else { model.max_rate })
   }
 
   spare
+}
+
+fn after_last_round(pool: Pool, weights: [Rate], given: Split, growth: Percent) -> Peaks {
+  require weights.size == pool.size()
+  claim every i in 0..weights.size {
+    if weights[i] > 0 {
+      result.cover(pool.reading(i), given.last_round(i, weights[i]), growth)
+    }
+  }
+
+  (load, memory) = highest(pool, weights, given, growth)
+  Peaks { load, memory, spare: least_spare(pool, weights, given) }
 }
 
 // `weights` are the pool's, and `given` is how the shift was dealt among them.
@@ -186,12 +198,16 @@ pub fn after(pool: Pool, weights: [Rate], given: Split, growth: Percent) -> Peak
     }
   }
 
-  if given.rounds == 0 {
-    (load, memory) = highest(pool, weights, given, growth)
-    return Peaks { load, memory, spare: least_spare(pool.rates, weights, given) }
+  if given.rounds == 0 { return after_last_round(pool, weights, given, growth) }
+
+  // Receivers often get all of their room, or more under --try. If their parts fit in the lanes,
+  // those serve as the weights for one whole round.
+  if given.rounds < model.max_rate / max(weights.max() else 0, 1) {
+    parts = List.filled_by(weights.size, at => Rate(given.part(at, weights[at])))
+    return after_last_round(pool, parts, Split { level: full - 1, cut: parts.size }, growth)
   }
 
-  // Only --try gives servers more than their capacities.
+  // Only very large parts are left.
   var peaks = Peaks {}
   for at, weight in weights {
     if weight > 0 { peaks.add(pool.reading(at), given.part(at, weight), growth) }
