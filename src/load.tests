@@ -43,8 +43,30 @@ test "whatever is read quickly is what the plain reader gives" (choice: u32, bat
     max_parts: 1 + parts % 9,
   }
 
-  quick = quick_contents(sample.snapshot, sample.policy, settings)
-  expect quick is none or quick == plain_contents(sample.snapshot, sample.policy)
+  chosen = Policy { ..sample.policy, spread: each(:capacity, :room) }
+  quick = quick_contents(sample.snapshot, chosen, settings)
+  expect quick is none or quick == plain_contents(sample.snapshot, chosen)
+}
+
+test "only a would-be receiver with no room is full, and only if the spread is by room" {
+  rows = """
+    a,web,west,100,79.999,1000,0,0
+    b,web,west,100,80,1000,0,0
+    c,web,west,40,30,1000,0,0
+    d,web,west,100,0,1000,900,0
+    e,web,east,100,99,1000,0,0
+    f,web,west,100,99,1000,0,61
+    g,web,west,100,99,1000,0,0
+    h,web,west,0,0,1000,0,0
+
+    """
+  chosen = Policy { ..east, excluded: Set.of(["g"]), spread: each(:capacity, :room) }
+  found = plain_contents(header + rows, chosen) else panic("it's valid")
+  expect quick_contents(header + rows, chosen, Settings { seed, max_parts: 1 }) == found
+
+  tight: policy.Role = if chosen.spread is :room { :full } else { :receiver }
+  expect found[0].1.roles
+    == [:receiver, tight, tight, tight, :source, :stale, :excluded, :no_capacity]
 }
 
 test "ordinary files are read quickly, wherever they're cut" {

@@ -1,14 +1,19 @@
 // What a responder asked for, and the part that it gives each server.
 import ./model { Limits, Reading }
 
+// What receivers gain in proportion to.
+pub type Spread = capacity | room
+
 pub data Policy {
   zones: List<Text>,
   max_age: Duration,
   limits: Limits,
   excluded: Set<Text> = Set(),  // the names of servers and zones that mustn't receive traffic
+  spread: Spread = :capacity,
 }
 
-pub type Role = receiver | source | stale_source | stale | excluded | no_capacity
+// A `full` server would be a receiver, but the spread is by room and it has none.
+pub type Role = receiver | source | stale_source | stale | excluded | no_capacity | full
 
 pub inline fn Role.is_source(self) -> Bool { self is :source | :stale_source }
 
@@ -16,9 +21,15 @@ pub inline fn Role.is_source(self) -> Bool { self is :source | :stale_source }
 pub inline fn is_blank(capacity: u32, memory: u32) -> Bool { (capacity == 0) | (memory == 0) }
 
 // A failing zone is where readings are likeliest to be stale, and its traffic still has to move.
-pub fn role_of(is_drained: Bool, is_stale: Bool, is_excluded: Bool, is_blank: Bool) -> Role {
+pub fn role_of(
+  is_drained: Bool,
+  is_stale: Bool,
+  is_excluded: Bool,
+  is_blank: Bool,
+  is_full: Bool,
+) -> Role {
   claim result.is_source() == is_drained
-  claim if is_drained or is_stale or is_excluded { result is not :receiver }
+  claim if is_drained or is_stale or is_excluded or is_full { result is not :receiver }
 
   if is_drained {
     if is_stale { :stale_source } else { :source }
@@ -28,6 +39,8 @@ pub fn role_of(is_drained: Bool, is_stale: Bool, is_excluded: Bool, is_blank: Bo
     :excluded
   } else if is_blank {
     :no_capacity
+  } else if is_full {
+    :full
   } else {
     :receiver
   }
@@ -55,10 +68,15 @@ pub spec fn Policy.may_receive(self, server: Listing) -> Bool {
     and server.reading.memory > 0
 }
 
-// Whether this is the role that a server's age and names call for.
+pub spec fn Policy.is_full(self, reading: Reading) -> Bool {
+  @spread is :room and not model.is_within(reading, 1, @limits)
+}
+
+// Whether this is the role that a server's age, names and reading call for.
 pub spec fn Policy.assigns(self, role: Role, server: Listing) -> Bool {
   (role is :source | :stale_source) == @drains(server.zone)
-    and (role is :receiver) == @may_receive(server)
+    and (role is :receiver) == (@may_receive(server) and not @is_full(server.reading))
+    and (role is :full) == (@may_receive(server) and @is_full(server.reading))
     and (role is :stale | :stale_source) == @is_stale(server.age_ms)
 }
 
@@ -72,6 +90,7 @@ pub fn Policy.role(self, name: Str, zone: Str, age_ms: Int, reading: Reading) ->
     age_ms > @max_age.ms(),
     is_excluded,
     is_blank(reading.capacity, reading.memory),
+    @spread is :room and model.room(reading, @limits) == 0,
   )
 }
 

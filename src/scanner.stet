@@ -6,11 +6,12 @@ import masks
 import cpu/simd
 import cpu/simd512
 import ./cells { Cells, Numbers, lanes, max_rows }
-import ./model { Rate, Reading }
+import ./model { Limits, Rate, Reading }
 import ./names { Names }
 import ./part { Part }
 import ./policy { Listing, Policy, Role }
 import ./snapshot { Column, Header }
+import ./trial
 
 // The whole snapshot has to be read in order, because it may be invalid, has a line that's longer
 // than a batch, or doesn't begin with its header.
@@ -22,6 +23,7 @@ const drained: Facts = 1
 const stale: Facts = 2
 const excluded: Facts = 4
 const blank: Facts = 8
+const full: Facts = 16
 
 fn role_for(facts: Int) -> Role {
   policy.role_of(
@@ -29,10 +31,11 @@ fn role_for(facts: Int) -> Role {
     is_stale: (facts & stale) != 0,
     is_excluded: (facts & excluded) != 0,
     is_blank: (facts & blank) != 0,
+    is_full: (facts & full) != 0,
   )
 }
 
-const roles: List<Role> = List.filled_by(16, role_for)
+const roles: List<Role> = List.filled_by(32, role_for)
 
 type Ids = [u32; max_rows + 32]
 
@@ -336,6 +339,28 @@ simd fn Scanner.note_readings(edit self, max_age_ms: Int) {
   }
 }
 
+inline fn Scanner.reading(self, row: Int) -> Reading {
+  Reading {
+    capacity: Rate(@capacities[row]),
+    rate: Rate(@rates[row]),
+    memory: u32(@memories[row]),
+    memory_used: u32(@memories_used[row]),
+  }
+}
+
+inline fn facts_of_room(reading: Reading, limits: Limits) -> Facts {
+  if trial.flags_after(reading, 1, limits) == 0 { 0 } else { full }
+}
+
+simd fn Scanner.note_rooms(edit self, limits: Limits) {
+  claim every row in 0..@cells.rows {
+    @facts[row] == ((old @facts)[row] | facts_of_room(@reading(row), limits))
+  }
+
+  simd512.enable()
+  for row in 0..@cells.rows { @facts[row] |= facts_of_room(@reading(row), limits) }
+}
+
 fn Scanner.store(self, zone_facts: [Facts], edit blocks: [part.Block]) {
   spec taken = @lanes[..@cells.rows]
   proved require part.are_distinct(taken)
@@ -348,18 +373,11 @@ fn Scanner.store(self, zone_facts: [Facts], edit blocks: [part.Block]) {
     invariant every i in 0..row { @is_stored(i, zone_facts, blocks) }
 
     blocks.prefetch(@lanes[row + 8] / part.block_size)
-    reading = Reading {
-      capacity: Rate(@capacities[row]),
-      rate: Rate(@rates[row]),
-      memory: u32(@memories[row]),
-      memory_used: u32(@memories_used[row]),
-    }
-
     part.store(
       edit blocks,
       @lanes[row],
       roles[@facts[row] | zone_facts[@zones[row]]],
-      reading,
+      @reading(row),
       @places[row],
     )
   }
@@ -435,6 +453,7 @@ fn Scanner.add_cells(
   }
 
   @note_readings(chosen.max_age.ms())
+  if chosen.spread is :room { @note_rooms(chosen.limits) }
   into.take_lanes(@services[..@cells.rows], edit @lanes[..@cells.rows])
   @store(zone_facts, edit into.blocks)
   prove every row in 0..@cells.rows { @is_added(row, header, chosen, into) } by {

@@ -38,15 +38,16 @@ inline fn product_exceeds(a: Rate, b: Hundredths, c: Rate, d: Hundredths) -> Boo
   left + u64(left_byte > right_byte) > right
 }
 
-// One server's verdict when it receives its share at this level. There's no vector instruction for
-// integer division, so each of the model's quotients is multiplied out.
-pub inline fn flags_at(reading: Reading, level: Level, limits: Limits) -> Flags {
-  spec change = share(reading.capacity, level)
-  claim verdict_of(result) == model.predict(reading, change, limits).verdict
-  claim (result == 0) == model.is_within(reading, change, limits)
+// One server's verdict when it receives `added`. There's no vector instruction for integer
+// division, so each of the model's quotients is multiplied out.
+pub inline fn flags_after(reading: Reading, added: Rate, limits: Limits) -> Flags {
+  claim if added == 0 or reading.capacity > 0 {
+    verdict_of(result) == model.predict(reading, added, limits).verdict
+  }
+
+  claim (result == 0) == model.is_within(reading, added, limits)
 
   capacity = reading.capacity
-  added = Rate(share(capacity, level))
   rate = reading.rate + added
   is_busy = u64(rate) * 100 > u64(capacity) * u32(limits.load)
 
@@ -63,6 +64,15 @@ pub inline fn flags_at(reading: Reading, level: Level, limits: Limits) -> Flags 
   (if is_busy { past_load } else { 0 })
     | (if is_slow { past_delay } else { 0 })
     | (if is_full { past_memory } else { 0 })
+}
+
+// One server's verdict when it receives its share at this level.
+pub inline fn flags_at(reading: Reading, level: Level, limits: Limits) -> Flags {
+  spec change = share(reading.capacity, level)
+  claim verdict_of(result) == model.predict(reading, change, limits).verdict
+  claim (result == 0) == model.is_within(reading, change, limits)
+
+  flags_after(reading, Rate(share(reading.capacity, level)), limits)
 }
 
 // Every receiver's verdict at this level, and zero for the other servers.

@@ -84,8 +84,12 @@ spec fn Scanner.has_reading(self, row: Int, reading: Reading) -> Bool {
 }
 
 proof fn facts_give_role(server: Listing, chosen: Policy, age_ms: u64) {
-  spec of_reading =
-    facts_of_reading(age_ms, server.reading.capacity, server.reading.memory, chosen.max_age.ms())
+  spec of_reading = facts_of_reading(
+    age_ms,
+    server.reading.capacity,
+    server.reading.memory,
+    chosen.max_age.ms(),
+  ) | (if chosen.spread is :room { facts_of_room(server.reading, chosen.limits) } else { 0 })
 
   require server.age_ms == age_ms <= Int.max_value()
 
