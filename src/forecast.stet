@@ -3,9 +3,9 @@ import file_changes
 import io
 import parallel
 import ./fleet { Fleet, Run, size_of }
-import ./model { Limits }
 import ./part { block_size }
 import ./plan { Shift }
+import ./policy { Policy }
 import ./rows { Buffer, Position, Stretch, positions }
 
 // Every server of the first `count` services, in the forecast's order.
@@ -107,10 +107,10 @@ fn write_while_filling(edit out: file_changes.Writer, job: rows.Writer, pieces: 
 }
 
 // Saves the forecast, given each service's shift.
-pub fn save(path: Path, servers: Fleet, shifts: [Shift], limits: Limits) {
+pub fn save(path: Path, servers: Fleet, shifts: [Shift], chosen: Policy) {
   require shifts.size == servers.services.size
 
-  job = rows.Writer(servers, shifts, limits)
+  job = rows.Writer(servers, shifts, chosen)
   pieces = pieces_of(servers, piece_rows)
   if (io.stat_no_follow(path) catch _ { none })?.kind is some(:file) | none {
     file_changes.save_by_writer(path, out => write_while_filling(edit out, job, pieces))

@@ -8,7 +8,7 @@ test "the forecast is the plain one, however it's cut up" (seed: u32, size: u8, 
   :given(_, _, text) = plain.answer(sample.snapshot, sample.policy, sample.tried) else return
   servers = snapshot.parse(sample.snapshot.utf8_lossy(), sample.policy, seed, label_bytes)
   shifts = report.make(servers, :bytes([]), sample.policy, sample.tried).shifts
-  job = rows.Writer(servers, shifts, sample.policy.limits)
+  job = rows.Writer(servers, shifts, sample.policy)
   var buffer = Buffer {}, written = copy rows.header.bytes
   for piece in pieces_of(servers, 1 + size % 40) {
     job.write(piece, edit buffer)

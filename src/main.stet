@@ -140,9 +140,9 @@ fn run(options: Options) -> Bool {
   // No zone that's left to receive traffic looks like one that's drained or excluded.
   claim before report.make(planned, _, chosen, _, _) { likeness.are_zones_clear(planned, chosen) }
 
-  claim before forecast.save(_, saved, shifts, limits) {
+  claim before forecast.save(_, saved, shifts, followed) {
     any report.make(planned, _, chosen, _, _) returned made {
-      identical(planned, saved) and made.shifts == shifts and chosen.limits == limits
+      identical(planned, saved) and made.shifts == shifts and chosen == followed
     }
   }
 
@@ -159,9 +159,7 @@ fn run(options: Options) -> Bool {
     (found, made)
   })
 
-  if options.forecast is some(out) {
-    forecast.save(out.path(), servers, answer.shifts, policy.limits)
-  }
+  if options.forecast is some(out) { forecast.save(out.path(), servers, answer.shifts, policy) }
 
   for piece in answer.pieces { io.write_stdout(piece) }
   answer.is_safe

@@ -1,57 +1,72 @@
 // Decides how much of one service's traffic can leave the drained zones, and where it goes.
 part proofs/plan
 
-import ./model { Limits, Percent, Rate, Reading, is_within }
+import ./model { Percent, Rate, Reading, is_within }
 import ./peaks { Peaks }
 import ./policy { Listing, Policy, Role }
 import ./pool { Pool }
 import ./search { Limiter }
 import ./shares { Split, full, total_at }
+import ./tightest
 
 // An amount of traffic, with how it's taken from the sources and given to the receivers.
 pub data Shift { amount: Int = 0, taken: Split = Split {}, given: Split = Split {} }
 
 // The change in the rate of the service's server at `at`.
-pub inline fn Shift.change(self, at: Size, role: Role, reading: Reading) -> Int {
-  claim result == @exact_change(at, role, reading)
+pub inline fn Shift.change(self, at: Size, role: Role, reading: Reading, chosen: Policy) -> Int {
+  claim result == @exact_change(at, role, reading, chosen)
 
-  @given.part(at, pool.weight(role, reading.capacity))
+  @given.part(at, pool.weight(role, reading, chosen))
     - @taken.part(at, pool.offer(role, reading.rate))
 }
 
 // Writes the changes for the servers from `first` in a pool, where that one is at `at` in the
 // service.
-pub inline fn Shift.write_changes(self, servers: Pool, first: Size, at: Size, edit changes: [Int]) {
+pub inline fn Shift.write_changes(
+  self,
+  servers: Pool,
+  first: Size,
+  at: Size,
+  chosen: Policy,
+  edit changes: [Int],
+) {
   require first + changes.size <= servers.size()
   claim every i in 0..changes.size {
-    changes[i] == @exact_change(at + i, servers.roles[first + i], servers.reading(first + i))
+    changes[i]
+      == @exact_change(at + i, servers.roles[first + i], servers.reading(first + i), chosen)
   }
 
   for i in 0..changes.size {
-    changes[i] = @change(at + i, servers.roles[first + i], servers.reading(first + i))
+    changes[i] = @change(at + i, servers.roles[first + i], servers.reading(first + i), chosen)
   }
 }
 
 // The same as `change`, for proofs, in arithmetic that can't overflow.
-pub spec fn Shift.exact_change(self, at: Size, role: Role, reading: Reading) -> Int {
-  @given.exact_part(at, pool.weight(role, reading.capacity))
+pub spec fn Shift.exact_change(
+  self,
+  at: Size,
+  role: Role,
+  reading: Reading,
+  chosen: Policy,
+) -> Int {
+  @given.exact_part(at, pool.weight(role, reading, chosen))
     - @taken.exact_part(at, pool.offer(role, reading.rate))
 }
 
-pub spec fn Shift.change_in(self, servers: Pool, at: Int) -> Int {
+pub spec fn Shift.change_in(self, servers: Pool, at: Int, chosen: Policy) -> Int {
   if 0 <= at < servers.size() {
-    @exact_change(at, servers.roles[at], servers.reading(at))
+    @exact_change(at, servers.roles[at], servers.reading(at), chosen)
   } else {
     0
   }
 }
 
 // The rules that hold for any shift, safe or not.
-pub spec fn Shift.is_lawful(self, servers: Pool) -> Bool {
-  range_list(0, servers.size()).sum(i => max(@change_in(servers, i), 0)) == @amount
-    and range_list(0, servers.size()).sum(i => max(-@change_in(servers, i), 0)) == @amount
+pub spec fn Shift.is_lawful(self, servers: Pool, chosen: Policy) -> Bool {
+  range_list(0, servers.size()).sum(i => max(@change_in(servers, i, chosen), 0)) == @amount
+    and range_list(0, servers.size()).sum(i => max(-@change_in(servers, i, chosen), 0)) == @amount
     and every i in 0..servers.size() {
-      is_allowed(@change_in(servers, i), servers.roles[i], servers.reading(i))
+      is_allowed(@change_in(servers, i, chosen), servers.roles[i], servers.reading(i))
     }
 }
 
@@ -68,22 +83,37 @@ pub proof fn only_the_right_servers_change(
   server: Listing,
   chosen: Policy,
 ) {
-  require shift.is_lawful(servers), at < servers.size(), chosen.assigns(servers.roles[at], server)
+  require shift.is_lawful(servers, chosen),
+    at < servers.size(),
+    chosen.assigns(servers.roles[at], server)
 
-  spec change = shift.change_in(servers, at)
+  spec change = shift.change_in(servers, at, chosen)
   claim if chosen.is_stale(server.age_ms) or chosen.drains(server.zone) { change <= 0 }
   claim if chosen.excludes(server.name) or chosen.excludes(server.zone) { change <= 0 }
+  claim if chosen.is_full(server.reading) { change <= 0 }
   claim if change < 0 { chosen.drains(server.zone) }
 }
 
-// Receivers gain by their capacities and sources lose by their rates, to within two units.
-pub proof fn changes_are_in_proportion(shift: Shift, servers: Pool, a: Size, b: Size) {
+// Receivers gain by their capacities or their rooms, and sources lose by their rates, to within two
+// units.
+pub proof fn changes_are_in_proportion(
+  shift: Shift,
+  servers: Pool,
+  a: Size,
+  b: Size,
+  chosen: Policy,
+) {
   require a < servers.size(), b < servers.size()
 
-  spec a_change = shift.change_in(servers, a)
-  spec b_change = shift.change_in(servers, b)
+  spec a_change = shift.change_in(servers, a, chosen)
+  spec b_change = shift.change_in(servers, b, chosen)
+  spec a_room = model.room(servers.reading(a), chosen.limits)
+  spec b_room = model.room(servers.reading(b), chosen.limits)
   claim if servers.roles[a] is :receiver and servers.roles[b] is :receiver {
-    a_change * servers.capacities[b] <= (b_change + 2) * servers.capacities[a]
+    match chosen.spread {
+      :capacity => a_change * servers.capacities[b] <= (b_change + 2) * servers.capacities[a]
+      :room => a_change * b_room <= (b_change + 2) * a_room
+    }
   }
 
   claim if servers.roles[a] is :source | :stale_source
@@ -92,6 +122,7 @@ pub proof fn changes_are_in_proportion(shift: Shift, servers: Pool, a: Size, b: 
   }
 
   shares.parts_are_in_proportion(shift.given, a, servers.capacities[a], b, servers.capacities[b])
+  shares.parts_are_in_proportion(shift.given, a, a_room, b, b_room)
   shares.parts_are_in_proportion(shift.taken, a, servers.rates[a], b, servers.rates[b])
 }
 
@@ -104,54 +135,77 @@ pub spec fn traffic_of(servers: Pool) -> Int {
   range_list(0, servers.size()).sum(i => drained_rate(servers, i))
 }
 
-// Whether the server at `at` is a receiver that's past a limit after this shift.
-spec fn Shift.overloads(self, servers: Pool, at: Size, limits: Limits) -> Bool {
+// Whether the server at `at` is a receiver that's past a limit after this shift. A balancer that
+// spreads by room can pass one by, so it then has to have gained something.
+spec fn Shift.overloads(self, servers: Pool, at: Size, chosen: Policy) -> Bool {
   servers.roles.get(at) is some(:receiver)
-    and not is_within(servers.reading(at), @change_in(servers, at), limits)
+    and (chosen.spread is :capacity or @change_in(servers, at, chosen) > 0)
+    and not is_within(servers.reading(at), @change_in(servers, at, chosen), chosen.limits)
 }
 
 // It's always safe to move nothing.
-pub spec fn Shift.is_safe(self, servers: Pool, limits: Limits) -> Bool {
-  @amount == 0 or every i in 0..servers.size() { not @overloads(servers, i, limits) }
+pub spec fn Shift.is_safe(self, servers: Pool, chosen: Policy) -> Bool {
+  @amount == 0 or every i in 0..servers.size() { not @overloads(servers, i, chosen) }
 }
 
 // Whether this is a safe way to move at least `percent` of the drained zones' traffic.
-pub spec fn Shift.safely_moves(self, percent: Percent, servers: Pool, limits: Limits) -> Bool {
-  @is_lawful(servers)
-    and @is_safe(servers, limits)
+pub spec fn Shift.safely_moves(self, percent: Percent, servers: Pool, chosen: Policy) -> Bool {
+  @is_lawful(servers, chosen)
+    and @is_safe(servers, chosen)
     and @amount * 100 >= traffic_of(servers) * percent
 }
 
-spec fn has_receiver(servers: Pool) -> Bool {
-  any i in 0..servers.size() { servers.roles[i] is :receiver and servers.capacities[i] > 0 }
+spec fn has_receiver(servers: Pool, chosen: Policy) -> Bool {
+  any i in 0..servers.size() {
+    pool.weight(servers.roles[i], servers.reading(i), chosen) > 0
+  }
+}
+
+// Whether these gains, in any proportions at all, go only to receivers and take none past a limit.
+spec fn is_safe_sharing(gains: [Rate], servers: Pool, chosen: Policy) -> Bool {
+  gains.size == servers.size() and every i in 0..gains.size {
+    if gains[i] > 0 {
+      servers.roles[i] is :receiver and is_within(servers.reading(i), gains[i], chosen.limits)
+    }
+  }
+}
+
+// Whether `amount` is all of the traffic, or as much as any way of sharing could safely move.
+spec fn is_most_possible(amount: Int, servers: Pool, chosen: Policy) -> Bool {
+  amount == traffic_of(servers) or every gains: List<Rate> {
+    if is_safe_sharing(gains, servers, chosen) { gains.sum() <= amount }
+  }
 }
 
 // Whether this is the shift to report: the percentage that was tried, or else the largest safe one.
 // If it falls short of what was asked, so does every other.
-pub spec fn Shift.answers(self, tried: Percent?, servers: Pool, limits: Limits) -> Bool {
+pub spec fn Shift.answers(self, tried: Percent?, servers: Pool, chosen: Policy) -> Bool {
   opaque
 
   has_right_amount = match tried {
-    some(percent) if has_receiver(servers) =>
+    some(percent) if has_receiver(servers, chosen) =>
       0 <= @amount * 100 - traffic_of(servers) * percent < 100
     some(_) => @amount == 0
     none => every other: Shift {
-      if other.is_lawful(servers) { other.is_safe(servers, limits) == (other.amount <= @amount) }
+      if other.is_lawful(servers, chosen) {
+        other.is_safe(servers, chosen) == (other.amount <= @amount)
+      }
     }
   }
 
   asked = tried else 100
-  @is_lawful(servers)
+  @is_lawful(servers, chosen)
     and has_right_amount
-    and (@safely_moves(asked, servers, limits)
-      or every other: Shift { not other.safely_moves(asked, servers, limits) })
+    and (if tried is none and chosen.spread is :room { is_most_possible(@amount, servers, chosen) })
+    and (@safely_moves(asked, servers, chosen)
+      or every other: Shift { not other.safely_moves(asked, servers, chosen) })
 }
 
-fn shift_of(amount: Int, servers: Pool, offers: [Rate], weights: [Rate]) -> Shift {
-  proved require servers.has_offers(offers), servers.has_weights(weights)
+fn shift_of(amount: Int, servers: Pool, offers: [Rate], weights: [Rate], chosen: Policy) -> Shift {
+  proved require servers.has_offers(offers), servers.has_weights(weights, chosen)
   proved require 0 <= amount <= offers.sum(), amount == 0 or weights.sum() > 0
-  claim result.amount == amount and result.is_lawful(servers) by {
-    sides_add_up(result, servers, offers, weights, servers.size())
+  claim result.amount == amount and result.is_lawful(servers, chosen) by {
+    sides_add_up(result, servers, offers, weights, chosen, servers.size())
   }
 
   claim if amount == 0 { result.given == Split {} }
@@ -161,16 +215,16 @@ fn shift_of(amount: Int, servers: Pool, offers: [Rate], weights: [Rate]) -> Shif
 
 // Returns the peaks after a shift that the search called safe, and stops the program if it isn't.
 // The search is proved, so this guards against a fault in the compiler or the processor.
-fn checked_peaks(shift: Shift, servers: Pool, weights: [Rate], limits: Limits) -> Peaks {
+fn checked_peaks(shift: Shift, servers: Pool, weights: [Rate], chosen: Policy) -> Peaks {
   require weights.size == servers.size()
   claim every i in 0..weights.size {
     if shift.amount > 0 and peaks.receives(servers, weights, i) {
-      is_within(servers.reading(i), shift.given.exact_part(i, weights[i]), limits)
+      is_within(servers.reading(i), shift.given.exact_part(i, weights[i]), chosen.limits)
     }
   }
 
-  highest = peaks.after(servers, weights, shift.given, limits.memory_growth)
-  if shift.amount > 0 and not highest.are_within(limits) {
+  highest = peaks.after(servers, weights, shift.given, chosen.limits.memory_growth)
+  if shift.amount > 0 and not highest.are_within(chosen.limits) {
     panic("the SIMD search and the exact peaks agree")
   }
 
@@ -179,38 +233,95 @@ fn checked_peaks(shift: Shift, servers: Pool, weights: [Rate], limits: Limits) -
 
 pub const max_limiters = 5
 
-// `traffic` is the service's whole rate in the drained zones, and `limiters` are the first few
-// servers that moving all of it would take past a limit. The peaks are those after `shift`.
+// `traffic` is the service's whole rate in the drained zones. If it can't all move, `limiters` are
+// the first few servers that it would take past a limit, or in a spread by room, those with the
+// least. The peaks are those after `shift`.
 pub data Plan { traffic: Int, safe_shift: Int, limiters: List<Limiter>, shift: Shift, peaks: Peaks }
 
 fn part_of(traffic: Int, percent: Percent) -> Int { Int((i128(traffic) * percent + 99) / 100) }
 
 pub fn Plan.can_move(self, percent: Percent) -> Bool { part_of(@traffic, percent) <= @safe_shift }
 
+// Every shift up to `amount` is safe, and no larger one is.
+spec fn is_largest_safe(amount: Int, servers: Pool, chosen: Policy) -> Bool {
+  0 <= amount <= traffic_of(servers) and every other: Shift {
+    if other.is_lawful(servers, chosen) {
+      other.is_safe(servers, chosen) == (other.amount <= amount)
+    }
+  }
+}
+
+// Returns the safe shift and its limiters. The first server to pass a limit stops the rest.
+fn most_by_capacity(
+  traffic: Int,
+  servers: Pool,
+  offers: [Rate],
+  weights: [Rate],
+  chosen: Policy,
+) -> (Int, List<Limiter>) {
+  proved require chosen.spread is :capacity, traffic == traffic_of(servers) >= 0
+  proved require servers.has_offers(offers), servers.has_weights(weights, chosen)
+  claim is_largest_safe(result.0, servers, chosen) and (result.0 == 0 or weights.sum() > 0)
+  claim search.are_limiters(result.1, servers, weights, traffic, chosen.limits, max_limiters)
+
+  limiters = search.limiters(servers, weights, traffic, chosen.limits, max_limiters)
+  can_receive = weights.any(weight => weight > 0)
+  safe_shift = if can_receive { limiters.first()?.safe_shift else traffic } else { 0 }
+  prove every other: Shift {
+    if other.is_lawful(servers, chosen) {
+      other.is_safe(servers, chosen) == (other.amount <= safe_shift)
+    }
+  } by {
+    first_limiter_decides(other, limiters, servers, offers, weights, chosen)
+  }
+
+  (safe_shift, limiters)
+}
+
+// Returns the safe shift and its limiters. Every receiver can be filled to its limit.
+fn most_by_room(
+  traffic: Int,
+  servers: Pool,
+  rooms: [Rate],
+  chosen: Policy,
+) -> (Int, List<Limiter>) {
+  proved require chosen.spread is :room, traffic == traffic_of(servers) >= 0
+  proved require servers.has_weights(rooms, chosen)
+  claim is_largest_safe(result.0, servers, chosen) and result.0 <= rooms.sum()
+  claim is_most_possible(result.0, servers, chosen)
+
+  all_room = total_at(rooms, full)
+  if traffic <= all_room { return (traffic, []) }
+  (all_room, tightest.find(servers, rooms, chosen.limits, max_limiters))
+}
+
 // The plan's shift is the largest safe one, unless a percentage is `tried`. Then it moves that much
 // of the traffic, whether that's safe or not, or nothing if no server can receive it.
-pub fn make(servers: Pool, limits: Limits, tried: Percent? = none) -> Plan {
-  claim result.shift.is_lawful(servers)
+pub fn make(servers: Pool, chosen: Policy, tried: Percent? = none) -> Plan {
+  claim result.shift.is_lawful(servers, chosen)
   claim result.traffic == traffic_of(servers) and 0 <= result.safe_shift <= result.traffic
 
   // Every shift up to the safe one is safe, and no larger one is.
   claim every other: Shift {
-    if other.is_lawful(servers) {
-      other.is_safe(servers, limits) == (other.amount <= result.safe_shift)
+    if other.is_lawful(servers, chosen) {
+      other.is_safe(servers, chosen) == (other.amount <= result.safe_shift)
     }
   }
+
+  // In a spread by room, no other way of sharing does better.
+  claim if chosen.spread is :room { is_most_possible(result.safe_shift, servers, chosen) }
 
   // A recommendation moves just that much, and takes no server past a limit.
   claim if tried is none {
     result.shift.amount == result.safe_shift and every i in 0..servers.size() {
-      change = result.shift.change_in(servers, i)
-      if change > 0 { is_within(servers.reading(i), change, limits) }
+      change = result.shift.change_in(servers, i, chosen)
+      if change > 0 { is_within(servers.reading(i), change, chosen.limits) }
     }
   }
 
   // A percentage that's tried is moved, rounded up.
   claim if tried is some(percent) {
-    if has_receiver(servers) {
+    if has_receiver(servers, chosen) {
       0 <= result.shift.amount * 100 - traffic_of(servers) * percent < 100
     } else {
       result.shift.amount == 0
@@ -219,54 +330,51 @@ pub fn make(servers: Pool, limits: Limits, tried: Percent? = none) -> Plan {
 
   // After a yes, the plan's shift does what was asked. After a no, none could.
   claim if result.can_move(tried else 100) {
-    result.shift.safely_moves(tried else 100, servers, limits)
+    result.shift.safely_moves(tried else 100, servers, chosen)
   } else {
-    every other: Shift { not other.safely_moves(tried else 100, servers, limits) }
+    every other: Shift { not other.safely_moves(tried else 100, servers, chosen) }
   }
 
   // The limiters are the first servers to pass a limit, and each crosses just where it says.
-  claim search.are_limiters(
-    result.limiters,
-    servers,
-    servers.weights(),
-    result.traffic,
-    limits,
-    max_limiters,
-  )
+  claim if chosen.spread is :capacity {
+    search.are_limiters(
+      result.limiters,
+      servers,
+      servers.weights(chosen),
+      result.traffic,
+      chosen.limits,
+      max_limiters,
+    )
+  }
 
   // No receiver is worse off than the peaks, whether the shift is recommended or tried.
   claim every i in 0..servers.size() {
-    if servers.roles[i] is :receiver and servers.capacities[i] > 0 {
+    if pool.weight(servers.roles[i], servers.reading(i), chosen) > 0 {
       result.peaks.cover(
         servers.reading(i),
-        result.shift.change_in(servers, i),
-        limits.memory_growth,
+        result.shift.change_in(servers, i, chosen),
+        chosen.limits.memory_growth,
       )
     }
   }
 
   // This gathers the claims above that the report passes on.
-  claim result.shift.answers(tried, servers, limits)
+  claim result.shift.answers(tried, servers, chosen)
 
-  (offers, weights) = (servers.offers(), servers.weights())
+  (offers, weights) = (servers.offers(), servers.weights(chosen))
   traffic = total_at(offers, full)
   proof offers_add_up(servers, offers, servers.size())
   can_receive = weights.any(weight => weight > 0)
-  limiters = search.limiters(servers, weights, traffic, limits, max_limiters)
-  safe_shift = if can_receive { limiters.first()?.safe_shift else traffic } else { 0 }
-  prove every other: Shift {
-    if other.is_lawful(servers) {
-      other.is_safe(servers, limits) == (other.amount <= safe_shift)
-    }
-  } by {
-    first_limiter_decides(other, limiters, servers, offers, weights, limits)
+  (safe_shift, limiters) = match chosen.spread {
+    :capacity => most_by_capacity(traffic, servers, offers, weights, chosen)
+    :room => most_by_room(traffic, servers, weights, chosen)
   }
 
-  safe = shift_of(safe_shift, servers, offers, weights)
-  safe_peaks = checked_peaks(safe, servers, weights, limits)
+  safe = shift_of(safe_shift, servers, offers, weights, chosen)
+  safe_peaks = checked_peaks(safe, servers, weights, chosen)
   if tried is some(percent) and can_receive {
-    shift = shift_of(part_of(traffic, percent), servers, offers, weights)
-    highest = peaks.after(servers, weights, shift.given, limits.memory_growth)
+    shift = shift_of(part_of(traffic, percent), servers, offers, weights, chosen)
+    highest = peaks.after(servers, weights, shift.given, chosen.limits.memory_growth)
     return Plan { traffic, safe_shift, limiters, shift, peaks: highest }
   }
 

@@ -1,5 +1,5 @@
 import random
-import ./model { Verdict }
+import ./model { Limits, Verdict }
 import ./plain/snapshot { Server }
 import ./policy { Policy }
 
@@ -21,17 +21,17 @@ fn pool_of(servers: [Server], chosen: Policy) -> Pool {
   )
 }
 
-fn Shift.changes(self, servers: Pool) -> List<Int> {
+fn Shift.changes(self, servers: Pool, chosen: Policy) -> List<Int> {
   var changes = List.filled(servers.size(), 0)
-  @write_changes(servers, 0, 0, edit changes)
+  @write_changes(servers, 0, 0, chosen, edit changes)
   changes
 }
 
 data Outcome { traffic: Int, safe_shift: Int, changes: List<Int>, limiters: List<Limiter> }
 
 fn recommend(servers: [Server], chosen: Policy) -> Outcome {
-  plan = make(pool_of(servers, chosen), chosen.limits)
-  changes = plan.shift.changes(pool_of(servers, chosen))
+  plan = make(pool_of(servers, chosen), chosen)
+  changes = plan.shift.changes(pool_of(servers, chosen), chosen)
   Outcome { traffic: plan.traffic, safe_shift: plan.safe_shift, changes, limiters: plan.limiters }
 }
 
@@ -77,14 +77,15 @@ test "a server that reports no memory receives nothing" {
 
 test "a what-if overloads a receiver, but still leaves a stale server alone" {
   servers = [server("east", 1000, 901), server("west", 100, 50), server("west", 100, 0, 1h)]
-  plan = make(pool_of(servers, east), east.limits, 50)
-  expect plan.shift.changes(pool_of(servers, east)) == [-451, 451, 0] and plan.safe_shift == 30
+  plan = make(pool_of(servers, east), east, 50)
+  expect plan.shift.changes(pool_of(servers, east), east) == [-451, 451, 0]
+    and plan.safe_shift == 30
   expect plan.can_move(3) and not plan.can_move(4)
 }
 
 test "a what-if with nowhere to go moves nothing" {
   alone = pool_of([server("east", 100, 20)], east)
-  expect make(alone, east.limits, 100).shift.changes(alone) == [0]
+  expect make(alone, east, 100).shift.changes(alone, east) == [0]
 }
 
 test "any fleet's shift is safe, and one more isn't" (seed: u32) {
@@ -111,7 +112,89 @@ test "any fleet's shift is safe, and one more isn't" (seed: u32) {
     return
   }
 
-  weights = pool_of(servers, chosen).weights()
+  weights = pool_of(servers, chosen).weights(chosen)
   added = shares.split(plan.safe_shift + 1, weights).part(limiter.at, weights[limiter.at])
   expect not model.predict(servers[limiter.at].reading, added, chosen.limits).verdict.is_safe()
+}
+
+const by_room = Policy { ..east, spread: :room }
+
+test "by room, a hot server doesn't stop the others, which gain in proportion" {
+  servers = [
+    server("east", 100, 40),
+    server("west", 100, 90),
+    server("west", 100, 20),
+    server("south", 100, 60),
+  ]
+  expect recommend(servers, by_room)
+    == Outcome { traffic: 40, safe_shift: 40, changes: [-40, 0, 30, 10], limiters: [] }
+}
+
+test "by room, a thousandth that's tied for goes to the first server" {
+  servers = [server("east", 100, 1), server("west", 100, 70), server("west", 200, 150)]
+  expect recommend(servers, by_room).changes == [-1, 1, 0]
+}
+
+test "by room, a what-if keeps the same proportions, and leaves a full server alone" {
+  servers = [
+    server("east", 100, 100),
+    server("west", 100, 80),
+    server("west", 100, 70),
+    server("west", 200, 130),
+  ]
+  plan = make(pool_of(servers, by_room), by_room, 100)
+  expect plan.shift.changes(pool_of(servers, by_room), by_room) == [-100, 0, 25, 75]
+  expect plan.safe_shift == 40
+}
+
+test "the least room is an exact fraction of capacity, and ties go in order" {
+  servers = [
+    server("east", 100, 1_000_000_000),
+    server("west", 1_999_999_995, 1_599_999_995),
+    server("west", 2_000_000_000, 1_599_999_999),
+    server("west", 100, 80),
+    server("west", 100, 99, 1h),
+    server("west", 100, 100),
+    server("west", 200, 140),
+    server("west", 100, 70),
+  ]
+  load = Verdict { load: true }
+  expect recommend(servers, by_room).limiters == [
+    Limiter { at: 3, safe_shift: 0, verdict: load },
+    Limiter { at: 5, safe_shift: 0, verdict: Verdict { load: true, delay: true } },
+    Limiter { at: 2, safe_shift: 1, verdict: load },
+    Limiter { at: 1, safe_shift: 1, verdict: load },
+    Limiter { at: 6, safe_shift: 20, verdict: load },
+  ]
+}
+
+test "a server that's past one limit isn't said to be past another that it's only at" {
+  var crowded = server("west", 100, 80)
+  crowded.reading.memory_used = 91
+  expect recommend([server("east", 100, 1), crowded], by_room).limiters
+    == [Limiter { at: 1, safe_shift: 0, verdict: Verdict { memory: true } }]
+}
+
+test "by room, traffic only stays if no server could take another thousandth" (seed: u32) {
+  var rng = random.new(seed)
+  scale = 10.pow(1 + rng.below(9))
+  servers = List.filled_by(rng.below(40), _ => {
+    capacity = 1 + rng.below(scale)
+    var made = server(["east", "west"][rng.below(2)], Rate(capacity), Rate(rng.below(capacity)))
+    made.reading.memory_used = u32(rng.below(100))
+    made
+  })
+
+  plan = recommend(servers, by_room)
+  expect plan.changes.sum() == 0 and plan.safe_shift >= recommend(servers, east).safe_shift
+  for at, change in plan.changes {
+    reading = servers[at].reading
+    if change > 0 {
+      expect model.predict(reading, change, east.limits).verdict.is_safe()
+    }
+
+    if plan.safe_shift < plan.traffic and servers[at].zone == "west" {
+      expect not model.predict(reading, change + 1, east.limits).verdict.is_safe()
+    }
+  }
 }

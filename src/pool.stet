@@ -1,6 +1,6 @@
 // One service's servers, as columns that SIMD code can read.
 import ./model { Megabytes, Rate, Reading }
-import ./policy { Role }
+import ./policy { Policy, Role }
 
 pub data Pool {
   roles: List<Role> = [],
@@ -43,7 +43,14 @@ pub inline fn offer(role: Role, rate: Rate) -> Rate {
   if role.is_source() { rate } else { 0 }
 }
 
-pub inline fn weight(role: Role, capacity: Rate) -> Rate {
+pub inline fn weight(role: Role, reading: Reading, chosen: Policy) -> Rate {
+  match chosen.spread {
+    :capacity => open_capacity(role, reading.capacity)
+    :room => if role is :receiver { model.room(reading, chosen.limits) } else { 0 }
+  }
+}
+
+inline fn open_capacity(role: Role, capacity: Rate) -> Rate {
   if role is :receiver { capacity } else { 0 }
 }
 
@@ -51,17 +58,30 @@ pub spec fn Pool.has_offers(self, offers: [Rate]) -> Bool {
   offers.size == @size() and every i in 0..@size() { offers[i] == offer(@roles[i], @rates[i]) }
 }
 
-pub spec fn Pool.has_weights(self, weights: [Rate]) -> Bool {
+pub spec fn Pool.has_weights(self, weights: [Rate], chosen: Policy) -> Bool {
   weights.size == @size()
-    and every i in 0..@size() { weights[i] == weight(@roles[i], @capacities[i]) }
+    and every i in 0..@size() { weights[i] == weight(@roles[i], @reading(i), chosen) }
+}
+
+pub spec fn Pool.has_open_capacities(self, weights: [Rate]) -> Bool {
+  weights.size == @size()
+    and every i in 0..@size() { weights[i] == open_capacity(@roles[i], @capacities[i]) }
 }
 
 pub simd fn Pool.offers(self) -> List<Rate> {
   List.filled_by(@size(), at => offer(@roles[at], @rates[at]))
 }
 
-pub simd fn Pool.weights(self) -> List<Rate> {
-  List.filled_by(@size(), at => weight(@roles[at], @capacities[at]))
+// The weights for a spread by capacity.
+pub simd fn Pool.open_capacities(self) -> List<Rate> {
+  List.filled_by(@size(), at => open_capacity(@roles[at], @capacities[at]))
+}
+
+pub fn Pool.weights(self, chosen: Policy) -> List<Rate> {
+  claim @has_weights(result, chosen)
+
+  if chosen.spread is :capacity { return @open_capacities() }
+  List.filled_by(@size(), at => weight(@roles[at], @reading(at), chosen))
 }
 
 pub simd fn Pool.count(self, role: Role) -> Int { @roles.count(each => each == role) }

@@ -3,7 +3,7 @@ import cores
 import printf
 import ./fleet { Fleet, Service }
 import ./grid { Rows }
-import ./model { Limits, Percent }
+import ./model { Percent }
 import ./plan { Plan, Shift }
 import ./policy { Policy }
 import ./pool { Pool }
@@ -83,12 +83,12 @@ pub spec fn are_answers(
   shifts: [Shift],
   servers: Fleet,
   services: [Service],
-  limits: Limits,
+  chosen: Policy,
   tried: Percent?,
 ) -> Bool {
   shifts.size == services.size and every i in 0..shifts.size {
     servers.known_pool(services[i].runs) is some(columns)
-      and shifts[i].answers(tried, columns, limits)
+      and shifts[i].answers(tried, columns, chosen)
   }
 }
 
@@ -97,12 +97,12 @@ pub spec fn all_move(
   shifts: [Shift],
   servers: Fleet,
   services: [Service],
-  limits: Limits,
+  chosen: Policy,
   tried: Percent?,
 ) -> Bool {
   shifts.size == services.size and every i in 0..shifts.size {
     servers.known_pool(services[i].runs) is some(columns)
-      and shifts[i].safely_moves(tried else 100, columns, limits)
+      and shifts[i].safely_moves(tried else 100, columns, chosen)
   }
 }
 
@@ -112,12 +112,12 @@ spec fn are_tallied(
   blocked: Int,
   servers: Fleet,
   services: [Service],
-  limits: Limits,
+  chosen: Policy,
   tried: Percent?,
 ) -> Bool {
-  are_answers(shifts, servers, services, limits, tried)
+  are_answers(shifts, servers, services, chosen, tried)
     and blocked >= 0
-    and (blocked == 0) == all_move(shifts, servers, services, limits, tried)
+    and (blocked == 0) == all_move(shifts, servers, services, chosen, tried)
 }
 
 // The report leaves out a service that has no server in a drained zone.
@@ -126,25 +126,25 @@ fn Section.add(
   servers: Fleet,
   from: Source,
   service: Service,
-  limits: Limits,
+  chosen: Policy,
   tried: Percent?,
 ) {
   claim @shifts.size == old @shifts.size + 1 and (old @shifts).is_prefix_of(@shifts)
   claim servers.known_pool(service.runs) is some(pool)
-    and @shifts[old @shifts.size].answers(tried, pool, limits)
+    and @shifts[old @shifts.size].answers(tried, pool, chosen)
     and @tally.blocked
       == old @tally.blocked
-        + Int(not @shifts[old @shifts.size].safely_moves(tried else 100, pool, limits))
+        + Int(not @shifts[old @shifts.size].safely_moves(tried else 100, pool, chosen))
 
   columns = servers.pool(service.runs)
   stale_sources = columns.count(:stale_source)
   if stale_sources + columns.count(:source) == 0 {
-    proof plan.nothing_to_move(columns, limits, tried)
+    proof plan.nothing_to_move(columns, chosen, tried)
     @shifts.push(Shift {})
     return
   }
 
-  made = plan.make(columns, limits, tried)
+  made = plan.make(columns, chosen, tried)
   receivers = columns.count(:receiver)
   @shifts.push(made.shift)
   @tally.shown += 1
@@ -188,7 +188,7 @@ spec fn Section.is_for(
   self,
   batch: Batch,
   servers: Fleet,
-  limits: Limits,
+  chosen: Policy,
   tried: Percent?,
 ) -> Bool {
   opaque
@@ -199,7 +199,7 @@ spec fn Section.is_for(
       @tally.blocked,
       servers,
       servers.services[batch.start..batch.end],
-      limits,
+      chosen,
       tried,
     )
 }
@@ -208,10 +208,10 @@ fn section_of(
   servers: Fleet,
   from: Source,
   batch: Batch,
-  limits: Limits,
+  chosen: Policy,
   tried: Percent?,
 ) -> Section {
-  claim if succeeds { result.is_for(batch, servers, limits, tried) }
+  claim if succeeds { result.is_for(batch, servers, chosen, tried) }
 
   services = servers.services[batch.start..batch.end]
   var section = Section {}
@@ -221,11 +221,11 @@ fn section_of(
       section.tally.blocked,
       servers,
       services[..at],
-      limits,
+      chosen,
       tried,
     )
 
-    section.add(servers, from, service, limits, tried)
+    section.add(servers, from, service, chosen, tried)
   }
 
   section
@@ -235,22 +235,22 @@ fn sections_of(
   servers: Fleet,
   from: Source,
   batches: [Batch],
-  limits: Limits,
+  chosen: Policy,
   tried: Percent?,
 ) -> List<Section> {
   claim if succeeds {
     result.size == batches.size
-      and every i in 0..batches.size { result[i].is_for(batches[i], servers, limits, tried) }
+      and every i in 0..batches.size { result[i].is_for(batches[i], servers, chosen, tried) }
   }
 
   // The largest go first, so that no core is left with one at the end.
   order = largest_first(batches)
-  found = cores.map(order, at => section_of(servers, from, batches[at], limits, tried))
-  prove every i in 0..order.size { found[i].is_for(batches[order[i]], servers, limits, tried) }
+  found = cores.map(order, at => section_of(servers, from, batches[at], chosen, tried))
+  prove every i in 0..order.size { found[i].is_for(batches[order[i]], servers, chosen, tried) }
 
   var sections = List.filled(batches.size, Section {})
   for i, section in take found {
-    invariant every at in order[..i] { sections[at].is_for(batches[at], servers, limits, tried) }
+    invariant every at in order[..i] { sections[at].is_for(batches[at], servers, chosen, tried) }
 
     sections[order[i]] = section
   }
@@ -294,12 +294,12 @@ pub fn make(
   batch_work: Int = 16_000,
 ) -> Report {
   claim if succeeds {
-    are_answers(result.shifts, servers, servers.services, chosen.limits, tried)
-      and result.is_safe == all_move(result.shifts, servers, servers.services, chosen.limits, tried)
+    are_answers(result.shifts, servers, servers.services, chosen, tried)
+      and result.is_safe == all_move(result.shifts, servers, servers.services, chosen, tried)
   }
 
   batches = batches_of(servers.services, batch_work)
-  sections = sections_of(servers, from, batches, chosen.limits, tried)
+  sections = sections_of(servers, from, batches, chosen, tried)
   var shifts = List<Shift>(), tally = Tally {}, notes = ""
   var service_rows = List<Rows>(), limiter_rows = List<Rows>()
   for at, section in take sections {
@@ -309,7 +309,7 @@ pub fn make(
       tally.blocked,
       servers,
       servers.services[..shifts.size],
-      chosen.limits,
+      chosen,
       tried,
     )
 

@@ -8,7 +8,7 @@ import ./model { Limits, Reading }
 import ./outlook { Outlooks }
 import ./part { Part, Place, Stored, move_size }
 import ./plan { Shift }
-import ./policy { Role }
+import ./policy { Policy, Role }
 import ./pool { Pool }
 import ./units { number_room, put_tenths, put_text, put_thousandths }
 
@@ -62,14 +62,19 @@ pub spec fn positions_in(piece: [Stretch]) -> [Position] {
 const role_count = Role.all.size
 
 // For each part, `middles` has the cells for each role with each zone that a usual label can name.
-pub type Writer { servers: read Fleet, shifts: [Shift], limits: Limits, middles: List<List<Short>> }
+pub type Writer {
+  servers: read Fleet,
+  shifts: [Shift],
+  chosen: read Policy,
+  middles: List<List<Short>>,
+}
 
-pub fn Writer.new(servers: Fleet, shifts: [Shift], limits: Limits) -> Writer {
+pub fn Writer.new(servers: Fleet, shifts: [Shift], chosen: Policy) -> Writer {
   middles = servers.parts.map(each => each.zones.list.first_items(256).flat_map(zone => {
     Role.all.map(role => short(cells_of([zone, role_name(role)])))
   }))
 
-  Writer { servers, shifts, limits, middles }
+  Writer { servers, shifts, chosen, middles }
 }
 
 inline fn put_comma(edit out: [u8], at: Size) -> Size {
@@ -120,7 +125,7 @@ spec fn Writer.is_row_for(self, position: Position, row: Stored, change: Int) ->
     and @shifts.get(position.service) is some(shift)
     and @servers.server(service.runs, position.at) == row
     and if @servers.pool(service.runs) returns planned {
-      change == shift.change_in(planned, position.at)
+      change == shift.change_in(planned, position.at, @chosen)
     }
 }
 
@@ -147,7 +152,7 @@ simd fn Writer.sheet_of(self, piece: [Stretch]) -> Sheet {
   proved require @can_write(piece)
   claim result.changes.size == positions_in(piece).size
   claim @are_rows_for(positions_in(piece), result.servers, result.places, result.changes)
-  claim result.outlooks.are_for(result.servers, result.changes, @limits)
+  claim result.outlooks.are_for(result.servers, result.changes, @chosen.limits)
 
   simd512.enable()
   runs = piece.map(stretch => stretch.run)
@@ -158,7 +163,13 @@ simd fn Writer.sheet_of(self, piece: [Stretch]) -> Sheet {
     invariant @are_rows_for(positions_in(piece[..i]), servers, places, changes)
 
     end = first + stretch.run.count
-    @shifts[stretch.service].write_changes(servers, first, stretch.at, edit changes[first..end])
+    @shifts[stretch.service].write_changes(
+      servers,
+      first,
+      stretch.at,
+      @chosen,
+      edit changes[first..end],
+    )
     prove every k in first..end {
       row = Stored { role: servers.roles[k], reading: servers.reading(k), place: places[k] }
       @is_row_for(
@@ -178,7 +189,7 @@ simd fn Writer.sheet_of(self, piece: [Stretch]) -> Sheet {
     first = end
   }
 
-  outlooks = outlook.of(servers, changes, @limits)
+  outlooks = outlook.of(servers, changes, @chosen.limits)
   Sheet { places, servers, changes, outlooks }
 }
 
@@ -211,7 +222,7 @@ fn Writer.put_any_row(
     put_text(edit out, at, cells_of([zone, role_name(role)]))
   }
 
-  put_any_numbers(edit out, at, sheet.servers.reading(row), sheet.changes[row], @limits)
+  put_any_numbers(edit out, at, sheet.servers.reading(row), sheet.changes[row], @chosen.limits)
 }
 
 // Up to seven bytes of text, with the first one lowest, and how many in the top byte.

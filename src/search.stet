@@ -9,7 +9,8 @@ import ./shares { Level, Split, full, share, total_at }
 import ./trial { flags_at }
 
 // The server at `at` is within its limits for any shift up to `safe_shift`, and past those in
-// `verdict` for a shift of one more. If it's past them already, `safe_shift` is zero.
+// `verdict` for a shift of one more. If it's past them already, `safe_shift` is zero. In a spread
+// by room, that counts only what's shifted to this server, so it's the server's room.
 pub data Limiter { at: Size, safe_shift: Int, verdict: Verdict }
 
 // The lowest level at which a server is past a limit.
@@ -106,7 +107,7 @@ pub fn limiters(
   limits: Limits,
   count: Size,
 ) -> List<Limiter> {
-  proved require pool.has_weights(weights)
+  proved require pool.has_open_capacities(weights)
   claim are_limiters(result, pool, weights, amount, limits, count)
 
   whole = total_at(weights, full)

@@ -16,7 +16,7 @@ fn first_limiters(
   amount: Int = Int.max_value(),
 ) -> List<Limiter> {
   pool = Pool.of(readings.map(reading => (Role.receiver, reading)))
-  limiters(pool, pool.weights(), amount, chosen, count)
+  limiters(pool, pool.open_capacities(), amount, chosen, count)
 }
 
 test "the server with the least room for its size limits the shift" {

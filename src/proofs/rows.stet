@@ -10,6 +10,6 @@ proof fn stretch_has_its_changes(job: Writer, stretch: Stretch, k: Size, row: St
   claim job.is_row_for(
     position,
     row,
-    job.shifts[stretch.service].exact_change(position.at, row.role, row.reading),
+    job.shifts[stretch.service].exact_change(position.at, row.role, row.reading, job.chosen),
   )
 }

@@ -82,7 +82,7 @@ proof fn crossings_are_limiters(
   limits: Limits,
   count: Size,
 ) {
-  require pool.has_weights(weights), are_first(first, pool, top, limits, count, pool.size())
+  require pool.has_open_capacities(weights), are_first(first, pool, top, limits, count, pool.size())
   require top == full or top * weights.sum() > (amount + weights.size) * full
   require found.size == first.size
   require every i in 0..found.size {
