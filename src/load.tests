@@ -34,7 +34,7 @@ fn plain_contents(bytes: [u8], chosen: Policy) -> Contents? {
 }
 
 test "whatever is read quickly is what the plain reader gives" (choice: u32, batch: u8, parts: u8) {
-  sample = samples.any_sample(choice, 60)
+  sample = samples.any_sample(choice, 60, each(:capacity, :room))
   settings = Settings {
     seed,
     keeps_labels: each(false, true),
@@ -43,9 +43,8 @@ test "whatever is read quickly is what the plain reader gives" (choice: u32, bat
     max_parts: 1 + parts % 9,
   }
 
-  chosen = Policy { ..sample.policy, spread: each(:capacity, :room) }
-  quick = quick_contents(sample.snapshot, chosen, settings)
-  expect quick is none or quick == plain_contents(sample.snapshot, chosen)
+  quick = quick_contents(sample.snapshot, sample.policy, settings)
+  expect quick is none or quick == plain_contents(sample.snapshot, sample.policy)
 }
 
 test "only a would-be receiver with no room is full, and only if the spread is by room" {

@@ -7,7 +7,7 @@ import ./forecast
 import ./likeness
 import ./load
 import ./model { Limits, Percent }
-import ./policy { Policy }
+import ./policy { Policy, Spread }
 import ./report
 import ./snapshot
 import ./source { Source }
@@ -22,6 +22,7 @@ data Options {
   zones: Zones,
   forecast: cli.File?,  // write each server's predicted load, delay and memory here, as CSV
   tried: Percent?,  // predict moving this much of the traffic, even if it isn't safe
+  spread: Spread = :capacity,  // share the traffic out in proportion to this
   exclude: List<Text>,  // send nothing to this server or zone
   max_load: Percent = 80,  // the limit on a server's rate, as a percentage of its capacity
   max_delay: Span = 100ms,  // the limit on a request's mean time, waiting and being served
@@ -35,6 +36,7 @@ Options is cli.Cli {
   zones as "ZONE",
   forecast as "--forecast FILE",
   tried as "--try PERCENT",
+  spread as "--spread",
   exclude as "--exclude NAME",
   max_load as "--max-load PERCENT",
   max_memory as "--max-memory PERCENT",
@@ -48,6 +50,7 @@ fn Options.policy(self) -> Policy {
     zones: @zones,
     max_age: @max_age,
     excluded: Set.of(@exclude),
+    spread: @spread,
     limits: Limits {
       load: @max_load,
       delay_micros: @max_delay.micros(),

@@ -5,19 +5,26 @@ import ./fleet { Fleet, Service }
 import ./grid { Rows }
 import ./model { Percent }
 import ./plan { Plan, Shift }
-import ./policy { Policy }
+import ./policy { Policy, Spread }
 import ./pool { Pool }
 import ./source { Source }
 import ./units { permille_up }
 
-const service_header: List<Str> = [
-  "service", "rps", "safe rps", "safe", "receivers", "stale", "peak load", "worst delay",
-  "peak memory",
-]
+fn service_header(spread: Spread) -> List<Str> {
+  var names: List<Str> = ["service", "rps", "safe rps", "safe", "receivers"]
+  if spread is :room { names.push("full") }
+  names + ["stale", "peak load", "worst delay", "peak memory"]
+}
 
-const limiter_header: List<Str> = [
-  "service", "server", "zone", "limit", "beyond rps", "load now", "memory now",
-]
+table limiter_title(spread: Spread) -> Str {
+  :capacity => "The first servers to pass a limit"
+  :room     => "The servers with the least room"
+}
+
+fn limiter_header(spread: Spread) -> List<Str> {
+  amount = if spread is :room { "room rps" } else { "beyond rps" }
+  ["service", "server", "zone", "limit", amount, "load now", "memory now"]
+}
 
 data Tally { shown: Int = 0, blocked: Int = 0, stale_sources: Int = 0 }
 
@@ -30,7 +37,7 @@ data Section {
   notes: Text = "",
 }
 
-fn add_service_row(edit rows: Rows, name: Str, made: Plan, receivers: Int, stale: Int) {
+fn add_service_row(edit rows: Rows, name: Str, made: Plan, receivers: Int, full: Int?, stale: Int) {
   rows.add_text(name)
   rows.add_rate(made.traffic)
   rows.add_rate(made.safe_shift)
@@ -41,6 +48,7 @@ fn add_service_row(edit rows: Rows, name: Str, made: Plan, receivers: Int, stale
   }
 
   rows.add_count(receivers)
+  if full is some(count) { rows.add_count(count) }
   rows.add_count(stale)
   if receivers == 0 {
     for _ in 0..3 { rows.add_text("-") }
@@ -150,7 +158,8 @@ fn Section.add(
   @tally.shown += 1
   @tally.blocked += Int(not made.can_move(tried else 100))
   @tally.stale_sources += stale_sources
-  add_service_row(edit @service_rows, service.name, made, receivers, columns.count(:stale))
+  full = if chosen.spread is :room { columns.count(:full) } else { none }
+  add_service_row(edit @service_rows, service.name, made, receivers, full, columns.count(:stale))
   add_limiter_rows(edit @limiter_rows, servers, from, service, columns, made)
   if made.traffic > 0 and receivers == 0 {
     @notes.add(
@@ -323,11 +332,16 @@ pub fn make(
   }
 
   zones = printf.replace_control_chars(chosen.zones.join(", "))
-  var pieces: List<List<u8>> = [concat([headline(tally, zones, tried), "\n"])]
-  pieces.append(grid.format(service_header, 1, service_rows))
+  var top = headline(tally, zones, tried)
+  if chosen.spread is :room {
+    top.add("Spread by room, so each server needs its own weight.\n")
+  }
+
+  var pieces: List<List<u8>> = [concat([top, "\n"])]
+  pieces.append(grid.format(service_header(chosen.spread), 1, service_rows))
   if not limiter_rows.is_empty() {
-    pieces.push(concat(["\nThe first servers to pass a limit:\n"]))
-    pieces.append(grid.format(limiter_header, 4, limiter_rows))
+    pieces.push(concat(["\n{limiter_title(chosen.spread)}:\n"]))
+    pieces.append(grid.format(limiter_header(chosen.spread), 4, limiter_rows))
   }
 
   if tally.stale_sources > 0 {

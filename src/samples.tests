@@ -1,7 +1,7 @@
 // Generates snapshots and questions about them, favoring what real files seldom have.
 import random { Rng }
 import ./model { Limits, Percent }
-import ./policy { Policy }
+import ./policy { Policy, Spread }
 
 pub data Sample { snapshot: List<u8>, policy: Policy, tried: Percent? }
 
@@ -132,7 +132,7 @@ fn any_snapshot(edit rng: Rng, row_count: Int) -> List<u8> {
   bytes
 }
 
-pub fn any_sample(seed: u32, max_rows: Int) -> Sample {
+pub fn any_sample(seed: u32, max_rows: Int, spread: Spread = :capacity) -> Sample {
   var rng = random.new(seed)
   snapshot = any_snapshot(edit rng, 1 + rng.below(max_rows))
   excludable: List<Text> = ["host-0", "host-0", "s", "s", "west", "web", "host-"]
@@ -150,6 +150,7 @@ pub fn any_sample(seed: u32, max_rows: Int) -> Sample {
       memory: Percent(100 - rng.below(40)),
       memory_growth: Percent(rng.below(101)),
     },
+    spread,
   }
 
   Sample {

@@ -3,13 +3,20 @@ import ../model { Limits, Percent, Reading, Verdict }
 import ../policy { Policy }
 import ./snapshot { Server }
 
-pub type Role = source | receiver | stale | excluded | no_capacity
+pub type Role = source | receiver | stale | excluded | no_capacity | full
+
+// The most that can be added with the server still within its limits, or zero if it's past one.
+fn room_of(reading: Reading, limits: Limits) -> Int {
+  max(first_level(added => not model.predict(reading, added, limits).verdict.is_safe()) - 1, 0)
+}
 
 pub fn role_of(server: Server, policy: Policy) -> Role {
   if policy.zones.has(server.zone) { return :source }
   if server.age > policy.max_age { return :stale }
   if policy.excluded.has(server.name) or policy.excluded.has(server.zone) { return :excluded }
-  if server.reading.capacity == 0 or server.reading.memory == 0 { :no_capacity } else { :receiver }
+  if server.reading.capacity == 0 or server.reading.memory == 0 { return :no_capacity }
+  if policy.spread is :capacity { return :receiver }
+  if model.predict(server.reading, 1, policy.limits).verdict.is_safe() { :receiver } else { :full }
 }
 
 const full = 1 << 31
@@ -51,7 +58,11 @@ fn offers(servers: [Server], policy: Policy) -> List<Int> {
 
 fn weights(servers: [Server], policy: Policy) -> List<Int> {
   servers.map(each => if role_of(each, policy) is :receiver {
-    Int(each.reading.capacity)
+    if policy.spread is :room {
+      room_of(each.reading, policy.limits)
+    } else {
+      each.reading.capacity
+    }
   } else {
     0
   })
@@ -92,24 +103,43 @@ fn first_to_cross(servers: [Server], policy: Policy) -> List<Limiter> {
   })
 }
 
+// The five receivers or full servers with the least room for their capacity.
+fn least_room(servers: [Server], policy: Policy) -> List<Limiter> {
+  var all = List<Limiter>()
+  for at, server in servers {
+    if role_of(server, policy) is not :receiver | :full { continue }
+    room = room_of(server.reading, policy.limits)
+    now = model.predict(server.reading, 0, policy.limits).verdict
+    beyond = model.predict(server.reading, room + 1, policy.limits).verdict
+    all.push(Limiter { at, safe_shift: room, verdict: if now.is_safe() { beyond } else { now } })
+  }
+
+  // Fractions that differ do so by more than one part in 2^62.
+  all.sort_by(each => (i128(each.safe_shift) << 64) / servers[each.at].reading.capacity)
+  all.truncate(5)
+  all
+}
+
 fn part_of(traffic: Int, percent: Percent) -> Int { Int((i128(traffic) * percent + 99) / 100) }
 
 pub fn Plan.can_move(self, percent: Percent) -> Bool { part_of(@traffic, percent) <= @safe_shift }
 
 pub fn make(servers: [Server], policy: Policy, tried: Percent?) -> Plan {
   traffic = offers(servers, policy).sum()
-  first = first_to_cross(servers, policy)
-  safe_shift = min(traffic, first.first()?.safe_shift else 0)
-  shift = if tried is some(percent) and not first.is_empty() {
+  (most, limiters) = if policy.spread is :room {
+    room = weights(servers, policy).sum()
+    (room, if room < traffic { least_room(servers, policy) } else { [] })
+  } else {
+    first = first_to_cross(servers, policy)
+    (first.first()?.safe_shift else 0, first.filter(each => each.safe_shift < traffic))
+  }
+
+  safe_shift = min(traffic, most)
+  shift = if tried is some(percent) and servers.any(each => role_of(each, policy) is :receiver) {
     part_of(traffic, percent)
   } else {
     safe_shift
   }
 
-  Plan {
-    traffic,
-    safe_shift,
-    changes: changes_for(shift, servers, policy),
-    limiters: first.filter(each => each.safe_shift < traffic),
-  }
+  Plan { traffic, safe_shift, changes: changes_for(shift, servers, policy), limiters }
 }

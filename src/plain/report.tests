@@ -12,6 +12,7 @@ data Summary {
   sources: Int = 0,
   stale_sources: Int = 0,
   receivers: Int = 0,
+  full: Int = 0,
   stale: Int = 0,
   peak_load: Int = 0,
   peak_memory: Int = 0,
@@ -28,6 +29,7 @@ fn summarize(service: Service, changes: [Int], policy: Policy) -> Summary {
         summary.stale_sources += Int(server.age > policy.max_age)
       }
       :receiver => summary.add_receiver(server.reading, changes[at], policy.limits)
+      :full => summary.full += 1
       :stale => summary.stale += 1
       :excluded | :no_capacity => {}
     }
@@ -48,7 +50,7 @@ fn Summary.add_receiver(edit self, reading: model.Reading, change: Int, limits: 
   }
 }
 
-fn service_row(service: Service, plan: Plan, summary: Summary) -> List<Text> {
+fn service_row(service: Service, plan: Plan, summary: Summary, by_room: Bool) -> List<Text> {
   share = if plan.traffic == 0 { "-" } else { units.percent_down(plan.safe_shift, plan.traffic) }
   delay = if summary.is_saturated {
     "unbounded"
@@ -68,7 +70,8 @@ fn service_row(service: Service, plan: Plan, summary: Summary) -> List<Text> {
     thousandths(plan.safe_shift),
     share,
   ]
-  amounts + ["{summary.receivers}", "{summary.stale}"] + peaks
+  full: List<Text> = if by_room { ["{summary.full}"] } else { [] }
+  amounts + ["{summary.receivers}"] + full + ["{summary.stale}"] + peaks
 }
 
 fn limiter_row(service: Service, limiter: Limiter) -> List<Text> {
@@ -121,13 +124,14 @@ fn headline(blocked: Int, service_count: Int, zones: Str, tried: Percent?) -> Te
 pub fn text(services: [Service], plans: [Plan], policy: Policy, tried: Percent?) -> Text {
   require plans.size == services.size
 
+  by_room = policy.spread is :room
   var service_rows = List<List<Text>>(), limiter_rows = List<List<Text>>()
   var notes = "", stale_sources = 0
   for at, service in services {
     plan = plans[at]
     summary = summarize(service, plan.changes, policy)
     if summary.sources == 0 { continue }
-    service_rows.push(service_row(service, plan, summary))
+    service_rows.push(service_row(service, plan, summary, by_room))
     for limiter in plan.limiters { limiter_rows.push(limiter_row(service, limiter)) }
     stale_sources += summary.stale_sources
     if plan.traffic > 0 and summary.receivers == 0 {
@@ -138,15 +142,20 @@ pub fn text(services: [Service], plans: [Plan], policy: Policy, tried: Percent?)
   }
 
   zones = printf.replace_control_chars(policy.zones.join(", "))
-  var out = headline(blocked_count(plans, tried), service_rows.size, zones, tried) + "\n"
+  var out = headline(blocked_count(plans, tried), service_rows.size, zones, tried)
+  out.add(if by_room { "Spread by room, so each server needs its own weight.\n\n" } else { "\n" })
+  full = if by_room { "full," } else { "" }
   out.add(
     table_text(
-      "service,rps,safe rps,safe,receivers,stale,peak load,worst delay,peak memory",
+      "service,rps,safe rps,safe,receivers,{full}stale,peak load,worst delay,peak memory",
       1,
       service_rows,
     )
   )
-  if not limiter_rows.is_empty() {
+  if not limiter_rows.is_empty() and by_room {
+    out.add("\nThe servers with the least room:\n")
+    out.add(table_text("service,server,zone,limit,room rps,load now,memory now", 4, limiter_rows))
+  } else if not limiter_rows.is_empty() {
     out.add("\nThe first servers to pass a limit:\n")
     out.add(table_text("service,server,zone,limit,beyond rps,load now,memory now", 4, limiter_rows))
   }
