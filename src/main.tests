@@ -539,7 +539,7 @@ fn expect_plain_answer(sample: Sample) {
     expect run_command("any.csv {arguments(sample)} --forecast out.csv") == outcome
     match plain.answer(sample.snapshot, sample.policy, sample.tried) {
       :refused(message) => expect outcome == refusal("{system.unquoted_line(message)}")
-      :given(is_safe, stdout, rows) => {
+      :given(is_safe, stdout, rows, _) => {
         expect outcome == CommandResult { exit_code: if is_safe { 0 } else { 1 }, stdout }
         expect read_file("out.csv") == rows
       }

@@ -169,7 +169,7 @@ fn Section.add(
 }
 
 // The services from `start` up to `end`, and about how long they take to plan, in servers.
-data Batch { start: Size, end: Size, work: Int }
+pub data Batch { start: Size, end: Size, work: Int }
 
 // Each batch starts where the one before it ends, and they have `count` services in all.
 spec fn are_end_to_end(batches: [Batch], count: Size) -> Bool {
@@ -178,7 +178,7 @@ spec fn are_end_to_end(batches: [Batch], count: Size) -> Bool {
   }
 }
 
-fn batches_of(services: [Service], batch_work: Int) -> List<Batch> {
+pub fn batches_of(services: [Service], batch_work: Int) -> List<Batch> {
   claim are_end_to_end(result, services.size)
 
   var batches = List<Batch>(), start: Size = 0, work = 0

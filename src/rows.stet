@@ -16,7 +16,7 @@ pub const header = "server,service,zone,role,rps,change_rps,new_rps,"
   + "load_percent,delay_ms,memory_percent,past_limit\n"
 
 // Names as cells, each quoted if it has to be and followed by a comma.
-fn cells_of(names: [Text]) -> Text {
+pub fn cells_of(names: [Text]) -> Text {
   var out = ""
   csv.add_exact_row(edit out, names + [""], ',', :lf)
   _ = out.pop()

@@ -9,7 +9,7 @@ import ./report
 import ./snapshot { Server, Service }
 import ./units { thousandths }
 
-pub type Answer = refused(Text) | given(is_safe: Bool, report: Text, forecast: Text)
+pub type Answer = refused(Text) | given(is_safe: Bool, report: Text, forecast: Text, routes: Text)
 
 const header = "server,service,zone,role,rps,change_rps,new_rps,"
   + "load_percent,delay_ms,memory_percent,past_limit\n"
@@ -37,6 +37,21 @@ fn add_row(edit out: Text, service: Str, server: Server, change: Int, policy: Po
   ]
 
   csv.add_exact_row(edit out, cells, ',', :lf)
+}
+
+fn add_routes(edit out: Text, service: Service, changes: [Int]) {
+  for zone in Set.of(service.servers.map(server => server.zone)).keys().sorted() {
+    var rate = 0, change = 0
+    for at, server in service.servers {
+      if server.zone == zone {
+        (rate, change) = (rate + server.reading.rate, change + changes[at])
+      }
+    }
+
+    if change == 0 { continue }
+    numbers = [rate, change, rate + change].map(count => thousandths(count))
+    csv.add_exact_row(edit out, [service.name, zone] + numbers, ',', :lf)
+  }
 }
 
 fn unknown_name(services: [Service], policy: Policy) -> Text? {
@@ -98,8 +113,9 @@ pub fn answer(bytes: [u8], policy: Policy, tried: Percent?) -> Answer {
   if look_alike(services, policy) is some(message) { return :refused(message) }
 
   plans = services.map(service => plan.make(service.servers, policy, tried))
-  var forecast = Text(header)
+  var forecast = Text(header), routes = "service,zone,rps,change_rps,new_rps\n"
   for i, service in services {
+    add_routes(edit routes, service, plans[i].changes)
     for at, server in service.servers {
       add_row(edit forecast, service.name, server, plans[i].changes[at], policy)
     }
@@ -109,5 +125,6 @@ pub fn answer(bytes: [u8], policy: Policy, tried: Percent?) -> Answer {
     report.blocked_count(plans, tried) == 0,
     report.text(services, plans, policy, tried),
     forecast,
+    routes,
   )
 }
