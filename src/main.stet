@@ -7,8 +7,10 @@ import ./forecast
 import ./likeness
 import ./load
 import ./model { Limits, Percent }
+import ./plan { Shift }
 import ./policy { Policy, Spread }
 import ./report
+import ./routes
 import ./snapshot
 import ./source { Source }
 
@@ -21,6 +23,7 @@ data Options {
   snapshot: cli.FileOrDash,
   zones: Zones,
   forecast: cli.File?,  // write each server's predicted load, delay and memory here, as CSV
+  routes: cli.FileOrDash?,  // write each service's change in each zone here, as CSV
   tried: Percent?,  // predict moving this much of the traffic, even if it isn't safe
   spread: Spread = :capacity,  // share the traffic out in proportion to this
   exclude: List<Text>,  // send nothing to this server or zone
@@ -35,6 +38,7 @@ Options is cli.Cli {
   snapshot as "SNAPSHOT",
   zones as "ZONE",
   forecast as "--forecast FILE",
+  routes as "--routes FILE",
   tried as "--try PERCENT",
   spread as "--spread",
   exclude as "--exclude NAME",
@@ -123,9 +127,50 @@ fn check_spellings(servers: Fleet, policy: Policy) {
   }
 }
 
+fn check_outputs(options: Options) {
+  input = options.snapshot.path()
+  if options.forecast is some(out) and source.is_same_file(input, out.path()) {
+    fail Refusal { message: "the forecast would overwrite the snapshot" }
+  }
+
+  path = options.routes?.path() else return
+  if source.is_same_file(input, path)
+      or (input is some(name) and source.is_same_place(name, path)) {
+    fail Refusal { message: "the routes would overwrite the snapshot" }
+  }
+
+  other = options.forecast?.path() else return
+  if io.is_same_file(other, path) or source.is_same_place(other, path) {
+    fail Refusal { message: "the routes would overwrite the forecast" }
+  }
+}
+
+fn save_forecast(options: Options, servers: Fleet, shifts: [Shift], policy: Policy) {
+  if options.forecast is some(out) { forecast.save(out.path(), servers, shifts, policy) }
+}
+
+// Neither file is replaced until both are written. What's printed can't be taken back, so routes
+// that go to standard output come last.
+fn save_files(options: Options, servers: Fleet, shifts: [Shift], policy: Policy) {
+  out = options.routes?.file() else return save_forecast(options, servers, shifts, policy)
+  job = routes.Writer(servers, shifts, policy)
+  if out.text() is "/dev/stdout" | "/dev/fd/1" {
+    save_forecast(options, servers, shifts, policy)
+    return job.save(out.path(), () => {})
+  }
+
+  job.save(out.path(), () => {
+    save_forecast(options, servers, shifts, policy)
+
+    // On a disk that ignores case, two new names only turn out to be one file now.
+    check_outputs(options)
+  })
+}
+
 // Returns whether the answer is yes.
 fn run(options: Options) -> Bool {
-  // The report is for the question that was asked, and gives both the answer and the forecast.
+  // The report is for the question that was asked, and gives the answer, the forecast and the
+  // routes.
   claim if succeeds {
     any report.make returned made { made.is_safe == result }
   }
@@ -143,28 +188,36 @@ fn run(options: Options) -> Bool {
   // No zone that's left to receive traffic looks like one that's drained or excluded.
   claim before report.make(planned, _, chosen, _, _) { likeness.are_zones_clear(planned, chosen) }
 
+  claim before routes.Writer.new(saved, shifts, followed) {
+    any report.make(planned, _, chosen, _, _) returned made {
+      identical(planned, saved) and made.shifts == shifts and chosen == followed
+    }
+  }
+
   claim before forecast.save(_, saved, shifts, followed) {
     any report.make(planned, _, chosen, _, _) returned made {
       identical(planned, saved) and made.shifts == shifts and chosen == followed
     }
   }
 
-  if options.forecast is some(out) and source.is_same_file(options.snapshot.path(), out.path()) {
-    fail Refusal { message: "the forecast would overwrite the snapshot" }
-  }
-
+  check_outputs(options)
   policy = options.policy()
+  keeps_labels = options.forecast is not none or options.routes is not none
   (servers, answer) = source.with_source(options.snapshot.path(), from => {
-    found = read_snapshot(from, policy, keeps_labels: options.forecast is not none)
+    found = read_snapshot(from, policy, keeps_labels)
     check_names(found, from, policy)
     check_spellings(found, policy)
     made = report.make(found, from, policy, options.tried)
     (found, made)
   })
 
-  if options.forecast is some(out) { forecast.save(out.path(), servers, answer.shifts, policy) }
+  save_files(options, servers, answer.shifts, policy)
+  if options.routes is some(out) and out.path() is none {
+    routes.Writer(servers, answer.shifts, policy).write(text => io.write_stdout(text))
+  } else {
+    for piece in answer.pieces { io.write_stdout(piece) }
+  }
 
-  for piece in answer.pieces { io.write_stdout(piece) }
   answer.is_safe
 }
 

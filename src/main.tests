@@ -181,13 +181,16 @@ test "a name can't begin or end with any kind of space, whichever reader gets it
   })
 }
 
-// It's refused from a file and from standard input, and an earlier forecast is left as it was.
+// It's refused from a file and from standard input, and earlier files are left as they were.
 fn expect_refusal(input: Str, question: Str, message: Str) {
   write_file("any.csv", input)
   write_file("out.csv", "earlier")
+  write_file("routes.csv", "earlier")
   expect run_command("any.csv {question}") == refusal(message)
   expect run_command("- {question} --try 0 --forecast out.csv", input: input) == refusal(message)
-  expect read_file("out.csv") == "earlier"
+  expect run_command("any.csv {question} --forecast out.csv --routes routes.csv")
+    == refusal(message)
+  expect read_file("out.csv") == "earlier" and read_file("routes.csv") == "earlier"
 }
 
 const cut_off = "the snapshot may be cut off: its last line needs a line break"
@@ -520,6 +523,125 @@ test "there's no other spread" with scenarios {
   })
 }
 
+const routes_header = "service,zone,rps,change_rps,new_rps\n"
+
+test "the routes count every server in a zone, and can be printed or saved" with scenarios {
+  expected = routes_header + "web,east,400,-400,0\nweb,south,700,100,800\nweb,west,1100,300,1400\n"
+  with_fleet(() => {
+    expect ask(hot_fleet, "east --spread room --routes -") == CommandResult { stdout: expected }
+    expect run_command("- east --spread room --routes -", input: hot_fleet).stdout == expected
+    expect ask(hot_fleet, "east --spread room --routes routes.csv")
+      == ask(hot_fleet, "east --spread room")
+    expect read_file("routes.csv") == expected
+  })
+}
+
+test "the routes are in order, and leave out what doesn't change" with scenarios {
+  input = """
+    {header}a,web,south,1000,100,16000,4000,5
+    b,web,east,1000,300,16000,4000,5
+    c,web,west,2000,200,16000,4000,5
+    d,web,"north,1",1000,100,16000,4000,5
+    e,web,west,1000,50.5,16000,4000,900
+    f,web,far,1000,100,16000,4000,900
+    g,cart,east,1000,900,16000,4000,5
+    h,cart,west,1000,500,16000,4000,5
+    i,mail,west,1000,100,16000,4000,5
+
+    """
+  expected = """
+    service,zone,rps,change_rps,new_rps
+    cart,east,900,-300,600
+    cart,west,500,300,800
+    web,east,300,-300,0
+    web,"north,1",100,133.333,233.333
+    web,south,100,-100,0
+    web,west,250.5,266.667,517.167
+
+    """
+  with_fleet(() => {
+    expect ask(input, "east south --routes -") == CommandResult { exit_code: 1, stdout: expected }
+    expect ask(hot_fleet, "east --spread room --exclude c --exclude south --routes -")
+      == CommandResult { exit_code: 1, stdout: routes_header }
+  })
+}
+
+test "the routes can't replace the snapshot or the forecast, even before it exists" with scenarios {
+  with_fleet(() => {
+    expect run_command("fleet.csv east --forecast out.csv --routes ./fleet.csv")
+      == refusal("the routes would overwrite the snapshot")
+    expect run_command("x.csv east --routes ./x.csv")
+      == refusal("the routes would overwrite the snapshot")
+    expect read_file("fleet.csv") == example.utf8_lossy()
+
+    clash = "east --forecast out.csv --routes ./out.csv"
+    expect ask(hot_fleet, clash) == refusal("the routes would overwrite the forecast")
+    expect read_file("out.csv") is none
+    write_file("out.csv", "earlier")
+    expect ask(hot_fleet, clash) == refusal("the routes would overwrite the forecast")
+    expect read_file("out.csv") == "earlier"
+  })
+}
+
+test "the routes don't replace a new forecast on a disk that ignores case" with scenarios {
+  with_fleet(() => {
+    scenarios.main_host().edit_disk(disk => { disk.ignores_case = true })
+    expect run_command("fleet.csv east --forecast out.csv --routes OUT.csv")
+      == refusal("the routes would overwrite the forecast")
+    expect read_file("out.csv") is some(rows) and rows.starts_with("server,")
+  })
+}
+
+test "if either file can't be made, the other is left alone and nothing is printed" with scenarios {
+  outputs = each(
+    "--forecast out.csv --routes no/x",
+    "--forecast no/x --routes out.csv",
+    "--forecast no/x --routes -",
+  )
+  with_fleet(() => {
+    write_file("out.csv", "earlier")
+    expect run_command("fleet.csv west {outputs}") == refusal(`"no/x": no such file or folder`)
+    expect read_file("out.csv") == "earlier"
+  })
+}
+
+test "routes that are lost aren't a yes" with scenarios {
+  with_fleet(() => {
+    process = start_command("fleet.csv west --routes -")
+    process.close_output()
+    expect process.wait_for_exit(1m) == 2
+  })
+}
+
+test "a crash or a failing disk leaves the old routes or the new ones" with scenarios {
+  with_fleet(() => {
+    _ = run_command("fleet.csv east --routes routes.csv")
+    scenarios.check_all_or_nothing("fleet.csv west --routes routes.csv")
+  })
+}
+
+test "a failing disk leaves each file whole, and an answer means that both are new" with scenarios {
+  (earlier, later) = ("fleet.csv east", "fleet.csv west")
+  outputs = "--forecast out.csv --routes routes.csv"
+  with_fleet(() => {
+    right = run_command("{later} {outputs}")
+    after = (read_file("out.csv"), read_file("routes.csv"))
+    _ = run_command("{earlier} {outputs}")
+    before = (read_file("out.csv"), read_file("routes.csv"))
+    simulate(only: [:error], () => {
+      outcome = run_command("{later} {outputs}")
+      found = (read_file("out.csv"), read_file("routes.csv"))
+      if outcome.stderr.contains("standard output") {
+        expect outcome.exit_code == 2 and found == after
+      } else if outcome.exit_code == 2 {
+        expect outcome.stdout == "" and [before, (after.0, before.1), after].has(found)
+      } else {
+        expect outcome == right and found == after
+      }
+    })
+  })
+}
+
 fn arguments(sample: Sample) -> Text {
   policy = sample.policy
   var words = policy.zones.join(" ")
@@ -539,9 +661,11 @@ fn expect_plain_answer(sample: Sample) {
     expect run_command("any.csv {arguments(sample)} --forecast out.csv") == outcome
     match plain.answer(sample.snapshot, sample.policy, sample.tried) {
       :refused(message) => expect outcome == refusal("{system.unquoted_line(message)}")
-      :given(is_safe, stdout, rows, _) => {
+      :given(is_safe, stdout, rows, totals) => {
         expect outcome == CommandResult { exit_code: if is_safe { 0 } else { 1 }, stdout }
         expect read_file("out.csv") == rows
+        expect run_command("any.csv {arguments(sample)} --routes -")
+          == CommandResult { ..outcome, stdout: totals }
       }
     }
   })

@@ -1,4 +1,6 @@
 // Totals each service's changes by zone, and writes them as CSV.
+import file_changes
+import io
 import parallel
 import ./fleet { Fleet, Service }
 import ./part
@@ -116,4 +118,25 @@ pub fn Writer.write<E>(self, batch_work: Int = 16_000, add: fn([u8]) fails E) {
   for batches in report.batches_of(@servers.services, batch_work).chunks(held_batches) {
     for text in parallel.map(batches, batch => @text_of(batch)) { add(text) }
   }
+}
+
+// Saves the routes, and calls `meanwhile` once they're written. If that fails, a file keeps what it
+// had.
+pub fn Writer.save<E>(self, path: Path, meanwhile: fn() fails E | io.Error) {
+  if (io.stat_no_follow(path) catch _ { none })?.kind is some(:file) | none {
+    return file_changes.save_by_writer(path, out => {
+      @write(text => out.add(text))
+      out.sync()
+      meanwhile()
+    })
+  }
+
+  // A link's file is replaced at the end too, but a pipe's reader may be waiting for that end.
+  is_file = io.stat(path)?.kind is some(:file) | none
+  io.save_or_print(path, add => {
+    @write(add)
+    if is_file { meanwhile() }
+  })
+
+  if not is_file { meanwhile() }
 }

@@ -50,6 +50,63 @@ for snapshot in own.csv soft.csv hard.csv /dev/stdin -; do
   done
 done
 
+# Nor can the routes replace it, or the forecast, whether or not that exists yet.
+for snapshot in own.csv soft.csv /dev/stdin -; do
+  for routes in own.csv "$PWD/own.csv" soft.csv hard.csv; do
+    expect_exit 2 "$PROGRAM" "$snapshot" east --routes "$routes" < own.csv
+    expect_text err 'the routes would overwrite the snapshot'
+    cmp "$fleet" own.csv
+  done
+done
+
+mkdir folder
+ln -s folder linked
+ln -s folder/new.csv near.csv
+ln -s ../near.csv folder/far.csv
+names="folder/new.csv linked/new.csv $PWD/folder/../folder/new.csv near.csv linked/far.csv"
+for state in missing earlier; do
+  [ "$state" = missing ] || echo "$state" > folder/new.csv
+  for forecast in $names; do
+    for routes in $names; do
+      expect_exit 2 "$PROGRAM" "$fleet" east --forecast "$forecast" --routes "$routes"
+      expect_text err 'the routes would overwrite the forecast'
+      [ "$(cat folder/new.csv 2> /dev/null || echo missing)" = "$state" ]
+    done
+  done
+done
+
+ln folder/new.csv twin.csv
+expect_exit 2 "$PROGRAM" "$fleet" east --forecast folder/new.csv --routes twin.csv
+expect_text err 'the routes would overwrite the forecast'
+
+# If one of them can't be saved, the other isn't saved or printed either.
+for bad in no/x.csv folder /dev/full; do
+  for good in folder/new.csv near.csv /dev/stdout; do
+    expect_exit 2 "$PROGRAM" "$fleet" east --forecast "$good" --routes "$bad"
+    cmp /dev/null out
+    expect_exit 2 "$PROGRAM" "$fleet" east --forecast "$bad" --routes "$good"
+    cmp /dev/null out
+    expect_text folder/new.csv earlier
+  done
+done
+
+# The routes have the same bytes through a link that leads nowhere yet, or a pipe.
+expect_exit 1 "$PROGRAM" "$fleet" east --routes -
+mv out routes.csv
+expect_text routes.csv 'cart,east,300,-150,150'
+rm folder/new.csv
+expect_exit 1 "$PROGRAM" "$fleet" east --forecast new.csv --routes near.csv
+cmp routes.csv folder/new.csv
+cmp plain.csv new.csv
+cat plain.csv routes.csv > expected
+"$PROGRAM" "$fleet" east --forecast /dev/stdout --routes - | cmp - expected
+
+mkfifo first second
+timeout 20 cat first second > piped &
+expect_exit 1 timeout 20 "$PROGRAM" "$fleet" east --routes first --forecast second
+wait
+cat routes.csv plain.csv | cmp - piped
+
 # A tried shift can give a load that's too large for 64 bits.
 {
   head -n 1 "$fleet"
