@@ -48,6 +48,14 @@ def every_option(service_count):
     assert 0 < answer.blocked < len(answer.services)
 
 
+def by_room(service_count):
+    fleet = list(make_fleet(service_count))
+    write_snapshot(fleet, Layout())
+    answer = check(fleet, Question(["zone-0", "zone-2"], load=65, spread="room"))
+    assert 0 < answer.blocked < len(answer.services)
+    assert any(row[3] == "full" for row in answer.forecast)
+
+
 def refusals(service_count):
     """A fault is found in whichever core's stretch of the file has it."""
     write_snapshot(make_fleet(service_count), Layout(COLUMNS + ["note"], quoting=csv.QUOTE_ALL))
@@ -84,7 +92,8 @@ def run_in_own_folder(case, service_count):
 
 
 if __name__ == "__main__":
-    cases = (usual_question, 1), (usual_question, 420), (every_option, 420), (refusals, 420)
+    cases = [(usual_question, 1)]
+    cases += [(case, 420) for case in (usual_question, every_option, by_room, refusals)]
     processes = [multiprocessing.Process(target=run_in_own_folder, args=case) for case in cases]
     for process in processes:
         process.start()

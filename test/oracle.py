@@ -5,10 +5,13 @@ It shares no code with the program. Rates and ages are in thousandths, as are de
 import collections
 import csv
 import dataclasses
+import filecmp
+import heapq
 import itertools
 import os
 import re
 import subprocess
+from fractions import Fraction
 
 FULL = 1 << 31
 COLUMNS = "server service zone capacity_rps rps memory_mb memory_used_mb age_s".split()
@@ -17,6 +20,7 @@ FORECAST_COLUMNS = (
     "load_percent delay_ms memory_percent past_limit"
 ).split()
 SERVICE_COLUMNS = "service,rps,safe rps,safe,receivers,stale,peak load,worst delay,peak memory"
+ROUTE_COLUMNS = "service zone rps change_rps new_rps".split()
 LIMITER_COLUMNS = "service,server,zone,limit,beyond rps,load now,memory now"
 
 Server = collections.namedtuple("Server", "name service zone capacity rate memory used age")
@@ -33,6 +37,7 @@ class Question:
     memory: int = 90
     growth: int = 100
     age: int = 60_000
+    spread: str = "capacity"
 
     def arguments(self):
         """Leaves out each option that has its default, so that the defaults are tested too."""
@@ -43,6 +48,7 @@ class Question:
             "memory": "--max-memory={}",
             "growth": "--memory-growth={}",
             "age": "--max-age={}ms",
+            "spread": "--spread={}",
         }
         words = [*self.zones, *(f"--exclude={name}" for name in self.exclude)]
         for field, option in options.items():
@@ -57,7 +63,12 @@ class Question:
             return "stale"
         if s.name in self.exclude or s.zone in self.exclude:
             return "excluded"
-        return "receiver" if s.capacity and s.memory else "no_capacity"
+        if not (s.capacity and s.memory):
+            return "no_capacity"
+        return "full" if self.spread == "room" and self.room(s) <= 0 else "receiver"
+
+    def weight(self, s):
+        return self.room(s) if self.spread == "room" else s.capacity
 
     def predict(self, s, change):
         rate = s.rate + change
@@ -99,6 +110,11 @@ def fixed(count):
 
 def short(count):
     return "" if count is None else fixed(count).rstrip("0").rstrip(".")
+
+
+def thousandths(text):
+    whole, _, places = text.partition(".")
+    return int(whole + places.ljust(3, "0"))
 
 
 def tenths(count):
@@ -154,6 +170,16 @@ def first_to_cross(servers, weights, question):
         yield most, servers[at]
 
 
+def least_room(servers, roles, question):
+    """Yields up to five servers, each after its room."""
+    rooms = [
+        (max(question.room(s), 0), s)
+        for s, role in zip(servers, roles)
+        if role in ("receiver", "full")
+    ]
+    yield from heapq.nsmallest(5, rooms, key=lambda each: Fraction(each[0], each[1].capacity))
+
+
 @dataclasses.dataclass
 class Answer:
     blocked: int = 0
@@ -165,12 +191,17 @@ class Answer:
     def add_service(self, name, servers, question):
         roles = [question.role(s) for s in servers]
         offers = [s.rate * (role == "source") for s, role in zip(servers, roles)]
-        weights = [s.capacity * (role == "receiver") for s, role in zip(servers, roles)]
+        weights = [role == "receiver" and question.weight(s) for s, role in zip(servers, roles)]
         traffic = sum(offers)
-        first = list(first_to_cross(servers, weights, question))
-        safe = min(first[0][0], traffic) if first else 0
+        if question.spread == "room":
+            safe = min(sum(weights), traffic)
+            limiters = list(least_room(servers, roles, question)) if safe < traffic else []
+        else:
+            first = list(first_to_cross(servers, weights, question))
+            safe = min(first[0][0], traffic) if first else 0
+            limiters = [(most, s) for most, s in first if most < traffic]
         asked = traffic if question.tried is None else up(traffic * question.tried, 100)
-        amount = asked if first and question.tried is not None else safe
+        amount = asked if any(weights) and question.tried is not None else safe
         changes = [gain - loss for gain, loss in zip(deal(amount, weights), deal(amount, offers))]
         check_rules(servers, changes, amount, question)
 
@@ -188,14 +219,14 @@ class Answer:
 
         self.blocked += asked > safe
         share = tenths(safe * 1000 // traffic) + "%" if traffic else "-"
-        counts = str(len(received)), str(roles.count("stale"))
+        counted = ["receiver"] + ["full"] * (question.spread == "room") + ["stale"]
+        counts = [str(roles.count(role)) for role in counted]
         self.services.append([name, short(traffic), short(safe), share, *counts, *peaks(received)])
-        for most, s in first:
-            if most < traffic:
-                past = "+".join(question.predict(s, question.room(s) + 1).past)
-                now = question.predict(s, 0)
-                percents = tenths(now.load) + "%", tenths(now.memory) + "%"
-                self.limiters.append([name, s.name, s.zone, past, short(most), *percents])
+        for most, s in limiters:
+            past = "+".join(question.predict(s, question.room(s) + 1).past)
+            now = question.predict(s, 0)
+            percents = tenths(now.load) + "%", tenths(now.memory) + "%"
+            self.limiters.append([name, s.name, s.zone, past, short(most), *percents])
         if traffic and not received:
             self.notes.append([f"{name} has no server that can receive traffic."])
 
@@ -212,9 +243,16 @@ class Answer:
 
     def report(self, question):
         """Returns each line's cells."""
-        lines = [[self.headline(question)], [""], SERVICE_COLUMNS.split(","), *self.services]
+        lines, title = [[self.headline(question)]], "The first servers to pass a limit:"
+        service_columns, limiter_columns = SERVICE_COLUMNS.split(","), LIMITER_COLUMNS.split(",")
+        if question.spread == "room":
+            lines.append(["Spread by room, so each server needs its own weight."])
+            service_columns.insert(5, "full")
+            title, limiter_columns[4] = "The servers with the least room:", "room rps"
+
+        lines += [[""], service_columns, *self.services]
         if self.limiters:
-            lines += [[""], ["The first servers to pass a limit:"], LIMITER_COLUMNS.split(",")]
+            lines += [[""], [title], limiter_columns]
         return lines + self.limiters + [[""]] * bool(self.notes) + self.notes
 
 
@@ -237,6 +275,22 @@ def check_rules(servers, changes, amount, question):
         else:
             assert change >= 0, s
             assert change == 0 or question.tried is not None or change <= question.room(s), s
+
+
+def routes_for(forecast):
+    """Totals the forecast's own rows, as a responder would."""
+    rates, changes, balances = (collections.Counter() for _ in range(3))
+    for _, service, zone, _, rate, change, *_ in forecast:
+        rates[service, zone] += thousandths(rate)
+        changes[service, zone] += thousandths(change)
+
+    routes = []
+    for key in sorted(changes, key=lambda key: (key[0].encode(), key[1].encode())):
+        if change := changes[key]:
+            balances[key[0]] += change
+            routes.append([*key, short(rates[key]), short(change), short(rates[key] + change)])
+    assert not any(balances.values())
+    return routes
 
 
 def answer_for(fleet, question):
@@ -272,7 +326,7 @@ def expect_rows(found, expected, question):
 
 
 def check(fleet, question):
-    """Asks about fleet.csv, and compares every cell of the report and the forecast."""
+    """Asks about fleet.csv, and compares every cell of the report, forecast and routes."""
     answer, arguments = answer_for(fleet, question), question.arguments()
     code, report = run("fleet.csv", arguments + ["--forecast", "forecast.csv"])
     lines = (re.split("  +", line) for line in report.splitlines())
@@ -280,6 +334,16 @@ def check(fleet, question):
     assert code == (1 if answer.blocked else 0), question
     with open("forecast.csv", newline="", encoding="utf-8") as rows:
         expect_rows(csv.reader(rows), [FORECAST_COLUMNS] + answer.forecast, question)
+
+    os.rename("forecast.csv", "alone.csv")
+    both = ["--forecast", "forecast.csv", "--routes", "routes.csv"]
+    assert run("fleet.csv", arguments + both) == (code, report), question
+    assert filecmp.cmp("alone.csv", "forecast.csv", shallow=False), question
+    with open("routes.csv", newline="", encoding="utf-8") as file:
+        routes = file.read()
+    expected = [ROUTE_COLUMNS] + routes_for(answer.forecast)
+    expect_rows(csv.reader(routes.splitlines()), expected, question)
+    assert run("-", arguments + ["--routes", "-"], STET_CORES="3") == (code, routes), question
 
     # With no forecast, the limiting servers' names are read from the snapshot again.
     for snapshot, cores in ("fleet.csv", "1"), ("fleet.csv", "3"), ("-", "2"):

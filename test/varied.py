@@ -5,6 +5,7 @@ Servers are often exactly at a limit or one step from it, where a wrong vector i
 show. To try more cases, pass how many.
 """
 import csv
+import dataclasses
 import random
 import sys
 
@@ -87,14 +88,18 @@ def main(case_count=120):
         write_snapshot(fleet, any_layout(rng))
         try:
             answer = check(fleet, question)
+            by_room = check(fleet, dataclasses.replace(question, spread="room"))
         except AssertionError as error:
             sys.exit(f"seed {seed}: {error}")
 
         seen.add("no" if answer.blocked else "yes")
         seen.update(row[3] for row in answer.limiters + answer.forecast)
         seen.update(row[7] for row in answer.services)
+        seen.add("room-no" if by_room.blocked else "room-yes")
+        seen.update("room-" + row[3] for row in by_room.limiters + by_room.forecast)
 
     wanted = "yes no load delay memory source receiver stale excluded no_capacity unbounded -"
+    wanted += " room-yes room-no room-load room-delay room-memory room-full"
     assert seen.issuperset(wanted.split()), set(wanted.split()) - seen
 
 
