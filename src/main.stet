@@ -134,8 +134,10 @@ fn check_outputs(options: Options) {
   }
 
   path = options.routes?.path() else return
+
+  // A snapshot that's a link to nothing can't be followed, and is called missing later.
   if source.is_same_file(input, path)
-      or (input is some(name) and source.is_same_place(name, path)) {
+      or (input is some(name) and not io.exists(name) and source.is_same_place(name, path)) {
     fail Refusal { message: "the routes would overwrite the snapshot" }
   }
 

@@ -118,6 +118,10 @@ expect_text out ' 940000000000000000.0%    unbounded  940000000000000000.0%'
 expect_exit 2 "$PROGRAM" missing east
 expect_text err 'no such file or folder'
 
+ln -s missing broken
+expect_exit 2 "$PROGRAM" broken east --routes unused.csv
+expect_text err 'no such file or folder'
+
 printf '\377\n' > binary
 expect_exit 2 "$PROGRAM" binary east
 expect_text err "isn't UTF-8"
