@@ -183,6 +183,27 @@ pub simd fn Fleet.places(self, runs: [Run]) -> List<Place> {
   places
 }
 
+// Each part numbers its zones its own way, so one zone can have several of these.
+pub data ZoneId { part: u32, id: u32 }
+
+pub inline fn Fleet.zone_name(self, zone: ZoneId) -> Str { @parts[zone.part].zones.list[zone.id] }
+
+// Each server's zone, if labels were kept.
+pub fn Fleet.zones(self, runs: [Run]) -> List<ZoneId> {
+  places = @places(runs)
+  var zones = List.filled(places.size, ZoneId { part: 0, id: 0 }), first: Size = 0
+  for run in runs {
+    home = @parts[run.part]
+    for at in first..first + run.count {
+      zones[at] = ZoneId { part: u32(run.part), id: u32(home.label(places[at]).zone) }
+    }
+
+    first += run.count
+  }
+
+  zones
+}
+
 pub data Label { name: Text, zone: Text }
 
 // Only a row with no quotes is left in the file.

@@ -92,6 +92,9 @@ pub fn margin(reading: Reading, limits: Limits) -> Int {
   most = min(capacity * limits.load / 100, capacity - least_spare) - reading.rate
   growth_at_capacity = Int(reading.memory) * limits.memory_growth
   if free >= growth_at_capacity { return most }
+
+  // 64 bits are enough for all but the largest memories, and much quicker.
+  if free < 1 << 32 { return min(most, free * capacity / growth_at_capacity) }
   min(most, Int(i128(free) * capacity / growth_at_capacity))
 }
 

@@ -2,7 +2,7 @@
 import file_changes
 import io
 import parallel
-import ./fleet { Fleet, Service }
+import ./fleet { Fleet, ZoneId }
 import ./part
 import ./plan { Shift }
 import ./policy { Policy }
@@ -13,68 +13,34 @@ import ./units { number_room, put_text }
 
 const header = "service,zone,rps,change_rps,new_rps\n"
 
-// A zone's position among all of the fleet's, in order of their bytes.
-type Rank = u32
-
 // What one service has in one zone now, and how that changes.
-data Route { zone: Rank, rate: Int = 0, change: Int = 0 }
+data Route { zone: Str, rate: Int = 0, change: Int = 0 }
 
-// The routes that change, in order. `zones` has each server's.
-fn routes_of(shift: Shift, servers: Pool, zones: [Rank], chosen: Policy) -> List<Route> {
-  require zones.size == servers.size()
-
-  var totals = Map<Rank, Route>()
-  for at, zone in zones {
-    edit total = totals.get_or_insert(zone, Route { zone })
-    total.rate += servers.rates[at]
-    total.change += shift.change(at, servers.roles[at], servers.reading(at), chosen)
-  }
-
-  var found = totals.values().filter(route => route.change != 0)
-  found.sort_by_int(route => route.zone)
-  found
-}
-
-// Each part numbers its zones its own way, so `ranks` has a list for each. `names` is by rank.
-pub type Writer {
-  servers: read Fleet,
-  shifts: [Shift],
-  chosen: read Policy,
-  names: List<Str>,
-  ranks: List<List<Rank>>,
-}
+pub type Writer { servers: read Fleet, shifts: [Shift], chosen: read Policy }
 
 // The fleet's labels have to have been kept.
 pub fn Writer.new(servers: Fleet, shifts: [Shift], chosen: Policy) -> Writer {
   require shifts.size == servers.services.size
 
-  var listed = List<(Str, u32, u32)>()
-  for at, each in servers.parts {
-    for id, name in each.zones.list { listed.push((name, u32(at), u32(id))) }
-  }
-
-  listed.sort()
-  var names = List<Str>()
-  var ranks = servers.parts.map(each => List.filled(each.zones.list.size, Rank(0)))
-  for (name, at, id) in listed {
-    if names.last() != name { names.push(name) }
-    ranks[at][id] = Rank(names.size - 1)
-  }
-
-  Writer { servers, shifts, chosen, names, ranks }
+  Writer { servers, shifts, chosen }
 }
 
-// The zone of each of a service's servers.
-fn Writer.zones_of(self, service: Service) -> List<Rank> {
-  places = @servers.places(service.runs)
-  var zones = List.filled(places.size, Rank(0)), first: Size = 0
-  for run in service.runs {
-    (home, ranks) = (@servers.parts[run.part], @ranks[run.part])
-    for at in first..first + run.count { zones[at] = ranks[home.label(places[at]).zone] }
-    first += run.count
+// One service's routes that change, in order. `zones` has each server's.
+fn Writer.routes_of(self, shift: Shift, pool: Pool, zones: [ZoneId]) -> List<Route> {
+  require zones.size == pool.size()
+
+  var totals = Map<Str, Route>()
+  for at, id in zones {
+    zone = @servers.zone_name(id)
+    edit total = totals.get_or_insert(zone, Route { zone })
+    total.rate += pool.rates[at]
+    total.change += shift.change(at, pool.roles[at], pool.reading(at), @chosen)
   }
 
-  zones
+  var found = totals.values()
+  found.retain(route => route.change != 0)
+  found.sort_by(route => route.zone)
+  found
 }
 
 fn add_name(edit out: List<u8>, name: Str) {
@@ -98,10 +64,10 @@ fn Writer.text_of(self, batch: Batch) -> List<u8> {
   for at in batch.start..batch.end {
     (service, shift) = (@servers.services[at], @shifts[at])
     if shift.amount == 0 { continue }
-    zones = @zones_of(service)
-    for route in routes_of(shift, @servers.pool(service.runs), zones, @chosen) {
+    zones = @servers.zones(service.runs)
+    for route in @routes_of(shift, @servers.pool(service.runs), zones) {
       add_name(edit out, service.name)
-      add_name(edit out, @names[route.zone])
+      add_name(edit out, route.zone)
       add_numbers(edit out, route)
     }
   }
