@@ -36,8 +36,15 @@ pub inline fn Shift.write_changes(
       == @exact_change(at + i, servers.roles[first + i], servers.reading(first + i), chosen)
   }
 
-  for i in 0..changes.size {
-    changes[i] = @change(at + i, servers.roles[first + i], servers.reading(first + i), chosen)
+  // The same loop is here twice, since it's only vectorized if it's known not to need rooms.
+  if chosen.spread is :capacity {
+    for i in 0..changes.size {
+      changes[i] = @change(at + i, servers.roles[first + i], servers.reading(first + i), chosen)
+    }
+  } else {
+    for i in 0..changes.size {
+      changes[i] = @change(at + i, servers.roles[first + i], servers.reading(first + i), chosen)
+    }
   }
 }
 
