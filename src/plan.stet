@@ -298,6 +298,20 @@ fn most_by_room(
   claim is_most_possible(result.0, servers, chosen)
 
   all_room = total_at(rooms, full)
+  prove every other: Shift {
+    if other.is_lawful(servers, chosen) {
+      other.amount <= traffic and other.is_safe(servers, chosen) == (other.amount <= all_room)
+    }
+  } by {
+    total_room_decides(other, servers, rooms, chosen)
+  }
+
+  prove every gains: List<Rate> {
+    if is_safe_sharing(gains, servers, chosen) { gains.sum() <= all_room }
+  } by {
+    gains_are_within_rooms(gains, servers, rooms, chosen, rooms.size)
+  }
+
   if traffic <= all_room { return (traffic, []) }
   (all_room, tightest.find(servers, rooms, chosen.limits, max_limiters))
 }

@@ -6,7 +6,7 @@ import masks
 import cpu/simd
 import cpu/simd512
 import ./cells { Cells, Numbers, lanes, max_rows }
-import ./model { Limits, Rate, Reading }
+import ./model { Rate, Reading }
 import ./names { Names }
 import ./part { Part }
 import ./policy { Listing, Policy, Role }
@@ -348,17 +348,20 @@ inline fn Scanner.reading(self, row: Int) -> Reading {
   }
 }
 
-inline fn facts_of_room(reading: Reading, limits: Limits) -> Facts {
-  if trial.flags_after(reading, 1, limits) == 0 { 0 } else { full }
-}
-
-simd fn Scanner.note_rooms(edit self, limits: Limits) {
+simd fn Scanner.note_rooms(edit self, chosen: Policy) {
   claim every row in 0..@cells.rows {
-    @facts[row] == ((old @facts)[row] | facts_of_room(@reading(row), limits))
+    every reading: Reading {
+      if @has_reading(row, reading) {
+        @facts[row] == ((old @facts)[row] | facts_of_room(reading, chosen))
+      }
+    }
   }
 
   simd512.enable()
-  for row in 0..@cells.rows { @facts[row] |= facts_of_room(@reading(row), limits) }
+  if chosen.spread is :capacity { return }
+  for row in 0..@cells.rows {
+    @facts[row] |= if trial.flags_after(@reading(row), 1, chosen.limits) == 0 { 0 } else { full }
+  }
 }
 
 fn Scanner.store(self, zone_facts: [Facts], edit blocks: [part.Block]) {
@@ -453,7 +456,7 @@ fn Scanner.add_cells(
   }
 
   @note_readings(chosen.max_age.ms())
-  if chosen.spread is :room { @note_rooms(chosen.limits) }
+  @note_rooms(chosen)
   into.take_lanes(@services[..@cells.rows], edit @lanes[..@cells.rows])
   @store(zone_facts, edit into.blocks)
   prove every row in 0..@cells.rows { @is_added(row, header, chosen, into) } by {
@@ -461,11 +464,23 @@ fn Scanner.add_cells(
     if @cells.text_in(row, header.position(:server)) is some(name)
         and @cells.text_in(row, header.position(:zone)) is some(zone)
         and part.in_lane(into.blocks, @lanes[row]) is some(stored) {
+      prove @has_reading(row, stored.reading)
+      prove zone_facts[@zones[row]] == facts_of_zone(zone, chosen)
+      prove @facts[row]
+        == ((facts_of_name(name, chosen)
+            | facts_of_reading(@ages[row], @capacities[row], @memories[row], chosen.max_age.ms()))
+          | facts_of_room(stored.reading, chosen))
       facts_give_role(
         Listing { name, zone, age_ms: @ages[row], reading: stored.reading },
         chosen,
         @ages[row],
       )
+      prove chosen.assigns(stored.role, Listing {
+        name,
+        zone,
+        age_ms: @ages[row],
+        reading: stored.reading,
+      })
     }
   }
 }

@@ -168,3 +168,14 @@ pub fn split(amount: Int, weights: [Rate]) -> Split {
   level = level_for(rest, weights, whole)
   Split { rounds, level, cut: cut_for(rest - total_at(weights, level), weights, level) }
 }
+
+// No server gets more than its weight until all have had theirs.
+pub proof fn parts_pass_weights_together(dealt: Split, weights: [Rate], count: Size) {
+  require count <= weights.size
+  claim if dealt.rounds == 0 { dealt.total(weights, count) <= weights[..count].sum() }
+  claim if dealt.rounds > 0 { dealt.total(weights, count) >= weights[..count].sum() }
+  claim (dealt.total(weights, count) <= weights[..count].sum())
+    == every i in 0..count { dealt.exact_part(i, weights[i]) <= weights[i] }
+
+  if count > 0 { parts_pass_weights_together(dealt, weights, count - 1) }
+}

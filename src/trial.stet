@@ -61,6 +61,12 @@ pub inline fn flags_after(reading: Reading, added: Rate, limits: Limits) -> Flag
   is_full = (used > allowed)
     | product_exceeds(added, growth_at_capacity, capacity, allowed - min(used, allowed))
 
+  proof if added == 0 or capacity > 0 {
+    plain = model.predict(reading, added, limits).verdict
+    prove is_slow == plain.delay
+    prove is_full == plain.memory
+  }
+
   (if is_busy { past_load } else { 0 })
     | (if is_slow { past_delay } else { 0 })
     | (if is_full { past_memory } else { 0 })

@@ -75,6 +75,40 @@ proof fn first_limiter_decides(
   }
 }
 
+proof fn total_room_decides(shift: Shift, servers: Pool, rooms: [Rate], chosen: Policy) {
+  require chosen.spread is :room, servers.has_weights(rooms, chosen)
+  require shift.is_lawful(servers, chosen)
+  claim 0 <= shift.amount <= traffic_of(servers)
+  claim shift.is_safe(servers, chosen) == (shift.amount <= rooms.sum())
+
+  offers = range_list(0, servers.size()).map(i => pool.offer(servers.roles[i], servers.rates[i]))
+  sides_add_up(shift, servers, offers, rooms, chosen, servers.size())
+  amount_is_within_traffic(shift, servers, chosen)
+  shares.parts_pass_weights_together(shift.given, rooms, rooms.size)
+  prove every i in 0..servers.size() {
+    shift.overloads(servers, i, chosen) == (shift.given.exact_part(i, rooms[i]) > rooms[i])
+  } by {
+    model.margin_is_exact(servers.reading(i), shift.given.exact_part(i, rooms[i]), chosen.limits)
+  }
+}
+
+proof fn gains_are_within_rooms(
+  gains: [Rate],
+  servers: Pool,
+  rooms: [Rate],
+  chosen: Policy,
+  count: Size,
+) {
+  require chosen.spread is :room, servers.has_weights(rooms, chosen), count <= rooms.size
+  require is_safe_sharing(gains, servers, chosen)
+  claim gains[..count].sum() <= rooms[..count].sum()
+
+  if count > 0 {
+    model.margin_is_exact(servers.reading(count - 1), gains[count - 1], chosen.limits)
+    gains_are_within_rooms(gains, servers, rooms, chosen, count - 1)
+  }
+}
+
 // A service with no server in a drained zone needs no plan.
 pub proof fn nothing_to_move(servers: Pool, chosen: Policy, tried: Percent?) {
   require every role in servers.roles { not role.is_source() }

@@ -83,13 +83,21 @@ spec fn Scanner.has_reading(self, row: Int, reading: Reading) -> Bool {
     and reading.memory_used == @memories_used[row]
 }
 
+spec fn facts_of_room(reading: Reading, chosen: Policy) -> Facts {
+  opaque
+
+  claim result == 0 or result == full
+
+  if chosen.is_full(reading) { full } else { 0 }
+}
+
 proof fn facts_give_role(server: Listing, chosen: Policy, age_ms: u64) {
   spec of_reading = facts_of_reading(
     age_ms,
     server.reading.capacity,
     server.reading.memory,
     chosen.max_age.ms(),
-  ) | (if chosen.spread is :room { facts_of_room(server.reading, chosen.limits) } else { 0 })
+  ) | facts_of_room(server.reading, chosen)
 
   require server.age_ms == age_ms <= Int.max_value()
 
@@ -97,4 +105,12 @@ proof fn facts_give_role(server: Listing, chosen: Policy, age_ms: u64) {
     role_for(facts_of_name(server.name, chosen) | of_reading | facts_of_zone(server.zone, chosen)),
     server,
   )
+
+  facts = facts_of_name(server.name, chosen) | of_reading | facts_of_zone(server.zone, chosen)
+  prove (facts_of_room(server.reading, chosen) == full) == chosen.is_full(server.reading)
+  prove ((facts & full) != 0) == (facts_of_room(server.reading, chosen) == full)
+  prove ((facts & drained) != 0) == chosen.drains(server.zone)
+  prove ((facts & stale) != 0) == chosen.is_stale(server.age_ms)
+  prove ((facts & excluded) != 0) == (chosen.excludes(server.name) or chosen.excludes(server.zone))
+  prove ((facts & blank) != 0) == (server.reading.capacity == 0 or server.reading.memory == 0)
 }
