@@ -188,6 +188,10 @@ pub data ZoneId { part: u32, id: u32 }
 
 pub inline fn Fleet.zone_name(self, zone: ZoneId) -> Str { @parts[zone.part].zones.list[zone.id] }
 
+pub spec fn Fleet.is_zone(self, zone: ZoneId, name: Str) -> Bool {
+  @parts.get(zone.part) is some(home) and home.zones.list.get(zone.id) is some(own) and own == name
+}
+
 // Each server's zone, if labels were kept.
 pub fn Fleet.zones(self, runs: [Run]) -> List<ZoneId> {
   places = @places(runs)

@@ -25,18 +25,70 @@ pub fn Writer.new(servers: Fleet, shifts: [Shift], chosen: Policy) -> Writer {
   Writer { servers, shifts, chosen }
 }
 
+// The total rate and change of those of the first `count` servers that are in this zone.
+spec fn Writer.rate_in(self, zone: Str, pool: Pool, zones: [ZoneId], count: Size) -> Int {
+  require count <= zones.size == pool.size()
+
+  if count == 0 { return 0 }
+  @rate_in(zone, pool, zones, count - 1)
+    + if @servers.is_zone(zones[count - 1], zone) { pool.rates[count - 1] } else { 0 }
+}
+
+spec fn Writer.change_in(
+  self,
+  zone: Str,
+  shift: Shift,
+  pool: Pool,
+  zones: [ZoneId],
+  count: Size,
+) -> Int {
+  require count <= zones.size
+
+  if count == 0 { return 0 }
+  @change_in(zone, shift, pool, zones, count - 1)
+    + if @servers.is_zone(zones[count - 1], zone) {
+      shift.change_in(pool, count - 1, @chosen)
+    } else {
+      0
+    }
+}
+
 // One service's routes that change, in order. `zones` has each server's.
 fn Writer.routes_of(self, shift: Shift, pool: Pool, zones: [ZoneId]) -> List<Route> {
   require zones.size == pool.size()
+  claim if shift.is_lawful(pool, @chosen) { result.sum(route => route.change) == 0 }
+  claim every route in result {
+    route.rate == @rate_in(route.zone, pool, zones, zones.size)
+      and route.change == @change_in(route.zone, shift, pool, zones, zones.size)
+      and route.change != 0
+  }
+
+  claim every zone: Text {
+    @change_in(zone, shift, pool, zones, zones.size) == 0
+      or any route in result { route.zone == zone }
+  }
 
   var totals = Map<Str, Route>()
   for at, id in zones {
+    invariant totals.values().sum(route => route.change)
+      == range_list(0, at).sum(i => shift.change_in(pool, i, @chosen))
+    invariant every zone: Text {
+      if totals.get(zone) is some(total) {
+        total.zone == zone
+          and total.rate == @rate_in(zone, pool, zones, at)
+          and total.change == @change_in(zone, shift, pool, zones, at)
+      } else {
+        @rate_in(zone, pool, zones, at) == 0 and @change_in(zone, shift, pool, zones, at) == 0
+      }
+    }
+
     zone = @servers.zone_name(id)
     edit total = totals.get_or_insert(zone, Route { zone })
     total.rate += pool.rates[at]
     total.change += shift.change(at, pool.roles[at], pool.reading(at), @chosen)
   }
 
+  proof plan.changes_cancel(shift, pool, @chosen, zones.size)
   var found = totals.values()
   found.retain(route => route.change != 0)
   found.sort_by(route => route.zone)

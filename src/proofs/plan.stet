@@ -20,6 +20,14 @@ proof fn sides_add_up(
   }
 }
 
+pub proof fn changes_cancel(shift: Shift, servers: Pool, chosen: Policy, count: Size) {
+  claim range_list(0, count).sum(i => shift.change_in(servers, i, chosen))
+    == range_list(0, count).sum(i => max(shift.change_in(servers, i, chosen), 0))
+      - range_list(0, count).sum(i => max(-shift.change_in(servers, i, chosen), 0))
+
+  if count > 0 { changes_cancel(shift, servers, chosen, count - 1) }
+}
+
 proof fn offers_add_up(servers: Pool, offers: [Rate], count: Size) {
   require servers.has_offers(offers), count <= servers.size()
   claim offers[..count].sum() == range_list(0, count).sum(i => drained_rate(servers, i))
