@@ -102,8 +102,6 @@ pub fn margin(reading: Reading, limits: Limits) -> Int {
 pub fn room(reading: Reading, limits: Limits) -> Rate {
   claim every added: Int {
     if added > 0 { is_within(reading, added, limits) == (added <= result) }
-  } by {
-    margin_is_exact(reading, added, limits)
   }
 
   Rate(max(margin(reading, limits), 0))

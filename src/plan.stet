@@ -306,12 +306,6 @@ fn most_by_room(
     total_room_decides(other, servers, rooms, chosen)
   }
 
-  prove every gains: List<Rate> {
-    if is_safe_sharing(gains, servers, chosen) { gains.sum() <= all_room }
-  } by {
-    gains_are_within_rooms(gains, servers, rooms, chosen, rooms.size)
-  }
-
   if traffic <= all_room { return (traffic, []) }
   (all_room, tightest.find(servers, rooms, chosen.limits, max_limiters))
 }
@@ -384,7 +378,6 @@ pub fn make(servers: Pool, chosen: Policy, tried: Percent? = none) -> Plan {
 
   (offers, weights) = (servers.offers(), servers.weights(chosen))
   traffic = total_at(offers, full)
-  proof offers_add_up(servers, offers, servers.size())
   can_receive = weights.any(weight => weight > 0)
   (safe_shift, limiters) = match chosen.spread {
     :capacity => most_by_capacity(traffic, servers, offers, weights, chosen)

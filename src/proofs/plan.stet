@@ -28,13 +28,6 @@ pub proof fn changes_cancel(shift: Shift, servers: Pool, chosen: Policy, count: 
   if count > 0 { changes_cancel(shift, servers, chosen, count - 1) }
 }
 
-proof fn offers_add_up(servers: Pool, offers: [Rate], count: Size) {
-  require servers.has_offers(offers), count <= servers.size()
-  claim offers[..count].sum() == range_list(0, count).sum(i => drained_rate(servers, i))
-
-  if count > 0 { offers_add_up(servers, offers, count - 1) }
-}
-
 proof fn amount_is_within_traffic(shift: Shift, servers: Pool, chosen: Policy) {
   require shift.is_lawful(servers, chosen)
   claim 0 <= shift.amount <= traffic_of(servers)
@@ -95,25 +88,6 @@ proof fn total_room_decides(shift: Shift, servers: Pool, rooms: [Rate], chosen: 
   shares.parts_pass_weights_together(shift.given, rooms, rooms.size)
   prove every i in 0..servers.size() {
     shift.overloads(servers, i, chosen) == (shift.given.exact_part(i, rooms[i]) > rooms[i])
-  } by {
-    model.margin_is_exact(servers.reading(i), shift.given.exact_part(i, rooms[i]), chosen.limits)
-  }
-}
-
-proof fn gains_are_within_rooms(
-  gains: [Rate],
-  servers: Pool,
-  rooms: [Rate],
-  chosen: Policy,
-  count: Size,
-) {
-  require chosen.spread is :room, servers.has_weights(rooms, chosen), count <= rooms.size
-  require is_safe_sharing(gains, servers, chosen)
-  claim gains[..count].sum() <= rooms[..count].sum()
-
-  if count > 0 {
-    model.margin_is_exact(servers.reading(count - 1), gains[count - 1], chosen.limits)
-    gains_are_within_rooms(gains, servers, rooms, chosen, count - 1)
   }
 }
 

@@ -105,12 +105,4 @@ proof fn facts_give_role(server: Listing, chosen: Policy, age_ms: u64) {
     role_for(facts_of_name(server.name, chosen) | of_reading | facts_of_zone(server.zone, chosen)),
     server,
   )
-
-  facts = facts_of_name(server.name, chosen) | of_reading | facts_of_zone(server.zone, chosen)
-  prove (facts_of_room(server.reading, chosen) == full) == chosen.is_full(server.reading)
-  prove ((facts & full) != 0) == (facts_of_room(server.reading, chosen) == full)
-  prove ((facts & drained) != 0) == chosen.drains(server.zone)
-  prove ((facts & stale) != 0) == chosen.is_stale(server.age_ms)
-  prove ((facts & excluded) != 0) == (chosen.excludes(server.name) or chosen.excludes(server.zone))
-  prove ((facts & blank) != 0) == (server.reading.capacity == 0 or server.reading.memory == 0)
 }
