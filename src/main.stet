@@ -151,14 +151,23 @@ fn save_forecast(options: Options, servers: Fleet, shifts: [Shift], policy: Poli
   if options.forecast is some(out) { forecast.save(out.path(), servers, shifts, policy) }
 }
 
-// Neither file is replaced until both are written. What's printed can't be taken back, so routes
-// that go to standard output come last.
+fn is_stdout(out: cli.File) -> Bool {
+  out.text() is "/dev/stdout" | "/dev/fd/1" | "/proc/self/fd/1"
+}
+
+// Neither file is replaced until both are written. What's printed can't be taken back, so that
+// waits until the other is saved.
 fn save_files(options: Options, servers: Fleet, shifts: [Shift], policy: Policy) {
   out = options.routes?.file() else return save_forecast(options, servers, shifts, policy)
   job = routes.Writer(servers, shifts, policy)
-  if out.text() is "/dev/stdout" | "/dev/fd/1" {
+  if is_stdout(out) {
     save_forecast(options, servers, shifts, policy)
     return job.save(out.path(), () => {})
+  }
+
+  if options.forecast is some(other) and is_stdout(other) {
+    job.save(out.path(), () => {})
+    return save_forecast(options, servers, shifts, policy)
   }
 
   job.save(out.path(), () => {

@@ -90,6 +90,16 @@ for bad in no/x.csv folder /dev/full; do
   done
 done
 
+# That holds even if the routes fail at the very end, as these do when no file may grow.
+for routes in folder/new.csv near.csv; do
+  printed=$(
+    trap '' XFSZ
+    ulimit -f 0
+    "$PROGRAM" "$fleet" east --forecast /dev/stdout --routes "$routes" 2> /dev/null || echo "$?"
+  )
+  [ "$printed" = 2 ] || { echo "expected just exit code 2, but got: $printed"; exit 1; }
+done
+
 # The routes have the same bytes through a link that leads nowhere yet, or a pipe.
 expect_exit 1 "$PROGRAM" "$fleet" east --routes -
 mv out routes.csv
