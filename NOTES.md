@@ -21,8 +21,8 @@ None.
 9. A snapshot that gets an answer ends in a line break, and each line after its header that isn't
    blank counts as exactly one server.
 10. No traffic goes to a zone that looks like a drained or excluded one.
-11. Each service's changes in the routes add up to exactly zero, and each equals its servers' changes
-    in the forecast.
+11. Each service's changes in the routes add up to exactly zero, and each equals its servers'
+changes in the forecast.
 
 ## Other rules
 The owner has decided these:
@@ -72,4 +72,12 @@ And these were decided here:
 - The forecast has every server. Its delay is empty if the queue would never empty, and a server that
   gives up requests keeps its memory. It can't be written over the snapshot, unless that came
   through a pipe, which hides its file.
+- With both a forecast and routes, neither file is replaced until both are written. They're then
+  replaced one after the other, so a crash or a failure just then can leave a new forecast beside
+  old routes. Only exit code 0 or 1 means that they match.
+- `--routes -` isn't a file, so it's never refused as overwriting one. An output that's named
+  `/dev/stdout`, `/dev/fd/1` or `/proc/self/fd/1` is printed only once the other is saved. A link of
+  your own to one of those isn't recognized.
+- Two new names that differ only in case, on a disk that ignores it, can't be seen to be one file
+  until the forecast is saved. The routes are refused then, and that forecast stays.
 - Under `--try`, a service with no receivers moves nothing, and the answer is no if it had any to move.

@@ -24,9 +24,11 @@ past its memory limit. The peaks are those of the receiving servers after the sh
 is 0 for yes, 1 for no, and 2 if there's no answer.
 
     tmp/main examples/fleet.csv east south                  # drain two zones at once
+    tmp/main examples/fleet.csv east --spread room          # give each server what it can take
     tmp/main examples/fleet.csv east --exclude cart-2       # send nothing to this server or zone
     tmp/main examples/fleet.csv east --try 75               # predict this shift, safe or not
     tmp/main examples/fleet.csv east --forecast tmp/out.csv # write every server's new state
+    tmp/main examples/fleet.csv east --routes -             # print each zone's totals instead
 
 ## The snapshot
 It's a CSV file, or `-` for standard input, with these columns in any order. Others are ignored.
@@ -53,7 +55,7 @@ compared this way. Other likenesses, such as `us-east` and `us_east`, go unnotic
 
 ## The model
 Traffic stays in its service. It leaves the zone's servers in proportion to their rates, and goes to
-the others in proportion to their capacities, in thousandths of a request a second.
+the others in proportion to their capacities or their room, in thousandths of a request a second.
 
 | Limit | Prediction | Option and default |
 |-|-|-|
@@ -64,14 +66,46 @@ the others in proportion to their capacities, in thousandths of a request a seco
 A point for a point is the worst case. If your servers grow by less, say so with `--memory-growth`,
 as a percentage of that. A reading older than `--max-age` (60s) is stale.
 
-A server that's already past a limit makes its service's safe shift zero, since a balancer would
-still send it traffic. Take it out of rotation, and `--exclude` it.
+### Which spread
+**`--spread capacity`**, the default, suits a balancer that shares traffic by each server's size,
+and can't be told to spare one. A server that's already past a limit makes its service's safe shift
+zero, since that balancer would still send it traffic. Take it out of rotation, and `--exclude` it.
+
+**`--spread room`** suits a balancer that takes a weight for each server. A server's room is the
+most that can be added to its rate with it still within all three limits. One that has none is
+`full`, and receives nothing, even under `--try`. The safe shift is the receivers' total room, or
+all of the traffic if that's less. If some can't move, the report lists the servers with the least
+room for their capacity.
+
+## Routes
+`--routes FILE` writes how each service's traffic changes in each zone, for the shift that's
+reported. `--routes -` prints that in place of the report, with the same exit code.
+
+    $ tmp/main examples/fleet.csv east --routes -
+    service,zone,rps,change_rps,new_rps
+    cart,east,300,-150,150
+    cart,south,280,75,355
+    cart,west,200,75,275
+    web,east,800,-800,0
+    web,south,400,266.666,666.666
+    web,west,800,533.334,1333.334
+
+`rps` counts all of the service's servers in the zone, even stale ones. A zone that doesn't change
+has no row.
+
+**Under `--spread room`, a zone's total is only safe if each of its servers gets its change in the
+forecast.** The same total, shared another way within the zone, can overload a server. So ask for
+`--forecast` too, and set the weights from that.
 
 ## Speed
 Each core reads a stretch of the file, 32 KB at a time, and SIMD finds the cells and reads them a
 column at a time. For each service, a SIMD trial of the whole shift tests every server's load, delay
 and memory, and algebra then says where the servers that it flags would cross. About half of a
 forecast's time is spent by the system, in saving and syncing the file.
+
+`--spread room` adds about 2 ms, or 6 ms if all of the servers are in one service. `--routes` keeps
+the same names in memory as a forecast, and takes about half as long, or as long if it has about as
+many rows as there are servers.
 
 Quoted cells and blank lines take two or three times as long to read. A snapshot with a line of
 over 32 KB or an error is read on one core, in about 0.2 s. Standard input is held in memory whole.
@@ -90,26 +124,29 @@ The proofs are about runs that give an answer. They don't rule out a refusal or 
 
 **Each server's role** (`Policy.role`, `Part.add`, `Scanner.add_cells`)
 - Both readers mark a server as a receiver exactly if its reading is no older than `--max-age`, its
-  zone isn't drained, neither it nor its zone is excluded, and it has capacity and memory. They mark
-  it as a source exactly if its zone is drained. It's stored under its own service, its zone is
-  among those that were read, and no later row overwrites either.
+  zone isn't drained, neither it nor its zone is excluded, and it has capacity and memory. Under
+  `--spread room`, such a server is full instead, exactly if another thousandth of a request would
+  leave it past a limit. They mark it as a source exactly if its zone is drained. It's stored under
+  its own service, its zone is among those that were read, and no later row overwrites either.
 - In the SIMD scanner, that starts from the bytes in the row's cells, if its names are UTF-8. The
   scanner gets the plain reader's numbers, and never takes one zone or service for another.
 
 **Each service's plan** (`plan.make`, `only_the_right_servers_change`, `changes_are_in_proportion`)
 - The requests removed and the requests added are exactly equal.
-- A server whose reading is older than `--max-age`, or that's excluded or in a drained zone,
+- A server whose reading is older than `--max-age`, or that's excluded, full or in a drained zone,
   receives nothing, even under `--try`. Only a server in a drained zone gives, and no more than it
   has.
 - The traffic to move is all that the service has in the drained zones.
-- Moving any amount up to the safe shift takes no receiver past a limit, and any more leaves one
-  past a limit. That's for traffic spread by capacity, as above. Another spread might move more.
+- Moving any amount up to the safe shift, by the chosen spread, takes no server that receives
+  traffic past a limit, and any more leaves a receiver past one.
+- A server's room is exactly the most that it can take (`model.room`). Under `--spread room`, no way
+  of sharing among the receivers could safely move more than the safe shift.
 - A recommendation moves just the safe shift. `--try` moves the percentage that was asked for,
   rounded up, or nothing if no server can receive.
 - Of any two receivers, or any two sources, neither is more than 0.002 requests a second short of
   being in proportion to the other.
-- The limiting servers are the first to pass a limit, in order. Each is past one exactly when more
-  than its `beyond rps` moves, unless it was past one already.
+- Under `--spread capacity`, the limiting servers are the first to pass a limit, in order. Each is
+  past one exactly when more than its `beyond rps` moves, unless it was past one already.
 - No receiver is worse off than the peaks.
 
 **The answer** (`report.make`, `main`)
@@ -128,6 +165,12 @@ The proofs are about runs that give an answer. They don't rule out a refusal or 
 - The pieces that it's cut into have each service's servers once, in order. Each row's change is the
   one that its service's shift gives that server.
 
+**The routes** (`Writer.routes_of`, `main`)
+- They're made from the same shifts as the report and the forecast.
+- Given a service's shift, its servers and each one's zone, the routes' changes add up to exactly
+  zero. Each route has the total rate of the servers in its zone, and the total of the changes that
+  the shift gives them, as the forecast's rows do. A zone has a route exactly if that isn't zero.
+
 ### Checked on every run
 Before a shift is recommended, the receivers' peak load, delay and memory are compared with the
 limits. If one were past, the program would stop without an answer.
@@ -140,17 +183,21 @@ limits. If one were past, the program would stop without an answer.
 - Gathering all of a service's stored servers under one name (`fleet.join`). Sorting them by service
   within each stretch of the file is proved (`Part.finish`). The proof of roles stops before the
   gathering, and the other proofs start from its lists.
-- That the forecast doesn't replace the snapshot, and that a snapshot that changes is read again.
-- Turning the proved numbers into the text of the report and the forecast, putting names beside
-  them, and writing all of it out. A crash or a failing disk leaves the old forecast or the new one.
-- That the peaks aren't overstated, and which limit is named for a limiting server.
+- That the forecast doesn't replace the snapshot, that the routes replace neither, and that a
+  snapshot that changes is read again.
+- Turning the proved numbers into the text of the report, the forecast and the routes, putting names
+  beside them, and writing all of it out. A crash or a failing disk leaves each file old or new.
+- For the routes: finding each server's zone, going through every service with its own shift, and
+  the order of the rows.
+- That the peaks aren't overstated, which limit is named for a limiting server, and which servers
+  have the least room.
 - That a valid snapshot gets an answer, and that SIMD code reads and judges ordinary rows itself.
 
 src/plain has a plain version of the whole program, and generated snapshots have to get its answers
 byte for byte. Only the scripts run the real vector instructions. They compare every cell of the
-built program's report and forecast with a separate calculation, test/oracle.py. test/large.py does
-that on half a million servers, and test/varied.py for 120 mixes of layout, zones, limits, `--try`
-and `--exclude`. They run the widest vectors that the machine has, so to try AVX2 on one that has
-AVX-512:
+built program's report, forecast and routes with a separate calculation, test/oracle.py.
+test/large.py does that on half a million servers, and test/varied.py for 120 mixes of layout,
+zones, limits, `--try` and `--exclude`, under each spread. They run the widest vectors that the
+machine has, so to try AVX2 on one that has AVX-512:
 
     stet build --no-avx512 -o tmp/avx2 && (cd tmp && PROGRAM=$PWD/avx2 ../test/varied.py)
