@@ -22,13 +22,17 @@ None.
    blank counts as exactly one server.
 10. No traffic goes to a zone that looks like a drained or excluded one.
 11. Each service's changes in the routes add up to exactly zero, and each equals its servers'
-changes in the forecast.
+    changes in the forecast.
+12. With `--to`, no server gains traffic unless it or its zone is named.
 
 ## Other rules
 The owner has decided these:
 - Moved traffic is spread over the service's servers in all other zones. By default that's in
   proportion to capacity, so one busy server can limit its whole service. One that's already past a
   limit makes the safe shift zero, because such a balancer would still send it traffic.
+- With `--to`, only the servers that are named, or whose zones are, share the traffic. Any other is
+  treated as if `--exclude` had named it, so what they can't take doesn't move. A name that's both a
+  server's and a zone's means both, and neither repeating names nor their order changes anything.
 - Under `--spread room`, it's in proportion to room, even under `--try`. A server that would be a
   receiver but has no room is `full`, in any service, and isn't among the receivers or in the peaks.
 - Under `--spread room`, a service whose safe shift is less than its traffic lists up to five
@@ -39,7 +43,15 @@ The owner has decided these:
   `rps` counts all of the service's servers in that zone, whatever their roles.
 - The routes can't be written over the snapshot or the forecast, under any name, even one that
   doesn't exist yet. A refusal leaves both files as they were. If either can't be saved, nothing is
-  printed on standard output.
+  printed on standard output. The next three items are the accepted limits of that.
+- With both a forecast and routes, neither file is replaced until both are written. They're then
+  replaced one after the other, so a crash or a failure just then can leave a new forecast beside
+  old routes. Only exit code 0 or 1 means that they match.
+- `--routes -` isn't a file, so it's never refused as overwriting one. An output that's named
+  `/dev/stdout`, `/dev/fd/1` or `/proc/self/fd/1` is printed only once the other is saved. A link of
+  your own to one of those isn't recognized.
+- Two new names that differ only in case, on a disk that ignores it, can't be seen to be one file
+  until the forecast is saved. The routes are refused then, and that forecast stays.
 - Memory grows by the worst that a server could do and still reach its capacity, which is a point of
   memory for each point of load.
 - A stale server in a drained zone still has traffic to move, at its last reported rate. The report
@@ -56,8 +68,14 @@ And these were decided here:
   name, even if they're ignored.
 - A snapshot with no last line break is called cut off, whatever else is wrong, even if it's empty.
 - If the snapshot's file changes while it's being read, it's read again, once, as it is then.
-- A zone or an `--exclude` name that isn't in the snapshot is refused. Excluding a server in a
-  drained zone changes nothing.
+- A zone, an `--exclude` name or a `--to` name that isn't in the snapshot is refused, in that order.
+  Of several such `--to` names, the complaint has the first in order of their bytes. Excluding a
+  server in a drained zone changes nothing.
+- `--to` may name a server or a zone that's drained, excluded, stale or full. That isn't refused,
+  and it still receives nothing.
+- `--to` leaves out servers, and doesn't exclude their zones. So a zone that looks like a drained or
+  excluded one is refused even if `--to` sends it nothing. One that only looks like a `--to` zone
+  is another zone, which gets nothing and no complaint.
 - A complaint that zones look alike names the first such zone in the snapshot, and the first drained
   or excluded one there that it looks like. Case is Unicode's full folding, so `ß` looks like `SS`.
 - Digits past the third decimal place round a capacity down, and a rate or an age up.
@@ -72,12 +90,4 @@ And these were decided here:
 - The forecast has every server. Its delay is empty if the queue would never empty, and a server that
   gives up requests keeps its memory. It can't be written over the snapshot, unless that came
   through a pipe, which hides its file.
-- With both a forecast and routes, neither file is replaced until both are written. They're then
-  replaced one after the other, so a crash or a failure just then can leave a new forecast beside
-  old routes. Only exit code 0 or 1 means that they match.
-- `--routes -` isn't a file, so it's never refused as overwriting one. An output that's named
-  `/dev/stdout`, `/dev/fd/1` or `/proc/self/fd/1` is printed only once the other is saved. A link of
-  your own to one of those isn't recognized.
-- Two new names that differ only in case, on a disk that ignores it, can't be seen to be one file
-  until the forecast is saved. The routes are refused then, and that forecast stays.
 - Under `--try`, a service with no receivers moves nothing, and the answer is no if it had any to move.
