@@ -81,7 +81,8 @@ pub fn Fleet.has_zone(self, name: Str) -> Bool {
   @parts.any(each => each.zones.find(name) is not none)
 }
 
-pub fn Fleet.has_excluded(self, name: Str) -> Bool { @parts.any(each => each.excluded.has(name)) }
+// Whether there's a server with this name, which has to be one that's excluded or a target.
+pub fn Fleet.has_named(self, name: Str) -> Bool { @parts.any(each => each.named.has(name)) }
 
 // Blocks are in the order that they were filled, so each is a cache miss, unless it's asked for
 // this many blocks ahead.

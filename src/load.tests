@@ -43,8 +43,41 @@ test "whatever is read quickly is what the plain reader gives" (choice: u32, bat
     max_parts: 1 + parts % 9,
   }
 
-  quick = quick_contents(sample.snapshot, sample.policy, settings)
-  expect quick is none or quick == plain_contents(sample.snapshot, sample.policy)
+  for chosen in [sample.policy, samples.with_targets(sample, choice).policy] {
+    quick = quick_contents(sample.snapshot, chosen, settings)
+    expect quick is none or quick == plain_contents(sample.snapshot, chosen)
+  }
+}
+
+test "with targets, any other server is excluded, and a target has the role that it had" {
+  rows = """
+    a,web,west,100,10,1000,0,0
+    b,web,south,100,10,1000,0,0
+    west,web,south,100,10,1000,0,0
+    c,web,south,100,10,1000,0,0
+    d,web,south,100,99,1000,0,0
+    e,web,south,100,10,1000,0,61
+    f,web,east,100,10,1000,0,0
+    g,web,west,100,10,1000,0,0
+    h,web,north,100,10,1000,0,0
+    i,web,west,100,10,1000,0,61
+    j,web,west,100,99,1000,0,0
+    k,web,west,0,0,1000,0,0
+
+    """
+  chosen = Policy {
+    ..east,
+    excluded: Set.of(["g", "north"]),
+    targets: Set.of(["west", "b", "f", "g", "h"]),
+    spread: :room,
+  }
+
+  found = plain_contents(header + rows, chosen) else panic("it's valid")
+  expect quick_contents(header + rows, chosen, Settings { seed, max_parts: 1 }) == found
+
+  roles = found[0].1.roles
+  expect roles[..6] == [:receiver, :receiver, :receiver, :excluded, :excluded, :stale]
+  expect roles[6..] == [:source, :excluded, :excluded, :stale, :full, :no_capacity]
 }
 
 test "only a would-be receiver with no room is full, and only if the spread is by room" {

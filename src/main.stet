@@ -111,7 +111,7 @@ fn check_names(servers: Fleet, from: Source, policy: Policy) {
   }
 
   unseen = policy.excluded.keys()
-    .filter(name => not servers.has_zone(name) and not servers.has_excluded(name))
+    .filter(name => not servers.has_zone(name) and not servers.has_named(name))
   if unseen.is_empty() { return }
   name = if unseen.size == 1 { unseen[0] } else { first_unseen(from, policy) }
   fail Refusal { message: "the snapshot has no server or zone called {name}" }

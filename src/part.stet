@@ -56,7 +56,7 @@ pub data Part {
   origin: Size? = none,     // an offset in the file, if labels are to be left there where they can
   labels: List<u8> = [],
   hashes: List<List<u64>> = List.filled(bucket_count, List<u64>()),
-  excluded: Set<Text> = Set(),  // the excluded servers that are here
+  named: Set<Text> = Set(),  // the servers here that are excluded or are targets
 
   // `finish` sets these. Service `id` has the blocks `order[starts[id]..starts[id + 1]]`.
   order: List<u32> = [],
@@ -277,7 +277,7 @@ pub fn Part.add(edit self, server: Server, policy: Policy) {
   }
 
   @note_hashes([names.hash(server.name, @seed)])
-  if policy.excluded.has(server.name) { @excluded.add(server.name) }
+  if policy.excluded.has(server.name) or policy.targets.has(server.name) { @named.add(server.name) }
   zone = @zones.add(server.zone)
   place = @keep_label(server.name, zone)
   var lanes = [u32(0)]

@@ -9,6 +9,7 @@ pub data Policy {
   max_age: Duration,
   limits: Limits,
   excluded: Set<Text> = Set(),  // the names of servers and zones that mustn't receive traffic
+  targets: Set<Text> = Set(),   // if there are any, the only servers and zones that may
   spread: Spread = :capacity,
 }
 
@@ -57,6 +58,10 @@ pub spec fn Policy.excludes(self, name: [u8]) -> Bool {
   any each in @excluded { each.bytes == name }
 }
 
+pub spec fn Policy.is_target(self, name: [u8]) -> Bool {
+  any each in @targets { each.bytes == name }
+}
+
 pub spec fn Policy.is_stale(self, age_ms: Int) -> Bool { age_ms * 1000 > @max_age.micros() }
 
 pub spec fn Policy.may_receive(self, server: Listing) -> Bool {
@@ -64,6 +69,7 @@ pub spec fn Policy.may_receive(self, server: Listing) -> Bool {
     and not @drains(server.zone)
     and not @excludes(server.name)
     and not @excludes(server.zone)
+    and (@targets.is_empty() or @is_target(server.name) or @is_target(server.zone))
     and server.reading.capacity > 0
     and server.reading.memory > 0
 }
@@ -84,7 +90,8 @@ pub spec fn Policy.assigns(self, role: Role, server: Listing) -> Bool {
 pub fn Policy.role(self, name: Str, zone: Str, age_ms: Int, reading: Reading) -> Role {
   claim @assigns(result, Listing { name: name.bytes, zone: zone.bytes, age_ms, reading })
 
-  is_excluded = @excluded.has(name) or @excluded.has(zone)
+  is_wanted = @targets.is_empty() or @targets.has(name) or @targets.has(zone)
+  is_excluded = @excluded.has(name) or @excluded.has(zone) or not is_wanted
   role_of(
     @zones.any(each => each == zone),
     age_ms > @max_age.ms(),

@@ -132,6 +132,29 @@ fn any_snapshot(edit rng: Rng, row_count: Int) -> List<u8> {
   bytes
 }
 
+// The same question, with some zones and servers as its targets. A few aren't in the snapshot.
+pub fn with_targets(sample: Sample, seed: u32) -> Sample {
+  var rng = random.new(seed)
+  servers = sample.snapshot
+    .split_where(byte => not byte.is_letter() and not byte.is_digit() and byte != '-')
+    .filter(word => word.starts_with("host-"))
+    .map(word => word.utf8_lossy())
+  var targets = Set<Text>()
+  while targets.is_empty() or not one_in(edit rng, 3) {
+    targets.add(
+      if one_in(edit rng, 20) {
+        pick(edit rng, ["web", "host-", "West"])
+      } else if servers.is_empty() or one_in(edit rng, 3) {
+        pick(edit rng, zones.first_items(3))
+      } else {
+        pick(edit rng, servers)
+      }
+    )
+  }
+
+  Sample { ..sample, policy: Policy { ..sample.policy, targets } }
+}
+
 pub fn any_sample(seed: u32, max_rows: Int, spread: Spread = :capacity) -> Sample {
   var rng = random.new(seed)
   snapshot = any_snapshot(edit rng, 1 + rng.below(max_rows))

@@ -24,18 +24,19 @@ const stale: Facts = 2
 const excluded: Facts = 4
 const blank: Facts = 8
 const full: Facts = 16
+const wanted: Facts = 32  // It or its zone is a target, or there are no targets.
 
 fn role_for(facts: Int) -> Role {
   policy.role_of(
     is_drained: (facts & drained) != 0,
     is_stale: (facts & stale) != 0,
-    is_excluded: (facts & excluded) != 0,
+    is_excluded: (facts & excluded) != 0 or (facts & wanted) == 0,
     is_blank: (facts & blank) != 0,
     is_full: (facts & full) != 0,
   )
 }
 
-const roles: List<Role> = List.filled_by(32, role_for)
+const roles: List<Role> = List.filled_by(64, role_for)
 
 type Ids = [u32; max_rows + 32]
 
@@ -53,7 +54,7 @@ pub type Scanner {
   lanes: Ids = [0; max_rows + 32],
   places: Ids = [0; max_rows + 32],
   facts: [Facts; max_rows] = [0; max_rows],
-  may_be_excluded: [Bool; 4096] = [false; 4096],  // by the top bits of a name's hash
+  may_be_named: [Bool; 4096] = [false; 4096],  // by the top bits of a name's hash
 }
 
 // The scanner's shortcuts are right for this policy and this part.
@@ -64,7 +65,8 @@ pub spec fn Scanner.is_ready(self, chosen: Policy, zone_facts: [u8], into: Part)
 }
 
 pub spec fn Scanner.suspects_all(self, chosen: Policy, seed: names.Seed) -> Bool {
-  every name in chosen.excluded { is_suspect(name.bytes, @may_be_excluded, seed) }
+  (every name in chosen.excluded { is_suspect(name.bytes, @may_be_named, seed) })
+    and every name in chosen.targets { is_suspect(name.bytes, @may_be_named, seed) }
 }
 
 pub fn for_header(header: Header, chosen: Policy, seed: names.Seed) -> Box<Scanner> {
@@ -72,9 +74,8 @@ pub fn for_header(header: Header, chosen: Policy, seed: names.Seed) -> Box<Scann
 
   var made = Box.of(Scanner {})
   made.cells.width = header.width
-  for name in chosen.excluded {
-    made.may_be_excluded[Int(names.hash(name, seed) >> 52)] = true
-  }
+  for name in chosen.excluded { made.may_be_named[Int(names.hash(name, seed) >> 52)] = true }
+  for name in chosen.targets { made.may_be_named[Int(names.hash(name, seed) >> 52)] = true }
 
   made
 }
@@ -253,6 +254,11 @@ simd fn hash_names(batch: Cells, position: Size, seed: names.Seed, edit hashes: 
   shortest.min() else 0
 }
 
+// What the question says of a server's or a zone's name.
+fn look_up_name(name: Str, chosen: Policy) -> Facts {
+  (excluded * u8(chosen.excluded.has(name))) | (wanted * u8(chosen.targets.has(name)))
+}
+
 fn Scanner.read_server_names(edit self, position: Size, chosen: Policy, edit into: Part) {
   proved require @cells.is_split(), @suspects_all(chosen, into.seed)
   claim if succeeds {
@@ -269,19 +275,17 @@ fn Scanner.read_server_names(edit self, position: Size, chosen: Policy, edit int
   hashes = @hashes[..@cells.rows]
   into.note_hashes(hashes)
   @facts[..hashes.size].fill(0)
-  if chosen.excluded.is_empty() { return }
+  if chosen.excluded.is_empty() and chosen.targets.is_empty() { return }
   for row, hash in hashes {
-    // This is the hash that `for_header` marked, so no excluded name is skipped.
+    // This is the hash that `for_header` marked, so no server that's named is skipped.
     prove if @cells.text_in(row, position) is some(name) {
       hash == names.hash_of(name, into.seed, name.size.ceil_div(8))
     }
 
-    if not @may_be_excluded[Int(hash >> 52)] { continue }
+    if not @may_be_named[Int(hash >> 52)] { continue }
     name = name_in(@cells.cell(row, position))
-    if chosen.excluded.has(name) {
-      into.excluded.add(name)
-      @facts[row] = excluded
-    }
+    @facts[row] = look_up_name(name, chosen)
+    if @facts[row] != 0 { into.named.add(name) }
   }
 }
 
@@ -390,8 +394,9 @@ fn look_up_zones(edit facts: List<Facts>, zones: [Text], chosen: Policy) {
   proved require are_facts_of(facts, zones, chosen)
   claim are_facts_of(facts, zones, chosen)
 
+  of_every_zone = wanted * u8(chosen.targets.is_empty())
   for zone in zones[facts.size..] {
-    facts.push((drained * u8(chosen.zones.has(zone))) | (excluded * u8(chosen.excluded.has(zone))))
+    facts.push(look_up_name(zone, chosen) | (drained * u8(chosen.zones.has(zone))) | of_every_zone)
   }
 }
 

@@ -1,11 +1,14 @@
 part of scanner
 
 spec fn facts_of_name(name: [u8], chosen: Policy) -> Facts {
-  if chosen.excludes(name) { excluded } else { 0 }
+  (if chosen.excludes(name) { excluded } else { 0 })
+    | (if chosen.is_target(name) { wanted } else { 0 })
 }
 
 spec fn facts_of_zone(zone: [u8], chosen: Policy) -> Facts {
-  facts_of_name(zone, chosen) | (if chosen.drains(zone) { drained } else { 0 })
+  facts_of_name(zone, chosen)
+    | (if chosen.drains(zone) { drained } else { 0 })
+    | (if chosen.targets.is_empty() { wanted } else { 0 })
 }
 
 // There's an item of `facts` for each of the first few `zones`.
@@ -14,8 +17,8 @@ spec fn are_facts_of(facts: [Facts], zones: [Text], chosen: Policy) -> Bool {
     and every id in 0..facts.size { facts[id] == facts_of_zone(zones[id].bytes, chosen) }
 }
 
-spec fn is_suspect(name: [u8], may_be_excluded: [Bool; 4096], seed: names.Seed) -> Bool {
-  may_be_excluded[names.hash_of(name, seed, name.size.ceil_div(8)) >> 52]
+spec fn is_suspect(name: [u8], may_be_named: [Bool; 4096], seed: names.Seed) -> Bool {
+  may_be_named[names.hash_of(name, seed, name.size.ceil_div(8)) >> 52]
 }
 
 spec fn is_probed(batch: Cells, row: Int, position: Size, low: u64, high: u64) -> Bool {
