@@ -26,6 +26,7 @@ data Options {
   routes: cli.FileOrDash?,  // write each service's change in each zone here, as CSV
   tried: Percent?,  // predict moving this much of the traffic, even if it isn't safe
   spread: Spread = :capacity,  // share the traffic out in proportion to this
+  to: List<Text>,  // send the traffic only to this server or zone
   exclude: List<Text>,  // send nothing to this server or zone
   max_load: Percent = 80,  // the limit on a server's rate, as a percentage of its capacity
   max_delay: Span = 100ms,  // the limit on a request's mean time, waiting and being served
@@ -41,6 +42,7 @@ Options is cli.Cli {
   routes as "--routes FILE",
   tried as "--try PERCENT",
   spread as "--spread",
+  to as "--to NAME",
   exclude as "--exclude NAME",
   max_load as "--max-load PERCENT",
   max_memory as "--max-memory PERCENT",
@@ -54,6 +56,7 @@ fn Options.policy(self) -> Policy {
     zones: @zones,
     max_age: @max_age,
     excluded: Set.of(@exclude),
+    targets: Set.of(@to),
     spread: @spread,
     limits: Limits {
       load: @max_load,
@@ -97,8 +100,12 @@ fn first_unseen(from: Source, policy: Policy) -> Text {
   unseen.keys().first() else fail from.changed()
 }
 
-// A misspelled zone has no traffic, so it would look safe to drain, and a misspelled exclusion
-// would let its server receive traffic.
+fn unseen_among(names: Set<Text>, servers: Fleet) -> List<Text> {
+  names.keys().filter(name => not servers.has_zone(name) and not servers.has_named(name))
+}
+
+// A misspelled zone has no traffic, so it would look safe to drain. A misspelled exclusion would
+// let its server receive traffic, and a misspelled target would leave its share to the others.
 fn check_names(servers: Fleet, from: Source, policy: Policy) {
   claim if succeeds {
     every zone in policy.zones { servers.lists_zone(zone.bytes) }
@@ -110,10 +117,12 @@ fn check_names(servers: Fleet, from: Source, policy: Policy) {
     }
   }
 
-  unseen = policy.excluded.keys()
-    .filter(name => not servers.has_zone(name) and not servers.has_named(name))
-  if unseen.is_empty() { return }
-  name = if unseen.size == 1 { unseen[0] } else { first_unseen(from, policy) }
+  name = match unseen_among(policy.excluded, servers) {
+    [] => unseen_among(policy.targets, servers).min() else return
+    [only] => only
+    else => first_unseen(from, policy)
+  }
+
   fail Refusal { message: "the snapshot has no server or zone called {name}" }
 }
 
