@@ -829,6 +829,7 @@ fn arguments(sample: Sample) -> Text {
   policy = sample.policy
   var words = policy.zones.join(" ")
   for name in policy.excluded { words.add(" --exclude {name}") }
+  for name in policy.targets { words.add(" --to {name}") }
   if policy.spread is :room { words.add(" --spread room") }
   if sample.tried is some(percent) { words.add(" --try {percent}") }
   words
@@ -856,6 +857,11 @@ fn expect_plain_answer(sample: Sample) {
 
 test "any question gets the plain version's answer" (seed: u32) with scenarios {
   expect_plain_answer(samples.any_sample(seed, 40, each(:capacity, :room)))
+}
+
+test "any question with targets gets the plain version's answer" (seed: u32) with scenarios {
+  sample = samples.any_sample(seed, 40, each(:capacity, :room))
+  expect_plain_answer(samples.with_targets(sample, seed))
 }
 
 test "hundreds of zones and services get the plain version's answer" with scenarios {

@@ -69,7 +69,11 @@ fn unknown_name(services: [Service], policy: Policy) -> Text? {
     }
   }
 
-  unseen.keys().first().map(name => "the snapshot has no server or zone called {name}")
+  known =
+    services.flat_map(service => service.servers).flat_map(server => [server.name, server.zone])
+  unknown_targets = policy.targets.keys().sorted().filter(name => not known.has(name))
+  (unseen.keys() + unknown_targets).first()
+    .map(name => "the snapshot has no server or zone called {name}")
 }
 
 fn bare(zone: Str) -> Text {

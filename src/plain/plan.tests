@@ -14,6 +14,11 @@ pub fn role_of(server: Server, policy: Policy) -> Role {
   if policy.zones.has(server.zone) { return :source }
   if server.age > policy.max_age { return :stale }
   if policy.excluded.has(server.name) or policy.excluded.has(server.zone) { return :excluded }
+  if policy.targets.size > 0
+      and not policy.targets.any(name => name == server.name or name == server.zone) {
+    return :excluded
+  }
+
   if server.reading.capacity == 0 or server.reading.memory == 0 { return :no_capacity }
   if policy.spread is :capacity { return :receiver }
   if model.predict(server.reading, 1, policy.limits).verdict.is_safe() { :receiver } else { :full }
