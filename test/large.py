@@ -56,6 +56,15 @@ def by_room(service_count):
     assert any(row[3] == "full" for row in answer.forecast)
 
 
+def to_targets(service_count):
+    fleet = list(make_fleet(service_count))
+    write_snapshot(fleet, Layout())
+    targets = {"zone-1", *(s.name for s in fleet[::97])}
+    excluded = {s.name for s in fleet[::997]}
+    answer = check(fleet, Question(["zone-0"], excluded, tried=30, to=targets))
+    assert 0 < answer.blocked < len(answer.services)
+
+
 def refusals(service_count):
     """A fault is found in whichever core's stretch of the file has it."""
     write_snapshot(make_fleet(service_count), Layout(COLUMNS + ["note"], quoting=csv.QUOTE_ALL))
@@ -93,7 +102,7 @@ def run_in_own_folder(case, service_count):
 
 if __name__ == "__main__":
     cases = [(usual_question, 1)]
-    cases += [(case, 420) for case in (usual_question, every_option, by_room, refusals)]
+    cases += [(case, 420) for case in (usual_question, every_option, by_room, to_targets, refusals)]
     processes = [multiprocessing.Process(target=run_in_own_folder, args=case) for case in cases]
     for process in processes:
         process.start()

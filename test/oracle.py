@@ -38,6 +38,7 @@ class Question:
     growth: int = 100
     age: int = 60_000
     spread: str = "capacity"
+    to: list = ()
 
     def arguments(self):
         """Leaves out each option that has its default, so that the defaults are tested too."""
@@ -51,6 +52,7 @@ class Question:
             "spread": "--spread={}",
         }
         words = [*self.zones, *(f"--exclude={name}" for name in self.exclude)]
+        words += [f"--to={name}" for name in self.to]
         for field, option in options.items():
             if getattr(self, field) != getattr(Question, field):
                 words.append(option.format(getattr(self, field)))
@@ -62,6 +64,8 @@ class Question:
         if s.age > self.age:
             return "stale"
         if s.name in self.exclude or s.zone in self.exclude:
+            return "excluded"
+        if self.to and s.name not in self.to and s.zone not in self.to:
             return "excluded"
         if not (s.capacity and s.memory):
             return "no_capacity"
@@ -268,6 +272,8 @@ def check_rules(servers, changes, amount, question):
     """The program has to give these very changes, so this holds it to NOTES.md's rules too."""
     assert sum(changes) == 0 and sum(change for change in changes if change > 0) == amount
     for s, change in zip(servers, changes):
+        if question.to and change > 0:
+            assert s.name in question.to or s.zone in question.to, s
         if s.zone in question.zones:
             assert -s.rate <= change <= 0, s
         elif s.age > question.age or s.name in question.exclude or s.zone in question.exclude:

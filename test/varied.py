@@ -70,6 +70,12 @@ def any_layout(rng):
     )
 
 
+def with_targets(rng, question, zones, fleet):
+    names = rng.sample(zones, rng.randrange(3)) + [s.name for s in rng.sample(fleet, 12)]
+    spread = rng.choice(["capacity", "room"])
+    return dataclasses.replace(question, spread=spread, to=set(names[: rng.randint(1, 14)]))
+
+
 def main(case_count=120):
     seen = set()
     for seed in range(case_count):
@@ -89,6 +95,10 @@ def main(case_count=120):
         try:
             answer = check(fleet, question)
             by_room = check(fleet, dataclasses.replace(question, spread="room"))
+            if seed % 3 == 0:
+                targeted = check(fleet, with_targets(rng, question, zones, fleet))
+                seen.add("to-no" if targeted.blocked else "to-yes")
+                seen.update("to-" + row[3] for row in targeted.forecast)
         except AssertionError as error:
             sys.exit(f"seed {seed}: {error}")
 
@@ -100,6 +110,7 @@ def main(case_count=120):
 
     wanted = "yes no load delay memory source receiver stale excluded no_capacity unbounded -"
     wanted += " room-yes room-no room-load room-delay room-memory room-full"
+    wanted += " to-yes to-no to-receiver to-excluded to-stale to-full"
     assert seen.issuperset(wanted.split()), set(wanted.split()) - seen
 
 
