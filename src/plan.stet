@@ -99,6 +99,9 @@ pub proof fn only_the_right_servers_change(
   claim if chosen.excludes(server.name) or chosen.excludes(server.zone) { change <= 0 }
   claim if chosen.is_full(server.reading) { change <= 0 }
   claim if change < 0 { chosen.drains(server.zone) }
+  claim if change > 0 and chosen.targets.size > 0 {
+    any name in chosen.targets { name.bytes == server.name or name.bytes == server.zone }
+  }
 }
 
 // Receivers gain by their capacities or their rooms, and sources lose by their rates, to within two
