@@ -25,6 +25,7 @@ is 0 for yes, 1 for no, and 2 if there's no answer.
 
     tmp/main examples/fleet.csv east south                  # drain two zones at once
     tmp/main examples/fleet.csv east --spread room          # give each server what it can take
+    tmp/main examples/fleet.csv east --to west --to web-5   # send it only to these
     tmp/main examples/fleet.csv east --exclude cart-2       # send nothing to this server or zone
     tmp/main examples/fleet.csv east --try 75               # predict this shift, safe or not
     tmp/main examples/fleet.csv east --forecast tmp/out.csv # write every server's new state
@@ -77,6 +78,21 @@ most that can be added to its rate with it still within all three limits. One th
 all of the traffic if that's less. If some can't move, the report lists the servers with the least
 room for their capacity.
 
+## Where the traffic goes
+`--to NAME` names a server or a zone to send the traffic to, and can be repeated. Those servers
+share it by the chosen spread, and any other is treated as if `--exclude` had named it. What they
+can't take doesn't spill over, so the answer is then no. A service with none of them moves nothing.
+
+    $ tmp/main examples/fleet.csv east --to south --routes -
+    service,zone,rps,change_rps,new_rps
+    cart,east,300,-120,180
+    cart,south,280,120,400
+    web,east,800,-400,400
+    web,south,400,400,800
+
+A name that's both a server's and a zone's means both, and one that isn't in the snapshot is
+refused. A server that's stale, excluded or in a drained zone receives nothing, even if it's named.
+
 ## Routes
 `--routes FILE` writes how each service's traffic changes in each zone, for the shift that's
 reported. `--routes -` prints that in place of the report, with the same exit code.
@@ -105,7 +121,7 @@ forecast's time is spent by the system, in saving and syncing the file.
 
 `--spread room` adds about 2 ms, or 6 ms if all of the servers are in one service. `--routes` keeps
 the same names in memory as a forecast, and takes about half as long, or as long if it has about as
-many rows as there are servers.
+many rows as there are servers. `--to` costs about what `--exclude` does.
 
 Quoted cells and blank lines take two or three times as long to read. A snapshot with a line of
 over 32 KB or an error is read on one core, in about 0.2 s. Standard input is held in memory whole.
@@ -124,10 +140,11 @@ The proofs are about runs that give an answer. They don't rule out a refusal or 
 
 **Each server's role** (`Policy.role`, `Part.add`, `Scanner.add_cells`)
 - Both readers mark a server as a receiver exactly if its reading is no older than `--max-age`, its
-  zone isn't drained, neither it nor its zone is excluded, and it has capacity and memory. Under
-  `--spread room`, such a server is full instead, exactly if another thousandth of a request would
-  leave it past a limit. They mark it as a source exactly if its zone is drained. It's stored under
-  its own service, its zone is among those that were read, and no later row overwrites either.
+  zone isn't drained, neither it nor its zone is excluded, it has capacity and memory, and, with
+  `--to`, it or its zone is named. Under `--spread room`, such a server is full instead, exactly if
+  another thousandth of a request would leave it past a limit. They mark it as a source exactly if
+  its zone is drained. It's stored under its own service, its zone is among those that were read,
+  and no later row overwrites either.
 - In the SIMD scanner, that starts from the bytes in the row's cells, if its names are UTF-8. The
   scanner gets the plain reader's numbers, and never takes one zone or service for another.
 
@@ -136,6 +153,7 @@ The proofs are about runs that give an answer. They don't rule out a refusal or 
 - A server whose reading is older than `--max-age`, or that's excluded, full or in a drained zone,
   receives nothing, even under `--try`. Only a server in a drained zone gives, and no more than it
   has.
+- With `--to`, no server gains traffic unless it or its zone is named.
 - The traffic to move is all that the service has in the drained zones.
 - Moving any amount up to the safe shift, by the chosen spread, takes no server that receives
   traffic past a limit, and any more leaves a receiver past one.
@@ -179,6 +197,8 @@ limits. If one were past, the program would stop without an answer.
 - Reading the options, cutting the file into rows and cells with none left out, the plain reader's
   numbers, and refusing a bad snapshot, such as one that isn't UTF-8, lists a server twice or has a
   line break in a cell. That each line that isn't blank is one server is tested by counting them.
+- Refusing an `--exclude` or `--to` name that isn't in the snapshot, and that the forecast calls a
+  server `excluded` if `--to` leaves it out.
 - Which names look alike (`likeness.key`), and which two zones a complaint names.
 - Gathering all of a service's stored servers under one name (`fleet.join`). Sorting them by service
   within each stretch of the file is proved (`Part.finish`). The proof of roles stops before the
@@ -197,7 +217,7 @@ src/plain has a plain version of the whole program, and generated snapshots have
 byte for byte. Only the scripts run the real vector instructions. They compare every cell of the
 built program's report, forecast and routes with a separate calculation, test/oracle.py.
 test/large.py does that on half a million servers, and test/varied.py for 120 mixes of layout,
-zones, limits, `--try` and `--exclude`, under each spread. They run the widest vectors that the
-machine has, so to try AVX2 on one that has AVX-512:
+zones, limits, `--try` and `--exclude`, under each spread, and 40 with `--to`. They run the widest
+vectors that the machine has, so to try AVX2 on one that has AVX-512:
 
     stet build --no-avx512 -o tmp/avx2 && (cd tmp && PROGRAM=$PWD/avx2 ../test/varied.py)
