@@ -793,7 +793,8 @@ test "--to is the same as excluding every other server" (choice: u16) with scena
   names = rows.map(row => row[0]) + ["west", "south", "north"]
   targets = List.filled_by(3, at => names[(Int(choice) >> (4 * at)) % names.size])
   others = rows.filter(row => not targets.has(row[0]) and not targets.has(row[2]))
-  question = "east {each("", "--spread room", "--try 90")} --forecast out.csv --routes routes.csv"
+  option = ["", "--spread room", "--try 90"][(choice >> 12) % 3]
+  question = "east {option} --forecast out.csv --routes routes.csv"
   with_fleet(() => {
     found = [
       targets.map(name => " --to {name}").join(""),
