@@ -109,9 +109,9 @@ reported. `--routes -` prints that in place of the report, with the same exit co
 `rps` counts all of the service's servers in the zone, even stale ones. A zone that doesn't change
 has no row.
 
-**Under `--spread room`, a zone's total is only safe if each of its servers gets its change in the
-forecast.** The same total, shared another way within the zone, can overload a server. So ask for
-`--forecast` too, and set the weights from that.
+**A zone's total is only safe if each of its servers gets its change in the forecast.** Sharing it
+by capacity among all of the zone's servers can overload one under `--spread room`, or if any is
+stale, excluded or left out by `--to`. So ask for `--forecast` too, and set the weights from that.
 
 ## Speed
 Each core reads a stretch of the file, 32 KB at a time, and SIMD finds the cells and reads them a
@@ -133,20 +133,30 @@ half a million different zones add about 5 ms, or 30 ms if their names aren't AS
 ## What's proved
 The proofs are about runs that give an answer. They don't rule out a refusal or a crash.
 
+They cover two stages: giving each row's server a role, and planning from each service's list of
+servers. Finding the rows and columns, gathering the servers into those lists, and printing the
+names and numbers are only tested, so every rule below relies on those tests too.
+
+A *source* is a server that traffic leaves, and a *receiver* is one that shares it. A shift is
+*safe* if it moves nothing, or leaves every receiver within its limits. Other servers, such as full
+or excluded ones, may be past a limit even when the answer is yes.
+
 **The snapshot** (`load.read`, `likeness.find`, `main`)
 - It ends in a line break. For a file, that's if nothing changes it during the read.
 - Of the zones that were read, any that looks like a drained or excluded one is drained or excluded
   itself. Which names look alike is only tested.
 
 **Each server's role** (`Policy.role`, `Part.add`, `Scanner.add_cells`)
-- Both readers mark a server as a receiver exactly if its reading is no older than `--max-age`, its
-  zone isn't drained, neither it nor its zone is excluded, it has capacity and memory, and, with
-  `--to`, it or its zone is named. Under `--spread room`, such a server is full instead, exactly if
-  another thousandth of a request would leave it past a limit. They mark it as a source exactly if
-  its zone is drained. It's stored under its own service, its zone is among those that were read,
-  and no later row overwrites either.
-- In the SIMD scanner, that starts from the bytes in the row's cells, if its names are UTF-8. The
-  scanner gets the plain reader's numbers, and never takes one zone or service for another.
+- A server is a source exactly if its zone is drained.
+- Any other is a receiver exactly if its reading is no older than `--max-age`, neither it nor its
+  zone is excluded, it has capacity and memory, and, with `--to`, it or its zone is named.
+- Under `--spread room`, such a server is full instead, exactly if another thousandth of a request
+  would leave it past a limit.
+- Each server is stored under its own service, its zone is among those that were read, and no later
+  row overwrites either.
+- All of that holds for both the SIMD reader and the plain one. Given a row's cells, with names in
+  UTF-8, the SIMD reader gets the plain one's numbers, and never takes one zone or service for
+  another.
 
 **Each service's plan** (`plan.make`, `only_the_right_servers_change`, `changes_are_in_proportion`)
 - The requests removed and the requests added are exactly equal.
@@ -155,33 +165,35 @@ The proofs are about runs that give an answer. They don't rule out a refusal or 
   has.
 - With `--to`, no server gains traffic unless it or its zone is named.
 - The traffic to move is all that the service has in the drained zones.
-- Moving any amount up to the safe shift, by the chosen spread, takes no server that receives
-  traffic past a limit, and any more leaves a receiver past one.
+- Moving any amount up to the safe shift, by the chosen spread, is safe. Any more would leave a
+  receiver past a limit, unless there's no more traffic or no receiver.
 - A server's room is exactly the most that it can take (`model.room`). Under `--spread room`, no way
   of sharing among the receivers could safely move more than the safe shift.
 - A recommendation moves just the safe shift. `--try` moves the percentage that was asked for,
   rounded up, or nothing if no server can receive.
-- Of any two receivers, or any two sources, neither is more than 0.002 requests a second short of
-  being in proportion to the other.
+- Receivers gain in proportion to their capacity or room, and sources give in proportion to their
+  rates. Compared with any other, none is more than 0.002 requests a second short.
 - Under `--spread capacity`, the limiting servers are the first to pass a limit, in order. Each is
   past one exactly when more than its `beyond rps` moves, unless it was past one already.
 - No receiver is worse off than the peaks.
 
 **The answer** (`report.make`, `main`)
 - It's yes, with exit code 0, only if every service's shift safely moves all of its traffic, or the
-  part that was tried. It's no, with 1, only if for some service no shift does.
-- The servers were read for the same question, and each drained zone is one that was read.
+  part that was tried.
+- It's no, with 1, only if some service can't safely move that much to its receivers by the chosen
+  spread. A no under `--spread capacity` can be a yes under `--spread room`.
+- Reading and planning are given the same options, and each drained zone is one that was read.
 
 **SIMD verdicts** (`model.predict`, `trial.run`, `outlook.of`)
 - The plain model calls a server safe exactly when it keeps up and is within all three limits.
 - The trial gives each receiver the plain model's verdict on each limit.
 - Any server that the forecast's SIMD code calls safe is safe in the plain model, with the same
   load, delay and memory. Floats guess those numbers, and integers check each guess as the program
-  runs. The plain model does the other servers, so a wrong guess could only cost time.
+  runs. That the other servers' rows then come from the plain model is only tested.
 
 **The forecast's rows** (`forecast.pieces_of`, `Writer.sheet_of`, `Shift.write_changes`)
-- The pieces that it's cut into have each service's servers once, in order. Each row's change is the
-  one that its service's shift gives that server.
+- Each server in a service's list gets one row, in order, with the change that the service's shift
+  gives it. That all of those rows are written out is only tested.
 
 **The routes** (`Writer.routes_of`, `main`)
 - They're made from the same shifts as the report and the forecast.
@@ -190,21 +202,23 @@ The proofs are about runs that give an answer. They don't rule out a refusal or 
   the shift gives them, as the forecast's rows do. A zone has a route exactly if that isn't zero.
 
 ### Checked on every run
-Before a shift is recommended, the receivers' peak load, delay and memory are compared with the
-limits. If one were past, the program would stop without an answer.
+Before the program recommends moving any traffic, it compares the receivers' peak load, delay and
+memory with the limits. If one were past, it would stop without an answer.
 
 ### Only tested
-- Reading the options, cutting the file into rows and cells with none left out, the plain reader's
-  numbers, and refusing a bad snapshot, such as one that isn't UTF-8, lists a server twice or has a
-  line break in a cell. That each line that isn't blank is one server is tested by counting them.
+- Turning the options into limits and names, and passing those on to the code that reads each row.
+- Finding each column by its header, cutting the file into rows and cells with none left out, and
+  the plain reader's numbers. That each line that isn't blank is one server is tested by counting.
+- Refusing a bad snapshot, such as one that isn't UTF-8, lists a server twice or has a line break in
+  a cell.
 - Refusing an `--exclude` or `--to` name that isn't in the snapshot, and that the forecast calls a
   server `excluded` if `--to` leaves it out.
 - Which names look alike (`likeness.key`), and which two zones a complaint names.
 - Gathering all of a service's stored servers under one name (`fleet.join`). Sorting them by service
-  within each stretch of the file is proved (`Part.finish`). The proof of roles stops before the
-  gathering, and the other proofs start from its lists.
+  within each stretch of the file is proved (`Part.finish`).
 - That the forecast doesn't replace the snapshot, that the routes replace neither, and that a
-  snapshot that changes is read again.
+  snapshot that changes is read again. That's done just once, so one that's still being written can
+  get an answer for only the rows that it has so far.
 - Turning the proved numbers into the text of the report, the forecast and the routes, putting names
   beside them, and writing all of it out. A crash or a failing disk leaves each file old or new.
 - For the routes: finding each server's zone, going through every service with its own shift, and
