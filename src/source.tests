@@ -1,6 +1,7 @@
-import system { FakeDisk }
+import system { FakeDisk, FakeStdin }
+import tasks
 
-with Fs, Disk, FileInfo, FileControl = FakeDisk.new()
+with Fs, Disk, FileInfo, FileControl = FakeDisk.new(), Stdin = FakeStdin.new([])
 
 test "a line is read whole, however long it is" {
   line = "x".repeat(each(0, 1, 127, 128, 129, 600))
@@ -82,4 +83,62 @@ test "an answer or a refusal is for the file as it ends up" {
 
   expect outcome == if last == refused { "refused {last}" } else { "answered {last}" }
   expect calls == if last == "first" { 1 } else { 2 }
+}
+
+// What a collector does to the snapshot while it's being studied.
+type Step = rest | append | overwrite | cut | empty | rename
+
+// Returns whether that changed a file that was already open.
+fn Step.take_on(self, path: Path) -> Bool {
+  _ = tasks.sleep(1s)
+  had = io.read(path)
+  match self {
+    :rest => return false
+    :append => io.open_to_write(path).add("more")
+    :overwrite => io.open_to_write(path).write_at(0, had.map(byte => byte + 1))
+    :cut => io.open_to_write(path).resize(had.size / 2)
+    :empty => io.open_to_write(path).resize(0)
+    :rename => {
+      io.save(path, "another")
+      return false
+    }
+  }
+
+  io.read(path) != had
+}
+
+// How the snapshot is given. `in_order` is standard input that can't be opened as a file.
+type Way = named | redirected | in_order
+
+test "an answer or a complaint is only ever for a file that was at rest for its last read" {
+  (way, start) = (each(Way.all), each("", "first"))
+  (steps, is_faulty) = ([each(Step.all), each(Step.all)], each(false, true))
+  io.save("fleet.csv", start)
+  if way is :redirected {
+    Stdin.open_file.answer_next(:ok(io.open("fleet.csv").into_handle()))
+  }
+
+  if way is :in_order {
+    Stdin.input = copy start.bytes
+    io.make_folders("/dev")
+
+    // The real /dev/stdin stays with the open file, even if another takes its name.
+    file_details.make_hard_link("fleet.csv", "open.csv")
+    file_details.make_symlink("/here/open.csv", "/dev/stdin")
+  }
+
+  var reads = List<(Text, Bool)>()
+  outcome: Text? = with_source(if way is :named { "fleet.csv" } else { none }, from => {
+    had = io.read_text("fleet.csv")
+    reads.push((had, steps[reads.size].take_on("fleet.csv")))
+    line = from.line_at(0).utf8_lossy()
+    if is_faulty { fail Refused { line } }
+    line
+  }) catch failure {
+    if failure is Refused(e) { e.line } else { none }
+  }
+
+  (had, has_changed) = reads[reads.size - 1]
+  expect outcome == if has_changed { none } else { had }
+  expect reads.size == if way is :named and reads[0].1 { 2 } else { 1 }
 }
