@@ -24,6 +24,7 @@ None.
 11. Each service's changes in the routes add up to exactly zero, and each equals its servers'
     changes in the forecast.
 12. With `--to`, no server gains traffic unless it or its zone is named.
+13. A snapshot that's seen to change during its last read gets no answer.
 
 ## Other rules
 The owner has decided these:
@@ -66,8 +67,11 @@ And these were decided here:
 - A snapshot with any bad row is refused whole, since skipping a row could hide traffic. A name can't
   be empty, or begin or end with a space, such as a no-break one. No two columns can have the same
   name, even if they're ignored.
-- A snapshot with no last line break is called cut off, whatever else is wrong, even if it's empty.
-- If the snapshot's file changes while it's being read, it's read again, once, as it is then.
+- A snapshot with no last line break is called cut off, even if it's empty, and whatever else is
+  wrong, unless it's still being written.
+- A read of the snapshot lasts until the answer is worked out, for standard input too. A change is
+  seen by the file's size and modification time, so `touch` is one. A file that's given as
+  `/dev/stdin` counts as named, and gets a second read.
 - A zone, an `--exclude` name or a `--to` name that isn't in the snapshot is refused, in that order.
   Of several such `--to` names, the complaint has the first in order of their bytes. Excluding a
   server in a drained zone changes nothing.

@@ -48,6 +48,13 @@ are allowed.
 A snapshot has to end in a line break, LF or CRLF, or it's refused, since it may be cut off. A cut
 just after a line break can't be seen: the answer is then for the servers that are left.
 
+A file that changes during the read is read again, once. If it changes again before the answer is
+worked out, it's refused as still being written. A file that's redirected to standard input has just
+one read, and is refused if it changes during that. **A collector that's paused goes unnoticed,** and
+the answer is for the rows that it has written so far. So have it write to another name, and rename
+the finished file into place. A snapshot that's replaced that way, or piped, is never refused for
+changing.
+
 Two zones look alike if their names differ only in case, in how an accent is encoded, in invisible
 characters (Unicode's default ignorable ones), or in spaces that those leave at either end. If a
 zone that's neither drained nor excluded looks like one that is, there's no answer: drain or exclude
@@ -216,9 +223,9 @@ memory with the limits. If one were past, it would stop without an answer.
 - Which names look alike (`likeness.key`), and which two zones a complaint names.
 - Gathering all of a service's stored servers under one name (`fleet.join`). Sorting them by service
   within each stretch of the file is proved (`Part.finish`).
-- That the forecast doesn't replace the snapshot, that the routes replace neither, and that a
-  snapshot that changes is read again. That's done just once, so one that's still being written can
-  get an answer for only the rows that it has so far.
+- That the forecast doesn't replace the snapshot, and that the routes replace neither.
+- That a snapshot that changes is read again, and refused if it changes during its last read.
+  test/collector.py runs a collector beside the built program.
 - Turning the proved numbers into the text of the report, the forecast and the routes, putting names
   beside them, and writing all of it out. A crash or a failing disk leaves each file old or new.
 - For the routes: finding each server's zone, going through every service with its own shift, and

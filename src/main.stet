@@ -250,6 +250,7 @@ fn main() -> u8 {
   is_safe = run(options) catch failure {
     return match failure {
       Refusal(refusal) => io.report(2, "drain: {system.unquoted_line(refusal.message)}")
+      source.StillBeingWritten(_) => io.report(2, "drain: the snapshot is still being written")
       io.Error(e) => io.report(2, "drain: {e}")
     }
   }

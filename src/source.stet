@@ -60,28 +60,62 @@ pub fn is_same_place(path: Path, other: Path) -> Bool {
   io.is_within(first, second) and io.is_within(second, first)
 }
 
-// If the file changes, this fails with `changed`, whether `study` gave an answer or failed. It's
-// none for a file with no size, such as one in /proc.
-fn study_in_place<T: Owned, E>(file: io.File, study: fn(Source) -> T fails E | io.Error) -> T? {
-  before = file.stat()
-  if before.size == 0 { return none }
-  found = study(:file(file, before.size)) catch failure {
-    if file.stat() != before { fail file.error(:changed) }
+pub data StillBeingWritten {}
+
+// If the file that `stat` describes changes, that's the failure, whether `work` gave an answer or
+// failed.
+fn unless_changed<T: Owned, E>(
+  stat: fn() -> io.Stat? fails io.Error,
+  work: fn() -> T fails E | io.Error,
+) -> T {
+  before = stat()
+  found = (work() catch io.Error { reason: :changed, .. } {
+    fail StillBeingWritten {}
+  }) catch failure {
+    if stat() != before { fail StillBeingWritten {} }
     fail failure
   }
 
-  if file.stat() != before { fail file.error(:changed) }
+  if stat() != before { fail StillBeingWritten {} }
   found
 }
 
-// Calls `study` with the file's bytes, or with standard input's. A plain file is read in place, and
+// It's none for what can only be read in order, such as a pipe.
+fn open_plain_file(path: Path?) -> io.File? {
+  name = path else return io.open_stdin()
+  if io.stat(name)?.kind is some(:file) { io.open(name) } else { none }
+}
+
+// Standard input has to be read in order if it's partly read or open for writing, but may still be
+// a file. Where the system won't say, it's taken for a pipe.
+fn stat_of_stdin() -> io.Stat? {
+  stat = try (io.stat("/dev/stdin") catch _ { none })
+  if stat.kind is :file { stat } else { none }
+}
+
+// A file with no size, such as one in /proc, may still have bytes.
+fn study_in_place<T: Owned, E>(file: io.File, study: fn(Source) -> T fails E | io.Error) -> T {
+  size = file.stat().size
+  if size == 0 { study(:bytes(file.reader().read_all())) } else { study(:file(file, size)) }
+}
+
+// Calls `study` with the file's bytes, or with standard input's. A named file is read in place, and
 // some of its rows twice, so if it changes meanwhile, `study` starts again on a copy in memory.
+// Standard input is only read as such a copy. If a file changes while its copy is made or studied,
+// there's no answer.
 pub fn with_source<T: Owned, E>(path: Path?, study: fn(Source) -> T fails E | io.Error) -> T {
-  if path is some(name) and io.stat(name) is some(stat) and stat.kind is :file {
-    file = io.open(name)
-    found = study_in_place(file, study) catch io.Error { reason: :changed, .. } { none }
-    if take found is some(result) { return result }
+  if path is not none and open_plain_file(path) is some(file) {
+    {
+      return unless_changed(() => file.stat(), () => study_in_place(file, study))
+    } catch StillBeingWritten(_) {}
   }
 
-  study(:bytes(io.reader_or_stdin(path).read_all()))
+  if open_plain_file(path) is some(file) {
+    return unless_changed(() => file.stat(), () => study(:bytes(file.reader().read_all())))
+  }
+
+  unless_changed(
+    () => if path is none { stat_of_stdin() } else { none },
+    () => study(:bytes(io.reader_or_stdin(path).read_all())),
+  )
 }

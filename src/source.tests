@@ -88,7 +88,7 @@ test "an answer or a refusal is for the file as it ends up" {
 // What a collector does to the snapshot while it's being studied.
 type Step = rest | append | overwrite | cut | empty | rename
 
-// Returns whether that changed a file that was already open.
+// Returns whether that wrote to or resized a file that was already open.
 fn Step.take_on(self, path: Path) -> Bool {
   _ = tasks.sleep(1s)
   had = io.read(path)
@@ -104,7 +104,7 @@ fn Step.take_on(self, path: Path) -> Bool {
     }
   }
 
-  io.read(path) != had
+  self is not :overwrite or not had.is_empty()
 }
 
 // How the snapshot is given. `in_order` is standard input that can't be opened as a file.
@@ -135,7 +135,11 @@ test "an answer or a complaint is only ever for a file that was at rest for its 
     if is_faulty { fail Refused { line } }
     line
   }) catch failure {
-    if failure is Refused(e) { e.line } else { none }
+    match failure {
+      Refused(e) => e.line
+      StillBeingWritten(_) => none
+      io.Error(e) => fail e
+    }
   }
 
   (had, has_changed) = reads[reads.size - 1]
