@@ -222,6 +222,19 @@ test "a snapshot is called cut off even if what's left has another fault" with s
   })
 }
 
+const zero_byte = "there's a zero byte, so rows may have been wiped"
+
+test "a row that's wiped to zeros doesn't vanish, even into a column that's ignored"
+    with scenarios {
+  (a, b) = ("a,web,east,1000,400,16000,4000,5", "b,web,west,1000,100,16000,4000,5")
+  in_name = "{header}{a}\n{b}\n{"\u{0}".repeat(32)}d,cart,west,500,380,8000,3000,2\n"
+  in_note = "{header.trim()},note\n{a},\n{b},{"\u{0}".repeat(34)}\n"
+  with_fleet(() => {
+    expect_refusal(in_name, "east", "line 4: {zero_byte}")
+    expect_refusal(in_note, "east", "line 3: {zero_byte}")
+  })
+}
+
 const line_break = "a cell can't have a line break (CR or LF) in it"
 
 test "stray quotes don't hide a row, in a name or in a column that's ignored" with scenarios {
