@@ -97,6 +97,9 @@ pub fn read(source: Source, policy: Policy, settings: Settings) -> Fleet {
     }
   }
 
+  // No part of it has been wiped.
+  claim if succeeds and source is :bytes(bytes) { not bytes.has(0) }
+
   if not source.ends_in_line_break() { fail CutOff {} }
   read_quickly(source, policy, settings) catch NeedsPlainReader(_) {
     match source {

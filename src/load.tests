@@ -128,6 +128,28 @@ test "wherever a snapshot is cut, it's refused or has just its whole rows" {
   }
 }
 
+test "wherever zeros begin, the snapshot is refused at that line" {
+  rows = "a,web,east,100,1.25,8,4,15,\nb,web,zürich,1,1,1,1,9,x\n\n\"c\",web,west,1,1,1,1,1,\"y\"\n"
+  text = (header.trim() + ",note\n" + rows).replace("\n", each("\n", "\r\n"))
+  settings = Settings { seed, batch_bytes: each(80, 1000), part_bytes: 1, max_parts: each(1, 3) }
+  for start in 0..text.size - 1 {
+    var wiped = copy text.bytes
+    wiped[start..min(start + [1, 30, 100][start % 3], text.size - 1)].fill(0)
+    for bytes in [wiped, concat([text.bytes[..start], [u8(0)], text.bytes[start..]])] {
+      expect refused_line(bytes, settings) == text.bytes[..start].split('\n').count()
+    }
+  }
+}
+
+// The line that's said to have a zero byte.
+fn refused_line(bytes: [u8], settings: Settings) -> Int? {
+  _ = read(:bytes(bytes), east, settings) catch snapshot.Invalid(e) {
+    return if e.reason.contains("zero byte") { e.line } else { none }
+  }
+
+  none
+}
+
 // This counts lines without reading any CSV.
 test "each line after the header that isn't blank is one server" (choice: u32, parts: u8) {
   sample = samples.any_sample(choice, 12)
