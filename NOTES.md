@@ -24,7 +24,7 @@ None.
 11. Each service's changes in the routes add up to exactly zero, and each equals its servers'
     changes in the forecast.
 12. With `--to`, no server gains traffic unless it or its zone is named.
-13. A snapshot that's seen to change during its last read gets no answer.
+13. A snapshot that has a zero byte, or is seen to change during its last read, gets no answer.
 
 ## Other rules
 The owner has decided these:
@@ -69,6 +69,8 @@ And these were decided here:
   name, even if they're ignored.
 - A snapshot with no last line break is called cut off, even if it's empty, and whatever else is
   wrong, unless it's still being written.
+- A zero byte is named before any other fault in the snapshot's header or rows. Its line is counted
+  by line feeds, from 1.
 - A read of the snapshot lasts until the answer is worked out, for standard input too. A change is
   seen by the file's size and modification time, so `touch` is one. A file that's given as
   `/dev/stdin` counts as named, and gets a second read.

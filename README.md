@@ -48,6 +48,9 @@ are allowed.
 A snapshot has to end in a line break, LF or CRLF, or it's refused, since it may be cut off. A cut
 just after a line break can't be seen: the answer is then for the servers that are left.
 
+A snapshot with a zero byte anywhere is refused, with the first one's line, since rows may have been
+wiped. That happens when two collectors write one file.
+
 A file that changes during the read is read again, once. If it changes again before the answer is
 worked out, it's refused as still being written. A file that's redirected to standard input has just
 one read, and is refused if it changes during that. **A collector that's paused goes unnoticed,** and
@@ -150,6 +153,8 @@ or excluded ones, may be past a limit even when the answer is yes.
 
 **The snapshot** (`load.read`, `likeness.find`, `main`)
 - It ends in a line break. For a file, that's if nothing changes it during the read.
+- If it came on standard input, it has no zero byte. A named file goes through the same checks as
+  it's read in place, but that's only tested, as is the line that a complaint gives.
 - Of the zones that were read, any that looks like a drained or excluded one is drained or excluded
   itself. Which names look alike is only tested.
 

@@ -214,7 +214,14 @@ test "an age that's cut short doesn't pass for a fresh one" with scenarios {
 }
 
 test "a snapshot is called cut off even if what's left has another fault" with scenarios {
-  input = each("", "server", header.trim(), "{header}a,web,east,1,1,1,1,1\r", "{header}\"a\nb")
+  input = each(
+    "",
+    "server",
+    header.trim(),
+    "{header}a,web,east,1,1,1,1,1\r",
+    "{header}\"a\nb",
+    "{header}\u{0}",
+  )
   with_fleet(() => {
     expect_refusal(input, "east", cut_off)
     write_file("half.csv", concat([input, "ü".bytes[..1]]))

@@ -16,7 +16,7 @@ const respelled_zones: List<Text> = ["East", "EAST", "west \u{200b}", "S", "ZU\u
 const services: List<Text> = [
   "web",
   "db",
-  "web\u{0}",
+  "web\u{1}",
   "checkout",
   "payments-gateway",
   "payments-gateway-1",
@@ -129,6 +129,11 @@ fn any_snapshot(edit rng: Rng, row_count: Int) -> List<u8> {
   var bytes = text.into_bytes()
   if one_in(edit rng, 20) { bytes.pop() }
   if one_in(edit rng, 20) { bytes[rng.below(bytes.size)] = u8(rng.below(256)) }
+  if one_in(edit rng, 20) {
+    start = rng.below(bytes.size)
+    bytes[start..min(start + 1 + rng.below(99), bytes.size)].fill(0)
+  }
+
   bytes
 }
 

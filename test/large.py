@@ -75,6 +75,10 @@ def refusals(service_count):
         lines[row] = lines[row].replace(b'"7"', b'"7')
         lines[row + 1] = lines[row + 1].replace(b'"', b"").replace(b"\n", b'"\n')
         expect_refusal(b"".join(lines), f"line {row + 1}: a cell can't have a line break")
+        lines = whole.splitlines(keepends=True)
+        for wiped in row, SERVERS:
+            lines[wiped] = lines[wiped].replace(b'"7"', b'"\0"')
+        expect_refusal(b"".join(lines), f"line {row + 1}: there's a zero byte")
 
     middle = len(whole) // 2
     early = whole[:middle].replace(b"zone-4", "zone-0\u200b".encode(), 1)

@@ -111,6 +111,15 @@ pub fn answer(bytes: [u8], policy: Policy, tried: Percent?) -> Answer {
     return :refused("the snapshot may be cut off: its last line needs a line break")
   }
 
+  var line = 1
+  for byte in bytes {
+    if byte == 0 {
+      return :refused("line {line}: there's a zero byte, so rows may have been wiped")
+    }
+
+    if byte == '\n' { line += 1 }
+  }
+
   text = bytes.utf8() else return :refused("the snapshot isn't UTF-8")
   services = snapshot.parse(text) catch e { return :refused("line {e.line}: {e.reason}") }
   if unknown_name(services, policy) is some(message) { return :refused(message) }
