@@ -846,6 +846,61 @@ test "the help has --to" with scenarios {
   with_fleet(() => expect run_command("--help").stdout.contains("\n  --to NAME "))
 }
 
+const blank_fleet = """
+  {header}a,web,east,1000,400,16000,4000,5
+  b,web,west,1000,100,16000,4000,5
+  c,web,west,1000,990,0,4000,5
+
+  """
+
+fn blank_note(count: Int) -> Text {
+  "Servers with traffic but no capacity or memory: {count}. "
+    + "This answer holds only if they're sent no more.\n"
+}
+
+test "a busy server that reports no memory is noted" with scenarios {
+  expected = """
+    Yes: all traffic can leave east.
+
+    service  rps  safe rps    safe  receivers  stale  peak load  worst delay  peak memory
+    web      400       400  100.0%          1      0      50.0%          2ms        65.0%
+
+    {blank_note(1)}
+    """
+  with_fleet(() => expect ask(blank_fleet, "east") == CommandResult { stdout: expected })
+}
+
+test "one that's idle, stale, excluded, drained or in an unlisted service isn't" with scenarios {
+  input = """
+    {header}a,web,east,1000,400,16000,4000,5
+    b,web,west,1000,100,16000,4000,5
+    c,web,west,0,990,16000,4000,5
+    d,web,west,0,0,16000,4000,5
+    e,web,west,0,990,16000,4000,900
+    f,web,west,0,990,16000,4000,5
+    g,cart,east,0,50,8000,3000,900
+    h,cart,west,500,0.001,0,0,5
+    i,mail,west,0,10,0,0,5
+
+    """
+  expected = """
+    No: 1 of 2 services can't fully leave east.
+    Spread by room, so each server needs its own weight.
+
+    service  rps  safe rps    safe  receivers  full  stale  peak load  worst delay  peak memory
+    cart      50         0    0.0%          0     0      0          -            -            -
+    web      400       400  100.0%          1     0      1      50.0%          2ms        65.0%
+
+    cart has no server that can receive traffic.
+    Stale readings in east: 1. There may be more traffic to move than is shown.
+    {blank_note(2)}
+    """
+  with_fleet(() => {
+    expect ask(input, "east --spread room --exclude f")
+      == CommandResult { exit_code: 1, stdout: expected }
+  })
+}
+
 fn arguments(sample: Sample) -> Text {
   policy = sample.policy
   var words = policy.zones.join(" ")
