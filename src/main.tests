@@ -1,4 +1,5 @@
 // These tests run the real main on a simulated machine.
+import csv
 import random
 import sim
 import server/scenarios { CommandResult, read_file, run_command, start_command, write_file }
@@ -938,6 +939,46 @@ test "any question gets the plain version's answer" (seed: u32) with scenarios {
 test "any question with targets gets the plain version's answer" (seed: u32) with scenarios {
   sample = samples.any_sample(seed, 40, each(:capacity, :room))
   expect_plain_answer(samples.with_targets(sample, seed))
+}
+
+// What a forecast's row says of a server.
+data Row { service: Text, role: Text, rate: Text, change: Text, past_limit: Text }
+
+// Asks a generated question. If there's an answer, calls `check` with the question, the outcome and
+// the forecast.
+fn with_any_answer(seed: u32, check: fn(Str, CommandResult, [Row])) {
+  sample = samples.any_sample(seed, 40, if seed % 2 == 0 { :capacity } else { :room })
+  question =
+    "any.csv " + arguments(if seed % 5 == 0 { samples.with_targets(sample, seed) } else { sample })
+  with_fleet(() => {
+    write_file("any.csv", sample.snapshot)
+    outcome = run_command("{question} --forecast out.csv")
+    forecast_text = read_file("out.csv") else return
+    var reader = csv.named_reader(forecast_text, ','), rows = List<Row>()
+    while reader.next() {
+      cells = reader.row
+      rows.push(Row {
+        service: cells[1],
+        role: cells[3],
+        rate: cells[4],
+        change: cells[5],
+        past_limit: cells[10],
+      })
+    }
+
+    check(question, outcome, rows)
+  })
+}
+
+test "the report counts each busy server in its services that the forecast can't judge" (seed: u32)
+    with scenarios {
+  with_any_answer(seed, (_, outcome, rows) => {
+    listed = rows.filter(row => row.role == "source").map(row => row.service)
+    count =
+      rows.count(row => listed.has(row.service) and row.role == "no_capacity" and row.rate != "0")
+    expect outcome.stdout.contains("no capacity or memory") == (count > 0)
+    expect count == 0 or outcome.stdout.ends_with("\n" + blank_note(count))
+  })
 }
 
 test "hundreds of zones and services get the plain version's answer" with scenarios {
