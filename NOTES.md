@@ -57,6 +57,8 @@ The owner has decided these:
   memory for each point of load.
 - A stale server in a drained zone still has traffic to move, at its last reported rate. The report
   warns that there may be more.
+- The report's last note counts the servers in its services that have traffic and that the forecast
+  calls `no_capacity`. So one that's stale, excluded, drained or left out by `--to` isn't counted.
 - A reading is stale as of when the snapshot was taken, so a file always gives the same answer. The
   program can't tell that a whole snapshot is old, or is missing servers.
 

@@ -77,6 +77,11 @@ the others in proportion to their capacities or their room, in thousandths of a 
 A point for a point is the worst case. If your servers grow by less, say so with `--memory-growth`,
 as a percentage of that. A reading older than `--max-age` (60s) is stale.
 
+A server that reports no capacity or no memory receives nothing. If any in the report's services has
+traffic now, a balancer would probably send it more, so the report ends by counting them:
+
+    Servers with traffic but no capacity or memory: 1. This answer holds only if they're sent no more.
+
 ### Which spread
 **`--spread capacity`**, the default, suits a balancer that shares traffic by each server's size,
 and can't be told to spare one. A server that's already past a limit makes its service's safe shift
@@ -235,6 +240,7 @@ memory with the limits. If one were past, it would stop without an answer.
   beside them, and writing all of it out. A crash or a failing disk leaves each file old or new.
 - For the routes: finding each server's zone, going through every service with its own shift, and
   the order of the rows.
+- The report's notes, and their counts of stale servers and of those with no capacity or memory.
 - That the peaks aren't overstated, which limit is named for a limiting server, and which servers
   have the least room.
 - That a valid snapshot gets an answer, and that SIMD code reads and judges ordinary rows itself.

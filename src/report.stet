@@ -26,7 +26,7 @@ fn limiter_header(spread: Spread) -> List<Str> {
   ["service", "server", "zone", "limit", amount, "load now", "memory now"]
 }
 
-data Tally { shown: Int = 0, blocked: Int = 0, stale_sources: Int = 0 }
+data Tally { shown: Int = 0, blocked: Int = 0, stale_sources: Int = 0, busy_blanks: Int = 0 }
 
 // What's been found of some services in a row.
 data Section {
@@ -158,6 +158,7 @@ fn Section.add(
   @tally.shown += 1
   @tally.blocked += Int(not made.can_move(tried else 100))
   @tally.stale_sources += stale_sources
+  @tally.busy_blanks += columns.count_busy_blanks()
   full = if chosen.spread is :room { columns.count(:full) } else { none }
   add_service_row(edit @service_rows, service.name, made, receivers, full, columns.count(:stale))
   add_limiter_rows(edit @limiter_rows, servers, from, service, columns, made)
@@ -326,6 +327,7 @@ pub fn make(
     tally.shown += section.tally.shown
     tally.blocked += section.tally.blocked
     tally.stale_sources += section.tally.stale_sources
+    tally.busy_blanks += section.tally.busy_blanks
     notes.add(section.notes)
     service_rows.push(section.service_rows)
     if not section.limiter_rows.is_empty() { limiter_rows.push(section.limiter_rows) }
@@ -347,6 +349,13 @@ pub fn make(
   if tally.stale_sources > 0 {
     notes.add(
       "Stale readings in {zones}: {tally.stale_sources}. There may be more traffic to move than is shown.\n"
+    )
+  }
+
+  if tally.busy_blanks > 0 {
+    notes.add(
+      "Servers with traffic but no capacity or memory: {tally.busy_blanks}. "
+        + "This answer holds only if they're sent no more.\n"
     )
   }
 

@@ -309,6 +309,12 @@ def answer_for(fleet, question):
     if stale := sum(s.zone in question.zones and s.age > question.age for s in fleet):
         warning = "There may be more traffic to move than is shown."
         answer.notes.append([f"Stale readings in {', '.join(question.zones)}: {stale}. {warning}"])
+
+    listed = {row[0] for row in answer.services}
+    busy = (s for s in fleet if s.rate and s.service in listed)
+    if blank := sum(question.role(s) == "no_capacity" for s in busy):
+        warning = "This answer holds only if they're sent no more."
+        answer.notes.append([f"Servers with traffic but no capacity or memory: {blank}. {warning}"])
     return answer
 
 

@@ -14,6 +14,7 @@ data Summary {
   receivers: Int = 0,
   full: Int = 0,
   stale: Int = 0,
+  busy_blanks: Int = 0,
   peak_load: Int = 0,
   peak_memory: Int = 0,
   worst_delay_micros: Int = 0,
@@ -31,7 +32,8 @@ fn summarize(service: Service, changes: [Int], policy: Policy) -> Summary {
       :receiver => summary.add_receiver(server.reading, changes[at], policy.limits)
       :full => summary.full += 1
       :stale => summary.stale += 1
-      :excluded | :no_capacity => {}
+      :no_capacity => summary.busy_blanks += Int(server.reading.rate > 0)
+      :excluded => {}
     }
   }
 
@@ -126,7 +128,7 @@ pub fn text(services: [Service], plans: [Plan], policy: Policy, tried: Percent?)
 
   by_room = policy.spread is :room
   var service_rows = List<List<Text>>(), limiter_rows = List<List<Text>>()
-  var notes = "", stale_sources = 0
+  var notes = "", stale_sources = 0, busy_blanks = 0
   for at, service in services {
     plan = plans[at]
     summary = summarize(service, plan.changes, policy)
@@ -134,6 +136,7 @@ pub fn text(services: [Service], plans: [Plan], policy: Policy, tried: Percent?)
     service_rows.push(service_row(service, plan, summary, by_room))
     for limiter in plan.limiters { limiter_rows.push(limiter_row(service, limiter)) }
     stale_sources += summary.stale_sources
+    busy_blanks += summary.busy_blanks
     if plan.traffic > 0 and summary.receivers == 0 {
       notes.add(
         "{printf.replace_control_chars(service.name)} has no server that can receive traffic.\n"
@@ -164,6 +167,11 @@ pub fn text(services: [Service], plans: [Plan], policy: Policy, tried: Percent?)
     notes.add(
       "Stale readings in {zones}: {stale_sources}. There may be more traffic to move than is shown.\n"
     )
+  }
+
+  if busy_blanks > 0 {
+    notes.add("Servers with traffic but no capacity or memory: {busy_blanks}. ")
+    notes.add("This answer holds only if they're sent no more.\n")
   }
 
   if notes.is_empty() { out } else { "{out}\n{notes}" }
