@@ -902,6 +902,20 @@ test "one that's idle, stale, excluded, drained or in an unlisted service isn't"
   })
 }
 
+test "printed routes come with the report's notes" with scenarios {
+  with_fleet(() => {
+    expect ask("{header}a,web,east,1000,0,16000,4000,9000\n", "east --routes -") == CommandResult {
+      stdout: routes_header,
+      stderr: "Stale readings in east: 1. There may be more traffic to move than is shown.\n",
+    }
+
+    expect ask(blank_fleet, "east --routes -") == CommandResult {
+      stdout: routes_header + "web,east,400,-400,0\nweb,west,1090,400,1490\n",
+      stderr: blank_note(1),
+    }
+  })
+}
+
 fn arguments(sample: Sample) -> Text {
   policy = sample.policy
   var words = policy.zones.join(" ")
