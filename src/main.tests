@@ -995,6 +995,14 @@ test "the report counts each busy server in its services that the forecast can't
   })
 }
 
+test "printed routes hide nothing that follows the report's tables" (seed: u32) with scenarios {
+  with_any_answer(seed, (question, outcome, _) => {
+    after_services = outcome.stdout.split_text("\n\n").list()[2..]
+    notes = after_services.filter(paragraph => not paragraph.contains(":\nservice ")).join("")
+    expect outcome.stderr == "" and run_command("{question} --routes -").stderr == notes
+  })
+}
+
 test "hundreds of zones and services get the plain version's answer" with scenarios {
   rows = List.filled_by(1200, at => {
     "host-{at},service-{at % 200},{if at < 200 { "east" } else { "zone-{at % 301}" }},"
