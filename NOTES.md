@@ -25,6 +25,7 @@ None.
     changes in the forecast.
 12. With `--to`, no server gains traffic unless it or its zone is named.
 13. A snapshot that has a zero byte, or is seen to change during its last read, gets no answer.
+14. Printing the routes in place of the report never hides one of its notes.
 
 ## Other rules
 The owner has decided these:
@@ -98,4 +99,6 @@ And these were decided here:
 - The forecast has every server. Its delay is empty if the queue would never empty, and a server that
   gives up requests keeps its memory. It can't be written over the snapshot, unless that came
   through a pipe, which hides its file.
+- Notes go to standard error after the routes are printed. If they can't be written, the exit code
+  is 2.
 - Under `--try`, a service with no receivers moves nothing, and the answer is no if it had any to move.

@@ -110,7 +110,8 @@ refused. A server that's stale, excluded or in a drained zone receives nothing, 
 
 ## Routes
 `--routes FILE` writes how each service's traffic changes in each zone, for the shift that's
-reported. `--routes -` prints that in place of the report, with the same exit code.
+reported. `--routes -` prints that in place of the report, with the same exit code, and prints the
+notes that would end the report on standard error.
 
     $ tmp/main examples/fleet.csv east --routes -
     service,zone,rps,change_rps,new_rps

@@ -2,6 +2,7 @@ import cli
 import cores
 import io
 import system
+import unix { Stderr }
 import ./fleet { Fleet }
 import ./forecast
 import ./likeness
@@ -187,6 +188,13 @@ fn save_files(options: Options, servers: Fleet, shifts: [Shift], policy: Policy)
   })
 }
 
+// An answer whose warnings are lost doesn't count as one.
+fn warn(lines: Str) {
+  if not lines.is_empty() and Stderr.write(lines) is :failed(_) {
+    fail Refusal { message: "standard error can't be written" }
+  }
+}
+
 // Returns whether the answer is yes.
 fn run(options: Options) -> Bool {
   // The report is for the question that was asked, and gives the answer, the forecast and the
@@ -234,6 +242,7 @@ fn run(options: Options) -> Bool {
   save_files(options, servers, answer.shifts, policy)
   if options.routes is some(out) and out.path() is none {
     routes.Writer(servers, answer.shifts, policy).write(text => io.write_stdout(text))
+    warn(answer.notes)
   } else {
     for piece in answer.pieces { io.write_stdout(piece) }
   }

@@ -546,6 +546,8 @@ test "there's no other spread" with scenarios {
 
 const routes_header = "service,zone,rps,change_rps,new_rps\n"
 
+const no_receiver = "web has no server that can receive traffic.\n"
+
 test "the routes count every server in a zone, and can be printed or saved" with scenarios {
   expected = routes_header + "web,east,400,-400,0\nweb,south,700,100,800\nweb,west,1100,300,1400\n"
   with_fleet(() => {
@@ -583,7 +585,7 @@ test "the routes are in order, and leave out what doesn't change" with scenarios
   with_fleet(() => {
     expect ask(input, "east south --routes -") == CommandResult { exit_code: 1, stdout: expected }
     expect ask(hot_fleet, "east --spread room --exclude c --exclude south --routes -")
-      == CommandResult { exit_code: 1, stdout: routes_header }
+      == CommandResult { exit_code: 1, stdout: routes_header, stderr: no_receiver }
   })
 }
 
@@ -805,7 +807,7 @@ test "a target that's drained, excluded or stale receives nothing" with scenario
   targets = each("east", "a", "e", "c --exclude c", "c --exclude west", "south --exclude d")
   with_fleet(() => {
     expect ask(hot_fleet, "east --to {targets} --try 100 --routes -")
-      == CommandResult { exit_code: 1, stdout: routes_header }
+      == CommandResult { exit_code: 1, stdout: routes_header, stderr: no_receiver }
   })
 }
 
@@ -916,6 +918,16 @@ test "printed routes come with the report's notes" with scenarios {
   })
 }
 
+test "routes that are refused or lost come with no notes" with scenarios {
+  with_fleet(() => {
+    expect ask(blank_fleet, "east --routes - --forecast no/x")
+      == refusal(`"no/x": no such file or folder`)
+    process = start_command("any.csv east --routes -")
+    process.close_output()
+    expect process.wait_for_exit(1m) == 2 and process.stderr().lines().size == 1
+  })
+}
+
 fn arguments(sample: Sample) -> Text {
   policy = sample.policy
   var words = policy.zones.join(" ")
@@ -936,11 +948,11 @@ fn expect_plain_answer(sample: Sample) {
     expect run_command("any.csv {arguments(sample)} --forecast out.csv") == outcome
     match plain.answer(sample.snapshot, sample.policy, sample.tried) {
       :refused(message) => expect outcome == refusal("{system.unquoted_line(message)}")
-      :given(is_safe, stdout, rows, totals) => {
+      :given(is_safe, stdout, rows, totals, warnings) => {
         expect outcome == CommandResult { exit_code: if is_safe { 0 } else { 1 }, stdout }
         expect read_file("out.csv") == rows
         expect run_command("any.csv {arguments(sample)} --routes -")
-          == CommandResult { ..outcome, stdout: totals }
+          == CommandResult { ..outcome, stdout: totals, stderr: warnings }
       }
     }
   })

@@ -292,8 +292,9 @@ fn headline(tally: Tally, zones: Str, tried: Percent?) -> Text {
   "{answer} move {percent_tried}% out of {zones}. The peaks below are for that shift.\n"
 }
 
-// `pieces` are the text to print, and `shifts` has an item for each service.
-pub data Report { is_safe: Bool, pieces: List<List<u8>>, shifts: List<Shift> }
+// `pieces` are the text to print, which ends with the `notes`. `shifts` has an item for each
+// service.
+pub data Report { is_safe: Bool, pieces: List<List<u8>>, notes: Text, shifts: List<Shift> }
 
 // Plans every service. Only tests change `batch_work`.
 pub fn make(
@@ -360,5 +361,5 @@ pub fn make(
   }
 
   if not notes.is_empty() { pieces.push(concat(["\n", notes])) }
-  Report { is_safe: tally.blocked == 0, pieces, shifts }
+  Report { is_safe: tally.blocked == 0, pieces, notes, shifts }
 }

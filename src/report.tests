@@ -4,7 +4,7 @@ import ./snapshot
 
 test "the report is the plain one, however its services are batched" (seed: u32, batch_work: u8) {
   sample = samples.any_sample(seed, 200, each(:capacity, :room))
-  :given(is_safe, text, _, _) =
+  :given(is_safe, text, _, _, _) =
     plain.answer(sample.snapshot, sample.policy, sample.tried) else return
   servers = snapshot.parse(sample.snapshot.utf8_lossy(), sample.policy, seed)
   made = make(servers, :bytes([]), sample.policy, sample.tried, Int(batch_work) * 4)

@@ -318,7 +318,7 @@ def answer_for(fleet, question):
     return answer
 
 
-def run(snapshot, arguments, **environment):
+def run(snapshot, arguments, warnings="", **environment):
     with open("fleet.csv", "rb") as file:
         done = subprocess.run(
             [os.environ["PROGRAM"], snapshot, *arguments],
@@ -328,7 +328,7 @@ def run(snapshot, arguments, **environment):
             timeout=30,
             env={**os.environ, **environment},
         )
-    assert done.stderr == "", (arguments, done.stderr)
+    assert done.stderr == warnings, (arguments, done.stderr, warnings)
     return done.returncode, done.stdout
 
 
@@ -355,7 +355,9 @@ def check(fleet, question):
         routes = file.read()
     expected = [ROUTE_COLUMNS] + routes_for(answer.forecast)
     expect_rows(csv.reader(routes.splitlines()), expected, question)
-    assert run("-", arguments + ["--routes", "-"], STET_CORES="3") == (code, routes), question
+    notes = "".join(f"{note}\n" for [note] in answer.notes)
+    printed = run("-", arguments + ["--routes", "-"], notes, STET_CORES="3")
+    assert printed == (code, routes), question
 
     # With no forecast, the limiting servers' names are read from the snapshot again.
     for snapshot, cores in ("fleet.csv", "1"), ("fleet.csv", "3"), ("-", "2"):

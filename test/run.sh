@@ -117,6 +117,10 @@ expect_exit 1 timeout 20 "$PROGRAM" "$fleet" east --routes first --forecast seco
 wait
 cat routes.csv plain.csv | cmp - piped
 
+# Routes whose notes are lost are no answer. With no notes, standard error isn't needed.
+expect_exit 2 sh -c '"$PROGRAM" "$1" west --routes - 2> /dev/full' sh "$fleet"
+expect_exit 1 sh -c '"$PROGRAM" "$1" east --routes - 2> /dev/full' sh "$fleet"
+
 # A tried shift can give a load that's too large for 64 bits.
 {
   head -n 1 "$fleet"

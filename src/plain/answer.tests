@@ -9,7 +9,10 @@ import ./report
 import ./snapshot { Server, Service }
 import ./units { thousandths }
 
-pub type Answer = refused(Text) | given(is_safe: Bool, report: Text, forecast: Text, routes: Text)
+// `warnings` go to standard error if the routes are printed.
+pub type Answer =
+  | refused(Text)
+  | given(is_safe: Bool, report: Text, forecast: Text, routes: Text, warnings: Text)
 
 const header = "server,service,zone,role,rps,change_rps,new_rps,"
   + "load_percent,delay_ms,memory_percent,past_limit\n"
@@ -134,10 +137,6 @@ pub fn answer(bytes: [u8], policy: Policy, tried: Percent?) -> Answer {
     }
   }
 
-  :given(
-    report.blocked_count(plans, tried) == 0,
-    report.text(services, plans, policy, tried),
-    forecast,
-    routes,
-  )
+  (printed, notes) = report.text(services, plans, policy, tried)
+  :given(report.blocked_count(plans, tried) == 0, printed, forecast, routes, notes)
 }

@@ -122,8 +122,9 @@ fn headline(blocked: Int, service_count: Int, zones: Str, tried: Percent?) -> Te
   "{answer} move {percent_tried}% out of {zones}. The peaks below are for that shift.\n"
 }
 
-// Leaves out the services that have no server in a drained zone.
-pub fn text(services: [Service], plans: [Plan], policy: Policy, tried: Percent?) -> Text {
+// Returns the whole report, and its notes alone. Leaves out the services that have no server in a
+// drained zone.
+pub fn text(services: [Service], plans: [Plan], policy: Policy, tried: Percent?) -> (Text, Text) {
   require plans.size == services.size
 
   by_room = policy.spread is :room
@@ -174,5 +175,5 @@ pub fn text(services: [Service], plans: [Plan], policy: Policy, tried: Percent?)
     notes.add("This answer holds only if they're sent no more.\n")
   }
 
-  if notes.is_empty() { out } else { "{out}\n{notes}" }
+  (if notes.is_empty() { out } else { "{out}\n{notes}" }, notes)
 }
