@@ -928,6 +928,46 @@ test "routes that are refused or lost come with no notes" with scenarios {
   })
 }
 
+const tight_fleet = """
+  {header}a,web,east,1000,400,16000,4000,5
+  b,web,west,1000,790,16000,4000,5
+  c,cart,east,500,100,8000,3000,5
+  d,cart,west,500,100,8000,3000,5
+  e,db,east,500,100,8000,3000,5
+
+  """
+
+fn unsafe_warning(count: Int) -> Text {
+  "Unsafe routes. Services with a server past a limit: {count}.\n"
+}
+
+test "routes that overload a server come with a warning, and safe ones don't" with scenarios {
+  note = "db has no server that can receive traffic.\n"
+  all = """
+    {routes_header}cart,east,100,-100,0
+    cart,west,100,100,200
+    web,east,400,-400,0
+    web,west,790,400,1190
+
+    """
+  little = """
+    {routes_header}cart,east,100,-2,98
+    cart,west,100,2,102
+    web,east,400,-8,392
+    web,west,790,8,798
+
+    """
+  with_fleet(() => {
+    expect ask(tight_fleet, "east --try 100 --routes -")
+      == CommandResult { exit_code: 1, stdout: all, stderr: note + unsafe_warning(1) }
+    expect ask(tight_fleet, "east --try 2 --routes -")
+      == CommandResult { exit_code: 1, stdout: little, stderr: note }
+    expect ask(tight_fleet, "east --try 100 --routes routes.csv")
+      == CommandResult { ..ask(tight_fleet, "east --try 100"), stderr: unsafe_warning(1) }
+    expect read_file("routes.csv") == all
+  })
+}
+
 fn arguments(sample: Sample) -> Text {
   policy = sample.policy
   var words = policy.zones.join(" ")
