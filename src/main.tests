@@ -1055,6 +1055,21 @@ test "printed routes hide nothing that follows the report's tables" (seed: u32) 
   })
 }
 
+test "any routes are called unsafe just if the forecast has a receiver past a limit" (seed: u32)
+    with scenarios {
+  with_any_answer(seed, (question, outcome, rows) => {
+    moving = rows.filter(row => row.change != "0").map(row => row.service)
+    past = rows.filter(row => row.role == "receiver" and row.past_limit != "")
+    count = Set.of(past.map(row => row.service)).count(service => moving.has(service))
+    warning = if count == 0 { "" } else { unsafe_warning(count) }
+    expect run_command("{question} --routes routes.csv")
+      == CommandResult { ..outcome, stderr: warning }
+
+    printed = run_command("{question} --routes -").stderr
+    expect printed.ends_with(warning) and printed.count("Unsafe routes") == Int(count > 0)
+  })
+}
+
 test "hundreds of zones and services get the plain version's answer" with scenarios {
   rows = List.filled_by(1200, at => {
     "host-{at},service-{at % 200},{if at < 200 { "east" } else { "zone-{at % 301}" }},"
