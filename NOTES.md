@@ -26,6 +26,7 @@ None.
 12. With `--to`, no server gains traffic unless it or its zone is named.
 13. A snapshot that has a zero byte, or is seen to change during its last read, gets no answer.
 14. Printing the routes in place of the report never hides one of its notes.
+15. Routes that add traffic to a server and leave it past a limit always come with the warning.
 
 ## Other rules
 The owner has decided these:
@@ -43,6 +44,8 @@ The owner has decided these:
   more than its room would pass.
 - The routes have a row for each service and zone whose change isn't zero, in order of their bytes.
   `rps` counts all of the service's servers in that zone, whatever their roles.
+- Routes are unsafe for a service that moves some traffic and leaves a receiver past a limit, even one
+  that was past it already and gains nothing. Counts in notes and warnings have no commas.
 - The routes can't be written over the snapshot or the forecast, under any name, even one that
   doesn't exist yet. A refusal leaves both files as they were. If either can't be saved, nothing is
   printed on standard output. The next three items are the accepted limits of that.
@@ -99,6 +102,8 @@ And these were decided here:
 - The forecast has every server. Its delay is empty if the queue would never empty, and a server that
   gives up requests keeps its memory. It can't be written over the snapshot, unless that came
   through a pipe, which hides its file.
-- Notes go to standard error after the routes are printed. If they can't be written, the exit code
-  is 2.
+- Notes and the warning of unsafe routes go to standard error last of all. If they can't be written,
+  the exit code is 2.
+- If unsafe routes are saved, and the report or the forecast is then lost, as with `| head`, the exit
+  code is 2 and the warning follows the complaint. Routes that are themselves cut short get none.
 - Under `--try`, a service with no receivers moves nothing, and the answer is no if it had any to move.

@@ -125,6 +125,11 @@ notes that would end the report on standard error.
 `rps` counts all of the service's servers in the zone, even stale ones. A zone that doesn't change
 has no row.
 
+Under `--try`, routes can overload a server. Whether they're printed or saved, standard error then
+ends with a count of the services that move some traffic and leave a receiver past a limit:
+
+    Unsafe routes. Services with a server past a limit: 1.
+
 **A zone's total is only safe if each of its servers gets its change in the forecast.** Sharing it
 by capacity among all of the zone's servers can overload one under `--spread room`, or if any is
 stale, excluded or left out by `--to`. So ask for `--forecast` too, and set the weights from that.

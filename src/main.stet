@@ -10,7 +10,7 @@ import ./load
 import ./model { Limits, Percent }
 import ./plan { Shift }
 import ./policy { Policy, Spread }
-import ./report
+import ./report { Report }
 import ./routes
 import ./snapshot
 import ./source { Source }
@@ -52,6 +52,9 @@ Options is cli.Cli {
 
 data Refusal { message: Text }
 
+// Routes that were saved before the error stay saved, and so still need their warning.
+data LostOutput { error: io.Error, warning: Text }
+
 fn Options.policy(self) -> Policy {
   Policy {
     zones: @zones,
@@ -67,6 +70,8 @@ fn Options.policy(self) -> Policy {
     },
   }
 }
+
+fn Options.prints_routes(self) -> Bool { @routes is some(out) and out.path() is none }
 
 fn read_snapshot(from: Source, policy: Policy, keeps_labels: Bool) -> Fleet {
   seed = Random.bytes(8).load_le64(0)
@@ -167,20 +172,26 @@ fn is_stdout(out: cli.File) -> Bool {
 
 // Neither file is replaced until both are written. What's printed can't be taken back, so that
 // waits until the other is saved.
-fn save_files(options: Options, servers: Fleet, shifts: [Shift], policy: Policy) {
+fn save_files(
+  options: Options,
+  servers: Fleet,
+  shifts: [Shift],
+  policy: Policy,
+  edit are_routes_saved: Bool,
+) {
   out = options.routes?.file() else return save_forecast(options, servers, shifts, policy)
   job = routes.Writer(servers, shifts, policy)
   if is_stdout(out) {
     save_forecast(options, servers, shifts, policy)
-    return job.save(out.path(), () => {})
+    return job.save(out.path(), edit are_routes_saved, () => {})
   }
 
   if options.forecast is some(other) and is_stdout(other) {
-    job.save(out.path(), () => {})
+    job.save(out.path(), edit are_routes_saved, () => {})
     return save_forecast(options, servers, shifts, policy)
   }
 
-  job.save(out.path(), () => {
+  job.save(out.path(), edit are_routes_saved, () => {
     save_forecast(options, servers, shifts, policy)
 
     // On a disk that ignores case, two new names only turn out to be one file now.
@@ -193,6 +204,23 @@ fn warn(lines: Str) {
   if not lines.is_empty() and Stderr.write(lines) is :failed(_) {
     fail Refusal { message: "standard error can't be written" }
   }
+}
+
+fn write_answer(options: Options, servers: Fleet, answer: Report, policy: Policy) {
+  var are_routes_saved = false
+  {
+    save_files(options, servers, answer.shifts, policy, edit are_routes_saved)
+    if options.prints_routes() {
+      routes.Writer(servers, answer.shifts, policy).write(text => io.write_stdout(text))
+    } else {
+      for piece in answer.pieces { io.write_stdout(piece) }
+    }
+  } catch io.Error(error) {
+    fail LostOutput { error, warning: if are_routes_saved { answer.routes_warning() } else { "" } }
+  }
+
+  if options.prints_routes() { warn(answer.notes) }
+  if options.routes is not none { warn(answer.routes_warning()) }
 }
 
 // Returns whether the answer is yes.
@@ -239,14 +267,7 @@ fn run(options: Options) -> Bool {
     (found, made)
   })
 
-  save_files(options, servers, answer.shifts, policy)
-  if options.routes is some(out) and out.path() is none {
-    routes.Writer(servers, answer.shifts, policy).write(text => io.write_stdout(text))
-    warn(answer.notes)
-  } else {
-    for piece in answer.pieces { io.write_stdout(piece) }
-  }
-
+  write_answer(options, servers, answer, policy)
   answer.is_safe
 }
 
@@ -261,6 +282,11 @@ fn main() -> u8 {
       Refusal(refusal) => io.report(2, "drain: {system.unquoted_line(refusal.message)}")
       source.StillBeingWritten(_) => io.report(2, "drain: the snapshot is still being written")
       io.Error(e) => io.report(2, "drain: {e}")
+      LostOutput(lost) => {
+        code = io.report(2, "drain: {lost.error}")
+        warn(lost.warning) catch Refusal(_) {}
+        code
+      }
     }
   }
 

@@ -968,6 +968,39 @@ test "routes that overload a server come with a warning, and safe ones don't" wi
   })
 }
 
+test "a receiver that's past a limit counts even if it gains nothing, once any traffic moves"
+    with scenarios {
+  input = "{header}a,web,east,1,0.001,8,1,0\nb,web,west,900,0,8,1,0\nc,web,west,20,19,8,1,0\n"
+  with_fleet(() => {
+    expect ask(input, "east {each("", "--try 0")} --routes -").stderr == ""
+    expect ask(input, "east --try 1 --routes - --forecast out.csv").stderr == unsafe_warning(1)
+    expect read_file("out.csv") is some(rows) and rows.contains("\nc,web,west,receiver,19,0,19,")
+  })
+}
+
+test "large counts have no commas" with scenarios {
+  rows = List.filled_by(1000, at => {
+    "a{at},s{at},east,100,60,8,1,0\nb{at},s{at},west,100,60,8,1,0\nc{at},s{at},west,0,1,8,1,0\n"
+  })
+
+  with_fleet(() => {
+    expect ask(header + rows.join(""), "east --try 100 --routes -").stderr
+      == blank_note(1000) + unsafe_warning(1000)
+  })
+}
+
+test "unsafe routes that were saved get their warning even if the report is lost" with scenarios {
+  (out, warning) = each(("routes.csv", unsafe_warning(1)), ("no/x", ""), ("-", ""))
+  with_fleet(() => {
+    write_file("any.csv", tight_fleet)
+    process = start_command("any.csv east --try 100 --routes {out}")
+    process.close_output()
+    expect process.wait_for_exit(1m) == 2
+    complaint = process.stderr()
+    expect complaint.starts_with("drain: ") and complaint.cut('\n').1 == warning
+  })
+}
+
 fn arguments(sample: Sample) -> Text {
   policy = sample.policy
   var words = policy.zones.join(" ")
@@ -1051,7 +1084,8 @@ test "printed routes hide nothing that follows the report's tables" (seed: u32) 
   with_any_answer(seed, (question, outcome, _) => {
     after_services = outcome.stdout.split_text("\n\n").list()[2..]
     notes = after_services.filter(paragraph => not paragraph.contains(":\nservice ")).join("")
-    expect outcome.stderr == "" and run_command("{question} --routes -").stderr == notes
+    warning = run_command("{question} --routes routes.csv").stderr
+    expect outcome.stderr == "" and run_command("{question} --routes -").stderr == notes + warning
   })
 }
 

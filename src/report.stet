@@ -26,7 +26,13 @@ fn limiter_header(spread: Spread) -> List<Str> {
   ["service", "server", "zone", "limit", amount, "load now", "memory now"]
 }
 
-data Tally { shown: Int = 0, blocked: Int = 0, stale_sources: Int = 0, busy_blanks: Int = 0 }
+data Tally {
+  shown: Int = 0,
+  blocked: Int = 0,
+  overloaded: Int = 0,
+  stale_sources: Int = 0,
+  busy_blanks: Int = 0,
+}
 
 // What's been found of some services in a row.
 data Section {
@@ -157,6 +163,7 @@ fn Section.add(
   @shifts.push(made.shift)
   @tally.shown += 1
   @tally.blocked += Int(not made.can_move(tried else 100))
+  @tally.overloaded += Int(made.shift.amount > made.safe_shift)
   @tally.stale_sources += stale_sources
   @tally.busy_blanks += columns.count_busy_blanks()
   full = if chosen.spread is :room { columns.count(:full) } else { none }
@@ -292,9 +299,19 @@ fn headline(tally: Tally, zones: Str, tried: Percent?) -> Text {
   "{answer} move {percent_tried}% out of {zones}. The peaks below are for that shift.\n"
 }
 
-// `pieces` are the text to print, which ends with the `notes`. `shifts` has an item for each
-// service.
-pub data Report { is_safe: Bool, pieces: List<List<u8>>, notes: Text, shifts: List<Shift> }
+pub data Report {
+  is_safe: Bool,
+  pieces: List<List<u8>>,  // the text to print, which ends with the notes
+  notes: Text,
+  shifts: List<Shift>,  // one for each service
+  overloaded: Int,      // how many of those move some traffic and leave a receiver past a limit
+}
+
+// What has to come with the routes for these shifts.
+pub fn Report.routes_warning(self) -> Text {
+  if @overloaded == 0 { return "" }
+  "Unsafe routes. Services with a server past a limit: {@overloaded}.\n"
+}
 
 // Plans every service. Only tests change `batch_work`.
 pub fn make(
@@ -327,6 +344,7 @@ pub fn make(
     shifts.extend(section.shifts)
     tally.shown += section.tally.shown
     tally.blocked += section.tally.blocked
+    tally.overloaded += section.tally.overloaded
     tally.stale_sources += section.tally.stale_sources
     tally.busy_blanks += section.tally.busy_blanks
     notes.add(section.notes)
@@ -361,5 +379,5 @@ pub fn make(
   }
 
   if not notes.is_empty() { pieces.push(concat(["\n", notes])) }
-  Report { is_safe: tally.blocked == 0, pieces, notes, shifts }
+  Report { is_safe: tally.blocked == 0, pieces, notes, shifts, overloaded: tally.overloaded }
 }

@@ -139,14 +139,17 @@ pub fn Writer.write<E>(self, batch_work: Int = 16_000, add: fn([u8]) fails E) {
 }
 
 // Saves the routes, and calls `meanwhile` once they're written. If that fails, a file keeps what it
-// had.
-pub fn Writer.save<E>(self, path: Path, meanwhile: fn() fails E | io.Error) {
+// had. A pipe can't, so `is_saved` says whether the routes got there.
+pub fn Writer.save<E>(self, path: Path, edit is_saved: Bool, meanwhile: fn() fails E | io.Error) {
   if (io.stat_no_follow(path) catch _ { none })?.kind is some(:file) | none {
-    return file_changes.save_by_writer(path, out => {
+    file_changes.save_by_writer(path, out => {
       @write(text => out.add(text))
       out.sync()
       meanwhile()
     })
+
+    is_saved = true
+    return
   }
 
   // A link's file is replaced at the end too, but a pipe's reader may be waiting for that end.
@@ -156,5 +159,6 @@ pub fn Writer.save<E>(self, path: Path, meanwhile: fn() fails E | io.Error) {
     if is_file { meanwhile() }
   })
 
+  is_saved = true
   if not is_file { meanwhile() }
 }

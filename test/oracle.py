@@ -187,6 +187,7 @@ def least_room(servers, roles, question):
 @dataclasses.dataclass
 class Answer:
     blocked: int = 0
+    overloaded: int = 0
     services: list = dataclasses.field(default_factory=list)
     limiters: list = dataclasses.field(default_factory=list)
     notes: list = dataclasses.field(default_factory=list)
@@ -222,6 +223,7 @@ class Answer:
             return
 
         self.blocked += asked > safe
+        self.overloaded += any(changes) and any(state.past for state in received)
         share = tenths(safe * 1000 // traffic) + "%" if traffic else "-"
         counted = ["receiver"] + ["full"] * (question.spread == "room") + ["stale"]
         counts = [str(roles.count(role)) for role in counted]
@@ -349,14 +351,16 @@ def check(fleet, question):
 
     os.rename("forecast.csv", "alone.csv")
     both = ["--forecast", "forecast.csv", "--routes", "routes.csv"]
-    assert run("fleet.csv", arguments + both) == (code, report), question
+    warning = f"Unsafe routes. Services with a server past a limit: {answer.overloaded}.\n"
+    warning *= answer.overloaded > 0
+    assert run("fleet.csv", arguments + both, warning) == (code, report), question
     assert filecmp.cmp("alone.csv", "forecast.csv", shallow=False), question
     with open("routes.csv", newline="", encoding="utf-8") as file:
         routes = file.read()
     expected = [ROUTE_COLUMNS] + routes_for(answer.forecast)
     expect_rows(csv.reader(routes.splitlines()), expected, question)
     notes = "".join(f"{note}\n" for [note] in answer.notes)
-    printed = run("-", arguments + ["--routes", "-"], notes, STET_CORES="3")
+    printed = run("-", arguments + ["--routes", "-"], notes + warning, STET_CORES="3")
     assert printed == (code, routes), question
 
     # With no forecast, the limiting servers' names are read from the snapshot again.

@@ -121,6 +121,13 @@ cat routes.csv plain.csv | cmp - piped
 expect_exit 2 sh -c '"$PROGRAM" "$1" west --routes - 2> /dev/full' sh "$fleet"
 expect_exit 1 sh -c '"$PROGRAM" "$1" east --routes - 2> /dev/full' sh "$fleet"
 
+# Unsafe routes that got through keep their warning, whichever output fails after them.
+warning='Unsafe routes. Services with a server past a limit: 1.'
+for outputs in 'tried.csv' 'near.csv' 'tried.csv --forecast /dev/stdout' '/dev/null --forecast no/x'; do
+  expect_exit 2 sh -c '"$PROGRAM" "$1" east --try 100 --routes $2 > /dev/full' sh "$fleet" "$outputs"
+  [ "$(sed 1d err)" = "$warning" ] || { echo "$outputs: no warning in: $(cat err)"; exit 1; }
+done
+
 # A tried shift can give a load that's too large for 64 bits.
 {
   head -n 1 "$fleet"

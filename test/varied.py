@@ -96,7 +96,9 @@ def main(case_count=120):
             answer = check(fleet, question)
             by_room = check(fleet, dataclasses.replace(question, spread="room"))
             if seed % 3 == 0:
-                targeted = check(fleet, with_targets(rng, question, zones, fleet))
+                narrowed = with_targets(rng, question, zones, fleet)
+                targeted = check(fleet, narrowed)
+                seen.update([narrowed.spread + "-unsafe"] * targeted.overloaded)
                 seen.add("to-no" if targeted.blocked else "to-yes")
                 seen.update("to-" + row[3] for row in targeted.forecast)
         except AssertionError as error:
@@ -105,11 +107,14 @@ def main(case_count=120):
         seen.add("no" if answer.blocked else "yes")
         seen.update(row[3] for row in answer.limiters + answer.forecast)
         seen.update(row[7] for row in answer.services)
+        seen.update(note.split()[0] for [note] in answer.notes)
+        seen.update(["unsafe"] * answer.overloaded)
         seen.add("room-no" if by_room.blocked else "room-yes")
         seen.update("room-" + row[3] for row in by_room.limiters + by_room.forecast)
 
     wanted = "yes no load delay memory source receiver stale excluded no_capacity unbounded -"
     wanted += " room-yes room-no room-load room-delay room-memory room-full"
+    wanted += " Stale Servers unsafe room-unsafe"
     wanted += " to-yes to-no to-receiver to-excluded to-stale to-full"
     assert seen.issuperset(wanted.split()), set(wanted.split()) - seen
 

@@ -57,6 +57,16 @@ fn add_routes(edit out: Text, service: Service, changes: [Int]) {
   }
 }
 
+fn is_overloaded(service: Service, changes: [Int], policy: Policy) -> Bool {
+  if changes.all(change => change == 0) { return false }
+  for at, server in service.servers {
+    verdict = model.predict(server.reading, changes[at], policy.limits).verdict
+    if role_of(server, policy) is :receiver and not verdict.is_safe() { return true }
+  }
+
+  false
+}
+
 fn unknown_name(services: [Service], policy: Policy) -> Text? {
   for zone in policy.zones {
     if not services.any(service => service.servers.any(server => server.zone == zone)) {
@@ -130,7 +140,9 @@ pub fn answer(bytes: [u8], policy: Policy, tried: Percent?) -> Answer {
 
   plans = services.map(service => plan.make(service.servers, policy, tried))
   var forecast = Text(header), routes = "service,zone,rps,change_rps,new_rps\n"
+  var overloaded = 0
   for i, service in services {
+    overloaded += Int(is_overloaded(service, plans[i].changes, policy))
     add_routes(edit routes, service, plans[i].changes)
     for at, server in service.servers {
       add_row(edit forecast, service.name, server, plans[i].changes[at], policy)
@@ -138,5 +150,11 @@ pub fn answer(bytes: [u8], policy: Policy, tried: Percent?) -> Answer {
   }
 
   (printed, notes) = report.text(services, plans, policy, tried)
-  :given(report.blocked_count(plans, tried) == 0, printed, forecast, routes, notes)
+  warning = if overloaded == 0 {
+    ""
+  } else {
+    "Unsafe routes. Services with a server past a limit: {overloaded}.\n"
+  }
+
+  :given(report.blocked_count(plans, tried) == 0, printed, forecast, routes, notes + warning)
 }
