@@ -199,8 +199,14 @@ fn save_files(
   })
 }
 
+spec fn was_warned(lines: Str) -> Bool {
+  lines.is_empty() or any Stderr.write(bytes) returned :done { bytes == lines.bytes }
+}
+
 // An answer whose warnings are lost doesn't count as one.
 fn warn(lines: Str) {
+  claim if succeeds { was_warned(lines) }
+
   if not lines.is_empty() and Stderr.write(lines) is :failed(_) {
     fail Refusal { message: "standard error can't be written" }
   }
@@ -229,6 +235,13 @@ fn run(options: Options) -> Bool {
   // routes.
   claim if succeeds {
     any report.make returned made { made.is_safe == result }
+  }
+
+  // Any routes come with their warning, and printed ones with the report's notes.
+  claim if succeeds and options.routes is some(out) {
+    any report.make returned made {
+      was_warned(made.routes_warning()) and (out.path() is not none or was_warned(made.notes))
+    }
   }
 
   claim before report.make(_, _, chosen, tried, _) {

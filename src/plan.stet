@@ -158,6 +158,16 @@ pub spec fn Shift.is_safe(self, servers: Pool, chosen: Policy) -> Bool {
   @amount == 0 or every i in 0..servers.size() { not @overloads(servers, i, chosen) }
 }
 
+// No shift passes for safe if it adds traffic to any server and leaves that past a limit.
+pub proof fn no_overload_is_safe(shift: Shift, servers: Pool, at: Size, chosen: Policy) {
+  require shift.is_lawful(servers, chosen), at < servers.size()
+
+  spec change = shift.change_in(servers, at, chosen)
+  claim if change > 0 and not is_within(servers.reading(at), change, chosen.limits) {
+    not shift.is_safe(servers, chosen)
+  }
+}
+
 // Whether this is a safe way to move at least `percent` of the drained zones' traffic.
 pub spec fn Shift.safely_moves(self, percent: Percent, servers: Pool, chosen: Policy) -> Bool {
   @is_lawful(servers, chosen)

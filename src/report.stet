@@ -120,18 +120,33 @@ pub spec fn all_move(
   }
 }
 
-// The shifts are these services' answers, and none is `blocked` exactly if all of them move.
+// Whether each service's shift moves nothing, or leaves its receivers within their limits.
+pub spec fn all_are_safe(
+  shifts: [Shift],
+  servers: Fleet,
+  services: [Service],
+  chosen: Policy,
+) -> Bool {
+  shifts.size == services.size and every i in 0..shifts.size {
+    servers.known_pool(services[i].runs) is some(columns) and shifts[i].is_safe(columns, chosen)
+  }
+}
+
+// The shifts are these services' answers. None is `blocked` exactly if all of them move, and none
+// is `overloaded` exactly if all are safe.
 spec fn are_tallied(
   shifts: [Shift],
-  blocked: Int,
+  tally: Tally,
   servers: Fleet,
   services: [Service],
   chosen: Policy,
   tried: Percent?,
 ) -> Bool {
   are_answers(shifts, servers, services, chosen, tried)
-    and blocked >= 0
-    and (blocked == 0) == all_move(shifts, servers, services, chosen, tried)
+    and tally.blocked >= 0
+    and (tally.blocked == 0) == all_move(shifts, servers, services, chosen, tried)
+    and tally.overloaded >= 0
+    and (tally.overloaded == 0) == all_are_safe(shifts, servers, services, chosen)
 }
 
 // The report leaves out a service that has no server in a drained zone.
@@ -149,6 +164,8 @@ fn Section.add(
     and @tally.blocked
       == old @tally.blocked
         + Int(not @shifts[old @shifts.size].safely_moves(tried else 100, pool, chosen))
+    and @tally.overloaded
+      == old @tally.overloaded + Int(not @shifts[old @shifts.size].is_safe(pool, chosen))
 
   columns = servers.pool(service.runs)
   stale_sources = columns.count(:stale_source)
@@ -213,7 +230,7 @@ spec fn Section.is_for(
   batch.start <= batch.end <= servers.services.size
     and are_tallied(
       @shifts,
-      @tally.blocked,
+      @tally,
       servers,
       servers.services[batch.start..batch.end],
       chosen,
@@ -233,14 +250,7 @@ fn section_of(
   services = servers.services[batch.start..batch.end]
   var section = Section {}
   for at, service in services {
-    invariant are_tallied(
-      section.shifts,
-      section.tally.blocked,
-      servers,
-      services[..at],
-      chosen,
-      tried,
-    )
+    invariant are_tallied(section.shifts, section.tally, servers, services[..at], chosen, tried)
 
     section.add(servers, from, service, chosen, tried)
   }
@@ -309,6 +319,8 @@ pub data Report {
 
 // What has to come with the routes for these shifts.
 pub fn Report.routes_warning(self) -> Text {
+  claim result.is_empty() == (@overloaded == 0)
+
   if @overloaded == 0 { return "" }
   "Unsafe routes. Services with a server past a limit: {@overloaded}.\n"
 }
@@ -324,6 +336,12 @@ pub fn make(
   claim if succeeds {
     are_answers(result.shifts, servers, servers.services, chosen, tried)
       and result.is_safe == all_move(result.shifts, servers, servers.services, chosen, tried)
+      and (result.overloaded == 0) == all_are_safe(result.shifts, servers, servers.services, chosen)
+  }
+
+  // The report ends with just the notes that it passes on.
+  claim if succeeds and not result.notes.is_empty() {
+    result.pieces.last() is some(last) and last == "\n".bytes + result.notes.bytes
   }
 
   batches = batches_of(servers.services, batch_work)
@@ -332,14 +350,7 @@ pub fn make(
   var service_rows = List<Rows>(), limiter_rows = List<Rows>()
   for at, section in take sections {
     invariant shifts.size == if at == 0 { 0 } else { batches[at - 1].end }
-    invariant are_tallied(
-      shifts,
-      tally.blocked,
-      servers,
-      servers.services[..shifts.size],
-      chosen,
-      tried,
-    )
+    invariant are_tallied(shifts, tally, servers, servers.services[..shifts.size], chosen, tried)
 
     shifts.extend(section.shifts)
     tally.shown += section.tally.shown
