@@ -48,10 +48,13 @@ The owner has decided these:
   that was past it already and gains nothing. Counts in notes and warnings have no commas.
 - The routes can't be written over the snapshot or the forecast, under any name, even one that
   doesn't exist yet. A refusal leaves both files as they were. If either can't be saved, nothing is
-  printed on standard output. The next three items are the accepted limits of that.
+  printed on standard output. The next five items are the accepted limits of that.
+- Two runs that save to the same names at once can leave files that disagree, whatever their exit
+  codes.
+- The routes or the forecast can overwrite a snapshot that came through a pipe, which hides its file.
 - With both a forecast and routes, neither file is replaced until both are written. They're then
   replaced one after the other, so a crash or a failure just then can leave a new forecast beside
-  old routes. Only exit code 0 or 1 means that they match.
+  old routes. For a run by itself, exit code 0 or 1 means that they match.
 - `--routes -` isn't a file, so it's never refused as overwriting one. An output that's named
   `/dev/stdout`, `/dev/fd/1` or `/proc/self/fd/1` is printed only once the other is saved. A link of
   your own to one of those isn't recognized.
@@ -65,14 +68,18 @@ The owner has decided these:
   calls `no_capacity`. So one that's stale, excluded, drained or left out by `--to` isn't counted.
 - A reading is stale as of when the snapshot was taken, so a file always gives the same answer. The
   program can't tell that a whole snapshot is old, or is missing servers.
+- Any exit code but 0 or 1 means that there's no answer. A refusal's is 2, but running out of memory
+  or a signal gives another.
+- A snapshot with any bad row is refused whole, since skipping a row could hide traffic.
+- Only zones are compared for likeness, and only by README.md's rule. Its warning about sharing a
+  zone's total is all that's needed, so the program gives none.
 
 And these were decided here:
 - A server that's exactly at a limit is within it, and a reading exactly `--max-age` old is fresh. A
   server whose rate reaches its capacity is past any delay limit.
 - A server that reports no capacity or no memory receives nothing.
-- A snapshot with any bad row is refused whole, since skipping a row could hide traffic. A name can't
-  be empty, or begin or end with a space, such as a no-break one. No two columns can have the same
-  name, even if they're ignored.
+- A name can't be empty, or begin or end with a space, such as a no-break one. No two columns can
+  have the same name, even if they're ignored.
 - A snapshot with no last line break is called cut off, even if it's empty, and whatever else is
   wrong, unless it's still being written.
 - A zero byte is named before any other fault in the snapshot's header or rows. Its line is counted
@@ -100,8 +107,7 @@ And these were decided here:
 - The report's tables show a name's first 255 bytes, and `...` if it has more. The forecast has all
   of it.
 - The forecast has every server. Its delay is empty if the queue would never empty, and a server that
-  gives up requests keeps its memory. It can't be written over the snapshot, unless that came
-  through a pipe, which hides its file.
+  gives up requests keeps its memory. It can't be written over the snapshot, unless that was piped.
 - Notes and the warning of unsafe routes go to standard error last of all. If they can't be written,
   the exit code is 2.
 - If unsafe routes are saved, and the report or the forecast is then lost, as with `| head`, the exit

@@ -21,7 +21,7 @@ Build it with `stet build`, which writes tmp/main. Then:
 
 So cart can move 150 of the 300 requests a second that it has in east, and any more takes cart-2
 past its memory limit. The peaks are those of the receiving servers after the shift. The exit code
-is 0 for yes, 1 for no, and 2 if there's no answer.
+is 0 for yes and 1 for no. Any other means that there's no answer, and a refusal's is 2.
 
     tmp/main examples/fleet.csv east south                  # drain two zones at once
     tmp/main examples/fleet.csv east --spread room          # give each server what it can take
