@@ -110,6 +110,7 @@ And these were decided here:
   gives up requests keeps its memory. It can't be written over the snapshot, unless that was piped.
 - Notes and the warning of unsafe routes go to standard error last of all. If they can't be written,
   the exit code is 2.
-- If unsafe routes are saved, and the report or the forecast is then lost, as with `| head`, the exit
-  code is 2 and the warning follows the complaint. Routes that are themselves cut short get none.
+- If output is lost after routes were saved or began to be printed, as with `| head`, that isn't a
+  refusal. The exit code is 2, and the routes' notes and warning follow the complaint. A signal
+  ends a run with neither, as SIGPIPE does when an output that's named `/dev/stdout` loses its reader.
 - Under `--try`, a service with no receivers moves nothing, and the answer is no if it had any to move.

@@ -225,9 +225,9 @@ or excluded ones, may be past a limit even when the answer is yes.
   the shift gives them, as the forecast's rows do. A zone has a route exactly if that isn't zero.
 
 **Warnings** (`report.make`, `no_overload_is_safe`, `main`)
-- Routes come with a warning on standard error if any service's shift isn't safe. No shift counts as
-  safe if it adds traffic to a server and leaves that past a limit. If all are safe, the warning is
-  empty. The number in it is only tested.
+- Routes come with a warning on standard error if any service's shift isn't safe, and no shift counts
+  as safe if it adds traffic to a server and leaves that past a limit. The warning's words and count
+  are only tested.
 - With `--routes -`, the notes that end the report are written to standard error, byte for byte.
 
 ### Checked on every run
@@ -253,8 +253,8 @@ memory with the limits. If one were past, it would stop without an answer.
 - For the routes: finding each server's zone, going through every service with its own shift, and
   the order of the rows.
 - The report's notes, and their counts of stale servers and of those with no capacity or memory.
-- That standard error has just the notes and then the warning, and that saved routes keep their
-  warning if a later output is lost.
+- That standard error has just the notes and then the warning, and that routes keep those if
+  output is lost after they got out.
 - That the peaks aren't overstated, which limit is named for a limiting server, and which servers
   have the least room.
 - That a valid snapshot gets an answer, and that SIMD code reads and judges ordinary rows itself.

@@ -52,8 +52,8 @@ Options is cli.Cli {
 
 data Refusal { message: Text }
 
-// Routes that were saved before the error stay saved, and so still need their warning.
-data LostOutput { error: io.Error, warning: Text }
+// Routes that got out before the error can't be taken back, and so still need their warnings.
+data LostOutput { error: io.Error, warnings: Text }
 
 fn Options.policy(self) -> Policy {
   Policy {
@@ -177,21 +177,21 @@ fn save_files(
   servers: Fleet,
   shifts: [Shift],
   policy: Policy,
-  edit are_routes_saved: Bool,
+  edit are_routes_out: Bool,
 ) {
   out = options.routes?.file() else return save_forecast(options, servers, shifts, policy)
   job = routes.Writer(servers, shifts, policy)
   if is_stdout(out) {
     save_forecast(options, servers, shifts, policy)
-    return job.save(out.path(), edit are_routes_saved, () => {})
+    return job.save(out.path(), edit are_routes_out, () => {})
   }
 
   if options.forecast is some(other) and is_stdout(other) {
-    job.save(out.path(), edit are_routes_saved, () => {})
+    job.save(out.path(), edit are_routes_out, () => {})
     return save_forecast(options, servers, shifts, policy)
   }
 
-  job.save(out.path(), edit are_routes_saved, () => {
+  job.save(out.path(), edit are_routes_out, () => {
     save_forecast(options, servers, shifts, policy)
 
     // On a disk that ignores case, two new names only turn out to be one file now.
@@ -199,34 +199,43 @@ fn save_files(
   })
 }
 
-spec fn was_warned(lines: Str) -> Bool {
-  lines.is_empty() or any Stderr.write(bytes) returned :done { bytes == lines.bytes }
+spec fn was_warned(lines: [u8]) -> Bool {
+  lines.size == 0 or any Stderr.write(bytes) returned :done { bytes == lines }
 }
 
 // An answer whose warnings are lost doesn't count as one.
 fn warn(lines: Str) {
-  claim if succeeds { was_warned(lines) }
+  claim if succeeds { was_warned(lines.bytes) }
 
   if not lines.is_empty() and Stderr.write(lines) is :failed(_) {
     fail Refusal { message: "standard error can't be written" }
   }
 }
 
+// What standard error ends with, once any routes are out.
+fn Options.warnings(self, answer: Report) -> Text {
+  if @routes is none { return "" }
+  if @prints_routes() { answer.notes + answer.routes_warning() } else { answer.routes_warning() }
+}
+
 fn write_answer(options: Options, servers: Fleet, answer: Report, policy: Policy) {
-  var are_routes_saved = false
+  warnings = options.warnings(answer)
+  var are_routes_out = false
   {
-    save_files(options, servers, answer.shifts, policy, edit are_routes_saved)
+    save_files(options, servers, answer.shifts, policy, edit are_routes_out)
     if options.prints_routes() {
-      routes.Writer(servers, answer.shifts, policy).write(text => io.write_stdout(text))
+      routes.Writer(servers, answer.shifts, policy).write(text => {
+        io.write_stdout(text)
+        are_routes_out = true
+      })
     } else {
       for piece in answer.pieces { io.write_stdout(piece) }
     }
   } catch io.Error(error) {
-    fail LostOutput { error, warning: if are_routes_saved { answer.routes_warning() } else { "" } }
+    fail LostOutput { error, warnings: if are_routes_out { warnings } else { "" } }
   }
 
-  if options.prints_routes() { warn(answer.notes) }
-  if options.routes is not none { warn(answer.routes_warning()) }
+  warn(warnings)
 }
 
 // Returns whether the answer is yes.
@@ -240,7 +249,9 @@ fn run(options: Options) -> Bool {
   // Any routes come with their warning, and printed ones with the report's notes.
   claim if succeeds and options.routes is some(out) {
     any report.make returned made {
-      was_warned(made.routes_warning()) and (out.path() is not none or was_warned(made.notes))
+      was_warned(
+        (if out.path() is none { made.notes.bytes } else { [] }) + made.routes_warning().bytes
+      )
     }
   }
 
@@ -297,7 +308,7 @@ fn main() -> u8 {
       io.Error(e) => io.report(2, "drain: {e}")
       LostOutput(lost) => {
         code = io.report(2, "drain: {lost.error}")
-        warn(lost.warning) catch Refusal(_) {}
+        warn(lost.warnings) catch Refusal(_) {}
         code
       }
     }

@@ -139,8 +139,8 @@ pub fn Writer.write<E>(self, batch_work: Int = 16_000, add: fn([u8]) fails E) {
 }
 
 // Saves the routes, and calls `meanwhile` once they're written. If that fails, a file keeps what it
-// had. A pipe can't, so `is_saved` says whether the routes got there.
-pub fn Writer.save<E>(self, path: Path, edit is_saved: Bool, meanwhile: fn() fails E | io.Error) {
+// had. A pipe can't, so `are_out` is set if any of the routes may have reached their reader.
+pub fn Writer.save<E>(self, path: Path, edit are_out: Bool, meanwhile: fn() fails E | io.Error) {
   if (io.stat_no_follow(path) catch _ { none })?.kind is some(:file) | none {
     file_changes.save_by_writer(path, out => {
       @write(text => out.add(text))
@@ -148,7 +148,7 @@ pub fn Writer.save<E>(self, path: Path, edit is_saved: Bool, meanwhile: fn() fai
       meanwhile()
     })
 
-    is_saved = true
+    are_out = true
     return
   }
 
@@ -157,8 +157,11 @@ pub fn Writer.save<E>(self, path: Path, edit is_saved: Bool, meanwhile: fn() fai
   io.save_or_print(path, add => {
     @write(add)
     if is_file { meanwhile() }
-  })
+  }) catch io.Error(e) {
+    are_out = not is_file and e.reason is :closed
+    fail e
+  }
 
-  is_saved = true
+  are_out = true
   if not is_file { meanwhile() }
 }

@@ -128,6 +128,22 @@ for outputs in 'tried.csv' 'near.csv' 'tried.csv --forecast /dev/stdout' '/dev/n
   [ "$(sed 1d err)" = "$warning" ] || { echo "$outputs: no warning in: $(cat err)"; exit 1; }
 done
 
+# So do the first rows of routes whose reader stops early.
+{
+  head -n 1 "$fleet"
+  seq 50000 | sed 's/.*/a&,s&,e,100,60,8,1,0\nb&,s&,w,100,60,8,1,0/'
+} > many.csv
+warning='Unsafe routes. Services with a server past a limit: 50000.'
+"$PROGRAM" many.csv e --try 100 --routes - 2> err | head -n 3 > piped
+expect_text piped 's1,w,60,60,120'
+expect_text err "$warning"
+
+timeout 20 head -n 3 first > piped &
+expect_exit 2 timeout 20 "$PROGRAM" many.csv e --try 100 --routes first
+wait
+expect_text piped 's1,w,60,60,120'
+expect_text err "$warning"
+
 # A tried shift can give a load that's too large for 64 bits.
 {
   head -n 1 "$fleet"
