@@ -107,7 +107,8 @@ And these were decided here:
 - The report's tables show a name's first 255 bytes, and `...` if it has more. The forecast has all
   of it.
 - The forecast has every server. Its delay is empty if the queue would never empty, and a server that
-  gives up requests keeps its memory. It can't be written over the snapshot, unless that was piped.
+  gives up requests keeps its memory. It can't be written over the snapshot, unless that was
+  piped.
 - Notes and the warning of unsafe routes go to standard error last of all. If they can't be written,
   the exit code is 2.
 - If output is lost after routes were saved or began to be printed, as with `| head`, that isn't a

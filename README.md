@@ -49,7 +49,7 @@ A snapshot has to end in a line break, LF or CRLF, or it's refused, since it may
 just after a line break can't be seen: the answer is then for the servers that are left.
 
 A snapshot with a zero byte anywhere is refused, with the first one's line, since rows may have been
-wiped. That happens when two collectors write one file.
+wiped. That can happen when two collectors write one file.
 
 A file that changes during the read is read again, once. If it changes again before the answer is
 worked out, it's refused as still being written. A file that's redirected to standard input has just
@@ -164,8 +164,8 @@ or excluded ones, may be past a limit even when the answer is yes.
 
 **The snapshot** (`load.read`, `likeness.find`, `main`)
 - It ends in a line break. For a file, that's if nothing changes it during the read.
-- If it came on standard input, it has no zero byte. A named file goes through the same checks as
-  it's read in place, but that's only tested, as is the line that a complaint gives.
+- If it's held in memory, as standard input is, it has no zero byte. For a named file that's read in
+  place, the same checks are only tested, as is the line that a complaint gives.
 - Of the zones that were read, any that looks like a drained or excluded one is drained or excluded
   itself. Which names look alike is only tested.
 
