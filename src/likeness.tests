@@ -1,5 +1,5 @@
+import ./fixtures { east, header }
 import ./load
-import ./model { Limits }
 
 fn look_alike(a: Str, b: Str) -> Bool { key(a) == key(b) }
 
@@ -33,13 +33,12 @@ test "an invisible character never changes a key, even one that's all ASCII" {
 
 // Each zone has one server, and the first of those is called "North".
 fn found(zones: [Text], drained: Text, excluded: [Text], max_parts: Size) -> Pair? {
-  var text = "server,service,zone,capacity_rps,rps,memory_mb,memory_used_mb,age_s\n"
+  var text = Text(header)
   for at, zone in zones {
     text.add("{if at == 0 { "North" } else { "s{at}" }},web,{zone},1,1,1,1,1\n")
   }
 
-  limits = Limits { load: 80, delay_micros: 100_000, memory: 90, memory_growth: 100 }
-  chosen = Policy { zones: [drained], max_age: 60s, limits, excluded: Set.of(excluded) }
+  chosen = Policy { ..east, zones: [drained], excluded: Set.of(excluded) }
   settings = load.Settings { seed: 1, part_bytes: 1, max_parts }
   find(load.read(:bytes(text.bytes), chosen, settings), chosen)
 }

@@ -1,17 +1,9 @@
+import ./fixtures { east, header }
 import ./fleet { Label }
-import ./model { Limits }
 import ./pool { Pool }
 import ./samples
 
-const header = "server,service,zone,capacity_rps,rps,memory_mb,memory_used_mb,age_s\n"
-
 const seed: Seed = 0x9e37_79b9_7f4a_7c15
-
-const east = Policy {
-  zones: ["east"],
-  max_age: 60s,
-  limits: Limits { load: 80, delay_micros: 100_000, memory: 90, memory_growth: 100 },
-}
 
 type Contents = List<(Text, Pool, List<Label>)>
 

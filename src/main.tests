@@ -3,11 +3,11 @@ import csv
 import random
 import sim
 import server/scenarios { CommandResult, read_file, run_command, start_command, write_file }
+import ./fixtures { east, header }
 import ./plain/answer as plain
 import ./samples { Sample }
 
 const example: [u8] = embed "../examples/fleet.csv"
-const header = "server,service,zone,capacity_rps,rps,memory_mb,memory_used_mb,age_s\n"
 
 fn with_fleet(scene: fn()) {
   scenarios.run(main, autostart: false, files: [("fleet.csv", example.utf8_lossy())], scene)
@@ -295,11 +295,11 @@ fn look_alike(zone: Str, named: Str) -> Text {
 }
 
 test "traffic isn't sent to another spelling of a drained or excluded zone" with scenarios {
-  east = "{header}a,web,east,1000,300,16000,4000,5\n"
+  start = "{header}a,web,east,1000,300,16000,4000,5\n"
   with_fleet(() => {
-    expect_refusal(east + "b,web,East,1000,200,16000,4000,5\n", "east", look_alike("East", "east"))
+    expect_refusal(start + "b,web,East,1000,200,16000,4000,5\n", "east", look_alike("East", "east"))
     expect_refusal(
-      east + "b,web,west,1000,200,16000,4000,5\nc,web,west\u{200b},1000,200,16000,4000,5\n",
+      start + "b,web,west,1000,200,16000,4000,5\nc,web,west\u{200b},1000,200,16000,4000,5\n",
       "east --exclude west",
       look_alike("westU+200B", "west"),
     )
@@ -1110,15 +1110,7 @@ test "hundreds of zones and services get the plain version's answer" with scenar
       + "1000,{300 + at % 490}.25,16384,{4000 + at * 7},{at % 64}\n"
   })
 
-  limits = Limits { load: 80, delay_micros: 100_000, memory: 90, memory_growth: 100 }
-  policy = Policy {
-    zones: ["east"],
-    max_age: 60s,
-    limits,
-    excluded: Set.of(["host-999"]),
-    spread: each(:capacity, :room),
-  }
-
+  policy = Policy { ..east, excluded: Set.of(["host-999"]), spread: each(:capacity, :room) }
   expect_plain_answer(Sample { snapshot: concat([header, rows.join("")]), policy, tried: none })
 }
 
@@ -1128,9 +1120,11 @@ test "names too long for the forecast's tables get the plain version's answer" w
     "host-{at},{"s".repeat(20 + at % 15)},{zone},1000,{100 + at},16384,4000,{at % 64}\n"
   })
 
-  limits = Limits { load: 80, delay_micros: 100_000, memory: 90, memory_growth: 100 }
-  policy = Policy { zones: ["east"], max_age: 60s, limits }
-  expect_plain_answer(Sample { snapshot: concat([header, rows.join("")]), policy, tried: none })
+  expect_plain_answer(Sample {
+    snapshot: concat([header, rows.join("")]),
+    policy: east,
+    tried: none,
+  })
 }
 
 // Each of a hundred services has a limiting server, and the first of those has these names.

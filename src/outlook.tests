@@ -1,4 +1,5 @@
 import random
+import ./fixtures { default_limits }
 import ./model { Percent, Rate }
 import ./policy { Role }
 import ./units { permille_up }
@@ -17,7 +18,7 @@ fn expect_plain(reading: Reading, change: Int, limits: Limits) -> Bool {
 
 test "a usual server is covered, right up to its limits" {
   server = Reading { capacity: 1_000_000, rate: 500_000, memory: 8000, memory_used: 4800 }
-  limits = Limits { load: 80, delay_micros: 5000, memory: 90, memory_growth: 100 }
+  limits = Limits { ..default_limits, delay_micros: 5000 }
   expect expect_plain(server, each(-500_000, 0, 300_000), limits)
   expect not expect_plain(server, each(300_001, 1 << 32), limits)
   expect not expect_plain(Reading { ..server, memory: 0, memory_used: 0 }, 0, limits)

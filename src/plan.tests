@@ -1,4 +1,5 @@
 import random
+import ./fixtures { default_limits }
 import ./model { Limits, Verdict }
 import ./plain/snapshot { Server }
 import ./policy { Policy }
@@ -6,7 +7,7 @@ import ./policy { Policy }
 const east = Policy {
   zones: ["east"],
   max_age: 60s,
-  limits: Limits { load: 80, delay_micros: 1_000_000_000, memory: 90, memory_growth: 100 },
+  limits: Limits { ..default_limits, delay_micros: 1_000_000_000 },
 }
 
 fn server(zone: Str, capacity: Rate, rate: Rate, age: Duration = 0s) -> Server {

@@ -1,9 +1,10 @@
 import random
+import ./fixtures { default_limits }
 import ./model { Percent }
 import ./plain/plan as plain
 import ./policy { Role }
 
-const limits = Limits { load: 80, delay_micros: 1_000_000_000, memory: 90, memory_growth: 100 }
+const limits = Limits { ..default_limits, delay_micros: 1_000_000_000 }
 
 fn server(capacity: Rate, rate: Rate, memory_used: u32 = 0) -> Reading {
   Reading { capacity, rate, memory: 100, memory_used }

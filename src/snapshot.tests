@@ -1,7 +1,5 @@
+import ./fixtures { default_limits, header }
 import ./fleet { Label }
-import ./model { Limits }
-
-const header = "server,service,zone,capacity_rps,rps,memory_mb,memory_used_mb,age_s\n"
 
 test parse_thousandths {
   "12", :up                     => 12_000
@@ -21,10 +19,8 @@ test parse_thousandths {
   "9223372036854775.808", :down => none
 }
 
-const limits = Limits { load: 80, delay_micros: 100_000, memory: 90, memory_growth: 100 }
-
 fn read(text: Str, max_age: Duration = 60s, label_bytes: Size = 1000) -> Fleet {
-  parse(text, Policy { zones: [], max_age, limits }, 1, label_bytes)
+  parse(text, Policy { zones: [], max_age, limits: default_limits }, 1, label_bytes)
 }
 
 fn server_names(servers: Fleet) -> List<(Text, List<Text>)> {

@@ -1,4 +1,5 @@
 import random
+import ./fixtures { default_limits }
 import ./model { Percent, Rate }
 import ./policy { Role }
 
@@ -89,7 +90,7 @@ test "the verdicts agree on both sides of each limit" (seed: u32) {
 
 test "only a receiver gets a verdict" {
   swamped = Reading { capacity: 1, rate: 9, memory: 1, memory_used: 9 }
-  limits = Limits { load: 80, delay_micros: 1, memory: 90, memory_growth: 100 }
+  limits = Limits { ..default_limits, delay_micros: 1 }
   expect run(Pool.of(Role.all.map(role => (role, swamped))), 0, limits) == [7, 0, 0, 0, 0, 0, 0]
 }
 
