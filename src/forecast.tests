@@ -1,19 +1,13 @@
-import ./plain/answer as plain
-import ./report
-import ./samples
-import ./snapshot
+import ./answered { any_answered }
 
 test "the forecast is the plain one, however it's cut up" (seed: u32, size: u8, label_bytes: u16) {
-  sample = samples.any_sample(seed, 200, each(:capacity, :room))
-  :given(_, _, text, _, _) = plain.answer(sample.snapshot, sample.policy, sample.tried) else return
-  servers = snapshot.parse(sample.snapshot.utf8_lossy(), sample.policy, seed, label_bytes)
-  shifts = report.make(servers, :bytes([]), sample.policy, sample.tried).shifts
-  job = rows.Writer(servers, shifts, sample.policy)
+  asked = any_answered(seed, each(:capacity, :room), label_bytes) else return
+  job = rows.Writer(asked.servers, asked.found.shifts, asked.policy)
   var buffer = Buffer {}, written = copy rows.header.bytes
-  for piece in pieces_of(servers, 1 + size % 40) {
+  for piece in pieces_of(asked.servers, 1 + size % 40) {
     job.write(piece, edit buffer)
     written.extend(buffer.text())
   }
 
-  expect written.utf8() == text
+  expect written.utf8() == asked.expected.forecast
 }

@@ -1021,11 +1021,12 @@ fn expect_plain_answer(sample: Sample) {
     expect run_command("any.csv {arguments(sample)} --forecast out.csv") == outcome
     match plain.answer(sample.snapshot, sample.policy, sample.tried) {
       :refused(message) => expect outcome == refusal("{system.unquoted_line(message)}")
-      :given(is_safe, stdout, rows, totals, warnings) => {
-        expect outcome == CommandResult { exit_code: if is_safe { 0 } else { 1 }, stdout }
-        expect read_file("out.csv") == rows
+      :given(expected) => {
+        exit_code = if expected.is_safe { 0 } else { 1 }
+        expect outcome == CommandResult { exit_code, stdout: expected.report }
+        expect read_file("out.csv") == expected.forecast
         expect run_command("any.csv {arguments(sample)} --routes -")
-          == CommandResult { ..outcome, stdout: totals, stderr: warnings }
+          == CommandResult { exit_code, stdout: expected.routes, stderr: expected.warnings }
       }
     }
   })

@@ -1,17 +1,13 @@
-import ./plain/answer as plain
-import ./samples
-import ./snapshot
+import ./answered { any_answered }
 
 test "the routes are the plain ones, however they're cut up" (
   seed: u32,
   batch_work: u8,
   label_bytes: u16,
 ) {
-  sample = samples.any_sample(seed, 200, each(:capacity, :room))
-  :given(_, _, _, text, _) = plain.answer(sample.snapshot, sample.policy, sample.tried) else return
-  servers = snapshot.parse(sample.snapshot.utf8_lossy(), sample.policy, seed, label_bytes)
-  shifts = report.make(servers, :bytes([]), sample.policy, sample.tried).shifts
+  asked = any_answered(seed, each(:capacity, :room), label_bytes) else return
+  job = Writer(asked.servers, asked.found.shifts, asked.policy)
   var written = List<u8>()
-  Writer(servers, shifts, sample.policy).write(Int(batch_work) * 4, piece => written.extend(piece))
-  expect written.utf8() == text
+  job.write(Int(batch_work) * 4, piece => written.extend(piece))
+  expect written.utf8() == asked.expected.routes
 }

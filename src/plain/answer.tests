@@ -10,9 +10,9 @@ import ./snapshot { Server, Service }
 import ./units { thousandths }
 
 // `warnings` go to standard error if the routes are printed.
-pub type Answer =
-  | refused(Text)
-  | given(is_safe: Bool, report: Text, forecast: Text, routes: Text, warnings: Text)
+pub data Outputs { is_safe: Bool, report: Text, forecast: Text, routes: Text, warnings: Text }
+
+pub type Answer = refused(Text) | given(Outputs)
 
 const header = "server,service,zone,role,rps,change_rps,new_rps,"
   + "load_percent,delay_ms,memory_percent,past_limit\n"
@@ -156,5 +156,6 @@ pub fn answer(bytes: [u8], policy: Policy, tried: Percent?) -> Answer {
     "Unsafe routes. Services with a server past a limit: {overloaded}.\n"
   }
 
-  :given(report.blocked_count(plans, tried) == 0, printed, forecast, routes, notes + warning)
+  is_safe = report.blocked_count(plans, tried) == 0
+  :given(Outputs { is_safe, report: printed, forecast, routes, warnings: notes + warning })
 }
