@@ -9,12 +9,35 @@ import ./samples { Sample }
 
 const example: [u8] = embed "../examples/fleet.csv"
 
-fn with_fleet(scene: fn()) {
+// Runs `scene` on a machine that has the program and no files.
+fn with_machine(scene: fn()) { scenarios.run(main, autostart: false, scene: scene) }
+
+// The same, but with the README's example as fleet.csv.
+fn with_example(scene: fn()) {
   scenarios.run(main, autostart: false, files: [("fleet.csv", example.utf8_lossy())], scene)
+}
+
+// Asks about this snapshot, from a file.
+fn ask(input: Str, question: Str) -> CommandResult {
+  write_file("any.csv", input)
+  run_command("any.csv {question}")
 }
 
 fn refusal(message: Str) -> CommandResult {
   CommandResult { exit_code: 2, stderr: "drain: {message}\n" }
+}
+
+// The question is refused from a file and from standard input, and earlier files are left as they
+// were.
+fn expect_refusal(input: Str, question: Str, message: Str) {
+  write_file("any.csv", input)
+  write_file("out.csv", "earlier")
+  write_file("routes.csv", "earlier")
+  expect run_command("any.csv {question}") == refusal(message)
+  expect run_command("- {question} --try 0 --forecast out.csv", input: input) == refusal(message)
+  expect run_command("any.csv {question} --forecast out.csv --routes routes.csv")
+    == refusal(message)
+  expect read_file("out.csv") == "earlier" and read_file("routes.csv") == "earlier"
 }
 
 test "a zone that can't be drained" with scenarios {
@@ -31,7 +54,7 @@ test "a zone that can't be drained" with scenarios {
     cart     cart-3  south  load       240.001     56.0%       37.5%
 
     """
-  with_fleet(() => {
+  with_example(() => {
     expect run_command("fleet.csv east") == CommandResult { exit_code: 1, stdout: expected }
     expect run_command("- east", input: example.utf8_lossy()).stdout == expected
   })
@@ -49,11 +72,11 @@ test "a zone that can, though one of its readings is stale" with scenarios {
     Stale readings in west: 1. There may be more traffic to move than is shown.
 
     """
-  with_fleet(() => expect run_command("fleet.csv west") == CommandResult { stdout: expected })
+  with_example(() => expect run_command("fleet.csv west") == CommandResult { stdout: expected })
 }
 
 test "a service with nowhere to go" with scenarios {
-  with_fleet(() => {
+  with_example(() => {
     outcome = run_command("fleet.csv west south")
     expect outcome.exit_code == 1
     expect outcome.stdout.contains("\nmail has no server that can receive traffic.\n")
@@ -75,21 +98,21 @@ test "the forecast has every server" with scenarios {
     web-5,web,south,receiver,400,266.666,666.666,66.7,3,64.2,
 
     """
-  with_fleet(() => {
+  with_example(() => {
     expect run_command("fleet.csv east --forecast out.csv") == run_command("fleet.csv east")
     expect read_file("out.csv") == expected
   })
 }
 
 test "a server that's down has no load, delay or memory to forecast" with scenarios {
-  with_fleet(() => {
+  with_machine(() => {
     _ = run_command("- east --forecast out.csv", input: "{header}\"a,1\",web,east,0,5,0,0,1\n")
     expect read_file("out.csv")?.lines().last() == `"a,1",web,east,source,5,0,5,,,,load+delay`
   })
 }
 
 test "the forecast can't replace the snapshot, or be lost unnoticed" with scenarios {
-  with_fleet(() => {
+  with_example(() => {
     expect run_command("fleet.csv west --forecast ./fleet.csv")
       == refusal("the forecast would overwrite the snapshot")
     expect run_command("fleet.csv west --forecast no/out.csv")
@@ -98,7 +121,7 @@ test "the forecast can't replace the snapshot, or be lost unnoticed" with scenar
 }
 
 test "--try predicts a chosen shift, and answers for it" with scenarios {
-  with_fleet(() => {
+  with_example(() => {
     half = run_command("fleet.csv east --try 50")
     expect half.exit_code == 0
     expect half.stdout.starts_with("Yes: every service can move 50% out of east.")
@@ -116,14 +139,14 @@ test "--try predicts a chosen shift, and answers for it" with scenarios {
 
 test "--try shows a queue that never empties" with scenarios {
   input = "{header}a,web,east,2000000,2000000,1,1,1\nb,web,west,0.001,0,4294967295,1,1\n"
-  with_fleet(() => {
+  with_machine(() => {
     outcome = run_command("- east --try 100", input: input)
     expect outcome.exit_code == 1 and outcome.stdout.contains("200000000000.0%    unbounded")
   })
 }
 
 test "an excluded server or zone receives nothing" with scenarios {
-  with_fleet(() => {
+  with_example(() => {
     _ = run_command("fleet.csv east --exclude cart-2 --exclude web-1 --forecast out.csv")
     rows = read_file("out.csv") else panic("it was written")
     expect rows.contains("cart-2,cart,west,excluded,200,0,200,")
@@ -139,14 +162,14 @@ test "an excluded server or zone receives nothing" with scenarios {
 test "a reading can be older than the longest --max-age, whichever reader gets it" with scenarios {
   name = each("b", `"b"`)
   input = "{header}a,web,east,100,10,8,1,0\n{name},web,west,100,10,8,1,9000000000000000\n"
-  with_fleet(() => {
+  with_machine(() => {
     outcome = run_command("- east --max-age {1 << 60}us", input: input)
     expect outcome.exit_code == 1 and outcome.stdout.contains("web has no server that can receive")
   })
 }
 
 test "each limit has an option" with scenarios {
-  with_fleet(() => {
+  with_example(() => {
     expect run_command("fleet.csv west --max-load 79").exit_code == 1
     expect run_command("fleet.csv west --max-delay 54ms").exit_code == 1
     expect run_command("fleet.csv west --max-memory 64").exit_code == 1
@@ -157,7 +180,7 @@ test "each limit has an option" with scenarios {
 }
 
 test "a question that can't be answered is refused" with scenarios {
-  with_fleet(() => {
+  with_example(() => {
     expect run_command("fleet.csv est") == refusal("the snapshot has no zone called est")
     expect run_command("- east", input: header) == refusal("the snapshot has no zone called east")
     expect run_command("x east") == refusal(`"x": no such file or folder`)
@@ -175,23 +198,11 @@ test "a name can't begin or end with any kind of space, whichever reader gets it
   quote = each("", "\"")
   var cells: List<Text> = ["b", "web", "east", "100,10,8,1,0"]
   cells[at] = quote + each(space + cells[at], cells[at] + space) + quote
-  with_fleet(() => {
+  with_machine(() => {
     outcome = run_command("- east", input: "{header}a,web,east,100,10,8,1,0\n{cells.join(",")}\n")
     expect outcome.exit_code == 2
     expect outcome.stderr.starts_with("drain: line 3: {column} has to be a name")
   })
-}
-
-// It's refused from a file and from standard input, and earlier files are left as they were.
-fn expect_refusal(input: Str, question: Str, message: Str) {
-  write_file("any.csv", input)
-  write_file("out.csv", "earlier")
-  write_file("routes.csv", "earlier")
-  expect run_command("any.csv {question}") == refusal(message)
-  expect run_command("- {question} --try 0 --forecast out.csv", input: input) == refusal(message)
-  expect run_command("any.csv {question} --forecast out.csv --routes routes.csv")
-    == refusal(message)
-  expect read_file("out.csv") == "earlier" and read_file("routes.csv") == "earlier"
 }
 
 const cut_off = "the snapshot may be cut off: its last line needs a line break"
@@ -207,7 +218,7 @@ test "an age that's cut short doesn't pass for a fresh one" with scenarios {
     web has no server that can receive traffic.
 
     """
-  with_fleet(() => {
+  with_machine(() => {
     expect_refusal(start, "east", cut_off)
     expect run_command("- east", input: "{start}00\n".replace("\n", "\r\n"))
       == CommandResult { exit_code: 1, stdout: expected }
@@ -223,7 +234,7 @@ test "a snapshot is called cut off even if what's left has another fault" with s
     "{header}\"a\nb",
     "{header}\u{0}",
   )
-  with_fleet(() => {
+  with_machine(() => {
     expect_refusal(input, "east", cut_off)
     write_file("half.csv", concat([input, "ü".bytes[..1]]))
     expect run_command("half.csv east") == refusal(cut_off)
@@ -237,7 +248,7 @@ test "a row that's wiped to zeros doesn't vanish, even into a column that's igno
   (a, b) = ("a,web,east,1000,400,16000,4000,5", "b,web,west,1000,100,16000,4000,5")
   in_name = "{header}{a}\n{b}\n{"\u{0}".repeat(32)}d,cart,west,500,380,8000,3000,2\n"
   in_note = "{header.trim()},note\n{a},\n{b},{"\u{0}".repeat(34)}\n"
-  with_fleet(() => {
+  with_machine(() => {
     expect_refusal(in_name, "east", "line 4: {zero_byte}")
     expect_refusal(in_note, "east", "line 3: {zero_byte}")
   })
@@ -259,7 +270,7 @@ test "stray quotes don't hide a row, in a name or in a column that's ignored" wi
     c,web,west,1000,200,16000,4000,5,
 
     """
-  with_fleet(() => expect_refusal(each(in_name, in_note), "east", "line 2: {line_break}"))
+  with_machine(() => expect_refusal(each(in_name, in_note), "east", "line 2: {line_break}"))
 }
 
 test "quoted commas, doubled quotes and blank lines hide nothing" with scenarios {
@@ -282,7 +293,7 @@ test "quoted commas, doubled quotes and blank lines hide nothing" with scenarios
     web      c,1     west  load          600     20.0%       25.0%
 
     """
-  with_fleet(() => {
+  with_machine(() => {
     write_file("any.csv", input)
     expect run_command("any.csv east --exclude East")
       == CommandResult { exit_code: 1, stdout: expected }
@@ -296,7 +307,7 @@ fn look_alike(zone: Str, named: Str) -> Text {
 
 test "traffic isn't sent to another spelling of a drained or excluded zone" with scenarios {
   start = "{header}a,web,east,1000,300,16000,4000,5\n"
-  with_fleet(() => {
+  with_machine(() => {
     expect_refusal(start + "b,web,East,1000,200,16000,4000,5\n", "east", look_alike("East", "east"))
     expect_refusal(
       start + "b,web,west,1000,200,16000,4000,5\nc,web,west\u{200b},1000,200,16000,4000,5\n",
@@ -321,7 +332,7 @@ test "zones that look alike are answered for if all of them are named, or none" 
     web      500       500  100.0%          2      0      65.0%      2.858ms        50.0%
 
     """
-  with_fleet(() => {
+  with_machine(() => {
     write_file("any.csv", input)
     expect run_command("any.csv east East") == CommandResult { stdout: expected }
   })
@@ -357,7 +368,7 @@ test "a data center that's drained or excluded gets no traffic under any spellin
   }
 
   at_risk = zones.filter(zone => not named.has(zone) and named.any(each => each.0 == zone.0))
-  with_fleet(() => {
+  with_machine(() => {
     if at_risk.first() is some(first) {
       twin = zones.filter(zone => named.has(zone) and zone.0 == first.0)[0]
       expect_refusal(input, question, look_alike(first.2, twin.2))
@@ -373,14 +384,14 @@ test "a data center that's drained or excluded gets no traffic under any spellin
 }
 
 test "names can't send control codes to the terminal" with scenarios {
-  with_fleet(() => {
+  with_machine(() => {
     outcome = run_command("- east", input: "{header}a,we\u{1b}[2Jb,east,1,1,1,1,1\n")
     expect outcome.exit_code == 1 and not outcome.stdout.has('\u{1b}')
   })
 }
 
 test "an answer that's lost isn't a yes" with scenarios {
-  with_fleet(() => {
+  with_example(() => {
     process = start_command("fleet.csv west")
     process.close_output()
     expect process.wait_for_exit(1m) == 2
@@ -388,14 +399,14 @@ test "an answer that's lost isn't a yes" with scenarios {
 }
 
 test "a crash or a failing disk leaves the old forecast or the new one" with scenarios {
-  with_fleet(() => {
+  with_example(() => {
     _ = run_command("fleet.csv east --forecast out.csv")
     scenarios.check_all_or_nothing("fleet.csv west --forecast out.csv")
   })
 }
 
 test "a failed read or write never gives a wrong answer" with scenarios {
-  with_fleet(() => {
+  with_example(() => {
     right = run_command("fleet.csv east")
     simulate(only: [:error], () => {
       outcome = run_command("fleet.csv east")
@@ -418,12 +429,6 @@ const hot_fleet = """
 
   """
 
-// Asks about this snapshot, from a file.
-fn ask(input: Str, question: Str) -> CommandResult {
-  write_file("any.csv", input)
-  run_command("any.csv {question}")
-}
-
 test "by capacity, which is the default, one hot server stops its service" with scenarios {
   expected = """
     No: 1 of 1 service can't fully leave east.
@@ -436,7 +441,7 @@ test "by capacity, which is the default, one hot server stops its service" with 
     web      b       west  load            0     90.0%       25.0%
 
     """
-  with_fleet(() => {
+  with_machine(() => {
     expect ask(hot_fleet, each("east", "east --spread capacity"))
       == CommandResult { exit_code: 1, stdout: expected }
   })
@@ -451,7 +456,7 @@ test "by room, the other servers take its part" with scenarios {
     web      400       400  100.0%          2     1      1      70.0%      3.334ms        55.0%
 
     """
-  with_fleet(
+  with_machine(
     () => expect ask(hot_fleet, "east --spread room") == CommandResult { stdout: expected }
   )
 }
@@ -484,7 +489,7 @@ test "by room, the servers with the least are listed" with scenarios {
     cart     c       west   memory        75     40.0%       75.0%
 
     """
-  with_fleet(() => {
+  with_machine(() => {
     expect ask(input, "east --spread room") == CommandResult { exit_code: 1, stdout: expected }
   })
 }
@@ -518,14 +523,14 @@ test "by room, --try gives a full server nothing" with scenarios {
     db has no server that can receive traffic.
 
     """
-  with_fleet(() => {
+  with_machine(() => {
     expect ask(input, "east --spread room --try 45 --exclude e")
       == CommandResult { exit_code: 1, stdout: expected }
   })
 }
 
 test "a server is full in the forecast even if its service has nothing to move" with scenarios {
-  with_fleet(() => {
+  with_machine(() => {
     _ = ask(
       hot_fleet + "f,db,west,1000,800,16000,4000,5\n",
       "east --spread room --forecast out.csv",
@@ -538,7 +543,7 @@ test "a server is full in the forecast even if its service has nothing to move" 
 }
 
 test "there's no other spread" with scenarios {
-  with_fleet(() => {
+  with_machine(() => {
     expect ask(hot_fleet, "east --spread {each("even", "Room", "r")}")
       == refusal("--spread has to be one of capacity, room (see --help)")
   })
@@ -550,7 +555,7 @@ const no_receiver = "web has no server that can receive traffic.\n"
 
 test "the routes count every server in a zone, and can be printed or saved" with scenarios {
   expected = routes_header + "web,east,400,-400,0\nweb,south,700,100,800\nweb,west,1100,300,1400\n"
-  with_fleet(() => {
+  with_machine(() => {
     expect ask(hot_fleet, "east --spread room --routes -") == CommandResult { stdout: expected }
     expect run_command("- east --spread room --routes -", input: hot_fleet).stdout == expected
     expect ask(hot_fleet, "east --spread room --routes routes.csv")
@@ -582,7 +587,7 @@ test "the routes are in order, and leave out what doesn't change" with scenarios
     web,west,250.5,266.667,517.167
 
     """
-  with_fleet(() => {
+  with_machine(() => {
     expect ask(input, "east south --routes -") == CommandResult { exit_code: 1, stdout: expected }
     expect ask(hot_fleet, "east --spread room --exclude c --exclude south --routes -")
       == CommandResult { exit_code: 1, stdout: routes_header, stderr: no_receiver }
@@ -590,7 +595,7 @@ test "the routes are in order, and leave out what doesn't change" with scenarios
 }
 
 test "the routes can't replace the snapshot or the forecast, even before it exists" with scenarios {
-  with_fleet(() => {
+  with_example(() => {
     expect run_command("fleet.csv east --forecast out.csv --routes ./fleet.csv")
       == refusal("the routes would overwrite the snapshot")
     expect run_command("x.csv east --routes ./x.csv")
@@ -607,7 +612,7 @@ test "the routes can't replace the snapshot or the forecast, even before it exis
 }
 
 test "the routes don't replace a new forecast on a disk that ignores case" with scenarios {
-  with_fleet(() => {
+  with_example(() => {
     scenarios.main_host().edit_disk(disk => { disk.ignores_case = true })
     expect run_command("fleet.csv east --forecast out.csv --routes OUT.csv")
       == refusal("the routes would overwrite the forecast")
@@ -621,7 +626,7 @@ test "if either file can't be made, the other is left alone and nothing is print
     "--forecast no/x --routes out.csv",
     "--forecast no/x --routes -",
   )
-  with_fleet(() => {
+  with_example(() => {
     write_file("out.csv", "earlier")
     expect run_command("fleet.csv west {outputs}") == refusal(`"no/x": no such file or folder`)
     expect read_file("out.csv") == "earlier"
@@ -629,7 +634,7 @@ test "if either file can't be made, the other is left alone and nothing is print
 }
 
 test "routes that are lost aren't a yes" with scenarios {
-  with_fleet(() => {
+  with_example(() => {
     process = start_command("fleet.csv west --routes -")
     process.close_output()
     expect process.wait_for_exit(1m) == 2
@@ -637,7 +642,7 @@ test "routes that are lost aren't a yes" with scenarios {
 }
 
 test "a crash or a failing disk leaves the old routes or the new ones" with scenarios {
-  with_fleet(() => {
+  with_example(() => {
     _ = run_command("fleet.csv east --routes routes.csv")
     scenarios.check_all_or_nothing("fleet.csv west --routes routes.csv")
   })
@@ -646,7 +651,7 @@ test "a crash or a failing disk leaves the old routes or the new ones" with scen
 test "a failing disk leaves each file whole, and an answer means that both are new" with scenarios {
   (earlier, later) = ("fleet.csv east", "fleet.csv west")
   outputs = "--forecast out.csv --routes routes.csv"
-  with_fleet(() => {
+  with_example(() => {
     right = run_command("{later} {outputs}")
     after = (read_file("out.csv"), read_file("routes.csv"))
     _ = run_command("{earlier} {outputs}")
@@ -686,7 +691,7 @@ test "--to keeps the traffic in a zone" with scenarios {
     web      600       600  100.0%          2      0      50.0%      1.667ms        45.0%
 
     """
-  with_fleet(() => {
+  with_machine(() => {
     expect ask(wide_fleet, "east --to west") == CommandResult { stdout: expected }
   })
 }
@@ -706,7 +711,7 @@ test "what the targets can't take doesn't spill over" with scenarios {
     cart has no server that can receive traffic.
 
     """
-  with_fleet(() => {
+  with_machine(() => {
     expect ask(wide_fleet, "east --to south") == CommandResult { exit_code: 1, stdout: expected }
   })
 }
@@ -722,7 +727,7 @@ test "a target counts once, in any order" with scenarios {
     web,south,400,120,520
 
     """
-  with_fleet(() => {
+  with_machine(() => {
     expect ask(wide_fleet, "east {names} --routes -") == CommandResult { stdout: expected }
   })
 }
@@ -737,7 +742,7 @@ test "targets can share by room" with scenarios {
     web      600       600  100.0%          2     0      0      64.0%      2.778ms        61.0%
 
     """
-  with_fleet(() => {
+  with_machine(() => {
     expect ask(wide_fleet, "east --to web-3 --to south --to cart-2 --spread room")
       == CommandResult { stdout: expected }
   })
@@ -756,7 +761,7 @@ test "a shift to targets can be tried" with scenarios {
     web      web-4   south  load          400     40.0%       25.0%
 
     """
-  with_fleet(() => {
+  with_machine(() => {
     expect ask(wide_fleet, "east --to web-4 --to cart-3 --try 50")
       == CommandResult { stdout: expected }
   })
@@ -777,7 +782,7 @@ test "a target that names both a server and a zone means both" with scenarios {
     web,west,100,100,200
 
     """
-  with_fleet(() => {
+  with_machine(() => {
     expect ask(input, "east --to spare --routes -") == CommandResult { stdout: expected }
   })
 }
@@ -790,7 +795,7 @@ test "a target that isn't in the snapshot is refused" with scenarios {
     ("--to web-9 --to wets", "web-9"),
     ("--to web-9 --exclude wets", "wets"),
   )
-  with_fleet(() => {
+  with_machine(() => {
     expect_refusal(
       wide_fleet,
       "east {question}",
@@ -800,12 +805,12 @@ test "a target that isn't in the snapshot is refused" with scenarios {
 }
 
 test "an empty target doesn't mean anywhere" with scenarios {
-  with_fleet(() => expect ask(wide_fleet, "east --to ''").exit_code == 2)
+  with_machine(() => expect ask(wide_fleet, "east --to ''").exit_code == 2)
 }
 
 test "a target that's drained, excluded or stale receives nothing" with scenarios {
   targets = each("east", "a", "e", "c --exclude c", "c --exclude west", "south --exclude d")
-  with_fleet(() => {
+  with_machine(() => {
     expect ask(hot_fleet, "east --to {targets} --try 100 --routes -")
       == CommandResult { exit_code: 1, stdout: routes_header, stderr: no_receiver }
   })
@@ -818,7 +823,7 @@ test "--to is the same as excluding every other server" (choice: u16) with scena
   others = rows.filter(row => not targets.has(row[0]) and not targets.has(row[2]))
   option = ["", "--spread room", "--try 90"][(choice >> 12) % 3]
   question = "east {option} --forecast out.csv --routes routes.csv"
-  with_fleet(() => {
+  with_machine(() => {
     found = [
       targets.map(name => " --to {name}").join(""),
       others.map(row => " --exclude {row[0]}").join(""),
@@ -832,7 +837,7 @@ test "--to is the same as excluding every other server" (choice: u16) with scena
 test "--to doesn't excuse another spelling of a drained or excluded zone" with scenarios {
   input = wide_fleet + "web-6,web,East,1000,200,16000,4000,5\n"
   target = each("East", "web-6", "west")
-  with_fleet(() => {
+  with_machine(() => {
     expect_refusal(input, "east --to {target}", look_alike("East", "east"))
     expect_refusal(input, "north --exclude east --to {target}", look_alike("East", "east"))
   })
@@ -840,13 +845,13 @@ test "--to doesn't excuse another spelling of a drained or excluded zone" with s
 
 test "another spelling of a target gets nothing" with scenarios {
   input = wide_fleet + "web-6,web,West,1000,200,16000,4000,5\n"
-  with_fleet(() => {
+  with_machine(() => {
     expect ask(input, "east --to west --routes -") == ask(wide_fleet, "east --to west --routes -")
   })
 }
 
 test "the help has --to" with scenarios {
-  with_fleet(() => expect run_command("--help").stdout.contains("\n  --to NAME "))
+  with_machine(() => expect run_command("--help").stdout.contains("\n  --to NAME "))
 }
 
 const blank_fleet = """
@@ -870,7 +875,7 @@ test "a busy server that reports no memory is noted" with scenarios {
 
     {blank_note(1)}
     """
-  with_fleet(() => expect ask(blank_fleet, "east") == CommandResult { stdout: expected })
+  with_machine(() => expect ask(blank_fleet, "east") == CommandResult { stdout: expected })
 }
 
 test "one that's idle, stale, excluded, drained or in an unlisted service isn't" with scenarios {
@@ -898,14 +903,14 @@ test "one that's idle, stale, excluded, drained or in an unlisted service isn't"
     Stale readings in east: 1. There may be more traffic to move than is shown.
     {blank_note(2)}
     """
-  with_fleet(() => {
+  with_machine(() => {
     expect ask(input, "east --spread room --exclude f")
       == CommandResult { exit_code: 1, stdout: expected }
   })
 }
 
 test "printed routes come with the report's notes" with scenarios {
-  with_fleet(() => {
+  with_machine(() => {
     expect ask("{header}a,web,east,1000,0,16000,4000,9000\n", "east --routes -") == CommandResult {
       stdout: routes_header,
       stderr: "Stale readings in east: 1. There may be more traffic to move than is shown.\n",
@@ -919,7 +924,7 @@ test "printed routes come with the report's notes" with scenarios {
 }
 
 test "routes that are refused or lost come with no notes" with scenarios {
-  with_fleet(() => {
+  with_machine(() => {
     expect ask(blank_fleet, "east --routes - --forecast no/x")
       == refusal(`"no/x": no such file or folder`)
     process = start_command("any.csv east --routes -")
@@ -957,7 +962,7 @@ test "routes that overload a server come with a warning, and safe ones don't" wi
     web,west,790,8,798
 
     """
-  with_fleet(() => {
+  with_machine(() => {
     expect ask(tight_fleet, "east --try 100 --routes -")
       == CommandResult { exit_code: 1, stdout: all, stderr: note + unsafe_warning(1) }
     expect ask(tight_fleet, "east --try 2 --routes -")
@@ -971,7 +976,7 @@ test "routes that overload a server come with a warning, and safe ones don't" wi
 test "a receiver that's past a limit counts even if it gains nothing, once any traffic moves"
     with scenarios {
   input = "{header}a,web,east,1,0.001,8,1,0\nb,web,west,900,0,8,1,0\nc,web,west,20,19,8,1,0\n"
-  with_fleet(() => {
+  with_machine(() => {
     expect ask(input, "east {each("", "--try 0")} --routes -").stderr == ""
     expect ask(input, "east --try 1 --routes - --forecast out.csv").stderr == unsafe_warning(1)
     expect read_file("out.csv") is some(rows) and rows.contains("\nc,web,west,receiver,19,0,19,")
@@ -983,7 +988,7 @@ test "large counts have no commas" with scenarios {
     "a{at},s{at},east,100,60,8,1,0\nb{at},s{at},west,100,60,8,1,0\nc{at},s{at},west,0,1,8,1,0\n"
   })
 
-  with_fleet(() => {
+  with_machine(() => {
     expect ask(header + rows.join(""), "east --try 100 --routes -").stderr
       == blank_note(1000) + unsafe_warning(1000)
   })
@@ -991,7 +996,7 @@ test "large counts have no commas" with scenarios {
 
 test "unsafe routes that were saved get their warning even if the report is lost" with scenarios {
   (out, warning) = each(("routes.csv", unsafe_warning(1)), ("no/x", ""), ("-", ""))
-  with_fleet(() => {
+  with_machine(() => {
     write_file("any.csv", tight_fleet)
     process = start_command("any.csv east --try 100 --routes {out}")
     process.close_output()
@@ -1015,7 +1020,7 @@ fn arguments(sample: Sample) -> Text {
 }
 
 fn expect_plain_answer(sample: Sample) {
-  with_fleet(() => {
+  with_machine(() => {
     write_file("any.csv", sample.snapshot)
     outcome = run_command("any.csv {arguments(sample)}")
     expect run_command("any.csv {arguments(sample)} --forecast out.csv") == outcome
@@ -1050,7 +1055,7 @@ fn with_any_answer(seed: u32, check: fn(Str, CommandResult, [Row])) {
   sample = samples.any_sample(seed, 40, if seed % 2 == 0 { :capacity } else { :room })
   question =
     "any.csv " + arguments(if seed % 5 == 0 { samples.with_targets(sample, seed) } else { sample })
-  with_fleet(() => {
+  with_machine(() => {
     write_file("any.csv", sample.snapshot)
     outcome = run_command("{question} --forecast out.csv")
     forecast_text = read_file("out.csv") else return
@@ -1136,7 +1141,7 @@ fn limited_fleet(server: Str, service: Str, zone: Str) -> Text {
 
 test "one huge name doesn't make every row of the report huge" with scenarios {
   input = limited_fleet("b".repeat(100_000), "s", "west")
-  with_fleet(() => {
+  with_machine(() => {
     outcome = run_command("- east", input: input)
     expect outcome.exit_code == 1
     expect outcome.stdout.size < input.size
@@ -1147,7 +1152,7 @@ test "the report has the start of any name, and the forecast has all of it" with
   name = each("x", "é").repeat(each(127, 128, 255, 256, 5000))
   var names: List<Text> = ["b", "s", "west"]
   names[each(0..3)] = name
-  with_fleet(() => {
+  with_machine(() => {
     input = limited_fleet(names[0], names[1], names[2])
     printed = run_command("- east --forecast out.csv", input: input).stdout
     expect printed.lines().all(line => line.size < 400)
