@@ -1,35 +1,36 @@
 // These tests run the real main on a simulated machine.
-import csv
 import random
 import sim
 import server/scenarios { CommandResult, read_file, run_command, start_command, write_file }
-import ./fixtures { east, header }
-import ./plain/answer as plain
-import ./samples { Sample }
+import ./fixtures { header }
+import ./command/common {
+  blank_fleet, blank_note, hot_fleet, no_receiver, routes_header, wide_fleet,
+}
+import ./command/generated { with_any_answer }
 
-const example: [u8] = embed "../examples/fleet.csv"
+pub const example: [u8] = embed "../examples/fleet.csv"
 
 // Runs `scene` on a machine that has the program and no files.
-fn with_machine(scene: fn()) { scenarios.run(main, autostart: false, scene: scene) }
+pub fn with_machine(scene: fn()) { scenarios.run(main, autostart: false, scene: scene) }
 
 // The same, but with the README's example as fleet.csv.
-fn with_example(scene: fn()) {
+pub fn with_example(scene: fn()) {
   scenarios.run(main, autostart: false, files: [("fleet.csv", example.utf8_lossy())], scene)
 }
 
 // Asks about this snapshot, from a file.
-fn ask(input: Str, question: Str) -> CommandResult {
+pub fn ask(input: Str, question: Str) -> CommandResult {
   write_file("any.csv", input)
   run_command("any.csv {question}")
 }
 
-fn refusal(message: Str) -> CommandResult {
+pub fn refusal(message: Str) -> CommandResult {
   CommandResult { exit_code: 2, stderr: "drain: {message}\n" }
 }
 
 // The question is refused from a file and from standard input, and earlier files are left as they
 // were.
-fn expect_refusal(input: Str, question: Str, message: Str) {
+pub fn expect_refusal(input: Str, question: Str, message: Str) {
   write_file("any.csv", input)
   write_file("out.csv", "earlier")
   write_file("routes.csv", "earlier")
@@ -420,15 +421,6 @@ test "a failed read or write never gives a wrong answer" with scenarios {
   })
 }
 
-const hot_fleet = """
-  {header}a,web,east,1000,400,16000,4000,5
-  b,web,west,1000,900,16000,4000,5
-  c,web,west,1000,200,16000,4000,5
-  d,web,south,1000,600,16000,4000,5
-  e,web,south,1000,100,16000,4000,900
-
-  """
-
 test "by capacity, which is the default, one hot server stops its service" with scenarios {
   expected = """
     No: 1 of 1 service can't fully leave east.
@@ -549,10 +541,6 @@ test "there's no other spread" with scenarios {
   })
 }
 
-const routes_header = "service,zone,rps,change_rps,new_rps\n"
-
-const no_receiver = "web has no server that can receive traffic.\n"
-
 test "the routes count every server in a zone, and can be printed or saved" with scenarios {
   expected = routes_header + "web,east,400,-400,0\nweb,south,700,100,800\nweb,west,1100,300,1400\n"
   with_machine(() => {
@@ -669,18 +657,6 @@ test "a failing disk leaves each file whole, and an answer means that both are n
     })
   })
 }
-
-const wide_fleet = """
-  {header}web-1,web,east,1000,600,16000,4000,5
-  web-2,web,west,2000,600,32000,8000,5
-  web-3,web,west,1000,200,16000,4000,5
-  web-4,web,south,1000,400,16000,4000,5
-  web-5,web,north,4000,400,64000,8000,5
-  cart-1,cart,east,500,120,8000,2000,5
-  cart-2,cart,west,500,200,8000,2000,5
-  cart-3,cart,north,500,100,8000,2000,5
-
-  """
 
 test "--to keeps the traffic in a zone" with scenarios {
   expected = """
@@ -854,18 +830,6 @@ test "the help has --to" with scenarios {
   with_machine(() => expect run_command("--help").stdout.contains("\n  --to NAME "))
 }
 
-const blank_fleet = """
-  {header}a,web,east,1000,400,16000,4000,5
-  b,web,west,1000,100,16000,4000,5
-  c,web,west,1000,990,0,4000,5
-
-  """
-
-fn blank_note(count: Int) -> Text {
-  "Servers with traffic but no capacity or memory: {count}. "
-    + "This answer holds only if they're sent no more.\n"
-}
-
 test "a busy server that reports no memory is noted" with scenarios {
   expected = """
     Yes: all traffic can leave east.
@@ -1006,75 +970,6 @@ test "unsafe routes that were saved get their warning even if the report is lost
   })
 }
 
-fn arguments(sample: Sample) -> Text {
-  policy = sample.policy
-  var words = policy.zones.join(" ")
-  for name in policy.excluded { words.add(" --exclude {name}") }
-  for name in policy.targets { words.add(" --to {name}") }
-  if policy.spread is :room { words.add(" --spread room") }
-  if sample.tried is some(percent) { words.add(" --try {percent}") }
-  words
-    + " --max-age {policy.max_age.ms()}ms --max-load {policy.limits.load}"
-    + " --max-delay {policy.limits.delay_micros}us --max-memory {policy.limits.memory}"
-    + " --memory-growth {policy.limits.memory_growth}"
-}
-
-fn expect_plain_answer(sample: Sample) {
-  with_machine(() => {
-    write_file("any.csv", sample.snapshot)
-    outcome = run_command("any.csv {arguments(sample)}")
-    expect run_command("any.csv {arguments(sample)} --forecast out.csv") == outcome
-    match plain.answer(sample.snapshot, sample.policy, sample.tried) {
-      :refused(message) => expect outcome == refusal("{system.unquoted_line(message)}")
-      :given(expected) => {
-        exit_code = if expected.is_safe { 0 } else { 1 }
-        expect outcome == CommandResult { exit_code, stdout: expected.report }
-        expect read_file("out.csv") == expected.forecast
-        expect run_command("any.csv {arguments(sample)} --routes -")
-          == CommandResult { exit_code, stdout: expected.routes, stderr: expected.warnings }
-      }
-    }
-  })
-}
-
-test "any question gets the plain version's answer" (seed: u32) with scenarios {
-  expect_plain_answer(samples.any_sample(seed, 40, each(:capacity, :room)))
-}
-
-test "any question with targets gets the plain version's answer" (seed: u32) with scenarios {
-  sample = samples.any_sample(seed, 40, each(:capacity, :room))
-  expect_plain_answer(samples.with_targets(sample, seed))
-}
-
-// What a forecast's row says of a server.
-data Row { service: Text, role: Text, rate: Text, change: Text, past_limit: Text }
-
-// Asks a generated question. If there's an answer, calls `check` with the question, the outcome and
-// the forecast.
-fn with_any_answer(seed: u32, check: fn(Str, CommandResult, [Row])) {
-  sample = samples.any_sample(seed, 40, if seed % 2 == 0 { :capacity } else { :room })
-  question =
-    "any.csv " + arguments(if seed % 5 == 0 { samples.with_targets(sample, seed) } else { sample })
-  with_machine(() => {
-    write_file("any.csv", sample.snapshot)
-    outcome = run_command("{question} --forecast out.csv")
-    forecast_text = read_file("out.csv") else return
-    var reader = csv.named_reader(forecast_text, ','), rows = List<Row>()
-    while reader.next() {
-      cells = reader.row
-      rows.push(Row {
-        service: cells[1],
-        role: cells[3],
-        rate: cells[4],
-        change: cells[5],
-        past_limit: cells[10],
-      })
-    }
-
-    check(question, outcome, rows)
-  })
-}
-
 test "the report counts each busy server in its services that the forecast can't judge" (seed: u32)
     with scenarios {
   with_any_answer(seed, (_, outcome, rows) => {
@@ -1107,29 +1002,6 @@ test "any routes are called unsafe just if the forecast has a receiver past a li
 
     printed = run_command("{question} --routes -").stderr
     expect printed.ends_with(warning) and printed.count("Unsafe routes") == Int(count > 0)
-  })
-}
-
-test "hundreds of zones and services get the plain version's answer" with scenarios {
-  rows = List.filled_by(1200, at => {
-    "host-{at},service-{at % 200},{if at < 200 { "east" } else { "zone-{at % 301}" }},"
-      + "1000,{300 + at % 490}.25,16384,{4000 + at * 7},{at % 64}\n"
-  })
-
-  policy = Policy { ..east, excluded: Set.of(["host-999"]), spread: each(:capacity, :room) }
-  expect_plain_answer(Sample { snapshot: concat([header, rows.join("")]), policy, tried: none })
-}
-
-test "names too long for the forecast's tables get the plain version's answer" with scenarios {
-  rows = List.filled_by(90, at => {
-    zone = if at < 30 { "east" } else { "z".repeat(15 + at % 13) }
-    "host-{at},{"s".repeat(20 + at % 15)},{zone},1000,{100 + at},16384,4000,{at % 64}\n"
-  })
-
-  expect_plain_answer(Sample {
-    snapshot: concat([header, rows.join("")]),
-    policy: east,
-    tried: none,
   })
 }
 
