@@ -1,6 +1,12 @@
 // The snapshots and messages that several of the command's test files use.
 import ../fixtures { header }
 
+pub const small_fleet = """
+  {header}a,web,east,1000,500,16000,4000,5
+  b,web,west,1000,400,16000,11200,5
+
+  """
+
 // b is past the load limit already, and e is stale.
 pub const hot_fleet = """
   {header}a,web,east,1000,400,16000,4000,5

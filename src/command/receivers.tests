@@ -18,6 +18,30 @@ test "an excluded server or zone receives nothing" with scenarios {
   })
 }
 
+test "a reading that's exactly --max-age old receives, and an older one doesn't" with scenarios {
+  input = """
+    {header}a,web,east,1000,900,16000,4000,5
+    b,web,west,1000,400,16000,4000,120
+    c,web,west,1000,0,16000,4000,120.001
+
+    """
+  expected = """
+    No: 1 of 1 service can't fully leave east.
+
+    service  rps  safe rps   safe  receivers  stale  peak load  worst delay  peak memory
+    web      900       350  38.8%          1      1      75.0%          4ms        60.0%
+
+    The first servers to pass a limit:
+    service  server  zone  limit  beyond rps  load now  memory now
+    web      b       west  delay         350     40.0%       25.0%
+
+    """
+  with_machine(() => {
+    expect ask(input, "east --max-delay 4ms --max-age 120s")
+      == CommandResult { exit_code: 1, stdout: expected }
+  })
+}
+
 test "a reading can be older than the longest --max-age, whichever reader gets it" with scenarios {
   name = each("b", `"b"`)
   input = "{header}a,web,east,100,10,8,1,0\n{name},web,west,100,10,8,1,9000000000000000\n"

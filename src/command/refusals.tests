@@ -4,7 +4,7 @@ import random
 import server/scenarios { CommandResult, read_file, run_command, write_file }
 import ../fixtures { header }
 import ../main { ask, expect_refusal, refusal, with_example, with_machine }
-import ./common { hot_fleet, wide_fleet }
+import ./common { hot_fleet, small_fleet, wide_fleet }
 
 test "a question that can't be answered is refused" with scenarios {
   with_example(() => {
@@ -23,6 +23,34 @@ test "there's no other spread" with scenarios {
   with_machine(() => {
     expect ask(hot_fleet, "east --spread {each("even", "Room", "r")}")
       == refusal("--spread has to be one of capacity, room (see --help)")
+  })
+}
+
+test "an unknown zone is named before an exclusion, and that before a target" with scenarios {
+  with_machine(() => {
+    expect_refusal(small_fleet, "east est --exclude zz", "the snapshot has no zone called est")
+    expect_refusal(
+      small_fleet,
+      "east --to aa --exclude zz",
+      "the snapshot has no server or zone called zz",
+    )
+  })
+}
+
+test "of several unknown exclusions, the one that's named depends on the known ones"
+    with scenarios {
+  (exclusions, name) = each(
+    ("--exclude y --exclude x --exclude b", "y"),
+    ("--exclude b --exclude x --exclude y", "y"),
+    ("--exclude a --exclude b --exclude x --exclude y", "y"),
+    ("--exclude b --exclude a --exclude x --exclude y", "x"),
+  )
+  with_machine(() => {
+    expect_refusal(
+      small_fleet,
+      "east {exclusions}",
+      "the snapshot has no server or zone called {name}",
+    )
   })
 }
 
@@ -45,6 +73,11 @@ test "a target that isn't in the snapshot is refused" with scenarios {
 
 test "an empty target doesn't mean anywhere" with scenarios {
   with_machine(() => expect ask(wide_fleet, "east --to ''").exit_code == 2)
+}
+
+test "a server can't be listed twice, even in another service" with scenarios {
+  input = small_fleet + "a,db,west,1000,100,16000,4000,5\n"
+  with_machine(() => expect_refusal(input, "east", "line 4: the server a is listed twice"))
 }
 
 test "a name can't begin or end with any kind of space, whichever reader gets it" with scenarios {

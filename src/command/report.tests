@@ -2,7 +2,7 @@
 import server/scenarios { CommandResult, read_file, run_command }
 import ../fixtures { header }
 import ../main { ask, example, with_example, with_machine }
-import ./common { blank_fleet, blank_note }
+import ./common { blank_fleet, blank_note, small_fleet }
 import ./generated { with_any_answer }
 
 test "a zone that can't be drained" with scenarios {
@@ -173,4 +173,40 @@ test "the report has the start of any name, and the forecast has all of it" with
     )
     expect read_file("out.csv") is some(rows) and rows.contains("\n{names.join(",")},receiver,")
   })
+}
+
+test "a receiver can end exactly at both the load limit and the memory limit" with scenarios {
+  expected = """
+    Yes: all traffic can leave east.
+
+    service  rps  safe rps    safe  receivers  stale  peak load  worst delay  peak memory
+    web      500       500  100.0%          1      0      90.0%         10ms        95.0%
+
+    """
+  with_machine(() => {
+    expect ask(small_fleet, "east --max-load 90 --max-memory 95 --memory-growth 50")
+      == CommandResult { stdout: expected }
+  })
+}
+
+test "columns can be in any order, and extra digits round to the safe side" with scenarios {
+  input = """
+    \u{feff}age_s,rack,rps,capacity_rps,memory_used_mb,memory_mb,zone,service,server
+    5,r1,400.0001,1000,4000,16000,east,web,a
+    5,r2,399.9991,1000.0009,4000,16000,west,web,b
+    60.0001,r3,0,1000,4000,16000,west,web,c
+
+    """
+  expected = """
+    No: 1 of 1 service can't fully leave east.
+
+    service      rps  safe rps   safe  receivers  stale  peak load  worst delay  peak memory
+    web      400.001       400  99.9%          1      1      80.0%          5ms        65.0%
+
+    The first servers to pass a limit:
+    service  server  zone  limit  beyond rps  load now  memory now
+    web      b       west  load          400     40.0%       25.0%
+
+    """
+  with_machine(() => expect ask(input, "east") == CommandResult { exit_code: 1, stdout: expected })
 }

@@ -166,3 +166,29 @@ test "any routes are called unsafe just if the forecast has a receiver past a li
     expect printed.ends_with(warning) and printed.count("Unsafe routes") == Int(count > 0)
   })
 }
+
+test "routes that fill a server are saved with a warning, beside the report" with scenarios {
+  input = """
+    {header}a,web,east,1000,600,16000,4000,5
+    b,web,west,1000,400,16000,4000,5
+    c,db,east,500,0,8000,2000,5
+
+    """
+  expected = """
+    No: 1 of 2 services can't move 100% out of east. The peaks below are for that shift.
+
+    service  rps  safe rps   safe  receivers  stale  peak load  worst delay  peak memory
+    db         0         0      -          0      0          -            -            -
+    web      600       400  66.6%          1      0     100.0%    unbounded        85.0%
+
+    The first servers to pass a limit:
+    service  server  zone  limit  beyond rps  load now  memory now
+    web      b       west  load          400     40.0%       25.0%
+
+    """
+  with_machine(() => {
+    expect ask(input, "east --try 100 --routes routes.csv")
+      == CommandResult { exit_code: 1, stdout: expected, stderr: unsafe_warning(1) }
+    expect read_file("routes.csv") == routes_header + "web,east,600,-600,0\nweb,west,400,600,1000\n"
+  })
+}

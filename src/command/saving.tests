@@ -1,8 +1,8 @@
 // No output overwrites a file that it mustn't, is left half written, or is lost unnoticed.
 import sim
 import server/scenarios { read_file, run_command, start_command, write_file }
-import ../main { ask, example, refusal, with_example }
-import ./common { hot_fleet }
+import ../main { ask, example, refusal, with_example, with_machine }
+import ./common { hot_fleet, small_fleet }
 
 test "the forecast can't replace the snapshot, or be lost unnoticed" with scenarios {
   with_example(() => {
@@ -10,6 +10,14 @@ test "the forecast can't replace the snapshot, or be lost unnoticed" with scenar
       == refusal("the forecast would overwrite the snapshot")
     expect run_command("fleet.csv west --forecast no/out.csv")
       == refusal(`"no/out.csv": no such file or folder`)
+  })
+}
+
+test "the routes can't replace the snapshot when they're the only output" with scenarios {
+  with_machine(() => {
+    expect ask(small_fleet, "east --routes ./any.csv")
+      == refusal("the routes would overwrite the snapshot")
+    expect read_file("any.csv") == small_fleet
   })
 }
 
