@@ -1,146 +1,22 @@
 import cli
-import cores
 import io
 import system
 import unix { Stderr }
+import ./complaint { Refusal, complain }
 import ./fleet { Fleet }
 import ./forecast
+import ./intake
 import ./likeness
 import ./load
-import ./model { Limits, Percent }
+import ./options { Options }
 import ./plan { Shift }
-import ./policy { Policy, Spread }
+import ./policy { Policy }
 import ./report { Report }
 import ./routes
-import ./snapshot
-import ./source { Source }
-
-type Zones = List<Text> where it.size > 0
-type Span = Duration where it >= 0s, "can't be negative"
-
-// Finds how much of each service's traffic can safely leave the given zones. Exits with 0 if all of
-// it can, 1 if it can't, and 2 if there's no answer.
-data Options {
-  snapshot: cli.FileOrDash,
-  zones: Zones,
-  forecast: cli.File?,  // write each server's predicted load, delay and memory here, as CSV
-  routes: cli.FileOrDash?,  // write each service's change in each zone here, as CSV
-  tried: Percent?,  // predict moving this much of the traffic, even if it isn't safe
-  spread: Spread = :capacity,  // share the traffic out in proportion to this
-  to: List<Text>,  // send the traffic only to this server or zone
-  exclude: List<Text>,  // send nothing to this server or zone
-  max_load: Percent = 80,  // the limit on a server's rate, as a percentage of its capacity
-  max_delay: Span = 100ms,  // the limit on a request's mean time, waiting and being served
-  max_memory: Percent = 90,  // the limit on a server's memory in use
-  memory_growth: Percent = 100,  // how much of its memory a server takes from idle to full load
-  max_age: Span = 60s,  // a reading that's older than this is stale
-}
-
-Options is cli.Cli {
-  snapshot as "SNAPSHOT",
-  zones as "ZONE",
-  forecast as "--forecast FILE",
-  routes as "--routes FILE",
-  tried as "--try PERCENT",
-  spread as "--spread",
-  to as "--to NAME",
-  exclude as "--exclude NAME",
-  max_load as "--max-load PERCENT",
-  max_memory as "--max-memory PERCENT",
-  memory_growth as "--memory-growth PERCENT"
-}
-
-data Refusal { message: Text }
+import ./source
 
 // Routes that got out before the error can't be taken back, and so still need their warnings.
 data LostOutput { error: io.Error, warnings: Text }
-
-fn Options.policy(self) -> Policy {
-  Policy {
-    zones: @zones,
-    max_age: @max_age,
-    excluded: Set.of(@exclude),
-    targets: Set.of(@to),
-    spread: @spread,
-    limits: Limits {
-      load: @max_load,
-      delay_micros: @max_delay.micros(),
-      memory: @max_memory,
-      memory_growth: @memory_growth,
-    },
-  }
-}
-
-fn Options.prints_routes(self) -> Bool { @routes is some(out) and out.path() is none }
-
-fn read_snapshot(from: Source, policy: Policy, keeps_labels: Bool) -> Fleet {
-  seed = Random.bytes(8).load_le64(0)
-  load.read(from, policy, load.Settings {
-    seed,
-    max_parts: cores.count(),
-    keeps_labels,
-  }) catch failure {
-    match failure {
-      load.CutOff(_) => fail Refusal {
-        message: "the snapshot may be cut off: its last line needs a line break",
-      }
-      load.NotUtf8(_) => fail Refusal { message: "the snapshot isn't UTF-8" }
-      snapshot.Invalid(e) => fail Refusal { message: "line {e.line}: {e.reason}" }
-      io.Error(e) => fail e
-    }
-  }
-}
-
-// Of several exclusions that aren't in the snapshot, this is the one that's complained of.
-fn first_unseen(from: Source, policy: Policy) -> Text {
-  servers = read_snapshot(from, policy, keeps_labels: true)
-  var unseen = copy policy.excluded
-  for service in servers.services {
-    for at in 0..service.size {
-      label = servers.label(from, service, at)
-      _ = unseen.swap_remove(label.name)
-      _ = unseen.swap_remove(label.zone)
-    }
-  }
-
-  unseen.keys().first() else fail from.changed()
-}
-
-fn unseen_among(names: Set<Text>, servers: Fleet) -> List<Text> {
-  names.keys().filter(name => not servers.has_zone(name) and not servers.has_named(name))
-}
-
-// A misspelled zone has no traffic, so it would look safe to drain. A misspelled exclusion would
-// let its server receive traffic, and a misspelled target would leave its share to the others.
-fn check_names(servers: Fleet, from: Source, policy: Policy) {
-  claim if succeeds {
-    every zone in policy.zones { servers.lists_zone(zone.bytes) }
-  }
-
-  for zone in policy.zones {
-    if not servers.has_zone(zone) {
-      fail Refusal { message: "the snapshot has no zone called {zone}" }
-    }
-  }
-
-  name = match unseen_among(policy.excluded, servers) {
-    [] => unseen_among(policy.targets, servers).min() else return
-    [only] => only
-    else => first_unseen(from, policy)
-  }
-
-  fail Refusal { message: "the snapshot has no server or zone called {name}" }
-}
-
-// Traffic that left a failing data center could go back to it under another spelling.
-fn check_spellings(servers: Fleet, policy: Policy) {
-  pair = likeness.find(servers, policy) else return
-  (open, closed) = (likeness.shown(pair.open), likeness.shown(pair.closed))
-  fail Refusal {
-    message: "the zones \"{open}\" and \"{closed}\" look alike: "
-      + "drain or exclude \"{open}\" too, or correct the snapshot",
-  }
-}
 
 fn check_outputs(options: Options) {
   input = options.snapshot.path()
@@ -213,13 +89,17 @@ fn warn(lines: Str) {
 }
 
 // What standard error ends with, once any routes are out.
-fn Options.warnings(self, answer: Report) -> Text {
-  if @routes is none { return "" }
-  if @prints_routes() { answer.notes + answer.routes_warning() } else { answer.routes_warning() }
+fn warnings_of(options: Options, answer: Report) -> Text {
+  if options.routes is none { return "" }
+  if options.prints_routes() {
+    answer.notes + answer.routes_warning()
+  } else {
+    answer.routes_warning()
+  }
 }
 
 fn write_answer(options: Options, servers: Fleet, answer: Report, policy: Policy) {
-  warnings = options.warnings(answer)
+  warnings = warnings_of(options, answer)
   var are_routes_out = false
   {
     save_files(options, servers, answer.shifts, policy, edit are_routes_out)
@@ -284,9 +164,7 @@ fn run(options: Options) -> Bool {
   policy = options.policy()
   keeps_labels = options.forecast is not none or options.routes is not none
   (servers, answer) = source.with_source(options.snapshot.path(), from => {
-    found = read_snapshot(from, policy, keeps_labels)
-    check_names(found, from, policy)
-    check_spellings(found, policy)
+    found = intake.read(from, policy, keeps_labels)
     made = report.make(found, from, policy, options.tried)
     (found, made)
   })
@@ -303,11 +181,11 @@ fn main() -> u8 {
   options = cli.read<Options>("drain") catch e { return cli.report(e) }
   is_safe = run(options) catch failure {
     return match failure {
-      Refusal(refusal) => io.report(2, "drain: {system.unquoted_line(refusal.message)}")
-      source.StillBeingWritten(_) => io.report(2, "drain: the snapshot is still being written")
-      io.Error(e) => io.report(2, "drain: {e}")
+      Refusal(refusal) => complain("{system.unquoted_line(refusal.message)}")
+      source.StillBeingWritten(_) => complain("the snapshot is still being written")
+      io.Error(e) => complain("{e}")
       LostOutput(lost) => {
-        code = io.report(2, "drain: {lost.error}")
+        code = complain("{lost.error}")
         warn(lost.warnings) catch Refusal(_) {}
         code
       }
