@@ -1,11 +1,9 @@
 // How the program says that there's no answer.
-import io
 
 pub data Refusal { message: Text }
 
-// Prints the reason on standard error, and returns the exit code.
-pub fn complain(reason: LogLine) -> u8 {
-  claim result == 2
+// The complaint has been printed, since something had to follow it.
+pub data AlreadyComplained {}
 
-  io.report(2, "drain: {reason}")
-}
+// Prints the reason on standard error.
+pub fn complain(reason: LogLine) { Log.line("drain: {reason}") }

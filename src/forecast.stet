@@ -2,6 +2,7 @@
 import file_changes
 import io
 import parallel
+import ./destination
 import ./fleet { Fleet, Run, size_of }
 import ./part { block_size }
 import ./plan { Shift }
@@ -112,7 +113,7 @@ pub fn save(path: Path, servers: Fleet, shifts: [Shift], chosen: Policy) {
 
   job = rows.Writer(servers, shifts, chosen)
   pieces = pieces_of(servers, piece_rows)
-  if (io.stat_no_follow(path) catch _ { none })?.kind is some(:file) | none {
+  if destination.is_plain_file(path) {
     file_changes.save_by_writer(path, out => write_while_filling(edit out, job, pieces))
     return
   }

@@ -1,122 +1,17 @@
+// The command: it reads the snapshot, works out the answer and writes that out.
 import cli
 import io
 import system
-import unix { Stderr }
-import ./complaint { Refusal, complain }
-import ./fleet { Fleet }
+import ./complaint { AlreadyComplained, Refusal, complain }
 import ./forecast
 import ./intake
 import ./likeness
 import ./load
 import ./options { Options }
-import ./plan { Shift }
-import ./policy { Policy }
-import ./report { Report }
+import ./output
+import ./report
 import ./routes
 import ./source
-
-// Routes that got out before the error can't be taken back, and so still need their warnings.
-data LostOutput { error: io.Error, warnings: Text }
-
-fn check_outputs(options: Options) {
-  input = options.snapshot.path()
-  if options.forecast is some(out) and source.is_same_file(input, out.path()) {
-    fail Refusal { message: "the forecast would overwrite the snapshot" }
-  }
-
-  path = options.routes?.path() else return
-
-  // A snapshot that's a link to nothing can't be followed, and is called missing later.
-  if source.is_same_file(input, path)
-      or (input is some(name) and not io.exists(name) and source.is_same_place(name, path)) {
-    fail Refusal { message: "the routes would overwrite the snapshot" }
-  }
-
-  other = options.forecast?.path() else return
-  if io.is_same_file(other, path) or source.is_same_place(other, path) {
-    fail Refusal { message: "the routes would overwrite the forecast" }
-  }
-}
-
-fn save_forecast(options: Options, servers: Fleet, shifts: [Shift], policy: Policy) {
-  if options.forecast is some(out) { forecast.save(out.path(), servers, shifts, policy) }
-}
-
-fn is_stdout(out: cli.File) -> Bool {
-  out.text() is "/dev/stdout" | "/dev/fd/1" | "/proc/self/fd/1"
-}
-
-// Neither file is replaced until both are written. What's printed can't be taken back, so that
-// waits until the other is saved.
-fn save_files(
-  options: Options,
-  servers: Fleet,
-  shifts: [Shift],
-  policy: Policy,
-  edit are_routes_out: Bool,
-) {
-  out = options.routes?.file() else return save_forecast(options, servers, shifts, policy)
-  job = routes.Writer(servers, shifts, policy)
-  if is_stdout(out) {
-    save_forecast(options, servers, shifts, policy)
-    return job.save(out.path(), edit are_routes_out, () => {})
-  }
-
-  if options.forecast is some(other) and is_stdout(other) {
-    job.save(out.path(), edit are_routes_out, () => {})
-    return save_forecast(options, servers, shifts, policy)
-  }
-
-  job.save(out.path(), edit are_routes_out, () => {
-    save_forecast(options, servers, shifts, policy)
-
-    // On a disk that ignores case, two new names only turn out to be one file now.
-    check_outputs(options)
-  })
-}
-
-spec fn was_warned(lines: [u8]) -> Bool {
-  lines.size == 0 or any Stderr.write(bytes) returned :done { bytes == lines }
-}
-
-// An answer whose warnings are lost doesn't count as one.
-fn warn(lines: Str) {
-  claim if succeeds { was_warned(lines.bytes) }
-
-  if not lines.is_empty() and Stderr.write(lines) is :failed(_) {
-    fail Refusal { message: "standard error can't be written" }
-  }
-}
-
-// What standard error ends with, once any routes are out.
-fn warnings_of(options: Options, answer: Report) -> Text {
-  if options.routes is none { return "" }
-  if options.prints_routes() {
-    answer.notes + answer.routes_warning()
-  } else {
-    answer.routes_warning()
-  }
-}
-
-fn write_answer(options: Options, servers: Fleet, answer: Report, policy: Policy) {
-  warnings = warnings_of(options, answer)
-  var are_routes_out = false
-  {
-    save_files(options, servers, answer.shifts, policy, edit are_routes_out)
-    if options.prints_routes() {
-      routes.Writer(servers, answer.shifts, policy).write(text => {
-        io.write_stdout(text)
-        are_routes_out = true
-      })
-    } else {
-      for piece in answer.pieces { io.write_stdout(piece) }
-    }
-  } catch io.Error(error) {
-    fail LostOutput { error, warnings: if are_routes_out { warnings } else { "" } }
-  }
-
-  warn(warnings)
-}
 
 // Returns whether the answer is yes.
 fn run(options: Options) -> Bool {
@@ -129,7 +24,7 @@ fn run(options: Options) -> Bool {
   // Any routes come with their warning, and printed ones with the report's notes.
   claim if succeeds and options.routes is some(out) {
     any report.make returned made {
-      was_warned(
+      output.was_warned(
         (if out.path() is none { made.notes.bytes } else { [] }) + made.routes_warning().bytes
       )
     }
@@ -160,7 +55,7 @@ fn run(options: Options) -> Bool {
     }
   }
 
-  check_outputs(options)
+  output.refuse_overwrites(options)
   policy = options.policy()
   keeps_labels = options.forecast is not none or options.routes is not none
   (servers, answer) = source.with_source(options.snapshot.path(), from => {
@@ -169,7 +64,7 @@ fn run(options: Options) -> Bool {
     (found, made)
   })
 
-  write_answer(options, servers, answer, policy)
+  output.write(options, servers, answer, policy)
   answer.is_safe
 }
 
@@ -180,16 +75,14 @@ fn main() -> u8 {
 
   options = cli.read<Options>("drain") catch e { return cli.report(e) }
   is_safe = run(options) catch failure {
-    return match failure {
+    match failure {
       Refusal(refusal) => complain("{system.unquoted_line(refusal.message)}")
       source.StillBeingWritten(_) => complain("the snapshot is still being written")
       io.Error(e) => complain("{e}")
-      LostOutput(lost) => {
-        code = complain("{lost.error}")
-        warn(lost.warnings) catch Refusal(_) {}
-        code
-      }
+      AlreadyComplained(_) => {}
     }
+
+    return 2
   }
 
   if is_safe { 0 } else { 1 }

@@ -1,6 +1,4 @@
 // Totals each service's changes by zone, and writes them as CSV.
-import file_changes
-import io
 import parallel
 import ./fleet { Fleet, ZoneId }
 import ./part
@@ -136,32 +134,4 @@ pub fn Writer.write<E>(self, batch_work: Int = 16_000, add: fn([u8]) fails E) {
   for batches in report.batches_of(@servers.services, batch_work).chunks(held_batches) {
     for text in parallel.map(batches, batch => @text_of(batch)) { add(text) }
   }
-}
-
-// Saves the routes, and calls `meanwhile` once they're written. If that fails, a file keeps what it
-// had. A pipe can't, so `are_out` is set if any of the routes may have reached their reader.
-pub fn Writer.save<E>(self, path: Path, edit are_out: Bool, meanwhile: fn() fails E | io.Error) {
-  if (io.stat_no_follow(path) catch _ { none })?.kind is some(:file) | none {
-    file_changes.save_by_writer(path, out => {
-      @write(text => out.add(text))
-      out.sync()
-      meanwhile()
-    })
-
-    are_out = true
-    return
-  }
-
-  // A link's file is replaced at the end too, but a pipe's reader may be waiting for that end.
-  is_file = io.stat(path)?.kind is some(:file) | none
-  io.save_or_print(path, add => {
-    @write(add)
-    if is_file { meanwhile() }
-  }) catch io.Error(e) {
-    are_out = not is_file and e.reason is :closed
-    fail e
-  }
-
-  are_out = true
-  if not is_file { meanwhile() }
 }

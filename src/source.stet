@@ -1,5 +1,4 @@
 // A snapshot's bytes, which any core can read at any offset.
-import file_details
 import io
 
 pub type Source = file(read io.File, size: Size) | bytes([u8])
@@ -45,19 +44,6 @@ pub fn Source.line_at(self, at: Size) -> List<u8> {
     if line.size < room { return line }
     room *= 4
   }
-}
-
-// Whether `other` is the file at `path`, or with no path, the one that's on standard input.
-pub fn is_same_file(path: Path?, other: Path) -> Bool {
-  if path is some(name) { return io.is_same_file(other, name) }
-  Stdin.stat_file() is :ok(input) and io.stat(other) is some(stat) and stat.is_same_file(input)
-}
-
-// Whether saving to `other` would make the file that `path` names, if that doesn't exist yet.
-pub fn is_same_place(path: Path, other: Path) -> Bool {
-  if io.stat(path) is not none or io.stat(other) is not none { return false }
-  (first, second) = (file_details.resolve_link(path), file_details.resolve_link(other))
-  io.is_within(first, second) and io.is_within(second, first)
 }
 
 pub data StillBeingWritten {}
