@@ -77,7 +77,6 @@ fn main() -> u8 {
   is_safe = run(options) catch failure {
     match failure {
       Refusal(refusal) => complain("{system.unquoted_line(refusal.message)}")
-      source.StillBeingWritten(_) => complain("the snapshot is still being written")
       io.Error(e) => complain("{e}")
       AlreadyComplained(_) => {}
     }

@@ -1,5 +1,6 @@
 // A snapshot's bytes, which any core can read at any offset.
 import io
+import ./complaint { Refusal }
 
 pub type Source = file(read io.File, size: Size) | bytes([u8])
 
@@ -10,7 +11,7 @@ pub fn Source.size(self) -> Size {
   }
 }
 
-// The failure for a file that no longer has what it had.
+// The failure for a file that no longer has what it had. It's the one that std gives for that too.
 pub fn Source.changed(self) -> io.Error {
   :file(file, _) = self else panic("bytes in memory don't change")
   file.error(:changed)
@@ -46,30 +47,51 @@ pub fn Source.line_at(self, at: Size) -> List<u8> {
   }
 }
 
-pub data StillBeingWritten {}
-
-// If the file that `stat` describes changes, that's the failure, whether `work` gave an answer or
-// failed.
-fn unless_changed<T: Owned, E>(
-  stat: fn() -> io.Stat? fails io.Error,
-  work: fn() -> T fails E | io.Error,
-) -> T {
-  before = stat()
-  found = (work() catch io.Error { reason: :changed, .. } {
-    fail StillBeingWritten {}
-  }) catch failure {
-    if stat() != before { fail StillBeingWritten {} }
-    fail failure
+// Calls `study` with the bytes of the snapshot at `path`, or of standard input. If those change
+// before it ends, neither its result nor its failure counts:
+// - A named file gets a second read, and is refused if it changes during that too.
+// - A file on standard input has just one read, so it's refused at once.
+// - A pipe isn't watched, and so is never refused.
+pub fn with_source<T: Owned, E>(path: Path?, study: fn(Source) -> T fails E | io.Error) -> T {
+  last_read = match path {
+    some(name) if is_file(name) => study_in_place(name, study) else study_copy(path, study)
+    else => study_copy(path, study)
   }
 
-  if stat() != before { fail StillBeingWritten {} }
-  found
+  last_read else fail Refusal { message: "the snapshot is still being written" }
+}
+
+fn is_file(path: Path) -> Bool { io.stat(path)?.kind is some(:file) }
+
+// Reads the file as `study` asks for it, which saves memory. Returns none if the file changes.
+fn study_in_place<T: Owned, E>(path: Path, study: fn(Source) -> T fails E | io.Error) -> T? {
+  file = io.open(path)
+  unless_changed(
+    () => file.stat(),
+    () => {
+      // A file with no size, such as one in /proc, may still have bytes.
+      size = file.stat().size
+      if size == 0 { study(:bytes(file.reader().read_all())) } else { study(:file(file, size)) }
+    },
+  )
+}
+
+// Reads the whole snapshot into memory first. Returns none if it's a file, and changes.
+fn study_copy<T: Owned, E>(path: Path?, study: fn(Source) -> T fails E | io.Error) -> T? {
+  if open_file(path) is some(file) {
+    return unless_changed(() => file.stat(), () => study(:bytes(file.reader().read_all())))
+  }
+
+  unless_changed(
+    () => if path is none { stat_of_stdin() } else { none },
+    () => study(:bytes(io.reader_or_stdin(path).read_all())),
+  )
 }
 
 // It's none for what can only be read in order, such as a pipe.
-fn open_plain_file(path: Path?) -> io.File? {
+fn open_file(path: Path?) -> io.File? {
   name = path else return io.open_stdin()
-  if io.stat(name)?.kind is some(:file) { io.open(name) } else { none }
+  if is_file(name) { io.open(name) } else { none }
 }
 
 // Standard input has to be read in order if it's partly read or open for writing, but may still be
@@ -79,29 +101,16 @@ fn stat_of_stdin() -> io.Stat? {
   if stat.kind is :file { stat } else { none }
 }
 
-// A file with no size, such as one in /proc, may still have bytes.
-fn study_in_place<T: Owned, E>(file: io.File, study: fn(Source) -> T fails E | io.Error) -> T {
-  size = file.stat().size
-  if size == 0 { study(:bytes(file.reader().read_all())) } else { study(:file(file, size)) }
-}
-
-// Calls `study` with the file's bytes, or with standard input's. A named file is read in place, and
-// some of its rows twice, so if it changes meanwhile, `study` starts again on a copy in memory.
-// Standard input is only read as such a copy. If a file changes while its copy is made or studied,
-// there's no answer.
-pub fn with_source<T: Owned, E>(path: Path?, study: fn(Source) -> T fails E | io.Error) -> T {
-  if path is not none and open_plain_file(path) is some(file) {
-    {
-      return unless_changed(() => file.stat(), () => study_in_place(file, study))
-    } catch StillBeingWritten(_) {}
+// Returns none if the file changes, whether `stat` shows that or a read in `work` runs into it.
+fn unless_changed<T: Owned, E>(
+  stat: fn() -> io.Stat? fails io.Error,
+  work: fn() -> T fails E | io.Error,
+) -> T? {
+  before = stat()
+  found = work() catch failure {
+    if failure is io.Error { reason: :changed, .. } or stat() != before { return none }
+    fail failure
   }
 
-  if open_plain_file(path) is some(file) {
-    return unless_changed(() => file.stat(), () => study(:bytes(file.reader().read_all())))
-  }
-
-  unless_changed(
-    () => if path is none { stat_of_stdin() } else { none },
-    () => study(:bytes(io.reader_or_stdin(path).read_all())),
-  )
+  if stat() == before { found } else { none }
 }

@@ -138,7 +138,10 @@ test "an answer or a complaint is only ever for a file that was at rest for its 
   }) catch failure {
     match failure {
       Refused(e) => e.line
-      StillBeingWritten(_) => none
+      Refusal(e) => {
+        expect e.message == "the snapshot is still being written"
+        none
+      }
       io.Error(e) => fail e
     }
   }
