@@ -1,4 +1,5 @@
 // The start that the tests of the report, the forecast and the routes share.
+import ./batch
 import ./fleet { Fleet }
 import ./part
 import ./plain/answer as plain
@@ -15,7 +16,7 @@ pub fn any_answered(
   seed: u32,
   spread: Spread,
   label_bytes: Size = part.max_label_bytes,
-  batch_work: Int = 16_000,
+  batch_work: Int = batch.usual_work,
 ) -> Answered? {
   sample = samples.any_sample(seed, 200, spread)
   :given(expected) = plain.answer(sample.snapshot, sample.policy, sample.tried) else return none

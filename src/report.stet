@@ -1,6 +1,7 @@
 // Words the answer for a responder: yes or no, a row for each service, and what limits it.
 import cores
 import printf
+import ./batch { Batch, batches_of, largest_first, usual_work }
 import ./fleet { Fleet, Service }
 import ./grid { Rows }
 import ./model { Percent }
@@ -193,31 +194,6 @@ fn Section.add(
   }
 }
 
-// The services from `start` up to `end`, and about how long they take to plan, in servers.
-pub data Batch { start: Size, end: Size, work: Int }
-
-// Each batch starts where the one before it ends, and they have `count` services in all.
-spec fn are_end_to_end(batches: [Batch], count: Size) -> Bool {
-  (batches.last()?.end else 0) == count and every i in 0..batches.size {
-    (if i == 0 { 0 } else { batches[i - 1].end }) == batches[i].start <= batches[i].end <= count
-  }
-}
-
-pub fn batches_of(services: [Service], batch_work: Int) -> List<Batch> {
-  claim are_end_to_end(result, services.size)
-
-  var batches = List<Batch>(), start: Size = 0, work = 0
-  for at, service in services {
-    work += service.size + 200
-    if work >= batch_work or at == services.size - 1 {
-      batches.push(Batch { start, end: at + 1, work })
-      (start, work) = (at + 1, 0)
-    }
-  }
-
-  batches
-}
-
 spec fn Section.is_for(
   self,
   batch: Batch,
@@ -270,7 +246,6 @@ fn sections_of(
       and every i in 0..batches.size { result[i].is_for(batches[i], servers, chosen, tried) }
   }
 
-  // The largest go first, so that no core is left with one at the end.
   order = largest_first(batches)
   found = cores.map(order, at => section_of(servers, from, batches[at], chosen, tried))
   prove every i in 0..order.size { found[i].is_for(batches[order[i]], servers, chosen, tried) }
@@ -283,14 +258,6 @@ fn sections_of(
   }
 
   sections
-}
-
-fn largest_first(batches: [Batch]) -> List<Size> {
-  claim every at in result { at < batches.size }
-  claim every at in 0..batches.size { result.has(at) }
-
-  positions = List.filled_by(batches.size, at => Size(at))
-  positions.sorted_by(at => -batches[at].work)
 }
 
 fn headline(tally: Tally, zones: Str, tried: Percent?) -> Text {
@@ -331,7 +298,7 @@ pub fn make(
   from: Source,
   chosen: Policy,
   tried: Percent?,
-  batch_work: Int = 16_000,
+  batch_work: Int = usual_work,
 ) -> Report {
   claim if succeeds {
     are_answers(result.shifts, servers, servers.services, chosen, tried)

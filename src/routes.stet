@@ -1,11 +1,11 @@
 // Totals each service's changes by zone, and writes them as CSV.
 import parallel
+import ./batch { Batch, batches_of, usual_work }
 import ./fleet { Fleet, ZoneId }
 import ./part
 import ./plan { Shift }
 import ./policy { Policy }
 import ./pool { Pool }
-import ./report { Batch }
 import ./rows
 import ./units { number_room, put_text }
 
@@ -129,9 +129,9 @@ fn Writer.text_of(self, batch: Batch) -> List<u8> {
 const held_batches = 16
 
 // Passes the text to `add`, in pieces. Only tests change `batch_work`.
-pub fn Writer.write<E>(self, batch_work: Int = 16_000, add: fn([u8]) fails E) {
+pub fn Writer.write<E>(self, batch_work: Int = usual_work, add: fn([u8]) fails E) {
   add(header)
-  for batches in report.batches_of(@servers.services, batch_work).chunks(held_batches) {
+  for batches in batches_of(@servers.services, batch_work).chunks(held_batches) {
     for text in parallel.map(batches, batch => @text_of(batch)) { add(text) }
   }
 }
