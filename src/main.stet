@@ -2,6 +2,7 @@
 import cli
 import io
 import system
+import ./answer
 import ./complaint { AlreadyComplained, Refusal, complain }
 import ./forecast
 import ./intake
@@ -15,42 +16,42 @@ import ./source
 
 // Returns whether the answer is yes.
 fn run(options: Options) -> Bool {
-  // The report is for the question that was asked, and gives the answer, the forecast and the
-  // routes.
+  // The answer is for the question that was asked, and so are the forecast and the routes.
   claim if succeeds {
-    any report.make returned made { made.is_safe == result }
+    any answer.make returned made { made.is_safe == result }
   }
 
   // Any routes come with their warning, and printed ones with the report's notes.
   claim if succeeds and options.routes is some(out) {
-    any report.make returned made {
+    any answer.make returned made {
       output.was_warned(
-        (if out.path() is none { made.notes.bytes } else { [] }) + made.routes_warning().bytes
+        (if out.path() is none { made.report.notes.bytes } else { [] })
+          + report.routes_warning(made.overloaded).bytes
       )
     }
   }
 
-  claim before report.make(_, _, chosen, tried, _) {
+  claim before answer.make(_, _, chosen, tried, _) {
     chosen == options.policy() and tried == options.tried
   }
 
   // The servers got their roles from that same question, and a misspelled zone gets no answer.
-  claim before report.make(planned, _, chosen, _, _) {
+  claim before answer.make(planned, _, chosen, _, _) {
     (any load.read(_, asked, _) returned loaded { identical(loaded, planned) and asked == chosen })
       and every zone in chosen.zones { planned.lists_zone(zone.bytes) }
   }
 
   // No zone that's left to receive traffic looks like one that's drained or excluded.
-  claim before report.make(planned, _, chosen, _, _) { likeness.are_zones_clear(planned, chosen) }
+  claim before answer.make(planned, _, chosen, _, _) { likeness.are_zones_clear(planned, chosen) }
 
   claim before routes.Writer.new(saved, shifts, followed) {
-    any report.make(planned, _, chosen, _, _) returned made {
+    any answer.make(planned, _, chosen, _, _) returned made {
       identical(planned, saved) and made.shifts == shifts and chosen == followed
     }
   }
 
   claim before forecast.save(_, saved, shifts, followed) {
-    any report.make(planned, _, chosen, _, _) returned made {
+    any answer.make(planned, _, chosen, _, _) returned made {
       identical(planned, saved) and made.shifts == shifts and chosen == followed
     }
   }
@@ -58,14 +59,14 @@ fn run(options: Options) -> Bool {
   output.refuse_overwrites(options)
   policy = options.policy()
   keeps_labels = options.forecast is not none or options.routes is not none
-  (servers, answer) = source.with_source(options.snapshot.path(), from => {
+  (servers, answered) = source.with_source(options.snapshot.path(), from => {
     found = intake.read(from, policy, keeps_labels)
-    made = report.make(found, from, policy, options.tried)
+    made = answer.make(found, from, policy, options.tried)
     (found, made)
   })
 
-  output.write(options, servers, answer, policy)
-  answer.is_safe
+  output.write(options, servers, answered, policy)
+  answered.is_safe
 }
 
 fn main() -> u8 {

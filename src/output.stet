@@ -2,6 +2,7 @@
 import file_changes
 import io
 import unix { Stderr }
+import ./answer { Answer }
 import ./complaint { AlreadyComplained, Refusal, complain }
 import ./destination { is_plain_file, is_same_file, is_same_place, is_stdout, is_stream }
 import ./fleet { Fleet }
@@ -9,7 +10,7 @@ import ./forecast
 import ./options { Options }
 import ./plan { Shift }
 import ./policy { Policy }
-import ./report { Report }
+import ./report
 import ./routes
 
 pub fn refuse_overwrites(options: Options) {
@@ -100,10 +101,10 @@ fn send_routes(options: Options, servers: Fleet, shifts: [Shift], policy: Policy
 }
 
 // What has to follow the routes on standard error.
-fn warnings_for(options: Options, answer: Report) -> Text {
+fn warnings_for(options: Options, answer: Answer) -> Text {
   if options.routes is none { return "" }
-  notes = if options.prints_routes() { answer.notes[..] } else { "" }
-  notes + answer.routes_warning()
+  notes = if options.prints_routes() { answer.report.notes[..] } else { "" }
+  notes + report.routes_warning(answer.overloaded)
 }
 
 pub spec fn was_warned(lines: [u8]) -> Bool {
@@ -127,7 +128,7 @@ fn complain_and_warn(error: io.Error, warnings: Str) -> AlreadyComplained {
 
 // Routes that are out can't be taken back. So from the moment that any of them are, standard error
 // ends with their warnings, even if a write fails. A failure before that has just its complaint.
-pub fn write(options: Options, servers: Fleet, answer: Report, policy: Policy) {
+pub fn write(options: Options, servers: Fleet, answer: Answer, policy: Policy) {
   warnings = warnings_for(options, answer)
   turn = forecast_turn(options)
   if turn is :before_routes { save_forecast(options, servers, answer.shifts, policy) }
@@ -138,7 +139,7 @@ pub fn write(options: Options, servers: Fleet, answer: Report, policy: Policy) {
   {
     if turn is :after_routes { save_forecast(options, servers, answer.shifts, policy) }
     if not options.prints_routes() {
-      for piece in answer.pieces { io.write_stdout(piece) }
+      for piece in answer.report.pieces { io.write_stdout(piece) }
     }
   } catch io.Error(error) {
     fail complain_and_warn(error, warnings)
