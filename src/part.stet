@@ -208,7 +208,7 @@ pub fn Part.take_lanes(edit self, services: [u32], edit lanes: [u32]) {
 
   claim are_distinct(lanes)
 
-  // Whether a block is full is hard to predict, so there's no branch on it.
+  // Whether a service needs a new block is hard to predict, so there's no branch on it.
   var blocks = u32(@blocks.size)
   @owners.grow_by(services.size, 0)
   edit cursors = @cursors[..]
@@ -228,11 +228,11 @@ pub fn Part.take_lanes(edit self, services: [u32], edit lanes: [u32]) {
     }
 
     cursor = cursors[service]
-    is_full = u32(cursor % block_size == 0)
-    lanes[row] = (cursor & (is_full -% 1)) | (blocks * block_size * is_full)
+    needs_block = u32(cursor % block_size == 0)
+    lanes[row] = (cursor & (needs_block -% 1)) | (blocks * block_size * needs_block)
     cursors[service] = lanes[row] + 1
     owners[blocks] = service
-    blocks += is_full
+    blocks += needs_block
   }
 
   @owners.truncate(blocks)

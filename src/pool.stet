@@ -87,7 +87,7 @@ pub fn Pool.weights(self, chosen: Policy) -> List<Rate> {
 pub simd fn Pool.count(self, role: Role) -> Int { @roles.count(each => each == role) }
 
 // How many servers have traffic, though they report no capacity or no memory.
-pub simd fn Pool.count_busy_blanks(self) -> Int {
+pub simd fn Pool.count_busy_without_capacity(self) -> Int {
   var found = 0
   for at, role in @roles { found += Int((role == :no_capacity) & (@rates[at] > 0)) }
   found

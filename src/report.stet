@@ -26,7 +26,7 @@ pub type Section {
   limiter_rows: Rows = Rows(),
   no_receiver_notes: Text = "",
   stale_sources: Int = 0,
-  busy_blanks: Int = 0,
+  busy_without_capacity: Int = 0,
 }
 
 pub fn Section.new() -> Section { Section {} }
@@ -47,7 +47,7 @@ pub fn Section.add(
   add_limiter_rows(edit @limiter_rows, servers, from, service, pool, made)
   if made.traffic > 0 and receivers == 0 { @no_receiver_notes.add(no_receiver_note(service.name)) }
   @stale_sources += pool.count(:stale_source)
-  @busy_blanks += pool.count_busy_blanks()
+  @busy_without_capacity += pool.count_busy_without_capacity()
 }
 
 // `blocked` is how many services can't move what was asked.
@@ -168,7 +168,7 @@ fn notes_of(sections: [Section], zones: Str) -> Text {
   var notes = ""
   for section in sections { notes.add(section.no_receiver_notes) }
   notes.add(stale_note(sections.sum(section => section.stale_sources), zones))
-  notes.add(no_capacity_note(sections.sum(section => section.busy_blanks)))
+  notes.add(no_capacity_note(sections.sum(section => section.busy_without_capacity)))
   notes
 }
 

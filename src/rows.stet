@@ -28,12 +28,12 @@ fn role_name(role: Role) -> Text {
 }
 
 // Cells that one move can copy. Longer ones are cut short, but keep their `size`.
-data Short { bytes: [u8; move_size], size: Size }
+data PaddedCells { bytes: [u8; move_size], size: Size }
 
-fn short(text: Str) -> Short {
+fn padded(text: Str) -> PaddedCells {
   var bytes = [u8(0); move_size]
   _ = put_text(edit bytes, 0, text.bytes.first_items(move_size))
-  Short { bytes, size: text.size }
+  PaddedCells { bytes, size: text.size }
 }
 
 // A run of a service's servers, and the position in the service of its first.
@@ -66,12 +66,12 @@ pub type Writer {
   servers: read Fleet,
   shifts: [Shift],
   chosen: read Policy,
-  middles: List<List<Short>>,
+  middles: List<List<PaddedCells>>,
 }
 
 pub fn Writer.new(servers: Fleet, shifts: [Shift], chosen: Policy) -> Writer {
   middles = servers.parts.map(each => each.zones.list.first_items(256).flat_map(zone => {
-    Role.all.map(role => short(cells_of([zone, role_name(role)])))
+    Role.all.map(role => padded(cells_of([zone, role_name(role)])))
   }))
 
   Writer { servers, shifts, chosen, middles }
@@ -273,7 +273,7 @@ simd fn Writer.put_usual_rows(
   first: Size,
   end: Size,
   part_at: Size,
-  service: Short,
+  service: PaddedCells,
 ) -> (Size, Size) {
   home = @servers.parts[part_at]
   (labels, middles) = (home.labels[..], @middles[part_at][..])
@@ -350,7 +350,7 @@ pub fn Writer.write(self, piece: [Stretch], edit buffer: Buffer) {
     }
 
     loop {
-      (at, row) = @put_usual_rows(edit out, at, sheet, row, end, stretch.run.part, short(service))
+      (at, row) = @put_usual_rows(edit out, at, sheet, row, end, stretch.run.part, padded(service))
       if row == end { break }
       at = @put_any_row(edit out, at, sheet, row, stretch.run.part, service)
       row += 1

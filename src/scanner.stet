@@ -40,6 +40,13 @@ const roles: List<Role> = List.filled_by(64, role_for)
 
 type Ids = [u32; max_rows + 32]
 
+// A quick test of whether the question may name a server, by the top bits of its name's hash.
+const filter_bits = 12
+const filter_size = 1 << filter_bits
+type NameFilter = [Bool; filter_size]
+
+inline fn filter_slot(hash: u64) -> Int { Int(hash >> (64 - filter_bits)) }
+
 pub type Scanner {
   pub cells: Cells = Cells {},
   capacities: Numbers = [0; max_rows + lanes],
@@ -54,7 +61,7 @@ pub type Scanner {
   lanes: Ids = [0; max_rows + 32],
   places: Ids = [0; max_rows + 32],
   facts: [Facts; max_rows] = [0; max_rows],
-  may_be_named: [Bool; 4096] = [false; 4096],  // by the top bits of a name's hash
+  may_be_named: NameFilter = [false; filter_size],
 }
 
 // The scanner's shortcuts are right for this policy and this part.
@@ -74,8 +81,13 @@ pub fn for_header(header: Header, chosen: Policy, seed: names.Seed) -> Box<Scann
 
   var made = Box.of(Scanner {})
   made.cells.width = header.width
-  for name in chosen.excluded { made.may_be_named[Int(names.hash(name, seed) >> 52)] = true }
-  for name in chosen.targets { made.may_be_named[Int(names.hash(name, seed) >> 52)] = true }
+  for name in chosen.excluded {
+    made.may_be_named[filter_slot(names.hash(name, seed))] = true
+  }
+
+  for name in chosen.targets {
+    made.may_be_named[filter_slot(names.hash(name, seed))] = true
+  }
 
   made
 }
@@ -282,7 +294,7 @@ fn Scanner.read_server_names(edit self, position: Size, chosen: Policy, edit int
       hash == names.hash_of(name, into.seed, name.size.ceil_div(8))
     }
 
-    if not @may_be_named[Int(hash >> 52)] { continue }
+    if not @may_be_named[filter_slot(hash)] { continue }
     name = name_in(@cells.cell(row, position))
     @facts[row] = look_up_name(name, chosen)
     if @facts[row] != 0 { into.named.add(name) }

@@ -49,27 +49,27 @@ pub inline fn flags_after(reading: Reading, added: Rate, limits: Limits) -> Flag
 
   capacity = reading.capacity
   rate = reading.rate + added
-  is_busy = u64(rate) * 100 > u64(capacity) * u32(limits.load)
+  is_past_load = u64(rate) * 100 > u64(capacity) * u32(limits.load)
 
   // No delay is longer than `delay_scale`, except that of a server with nothing spare.
   spare = capacity - min(rate, capacity)
-  is_slow = u64(spare) * u32(limits.delay_micros.clamp(0, delay_scale)) < delay_scale
+  is_past_delay = u64(spare) * u32(limits.delay_micros.clamp(0, delay_scale)) < delay_scale
 
   allowed = u64(reading.memory) * u32(limits.memory)
   used = u64(reading.memory_used) * 100
   growth_at_capacity = u64(reading.memory) * u32(limits.memory_growth)
-  is_full = (used > allowed)
+  is_past_memory = (used > allowed)
     | product_exceeds(added, growth_at_capacity, capacity, allowed - min(used, allowed))
 
   proof if added == 0 or capacity > 0 {
     plain = model.predict(reading, added, limits).verdict
-    prove is_slow == plain.delay
-    prove is_full == plain.memory
+    prove is_past_delay == plain.delay
+    prove is_past_memory == plain.memory
   }
 
-  (if is_busy { past_load } else { 0 })
-    | (if is_slow { past_delay } else { 0 })
-    | (if is_full { past_memory } else { 0 })
+  (if is_past_load { past_load } else { 0 })
+    | (if is_past_delay { past_delay } else { 0 })
+    | (if is_past_memory { past_memory } else { 0 })
 }
 
 // One server's verdict when it receives its share at this level.

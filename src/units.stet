@@ -4,14 +4,14 @@ import ./model { Verdict }
 
 pub const number_room = 32
 
-// Up to four bytes of text, with the first one lowest.
-data Short { bytes: u32, size: u8 }
+// Up to four bytes of a number's text, with the first one lowest.
+data Digits { bytes: u32, size: u8 }
 
-fn short(text: Str) -> Short {
-  Short { bytes: u32(text.bytes.load_le64_padded()), size: u8(text.size) }
+fn digits_of(text: Str) -> Digits {
+  Digits { bytes: u32(text.bytes.load_le64_padded()), size: u8(text.size) }
 }
 
-inline fn put_short(edit out: [u8], at: Size, text: Short) -> Size {
+inline fn put_digits(edit out: [u8], at: Size, text: Digits) -> Size {
   out.store_le32(at, text.bytes)
   at + text.size
 }
@@ -21,25 +21,25 @@ pub fn fraction(count: Int) -> Text {
   if count == 0 { "" } else { ".{count.zero_pad(3)}".trim_end_chars("0") }
 }
 
-pub const four_digits: List<u32> = List.filled_by(10_000, n => short(n.zero_pad(4)).bytes)
-const fractions: List<Short> = List.filled_by(1000, n => short(fraction(n)))
+pub const four_digits: List<u32> = List.filled_by(10_000, n => digits_of(n.zero_pad(4)).bytes)
+const fractions: List<Digits> = List.filled_by(1000, n => digits_of(fraction(n)))
 
 fn put_large(edit out: [u8], at: Size, number: u64) -> Size {
   end = put_whole(edit out, at, number / 10_000)
-  put_short(edit out, end, Short { bytes: four_digits[Int(number % 10_000)], size: 4 })
+  put_digits(edit out, end, Digits { bytes: four_digits[Int(number % 10_000)], size: 4 })
 }
 
 pub inline fn put_whole(edit out: [u8], at: Size, number: u64) -> Size {
   if number >= 10_000 { return put_large(edit out, at, number) }
   digits = four_digits[Int(number)]
   zeros = (((digits & 0x0f0f_0f0f) | 0x0100_0000).trailing_zeros() / 8) & 3
-  put_short(edit out, at, Short { bytes: digits >> (zeros * 8), size: u8(4 - zeros) })
+  put_digits(edit out, at, Digits { bytes: digits >> (zeros * 8), size: u8(4 - zeros) })
 }
 
 // A rate as requests per second, or microseconds as milliseconds. Nothing is rounded.
 pub inline fn put_thousandths(edit out: [u8], at: Size, count: u64) -> Size {
   end = put_whole(edit out, at, count / 1000)
-  put_short(edit out, end, fractions[Int(count % 1000)])
+  put_digits(edit out, end, fractions[Int(count % 1000)])
 }
 
 pub inline fn put_tenths(edit out: [u8], at: Size, count: i128) -> Size {
@@ -47,7 +47,7 @@ pub inline fn put_tenths(edit out: [u8], at: Size, count: i128) -> Size {
 
   small = u64.of(count) else return put_text(edit out, at, "{count / 10}.{count % 10}")
   end = put_whole(edit out, at, small / 10)
-  put_short(edit out, end, Short { bytes: '.' | (('0' + u32(small % 10)) << 8), size: 2 })
+  put_digits(edit out, end, Digits { bytes: '.' | (('0' + u32(small % 10)) << 8), size: 2 })
 }
 
 pub inline fn put_text(edit out: [u8], at: Size, text: [u8]) -> Size {

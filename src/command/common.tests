@@ -31,7 +31,7 @@ pub const wide_fleet = """
   """
 
 // c has traffic, but reports no memory.
-pub const blank_fleet = """
+pub const no_memory_fleet = """
   {header}a,web,east,1000,400,16000,4000,5
   b,web,west,1000,100,16000,4000,5
   c,web,west,1000,990,0,4000,5
@@ -42,7 +42,7 @@ pub const routes_header = "service,zone,rps,change_rps,new_rps\n"
 
 pub const no_receiver = "web has no server that can receive traffic.\n"
 
-pub fn blank_note(count: Int) -> Text {
+pub fn no_capacity_note(count: Int) -> Text {
   "Servers with traffic but no capacity or memory: {count}. "
     + "This answer holds only if they're sent no more.\n"
 }

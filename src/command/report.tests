@@ -2,7 +2,7 @@
 import server/scenarios { CommandResult, read_file, run_command }
 import ../fixtures { header }
 import ../main { ask, example, with_example, with_machine }
-import ./common { blank_fleet, blank_note, small_fleet }
+import ./common { no_memory_fleet, no_capacity_note, small_fleet }
 import ./generated { with_any_answer }
 
 test "a zone that can't be drained" with scenarios {
@@ -91,9 +91,9 @@ test "a busy server that reports no memory is noted" with scenarios {
     service  rps  safe rps    safe  receivers  stale  peak load  worst delay  peak memory
     web      400       400  100.0%          1      0      50.0%          2ms        65.0%
 
-    {blank_note(1)}
+    {no_capacity_note(1)}
     """
-  with_machine(() => expect ask(blank_fleet, "east") == CommandResult { stdout: expected })
+  with_machine(() => expect ask(no_memory_fleet, "east") == CommandResult { stdout: expected })
 }
 
 test "one that's idle, stale, excluded, drained or in an unlisted service isn't" with scenarios {
@@ -119,7 +119,7 @@ test "one that's idle, stale, excluded, drained or in an unlisted service isn't"
 
     cart has no server that can receive traffic.
     Stale readings in east: 1. There may be more traffic to move than is shown.
-    {blank_note(2)}
+    {no_capacity_note(2)}
     """
   with_machine(() => {
     expect ask(input, "east --spread room --exclude f")
@@ -134,7 +134,7 @@ test "the report counts each busy server in its services that the forecast can't
     count =
       rows.count(row => listed.has(row.service) and row.role == "no_capacity" and row.rate != "0")
     expect outcome.stdout.contains("no capacity or memory") == (count > 0)
-    expect count == 0 or outcome.stdout.ends_with("\n" + blank_note(count))
+    expect count == 0 or outcome.stdout.ends_with("\n" + no_capacity_note(count))
   })
 }
 

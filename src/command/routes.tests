@@ -2,7 +2,7 @@
 import server/scenarios { CommandResult, read_file, run_command, start_command, write_file }
 import ../fixtures { header }
 import ../main { ask, refusal, with_machine }
-import ./common { blank_fleet, blank_note, hot_fleet, no_receiver, routes_header }
+import ./common { no_memory_fleet, no_capacity_note, hot_fleet, no_receiver, routes_header }
 import ./generated { with_any_answer }
 
 test "the routes count every server in a zone, and can be printed or saved" with scenarios {
@@ -53,16 +53,16 @@ test "printed routes come with the report's notes" with scenarios {
       stderr: "Stale readings in east: 1. There may be more traffic to move than is shown.\n",
     }
 
-    expect ask(blank_fleet, "east --routes -") == CommandResult {
+    expect ask(no_memory_fleet, "east --routes -") == CommandResult {
       stdout: routes_header + "web,east,400,-400,0\nweb,west,1090,400,1490\n",
-      stderr: blank_note(1),
+      stderr: no_capacity_note(1),
     }
   })
 }
 
 test "routes that are refused or lost come with no notes" with scenarios {
   with_machine(() => {
-    expect ask(blank_fleet, "east --routes - --forecast no/x")
+    expect ask(no_memory_fleet, "east --routes - --forecast no/x")
       == refusal(`"no/x": no such file or folder`)
     process = start_command("any.csv east --routes -")
     process.close_output()
@@ -136,7 +136,7 @@ test "large counts have no commas" with scenarios {
 
   with_machine(() => {
     expect ask(header + rows.join(""), "east --try 100 --routes -").stderr
-      == blank_note(1000) + unsafe_warning(1000)
+      == no_capacity_note(1000) + unsafe_warning(1000)
   })
 }
 

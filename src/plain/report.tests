@@ -14,7 +14,7 @@ data Summary {
   receivers: Int = 0,
   full: Int = 0,
   stale: Int = 0,
-  busy_blanks: Int = 0,
+  busy_without_capacity: Int = 0,
   peak_load: Int = 0,
   peak_memory: Int = 0,
   worst_delay_micros: Int = 0,
@@ -32,7 +32,7 @@ fn summarize(service: Service, changes: [Int], policy: Policy) -> Summary {
       :receiver => summary.add_receiver(server.reading, changes[at], policy.limits)
       :full => summary.full += 1
       :stale => summary.stale += 1
-      :no_capacity => summary.busy_blanks += Int(server.reading.rate > 0)
+      :no_capacity => summary.busy_without_capacity += Int(server.reading.rate > 0)
       :excluded => {}
     }
   }
@@ -129,7 +129,7 @@ pub fn text(services: [Service], plans: [Plan], policy: Policy, tried: Percent?)
 
   by_room = policy.spread is :room
   var service_rows = List<List<Text>>(), limiter_rows = List<List<Text>>()
-  var notes = "", stale_sources = 0, busy_blanks = 0
+  var notes = "", stale_sources = 0, busy_without_capacity = 0
   for at, service in services {
     plan = plans[at]
     summary = summarize(service, plan.changes, policy)
@@ -137,7 +137,7 @@ pub fn text(services: [Service], plans: [Plan], policy: Policy, tried: Percent?)
     service_rows.push(service_row(service, plan, summary, by_room))
     for limiter in plan.limiters { limiter_rows.push(limiter_row(service, limiter)) }
     stale_sources += summary.stale_sources
-    busy_blanks += summary.busy_blanks
+    busy_without_capacity += summary.busy_without_capacity
     if plan.traffic > 0 and summary.receivers == 0 {
       notes.add(
         "{printf.replace_control_chars(service.name)} has no server that can receive traffic.\n"
@@ -170,8 +170,8 @@ pub fn text(services: [Service], plans: [Plan], policy: Policy, tried: Percent?)
     )
   }
 
-  if busy_blanks > 0 {
-    notes.add("Servers with traffic but no capacity or memory: {busy_blanks}. ")
+  if busy_without_capacity > 0 {
+    notes.add("Servers with traffic but no capacity or memory: {busy_without_capacity}. ")
     notes.add("This answer holds only if they're sent no more.\n")
   }
 

@@ -17,8 +17,8 @@ spec fn are_facts_of(facts: [Facts], zones: [Text], chosen: Policy) -> Bool {
     and every id in 0..facts.size { facts[id] == facts_of_zone(zones[id].bytes, chosen) }
 }
 
-spec fn is_suspect(name: [u8], may_be_named: [Bool; 4096], seed: names.Seed) -> Bool {
-  may_be_named[names.hash_of(name, seed, name.size.ceil_div(8)) >> 52]
+spec fn is_suspect(name: [u8], may_be_named: NameFilter, seed: names.Seed) -> Bool {
+  may_be_named[names.hash_of(name, seed, name.size.ceil_div(8)) >> (64 - filter_bits)]
 }
 
 spec fn is_probed(batch: Cells, row: Int, position: Size, low: u64, high: u64) -> Bool {
