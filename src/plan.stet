@@ -286,7 +286,7 @@ fn most_by_capacity(
 
   limiters = search.limiters(servers, weights, traffic, chosen.limits, max_limiters)
   can_receive = weights.any(weight => weight > 0)
-  safe_shift = if can_receive { limiters.first()?.safe_shift else traffic } else { 0 }
+  safe_shift = if can_receive { limiters.first()?.threshold else traffic } else { 0 }
   prove every other: Shift {
     if other.is_lawful(servers, chosen) {
       other.is_safe(servers, chosen) == (other.amount <= safe_shift)

@@ -49,7 +49,7 @@ test "a shift that exactly fills a server is safe, and nothing limits it" {
 
 test "a partial shift is taken from the sources in proportion" {
   servers = [server("east", 100, 80), server("east", 100, 40), server("west", 100, 50)]
-  limiter = Limiter { at: 2, safe_shift: 30, verdict: Verdict { load: true } }
+  limiter = Limiter { at: 2, threshold: 30, verdict: Verdict { load: true } }
   expect recommend(servers, east)
     == Outcome { traffic: 120, safe_shift: 30, changes: [-20, -10, 30], limiters: [limiter] }
 }
@@ -161,11 +161,11 @@ test "the least room is an exact fraction of capacity, and ties go in order" {
   ]
   load = Verdict { load: true }
   expect recommend(servers, by_room).limiters == [
-    Limiter { at: 3, safe_shift: 0, verdict: load },
-    Limiter { at: 5, safe_shift: 0, verdict: Verdict { load: true, delay: true } },
-    Limiter { at: 2, safe_shift: 1, verdict: load },
-    Limiter { at: 1, safe_shift: 1, verdict: load },
-    Limiter { at: 6, safe_shift: 20, verdict: load },
+    Limiter { at: 3, threshold: 0, verdict: load },
+    Limiter { at: 5, threshold: 0, verdict: Verdict { load: true, delay: true } },
+    Limiter { at: 2, threshold: 1, verdict: load },
+    Limiter { at: 1, threshold: 1, verdict: load },
+    Limiter { at: 6, threshold: 20, verdict: load },
   ]
 }
 
@@ -173,7 +173,7 @@ test "a server that's past one limit isn't said to be past another that it's onl
   var crowded = server("west", 100, 80)
   crowded.reading.memory_used = 91
   expect recommend([server("east", 100, 1), crowded], by_room).limiters
-    == [Limiter { at: 1, safe_shift: 0, verdict: Verdict { memory: true } }]
+    == [Limiter { at: 1, threshold: 0, verdict: Verdict { memory: true } }]
 }
 
 test "by room, traffic only stays if no server could take another thousandth" (seed: u32) {

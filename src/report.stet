@@ -158,7 +158,7 @@ fn add_limiter_rows(
     rows.add_text(label.name)
     rows.add_text(label.zone)
     rows.add_text(units.limits_passed(limiter.verdict))
-    rows.add_rate(limiter.safe_shift)
+    rows.add_rate(limiter.threshold)
     rows.add_percent(permille_up(reading.rate, reading.capacity))
     rows.add_percent(permille_up(reading.memory_used, reading.memory))
   }

@@ -8,10 +8,11 @@ import ./pool { Pool }
 import ./shares { Level, Split, full, share, total_at }
 import ./trial { flags_at }
 
-// The server at `at` is within its limits for any shift up to `safe_shift`, and past those in
-// `verdict` for a shift of one more. If it's past them already, `safe_shift` is zero. In a spread
-// by room, that counts only what's shifted to this server, so it's the server's room.
-pub data Limiter { at: Size, safe_shift: Int, verdict: Verdict }
+// The server at `at` is within its limits up to `threshold`, and past those in `verdict` at one
+// more. If it's past them already, `threshold` is zero. What that counts depends on the spread:
+// - By capacity, it's the whole service's shift, which the report calls `beyond rps`.
+// - By room, it's what this one server gains, which the report calls `room rps`.
+pub data Limiter { at: Size, threshold: Int, verdict: Verdict }
 
 // The lowest level at which a server is past a limit.
 fn crossing_level(reading: Reading, limits: Limits) -> Level {
@@ -99,7 +100,7 @@ pub spec fn is_past(pool: Pool, at: Size, given: Split, limits: Limits) -> Bool 
 }
 
 // The first `count` servers to pass a limit as the shift grows to `amount`, in that order. The
-// first one's `safe_shift` is the largest that's safe for the whole pool.
+// first one's `threshold` is the largest that's safe for the whole pool.
 pub fn limiters(
   pool: Pool,
   weights: [Rate],
@@ -117,12 +118,12 @@ pub fn limiters(
   first = crossings(pool, top, limits, count)
   var found = first.map(((level, at)) => Limiter {
     at,
-    safe_shift: dealt_before(weights, at, level),
+    threshold: dealt_before(weights, at, level),
     verdict: trial.verdict_of(flags_at(pool.reading(at), level, limits)),
   })
 
   proof crossings_are_limiters(first, found, pool, weights, amount, top, limits, count)
-  found.truncate(found.find_where(limiter => limiter.safe_shift >= amount) else found.size)
+  found.truncate(found.find_where(limiter => limiter.threshold >= amount) else found.size)
   found
 }
 
@@ -135,7 +136,7 @@ pub spec fn are_limiters(
   limits: Limits,
   count: Size,
 ) -> Bool {
-  (every each in found { 0 <= each.safe_shift < amount })
+  (every each in found { 0 <= each.threshold < amount })
     and are_in_order(found)
     and every given: Split {
       if 0 < given.total(weights, weights.size) <= amount {
@@ -148,12 +149,12 @@ pub spec fn are_limiters(
 pub spec fn are_in_order(found: [Limiter]) -> Bool {
   every j in 0..found.size {
     every i in 0..j {
-      found[i].safe_shift <= found[j].safe_shift and found[i].at != found[j].at
+      found[i].threshold <= found[j].threshold and found[i].at != found[j].at
     }
   }
 }
 
-// Each limiter is past a limit exactly if more than its `safe_shift` is given. Any other server is
+// Each limiter is past a limit exactly if more than its `threshold` is given. Any other server is
 // only past one if the list is full of servers that are.
 pub spec fn explain(
   found: [Limiter],
@@ -165,12 +166,12 @@ pub spec fn explain(
 ) -> Bool {
   amount = given.total(weights, weights.size)
   (every each in found {
-    is_past(pool, each.at, given, limits) == (amount > each.safe_shift)
+    is_past(pool, each.at, given, limits) == (amount > each.threshold)
   })
     and every at in 0..pool.size() {
       if is_past(pool, at, given, limits) {
         (any each in found { each.at == at })
-          or (found.size == count and every each in found { amount > each.safe_shift })
+          or (found.size == count and every each in found { amount > each.threshold })
       }
     }
 }

@@ -23,21 +23,21 @@ fn first_limiters(
 test "the server with the least room for its size limits the shift" {
   readings = [server(1000, 100), server(2000, 1400), server(1000, 0, memory_used: 70)]
   expect first_limiters(readings, limits, 2) == [
-    Limiter { at: 1, safe_shift: 400, verdict: Verdict { load: true } },
-    Limiter { at: 2, safe_shift: 803, verdict: Verdict { memory: true } },
+    Limiter { at: 1, threshold: 400, verdict: Verdict { load: true } },
+    Limiter { at: 2, threshold: 803, verdict: Verdict { memory: true } },
   ]
 }
 
 test "twins cross in order" {
   readings = List.filled(1000, server(100, 50))
-  expect first_limiters(readings, limits, 3).map(each => (each.at, each.safe_shift))
+  expect first_limiters(readings, limits, 3).map(each => (each.at, each.threshold))
     == [(0, 30_000), (1, 30_001), (2, 30_002)]
 }
 
 test "a server that's already past a limit allows no shift" {
   readings = [server(100, 0), server(100, 81)]
   expect first_limiters(readings, limits, 1)
-    == [Limiter { at: 1, safe_shift: 0, verdict: Verdict { load: true } }]
+    == [Limiter { at: 1, threshold: 0, verdict: Verdict { load: true } }]
 }
 
 expect first_limiters([], limits, 5).is_empty()
@@ -50,7 +50,7 @@ fn plain_limiters(readings: [Reading], chosen: Limits) -> List<Limiter> {
     for at, added in plain.deal(shift, capacities) {
       verdict = model.predict(readings[at], added, chosen).verdict
       if not verdict.is_safe() and not found.any(each => each.at == at) {
-        found.push(Limiter { at, safe_shift: max(shift - 1, 0), verdict })
+        found.push(Limiter { at, threshold: max(shift - 1, 0), verdict })
       }
     }
 
@@ -80,5 +80,5 @@ test "the search finds what trying every shift does" (seed: u32) {
 
   amount = rng.below(60)
   expect first_limiters(readings, chosen, count, amount)
-    == first_limiters(readings, chosen, count).filter(each => each.safe_shift < amount)
+    == first_limiters(readings, chosen, count).filter(each => each.threshold < amount)
 }

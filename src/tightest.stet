@@ -27,6 +27,6 @@ pub fn find(pool: Pool, rooms: [Rate], limits: Limits, count: Size) -> List<Limi
   found.map(at => {
     now = flags_after(pool.reading(at), 0, limits)
     flags = if now != 0 { now } else { flags_after(pool.reading(at), rooms[at] + 1, limits) }
-    Limiter { at, safe_shift: rooms[at], verdict: trial.verdict_of(flags) }
+    Limiter { at, threshold: rooms[at], verdict: trial.verdict_of(flags) }
   })
 }

@@ -79,7 +79,7 @@ fn changes_for(shift: Int, servers: [Server], policy: Policy) -> List<Int> {
   List.filled_by(servers.size, i => given[i] - taken[i])
 }
 
-pub data Limiter { at: Int, safe_shift: Int, verdict: Verdict }
+pub data Limiter { at: Int, threshold: Int, verdict: Verdict }
 pub data Plan { traffic: Int, safe_shift: Int, changes: List<Int>, limiters: List<Limiter> }
 
 fn verdict_at(reading: Reading, level: Int, limits: Limits) -> Verdict {
@@ -99,7 +99,7 @@ fn first_to_cross(servers: [Server], policy: Policy) -> List<Limiter> {
   crossings.sort()
   crossings.first_items(5).map(((level, at)) => Limiter {
     at,
-    safe_shift: if level == 0 {
+    threshold: if level == 0 {
       0
     } else {
       total_at(capacities[..at], level) + total_at(capacities[at..], level - 1)
@@ -116,11 +116,11 @@ fn least_room(servers: [Server], policy: Policy) -> List<Limiter> {
     room = room_of(server.reading, policy.limits)
     now = model.predict(server.reading, 0, policy.limits).verdict
     beyond = model.predict(server.reading, room + 1, policy.limits).verdict
-    all.push(Limiter { at, safe_shift: room, verdict: if now.is_safe() { beyond } else { now } })
+    all.push(Limiter { at, threshold: room, verdict: if now.is_safe() { beyond } else { now } })
   }
 
   // Fractions that differ do so by more than one part in 2^62.
-  all.sort_by(each => (i128(each.safe_shift) << 64) / servers[each.at].reading.capacity)
+  all.sort_by(each => (i128(each.threshold) << 64) / servers[each.at].reading.capacity)
   all.truncate(5)
   all
 }
@@ -136,7 +136,7 @@ pub fn make(servers: [Server], policy: Policy, tried: Percent?) -> Plan {
     (room, if room < traffic { least_room(servers, policy) } else { [] })
   } else {
     first = first_to_cross(servers, policy)
-    (first.first()?.safe_shift else 0, first.filter(each => each.safe_shift < traffic))
+    (first.first()?.threshold else 0, first.filter(each => each.threshold < traffic))
   }
 
   safe_shift = min(traffic, most)

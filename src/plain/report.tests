@@ -84,7 +84,7 @@ fn limiter_row(service: Service, limiter: Limiter) -> List<Text> {
     server.name,
     server.zone,
     units.limits_passed(limiter.verdict),
-    thousandths(limiter.safe_shift),
+    thousandths(limiter.threshold),
     percent(permille_up(reading.rate, reading.capacity)),
     percent(permille_up(reading.memory_used, reading.memory)),
   ]

@@ -62,7 +62,7 @@ proof fn first_limiter_decides(
   claim 0 <= shift.amount <= traffic_of(servers)
   claim if weights.sum() == 0 { shift.amount == 0 }
   claim shift.is_safe(servers, chosen)
-    == (limiters.size == 0 or shift.amount <= limiters[0].safe_shift)
+    == (limiters.size == 0 or shift.amount <= limiters[0].threshold)
 
   sides_add_up(shift, servers, offers, weights, chosen, servers.size())
   shares.total_by_levels(shift.given, weights, weights.size)

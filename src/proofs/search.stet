@@ -87,7 +87,7 @@ proof fn crossings_are_limiters(
   require found.size == first.size
   require every i in 0..found.size {
     found[i].at == first[i].1
-      and found[i].safe_shift == total_before(weights, first[i].1, first[i].0)
+      and found[i].threshold == total_before(weights, first[i].1, first[i].0)
   }
 
   claim are_in_order(found)
@@ -98,7 +98,7 @@ proof fn crossings_are_limiters(
   } by {
     total = given.total(weights, weights.size)
     prove every i in 0..found.size {
-      is_past(pool, found[i].at, given, limits) == (total > found[i].safe_shift)
+      is_past(pool, found[i].at, given, limits) == (total > found[i].threshold)
     } by {
       turn_is_limit(pool.reading(found[i].at), found[i].at, given, weights, limits)
     }
@@ -106,7 +106,7 @@ proof fn crossings_are_limiters(
     prove every at in 0..pool.size() {
       if is_past(pool, at, given, limits) {
         (any each in found { each.at == at })
-          or (found.size == count and every each in found { total > each.safe_shift })
+          or (found.size == count and every each in found { total > each.threshold })
       }
     } by {
       level = crossing_level(pool.reading(at), limits)
@@ -114,7 +114,7 @@ proof fn crossings_are_limiters(
       if level > top { late_turn(weights, at, level, top, amount) }
       prove is_ranked(first, (level, at), count)
       prove every i in 0..first.size {
-        if is_before(first[i], (level, at)) { total > found[i].safe_shift }
+        if is_before(first[i], (level, at)) { total > found[i].threshold }
       } by {
         turns_are_in_order(weights, first[i], (level, at))
       }
@@ -122,7 +122,7 @@ proof fn crossings_are_limiters(
   }
 
   prove every j in 0..found.size {
-    every i in 0..j { found[i].safe_shift <= found[j].safe_shift }
+    every i in 0..j { found[i].threshold <= found[j].threshold }
   } by {
     turns_are_in_order(weights, first[i], first[j])
   }
