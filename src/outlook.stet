@@ -88,15 +88,15 @@ inline fn outlook_of(reading: Reading, change: Int, limits: Limits) -> (Permille
 }
 
 // Each server is either left to the plain model, or has that model's verdict and numbers.
-pub spec fn Outlooks.are_for(self, servers: Pool, changes: [Int], limits: Limits) -> Bool {
-  @loads.size == servers.size()
-    and @delays_micros.size == servers.size()
-    and @memories.size == servers.size()
-    and changes.size == servers.size()
-    and every at in 0..servers.size() {
+pub spec fn Outlooks.are_for(self, pool: Pool, changes: [Int], limits: Limits) -> Bool {
+  @loads.size == pool.size()
+    and @delays_micros.size == pool.size()
+    and @memories.size == pool.size()
+    and changes.size == pool.size()
+    and every at in 0..pool.size() {
       @loads[at] == unusual
         or is_plain(
-          servers.reading(at),
+          pool.reading(at),
           changes[at],
           limits,
           @loads[at],
@@ -106,17 +106,16 @@ pub spec fn Outlooks.are_for(self, servers: Pool, changes: [Int], limits: Limits
     }
 }
 
-pub simd fn of(servers: Pool, changes: [Int], limits: Limits) -> Outlooks {
-  require changes.size == servers.size()
-  claim result.are_for(servers, changes, limits)
+pub simd fn of(pool: Pool, changes: [Int], limits: Limits) -> Outlooks {
+  require changes.size == pool.size()
+  claim result.are_for(pool, changes, limits)
 
   simd512.enable()
   var loads = List.filled(changes.size, Permille(0))
   var memories = List.filled(changes.size, Permille(0))
   var delays_micros = List.filled(changes.size, u32(0))
   for at in 0..changes.size {
-    (loads[at], delays_micros[at], memories[at]) =
-      outlook_of(servers.reading(at), changes[at], limits)
+    (loads[at], delays_micros[at], memories[at]) = outlook_of(pool.reading(at), changes[at], limits)
   }
 
   Outlooks { loads, delays_micros, memories }

@@ -22,9 +22,9 @@ fn pool_of(servers: [Server], chosen: Policy) -> Pool {
   )
 }
 
-fn Shift.changes(self, servers: Pool, chosen: Policy) -> List<Int> {
-  var changes = List.filled(servers.size(), 0)
-  @write_changes(servers, 0, 0, chosen, edit changes)
+fn Shift.changes(self, pool: Pool, chosen: Policy) -> List<Int> {
+  var changes = List.filled(pool.size(), 0)
+  @write_changes(pool, 0, 0, chosen, edit changes)
   changes
 }
 

@@ -115,7 +115,7 @@ fn put_any_numbers(
 }
 
 // A piece's servers, in the forecast's order.
-data Sheet { servers: Pool, places: List<Place>, changes: List<Int>, outlooks: Outlooks }
+data Sheet { pool: Pool, places: List<Place>, changes: List<Int>, outlooks: Outlooks }
 
 // Whether a row has the server at `position`, and the change that its service's shift gives it.
 spec fn Writer.is_row_for(self, position: Position, row: Stored, change: Int) -> Bool {
@@ -132,14 +132,14 @@ spec fn Writer.is_row_for(self, position: Position, row: Stored, change: Int) ->
 spec fn Writer.are_rows_for(
   self,
   wanted: [Position],
-  servers: Pool,
+  pool: Pool,
   places: [Place],
   changes: [Int],
 ) -> Bool {
   wanted.size <= places.size
-    and servers.size() == places.size == changes.size
+    and pool.size() == places.size == changes.size
     and every i in 0..wanted.size {
-      row = Stored { role: servers.roles[i], reading: servers.reading(i), place: places[i] }
+      row = Stored { role: pool.roles[i], reading: pool.reading(i), place: places[i] }
       @is_row_for(wanted[i], row, changes[i])
     }
 }
@@ -151,27 +151,27 @@ pub spec fn Writer.can_write(self, piece: [Stretch]) -> Bool {
 simd fn Writer.sheet_of(self, piece: [Stretch]) -> Sheet {
   proved require @can_write(piece)
   claim result.changes.size == positions_in(piece).size
-  claim @are_rows_for(positions_in(piece), result.servers, result.places, result.changes)
-  claim result.outlooks.are_for(result.servers, result.changes, @chosen.limits)
+  claim @are_rows_for(positions_in(piece), result.pool, result.places, result.changes)
+  claim result.outlooks.are_for(result.pool, result.changes, @chosen.limits)
 
   simd512.enable()
   runs = piece.map(stretch => stretch.run)
-  (servers, places) = (@servers.pool(runs), @servers.places(runs))
-  var changes = List.filled(servers.size(), 0), first: Size = 0
+  (pool, places) = (@servers.pool(runs), @servers.places(runs))
+  var changes = List.filled(pool.size(), 0), first: Size = 0
   for i, stretch in piece {
     invariant first == fleet.size_of(runs[..i]) == positions_in(piece[..i]).size
-    invariant @are_rows_for(positions_in(piece[..i]), servers, places, changes)
+    invariant @are_rows_for(positions_in(piece[..i]), pool, places, changes)
 
     end = first + stretch.run.count
     @shifts[stretch.service].write_changes(
-      servers,
+      pool,
       first,
       stretch.at,
       @chosen,
       edit changes[first..end],
     )
     prove every k in first..end {
-      row = Stored { role: servers.roles[k], reading: servers.reading(k), place: places[k] }
+      row = Stored { role: pool.roles[k], reading: pool.reading(k), place: places[k] }
       @is_row_for(
         Position { service: stretch.service, at: stretch.at + k - first },
         row,
@@ -180,8 +180,8 @@ simd fn Writer.sheet_of(self, piece: [Stretch]) -> Sheet {
     } by {
       fleet.run_is_in_place(@servers, runs, i)
       stretch_has_its_changes(self, stretch, k - first, Stored {
-        role: servers.roles[k],
-        reading: servers.reading(k),
+        role: pool.roles[k],
+        reading: pool.reading(k),
         place: places[k],
       })
     }
@@ -189,8 +189,8 @@ simd fn Writer.sheet_of(self, piece: [Stretch]) -> Sheet {
     first = end
   }
 
-  outlooks = outlook.of(servers, changes, @chosen.limits)
-  Sheet { places, servers, changes, outlooks }
+  outlooks = outlook.of(pool, changes, @chosen.limits)
+  Sheet { places, pool, changes, outlooks }
 }
 
 // Writes any row, and makes room for more. `service` is its cell.
@@ -205,7 +205,7 @@ fn Writer.put_any_row(
 ) -> Size {
   home = @servers.parts[part_at]
   label = home.label(sheet.places[row])
-  (name, zone, role) = (home.name(label), home.zones.list[label.zone], sheet.servers.roles[row])
+  (name, zone, role) = (home.name(label), home.zones.list[label.zone], sheet.pool.roles[row])
   out.grow_to(start + 2 * (name.size + zone.size) + service.size + 32 * number_room, 0)
 
   var at = if part.needs_quotes(name) {
@@ -222,7 +222,7 @@ fn Writer.put_any_row(
     put_text(edit out, at, cells_of([zone, role_name(role)]))
   }
 
-  put_any_numbers(edit out, at, sheet.servers.reading(row), sheet.changes[row], @chosen.limits)
+  put_any_numbers(edit out, at, sheet.pool.reading(row), sheet.changes[row], @chosen.limits)
 }
 
 // Up to seven bytes of text, with the first one lowest, and how many in the top byte.
@@ -278,7 +278,7 @@ simd fn Writer.put_usual_rows(
   home = @servers.parts[part_at]
   (labels, middles) = (home.labels[..], @middles[part_at][..])
   (places, changes) = (sheet.places[..end], sheet.changes[..end])
-  (roles, rates) = (sheet.servers.roles[..end], sheet.servers.rates[..end])
+  (roles, rates) = (sheet.pool.roles[..end], sheet.pool.rates[..end])
   (loads, memories) = (sheet.outlooks.loads[..end], sheet.outlooks.memories[..end])
   delays = sheet.outlooks.delays_micros[..end]
   if service.size > move_size { return (start, first) }

@@ -3,105 +3,102 @@ part of plan
 // No server both gives and receives, so the gains and the losses are each one split's parts.
 proof fn sides_add_up(
   shift: Shift,
-  servers: Pool,
+  pool: Pool,
   offers: [Rate],
   weights: [Rate],
   chosen: Policy,
   count: Size,
 ) {
-  require servers.has_offers(offers), servers.has_weights(weights, chosen), count <= servers.size()
-  claim range_list(0, count).sum(i => max(shift.change_in(servers, i, chosen), 0))
+  require pool.has_offers(offers), pool.has_weights(weights, chosen), count <= pool.size()
+  claim range_list(0, count).sum(i => max(shift.change_in(pool, i, chosen), 0))
     == shift.given.total(weights, count)
-  claim range_list(0, count).sum(i => max(-shift.change_in(servers, i, chosen), 0))
+  claim range_list(0, count).sum(i => max(-shift.change_in(pool, i, chosen), 0))
     == shift.taken.total(offers, count)
 
   if count > 0 {
-    sides_add_up(shift, servers, offers, weights, chosen, count - 1)
+    sides_add_up(shift, pool, offers, weights, chosen, count - 1)
   }
 }
 
-pub proof fn changes_cancel(shift: Shift, servers: Pool, chosen: Policy, count: Size) {
-  claim range_list(0, count).sum(i => shift.change_in(servers, i, chosen))
-    == range_list(0, count).sum(i => max(shift.change_in(servers, i, chosen), 0))
-      - range_list(0, count).sum(i => max(-shift.change_in(servers, i, chosen), 0))
+pub proof fn changes_cancel(shift: Shift, pool: Pool, chosen: Policy, count: Size) {
+  claim range_list(0, count).sum(i => shift.change_in(pool, i, chosen))
+    == range_list(0, count).sum(i => max(shift.change_in(pool, i, chosen), 0))
+      - range_list(0, count).sum(i => max(-shift.change_in(pool, i, chosen), 0))
 
-  if count > 0 { changes_cancel(shift, servers, chosen, count - 1) }
+  if count > 0 { changes_cancel(shift, pool, chosen, count - 1) }
 }
 
-proof fn amount_is_within_traffic(shift: Shift, servers: Pool, chosen: Policy) {
-  require shift.is_lawful(servers, chosen)
-  claim 0 <= shift.amount <= traffic_of(servers)
+proof fn amount_is_within_traffic(shift: Shift, pool: Pool, chosen: Policy) {
+  require shift.is_lawful(pool, chosen)
+  claim 0 <= shift.amount <= traffic_of(pool)
 
   sum_le(
-    range_list(0, servers.size()),
-    i => max(-shift.change_in(servers, i, chosen), 0),
-    i => drained_rate(servers, i),
+    range_list(0, pool.size()),
+    i => max(-shift.change_in(pool, i, chosen), 0),
+    i => drained_rate(pool, i),
   )
 }
 
 proof fn first_limiter_decides(
   shift: Shift,
   limiters: [Limiter],
-  servers: Pool,
+  pool: Pool,
   offers: [Rate],
   weights: [Rate],
   chosen: Policy,
 ) {
-  require servers.has_offers(offers),
-    servers.has_weights(weights, chosen),
-    shift.is_lawful(servers, chosen)
+  require pool.has_offers(offers), pool.has_weights(weights, chosen), shift.is_lawful(pool, chosen)
   require chosen.spread is :capacity
   require search.are_limiters(
     limiters,
-    servers,
+    pool,
     weights,
-    traffic_of(servers),
+    traffic_of(pool),
     chosen.limits,
     max_limiters,
   )
-  claim 0 <= shift.amount <= traffic_of(servers)
+  claim 0 <= shift.amount <= traffic_of(pool)
   claim if weights.sum() == 0 { shift.amount == 0 }
-  claim shift.is_safe(servers, chosen)
-    == (limiters.size == 0 or shift.amount <= limiters[0].threshold)
+  claim shift.is_safe(pool, chosen) == (limiters.size == 0 or shift.amount <= limiters[0].threshold)
 
-  sides_add_up(shift, servers, offers, weights, chosen, servers.size())
+  sides_add_up(shift, pool, offers, weights, chosen, pool.size())
   shares.total_by_levels(shift.given, weights, weights.size)
-  amount_is_within_traffic(shift, servers, chosen)
-  prove every i in 0..servers.size() {
-    search.is_past(servers, i, shift.given, chosen.limits) == shift.overloads(servers, i, chosen)
+  amount_is_within_traffic(shift, pool, chosen)
+  prove every i in 0..pool.size() {
+    search.is_past(pool, i, shift.given, chosen.limits) == shift.overloads(pool, i, chosen)
   }
 
   if shift.amount > 0 {
-    prove search.explain(limiters, servers, weights, shift.given, chosen.limits, max_limiters)
+    prove search.explain(limiters, pool, weights, shift.given, chosen.limits, max_limiters)
   }
 }
 
-proof fn total_room_decides(shift: Shift, servers: Pool, rooms: [Rate], chosen: Policy) {
-  require chosen.spread is :room, servers.has_weights(rooms, chosen)
-  require shift.is_lawful(servers, chosen)
-  claim 0 <= shift.amount <= traffic_of(servers)
-  claim shift.is_safe(servers, chosen) == (shift.amount <= rooms.sum())
+proof fn total_room_decides(shift: Shift, pool: Pool, rooms: [Rate], chosen: Policy) {
+  require chosen.spread is :room, pool.has_weights(rooms, chosen)
+  require shift.is_lawful(pool, chosen)
+  claim 0 <= shift.amount <= traffic_of(pool)
+  claim shift.is_safe(pool, chosen) == (shift.amount <= rooms.sum())
 
-  offers = range_list(0, servers.size()).map(i => pool.offer(servers.roles[i], servers.rates[i]))
-  sides_add_up(shift, servers, offers, rooms, chosen, servers.size())
-  amount_is_within_traffic(shift, servers, chosen)
+  offers = range_list(0, pool.size()).map(i => offer(pool.roles[i], pool.rates[i]))
+  sides_add_up(shift, pool, offers, rooms, chosen, pool.size())
+  amount_is_within_traffic(shift, pool, chosen)
   shares.parts_pass_weights_together(shift.given, rooms, rooms.size)
-  prove every i in 0..servers.size() {
-    shift.overloads(servers, i, chosen) == (shift.given.exact_part(i, rooms[i]) > rooms[i])
+  prove every i in 0..pool.size() {
+    shift.overloads(pool, i, chosen) == (shift.given.exact_part(i, rooms[i]) > rooms[i])
   }
 }
 
 // A service with no server in a drained zone needs no plan.
-pub proof fn nothing_to_move(servers: Pool, chosen: Policy, tried: Percent?) {
-  require every role in servers.roles { not role.is_source() }
-  claim Shift {}.answers(tried, servers, chosen)
-  claim Shift {}.safely_moves(tried else 100, servers, chosen)
+pub proof fn nothing_to_move(pool: Pool, chosen: Policy, tried: Percent?) {
+  require every role in pool.roles { not role.is_source() }
+  claim Shift {}.answers(tried, pool, chosen)
+  claim Shift {}.safely_moves(tried else 100, pool, chosen)
 
-  prove traffic_of(servers) == 0
-  prove every i in 0..servers.size() { Shift {}.change_in(servers, i, chosen) == 0 }
+  prove traffic_of(pool) == 0
+  prove every i in 0..pool.size() { Shift {}.change_in(pool, i, chosen) == 0 }
   prove every other: Shift {
-    if other.is_lawful(servers, chosen) { other.amount == 0 }
+    if other.is_lawful(pool, chosen) { other.amount == 0 }
   } by {
-    amount_is_within_traffic(other, servers, chosen)
+    amount_is_within_traffic(other, pool, chosen)
   }
 }
