@@ -51,6 +51,7 @@ The owner decided the lines that are marked (owner), and the rest were decided h
   Of several such `--to` names, the complaint has the first in order of their bytes.
 - A name that's both a server's and a zone's means both. Neither repeating `--to` names nor their
   order changes anything. (owner)
+- A server that `--to` leaves out is treated as if `--exclude` had named it. (owner)
 - Excluding a server in a drained zone changes nothing. `--to` may name a server or a zone that's
   drained, excluded, stale or full, and it still receives nothing.
 
@@ -100,10 +101,11 @@ The owner decided the lines that are marked (owner), and the rest were decided h
 
 ### Writing the answer out
 - Neither output can be written over the snapshot, nor the routes over the forecast, under any name,
-  even one that doesn't exist yet. `--routes -` isn't a file, so it's never refused for that. (owner)
-- A refusal leaves both files as they were. Neither is replaced until both are written, and if either
-  can't be saved, nothing is printed on standard output. So an output that's named `/dev/stdout`,
-  `/dev/fd/1` or `/proc/self/fd/1` is printed only once the other is saved. (owner)
+  even one that doesn't exist yet. `--routes -` isn't a file, so it's never refused for that.
+  (owner)
+- A refusal leaves both files as they were. Neither is replaced until both are written, and if
+  either can't be saved, nothing is printed on standard output. So an output that's named
+  `/dev/stdout`, `/dev/fd/1` or `/proc/self/fd/1` is printed only once the other is saved. (owner)
 - Notes and the warning of unsafe routes go to standard error last of all. If they can't be written,
   the exit code is 2.
 - If output is lost after routes were saved or began to be printed, as with `| head`, that isn't a
@@ -117,7 +119,8 @@ The owner decided the lines that are marked (owner), and the rest were decided h
   `us-east` and `us_east`, go unnoticed.
 - The program gives no warning about sharing a zone's total. README.md's is all that's needed.
 - The program may look at the size and time of `/dev/stdin`, to watch a redirected file for changes.
-- The routes or the forecast can overwrite a snapshot that came through a pipe, which hides its file.
+- The routes or the forecast can overwrite a snapshot that came through a pipe, which hides its
+  file.
 - Two runs that save to the same names at once can leave files that disagree, whatever their exit
   codes.
 - The forecast and the routes are replaced one after the other, so a crash or a failure just then
