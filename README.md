@@ -118,7 +118,8 @@ such as full or excluded ones, may be past a limit even when the answer is yes.
 - **The answer follows from the shifts.** It's yes only if every service safely moves all of its
   traffic, or the part that was tried. It's no only if some service can't, by the chosen spread.
 - **No receiver is worse off than the peaks.** Under `--spread capacity`, the limiting servers are
-  the first to pass a limit, in order, and each one's `beyond rps` is exact. So is a server's room.
+  the first to pass a limit, in order. Each passes one exactly when more than its `beyond rps`
+  moves, unless it was past one already. A server's room is exactly the most that it can take.
 - **SIMD agrees with the plain code.** It reads the same numbers from a row's cells, gives each
   server the same role, and gives each receiver the same verdict on each limit. A server that it
   calls safe in the forecast is safe, with the same load, delay and memory.
@@ -135,18 +136,18 @@ One rule is also checked on every run. Before the program recommends moving any 
 the receivers' peaks with the limits, and would stop without an answer if one were past.
 
 ## What's only tested
-- **Reading** is only tested where it turns the options into limits and names, cuts the snapshot
-  into rows and cells, parses numbers in the plain way, and gathers each service's servers into one
-  list. So is the rule that a valid snapshot gets an answer.
+- **Much of the reading** is only tested. That covers turning the options into limits and names,
+  cutting the snapshot into rows and cells, the plain reader's numbers, and gathering each service's
+  servers into one list. It's also only tested that a valid snapshot gets an answer.
 - **Most refusals** are only tested. Those are the ones for a bad row, an unknown `--exclude` or
   `--to` name, a file that changes, and a zero byte in a named file. Which zones' names look alike
   is only tested too.
 - **Printing** is only tested. That covers turning the proved numbers into text, putting the right
   names beside them, finding each server's zone and each service's shift for the routes, and writing
   out every row in order. It also covers the words and counts of the notes and the warning.
-- **Some details** are only tested, such as where the report names the limit that a server passes,
-  or the servers with the least room. So is the rule that the peaks aren't overstated, and so are
-  the forecast's numbers for a server that SIMD doesn't call safe.
+- **Some details** are only tested. Those are which limit the report names for a server, which
+  servers have the least room, that the peaks aren't overstated, and the forecast's numbers for a
+  server that SIMD doesn't call safe.
 - **Saving** is only tested. The tests check that no output replaces the snapshot or the other
   output, that a crash or a failing disk leaves each file old or new, and that routes keep their
   warnings if later output is lost.
